@@ -1,0 +1,75 @@
+// How staff and travelers describe an object. Both choose from the same lists, which is what lets a
+// claim be compared with a tray.
+
+pub table Kind | noun: Str {
+  phone        | "phone"
+  laptop       | "laptop"
+  tablet       | "tablet"
+  headphones   | "headphones"
+  charger      | "charger"
+  power_bank   | "power bank"
+  camera       | "camera"
+  watch        | "watch"
+  wallet       | "wallet"
+  document     | "ID or passport"
+  keys         | "keys"
+  glasses      | "glasses"
+  jewelry      | "jewelry"
+  belt         | "belt"
+  clothing     | "jacket or top"
+  hat          | "hat"
+  scarf        | "scarf"
+  shoes        | "shoes"
+  bag          | "bag"
+  toiletries   | "toiletries"
+  medication   | "medication"
+  book         | "book"
+  toy          | "toy"
+  other        | "other item"
+}
+
+// There are few colors on purpose, so that two people are likely to choose the same one.
+pub table Color | word: Str {
+  black         | "black"
+  gray          | "gray"
+  silver        | "silver"
+  white         | "white"
+  brown         | "brown"
+  gold          | "gold"
+  yellow        | "yellow"
+  orange        | "orange"
+  red           | "red"
+  pink          | "pink"
+  purple        | "purple"
+  blue          | "blue"
+  green         | "green"
+  multi         | "multicolored"
+}
+
+pub type Detail = Text where it.char_count() <= 200, "Keep the detail to 200 characters."
+
+// An object in a tray, or a line of a claim. `detail` is something that only its owner would know.
+pub data Thing { key id: Int, kind: Kind, color: Color, detail: Detail = "" }
+
+pub const max_things = 20
+
+pub type Things = List<Thing>
+  where 1 <= it.size <= max_things and have_distinct_ids(it), "Add from 1 to 20 objects."
+
+fn have_distinct_ids(things: [Thing]) -> Bool {
+  things.all(thing => things.count(other => other.id == thing.id) == 1)
+}
+
+pub fn Thing.is_distinctive(self) -> Bool { not @detail.is_blank() }
+
+// As in "Black belt".
+pub fn Thing.name(self) -> Text { describe(@kind, @color) }
+
+pub fn describe(kind: Kind, color: Color) -> Text { capitalized("{color.word} {kind.noun}") }
+
+pub fn capitalized(words: Str) -> Text {
+  first = words.first_bytes(1)
+  "{first.upper_ascii()}{words[first.size..]}"
+}
+
+expect describe(:document, :blue) == "Blue ID or passport"

@@ -1,0 +1,39 @@
+// What the scenes share. A scene starts on Monday 2027-03-01, just after 09:00 UTC.
+import time
+import server/scenarios { TestClient }
+import ../share/checkpoint { ClockTime, Lane }
+import ../share/things { Color, Detail, Kind, Thing, Things }
+import ./people { invited }
+import ./roles { Role }
+import ./trays { TrayDetails }
+
+pub fn hired(name: Str, role: Role) -> TestClient { invited(name, role).0 }
+
+pub fn thing(kind: Kind, color: Color, detail: Detail = "") -> Thing {
+  Thing { id: 0, kind, color, detail }
+}
+
+// Gives the things the ids 1, 2, 3 and so on.
+pub fn numbered(things: [Thing]) -> Things {
+  Things.of(List.filled_by(things.size, i => Thing { ..things[i], id: i + 1 }))
+    else panic("there are too few or too many")
+}
+
+// Reads "08:30", on the day that the scene starts, or "2027-02-28 08:30".
+pub fn clock_time(text: Str) -> ClockTime {
+  (date, of_day) = if text.cut(' ') is (day, some(rest)) {
+    (day, rest)
+  } else {
+    ("2027-03-01", text)
+  }
+
+  ClockTime {
+    date: time.Date.parse(date) else panic("that's not a date"),
+    time: time.TimeOfDay.parse(of_day) else panic("that's not a time"),
+  }
+}
+
+pub fn log_tray(officer: TestClient, found: Str, objects: [Thing], lane: Lane = 1) -> Int {
+  details = TrayDetails { lane, found: clock_time(found), objects: numbered(objects) }
+  officer.send(Server.trays.log(details))
+}
