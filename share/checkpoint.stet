@@ -14,3 +14,8 @@ pub fn ClockTime.reading(self) -> Moment { @date.at(@time) }
 pub fn ClockTime.to_the_minute(date: time.Date, exact: time.TimeOfDay) -> ClockTime {
   ClockTime { date, time: time.TimeOfDay { ..exact, second: 0, ms: 0 } }
 }
+
+// For the server's messages. The page writes times in the reader's own way.
+pub fn ClockTime.text(self) -> Text {
+  "{@time.hour.zero_pad(2)}:{@time.minute.zero_pad(2)} on {@date}"
+}

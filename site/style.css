@@ -57,7 +57,7 @@ svg.outline { fill: none; stroke: currentColor; stroke-width: 2; stroke-linecap:
 /* The gray plastic tray that goes through the scanner. */
 .tray-bin {
   display: grid; align-content: start; gap: 0.5rem; padding: 0.6rem; border-radius: 1.1rem;
-  border: 4px solid light-dark(#c5ccd6, #39424f); background: light-dark(#e2e6ec, #232a34);
+  border: 4px solid #7686a066; background: #7686a033;
   box-shadow: inset 0 2px 6px #00000022;
 }
 .tray-bin:has(> p:only-child) { place-content: center; min-height: 5rem; text-align: center }

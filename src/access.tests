@@ -5,6 +5,7 @@ import ./account { joined, signed_in }
 import ./helpers { log_tray, thing }
 import ./main { play }
 import ./people { invited }
+import ./airport
 
 // This fails if a user can see or change what's another's, or use what's only for staff. It finds
 // each export by itself. What the app is meant to share is listed here.
@@ -13,6 +14,7 @@ test "each route keeps users apart" with scenarios {
   access_test.run(play, set_up_users, [
     :shared("/_calls/account/join"),
     :shared("/_calls/reset/*"),
+    :shared_reply("/_calls/airport/about"),
   ])
 }
 
@@ -32,9 +34,14 @@ test "only an admin can tell what someone's email address is" with scenarios {
 }
 
 // What a role may use is listed after `except`, so that a route that's added later is refused too.
-const refused_to_officers = "/_calls/* except /_calls/trays/* {for_everyone}"
-const refused_to_clerks = "/_calls/people/*"
-const for_everyone = "/_calls/account/* /_calls/reset/* /_calls/session /_calls/sign_out"
+const refused_to_officers =
+  "/_calls/* except /_calls/trays/* /_calls/airport/time_zones {for_everyone}"
+
+const refused_to_clerks = "/_calls/people/* /_calls/airport/set_up"
+const for_everyone = """
+  /_calls/account/* /_calls/reset/* /_calls/session /_calls/sign_out /_calls/airport/about
+  /_calls/airport/time_now
+  """
 
 // This is called for each of two users, on one server. If the test can't make an export work, it
 // prints a line to add here, and a release waits for that.
@@ -44,11 +51,15 @@ fn set_up_users(name: Str) -> Customer {
   ((officer, _), (clerk, _)) =
     (invited("officer-{name}", :officer), invited("clerk-{name}", :clerk))
   (leaver, leaver_id) = invited("left-{name}", :clerk)
+  airport = admin.send(Server.airport.about())
+  _ = admin.send(Server.airport.set_up(calls.Edit.of(airport, airport)))
   _ = log_tray(officer, "08:00", [thing(:phone, :black, "{name}'s crack")])
   Customer {
     people: [user],
     staff: [copy admin, copy clerk],  // They may see every user's data.
-    staff_only: ["/_calls/people/*", "/_calls/trays/*"],
+    staff_only: [
+      "/_calls/people/* /_calls/trays/* /_calls/airport/set_up /_calls/airport/time_zones",
+    ],
     refused: [
       (signed_out, "/_calls/account/me"),
       (officer, refused_to_officers),

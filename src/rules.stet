@@ -4,6 +4,11 @@ import server/saved_state { Tx }
 import ./roles { Role }
 import ./state { State }
 
+pub fn for_airport(before: State, after: State, edit tx: Tx) {
+  by_admin = after.airport == before.airport or tx.role >= Role.admin.rank()
+  tx.guard_rule("only an admin can set up the airport", by_admin)
+}
+
 pub fn for_names(before: State, after: State, edit tx: Tx) {
   only_own_name = after.names.all_changes(before.names, (id, _, _) => id == tx.user_id)
   tx.guard_rule(

@@ -10,8 +10,17 @@ import ./roles { Role }
 import ./rules
 
 // A form shows the message that follows each `where`.
-pub type UserName = Text
+pub type Name = Text
   where not it.is_blank() and it.char_count() <= 100, "Enter a name of up to 100 characters."
+
+pub type Message = Text
+  where not it.is_blank() and it.char_count() <= 1_000, "Write up to 1,000 characters."
+
+pub data Airport {
+  name: Name = "Security checkpoint",
+  time_zone: Text = "UTC",
+  directions: Message = "Come to the lost property desk at the security checkpoint.",
+}
 
 pub type Shelf = Text where it.char_count() <= 40, "Keep the shelf to 40 characters."
 
@@ -27,8 +36,10 @@ pub data Tray {
 }
 
 pub type State {
+  pub airport: Airport = Airport {},
+
   // By user id. Show these to others, and not email addresses.
-  pub names: store.Table<Text, UserName> = store.Table(),
+  pub names: store.Table<Text, Name> = store.Table(),
   pub trays: store.Table<Int, Private<Tray>> = store.Table(),  // by the number on its tag
   pub last_tray_number: Int = 0,
 }
@@ -55,8 +66,9 @@ pub State is saved_state.Stored {
   // nothing is saved.
   fn rules(before: State, after: State, edit tx: saved_state.Tx) {
     // A new table won't compile until it's listed here. Give it a rule.
-    State { names: _, trays: _, last_tray_number: _ } = after
+    State { airport: _, names: _, trays: _, last_tray_number: _ } = after
 
+    rules.for_airport(before, after, edit tx)
     rules.for_names(before, after, edit tx)
     rules.for_trays(before, after, edit tx)
   }

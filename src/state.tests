@@ -25,6 +25,11 @@ fn is_allowed(user_id: Str, role: Role, make_edit: fn(edit State)) -> Bool {
   tx.broken_rule is none
 }
 
+test "only an admin can set up the airport" {
+  expect is_allowed("admin", :admin, current => { current.airport.name = "Tiree" })
+  expect not is_allowed("cy", :clerk, current => { current.airport.name = "Tiree" })
+}
+
 test "only an admin can set someone else's name" {
   expect is_allowed("ann", :traveler, current => current.names.put("ann", "Ann"))
   expect not is_allowed("cy", :clerk, current => current.names.put("ann", "Ann"))

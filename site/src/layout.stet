@@ -60,7 +60,10 @@ view Navigation(role: Role) {
     if role is not :traveler {
       <NavLink to="/trays/new" icon={icons.plus} label="Log a tray"/>
     }
-    if role is :admin { <NavLink to="/people" icon={icons.users} label="People"/> }
+    if role is :admin {
+      <NavLink to="/people" icon={icons.users} label="People"/>
+      <NavLink to="/airport" icon={icons.plane} label="Airport"/>
+    }
   </nav>
 }
 

@@ -1,0 +1,33 @@
+import test_tabs { css }
+import server/scenarios
+import ./account { signed_in }
+import ./helpers { hired, log_tray, thing }
+import ./main { play }
+
+with scenarios
+
+test "the airport's clock decides which times are in the future" with test_tabs {
+  play(() => {
+    (tab, olu) = (signed_in("admin").open_tab("/airport"), hired("olu", :officer))
+    tab.type("Time zone", "America/Los_Angeles")
+    tab.click("Save")
+    expect tab.has_text(css("main"), "clock shows Mar 1, 2027, 1:00")
+
+    belt = thing(:belt, :black)
+    expect log_tray(olu, "08:00", [belt]) fails e and e.message.contains("it's 01:00 on 2027-03-01")
+    expect log_tray(olu, "00:55", [belt]) == 1
+  })
+}
+
+test "only an admin sets up the airport, and only with a real time zone" {
+  play(() => {
+    (admin, cy) = (signed_in("admin"), hired("cy", :clerk))
+    saved = admin.send(Server.airport.about())
+    renaming = Server.airport.set_up(Edit.of(saved, Airport { ..saved, name: "Tiree" }))
+    expect cy.send(renaming) fails e and e.kind is :forbidden
+
+    moving = Server.airport.set_up(Edit.of(saved, Airport { ..saved, time_zone: "Mars/Gale" }))
+    expect admin.send(moving) fails e and e.message == "Choose a time zone from the list."
+    expect admin.send(renaming).name == "Tiree"
+  })
+}
