@@ -14,6 +14,9 @@
 .short-form { max-width: 28rem }
 .long-form { max-width: none }
 .fields { display: grid; grid-template-columns: repeat(auto-fit, minmax(9rem, 14rem)); gap: 0.75rem 1rem }
+.facts { display: flex; flex-wrap: wrap; gap: 0.5rem 2rem; margin: 0 }
+.facts dt { color: var(--muted-foreground); font-size: 0.85em; font-weight: 400 }
+.facts dd { margin: 0; font-weight: 600 }
 
 /* Signing in */
 .sign-in { width: 100%; max-width: 24rem; margin-inline: auto }
@@ -49,6 +52,17 @@ fieldset[name=code] { display: contents }
 }
 .tile svg { width: 60%; height: 60% }
 svg.outline { fill: none; stroke: currentColor; stroke-width: 2; stroke-linecap: round; stroke-linejoin: round }
+
+.thing { display: flex; align-items: center; gap: 0.7rem; min-width: 0; overflow-wrap: anywhere }
+.thing strong { font-weight: 600 }
+.thing small { display: block; color: var(--muted-foreground); font-size: 0.9em; font-weight: 400 }
+.things { margin: 0; list-style: none }
+.things > li {
+  display: flex; flex-wrap: wrap; align-items: center; justify-content: space-between; gap: 0.5rem;
+  margin: 0; padding: 0.6rem; border-radius: var(--radius); background: var(--card);
+}
+.chips { display: flex; flex-wrap: wrap; gap: 0.35rem 0.9rem; padding-block: 0.2rem }
+.thing-chip { --tile: 1.6rem; display: inline-flex; align-items: center; gap: 0.4rem; white-space: nowrap }
 
 /* Listing objects in a form */
 .things-editor { display: grid; gap: 1rem; align-items: start }

@@ -4,7 +4,7 @@ import calls
 import server/backend { Staff }
 import server/private_rows { Private }
 import ./roles { Role }
-import ./state { Tray }
+import ./state { State, Tray }
 
 pub fn check_admin(staff: Staff) {
   if staff.role < Role.admin.rank() { fail calls.forbidden("Only an admin can do that.") }
@@ -17,4 +17,9 @@ pub fn open_tray(_staff: Staff, stored: Private<Tray>) -> read Tray {
   from stored
 
   stored.read(private_rows.read_as(stored.owner)) else panic("it's read as its owner")
+}
+
+pub fn tray(db: State, staff: Staff, number: Int) -> Tray {
+  stored = db.trays.get(number) else fail calls.not_found("There's no tray {number}.")
+  open_tray(staff, stored)
 }

@@ -35,7 +35,7 @@ test "only an admin can tell what someone's email address is" with scenarios {
 
 // What a role may use is listed after `except`, so that a route that's added later is refused too.
 const refused_to_officers =
-  "/_calls/* except /_calls/trays/* /_calls/airport/time_zones {for_everyone}"
+  "/_calls/* except /_calls/trays/* /_calls/tray_list/* /_calls/airport/time_zones {for_everyone}"
 
 const refused_to_clerks = "/_calls/people/* /_calls/airport/set_up"
 const for_everyone = """
@@ -58,7 +58,7 @@ fn set_up_users(name: Str) -> Customer {
     people: [user],
     staff: [copy admin, copy clerk],  // They may see every user's data.
     staff_only: [
-      "/_calls/people/* /_calls/trays/* /_calls/airport/set_up /_calls/airport/time_zones",
+      "/_calls/people/* /_calls/trays/* /_calls/tray_list/* /_calls/airport/set_up /_calls/airport/time_zones",
     ],
     refused: [
       (signed_out, "/_calls/account/me"),

@@ -1,14 +1,19 @@
-// Logging the trays that are left at the checkpoint.
+// Logging the trays that are left at the checkpoint, and correcting them.
+import calls { Edit, Seen }
 import server/backend { Now, Staff }
 import server/private_rows { Private }
 import ../share/checkpoint { ClockTime, Lane }
 import ../share/things { Things }
+import ./access
+import ./account
 import ./airport
 import ./state { desk_owner, Shelf, State, Tray }
 
 // If `found` is none, the tray was found just now. The server fills that in, since a form that has
 // been open all shift would give too early a time, and hide the tray from its owner's claim.
 pub data TrayDetails { lane: Lane, found: ClockTime? = none, shelf: Shelf = "", objects: Things }
+
+pub data TrayRecord { number: Int, details: TrayDetails, officer: Text }
 
 // Returns the number for the tray's tag.
 export mutation log(staff: Staff, now: Now, edit db: State, details: TrayDetails) -> Int {
@@ -17,6 +22,37 @@ export mutation log(staff: Staff, now: Now, edit db: State, details: TrayDetails
   db.last_tray_number += 1
   db.trays.insert(db.last_tray_number, Private(desk_owner, tray))
   db.last_tray_number
+}
+
+export query one(staff: Staff, db: State, number: Int) -> TrayRecord {
+  tray = access.tray(db, staff, number)
+  TrayRecord { number, details: details_of(tray), officer: account.name_of(db, tray.officer_id) }
+}
+
+export mutation correct(
+  staff: Staff,
+  now: Now,
+  edit db: State,
+  number: Int,
+  change: Edit<TrayDetails>,
+) -> TrayDetails {
+  saved = access.tray(db, staff, number)
+  TrayDetails { lane, found, shelf, objects } = change.over(details_of(saved))
+
+  // A time that's left alone isn't tested again, since the airport's clock may have gone back.
+  found_at = if found == saved.found { saved.found } else { time_found(db, found, now) }
+  corrected = Tray { ..saved, lane, found: found_at, shelf, objects }
+  db.trays.put(number, Private(desk_owner, corrected))
+  details_of(corrected)
+}
+
+export mutation delete(staff: Staff, edit db: State, number: Int, seen: Seen<TrayDetails>) {
+  seen.check_unchanged(details_of(access.tray(db, staff, number)))
+  db.trays.remove(number)
+}
+
+fn details_of(tray: Tray) -> TrayDetails {
+  TrayDetails { lane: tray.lane, found: tray.found, shelf: tray.shelf, objects: tray.objects }
 }
 
 fn time_found(db: State, entered: ClockTime?, now: Moment) -> ClockTime {

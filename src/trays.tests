@@ -1,5 +1,5 @@
 import test_tabs { css }
-import server/scenarios { anonymous, kill, start }
+import server/scenarios { anonymous, kill, start, wait }
 import ./account { joined }
 import ./helpers { hired, log_tray, numbered, thing }
 import ./main { play }
@@ -29,6 +29,21 @@ test "a tray is logged once, even if it's sent again after the server is killed"
   })
 }
 
+test "a tray that has changed since it was shown isn't overwritten or deleted" {
+  play(() => {
+    (olu, pat) = (hired("olu", :officer), hired("pat", :officer))
+    number = log_tray(olu, "08:00", [thing(:belt, :black)])
+    seen = olu.send(Server.trays.one(number)).details
+    _ = pat.send(Server.trays.correct(number, Edit.of(seen, TrayDetails { ..seen, lane: 7 })))
+
+    late = Server.trays.correct(number, Edit.of(seen, TrayDetails { ..seen, lane: 2 }))
+    expect olu.send(late) fails e and e.code == "changed_elsewhere"
+    expect olu.send(Server.trays.delete(number, Seen.of(seen))) fails e
+      and e.code == "changed_elsewhere"
+    expect olu.send(Server.trays.one(number)).details.lane == 7
+  })
+}
+
 // ## Through the page
 
 test "an officer is told what's missing, and then gets the number for the tag" with test_tabs {
@@ -44,5 +59,37 @@ test "an officer is told what's missing, and then gets the number for the tag" w
     tab.click("Log tray")
     expect tab.has_text(css(".logged"), "Tray 1")
     expect tab.count(css(".thing-row")) == 0 and tab.value("Lane") == "4"
+  })
+}
+
+test "a tray gets the time when it's logged, and not when the form was opened" with test_tabs {
+  play(() => {
+    tab = hired("olu", :officer).open_tab("/trays/new")
+    tab.type("Lane", "4")
+    tab.click("Add belt")
+    tab.click("Object 1 is black")
+    wait(20m)
+    tab.click("Log tray")
+    tab.visit("/trays/1")
+    expect tab.texts(css(".facts dd")) == ["Mar 1, 2027, 9:20 AM", "4", "olu"]
+  })
+}
+
+test "an officer corrects a tray, and then deletes it" with test_tabs {
+  play(() => {
+    olu = hired("olu", :officer)
+    _ = log_tray(olu, "08:00", [thing(:belt, :black), thing(:hat, :red)])
+    tab = olu.open_tab("/trays/1")
+    tab.click("Correct")
+    tab.type("Time found", "07:45")
+    tab.click("Remove Object 1")
+    tab.type("Detail of Object 1", "Has a feather")
+    tab.click("Save")
+    expect tab.texts(css(".thing strong")) == ["Red hat"] and tab.is_visible("Has a feather")
+    expect tab.is_visible("Mar 1, 2027, 7:45 AM")
+
+    tab.click("Delete")
+    tab.click("Delete tray")
+    expect tab.is_visible("No trays have been logged yet.")
   })
 }

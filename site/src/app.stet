@@ -10,6 +10,8 @@ import ./log_tray_screen
 import ./people_screen
 import ./reset_screens
 import ./sign_in { SignInForm }
+import ./tray_screens
+import ./trays_screen
 
 // The page's settings, which an ordinary app leaves as they are.
 const config = site.Config {}

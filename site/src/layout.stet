@@ -59,6 +59,7 @@ view Navigation(role: Role) {
   <nav>
     if role is not :traveler {
       <NavLink to="/trays/new" icon={icons.plus} label="Log a tray"/>
+      <NavLink to="/trays" icon={icons.layers} label="Trays"/>
     }
     if role is :admin {
       <NavLink to="/people" icon={icons.users} label="People"/>
@@ -78,3 +79,6 @@ view NavLink(to: Href, icon: icons.Drawing, label: Str) {
 // An input and its label. If what's typed is refused, Stet puts the reason after the label, inside
 // the div.
 pub view Field(label: Str, ...input) {<div><label>{label} <input .../></label></div>}
+
+// One entry of a `<dl class="facts">`.
+pub view Fact(label: Str, children: view()) { <div><dt>{label}</dt><dd>children()</dd></div> }

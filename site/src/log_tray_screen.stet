@@ -30,7 +30,7 @@ view LogTrayScreen() at "/trays/new" in Shell {
       form.reset()
     }
   >
-    <TrayFields tray={edit @draft}/>
+    <TrayFields tray={edit @draft} is_new={true}/>
     <footer><button class="primary">"Log tray"</button></footer>
     <div role="status">
       if @last_number is some(number) and @draft.objects.is_empty() {
@@ -47,14 +47,16 @@ view LogTrayScreen() at "/trays/new" in Shell {
   </form>
 }
 
-view TrayFields(edit tray: Draft<TrayDetails>) {
+pub view TrayFields(edit tray: Draft<TrayDetails>, is_new: Bool) {
   <div class="fields">
     <Field label="Lane" inputmode="numeric" value={edit @tray.lane} required/>
     <Field label="Shelf (optional)" placeholder="Where it'll be kept" value={edit @tray.shelf}/>
   </div>
-  <label>
-    <input type="checkbox" checked={edit @tray.found}/> "It was found earlier, not just now"
-  </label>
+  if is_new {
+    <label>
+      <input type="checkbox" checked={edit @tray.found}/> "It was found earlier, not just now"
+    </label>
+  }
   if @tray.found.is_on() {
     <div class="fields">
       <Field label="Date found" type="date" value={edit @tray.found.date} required/>

@@ -1,10 +1,30 @@
 // Pictures of objects.
 import icons { Icon }
-import ../../share/things { Color, Kind }
+import ../../share/things { Color, Kind, Thing }
 
-// An object's outline, on its color. It's always beside the object's name, or in a labeled group.
+// An object's outline, on its color. It's always beside the object's name.
 pub view Tile(kind: Kind, color: Color?) {
   <span class="tile" data-color={color?.name}><KindIcon kind={kind}/></span>
+}
+
+// An object with its name, and its detail if it has one.
+pub view ThingLine(thing: Thing) {
+  <span class="thing">
+    <Tile kind={thing.kind} color={thing.color}/>
+    <span>
+      <strong>{thing.name()}</strong>
+      if thing.is_distinctive() { <small>{thing.detail}</small> }
+    </span>
+  </span>
+}
+
+// Several objects, small enough for a row of a list.
+pub view ThingChips(things: [Thing]) {
+  <span class="chips">
+    for thing in things {
+      <span class="thing-chip"><Tile kind={thing.kind} color={thing.color}/>{thing.name()}</span>
+    }
+  </span>
 }
 
 pub view KindIcon(kind: Kind) {

@@ -1,0 +1,75 @@
+// One tray, and the form that corrects it.
+import calls
+import editing { Draft }
+import router
+import widgets/dialog
+import ../../src/trays { TrayRecord }
+import ./layout { Fact, Shell }
+import ./log_tray_screen { TrayFields }
+import ./thing_icons { ThingLine }
+import ./times
+
+view TrayScreen(number: Int) at "/trays/{number}" in Shell {
+  live tray = await Server.trays.one(number)
+  live details = @tray.details
+
+  <title>"Tray {number}"</title>
+  <header>
+    <h1>"Tray {number}"</h1>
+    <a class="button" href="/trays/{number}/edit">"Correct"</a>
+    <DeleteButton tray={@tray}/>
+  </header>
+  <dl class="facts">
+    if @details.found is some(found) { <Fact label="Found">{times.full(found)}</Fact> }
+    <Fact label="Lane">"{@details.lane}"</Fact>
+    if not @details.shelf.is_blank() { <Fact label="Shelf">{@details.shelf}</Fact> }
+    <Fact label="Logged by">{@tray.officer}</Fact>
+  </dl>
+  <ul class="tray-bin things" aria-label="Contents">
+    for object in @details.objects { <li><ThingLine thing={object}/></li> }
+  </ul>
+}
+
+view DeleteButton(tray: TrayRecord) {
+  live decision = calls.deciding_on(tray.details)
+
+  <button
+    on.click={
+      detail = "Only do this if it was logged by mistake."
+      if await dialog.confirm(
+        "Delete tray {tray.number}?",
+        detail: detail,
+        accept: "Delete tray",
+        is_destructive: true,
+      ) {
+        await Server.trays.delete(tray.number, @decision.seen)
+        router.push("/trays")
+      }
+    }
+  >
+    "Delete"
+  </button>
+}
+
+view CorrectTrayScreen(number: Int) at "/trays/{number}/edit" in Shell {
+  live tray = await Server.trays.one(number)
+  var draft = Draft.of(@tray.details)
+
+  <title>"Correct tray {number}"</title>
+  <h1>"Correct tray {number}"</h1>
+  <form
+    class="card long-form"
+    edits={edit @draft}
+    key={number}
+    on.submit={
+      await Server.trays.correct(number, form)
+      router.return_to("/trays/{number}")
+    }
+  >
+    <TrayFields tray={edit @draft} is_new={false}/>
+    <footer>
+      <button type="button" on.click={router.return_to("/trays/{number}")}>"Cancel"</button>
+      <button class="primary">"Save"</button>
+    </footer>
+  </form>
+}

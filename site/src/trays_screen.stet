@@ -1,0 +1,72 @@
+// The staff's list of trays.
+import icons { Icon }
+import extra/data_table { column, Query }
+import ../../src/tray_list { ListedTray }
+import ./layout { Shell }
+import ./thing_icons { ThingChips }
+import ./times
+
+view TraysScreen(
+  edit search: Text = "",
+  edit filter: Text = "",
+  edit sort: Text = "",
+  edit page: Int = 1,
+  edit page_size: Int = 25,
+) at "/trays" in Shell {
+  live query = Query {
+    search: @search,
+    filter: @filter,
+    sort: @sort,
+    page: @page,
+    page_size: @page_size,
+  }
+
+  live found = await Server.tray_list.page(Query {
+    search: @search,
+    filter: @filter,
+    sort: @sort,
+    page: @page,
+    page_size: @page_size,
+  })
+
+  live columns = [
+    column("number", "Tray"),
+    column("objects", "Contents", sortable: false, cell_class: "wrap"),
+    column("found", "Found"),
+    column("lane", "Lane"),
+    column("shelf", "Shelf"),
+  ]
+  live table = data_table.table(
+    @found.rows,
+    tray => "{tray.number}",
+    @columns,
+    @query,
+    default_sort: "-found",
+    server_total: @found.total,
+    is_loading: @found.query != @query,
+    on.query: (@search, @filter, @sort, @page, @page_size) = value.parts(),
+  )
+
+  <title>"Trays"</title>
+  <header>
+    <hgroup><h1>"Trays"</h1><p>"Only staff can see these."</p></hgroup>
+    <a class="button primary" href="/trays/new"><Icon name={icons.plus}/>"Log a new tray"</a>
+  </header>
+  <div class="row">
+    <data_table.Search table={@table} label="Search trays"/>
+  </div>
+  <data_table.Table table={@table} label="Trays" empty="No trays have been logged yet.">
+    view cell(tray, field) { <TrayCell tray={tray} field={field}/> }
+  </data_table.Table>
+  <data_table.Footer table={@table}/>
+}
+
+view TrayCell(tray: ListedTray, field: Str) {
+  match field {
+    "number" => <a class="row-link" href="/trays/{tray.number}">"Tray {tray.number}"</a>
+    "objects" => <ThingChips things={tray.objects}/>
+    "found" => "{times.full(tray.found)}"
+    "lane" => "{tray.lane}"
+    else => "{tray.shelf}"
+  }
+}

@@ -1,0 +1,52 @@
+// The staff's list of trays, a page at a time.
+import fields
+import text_search
+import extra/data_table { Query, ServerPage }
+import server/backend { Staff }
+import ../share/checkpoint { ClockTime }
+import ../share/things { Thing }
+import ./access
+import ./state { State, Tray }
+
+pub data ListedTray { number: Int, found: ClockTime, lane: Int, shelf: Text, objects: List<Thing> }
+
+pub ListedTray is fields.Fields
+
+export query page(staff: Staff, db: State, query: Query) -> ServerPage<ListedTray> {
+  words = query.search_words()
+  var rows = List<ListedTray>()
+  for row in db.trays.all() {
+    stored = row.value()
+    listed = to_listed(row.key(), access.open_tray(staff, stored))
+    if has_words(listed, words) { rows.push(listed) }
+  }
+
+  order = query.order("-found")
+  match order.field {
+    "number" => rows.sort_by(row => row.number)
+    "lane" => rows.sort_by(row => row.lane)
+    "shelf" => rows.sort_by(row => text_search.fold(row.shelf))
+    else => rows.sort_by(row => row.found.reading())
+  }
+
+  if order.is_descending { rows.reverse() }
+  query.page_of(rows)
+}
+
+fn to_listed(number: Int, tray: Tray) -> ListedTray {
+  ListedTray {
+    number,
+    found: tray.found,
+    lane: tray.lane,
+    shelf: tray.shelf,
+    objects: tray.objects,
+  }
+}
+
+// The words have to be about one object, so "red belt" doesn't find a red hat beside a black belt.
+fn has_words(tray: ListedTray, words: [Text]) -> Bool {
+  words.is_empty() or tray.objects.any(object => {
+    text = "tray {tray.number} {tray.shelf} {object.name()} {object.detail}"
+    words.all(word => text_search.contains(text, word))
+  })
+}

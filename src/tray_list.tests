@@ -1,0 +1,34 @@
+import test_tabs { css }
+import server/scenarios { wait }
+import ./account { joined }
+import ./helpers { hired, log_tray, thing }
+import ./main { play }
+
+with scenarios, test_tabs
+
+test "trays are listed by when they were found, and can be sorted and searched" {
+  play(() => {
+    olu = hired("olu", :officer)
+    _ = log_tray(olu, "08:00", [thing(:belt, :black), thing(:hat, :red)], lane: 3)
+    _ = log_tray(olu, "2027-02-28 22:00", [thing(:belt, :red, "Horseshoe buckle")], lane: 1)
+    _ = log_tray(olu, "08:30", [thing(:keys, :silver)], lane: 2)
+    tab = olu.open_tab("/trays")
+    expect tab.texts(css(".row-link")) == ["Tray 3", "Tray 1", "Tray 2"]
+    expect tab.texts(css(".thing-chip")) == ["Silver keys", "Black belt", "Red hat", "Red belt"]
+
+    tab.click("Lane")
+    expect tab.texts(css(".row-link")) == ["Tray 2", "Tray 3", "Tray 1"]
+    tab.type("Search trays", each("red belt", "horseshoe", "tray 2"))
+    wait(1s)
+    expect tab.texts(css(".row-link")) == ["Tray 2"]
+  })
+}
+
+test "a traveler who types a tray's address is refused" {
+  play(() => {
+    _ = log_tray(hired("olu", :officer), "08:00", [thing(:belt, :black)])
+    tab = joined("ann").open_tab(each("/trays", "/trays/1", "/trays/2", "/trays/1/edit"))
+    expect tab.is_visible("You don't have permission to do that.")
+    expect not tab.screen().contains("belt")
+  })
+}
