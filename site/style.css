@@ -96,3 +96,7 @@ svg.outline { fill: none; stroke: currentColor; stroke-width: 2; stroke-linecap:
   background: var(--sign); color: var(--navy);
 }
 .logged strong { font-size: 1.4rem }
+
+/* A traveler's claims */
+.claim-card { color: inherit; text-decoration: none }
+.claim-card:hover { border-color: var(--primary) }

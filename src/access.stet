@@ -1,13 +1,20 @@
 // Who may see and do what. Queries and mutations get their rows from these functions, and don't
 // test the user themselves.
 import calls
-import server/backend { Staff }
+import server/backend { Staff, User }
 import server/private_rows { Private }
 import ./roles { Role }
-import ./state { State, Tray }
+import ./state { Claim, State, Tray }
 
 pub fn check_admin(staff: Staff) {
   if staff.role < Role.admin.rank() { fail calls.forbidden("Only an admin can do that.") }
+}
+
+// Staff can read each object's detail, so their own word would prove nothing.
+pub fn check_traveler(user: User) {
+  if user.role != Role.traveler.rank() {
+    fail calls.forbidden("Staff can't write their own claims. Ask a clerk to take yours.")
+  }
 }
 
 // ## Trays
@@ -22,4 +29,24 @@ pub fn open_tray(_staff: Staff, stored: Private<Tray>) -> read Tray {
 pub fn tray(db: State, staff: Staff, number: Int) -> Tray {
   stored = db.trays.get(number) else fail calls.not_found("There's no tray {number}.")
   open_tray(staff, stored)
+}
+
+// ## Claims
+
+// Returns none if the claim is someone else's.
+pub fn open_own_claim(user: User, stored: Private<Claim>) -> read Claim? {
+  from stored
+
+  claim if result is not none { stored.owner == user.id }
+
+  stored.read(private_rows.read_as(user.id))
+}
+
+// Someone else's claim gets the same refusal as one that doesn't exist.
+pub fn own_claim(db: State, user: User, number: Int) -> Claim {
+  if db.claims.get(number) is some(stored) and open_own_claim(user, stored) is some(own) {
+    return own
+  }
+
+  fail calls.not_found("You have no claim with that number.")
 }

@@ -2,7 +2,7 @@ import server/access_test { Customer }
 import server/scenarios { anonymous }
 import server/two_worlds
 import ./account { joined, signed_in }
-import ./helpers { log_tray, thing }
+import ./helpers { file_claim, log_tray, thing }
 import ./main { play }
 import ./people { invited }
 import ./airport
@@ -40,7 +40,7 @@ const refused_to_officers =
 const refused_to_clerks = "/_calls/people/* /_calls/airport/set_up"
 const for_everyone = """
   /_calls/account/* /_calls/reset/* /_calls/session /_calls/sign_out /_calls/airport/about
-  /_calls/airport/time_now
+  /_calls/airport/time_now /_calls/claims/mine
   """
 
 // This is called for each of two users, on one server. If the test can't make an export work, it
@@ -54,6 +54,7 @@ fn set_up_users(name: Str) -> Customer {
   airport = admin.send(Server.airport.about())
   _ = admin.send(Server.airport.set_up(calls.Edit.of(airport, airport)))
   _ = log_tray(officer, "08:00", [thing(:phone, :black, "{name}'s crack")])
+  _ = file_claim(user, "07:30", "08:00", [thing(:phone, :black, "{name}'s sticker")])
   Customer {
     people: [user],
     staff: [copy admin, copy clerk],  // They may see every user's data.

@@ -2,10 +2,12 @@
 import time
 import server/scenarios { TestClient }
 import ../share/checkpoint { ClockTime, Lane }
+import ../share/reports { Period, Report }
 import ../share/things { Color, Detail, Kind, Thing, Things }
 import ./people { invited }
 import ./roles { Role }
 import ./trays { TrayDetails }
+import ./claims
 
 pub fn hired(name: Str, role: Role) -> TestClient { invited(name, role).0 }
 
@@ -36,4 +38,14 @@ pub fn clock_time(text: Str) -> ClockTime {
 pub fn log_tray(officer: TestClient, found: Str, objects: [Thing], lane: Lane = 1) -> Int {
   details = TrayDetails { lane, found: clock_time(found), objects: numbered(objects) }
   officer.send(Server.trays.log(details))
+}
+
+pub fn report(from: Str, until: Str, lines: [Thing], lane: Lane? = none) -> Report {
+  start = clock_time(from)
+  period = Period { date: start.date, from: start.time, until: clock_time(until).time }
+  Report { period, lane, lines: numbered(lines) }
+}
+
+pub fn file_claim(traveler: TestClient, from: Str, until: Str, lines: [Thing]) -> Int {
+  traveler.send(Server.claims.file(report(from, until, lines)))
 }

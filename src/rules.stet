@@ -21,3 +21,11 @@ pub fn for_trays(before: State, after: State, edit tx: Tx) {
   by_staff = after.trays.all_changes(before.trays, (_, _, _) => tx.role >= Role.officer.rank())
   tx.guard_rule("only staff can log or change a tray", by_staff)
 }
+
+pub fn for_claims(before: State, after: State, edit tx: Tx) {
+  by_owner = after.claims.all_changes(before.claims, (_, old_row, new_row) => {
+    new_row?.owner == tx.user_id and (old_row is none or old_row?.owner == tx.user_id)
+  })
+
+  tx.guard_rule("only its traveler can file or change a claim", by_owner)
+}

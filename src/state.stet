@@ -5,6 +5,7 @@ import server/private_rows { Private }
 import server/saved_state
 import server/store
 import ../share/checkpoint { ClockTime, Lane }
+import ../share/reports { Report }
 import ../share/things { Things }
 import ./roles { Role }
 import ./rules
@@ -35,6 +36,20 @@ pub data Tray {
   officer_id: Text,  // who logged it
 }
 
+pub data Claim {
+  traveler: Name,
+  contact: Text,
+  report: Report,
+  filed: ClockTime,
+  corrections: Int = 0,  // A clerk is shown this, since many corrections look like guessing.
+}
+
+pub data ClaimIndexes { owner: store.Index<Text> }
+
+pub ClaimIndexes is store.Indexes<Int, Private<Claim>> {
+  fn add_keys(edit self, _number: Int, stored: Private<Claim>) { @owner.add(stored.owner) }
+}
+
 pub type State {
   pub airport: Airport = Airport {},
 
@@ -42,9 +57,19 @@ pub type State {
   pub names: store.Table<Text, Name> = store.Table(),
   pub trays: store.Table<Int, Private<Tray>> = store.Table(),  // by the number on its tag
   pub last_tray_number: Int = 0,
+  pub claims: store.Table<Int, Private<Claim>, store.InMemory, ClaimIndexes> = store.Table(),
+
+  // Claims start at 1001, so that at first nobody mixes up their numbers with those of trays.
+  pub last_claim_number: Int = 1000,
 }
 
 pub State is store.Tables
+
+// Replaces a claim, which keeps its owner.
+pub fn State.save_claim(edit self, number: Int, take changed: Claim) {
+  stored = @claims.get(number) else panic("it was just read")
+  @claims.put(number, Private(stored.owner, changed))
+}
 
 pub const database = saved_state.Database<State>.new()
 
@@ -66,10 +91,12 @@ pub State is saved_state.Stored {
   // nothing is saved.
   fn rules(before: State, after: State, edit tx: saved_state.Tx) {
     // A new table won't compile until it's listed here. Give it a rule.
-    State { airport: _, names: _, trays: _, last_tray_number: _ } = after
+    State { airport: _, names: _, trays: _, last_tray_number: _, claims: _, last_claim_number: _ } =
+      after
 
     rules.for_airport(before, after, edit tx)
     rules.for_names(before, after, edit tx)
     rules.for_trays(before, after, edit tx)
+    rules.for_claims(before, after, edit tx)
   }
 }

@@ -1,6 +1,6 @@
 // These tests break each rule on purpose. The mutations never do, so nothing else would notice if a
 // rule were weakened or removed.
-import ./helpers { clock_time, numbered, thing }
+import ./helpers { clock_time, numbered, report, thing }
 
 fn sample_tray() -> Tray {
   objects = numbered([thing(:phone, :black, "Cracked"), thing(:belt, :brown)])
@@ -11,9 +11,24 @@ fn put_tray(edit current: State, number: Int, tray: Tray) {
   current.trays.put(number, Private(desk_owner, tray))
 }
 
+fn sample_claim() -> Claim {
+  lines = [thing(:phone, :black), thing(:belt, :brown)]
+  Claim {
+    traveler: "Ann",
+    contact: "",
+    report: report("07:30", "08:00", lines),
+    filed: clock_time("09:00"),
+  }
+}
+
+fn put_claim(edit current: State, number: Int, owner: Str) {
+  current.claims.put(number, Private(owner, sample_claim()))
+}
+
 fn sample_state() -> State {
   var sample = State {}
   put_tray(edit sample, 1, sample_tray())
+  put_claim(edit sample, 1001, "ann")
   sample
 }
 
@@ -40,4 +55,11 @@ test "only staff can log or change a tray" {
   expect is_allowed("olu", :officer, current => put_tray(edit current, 2, sample_tray()))
   expect not is_allowed("ann", :traveler, current => put_tray(edit current, 2, sample_tray()))
   expect not is_allowed("ann", :traveler, current => current.trays.remove(1))
+}
+
+test "only its traveler can file or change a claim" {
+  expect is_allowed("bo", :traveler, current => put_claim(edit current, 1003, "bo"))
+  expect not is_allowed("bo", :traveler, current => put_claim(edit current, 1003, "ann"))
+  expect not is_allowed("bo", :traveler, current => put_claim(edit current, 1001, "bo"))
+  expect not is_allowed("ann", :traveler, current => current.claims.remove(1001))
 }

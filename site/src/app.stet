@@ -3,10 +3,13 @@
 import calls { CallError }
 import site
 import ./airport_screen
+import ./claim_forms
 import ./layout { Layout }
 import ./account_screen
 import ./home_screen
 import ./log_tray_screen
+import ./my_claim_screen
+import ./my_claims_screen
 import ./people_screen
 import ./reset_screens
 import ./sign_in { SignInForm }

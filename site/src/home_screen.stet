@@ -7,7 +7,7 @@ view Home() at "/" in Shell {
   live me = await Server.account.me()
 
   task go_to_work {
-    router.replace(if @me.role is :traveler { "/account" } else { "/trays/new" })
+    router.replace(if @me.role is :traveler { "/claims" } else { "/trays/new" })
   }
 
   <p class="sr-only">"Opening…"</p>

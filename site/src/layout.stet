@@ -57,7 +57,10 @@ pub view Shell(children: view()) in Layout {
 
 view Navigation(role: Role) {
   <nav>
-    if role is not :traveler {
+    if role is :traveler {
+      <NavLink to="/claims" icon={icons.clipboard_list} label="My claims"/>
+      <NavLink to="/claims/new" icon={icons.plus} label="New claim"/>
+    } else {
       <NavLink to="/trays/new" icon={icons.plus} label="Log a tray"/>
       <NavLink to="/trays" icon={icons.layers} label="Trays"/>
     }

@@ -1,0 +1,70 @@
+// A traveler's own claims. Nothing here reads a tray, so no answer or refusal can tell of one.
+import calls { Edit }
+import server/backend { Now, Tx, User }
+import server/private_rows { Private }
+import ../share/checkpoint { ClockTime }
+import ../share/reports { Report }
+import ./access
+import ./account
+import ./airport
+import ./state { Claim, Name, State }
+
+// This limits how many guesses one account can have waiting.
+const max_open_claims = 3
+
+pub data OwnClaim { key number: Int, report: Report, filed: ClockTime }
+
+fn shown(number: Int, saved: Claim) -> OwnClaim {
+  OwnClaim { number, report: saved.report, filed: saved.filed }
+}
+
+// Gives the newest first.
+export query mine(user: User, db: State) -> List<OwnClaim> {
+  numbers = db.claims.all_with_key(it => it.owner, user.id).reversed().keys()
+  numbers.map(number => shown(number, access.own_claim(db, user, number)))
+}
+
+export query one(user: User, db: State, number: Int) -> OwnClaim {
+  shown(number, access.own_claim(db, user, number))
+}
+
+// Returns the claim's number.
+export mutation file(user: User, now: Now, edit db: State, edit tx: Tx, report: Report) -> Int {
+  access.check_traveler(user)
+  if db.claims.count_by(it => it.owner, user.id) >= max_open_claims {
+    fail calls.invalid(
+      "You already have {max_open_claims} open claims. Add to one of those, or withdraw one."
+    )
+  }
+
+  airport.check_not_future(db, report.period.start(), now)
+  filed = Claim {
+    traveler: Name.of(account.name_of(db, user.id)) else panic("joining saves a name"),
+    contact: tx.members.get(user.id)?.name else "",
+    report,
+    filed: airport.clock(db, now),
+  }
+
+  db.last_claim_number += 1
+  db.claims.insert(db.last_claim_number, Private(tx.user_id, filed))
+  db.last_claim_number
+}
+
+export mutation correct(
+  user: User,
+  now: Now,
+  edit db: State,
+  number: Int,
+  change: Edit<Report>,
+) -> Report {
+  var saved = access.own_claim(db, user, number)
+  access.check_traveler(user)
+  report = change.over(saved.report)
+  if report == saved.report { return report }
+
+  airport.check_not_future(db, report.period.start(), now)
+  saved.report = report
+  saved.corrections += 1
+  db.save_claim(number, saved)
+  report
+}
