@@ -1,0 +1,85 @@
+// Which object in a tray answers which line of a claim.
+import ../share/things { Thing }
+
+// If a pair isn't exact, the kind is the same and the color isn't. That's a hint for the clerk, and
+// doesn't count as accounting for the line.
+pub data Pair { line_id: Int, object_id: Int, is_exact: Bool }
+
+// Pairs as many lines as it can exactly, and then as many of the rest as it can by kind alone.
+// Taking the first free object is enough for that, since objects that look alike can be swapped.
+pub fn pair_up(lines: [Thing], objects: [Thing]) -> List<Pair> {
+  // One object satisfies only one line, and one line takes only one object.
+  claim are_one_to_one(result)
+
+  // An exact pair is a line and an object that have the same kind and color.
+  claim every pair in result {
+    any line in lines {
+      any object in objects {
+        pair.line_id == line.id
+          and pair.object_id == object.id
+          and line.kind == object.kind
+          and pair.is_exact == (line.color == object.color)
+      }
+    }
+  }
+
+  // No line goes without an exact pair while an object just like it does too.
+  claim every line in lines {
+    every object in objects {
+      if line.kind == object.kind and line.color == object.color {
+        any pair in result { pair.is_exact and pair.uses_either(line, object) }
+      }
+    }
+  }
+
+  var pairs = List<Pair>()
+  add_pairs(edit pairs, lines, objects, is_exact: true)
+  add_pairs(edit pairs, lines, objects, is_exact: false)
+  pairs
+}
+
+fn add_pairs(edit pairs: List<Pair>, lines: [Thing], objects: [Thing], is_exact: Bool) {
+  claim (old pairs).size <= pairs.size
+  claim every i in 0..(old pairs).size { pairs[i] == (old pairs)[i] }
+  claim every i in (old pairs).size..pairs.size { pairs[i].is_exact == is_exact }
+  claim every line in lines { is_settled(pairs, line, objects, is_exact) }
+
+  for at, line in lines {
+    invariant every done in lines[..at] { is_settled(pairs, done, objects, is_exact) }
+
+    free = objects.first_where(object => {
+      fits(line, object, is_exact) and not pairs.any(pair => pair.uses_either(line, object))
+    })
+
+    if free is some(object) {
+      pairs.push(Pair { line_id: line.id, object_id: object.id, is_exact })
+    }
+  }
+}
+
+fn fits(line: Thing, object: Thing, is_exact: Bool) -> Bool {
+  line.kind == object.kind and (line.color == object.color) == is_exact
+}
+
+// Either the line is in a pair, or each object that would fit it is.
+spec fn is_settled(pairs: [Pair], line: Thing, objects: [Thing], is_exact: Bool) -> Bool {
+  every object in objects {
+    if fits(line, object, is_exact) {
+      any pair in pairs { pair.uses_either(line, object) }
+    }
+  }
+}
+
+fn Pair.uses_either(self, line: Thing, object: Thing) -> Bool {
+  @line_id == line.id or @object_id == object.id
+}
+
+pub fn exact_count(pairs: [Pair]) -> Size { pairs.count(pair => pair.is_exact) }
+
+pub spec fn are_one_to_one(pairs: [Pair]) -> Bool {
+  every i in 0..pairs.size {
+    every j in 0..i {
+      pairs[i].line_id != pairs[j].line_id and pairs[i].object_id != pairs[j].object_id
+    }
+  }
+}

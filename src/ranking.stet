@@ -1,0 +1,75 @@
+// Which trays are suggested for a claim, and in what order.
+import ../share/reports { Period }
+import ../share/things { Thing }
+import ./pairing { exact_count, Pair, pair_up }
+
+// What a traveler is still missing.
+pub data Search { period: Period, lane: Int?, lines: List<Thing> }
+
+// What's still in a tray. `found` is a reading of the airport's clock.
+pub data Candidate { number: Int, found: Moment, lane: Int, objects: List<Thing> }
+
+pub data Suggestion {
+  number: Int,
+  found: Moment,
+  pairs: List<Pair>,
+  is_late: Bool,
+  is_other_lane: Bool,
+}
+
+// A tray can sit at the end of a lane for a while before anyone takes it away.
+const usual_delay = 1h
+
+pub fn is_too_early(found: Moment, period: Period) -> Bool {
+  claim result == (found < period.date.at(period.from))
+
+  found < period.start().reading()
+}
+
+// Returns none if the tray isn't worth the clerk's time. Things of the right kind in the wrong
+// colors are only worth it if the time fits.
+pub fn suggest(search: Search, tray: Candidate) -> Suggestion? {
+  if is_too_early(tray.found, search.period) { return none }
+
+  pairs = pair_up(search.lines, tray.objects)
+  is_late = tray.found > search.period.end().reading() + usual_delay
+  if pairs.is_empty() or (is_late and exact_count(pairs) == 0) { return none }
+
+  is_other_lane = search.lane is some(lane) and lane != tray.lane
+  Suggestion { number: tray.number, found: tray.found, pairs, is_late, is_other_lane }
+}
+
+// The best tray is first.
+pub fn rank(search: Search, trays: [Candidate]) -> List<Suggestion> {
+  // A tray that was found before the traveler's time range is never suggested.
+  claim every suggestion in result {
+    any tray in trays {
+      tray.number == suggestion.number and tray.found >= search.period.date.at(search.period.from)
+    }
+  }
+
+  // No other tray is left out if it has something of a kind and color that's missing.
+  claim every tray in trays {
+    if tray.found >= search.period.date.at(search.period.from) and has_any_line(search, tray) {
+      any suggestion in result { suggestion.number == tray.number }
+    }
+  }
+
+  // A tray is never below one that accounts for fewer lines.
+  claim every i in 1..result.size {
+    exact_count(result[i - 1].pairs) >= exact_count(result[i].pairs)
+  }
+
+  var suggestions = trays.filter_map(tray => suggest(search, tray))
+  suggestions.sort_by(it => {
+    (-Int(exact_count(it.pairs)), it.is_late, -Int(it.pairs.size), it.is_other_lane, it.found)
+  })
+
+  suggestions
+}
+
+spec fn has_any_line(search: Search, tray: Candidate) -> Bool {
+  any line in search.lines {
+    any object in tray.objects { line.kind == object.kind and line.color == object.color }
+  }
+}
