@@ -100,3 +100,25 @@ svg.outline { fill: none; stroke: currentColor; stroke-width: 2; stroke-linecap:
 /* A traveler's claims */
 .claim-card { color: inherit; text-decoration: none }
 .claim-card:hover { border-color: var(--primary) }
+
+/* A clerk's view of a claim */
+.workbench { display: grid; gap: 1.5rem; align-items: start }
+.workbench > * { min-width: 0 }
+@media (width >= 60rem) { .workbench { grid-template-columns: 21rem 1fr } }
+.plain-rows { display: grid; gap: 0.75rem; padding: 0 }
+.plain-rows > li { padding: 0 }
+.match-heading { display: flex; justify-content: space-between; align-items: start; gap: 1rem }
+.match-heading h3 { font-size: 1.15rem }
+.match-heading h3 a { color: inherit; text-decoration: none }
+.match-heading h3 a:hover { text-decoration: underline }
+.timing { --gap: 0.4rem; margin-top: 0.4rem }
+.score { display: inline-grid; gap: 0.25rem; white-space: nowrap }
+.match-heading .score { justify-items: end; font-size: 1.3rem }
+.pips { display: flex; flex-wrap: wrap; gap: 3px; max-width: 7rem }
+.pips i { width: 0.9rem; height: 0.4rem; border-radius: 1rem; background: #7686a055 }
+.pips .filled { background: #1f9d55 }
+.things > .comparison > .thing { flex: 1 1 13rem }
+.verdict { flex: 1 1 11rem; display: grid; justify-items: start; gap: 0.2rem; overflow-wrap: anywhere }
+.verdict q { font-size: 0.9em }
+.things > .companion { box-shadow: inset 4px 0 var(--sign) }
+.badge.not-mentioned { background: var(--sign); color: var(--navy) }

@@ -10,6 +10,16 @@ pub fn check_admin(staff: Staff) {
   if staff.role < Role.admin.rank() { fail calls.forbidden("Only an admin can do that.") }
 }
 
+// A clerk or an admin. Only this module can make one.
+pub check Clerk { pub readonly id: Text }
+
+pub fn clerk(staff: Staff) -> Clerk {
+  claim succeeds == (staff.role >= Role.clerk.rank())
+
+  if staff.role < Role.clerk.rank() { fail calls.forbidden("Only a clerk can do that.") }
+  Clerk { id: staff.id }
+}
+
 // Staff can read each object's detail, so their own word would prove nothing.
 pub fn check_traveler(user: User) {
   if user.role != Role.traveler.rank() {
@@ -49,4 +59,15 @@ pub fn own_claim(db: State, user: User, number: Int) -> Claim {
   }
 
   fail calls.not_found("You have no claim with that number.")
+}
+
+pub fn open_claim(_clerk: Clerk, stored: Private<Claim>) -> read Claim {
+  from stored
+
+  stored.read(private_rows.read_as(stored.owner)) else panic("it's read as its owner")
+}
+
+pub fn any_claim(db: State, at_desk: Clerk, number: Int) -> Claim {
+  stored = db.claims.get(number) else fail calls.not_found("There's no claim {number}.")
+  open_claim(at_desk, stored)
 }

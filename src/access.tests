@@ -34,6 +34,8 @@ test "only an admin can tell what someone's email address is" with scenarios {
 }
 
 // What a role may use is listed after `except`, so that a route that's added later is refused too.
+const refused_to_travelers = "/_calls/* except /_calls/claims/* {for_everyone}"
+
 const refused_to_officers =
   "/_calls/* except /_calls/trays/* /_calls/tray_list/* /_calls/airport/time_zones {for_everyone}"
 
@@ -58,9 +60,7 @@ fn set_up_users(name: Str) -> Customer {
   Customer {
     people: [user],
     staff: [copy admin, copy clerk],  // They may see every user's data.
-    staff_only: [
-      "/_calls/people/* /_calls/trays/* /_calls/tray_list/* /_calls/airport/set_up /_calls/airport/time_zones",
-    ],
+    staff_only: [refused_to_travelers],
     refused: [
       (signed_out, "/_calls/account/me"),
       (officer, refused_to_officers),

@@ -18,7 +18,11 @@ import ./routes
 import ./state { database }
 
 // Nothing else can look inside a saved tray or claim.
-claim never uses private_rows.read_as except [access.open_tray, access.open_own_claim]
+claim never uses private_rows.read_as except [
+  access.open_tray,
+  access.open_claim,
+  access.open_own_claim,
+]
 
 fn main() {
   system.private_file_modes()  // so that this machine's other users can't read what it saves

@@ -7,6 +7,7 @@ import ./airport
 import ./claims
 import ./people
 import ./reset
+import ./review
 import ./state { database }
 import ./tray_list
 import ./trays
@@ -25,6 +26,7 @@ pub fn add(edit router: backend.Router) {
   claims.add_routes(edit router)
   people.add_routes(edit router)
   reset.add_routes(edit router)
+  review.add_routes(edit router)
   tray_list.add_routes(edit router)
   trays.add_routes(edit router)
   backend.add_sign_out(edit router, database)

@@ -36,6 +36,14 @@ pub data Tray {
   officer_id: Text,  // who logged it
 }
 
+pub data TrayIndexes { found: store.Index<Moment> }
+
+pub TrayIndexes is store.Indexes<Int, Private<Tray>> {
+  fn add_keys(edit self, _number: Int, stored: Private<Tray>) {
+    @found.add(stored.read_for_index(@found).found.reading())
+  }
+}
+
 pub data Claim {
   traveler: Name,
   contact: Text,
@@ -55,7 +63,9 @@ pub type State {
 
   // By user id. Show these to others, and not email addresses.
   pub names: store.Table<Text, Name> = store.Table(),
-  pub trays: store.Table<Int, Private<Tray>> = store.Table(),  // by the number on its tag
+
+  // By the number on its tag.
+  pub trays: store.Table<Int, Private<Tray>, store.InMemory, TrayIndexes> = store.Table(),
   pub last_tray_number: Int = 0,
   pub claims: store.Table<Int, Private<Claim>, store.InMemory, ClaimIndexes> = store.Table(),
 

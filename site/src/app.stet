@@ -12,6 +12,7 @@ import ./my_claim_screen
 import ./my_claims_screen
 import ./people_screen
 import ./reset_screens
+import ./review_screen
 import ./sign_in { SignInForm }
 import ./tray_screens
 import ./trays_screen

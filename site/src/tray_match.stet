@@ -1,0 +1,76 @@
+// A tray, compared with a claim.
+import locale
+import ../../share/reports { Period }
+import ../../src/review { Comparison, Review, TrayMatch }
+import ./thing_icons { ThingLine }
+import ./times
+
+pub view SuggestedTray(review: Review, tray: TrayMatch) {
+  <article class="card stack match" aria-label="Tray {tray.number}">
+    <TrayHeading review={review} tray={tray}>
+      <Score count={tray.accounted_for} out_of={review.missing_count}/>
+    </TrayHeading>
+    <ul class="tray-bin things">
+      for comparison in tray.comparisons key comparison.object.id {
+        <li class="comparison" class.companion={comparison.line is none}>
+          <ThingLine thing={comparison.object}/>
+          <Verdict comparison={comparison}/>
+        </li>
+      }
+    </ul>
+    if not tray.absent.is_empty() {
+      <p class="muted absent">
+        "Not in this tray: {tray.absent.map(line => line.name()).join(", ")}"
+      </p>
+    }
+  </article>
+}
+
+pub view TrayHeading(review: Review, tray: TrayMatch, children: view()) {
+  <div class="match-heading">
+    <div>
+      <h3><a href="/trays/{tray.number}">"Tray {tray.number}"</a></h3>
+      <p class="muted">
+        "Lane {tray.lane} · {times.full(tray.found)}"
+        if not tray.shelf.is_blank() { " · Shelf {tray.shelf}" }
+      </p>
+      <p class="row timing">
+        <span class="badge" class.warning={tray.is_late}>{timing(tray, review.report.period)}</span>
+        if tray.is_other_lane { <span class="badge warning">"Not the lane they gave"</span> }
+      </p>
+    </div>
+    children()
+  </div>
+}
+
+fn timing(tray: TrayMatch, period: Period) -> Text {
+  delay = tray.found.reading() - period.end().reading()
+  if delay <= 0s { return "Found within their time range" }
+  "Found {locale.duration(delay)} after their time range"
+}
+
+// How many of the missing things a tray accounts for.
+pub view Score(count: Int, out_of: Int) {
+  <span class="score">
+    <strong>"{count} of {out_of}"</strong>
+    <span class="pips" aria-hidden="true">
+      for i in 0..out_of { <i class.filled={i < count}></i> }
+    </span>
+  </span>
+}
+
+// What the traveler said about an object, if anything.
+view Verdict(comparison: Comparison) {
+  <div class="verdict">
+    if comparison.line is some(line) {
+      if comparison.is_exact {
+        <span class="badge success">"Claimed"</span>
+      } else {
+        <span class="badge warning">"They said {line.color.word}"</span>
+      }
+      if line.is_distinctive() { <q>{line.detail}</q> }
+    } else {
+      <span class="badge not-mentioned">"Not mentioned"</span>
+    }
+  </div>
+}
