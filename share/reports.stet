@@ -13,3 +13,11 @@ pub fn Period.end(self) -> ClockTime { ClockTime { date: @date, time: @until } }
 
 // `lane` is none if they don't remember.
 pub data Report { period: Period, lane: Lane? = none, lines: Things }
+
+// How a traveler showed that an object is theirs.
+pub table Method | label: Str {
+  described      | "They described its detail"
+  unlocked       | "They unlocked or opened it"
+  named          | "It has their name, and they showed ID"
+  photo          | "They showed a photo or a receipt"
+}

@@ -122,3 +122,9 @@ svg.outline { fill: none; stroke: currentColor; stroke-width: 2; stroke-linecap:
 .verdict q { font-size: 0.9em }
 .things > .companion { box-shadow: inset 4px 0 var(--sign) }
 .badge.not-mentioned { background: var(--sign); color: var(--navy) }
+.row-action { min-width: 4.25rem; text-align: end }
+.card.verified { border-color: #1f9d55; box-shadow: 0 0 0 1px #1f9d55 }
+.accounts { display: grid; grid-template-columns: 1fr 1fr; gap: 0.75rem; margin: 0 }
+.accounts > div { padding: 0.75rem; border-radius: var(--radius); background: var(--muted); overflow-wrap: anywhere }
+.accounts dt { color: var(--muted-foreground); font-size: 0.8em; font-weight: 400 }
+.accounts dd { margin: 0.25rem 0 0 }

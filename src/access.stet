@@ -71,3 +71,16 @@ pub fn any_claim(db: State, at_desk: Clerk, number: Int) -> Claim {
   stored = db.claims.get(number) else fail calls.not_found("There's no claim {number}.")
   open_claim(at_desk, stored)
 }
+
+pub fn may_decide(db: State, at_desk: Clerk, number: Int) -> Bool {
+  db.claims.get(number)?.owner != at_desk.id
+}
+
+// A claim that this clerk may verify, or release things to.
+pub fn claim_to_decide(db: State, at_desk: Clerk, number: Int) -> Claim {
+  if not may_decide(db, at_desk, number) {
+    fail calls.forbidden("Another clerk has to handle your own claim.")
+  }
+
+  any_claim(db, at_desk, number)
+}

@@ -2,7 +2,7 @@ import server/access_test { Customer }
 import server/scenarios { anonymous }
 import server/two_worlds
 import ./account { joined, signed_in }
-import ./helpers { file_claim, log_tray, thing }
+import ./helpers { file_claim, log_tray, thing, verify_call }
 import ./main { play }
 import ./people { invited }
 import ./airport
@@ -55,8 +55,9 @@ fn set_up_users(name: Str) -> Customer {
   (leaver, leaver_id) = invited("left-{name}", :clerk)
   airport = admin.send(Server.airport.about())
   _ = admin.send(Server.airport.set_up(calls.Edit.of(airport, airport)))
-  _ = log_tray(officer, "08:00", [thing(:phone, :black, "{name}'s crack")])
-  _ = file_claim(user, "07:30", "08:00", [thing(:phone, :black, "{name}'s sticker")])
+  tray = log_tray(officer, "08:00", [thing(:phone, :black, "{name}'s crack")])
+  number = file_claim(user, "07:30", "08:00", [thing(:phone, :black, "{name}'s sticker")])
+  clerk.send(verify_call(clerk, number, tray, 1))
   Customer {
     people: [user],
     staff: [copy admin, copy clerk],  // They may see every user's data.

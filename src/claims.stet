@@ -62,6 +62,10 @@ export mutation correct(
   report = change.over(saved.report)
   if report == saved.report { return report }
 
+  if db.is_claim_verified(number) {
+    fail calls.invalid("The desk has matched this claim, so it can't be changed now.")
+  }
+
   airport.check_not_future(db, report.period.start(), now)
   saved.report = report
   saved.corrections += 1

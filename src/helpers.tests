@@ -1,13 +1,16 @@
 // What the scenes share. A scene starts on Monday 2027-03-01, just after 09:00 UTC.
+import calls { ExportCall, Seen }
 import time
 import server/scenarios { TestClient }
 import ../share/checkpoint { ClockTime, Lane }
 import ../share/reports { Period, Report }
 import ../share/things { Color, Detail, Kind, Thing, Things }
 import ./people { invited }
+import ./review
 import ./roles { Role }
 import ./trays { TrayDetails }
 import ./claims
+import ./verifying { Evidence }
 
 pub fn hired(name: Str, role: Role) -> TestClient { invited(name, role).0 }
 
@@ -48,4 +51,19 @@ pub fn report(from: Str, until: Str, lines: [Thing], lane: Lane? = none) -> Repo
 
 pub fn file_claim(traveler: TestClient, from: Str, until: Str, lines: [Thing]) -> Int {
   traveler.send(Server.claims.file(report(from, until, lines)))
+}
+
+// The call that verifies an object, with the claim and the tray as `clerk` sees them now.
+pub fn verify_call(
+  clerk: TestClient,
+  claim_number: Int,
+  tray: Int,
+  object_id: Int,
+) -> ExportCall<()> {
+  evidence = Evidence {
+    report: clerk.send(Server.review.one(claim_number, 0)).report,
+    object: clerk.send(Server.trays.one(tray)).details.objects[object_id - 1],
+  }
+
+  Server.verifying.verify(claim_number, tray, Seen.of(evidence), :described)
 }

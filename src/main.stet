@@ -22,6 +22,7 @@ claim never uses private_rows.read_as except [
   access.open_tray,
   access.open_claim,
   access.open_own_claim,
+  state.State.rules,
 ]
 
 fn main() {

@@ -9,13 +9,8 @@ pub data Search { period: Period, lane: Int?, lines: List<Thing> }
 // What's still in a tray. `found` is a reading of the airport's clock.
 pub data Candidate { number: Int, found: Moment, lane: Int, objects: List<Thing> }
 
-pub data Suggestion {
-  number: Int,
-  found: Moment,
-  pairs: List<Pair>,
-  is_late: Bool,
-  is_other_lane: Bool,
-}
+// How well one tray fits a search.
+pub data Fit { number: Int, found: Moment, pairs: List<Pair>, is_late: Bool, is_other_lane: Bool }
 
 // A tray can sit at the end of a lane for a while before anyone takes it away.
 const usual_delay = 1h
@@ -26,21 +21,27 @@ pub fn is_too_early(found: Moment, period: Period) -> Bool {
   found < period.start().reading()
 }
 
+pub fn compare(search: Search, tray: Candidate) -> Fit {
+  Fit {
+    number: tray.number,
+    found: tray.found,
+    pairs: pair_up(search.lines, tray.objects),
+    is_late: tray.found > search.period.end().reading() + usual_delay,
+    is_other_lane: search.lane is some(lane) and lane != tray.lane,
+  }
+}
+
 // Returns none if the tray isn't worth the clerk's time. Things of the right kind in the wrong
 // colors are only worth it if the time fits.
-pub fn suggest(search: Search, tray: Candidate) -> Suggestion? {
+pub fn suggest(search: Search, tray: Candidate) -> Fit? {
   if is_too_early(tray.found, search.period) { return none }
 
-  pairs = pair_up(search.lines, tray.objects)
-  is_late = tray.found > search.period.end().reading() + usual_delay
-  if pairs.is_empty() or (is_late and exact_count(pairs) == 0) { return none }
-
-  is_other_lane = search.lane is some(lane) and lane != tray.lane
-  Suggestion { number: tray.number, found: tray.found, pairs, is_late, is_other_lane }
+  fit = compare(search, tray)
+  if exact_count(fit.pairs) > 0 or not (fit.pairs.is_empty() or fit.is_late) { fit } else { none }
 }
 
 // The best tray is first.
-pub fn rank(search: Search, trays: [Candidate]) -> List<Suggestion> {
+pub fn rank(search: Search, trays: [Candidate]) -> List<Fit> {
   // A tray that was found before the traveler's time range is never suggested.
   claim every suggestion in result {
     any tray in trays {

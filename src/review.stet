@@ -1,11 +1,12 @@
 // What a clerk sees of one claim: what the traveler said, and the trays that may be theirs.
 import server/backend { Staff }
 import ../share/checkpoint { ClockTime }
-import ../share/reports { Report }
+import ../share/reports { Method, Report }
 import ../share/things { Thing }
 import ./access
+import ./account
 import ./pairing { exact_count, Pair }
-import ./ranking { Search, Suggestion }
+import ./ranking { Fit, Search }
 import ./ranking
 import ./searching
 import ./state { State }
@@ -23,8 +24,11 @@ pub data TrayMatch {
   is_other_lane: Bool,
   accounted_for: Int,
   comparisons: List<Comparison>,
-  absent: List<Thing>,  // the lines that nothing in this tray may answer
+  absent: List<Thing>,      // the lines that nothing in this tray may answer
+  other_claims: List<Int>,  // those that it has been verified for
 }
+
+pub data VerifiedTray { tray: TrayMatch, proof: Thing, method: Method, clerk: Text, at: ClockTime }
 
 pub data Review {
   number: Int,
@@ -34,16 +38,19 @@ pub data Review {
   filed: ClockTime,
   corrections: Int,
   missing_count: Int,
+  may_decide: Bool,
+  verified: List<VerifiedTray>,
   suggested: List<TrayMatch>,
   suggested_count: Int,
 }
 
 // `limit` is the most suggestions to send.
 export query one(staff: Staff, db: State, number: Int, limit: Int) -> Review {
-  saved = access.any_claim(db, access.clerk(staff), number)
+  clerk = access.clerk(staff)
+  saved = access.any_claim(db, clerk, number)
   search = searching.search_for(saved)
   trays = searching.candidates_since(db, staff, search.period.start().reading())
-  ranked = ranking.rank(search, trays)
+  ranked = ranking.rank(search, trays).filter(it => searching.is_undecided(db, number, it.number))
   Review {
     number,
     traveler: saved.traveler,
@@ -52,15 +59,47 @@ export query one(staff: Staff, db: State, number: Int, limit: Int) -> Review {
     filed: saved.filed,
     corrections: saved.corrections,
     missing_count: search.lines.size,
-    suggested: ranked[..limit.clamp(0, ranked.size)].map(it => tray_match(db, staff, search, it)),
+    may_decide: access.may_decide(db, clerk, number),
+    verified: verified_trays(db, staff, number, search),
+    suggested: ranked[..limit.clamp(0, ranked.size)].map(
+      it => tray_match(db, staff, number, search, it.number)
+    ),
     suggested_count: ranked.size,
   }
 }
 
-fn tray_match(db: State, staff: Staff, search: Search, suggestion: Suggestion) -> TrayMatch {
-  Suggestion { number, pairs, is_late, is_other_lane, .. } = suggestion
+fn verified_trays(
+  db: State,
+  staff: Staff,
+  claim_number: Int,
+  search: Search,
+) -> List<VerifiedTray> {
+  db.verifications.all().under(claim_number).to_list().map((((_, number), verification)) => {
+    proof = access.tray(db, staff, number).objects
+        .first_where(it => it.id == verification.object_id)
+      else panic("a verified object stays in its tray's record")
+
+    VerifiedTray {
+      tray: tray_match(db, staff, claim_number, search, number),
+      proof,
+      method: verification.method,
+      clerk: account.name_of(db, verification.clerk_id),
+      at: verification.at,
+    }
+  })
+}
+
+fn tray_match(
+  db: State,
+  staff: Staff,
+  claim_number: Int,
+  search: Search,
+  number: Int,
+) -> TrayMatch {
   tray = access.tray(db, staff, number)
-  objects = searching.candidate(number, tray).objects
+  candidate = searching.candidate(db, number, tray, owner: claim_number)
+  Fit { pairs, is_late, is_other_lane, .. } = ranking.compare(search, candidate)
+  verified_for = db.verifications.all_with_key(it => it.tray, number).keys().map(key => key.0)
   TrayMatch {
     number,
     lane: tray.lane,
@@ -69,8 +108,9 @@ fn tray_match(db: State, staff: Staff, search: Search, suggestion: Suggestion) -
     is_late,
     is_other_lane,
     accounted_for: exact_count(pairs),
-    comparisons: compare(search.lines, objects, pairs),
+    comparisons: compare(search.lines, candidate.objects, pairs),
     absent: search.lines.filter(line => not pairs.any(pair => pair.line_id == line.id)),
+    other_claims: verified_for.filter(other => other != claim_number),
   }
 }
 

@@ -11,6 +11,7 @@ import ./review
 import ./state { database }
 import ./tray_list
 import ./trays
+import ./verifying
 
 // To keep one user from filling the server, add `calls_per_tenant` (`stet doc OVERLOAD`).
 pub fn config() -> http.Config {
@@ -29,6 +30,7 @@ pub fn add(edit router: backend.Router) {
   review.add_routes(edit router)
   tray_list.add_routes(edit router)
   trays.add_routes(edit router)
+  verifying.add_routes(edit router)
   backend.add_sign_out(edit router, database)
   router.background(() => account_mail.send_codes(database))
   router.background(() => account_mail.send_links(database))

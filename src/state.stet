@@ -5,7 +5,7 @@ import server/private_rows { Private }
 import server/saved_state
 import server/store
 import ../share/checkpoint { ClockTime, Lane }
-import ../share/reports { Report }
+import ../share/reports { Method, Report }
 import ../share/things { Things }
 import ./roles { Role }
 import ./rules
@@ -58,6 +58,19 @@ pub ClaimIndexes is store.Indexes<Int, Private<Claim>> {
   fn add_keys(edit self, _number: Int, stored: Private<Claim>) { @owner.add(stored.owner) }
 }
 
+// A clerk's finding that one object in a tray belongs to a claim's traveler. A family may have
+// shared a tray, so it can be verified for several claims, each by a different object.
+pub data Verification { object_id: Int, method: Method, clerk_id: Text, at: ClockTime }
+
+pub data VerificationIndexes { tray: store.Index<Int>, object: store.Index<(Int, Int)> }
+
+pub VerificationIndexes is store.Indexes<(Int, Int), Verification> {
+  fn add_keys(edit self, key: (Int, Int), verification: Verification) {
+    @tray.add(key.1)
+    @object.add_unique((key.1, verification.object_id))
+  }
+}
+
 pub type State {
   pub airport: Airport = Airport {},
 
@@ -71,9 +84,25 @@ pub type State {
 
   // Claims start at 1001, so that at first nobody mixes up their numbers with those of trays.
   pub last_claim_number: Int = 1000,
+
+  // By claim and tray.
+  pub verifications: store.Table<(Int, Int), Verification, store.InMemory, VerificationIndexes> =
+    store.Table(),
 }
 
 pub State is store.Tables
+
+// The number of the claim that an object was verified for.
+pub fn State.verified_for(self, tray_number: Int, object_id: Int) -> Int? {
+  (key, _) = try @verifications.find(it => it.object, (tray_number, object_id))
+  key.0
+}
+
+pub fn State.is_tray_verified(self, number: Int) -> Bool {
+  @verifications.count_by(it => it.tray, number) > 0
+}
+
+pub fn State.is_claim_verified(self, number: Int) -> Bool { @verifications.count_under(number) > 0 }
 
 // Replaces a claim, which keeps its owner.
 pub fn State.save_claim(edit self, number: Int, take changed: Claim) {
@@ -101,12 +130,21 @@ pub State is saved_state.Stored {
   // nothing is saved.
   fn rules(before: State, after: State, edit tx: saved_state.Tx) {
     // A new table won't compile until it's listed here. Give it a rule.
-    State { airport: _, names: _, trays: _, last_tray_number: _, claims: _, last_claim_number: _ } =
-      after
+    State {
+      airport: _,
+      names: _,
+      trays: _,
+      last_tray_number: _,
+      claims: _,
+      last_claim_number: _,
+      verifications: _,
+    } = after
 
     rules.for_airport(before, after, edit tx)
     rules.for_names(before, after, edit tx)
     rules.for_trays(before, after, edit tx)
     rules.for_claims(before, after, edit tx)
+    rules.for_verifications(before, after, edit tx)
+    rules.for_evidence(before, after, edit tx)
   }
 }

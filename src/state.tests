@@ -25,10 +25,27 @@ fn put_claim(edit current: State, number: Int, owner: Str) {
   current.claims.put(number, Private(owner, sample_claim()))
 }
 
+fn put_verification(edit current: State, claim_number: Int, tray_number: Int, object_id: Int) {
+  verification = Verification {
+    object_id,
+    method: :described,
+    clerk_id: "cy",
+    at: clock_time("09:00"),
+  }
+
+  current.verifications.put((claim_number, tray_number), verification)
+}
+
+// Ann's claim is 1001 and Bo's is 1002. Tray 1's phone is verified as Ann's. Tray 2 is like tray 1,
+// and tray 3 was found too early for either claim.
 fn sample_state() -> State {
   var sample = State {}
   put_tray(edit sample, 1, sample_tray())
+  put_tray(edit sample, 2, sample_tray())
+  put_tray(edit sample, 3, Tray { ..sample_tray(), found: clock_time("07:29") })
   put_claim(edit sample, 1001, "ann")
+  put_claim(edit sample, 1002, "bo")
+  put_verification(edit sample, 1001, 1, 1)
   sample
 }
 
@@ -52,9 +69,9 @@ test "only an admin can set someone else's name" {
 }
 
 test "only staff can log or change a tray" {
-  expect is_allowed("olu", :officer, current => put_tray(edit current, 2, sample_tray()))
-  expect not is_allowed("ann", :traveler, current => put_tray(edit current, 2, sample_tray()))
-  expect not is_allowed("ann", :traveler, current => current.trays.remove(1))
+  expect is_allowed("olu", :officer, current => put_tray(edit current, 4, sample_tray()))
+  expect not is_allowed("ann", :traveler, current => put_tray(edit current, 4, sample_tray()))
+  expect not is_allowed("ann", :traveler, current => current.trays.remove(2))
 }
 
 test "only its traveler can file or change a claim" {
@@ -62,4 +79,31 @@ test "only its traveler can file or change a claim" {
   expect not is_allowed("bo", :traveler, current => put_claim(edit current, 1003, "ann"))
   expect not is_allowed("bo", :traveler, current => put_claim(edit current, 1001, "bo"))
   expect not is_allowed("ann", :traveler, current => current.claims.remove(1001))
+}
+
+test "only a clerk verifies, and never for their own claim" {
+  expect is_allowed("cy", :clerk, current => put_verification(edit current, 1002, 2, 1))
+  expect not is_allowed("olu", :officer, current => put_verification(edit current, 1002, 2, 1))
+  expect not is_allowed("bo", :admin, current => put_verification(edit current, 1002, 2, 1))
+}
+
+test "a verified object is distinctive, and wasn't found too early" {
+  (tray, object) = each((2, 2), (2, 9), (3, 1), (9, 1))
+  expect not is_allowed("cy", :clerk, current => put_verification(edit current, 1002, tray, object))
+}
+
+test "a verified claim isn't reworded" {
+  reworded = Claim { ..sample_claim(), report: report("06:00", "08:00", [thing(:hat, :red)]) }
+  expect is_allowed("bo", :traveler, current => current.save_claim(1002, reworded))
+  expect not is_allowed("ann", :traveler, current => current.save_claim(1001, reworded))
+}
+
+test "a verified tray keeps its time and its verified objects" {
+  changed = each(
+    Tray { ..sample_tray(), found: clock_time("08:01") },
+    Tray { ..sample_tray(), objects: numbered([thing(:phone, :black, "Like new")]) },
+  )
+  expect is_allowed("olu", :officer, current => put_tray(edit current, 2, changed))
+  expect not is_allowed("olu", :officer, current => put_tray(edit current, 1, changed))
+  expect not is_allowed("olu", :officer, current => current.trays.remove(1))
 }

@@ -42,12 +42,30 @@ export mutation correct(
   // A time that's left alone isn't tested again, since the airport's clock may have gone back.
   found_at = if found == saved.found { saved.found } else { time_found(db, found, now) }
   corrected = Tray { ..saved, lane, found: found_at, shelf, objects }
+  if db.is_tray_verified(number) { check_keeps_evidence(db, number, saved, corrected) }
   db.trays.put(number, Private(desk_owner, corrected))
   details_of(corrected)
 }
 
+fn check_keeps_evidence(db: State, number: Int, saved: Tray, corrected: Tray) {
+  if corrected.found != saved.found {
+    fail calls.invalid("This tray has been verified for a claim, so its time can't be changed.")
+  }
+
+  for object in saved.objects {
+    if db.verified_for(number, object.id) is some(claim_number)
+        and not corrected.objects.has(object) {
+      fail calls.invalid("{object.name()} belongs to claim {claim_number}, so it can't be changed.")
+    }
+  }
+}
+
 export mutation delete(staff: Staff, edit db: State, number: Int, seen: Seen<TrayDetails>) {
   seen.check_unchanged(details_of(access.tray(db, staff, number)))
+  if db.is_tray_verified(number) {
+    fail calls.invalid("This tray has been verified for a claim, so it can't be deleted.")
+  }
+
   db.trays.remove(number)
 }
 

@@ -4,6 +4,7 @@ import ./layout { Fact, Shell }
 import ./thing_icons { ThingLine }
 import ./times
 import ./tray_match { SuggestedTray }
+import ./verified_tray { VerifiedTrayCard }
 
 const trays_at_a_time = 5
 
@@ -20,6 +21,9 @@ view ReviewScreen(number: Int, edit limit: Int = 5) at "/desk/{number}" in Shell
   <div class="workbench">
     <aside class="stack"><Reported review={@review}/></aside>
     <div class="stack">
+      for verified in @review.verified key verified.tray.number {
+        <VerifiedTrayCard review={@review} verified={verified}/>
+      }
       <Suggestions review={@review} on.more={@limit = @review.suggested.size + trays_at_a_time}/>
     </div>
   </div>

@@ -4,6 +4,7 @@ import ../../share/reports { Period }
 import ../../src/review { Comparison, Review, TrayMatch }
 import ./thing_icons { ThingLine }
 import ./times
+import ./verify_dialog { VerifyButton }
 
 pub view SuggestedTray(review: Review, tray: TrayMatch) {
   <article class="card stack match" aria-label="Tray {tray.number}">
@@ -15,12 +16,24 @@ pub view SuggestedTray(review: Review, tray: TrayMatch) {
         <li class="comparison" class.companion={comparison.line is none}>
           <ThingLine thing={comparison.object}/>
           <Verdict comparison={comparison}/>
+          <div class="row-action">
+            if review.may_decide and comparison.object.is_distinctive() {
+              <VerifyButton review={review} tray_number={tray.number} comparison={comparison}/>
+            }
+          </div>
         </li>
       }
     </ul>
     if not tray.absent.is_empty() {
       <p class="muted absent">
         "Not in this tray: {tray.absent.map(line => line.name()).join(", ")}"
+      </p>
+    }
+    if not tray.comparisons.any(it => it.object.is_distinctive()) {
+      <p class="muted">
+        "Nothing here is distinctive yet. Inspect the objects, and "
+        <a href="/trays/{tray.number}/edit">"add a detail"</a>
+        " to verify."
       </p>
     }
   </article>
@@ -37,6 +50,9 @@ pub view TrayHeading(review: Review, tray: TrayMatch, children: view()) {
       <p class="row timing">
         <span class="badge" class.warning={tray.is_late}>{timing(tray, review.report.period)}</span>
         if tray.is_other_lane { <span class="badge warning">"Not the lane they gave"</span> }
+        for other in tray.other_claims {
+          <a class="badge warning" href="/desk/{other}">"Verified for claim {other}"</a>
+        }
       </p>
     </div>
     children()
@@ -60,7 +76,7 @@ pub view Score(count: Int, out_of: Int) {
 }
 
 // What the traveler said about an object, if anything.
-view Verdict(comparison: Comparison) {
+pub view Verdict(comparison: Comparison) {
   <div class="verdict">
     if comparison.line is some(line) {
       if comparison.is_exact {

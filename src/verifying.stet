@@ -1,0 +1,77 @@
+// A clerk verifies one distinctive object, which ties its whole tray to a claim.
+import calls { Seen }
+import server/backend { Now, Staff, Tx }
+import ../share/reports { Method, Report }
+import ../share/things { Thing }
+import ./access
+import ./airport
+import ./ranking
+import ./searching
+import ./state { State, Verification }
+
+// What the clerk compared. If either side has changed since, they have to look again.
+pub data Evidence { report: Report, object: Thing }
+
+export mutation verify(
+  staff: Staff,
+  now: Now,
+  edit db: State,
+  edit tx: Tx,
+  claim_number: Int,
+  tray_number: Int,
+  seen: Seen<Evidence>,
+  method: Method,
+) {
+  saved = access.claim_to_decide(db, access.clerk(staff), claim_number)
+  tray = access.tray(db, staff, tray_number)
+  object = tray.objects.first_where(it => it.id == seen.value.object.id)
+    else fail calls.invalid("That object is no longer listed in tray {tray_number}.")
+  seen.check_unchanged(Evidence { report: saved.report, object })
+  check_can_prove(db, claim_number, tray_number, object)
+
+  if ranking.is_too_early(tray.found.reading(), saved.report.period) {
+    fail calls.invalid("Tray {tray_number} was found before the traveler passed through.")
+  }
+
+  candidate = searching.candidate(db, tray_number, tray)
+  if ranking.suggest(searching.search_for(saved), candidate) is none {
+    fail calls.invalid("Tray {tray_number} isn't suggested for this claim.")
+  }
+
+  db.verifications.insert((claim_number, tray_number), Verification {
+    object_id: object.id,
+    method,
+    clerk_id: tx.user_id,
+    at: airport.clock(db, now),
+  })
+}
+
+fn check_can_prove(db: State, claim_number: Int, tray_number: Int, object: Thing) {
+  if db.verifications.has((claim_number, tray_number)) {
+    fail calls.invalid("Tray {tray_number} has already been verified for this claim.")
+  }
+
+  if db.verified_for(tray_number, object.id) is some(other) {
+    fail calls.invalid("That object has been verified for claim {other}.")
+  }
+
+  if not object.is_distinctive() {
+    fail calls.invalid("Choose an object that has a detail which only its owner would know.")
+  }
+}
+
+// `object_id` is the object that the clerk saw as verified, so a newer verification isn't undone.
+export mutation undo(
+  staff: Staff,
+  edit db: State,
+  claim_number: Int,
+  tray_number: Int,
+  object_id: Int,
+) {
+  _ = access.claim_to_decide(db, access.clerk(staff), claim_number)
+  if db.verifications.get((claim_number, tray_number))?.object_id != object_id {
+    fail calls.invalid("Another clerk has already undone that verification.")
+  }
+
+  db.verifications.remove((claim_number, tray_number))
+}

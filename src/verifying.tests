@@ -1,0 +1,126 @@
+import calls { Edit, Seen }
+import tasks
+import test_tabs { css }
+import server/scenarios
+import ./account { joined, signed_in }
+import ./claims
+import ./helpers { clock_time, file_claim, hired, log_tray, numbered, report, thing, verify_call }
+import ./main { play }
+import ./people { invited }
+import ./trays { TrayDetails }
+import ./review
+
+with scenarios
+
+const phone = thing(:phone, :black, "Cracked corner")
+const belt = thing(:belt, :brown)
+
+test "only a distinctive object in a suggested tray can be verified, and only by a clerk" {
+  play(() => {
+    (cy, ann) = (hired("cy", :clerk), joined("ann"))
+    (early, right) = (log_tray(cy, "06:59", [phone]), log_tray(cy, "07:10", [phone, belt]))
+    unrelated = log_tray(cy, "07:10", [thing(:hat, :red, "A feather")])
+    number = file_claim(ann, "07:00", "07:30", [phone, belt])
+    expect cy.send(verify_call(cy, number, early, 1)) fails e and e.message.contains("found before")
+    expect cy.send(verify_call(cy, number, unrelated, 1)) fails e
+      and e.message.contains("isn't suggested")
+    expect cy.send(verify_call(cy, number, right, 2)) fails e
+      and e.message.contains("only its owner")
+
+    call = verify_call(cy, number, right, 1)
+    expect ann.send(call) fails e and e.kind is :forbidden
+    expect hired("olu", :officer).send(call) fails e and e.kind is :forbidden
+    cy.send(call)
+    expect cy.send(call) fails e and e.message.contains("already been verified")
+  })
+}
+
+test "a traveler who becomes a clerk can't verify or change their own claim" {
+  play(() => {
+    ((ann, ann_id), admin) = (invited("ann"), signed_in("admin"))
+    (tray, number) = (log_tray(admin, "07:10", [phone]), file_claim(ann, "07:00", "07:30", [phone]))
+    admin.send(Server.people.set_role(ann_id, :clerk))
+    expect not ann.send(Server.review.one(number, 5)).may_decide
+    expect ann.send(verify_call(ann, number, tray, 1)) fails e
+      and e.message.contains("your own claim")
+
+    change = Edit.of(report("07:00", "07:30", [phone]), report("07:00", "07:30", [belt]))
+    expect ann.send(Server.claims.correct(number, change)) fails e and e.kind is :forbidden
+  })
+}
+
+test "of three clerks who verify one phone for three claims at once, one succeeds" {
+  play(() => {
+    clerks = ["cy", "di", "ed"].map(name => hired(name, :clerk))
+    tray = log_tray(clerks[0], "07:10", [phone])
+    numbers = ["ann", "bo", "flo"].map(name => file_claim(joined(name), "07:00", "07:30", [phone]))
+    sent = numbers.map(number => verify_call(clerks[0], number, tray, 1))
+    replies = tasks.map_index(3, i => clerks[i].post_call(sent[i]))
+    expect replies.count(reply => reply.status() == 200) == 1
+    expect replies.count(reply => reply.contains("has been verified for claim")) == 2
+  })
+}
+
+test "a claim that changes while the clerk reads it isn't verified, and then can't change" {
+  play(() => {
+    (cy, ann) = (hired("cy", :clerk), joined("ann"))
+    (tray, number) = (log_tray(cy, "07:10", [phone]), file_claim(ann, "07:00", "07:30", [phone]))
+    (first, second) = (report("07:00", "07:30", [phone]), report("07:00", "07:30", [phone, belt]))
+    out_of_date = verify_call(cy, number, tray, 1)
+    _ = ann.send(Server.claims.correct(number, Edit.of(first, second)))
+    expect cy.send(out_of_date) fails e and e.code == "changed_elsewhere"
+
+    cy.send(verify_call(cy, number, tray, 1))
+    expect ann.send(Server.claims.correct(number, Edit.of(second, first))) fails e
+      and e.message.contains("can't be changed now")
+  })
+}
+
+test "a verified tray keeps its time and its verified object, but the rest can be corrected" {
+  play(() => {
+    cy = hired("cy", :clerk)
+    tray = log_tray(cy, "07:10", [phone, belt])
+    cy.send(verify_call(cy, file_claim(joined("ann"), "07:00", "07:30", [phone]), tray, 1))
+    seen = cy.send(Server.trays.one(tray)).details
+    var retimed = copy seen, reworded = copy seen, harmless = copy seen
+    retimed.found = clock_time("06:00")
+    reworded.objects = numbered([thing(:phone, :black, "Like new"), belt])
+    harmless.objects = numbered([phone, thing(:belt, :black)])
+
+    expect cy.send(Server.trays.correct(tray, Edit.of(seen, retimed))) fails e
+      and e.message.contains("its time")
+    expect cy.send(Server.trays.correct(tray, Edit.of(seen, reworded))) fails e
+      and e.message.contains("Black phone")
+    expect cy.send(Server.trays.delete(tray, Seen.of(seen))) fails e
+      and e.message.contains("can't be deleted")
+    expect cy.send(Server.trays.correct(tray, Edit.of(seen, harmless))) == harmless
+  })
+}
+
+// ## Through the page
+
+test "a verified object isn't offered to another claim until that's undone" with test_tabs {
+  play(() => {
+    cy = hired("cy", :clerk)
+    _ = log_tray(cy, "07:10", [phone, belt])
+    anns = file_claim(joined("ann"), "07:00", "07:30", [thing(:phone, :black, "It has a crack")])
+    bos = file_claim(joined("bo"), "07:00", "07:30", [phone, belt])
+    tab = cy.open_tab("/desk/{anns}")
+    expect not tab.is_visible("Verify Brown belt in tray 1")
+    tab.click("Verify Black phone in tray 1")
+    expect tab.texts(css(".accounts dd")) == ["Cracked corner", "It has a crack"]
+    tab.click("They unlocked or opened it")
+    tab.click("It's theirs")
+    expect tab.has_text(css(".proof"), "Black phone: They unlocked or opened it. Checked by cy")
+    expect tab.count(css(".match")) == 0
+
+    other = cy.open_tab("/desk/{bos}")
+    expect other.texts(css(".comparison strong")) == ["Brown belt"]
+    expect other.is_visible("Verified for claim 1001")
+    expect other.has_text(css(".match"), "Nothing here is distinctive")
+
+    tab.click("Undo verification")
+    other.reload()
+    expect other.texts(css(".score strong")) == ["2 of 2"]
+  })
+}
