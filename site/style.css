@@ -128,3 +128,8 @@ svg.outline { fill: none; stroke: currentColor; stroke-width: 2; stroke-linecap:
 .accounts > div { padding: 0.75rem; border-radius: var(--radius); background: var(--muted); overflow-wrap: anywhere }
 .accounts dt { color: var(--muted-foreground); font-size: 0.8em; font-weight: 400 }
 .accounts dd { margin: 0.25rem 0 0 }
+.pick { flex: 1 1 15rem; display: flex; align-items: center; gap: 0.7rem; cursor: pointer }
+.line-choice { flex: 1 0 100%; display: flex; align-items: center; gap: 0.5rem; white-space: nowrap }
+.line-choice select { min-width: 0 }
+.lines > li { flex-wrap: nowrap }
+.lines .badge { flex: none }

@@ -2,7 +2,7 @@ import server/access_test { Customer }
 import server/scenarios { anonymous }
 import server/two_worlds
 import ./account { joined, signed_in }
-import ./helpers { file_claim, log_tray, thing, verify_call }
+import ./helpers { file_claim, log_tray, release_call, thing, verify_call }
 import ./main { play }
 import ./people { invited }
 import ./airport
@@ -55,9 +55,10 @@ fn set_up_users(name: Str) -> Customer {
   (leaver, leaver_id) = invited("left-{name}", :clerk)
   airport = admin.send(Server.airport.about())
   _ = admin.send(Server.airport.set_up(calls.Edit.of(airport, airport)))
-  tray = log_tray(officer, "08:00", [thing(:phone, :black, "{name}'s crack")])
+  tray = log_tray(officer, "08:00", [thing(:phone, :black, "{name}'s crack"), thing(:belt, :red)])
   number = file_claim(user, "07:30", "08:00", [thing(:phone, :black, "{name}'s sticker")])
   clerk.send(verify_call(clerk, number, tray, 1))
+  clerk.send(release_call(clerk, number, tray, [(2, none)]))
   Customer {
     people: [user],
     staff: [copy admin, copy clerk],  // They may see every user's data.

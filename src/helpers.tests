@@ -5,6 +5,7 @@ import server/scenarios { TestClient }
 import ../share/checkpoint { ClockTime, Lane }
 import ../share/reports { Period, Report }
 import ../share/things { Color, Detail, Kind, Thing, Things }
+import ./handover { Pick }
 import ./people { invited }
 import ./review
 import ./roles { Role }
@@ -66,4 +67,17 @@ pub fn verify_call(
   }
 
   Server.verifying.verify(claim_number, tray, Seen.of(evidence), :described)
+}
+
+// The call that releases objects as `clerk` sees them now. Each pick is an object's id and a
+// line's.
+pub fn release_call(
+  clerk: TestClient,
+  claim_number: Int,
+  tray: Int,
+  ids: [(Int, Int?)],
+) -> ExportCall<()> {
+  objects = clerk.send(Server.trays.one(tray)).details.objects
+  picks = ids.map(((object_id, line_id)) => Pick { object: objects[object_id - 1], line_id })
+  Server.handover.release(claim_number, tray, picks)
 }

@@ -8,6 +8,7 @@ import ./account
 import ./pairing { exact_count, Pair }
 import ./ranking { Fit, Search }
 import ./ranking
+import ./receipts { Returned }
 import ./searching
 import ./state { State }
 
@@ -28,7 +29,14 @@ pub data TrayMatch {
   other_claims: List<Int>,  // those that it has been verified for
 }
 
-pub data VerifiedTray { tray: TrayMatch, proof: Thing, method: Method, clerk: Text, at: ClockTime }
+pub data VerifiedTray {
+  tray: TrayMatch,
+  proof: Thing,
+  method: Method,
+  clerk: Text,
+  at: ClockTime,
+  has_handed_over: Bool,
+}
 
 pub data Review {
   number: Int,
@@ -37,7 +45,8 @@ pub data Review {
   report: Report,
   filed: ClockTime,
   corrections: Int,
-  missing_count: Int,
+  missing: List<Thing>,
+  returned: List<Returned>,
   may_decide: Bool,
   verified: List<VerifiedTray>,
   suggested: List<TrayMatch>,
@@ -48,7 +57,7 @@ pub data Review {
 export query one(staff: Staff, db: State, number: Int, limit: Int) -> Review {
   clerk = access.clerk(staff)
   saved = access.any_claim(db, clerk, number)
-  search = searching.search_for(saved)
+  search = searching.search_for(db, number, saved)
   trays = searching.candidates_since(db, staff, search.period.start().reading())
   ranked = ranking.rank(search, trays).filter(it => searching.is_undecided(db, number, it.number))
   Review {
@@ -58,7 +67,8 @@ export query one(staff: Staff, db: State, number: Int, limit: Int) -> Review {
     report: saved.report,
     filed: saved.filed,
     corrections: saved.corrections,
-    missing_count: search.lines.size,
+    missing: search.lines,
+    returned: receipts.for_claim(db, number),
     may_decide: access.may_decide(db, clerk, number),
     verified: verified_trays(db, staff, number, search),
     suggested: ranked[..limit.clamp(0, ranked.size)].map(
@@ -85,6 +95,7 @@ fn verified_trays(
       method: verification.method,
       clerk: account.name_of(db, verification.clerk_id),
       at: verification.at,
+      has_handed_over: db.has_handed_over(claim_number, number),
     }
   })
 }

@@ -5,6 +5,7 @@ import ./account
 import ./account_mail
 import ./airport
 import ./claims
+import ./handover
 import ./people
 import ./reset
 import ./review
@@ -25,6 +26,7 @@ pub fn add(edit router: backend.Router) {
   account.add_routes(edit router)
   airport.add_routes(edit router)
   claims.add_routes(edit router)
+  handover.add_routes(edit router)
   people.add_routes(edit router)
   reset.add_routes(edit router)
   review.add_routes(edit router)

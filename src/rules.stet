@@ -3,7 +3,7 @@
 import server/private_rows { Private }
 import server/saved_state { Tx }
 import ./roles { Role }
-import ./state { State, Verification }
+import ./state { Release, State, Verification }
 
 pub fn for_airport(before: State, after: State, edit tx: Tx) {
   by_admin = after.airport == before.airport or tx.role >= Role.admin.rank()
@@ -43,7 +43,10 @@ pub fn for_verifications(before: State, after: State, edit tx: Tx) {
     is_sound(after, key.0, key.1, verification)
   })
 
-  tx.guard_rule("a verified object is distinctive, and wasn't found too early", are_sound)
+  tx.guard_rule(
+    "a verified object is distinctive, is still here, and wasn't found too early",
+    are_sound,
+  )
 }
 
 fn is_sound(db: State, claim_number: Int, tray_number: Int, verification: Verification) -> Bool {
@@ -51,6 +54,7 @@ fn is_sound(db: State, claim_number: Int, tray_number: Int, verification: Verifi
   stored_tray = db.trays.get(tray_number) else return false
   (period, tray) = (inside(stored_claim).report.period, inside(stored_tray))
   tray.found.reading() >= period.start().reading()
+    and not db.releases.has((tray_number, verification.object_id))
     and tray.objects.any(it => it.id == verification.object_id and it.is_distinctive())
 }
 
@@ -68,11 +72,59 @@ pub fn for_evidence(before: State, after: State, edit tx: Tx) {
     if not before.is_tray_verified(number) { return true }
     now = new_row else return false
     inside(now).found == inside(was).found and inside(was).objects.all(object => {
-      before.verified_for(number, object.id) is none or inside(now).objects.has(object)
+      before.belongs_to(number, object.id) is none or inside(now).objects.has(object)
     })
   })
 
-  tx.guard_rule("a verified tray keeps its time and its verified objects", trays_stay)
+  tx.guard_rule("a verified tray keeps its time, and the objects that have an owner", trays_stay)
+
+  verifications_stay = after.verifications.all_changes(before.verifications, (key, _, _) => {
+    not before.has_handed_over(key.0, key.1)
+  })
+
+  tx.guard_rule("a verification stays once something has been released by it", verifications_stay)
+}
+
+pub fn for_releases(before: State, after: State, edit tx: Tx) {
+  // An object's release is saved under the object, so this is what stops a second one.
+  are_final = after.releases.all_old_rows(before.releases, _ => false)
+  tx.guard_rule("no object is released to two claims", are_final)
+
+  by_other_clerk = after.releases.all_new_values(
+    before.releases,
+    it => it.claim_number,
+    number => {
+      tx.role >= Role.clerk.rank() and before.claims.get(number)?.owner != tx.user_id
+    },
+  )
+  tx.guard_rule("only a clerk releases, and never to their own claim", by_other_clerk)
+
+  are_verified = after.releases.all_changes(before.releases, (key, _, new_row) => {
+    number = new_row?.claim_number else return true
+    before.verifications.has((number, key.0))
+      and (before.verified_for(key.0, key.1) else number) == number
+  })
+
+  tx.guard_rule(
+    "a release is from a verified tray, and not of another's verified object",
+    are_verified,
+  )
+
+  are_real = after.releases.all_changes(before.releases, (key, _, new_row) => {
+    release = new_row else return true
+    is_real(before, key.0, key.1, release)
+  })
+
+  tx.guard_rule("a release is of an object in the tray, for a line of its kind or none", are_real)
+}
+
+fn is_real(db: State, tray_number: Int, object_id: Int, release: Release) -> Bool {
+  stored_claim = db.claims.get(release.claim_number) else return false
+  stored_tray = db.trays.get(tray_number) else return false
+  (lines, objects) = (inside(stored_claim).report.lines, inside(stored_tray).objects)
+  objects.any(it => it.id == object_id and it.kind == release.kind and it.color == release.color)
+    and (release.line_id is none
+      or lines.any(it => it.id == release.line_id and it.kind == release.kind))
 }
 
 // The rules answer nobody, so they may look inside any row. This isn't public, so no export can.

@@ -4,17 +4,21 @@ import ./access
 import ./ranking { Candidate, Search }
 import ./state { Claim, State, Tray }
 
-pub fn search_for(saved: Claim) -> Search {
-  Search { period: saved.report.period, lane: saved.report.lane, lines: saved.report.lines }
+pub fn search_for(db: State, number: Int, saved: Claim) -> Search {
+  lines = saved.report.lines.filter(line => not db.is_line_satisfied(number, line.id))
+  Search { period: saved.report.period, lane: saved.report.lane, lines }
 }
 
-// Leaves out the objects that are verified as someone's, unless that's the claim numbered `owner`.
+// Has the objects that nobody is known to own. If the tray is verified for the claim numbered
+// `owner`, that object comes before them, so that it gets its line ahead of any that looks like it.
 pub fn candidate(db: State, number: Int, tray: Tray, owner: Int? = none) -> Candidate {
-  objects = tray.objects.filter(object => {
-    verified_for = db.verified_for(number, object.id)
-    verified_for is none or verified_for == owner
+  proof = tray.objects.filter(object => {
+    owner is not none
+      and db.verified_for(number, object.id) == owner
+      and not db.releases.has((number, object.id))
   })
 
+  objects = proof + tray.objects.filter(object => db.belongs_to(number, object.id) is none)
   Candidate { number, found: tray.found.reading(), lane: tray.lane, objects }
 }
 

@@ -6,7 +6,7 @@ import server/saved_state
 import server/store
 import ../share/checkpoint { ClockTime, Lane }
 import ../share/reports { Method, Report }
-import ../share/things { Things }
+import ../share/things { Color, Kind, Things }
 import ./roles { Role }
 import ./rules
 
@@ -71,6 +71,31 @@ pub VerificationIndexes is store.Indexes<(Int, Int), Verification> {
   }
 }
 
+// An object that went back to a traveler. Its kind and color are copied, so that their receipt
+// needs nothing from the tray.
+pub data Release {
+  claim_number: Int,
+  line_id: Int?,  // It's none for a companion.
+  kind: Kind,
+  color: Color,
+  clerk_id: Text,
+  at: ClockTime,
+}
+
+pub data ReleaseIndexes {
+  claimed_by: store.Index<Int>,
+  claim_and_tray: store.Index<(Int, Int)>,
+  line: store.Index<(Int, Int)>,
+}
+
+pub ReleaseIndexes is store.Indexes<(Int, Int), Release> {
+  fn add_keys(edit self, key: (Int, Int), release: Release) {
+    @claimed_by.add(release.claim_number)
+    @claim_and_tray.add((release.claim_number, key.0))
+    if release.line_id is some(line_id) { @line.add_unique((release.claim_number, line_id)) }
+  }
+}
+
 pub type State {
   pub airport: Airport = Airport {},
 
@@ -88,6 +113,9 @@ pub type State {
   // By claim and tray.
   pub verifications: store.Table<(Int, Int), Verification, store.InMemory, VerificationIndexes> =
     store.Table(),
+
+  // By tray and object, so an object has at most one.
+  pub releases: store.Table<(Int, Int), Release, store.InMemory, ReleaseIndexes> = store.Table(),
 }
 
 pub State is store.Tables
@@ -96,6 +124,21 @@ pub State is store.Tables
 pub fn State.verified_for(self, tray_number: Int, object_id: Int) -> Int? {
   (key, _) = try @verifications.find(it => it.object, (tray_number, object_id))
   key.0
+}
+
+// The number of the claim that an object was released to, or else verified for.
+pub fn State.belongs_to(self, tray_number: Int, object_id: Int) -> Int? {
+  if @releases.get((tray_number, object_id)) is some(release) { return release.claim_number }
+  @verified_for(tray_number, object_id)
+}
+
+pub fn State.is_line_satisfied(self, claim_number: Int, line_id: Int) -> Bool {
+  @releases.count_by(it => it.line, (claim_number, line_id)) > 0
+}
+
+// Whether anything in a tray has gone to a claim.
+pub fn State.has_handed_over(self, claim_number: Int, tray_number: Int) -> Bool {
+  @releases.count_by(it => it.claim_and_tray, (claim_number, tray_number)) > 0
 }
 
 pub fn State.is_tray_verified(self, number: Int) -> Bool {
@@ -138,6 +181,7 @@ pub State is saved_state.Stored {
       claims: _,
       last_claim_number: _,
       verifications: _,
+      releases: _,
     } = after
 
     rules.for_airport(before, after, edit tx)
@@ -146,5 +190,6 @@ pub State is saved_state.Stored {
     rules.for_claims(before, after, edit tx)
     rules.for_verifications(before, after, edit tx)
     rules.for_evidence(before, after, edit tx)
+    rules.for_releases(before, after, edit tx)
   }
 }

@@ -36,8 +36,22 @@ fn put_verification(edit current: State, claim_number: Int, tray_number: Int, ob
   current.verifications.put((claim_number, tray_number), verification)
 }
 
+// Releases a tray's phone, which is object 1, or else its belt.
+fn put_release(edit current: State, claim_number: Int, key: (Int, Int), line_id: Int?) {
+  object = if key.1 == 1 { thing(:phone, :black) } else { thing(:belt, :brown) }
+  current.releases.put(key, Release {
+    claim_number,
+    line_id,
+    kind: object.kind,
+    color: object.color,
+    clerk_id: "cy",
+    at: clock_time("09:00"),
+  })
+}
+
 // Ann's claim is 1001 and Bo's is 1002. Tray 1's phone is verified as Ann's. Tray 2 is like tray 1,
-// and tray 3 was found too early for either claim.
+// and tray 3 was found too early for either claim. Tray 5 is verified for both, and Ann has its
+// belt.
 fn sample_state() -> State {
   var sample = State {}
   put_tray(edit sample, 1, sample_tray())
@@ -46,6 +60,14 @@ fn sample_state() -> State {
   put_claim(edit sample, 1001, "ann")
   put_claim(edit sample, 1002, "bo")
   put_verification(edit sample, 1001, 1, 1)
+  objects = numbered([
+    thing(:phone, :black, "Cracked"), thing(:belt, :brown, "Studs"), thing(:belt, :brown, "Long"),
+  ])
+  put_tray(edit sample, 5, Tray { ..sample_tray(), objects })
+  put_verification(edit sample, 1001, 5, 1)
+  put_verification(edit sample, 1002, 5, 3)
+  put_release(edit sample, 1001, (5, 2), none)
+  put_claim(edit sample, 1004, "di")
   sample
 }
 
@@ -87,18 +109,18 @@ test "only a clerk verifies, and never for their own claim" {
   expect not is_allowed("bo", :admin, current => put_verification(edit current, 1002, 2, 1))
 }
 
-test "a verified object is distinctive, and wasn't found too early" {
-  (tray, object) = each((2, 2), (2, 9), (3, 1), (9, 1))
-  expect not is_allowed("cy", :clerk, current => put_verification(edit current, 1002, tray, object))
+test "a verified object is distinctive, is still here, and wasn't found too early" {
+  (tray, object) = each((2, 2), (2, 9), (3, 1), (9, 1), (5, 2))
+  expect not is_allowed("cy", :clerk, current => put_verification(edit current, 1004, tray, object))
 }
 
 test "a verified claim isn't reworded" {
   reworded = Claim { ..sample_claim(), report: report("06:00", "08:00", [thing(:hat, :red)]) }
-  expect is_allowed("bo", :traveler, current => current.save_claim(1002, reworded))
+  expect is_allowed("di", :traveler, current => current.save_claim(1004, reworded))
   expect not is_allowed("ann", :traveler, current => current.save_claim(1001, reworded))
 }
 
-test "a verified tray keeps its time and its verified objects" {
+test "a verified tray keeps its time, and the objects that have an owner" {
   changed = each(
     Tray { ..sample_tray(), found: clock_time("08:01") },
     Tray { ..sample_tray(), objects: numbered([thing(:phone, :black, "Like new")]) },
@@ -106,4 +128,34 @@ test "a verified tray keeps its time and its verified objects" {
   expect is_allowed("olu", :officer, current => put_tray(edit current, 2, changed))
   expect not is_allowed("olu", :officer, current => put_tray(edit current, 1, changed))
   expect not is_allowed("olu", :officer, current => current.trays.remove(1))
+}
+
+test "a verification stays once something has been released by it" {
+  expect is_allowed("cy", :clerk, current => current.verifications.remove((1002, 5)))
+  expect not is_allowed("cy", :clerk, current => current.verifications.remove((1001, 5)))
+}
+
+test "no object is released to two claims" {
+  expect not is_allowed("cy", :admin, current => put_release(edit current, 1002, (5, 2), none))
+  expect not is_allowed("cy", :admin, current => current.releases.remove((5, 2)))
+}
+
+test "only a clerk releases, and never to their own claim" {
+  expect is_allowed("cy", :clerk, current => put_release(edit current, 1001, (1, 2), 2))
+  expect not is_allowed("olu", :officer, current => put_release(edit current, 1001, (1, 2), 2))
+  expect not is_allowed("ann", :clerk, current => put_release(edit current, 1001, (1, 2), 2))
+}
+
+test "a release is from a verified tray, and not of another's verified object" {
+  key = each((1, 2), (5, 1))
+  expect not is_allowed("cy", :clerk, current => put_release(edit current, 1002, key, none))
+}
+
+test "a release is of an object in the tray, for a line of its kind or none" {
+  expect not is_allowed("cy", :clerk, current => put_release(edit current, 1001, (1, 9), none))
+  expect not is_allowed(
+    "cy",
+    :clerk,
+    current => put_release(edit current, 1001, (1, 2), each(1, 9)),
+  )
 }

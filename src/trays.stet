@@ -53,7 +53,7 @@ fn check_keeps_evidence(db: State, number: Int, saved: Tray, corrected: Tray) {
   }
 
   for object in saved.objects {
-    if db.verified_for(number, object.id) is some(claim_number)
+    if db.belongs_to(number, object.id) is some(claim_number)
         and not corrected.objects.has(object) {
       fail calls.invalid("{object.name()} belongs to claim {claim_number}, so it can't be changed.")
     }

@@ -34,7 +34,7 @@ export mutation verify(
   }
 
   candidate = searching.candidate(db, tray_number, tray)
-  if ranking.suggest(searching.search_for(saved), candidate) is none {
+  if ranking.suggest(searching.search_for(db, claim_number, saved), candidate) is none {
     fail calls.invalid("Tray {tray_number} isn't suggested for this claim.")
   }
 
@@ -49,6 +49,10 @@ export mutation verify(
 fn check_can_prove(db: State, claim_number: Int, tray_number: Int, object: Thing) {
   if db.verifications.has((claim_number, tray_number)) {
     fail calls.invalid("Tray {tray_number} has already been verified for this claim.")
+  }
+
+  if db.releases.get((tray_number, object.id)) is some(release) {
+    fail calls.invalid("That object has been returned, to claim {release.claim_number}.")
   }
 
   if db.verified_for(tray_number, object.id) is some(other) {
@@ -71,6 +75,10 @@ export mutation undo(
   _ = access.claim_to_decide(db, access.clerk(staff), claim_number)
   if db.verifications.get((claim_number, tray_number))?.object_id != object_id {
     fail calls.invalid("Another clerk has already undone that verification.")
+  }
+
+  if db.has_handed_over(claim_number, tray_number) {
+    fail calls.invalid("Things have been returned from this tray, so that can't be undone.")
   }
 
   db.verifications.remove((claim_number, tray_number))

@@ -1,7 +1,7 @@
 // Where a clerk works on one claim.
 import ../../src/review { Review }
 import ./layout { Fact, Shell }
-import ./thing_icons { ThingLine }
+import ./receipt { Lines, Receipt }
 import ./times
 import ./tray_match { SuggestedTray }
 import ./verified_tray { VerifiedTrayCard }
@@ -19,11 +19,14 @@ view ReviewScreen(number: Int, edit limit: Int = 5) at "/desk/{number}" in Shell
     </hgroup>
   </header>
   <div class="workbench">
-    <aside class="stack"><Reported review={@review}/></aside>
+    <aside class="stack">
+      <Reported review={@review}/>
+    </aside>
     <div class="stack">
       for verified in @review.verified key verified.tray.number {
         <VerifiedTrayCard review={@review} verified={verified}/>
       }
+      <Receipt returned={@review.returned}/>
       <Suggestions review={@review} on.more={@limit = @review.suggested.size + trays_at_a_time}/>
     </div>
   </div>
@@ -32,9 +35,7 @@ view ReviewScreen(number: Int, edit limit: Int = 5) at "/desk/{number}" in Shell
 view Reported(review: Review) {
   <div class="card stack">
     <h2>"What they reported"</h2>
-    <ul class="things plain-rows" aria-label="What they reported">
-      for line in review.report.lines { <li><ThingLine thing={line}/></li> }
-    </ul>
+    <Lines lines={review.report.lines} returned={review.returned}/>
     <dl class="facts">
       <Fact label="Passed through">{times.passage(review.report)}</Fact>
       <Fact label="Filed">{times.full(review.filed)}</Fact>

@@ -9,7 +9,7 @@ import ./verify_dialog { VerifyButton }
 pub view SuggestedTray(review: Review, tray: TrayMatch) {
   <article class="card stack match" aria-label="Tray {tray.number}">
     <TrayHeading review={review} tray={tray}>
-      <Score count={tray.accounted_for} out_of={review.missing_count}/>
+      <Score count={tray.accounted_for} out_of={review.missing.size}/>
     </TrayHeading>
     <ul class="tray-bin things">
       for comparison in tray.comparisons key comparison.object.id {

@@ -1,9 +1,9 @@
 // A tray that has been verified for a claim.
 import icons { Icon }
 import ../../src/review { Review, VerifiedTray }
-import ./thing_icons { ThingLine }
+import ./handover_form { HandoverForm }
 import ./times
-import ./tray_match { TrayHeading, Verdict }
+import ./tray_match { TrayHeading }
 import ../../src/verifying
 
 pub view VerifiedTrayCard(review: Review, verified: VerifiedTray) {
@@ -17,21 +17,20 @@ pub view VerifiedTrayCard(review: Review, verified: VerifiedTray) {
       <strong>"{verified.proof.name()}: "</strong>
       "{verified.method.label}. Checked by {verified.clerk}, {times.full(verified.at)}."
     </p>
-    <ul class="tray-bin things">
-      for comparison in @tray.comparisons key comparison.object.id {
-        <li class="comparison" class.companion={comparison.line is none}>
-          <ThingLine thing={comparison.object}/>
-          <Verdict comparison={comparison}/>
-        </li>
-      }
-    </ul>
-    if review.may_decide {
-      <button
-        class="ghost"
-        on.click={await Server.verifying.undo(review.number, @tray.number, verified.proof.id)}
-      >
-        "Undo verification"
-      </button>
+    if @tray.comparisons.is_empty() {
+      <p class="muted">"Nothing more in this tray can be theirs."</p>
+    } else if review.may_decide {
+      <HandoverForm review={review} verified={verified}>
+        if not verified.has_handed_over {
+          <button
+            type="button"
+            class="ghost"
+            on.click={await Server.verifying.undo(review.number, @tray.number, verified.proof.id)}
+          >
+            "Undo verification"
+          </button>
+        }
+      </HandoverForm>
     }
   </article>
 }

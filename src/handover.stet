@@ -1,0 +1,69 @@
+// A clerk records which things in a verified tray went back to the traveler.
+import calls
+import server/backend { Now, Staff, Tx }
+import ../share/things { Thing }
+import ./access
+import ./airport
+import ./state { Claim, Release, State, Tray }
+
+// An object as the clerk saw it, and the line of the claim that it satisfies. A companion has none.
+pub data Pick { object: Thing, line_id: Int? }
+
+// Either all of the picks are released, or none are.
+export mutation release(
+  staff: Staff,
+  now: Now,
+  edit db: State,
+  edit tx: Tx,
+  claim_number: Int,
+  tray_number: Int,
+  picks: List<Pick>,
+) {
+  saved = access.claim_to_decide(db, access.clerk(staff), claim_number)
+  tray = access.tray(db, staff, tray_number)
+  if not db.verifications.has((claim_number, tray_number)) {
+    fail calls.invalid("Verify one distinctive object in tray {tray_number} first.")
+  }
+
+  if picks.is_empty() { fail calls.invalid("Tick the things that you're returning.") }
+
+  at = airport.clock(db, now)
+  for pick in picks {
+    Pick { object, line_id } = pick
+    check_object(db, claim_number, tray_number, tray, object)
+    if line_id is some(id) { check_line(db, claim_number, saved, id, object) }
+    db.releases.insert((tray_number, object.id), Release {
+      claim_number,
+      line_id,
+      kind: object.kind,
+      color: object.color,
+      clerk_id: tx.user_id,
+      at,
+    })
+  }
+}
+
+fn check_object(db: State, claim_number: Int, tray_number: Int, tray: Tray, object: Thing) {
+  if not tray.objects.has(object) {
+    fail calls.invalid("Tray {tray_number} has been corrected since you saw it. Check it again.")
+  }
+
+  if db.releases.get((tray_number, object.id)) is some(earlier) {
+    fail calls.invalid(
+      "{object.name()} has already been returned, to claim {earlier.claim_number}."
+    )
+  }
+
+  if db.verified_for(tray_number, object.id) is some(other) and other != claim_number {
+    fail calls.invalid("{object.name()} has been verified for claim {other}.")
+  }
+}
+
+fn check_line(db: State, claim_number: Int, saved: Claim, line_id: Int, object: Thing) {
+  line = saved.report.lines.first_where(it => it.id == line_id and it.kind == object.kind)
+    else fail calls.invalid("{object.name()} can only count as a line of the same kind.")
+
+  if db.is_line_satisfied(claim_number, line_id) {
+    fail calls.invalid("Only one object can count as their line “{line.name()}”.")
+  }
+}

@@ -1,0 +1,152 @@
+import calls { Edit }
+import tasks
+import test_tabs { css }
+import server/scenarios { kill, start }
+import ./account { joined }
+import ./helpers { file_claim, hired, log_tray, numbered, release_call, thing, verify_call }
+import ./main { play }
+import ./review
+import ./trays { TrayDetails }
+import ./verifying
+
+with scenarios
+
+const phone = thing(:phone, :black, "Cracked corner")
+const watch = thing(:watch, :gold, "Engraved B.K.")
+const belt = thing(:belt, :brown)
+
+test "nothing leaves a tray until it's verified for that claim, and only a clerk releases it" {
+  play(() => {
+    (cy, ann) = (hired("cy", :clerk), joined("ann"))
+    (tray, other_tray) =
+      (log_tray(cy, "07:10", [phone, belt]), log_tray(cy, "07:10", [phone, belt]))
+    number = file_claim(ann, "07:00", "07:30", [phone, belt])
+    cy.send(verify_call(cy, number, other_tray, 1))
+    call = release_call(cy, number, tray, [(2, 2)])
+    expect cy.send(call) fails e and e.message.contains("Verify one distinctive object")
+
+    cy.send(verify_call(cy, number, tray, 1))
+    expect ann.send(call) fails e and e.kind is :forbidden
+    expect hired("olu", :officer).send(call) fails e and e.kind is :forbidden
+    expect cy.send(release_call(cy, number, tray, [])) fails e
+      and e.message.contains("Tick the things")
+    cy.send(call)
+    expect cy.send(Server.verifying.undo(number, tray, 1)) fails e
+      and e.message.contains("can't be undone")
+  })
+}
+
+test "an object satisfies one line, and a line one object, or else nothing is released" {
+  play(() => {
+    cy = hired("cy", :clerk)
+    tray = log_tray(cy, "07:10", [phone, belt, belt])
+    number = file_claim(joined("ann"), "07:00", "07:30", [phone, belt, belt])
+    cy.send(verify_call(cy, number, tray, 1))
+    expect cy.send(release_call(cy, number, tray, [(2, 2), (2, 3)])) fails e
+      and e.message.contains("already been returned")
+    expect cy.send(release_call(cy, number, tray, [(2, 2), (3, 2)])) fails e
+      and e.message.contains("Only one object can count")
+    expect cy.send(release_call(cy, number, tray, [(1, 1), (2, each(1, 9))])) fails e
+      and e.message.contains("same kind")
+    expect cy.send(Server.review.one(number, 5)).returned.is_empty()
+  })
+}
+
+test "two clerks release one belt to two claims at once, and only one claim gets it" {
+  play(() => {
+    clerks = [hired("cy", :clerk), hired("di", :clerk)]
+    cy = copy clerks[0]
+    tray = log_tray(cy, "07:10", [phone, watch, belt])
+    anns = file_claim(joined("ann"), "07:00", "07:30", [phone, belt])
+    bos = file_claim(joined("bo"), "07:00", "07:30", [watch, belt])
+    cy.send(verify_call(cy, anns, tray, 1))
+    cy.send(verify_call(cy, bos, tray, 2))
+    expect cy.send(release_call(cy, anns, tray, [(2, none)])) fails e
+      and e.message == "Gold watch has been verified for claim 1002."
+
+    sent = [anns, bos].map(number => release_call(cy, number, tray, [(3, 2)]))
+    replies = tasks.map_index(2, i => clerks[i].post_call(sent[i]))
+    expect replies.count(reply => reply.status() == 200) == 1
+    expect replies.count(reply => reply.contains("Brown belt has already been returned")) == 1
+    kill()
+    start([])
+    expect [anns, bos].sum(number => cy.send(Server.review.one(number, 5)).returned.size) == 1
+  })
+}
+
+test "a release is saved once, even if the server crashes or its disk fails" {
+  play(() => {
+    cy = hired("cy", :clerk)
+    tray = log_tray(cy, "07:10", [phone, belt])
+    number = file_claim(joined("ann"), "07:00", "07:30", [phone, belt, watch])
+    cy.send(verify_call(cy, number, tray, 1))
+    call = release_call(cy, number, tray, [(1, 1), (2, 2)])
+    same_call = cy.with_header("idempotency-key", "k1")
+    _ = simulate(() => same_call.post_call(call))
+    same_call.send(call)
+    expect cy.send(Server.review.one(number, 5)).returned.size == 2
+  })
+}
+
+test "an object that has been corrected isn't released unseen, and a released one isn't corrected" {
+  play(() => {
+    cy = hired("cy", :clerk)
+    tray = log_tray(cy, "07:10", [phone, belt])
+    number = file_claim(joined("ann"), "07:00", "07:30", [phone, belt])
+    cy.send(verify_call(cy, number, tray, 1))
+    (out_of_date, first) =
+      (release_call(cy, number, tray, [(2, 2)]), cy.send(Server.trays.one(tray)).details)
+    second = TrayDetails { ..first, objects: numbered([phone, thing(:belt, :red)]) }
+    _ = cy.send(Server.trays.correct(tray, Edit.of(first, second)))
+    expect cy.send(out_of_date) fails e and e.message.contains("has been corrected")
+
+    cy.send(release_call(cy, number, tray, [(2, 2)]))
+    expect cy.send(Server.trays.correct(tray, Edit.of(second, first))) fails e
+      and e.message.contains("Red belt belongs to claim 1001")
+  })
+}
+
+// ## Through the page
+
+test "a clerk returns what's claimed, a companion, and a scarf in another color" with test_tabs {
+  play(() => {
+    cy = hired("cy", :clerk)
+    objects = [thing(:phone, :black), phone, thing(:keys, :gold), thing(:scarf, :gray), belt]
+    (tray, _) = (log_tray(cy, "07:10", objects), log_tray(cy, "07:20", [belt, thing(:hat, :red)]))
+    lines = [phone, belt, thing(:scarf, :blue), thing(:hat, :red)]
+    number = file_claim(joined("ann"), "07:00", "07:30", lines)
+    cy.send(verify_call(cy, number, tray, 2))
+
+    tab = cy.open_tab("/desk/{number}")
+    expect tab.is_enabled("Return 2 things") and tab.texts(css(".score strong")) == ["2 of 4"]
+    tab.click("Return Gold keys")
+    tab.click("Return Gray scarf")
+    tab.click("Return 4 things")
+    expect tab.has_text(css("dialog"), "Black phone, Brown belt, Gray scarf, and Gold keys.")
+    tab.set_network(:lost_reply(1))
+    tab.click("Record as returned")
+    test_tabs.wait(45s)
+
+    expect tab.texts(css(".receipt strong"))
+      == ["Black phone", "Gray scarf", "Brown belt", "Gold keys"]
+    expect tab.count(css(".receipt .badge")) == 1 and tab.count(css(".lines .badge")) == 3
+    expect tab.texts(css(".verified .comparison strong")) == ["Black phone"]
+    expect not tab.has_text(css(".verified .tray-bin"), "Cracked corner")
+    expect tab.texts(css(".score strong")) == ["1 of 1"] and not tab.is_visible("Undo verification")
+  })
+}
+
+test "a clerk can say that an object isn't the one on the claim" with test_tabs {
+  play(() => {
+    cy = hired("cy", :clerk)
+    tray = log_tray(cy, "07:10", [phone, thing(:scarf, :gray)])
+    number = file_claim(joined("ann"), "07:00", "07:30", [phone, thing(:scarf, :blue)])
+    cy.send(verify_call(cy, number, tray, 1))
+    tab = cy.open_tab("/desk/{number}")
+    tab.click("Return Gray scarf")
+    tab.type("Gray scarf counts as", "Something that isn't on the claim")
+    tab.click("Return 2 things")
+    tab.click("Record as returned")
+    expect cy.send(Server.review.one(number, 5)).missing.map(line => line.name()) == ["Blue scarf"]
+  })
+}
