@@ -100,6 +100,13 @@ svg.outline { fill: none; stroke: currentColor; stroke-width: 2; stroke-linecap:
 /* A traveler's claims */
 .claim-card { color: inherit; text-decoration: none }
 .claim-card:hover { border-color: var(--primary) }
+.halves { display: grid; grid-template-columns: repeat(auto-fit, minmax(min(22rem, 100%), 1fr)); gap: 1.5rem; align-items: start }
+.news { display: flex; gap: 1rem; padding: 1.25rem; border-radius: var(--radius); background: var(--navy); color: white }
+.news > svg { flex: none; width: 2.25rem; height: 2.25rem; color: var(--sign) }
+.news h2 { font-size: 1.3rem; color: inherit }
+.news p { margin-top: 0.25rem; white-space: pre-line; overflow-wrap: anywhere }
+.news.ready { background: var(--sign); color: var(--navy) }
+.news.ready > svg { color: inherit }
 
 /* A clerk's view of a claim */
 .workbench { display: grid; gap: 1.5rem; align-items: start }

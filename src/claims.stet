@@ -1,37 +1,44 @@
 // A traveler's own claims. Nothing here reads a tray, so no answer or refusal can tell of one.
-import calls { Edit }
+import calls { Edit, Seen }
 import server/backend { Now, Tx, User }
 import server/private_rows { Private }
-import ../share/checkpoint { ClockTime }
 import ../share/reports { Report }
+import ../share/stages { Stage }
 import ./access
 import ./account
 import ./airport
+import ./progress
+import ./receipts { Returned }
 import ./state { Claim, Name, State }
 
 // This limits how many guesses one account can have waiting.
 const max_open_claims = 3
 
-pub data OwnClaim { key number: Int, report: Report, filed: ClockTime }
+pub data OwnClaim { key number: Int, report: Report, stage: Stage, returned: List<Returned> }
 
-fn shown(number: Int, saved: Claim) -> OwnClaim {
-  OwnClaim { number, report: saved.report, filed: saved.filed }
+fn shown(db: State, number: Int, saved: Claim) -> OwnClaim {
+  OwnClaim {
+    number,
+    report: saved.report,
+    stage: progress.stage(db, number, saved),
+    returned: receipts.for_claim(db, number),
+  }
 }
 
 // Gives the newest first.
 export query mine(user: User, db: State) -> List<OwnClaim> {
   numbers = db.claims.all_with_key(it => it.owner, user.id).reversed().keys()
-  numbers.map(number => shown(number, access.own_claim(db, user, number)))
+  numbers.map(number => shown(db, number, access.own_claim(db, user, number)))
 }
 
 export query one(user: User, db: State, number: Int) -> OwnClaim {
-  shown(number, access.own_claim(db, user, number))
+  shown(db, number, access.own_claim(db, user, number))
 }
 
 // Returns the claim's number.
 export mutation file(user: User, now: Now, edit db: State, edit tx: Tx, report: Report) -> Int {
   access.check_traveler(user)
-  if db.claims.count_by(it => it.owner, user.id) >= max_open_claims {
+  if db.claims.count_by(it => it.open_by_owner, user.id) >= max_open_claims {
     fail calls.invalid(
       "You already have {max_open_claims} open claims. Add to one of those, or withdraw one."
     )
@@ -62,6 +69,7 @@ export mutation correct(
   report = change.over(saved.report)
   if report == saved.report { return report }
 
+  progress.check_open(number, saved)
   if db.is_claim_verified(number) {
     fail calls.invalid("The desk has matched this claim, so it can't be changed now.")
   }
@@ -71,4 +79,10 @@ export mutation correct(
   saved.corrections += 1
   db.save_claim(number, saved)
   report
+}
+
+export mutation withdraw(user: User, edit db: State, number: Int, seen: Seen<Stage>) {
+  saved = access.own_claim(db, user, number)
+  seen.check_unchanged(progress.stage(db, number, saved))
+  progress.end(edit db, number, saved, :withdrawn)
 }

@@ -25,6 +25,8 @@ test "nobody can open or change someone else's claim as their own" {
     other = if each(true, false) { joined("bo") } else { hired("olu", :officer) }
     expect other.send(Server.claims.mine()).is_empty()
     expect other.send(Server.claims.one(number)) fails e and e.kind is :not_found
+    expect other.send(Server.claims.withdraw(number, Seen.of(:searching))) fails e
+      and e.kind is :not_found
 
     change = Edit.of(report("08:00", "09:00", [belt]), report("07:00", "09:00", [belt]))
     expect other.send(Server.claims.correct(number, change)) fails e and e.kind is :not_found
@@ -37,6 +39,8 @@ test "a traveler can have three open claims" {
     for _ in 0..3 { _ = file_claim(ann, "08:00", "09:00", [belt]) }
     expect file_claim(ann, "08:00", "09:00", [belt]) fails e and e.message.contains("3 open claims")
     expect ann.send(Server.claims.mine()).map(own => own.number) == [1003, 1002, 1001]
+    ann.send(Server.claims.withdraw(1002, Seen.of(:searching)))
+    expect file_claim(ann, "08:00", "09:00", [belt]) == 1004
   })
 }
 
@@ -60,7 +64,8 @@ test "a traveler mends a mistake, files one claim despite a lost reply, and adds
     tab.set_network(:lost_reply(1))
     tab.click("Send claim")
     wait(45s)
-    expect tab.is_visible("Mar 1, 2027, 8:30 AM to 8:45 AM") and tab.is_visible("A fox sticker")
+    expect tab.is_visible("Security checkpoint · Mar 1, 2027, 8:30 AM to 8:45 AM")
+      and tab.is_visible("A fox sticker")
 
     tab.click("Change")
     tab.click("Add belt")

@@ -4,6 +4,7 @@ import server/backend { Now, Staff, Tx }
 import ../share/things { Thing }
 import ./access
 import ./airport
+import ./progress
 import ./state { Claim, Release, State, Tray }
 
 // An object as the clerk saw it, and the line of the claim that it satisfies. A companion has none.
@@ -20,6 +21,7 @@ export mutation release(
   picks: List<Pick>,
 ) {
   saved = access.claim_to_decide(db, access.clerk(staff), claim_number)
+  progress.check_not_ended(claim_number, saved)
   tray = access.tray(db, staff, tray_number)
   if not db.verifications.has((claim_number, tray_number)) {
     fail calls.invalid("Verify one distinctive object in tray {tray_number} first.")
@@ -41,6 +43,8 @@ export mutation release(
       at,
     })
   }
+
+  progress.complete_if_done(edit db, claim_number, saved)
 }
 
 fn check_object(db: State, claim_number: Int, tray_number: Int, tray: Tray, object: Thing) {

@@ -2,10 +2,12 @@
 import server/backend { Staff }
 import ../share/checkpoint { ClockTime }
 import ../share/reports { Method, Report }
+import ../share/stages { Stage }
 import ../share/things { Thing }
 import ./access
 import ./account
 import ./pairing { exact_count, Pair }
+import ./progress
 import ./ranking { Fit, Search }
 import ./ranking
 import ./receipts { Returned }
@@ -45,6 +47,7 @@ pub data Review {
   report: Report,
   filed: ClockTime,
   corrections: Int,
+  stage: Stage,
   missing: List<Thing>,
   returned: List<Returned>,
   may_decide: Bool,
@@ -58,8 +61,7 @@ export query one(staff: Staff, db: State, number: Int, limit: Int) -> Review {
   clerk = access.clerk(staff)
   saved = access.any_claim(db, clerk, number)
   search = searching.search_for(db, number, saved)
-  trays = searching.candidates_since(db, staff, search.period.start().reading())
-  ranked = ranking.rank(search, trays).filter(it => searching.is_undecided(db, number, it.number))
+  ranked = if saved.status is :open { searching.suggestions(db, staff, number, search) } else { [] }
   Review {
     number,
     traveler: saved.traveler,
@@ -67,6 +69,7 @@ export query one(staff: Staff, db: State, number: Int, limit: Int) -> Review {
     report: saved.report,
     filed: saved.filed,
     corrections: saved.corrections,
+    stage: progress.stage(db, number, saved),
     missing: search.lines,
     returned: receipts.for_claim(db, number),
     may_decide: access.may_decide(db, clerk, number),

@@ -5,6 +5,7 @@ import ./account
 import ./account_mail
 import ./airport
 import ./claims
+import ./desk
 import ./handover
 import ./people
 import ./reset
@@ -26,6 +27,7 @@ pub fn add(edit router: backend.Router) {
   account.add_routes(edit router)
   airport.add_routes(edit router)
   claims.add_routes(edit router)
+  desk.add_routes(edit router)
   handover.add_routes(edit router)
   people.add_routes(edit router)
   reset.add_routes(edit router)

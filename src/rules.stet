@@ -24,16 +24,25 @@ pub fn for_trays(before: State, after: State, edit tx: Tx) {
 }
 
 pub fn for_claims(before: State, after: State, edit tx: Tx) {
-  by_owner = after.claims.all_changes(before.claims, (_, old_row, new_row) => {
-    new_row?.owner == tx.user_id and (old_row is none or old_row?.owner == tx.user_id)
+  own_words = after.claims.all_changes(before.claims, (_, old_row, new_row) => {
+    now = new_row else return false
+    was = old_row else return now.owner == tx.user_id
+    now.owner == was.owner
+      and (was.owner == tx.user_id
+        or (tx.role >= Role.clerk.rank() and inside(now).report == inside(was).report))
   })
 
-  tx.guard_rule("only its traveler can file or change a claim", by_owner)
+  tx.guard_rule("only its traveler words a claim, and only they or a clerk change it", own_words)
 }
 
 pub fn for_verifications(before: State, after: State, edit tx: Tx) {
-  by_other_clerk = after.verifications.all_changes(before.verifications, (key, _, _) => {
-    tx.role >= Role.clerk.rank() and before.claims.get(key.0)?.owner != tx.user_id
+  // A traveler who withdraws their claim gives up its verifications.
+  by_other_clerk = after.verifications.all_changes(before.verifications, (key, _, new_row) => {
+    if before.claims.get(key.0)?.owner == tx.user_id {
+      new_row is none
+    } else {
+      tx.role >= Role.clerk.rank()
+    }
   })
 
   tx.guard_rule("only a clerk verifies, and never for their own claim", by_other_clerk)

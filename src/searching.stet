@@ -1,7 +1,7 @@
 // Turns saved trays and claims into what ranking.stet compares.
 import server/backend { Staff }
 import ./access
-import ./ranking { Candidate, Search }
+import ./ranking { Candidate, Fit, Search }
 import ./state { Claim, State, Tray }
 
 pub fn search_for(db: State, number: Int, saved: Claim) -> Search {
@@ -22,12 +22,18 @@ pub fn candidate(db: State, number: Int, tray: Tray, owner: Int? = none) -> Cand
   Candidate { number, found: tray.found.reading(), lane: tray.lane, objects }
 }
 
-pub fn candidates_since(db: State, staff: Staff, start: Moment) -> List<Candidate> {
+// The trays that a clerk should look at for a claim, with the best first.
+pub fn suggestions(db: State, staff: Staff, claim_number: Int, search: Search) -> List<Fit> {
+  trays = candidates_since(db, staff, search.period.start().reading())
+  ranking.rank(search, trays).filter(fit => is_undecided(db, claim_number, fit.number))
+}
+
+fn candidates_since(db: State, staff: Staff, start: Moment) -> List<Candidate> {
   numbers = db.trays.all_by(it => it.found).from(start).keys()
   numbers.map(number => candidate(db, number, access.tray(db, staff, number)))
 }
 
 // Whether a tray is still to be judged for a claim.
-pub fn is_undecided(db: State, claim_number: Int, tray_number: Int) -> Bool {
+fn is_undecided(db: State, claim_number: Int, tray_number: Int) -> Bool {
   not db.verifications.has((claim_number, tray_number))
 }

@@ -44,18 +44,26 @@ pub TrayIndexes is store.Indexes<Int, Private<Tray>> {
   }
 }
 
+// A claim is completed once all of its lines are satisfied. A clerk closes one, and its traveler
+// withdraws it.
+pub type Status = open | completed | closed | withdrawn
+
 pub data Claim {
   traveler: Name,
   contact: Text,
   report: Report,
   filed: ClockTime,
+  status: Status = :open,
   corrections: Int = 0,  // A clerk is shown this, since many corrections look like guessing.
 }
 
-pub data ClaimIndexes { owner: store.Index<Text> }
+pub data ClaimIndexes { owner: store.Index<Text>, open_by_owner: store.Index<Text> }
 
 pub ClaimIndexes is store.Indexes<Int, Private<Claim>> {
-  fn add_keys(edit self, _number: Int, stored: Private<Claim>) { @owner.add(stored.owner) }
+  fn add_keys(edit self, _number: Int, stored: Private<Claim>) {
+    @owner.add(stored.owner)
+    if stored.read_for_index(@open_by_owner).status is :open { @open_by_owner.add(stored.owner) }
+  }
 }
 
 // A clerk's finding that one object in a tray belongs to a claim's traveler. A family may have

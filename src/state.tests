@@ -96,7 +96,13 @@ test "only staff can log or change a tray" {
   expect not is_allowed("ann", :traveler, current => current.trays.remove(2))
 }
 
-test "only its traveler can file or change a claim" {
+test "only its traveler words a claim, and only they or a clerk change it" {
+  closed = Claim { ..sample_claim(), status: :closed }
+  reworded = Claim { ..sample_claim(), report: report("06:00", "08:00", [thing(:hat, :red)]) }
+  expect is_allowed("cy", :clerk, current => current.save_claim(1004, closed))
+  expect not is_allowed("olu", :officer, current => current.save_claim(1004, closed))
+  expect not is_allowed("cy", :clerk, current => current.save_claim(1004, reworded))
+
   expect is_allowed("bo", :traveler, current => put_claim(edit current, 1003, "bo"))
   expect not is_allowed("bo", :traveler, current => put_claim(edit current, 1003, "ann"))
   expect not is_allowed("bo", :traveler, current => put_claim(edit current, 1001, "bo"))
@@ -104,6 +110,7 @@ test "only its traveler can file or change a claim" {
 }
 
 test "only a clerk verifies, and never for their own claim" {
+  expect not is_allowed("bo", :traveler, current => current.verifications.remove((1001, 1)))
   expect is_allowed("cy", :clerk, current => put_verification(edit current, 1002, 2, 1))
   expect not is_allowed("olu", :officer, current => put_verification(edit current, 1002, 2, 1))
   expect not is_allowed("bo", :admin, current => put_verification(edit current, 1002, 2, 1))

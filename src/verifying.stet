@@ -5,6 +5,7 @@ import ../share/reports { Method, Report }
 import ../share/things { Thing }
 import ./access
 import ./airport
+import ./progress
 import ./ranking
 import ./searching
 import ./state { State, Verification }
@@ -23,6 +24,7 @@ export mutation verify(
   method: Method,
 ) {
   saved = access.claim_to_decide(db, access.clerk(staff), claim_number)
+  progress.check_open(claim_number, saved)
   tray = access.tray(db, staff, tray_number)
   object = tray.objects.first_where(it => it.id == seen.value.object.id)
     else fail calls.invalid("That object is no longer listed in tray {tray_number}.")
@@ -72,7 +74,7 @@ export mutation undo(
   tray_number: Int,
   object_id: Int,
 ) {
-  _ = access.claim_to_decide(db, access.clerk(staff), claim_number)
+  saved = access.claim_to_decide(db, access.clerk(staff), claim_number)
   if db.verifications.get((claim_number, tray_number))?.object_id != object_id {
     fail calls.invalid("Another clerk has already undone that verification.")
   }
@@ -82,4 +84,5 @@ export mutation undo(
   }
 
   db.verifications.remove((claim_number, tray_number))
+  progress.complete_if_done(edit db, claim_number, saved)
 }

@@ -1,18 +1,79 @@
 // One of a traveler's own claims.
-import ../../src/claims
+import calls
+import icons { Icon }
+import widgets/dialog
+import ../../src/airport
+import ../../src/claims { OwnClaim }
 import ./layout { Shell }
-import ./thing_icons { ThingLine }
+import ./receipt { Lines, Receipt }
 import ./times
 
 view MyClaimScreen(number: Int) at "/claims/{number}" in Shell {
   live own = await Server.claims.one(number)
+  live about = await Server.airport.about()
 
   <title>"Claim {number}"</title>
   <header>
-    <hgroup><h1>"Claim {number}"</h1><p>{times.passage(@own.report)}</p></hgroup>
-    <a class="button" href="/claims/{number}/edit">"Change"</a>
+    <hgroup><h1>"Claim {number}"</h1><p>"{@about.name} · {times.passage(@own.report)}"</p></hgroup>
+    if @own.stage is :searching { <a class="button" href="/claims/{number}/edit">"Change"</a> }
+    if @own.stage.is_open { <WithdrawButton own={@own}/> }
   </header>
-  <ul class="things" aria-label="What you reported">
-    for line in @own.report.lines { <li><ThingLine thing={line}/></li> }
-  </ul>
+  <News own={@own} directions={@about.directions}/>
+  <div class="halves">
+    <div class="card stack">
+      <h2>"What you reported"</h2>
+      <Lines lines={@own.report.lines} returned={@own.returned}/>
+    </div>
+    <Receipt returned={@own.returned}/>
+  </div>
+}
+
+view News(own: OwnClaim, directions: Str) {
+  <div class="news" class.ready={own.stage is :ready} role="status">
+    match own.stage {
+      :searching => <Headline icon={icons.search} title="We're looking">
+        "A clerk compares your list with what's been left at the checkpoint. You'll see it here when they've matched something to you."
+      </Headline>
+      :ready => <Headline icon={icons.package_check} title="We have something of yours">
+        "{directions}\nBring photo ID, and quote claim {own.number}."
+      </Headline>
+      :part_returned => <Headline icon={icons.search} title="Some things are back with you">
+        "We're still looking for the rest."
+      </Headline>
+      :completed => <Headline icon={icons.circle_check} title="Everything is back with you">
+        "Safe travels."
+      </Headline>
+      :closed => <Headline icon={icons.archive} title="The desk has closed this claim">
+        "Nobody is looking for these things any more."
+      </Headline>
+      :withdrawn => <Headline icon={icons.archive} title="You withdrew this claim">
+        "If something is missing after all, send a new one."
+      </Headline>
+    }
+  </div>
+}
+
+view Headline(icon: icons.Drawing, title: Str, children: view()) {
+  <Icon name={icon}/>
+  <div><h2>{title}</h2><p>children()</p></div>
+}
+
+view WithdrawButton(own: OwnClaim) {
+  live decision = calls.deciding_on(own.stage)
+
+  <button
+    on.click={
+      detail = "The desk will stop looking, and won't keep anything for you."
+      if await dialog.confirm(
+        "Withdraw this claim?",
+        detail: detail,
+        accept: "Withdraw claim",
+        is_destructive: true,
+      ) {
+        await Server.claims.withdraw(own.number, @decision.seen)
+      }
+    }
+  >
+    "Withdraw"
+  </button>
 }

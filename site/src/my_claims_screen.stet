@@ -2,6 +2,7 @@
 import icons { Icon }
 import ../../src/claims { OwnClaim }
 import ./layout { Shell }
+import ./receipt { StageBadge }
 import ./thing_icons { ThingChips }
 import ./times
 
@@ -27,7 +28,8 @@ view ClaimCard(own: OwnClaim) {
   <a class="card stack claim-card" href="/claims/{own.number}" aria-label="Claim {own.number}">
     <div class="row">
       <h2>"Claim {own.number}"</h2>
-      <span class="muted">{times.period(own.report.period)}</span>
+      <StageBadge stage={own.stage}/>
+      <span class="muted end">{times.period(own.report.period)}</span>
     </div>
     <ThingChips things={own.report.lines}/>
   </a>

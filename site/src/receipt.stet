@@ -1,8 +1,14 @@
-// The lines of a claim and what has been returned, as both the traveler and the clerk see them.
+// A claim's stage, its lines and what has been returned, as both the traveler and the clerk see
+// them.
+import ../../share/stages { Stage }
 import ../../share/things { Thing }
 import ../../src/receipts { Returned }
 import ./thing_icons { ThingLine }
 import ./times
+
+pub view StageBadge(stage: Stage) {
+  <span class="badge stage {stage.tone}">{stage.label}</span>
+}
 
 pub view Lines(lines: [Thing], returned: [Returned]) {
   <ul class="things plain-rows lines">

@@ -1,7 +1,10 @@
 // Where a clerk works on one claim.
+import calls
+import widgets/dialog
+import ../../src/desk
 import ../../src/review { Review }
 import ./layout { Fact, Shell }
-import ./receipt { Lines, Receipt }
+import ./receipt { Lines, Receipt, StageBadge }
 import ./times
 import ./tray_match { SuggestedTray }
 import ./verified_tray { VerifiedTrayCard }
@@ -14,10 +17,14 @@ view ReviewScreen(number: Int, edit limit: Int = 5) at "/desk/{number}" in Shell
   <title>"Claim {number}"</title>
   <header>
     <hgroup>
-      <h1>{@review.traveler}</h1>
+      <h1 class="row">{@review.traveler} <StageBadge stage={@review.stage}/></h1>
       <p>"Claim {number} · {@review.contact}"</p>
     </hgroup>
+    if @review.may_decide { <ClaimButtons review={@review}/> }
   </header>
+  if not @review.may_decide {
+    <p class="alert warning">"This is your own claim, so another clerk has to handle it."</p>
+  }
   <div class="workbench">
     <aside class="stack">
       <Reported review={@review}/>
@@ -27,9 +34,27 @@ view ReviewScreen(number: Int, edit limit: Int = 5) at "/desk/{number}" in Shell
         <VerifiedTrayCard review={@review} verified={verified}/>
       }
       <Receipt returned={@review.returned}/>
-      <Suggestions review={@review} on.more={@limit = @review.suggested.size + trays_at_a_time}/>
+      if @review.stage.is_open {
+        <Suggestions review={@review} on.more={@limit = @review.suggested.size + trays_at_a_time}/>
+      }
     </div>
   </div>
+}
+
+view ClaimButtons(review: Review) {
+  live decision = calls.deciding_on(review.stage)
+
+  fn close() {
+    detail = "The desk stops looking. Anything that's verified and not collected becomes free for other claims."
+    if await dialog.confirm("Close claim {review.number}?", detail: detail, accept: "Close claim") {
+      await Server.desk.close(review.number, @decision.seen)
+    }
+  }
+
+  if review.stage.is_open { <button on.click={await close()}>"Close"</button> }
+  if review.stage.is_ended() {
+    <button on.click={await Server.desk.reopen(review.number)}>"Reopen"</button>
+  }
 }
 
 view Reported(review: Review) {

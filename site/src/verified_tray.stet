@@ -19,7 +19,7 @@ pub view VerifiedTrayCard(review: Review, verified: VerifiedTray) {
     </p>
     if @tray.comparisons.is_empty() {
       <p class="muted">"Nothing more in this tray can be theirs."</p>
-    } else if review.may_decide {
+    } else if review.may_decide and not review.stage.is_ended() {
       <HandoverForm review={review} verified={verified}>
         if not verified.has_handed_over {
           <button

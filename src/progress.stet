@@ -1,0 +1,46 @@
+// How a claim moves from one stage to the next.
+import calls
+import ../share/stages { Stage }
+import ./state { Claim, State, Status }
+
+pub fn stage(db: State, number: Int, saved: Claim) -> Stage {
+  match saved.status {
+    :open if not uncollected_trays(db, number).is_empty() => :ready
+    :open if db.is_claim_verified(number) => :part_returned
+    :open => :searching
+    :completed => :completed
+    :closed => :closed
+    :withdrawn => :withdrawn
+  }
+}
+
+// The keys of a claim's verifications that nothing has been released by yet.
+fn uncollected_trays(db: State, number: Int) -> List<(Int, Int)> {
+  db.verifications.all().under(number).keys().filter(key => not db.has_handed_over(key.0, key.1))
+}
+
+pub fn check_not_ended(number: Int, saved: Claim) {
+  if saved.status is :closed { fail calls.invalid("Claim {number} has been closed.") }
+  if saved.status is :withdrawn { fail calls.invalid("Claim {number} has been withdrawn.") }
+}
+
+pub fn check_open(number: Int, saved: Claim) {
+  check_not_ended(number, saved)
+  if saved.status is :completed {
+    fail calls.invalid("Everything on claim {number} has been returned.")
+  }
+}
+
+// Takes a claim off the desk's list once there's nothing left to find or collect.
+pub fn complete_if_done(edit db: State, number: Int, saved: Claim) {
+  is_done = saved.report.lines.all(line => db.is_line_satisfied(number, line.id))
+    and uncollected_trays(db, number).is_empty()
+  if is_done { db.save_claim(number, Claim { ..saved, status: :completed }) }
+}
+
+// Whatever was verified and never collected becomes free for other claims.
+pub fn end(edit db: State, number: Int, saved: Claim, status: Status) {
+  check_open(number, saved)
+  for key in uncollected_trays(db, number) { db.verifications.remove(key) }
+  db.save_claim(number, Claim { ..saved, status })
+}

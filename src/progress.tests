@@ -1,0 +1,107 @@
+import calls { Edit, Seen }
+import test_tabs { becomes_true, css }
+import server/scenarios
+import ./account { joined }
+import ./claims
+import ./desk
+import ./helpers { file_claim, hired, log_tray, release_call, report, thing, verify_call }
+import ./main { play }
+import ./review
+
+with scenarios
+
+const phone = thing(:phone, :black, "Cracked corner")
+const watch = thing(:watch, :gold, "Engraved B.K.")
+const belt = thing(:belt, :brown)
+
+test "a traveler follows their claim across two trays, and gets a receipt" with test_tabs {
+  play(() => {
+    (cy, ann) = (hired("cy", :clerk), joined("ann"))
+    first = log_tray(cy, "07:10", [phone, thing(:keys, :gold, "A red fob"), thing(:hat, :red)])
+    second = log_tray(cy, "07:11", [watch, belt])
+    number = file_claim(ann, "07:00", "07:30", [thing(:phone, :black), thing(:watch, :gold)])
+    tab = ann.open_tab("/claims/{number}")
+    expect tab.is_visible("We're looking")
+
+    cy.send(verify_call(cy, number, first, 1))
+    expect becomes_true(15s, () => tab.is_visible("We have something of yours"))
+    expect tab.has_text(css(".news"), "Come to the lost property desk")
+      and not tab.is_visible("Change")
+
+    cy.send(release_call(cy, number, first, [(1, 1), (2, none)]))
+    expect becomes_true(15s, () => tab.is_visible("Some things are back with you"))
+    expect tab.texts(css(".receipt strong")) == ["Black phone", "Gold keys"]
+    expect tab.texts(css(".lines li:has(.badge) strong")) == ["Black phone"]
+
+    cy.send(verify_call(cy, number, second, 1))
+    cy.send(release_call(cy, number, second, [(1, 2)]))
+    expect becomes_true(15s, () => tab.is_visible("Everything is back with you"))
+    cy.send(release_call(cy, number, second, [(2, none)]))
+    tab.reload()
+    expect tab.is_visible("4 things returned") and not tab.is_visible("Withdraw")
+    for secret in ["Cracked", "fob", "B.K.", `"hat"`] {
+      expect not tab.received_text().contains(secret)
+    }
+
+    tab.click("My claims")
+    expect tab.texts(css(".claim-card .badge")) == ["All returned"]
+  })
+}
+
+test "a withdrawal frees what was verified, and stops a clerk whose screen is behind"
+    with test_tabs {
+  play(() => {
+    (cy, ann) = (hired("cy", :clerk), joined("ann"))
+    tray = log_tray(cy, "07:10", [phone])
+    (anns, bos) = (
+      file_claim(ann, "07:00", "07:30", [phone]),
+      file_claim(joined("bo"), "07:00", "07:30", [phone]),
+    )
+    cy.send(verify_call(cy, anns, tray, 1))
+    expect ann.send(Server.claims.withdraw(anns, Seen.of(:searching))) fails e
+      and e.code == "changed_elsewhere"
+
+    tab = ann.open_tab("/claims/{anns}")
+    tab.click("Withdraw")
+    tab.click("Withdraw claim")
+    expect tab.is_visible("You withdrew this claim")
+    expect cy.send(release_call(cy, anns, tray, [(1, 1)])) fails e
+      and e.message.contains("withdrawn")
+    expect cy.send(verify_call(cy, anns, tray, 1)) fails e and e.message.contains("withdrawn")
+    cy.send(verify_call(cy, bos, tray, 1))
+  })
+}
+
+test "a closed claim has no suggestions and can't be changed, until it's reopened" with test_tabs {
+  play(() => {
+    (cy, ann) = (hired("cy", :clerk), joined("ann"))
+    _ = log_tray(cy, "07:10", [belt])
+    number = file_claim(ann, "07:00", "07:30", [belt])
+    expect ann.send(Server.desk.close(number, Seen.of(:searching))) fails e and e.kind is :forbidden
+    tab = cy.open_tab("/desk/{number}")
+    tab.click("Close")
+    tab.click("Close claim")
+    expect tab.is_visible("Closed") and tab.count(css(".match")) == 0
+
+    change = Edit.of(report("07:00", "07:30", [belt]), report("07:00", "07:30", [phone]))
+    expect ann.send(Server.claims.correct(number, change)) fails e and e.message.contains("closed")
+    expect ann.send(Server.claims.withdraw(number, Seen.of(:closed))) fails e
+      and e.message.contains("closed")
+    tab.click("Reopen")
+    expect tab.is_visible("Searching") and tab.count(css(".match")) == 1
+    expect cy.send(Server.desk.reopen(number)) fails e and e.message.contains("isn't closed")
+  })
+}
+
+test "closing a claim keeps the record of what was returned" {
+  play(() => {
+    (cy, ann) = (hired("cy", :clerk), joined("ann"))
+    (tray, number) =
+      (log_tray(cy, "07:10", [phone]), file_claim(ann, "07:00", "07:30", [phone, belt]))
+    cy.send(verify_call(cy, number, tray, 1))
+    cy.send(release_call(cy, number, tray, [(1, 1)]))
+    cy.send(Server.desk.close(number, Seen.of(:part_returned)))
+    closed = cy.send(Server.review.one(number, 5))
+    expect closed.stage is :closed and closed.returned.size == 1 and closed.verified.size == 1
+  })
+}
