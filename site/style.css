@@ -140,3 +140,7 @@ svg.outline { fill: none; stroke: currentColor; stroke-width: 2; stroke-linecap:
 .line-choice select { min-width: 0 }
 .lines > li { flex-wrap: nowrap }
 .lines .badge { flex: none }
+
+/* The clerks' list of claims */
+.queue-bar { display: flex; flex-wrap: wrap; align-items: center; justify-content: space-between; gap: 0.75rem }
+.two-lines small { display: block; color: var(--muted-foreground); font-weight: 400 }

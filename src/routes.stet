@@ -8,6 +8,7 @@ import ./claims
 import ./desk
 import ./handover
 import ./people
+import ./queue
 import ./reset
 import ./review
 import ./state { database }
@@ -30,6 +31,7 @@ pub fn add(edit router: backend.Router) {
   desk.add_routes(edit router)
   handover.add_routes(edit router)
   people.add_routes(edit router)
+  queue.add_routes(edit router)
   reset.add_routes(edit router)
   review.add_routes(edit router)
   tray_list.add_routes(edit router)

@@ -1,6 +1,8 @@
 // Turns saved trays and claims into what ranking.stet compares.
 import server/backend { Staff }
 import ./access
+import ./access { Clerk }
+import ./pairing { exact_count }
 import ./ranking { Candidate, Fit, Search }
 import ./state { Claim, State, Tray }
 
@@ -26,6 +28,29 @@ pub fn candidate(db: State, number: Int, tray: Tray, owner: Int? = none) -> Cand
 pub fn suggestions(db: State, staff: Staff, claim_number: Int, search: Search) -> List<Fit> {
   trays = candidates_since(db, staff, search.period.start().reading())
   ranking.rank(search, trays).filter(fit => is_undecided(db, claim_number, fit.number))
+}
+
+// How many lines the first of a claim's suggestions accounts for. The queue asks this of every open
+// claim, so it skips the trays that can't beat the best so far.
+pub fn best_match(db: State, claim_number: Int, search: Search, trays: [Candidate]) -> Int {
+  var best = 0
+  for tray in trays {
+    if min(tray.objects.size, search.lines.size) <= best { continue }
+    fit = ranking.suggest(search, tray) else continue
+    count = exact_count(fit.pairs)
+    if count > best and is_undecided(db, claim_number, tray.number) { best = count }
+  }
+
+  best
+}
+
+pub fn candidates_for_open_claims(db: State, staff: Staff, clerk: Clerk) -> List<Candidate> {
+  starts = db.claims.all_by(it => it.open_by_owner).values().map(stored => {
+    access.open_claim(clerk, stored).report.period.start().reading()
+  })
+
+  earliest = starts.min() else return []
+  candidates_since(db, staff, earliest)
 }
 
 fn candidates_since(db: State, staff: Staff, start: Moment) -> List<Candidate> {

@@ -11,6 +11,7 @@ import ./log_tray_screen
 import ./my_claim_screen
 import ./my_claims_screen
 import ./people_screen
+import ./queue_screen
 import ./reset_screens
 import ./review_screen
 import ./sign_in { SignInForm }

@@ -7,7 +7,11 @@ view Home() at "/" in Shell {
   live me = await Server.account.me()
 
   task go_to_work {
-    router.replace(if @me.role is :traveler { "/claims" } else { "/trays/new" })
+    match @me.role {
+      :traveler => router.replace("/claims")
+      :officer => router.replace("/trays/new")
+      :clerk | :admin => router.replace("/desk")
+    }
   }
 
   <p class="sr-only">"Opening…"</p>

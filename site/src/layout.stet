@@ -57,6 +57,9 @@ pub view Shell(children: view()) in Layout {
 
 view Navigation(role: Role) {
   <nav>
+    if role is :clerk | :admin {
+      <NavLink to="/desk" icon={icons.clipboard_list} label="Claims"/>
+    }
     if role is :traveler {
       <NavLink to="/claims" icon={icons.clipboard_list} label="My claims"/>
       <NavLink to="/claims/new" icon={icons.plus} label="New claim"/>

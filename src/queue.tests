@@ -1,0 +1,69 @@
+import calls { Seen }
+import test_tabs { css, wait }
+import server/scenarios { TestClient }
+import ./account { joined }
+import ./claims
+import ./helpers { file_claim, hired, log_tray, release_call, thing, verify_call }
+import ./main { play }
+
+with scenarios, test_tabs
+
+const phone = thing(:phone, :black, "Cracked corner")
+const watch = thing(:watch, :gold, "Engraved B.K.")
+const belt = thing(:belt, :brown)
+const hat = thing(:hat, :red)
+
+// Returns the clerk.
+fn busy_desk() -> TestClient {
+  cy = hired("cy", :clerk)
+  (phones, watches) =
+    (log_tray(cy, "07:10", [phone, phone, belt, hat]), log_tray(cy, "07:40", [watch, belt]))
+
+  // too late for the first tray
+  _ = file_claim(joined("ann"), "07:30", "08:00", [phone, belt, hat])
+  _ = file_claim(joined("bo"), "07:00", "07:30", [belt, belt, hat, watch])
+  _ = file_claim(joined("di"), "07:00", "07:30", [thing(:toy, :pink)])
+
+  eds = file_claim(joined("ed"), "07:00", "07:30", [phone, belt, thing(:book, :blue), watch])
+  cy.send(verify_call(cy, eds, phones, 1))
+  cy.send(release_call(cy, eds, phones, [(1, 1)]))
+  cy.send(verify_call(cy, file_claim(joined("flo"), "07:00", "07:30", [watch]), watches, 1))
+
+  gus = joined("gus")
+  gus.send(Server.claims.withdraw(file_claim(gus, "07:00", "07:30", [hat]), Seen.of(:searching)))
+  cy
+}
+
+test "the most promising claims come first, and each pile has its own" {
+  play(() => {
+    tab = busy_desk().open_tab("/")
+    expect tab.texts(css("[role=tab]")) == ["To match (4)", "To collect (1)", "Finished"]
+    expect tab.texts(css(".row-link")) == ["bo", "ann", "ed", "di"]
+    expect tab.texts(css(".score strong")) == ["2 of 4", "1 of 3", "1 of 3"]
+    expect tab.texts(css(".stage")) == ["Searching", "Searching", "Partly returned", "Searching"]
+    expect tab.is_visible("None yet")
+
+    tab.click("To collect (1)")
+    expect tab.texts(css(".row-link")) == ["flo"]
+    tab.click("Finished")
+    expect tab.texts(css(".row-link")) == ["gus"]
+  })
+}
+
+test "a search finds a claim in any pile" {
+  play(() => {
+    tab = busy_desk().open_tab("/desk")
+    tab.type("Name or claim number", each("FLO", "1005"))
+    wait(1s)
+    expect tab.texts(css(".row-link")) == ["flo"]
+    tab.click("flo")
+    expect tab.address() == "/desk/1005"
+  })
+}
+
+test "a new desk has no claims, and an officer can't list them" {
+  play(() => {
+    expect hired("cy", :clerk).open_tab("/desk").is_visible("There are no claims here.")
+    expect hired("olu", :officer).open_tab("/desk").is_visible("Only a clerk can do that.")
+  })
+}
