@@ -13,6 +13,7 @@
 .me { display: flex; align-items: center; gap: 0.5rem; color: inherit; text-decoration: none }
 .short-form { max-width: 28rem }
 .long-form { max-width: none }
+h1 .badge { letter-spacing: 0 }
 .fields { display: grid; grid-template-columns: repeat(auto-fit, minmax(9rem, 14rem)); gap: 0.75rem 1rem }
 .facts { display: flex; flex-wrap: wrap; gap: 0.5rem 2rem; margin: 0 }
 .facts dt { color: var(--muted-foreground); font-size: 0.85em; font-weight: 400 }
@@ -115,10 +116,12 @@ svg.outline { fill: none; stroke: currentColor; stroke-width: 2; stroke-linecap:
 .plain-rows { display: grid; gap: 0.75rem; padding: 0 }
 .plain-rows > li { padding: 0 }
 .match-heading { display: flex; justify-content: space-between; align-items: start; gap: 1rem }
-.match-heading h3 { font-size: 1.15rem }
+.workbench article p { margin: 0; max-width: none }
+.match-heading h3 { margin: 0; font-size: 1.15rem }
 .match-heading h3 a { color: inherit; text-decoration: none }
 .match-heading h3 a:hover { text-decoration: underline }
-.timing { --gap: 0.4rem; margin-top: 0.4rem }
+.match-heading > div { display: grid; gap: 0.3rem }
+.timing { --gap: 0.4rem }
 .score { display: inline-grid; gap: 0.25rem; white-space: nowrap }
 .match-heading .score { justify-items: end; font-size: 1.3rem }
 .pips { display: flex; flex-wrap: wrap; gap: 3px; max-width: 7rem }
@@ -129,7 +132,7 @@ svg.outline { fill: none; stroke: currentColor; stroke-width: 2; stroke-linecap:
 .verdict q { font-size: 0.9em }
 .things > .companion { box-shadow: inset 4px 0 var(--sign) }
 .badge.not-mentioned { background: var(--sign); color: var(--navy) }
-.row-action { min-width: 4.25rem; text-align: end }
+.row-action { min-width: 4.25rem }
 .card.verified { border-color: #1f9d55; box-shadow: 0 0 0 1px #1f9d55 }
 .accounts { display: grid; grid-template-columns: 1fr 1fr; gap: 0.75rem; margin: 0 }
 .accounts > div { padding: 0.75rem; border-radius: var(--radius); background: var(--muted); overflow-wrap: anywhere }

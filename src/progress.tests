@@ -79,8 +79,8 @@ test "a closed claim has no suggestions and can't be changed, until it's reopene
     number = file_claim(ann, "07:00", "07:30", [belt])
     expect ann.send(Server.desk.close(number, Seen.of(:searching))) fails e and e.kind is :forbidden
     tab = cy.open_tab("/desk/{number}")
-    tab.click("Close")
     tab.click("Close claim")
+    tab.click("Stop looking")
     expect tab.is_visible("Closed") and tab.count(css(".match")) == 0
 
     change = Edit.of(report("07:00", "07:30", [belt]), report("07:00", "07:30", [phone]))

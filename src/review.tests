@@ -31,8 +31,8 @@ test "a clerk sees whole trays in order, with their companions, and no tray that
       == ["Claimed", "Claimed", "Not mentioned", "Not mentioned", "Claimed", "They said brown"]
     expect tab.texts(css(".verdict q")) == ["A crack"]
     expect tab.texts(css(".absent")) == [
-      "Not in this tray: White charger, White charger",
-      "Not in this tray: Black phone, White charger",
+      "Not accounted for: White charger, White charger",
+      "Not accounted for: Black phone, White charger",
     ]
     expect tab.texts(css(".timing .badge")) == [
       "Found 1h 15m after their time range",

@@ -47,6 +47,12 @@ pub view HandoverForm(review: Review, verified: VerifiedTray, children: view()) 
   }
 
   <form class="long-form" on.submit={await hand_over()}>
+    <p class="muted">
+      "Tick what you hand over."
+      if @tray.comparisons.any(it => it.line is none) {
+        " They haven't mentioned everything here, so ask what else they had in the tray."
+      }
+    </p>
     <ul class="tray-bin things">
       for comparison in @tray.comparisons key comparison.object.id {
         object = comparison.object

@@ -46,12 +46,16 @@ view ClaimButtons(review: Review) {
 
   fn close() {
     detail = "The desk stops looking. Anything that's verified and not collected becomes free for other claims."
-    if await dialog.confirm("Close claim {review.number}?", detail: detail, accept: "Close claim") {
+    if await dialog.confirm(
+      "Close claim {review.number}?",
+      detail: detail,
+      accept: "Stop looking",
+    ) {
       await Server.desk.close(review.number, @decision.seen)
     }
   }
 
-  if review.stage.is_open { <button on.click={await close()}>"Close"</button> }
+  if review.stage.is_open { <button on.click={await close()}>"Close claim"</button> }
   if review.stage.is_ended() {
     <button on.click={await Server.desk.reopen(review.number)}>"Reopen"</button>
   }

@@ -26,7 +26,7 @@ pub view SuggestedTray(review: Review, tray: TrayMatch) {
     </ul>
     if not tray.absent.is_empty() {
       <p class="muted absent">
-        "Not in this tray: {tray.absent.map(line => line.name()).join(", ")}"
+        "Not accounted for: {tray.absent.map(line => line.name()).join(", ")}"
       </p>
     }
     if not tray.comparisons.any(it => it.object.is_distinctive()) {

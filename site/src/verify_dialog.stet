@@ -44,7 +44,7 @@ pub view VerifyButton(review: Review, tray_number: Int, comparison: Comparison) 
 // The staff's description and the traveler's, side by side.
 view Accounts(traveler: Str, comparison: Comparison) {
   <dl class="accounts">
-    <div><dt>"Staff recorded (don't read this out)"</dt><dd>{comparison.object.detail}</dd></div>
+    <div><dt>"Staff wrote (keep it secret)"</dt><dd>{comparison.object.detail}</dd></div>
     <div>
       <dt>"{traveler} wrote"</dt>
       if comparison.line is some(line) and line.is_distinctive() {

@@ -1,0 +1,123 @@
+// A realistic morning at the desk, for taking screenshots with `stet eval src/main.stet`.
+import calls { Edit }
+import server/scenarios { TestClient, anonymous, checkpoint }
+import ./account { mailed_code, signed_in }
+import ./airport { Airport }
+import ./claims
+import ./helpers { clock_time, log_tray, numbered, release_call, report, thing, verify_call }
+import ./people
+import ./reset
+import ./roles { Role }
+import ./state { Name }
+import ./trays { TrayDetails }
+
+pub data Cast {
+  admin: TestClient,
+  clerk: TestClient,
+  officer: TestClient,
+  ines: TestClient,
+  tom: TestClient,
+}
+
+fn person(name: Name, login: Str, role: Role) -> TestClient {
+  since = checkpoint()
+  signed_in("admin").send(Server.people.invite(name, "{login}@example.com", role))
+  anonymous().send(Server.reset.set_password(mailed_code(login, since), "a-password"))
+  signed_in(login)
+}
+
+// Ines's claim, 1001, has several trays to choose from. Tom's, 1002, is ready to collect.
+pub fn busy_morning() -> Cast {
+  admin = signed_in("admin")
+  saved = admin.send(Server.airport.about())
+  directions =
+    "Come to the desk in Terminal B arrivals, opposite belt 4. It's open from 6 AM to 10 PM."
+  _ = admin.send(Server.airport.set_up(Edit.of(saved, Airport {
+    ..saved,
+    name: "Harbor International",
+    directions,
+  })))
+
+  cast = Cast {
+    admin,
+    clerk: person("Celia Marsh", "celia", :clerk),
+    officer: person("Olu Adeyemi", "olu", :officer),
+    ines: person("Inês Carvalho", "ines", :traveler),
+    tom: person("Tom Lindqvist", "tom", :traveler),
+  }
+
+  log_trays(cast.officer)
+  file_claims(cast)
+  cast
+}
+
+fn log_trays(officer: TestClient) {
+  (belt, charger) = (thing(:belt, :black), thing(:charger, :white))
+  _ = log_tray(
+    officer,
+    "2027-02-28 18:20",
+    [belt, charger, thing(:hat, :green, "Seattle Sounders cap")],
+    lane: 5,
+  )
+  _ = log_tray(officer, "06:15", [thing(:toy, :brown, "Bear with one ear, named Mo")], lane: 1)
+  objects = numbered([
+    thing(:laptop, :silver, "Fox sticker on the lid, dent by the hinge"),
+    belt,
+    charger,
+    thing(:scarf, :gray),
+    thing(:keys, :silver, "Three keys on a cork sardine"),
+  ])
+  _ = officer.send(Server.trays.log(TrayDetails {
+    lane: 3,
+    found: clock_time("07:12"),
+    shelf: "B2",
+    objects,
+  }))
+
+  _ = log_tray(
+    officer,
+    "07:31",
+    [
+      belt,
+      thing(:watch, :gold, "Engraved “T.L. 1998”"),
+      thing(:wallet, :brown),
+      thing(:glasses, :red),
+    ],
+    lane: 2,
+  )
+  _ = log_tray(officer, "08:48", [charger, thing(:headphones, :pink)], lane: 3)
+  _ = log_tray(
+    officer,
+    "08:55",
+    [thing(:document, :blue, "Canadian, R. Okafor"), thing(:phone, :purple)],
+    lane: 4,
+  )
+}
+
+fn file_claims(cast: Cast) {
+  lines = [
+    thing(:laptop, :silver, "There's an orange fox sticker on it"),
+    thing(:belt, :black),
+    thing(:charger, :white),
+    thing(:scarf, :blue),
+  ]
+  _ = cast.ines.send(Server.claims.file(report("06:45", "07:15", lines, lane: 3)))
+
+  toms = [
+    thing(:watch, :gold, "My initials are on the back"),
+    thing(:belt, :black),
+    thing(:wallet, :black),
+  ]
+  number = cast.tom.send(Server.claims.file(report("07:00", "07:30", toms)))
+  cast.clerk.send(verify_call(cast.clerk, number, 4, 2))
+
+  mei = person("Mei Tanaka", "mei", :traveler)
+  _ = mei.send(Server.claims.file(report("08:00", "08:30", [
+    thing(:tablet, :black), thing(:book, :yellow),
+  ])))
+  number_of_bear = mei.send(Server.claims.file(report("06:00", "06:30", [
+    thing(:toy, :brown, "One ear"), thing(:hat, :pink),
+  ])))
+  cast.clerk.send(verify_call(cast.clerk, number_of_bear, 2, 1))
+  cast.clerk.send(release_call(cast.clerk, number_of_bear, 2, [(1, 1)]))
+}
