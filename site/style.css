@@ -62,8 +62,11 @@ svg.outline { fill: none; stroke: currentColor; stroke-width: 2; stroke-linecap:
   display: flex; flex-wrap: wrap; align-items: center; justify-content: space-between; gap: 0.5rem;
   margin: 0; padding: 0.6rem; border-radius: var(--radius); background: var(--card);
 }
+.owner { margin-inline-start: auto; text-align: end }
 .chips { display: flex; flex-wrap: wrap; gap: 0.35rem 0.9rem; padding-block: 0.2rem }
 .thing-chip { --tile: 1.6rem; display: inline-flex; align-items: center; gap: 0.4rem; white-space: nowrap }
+.thing-chip:has(del) { color: var(--muted-foreground) }
+.thing-chip:has(del) .tile { opacity: 0.4 }
 
 /* Listing objects in a form */
 .things-editor { display: grid; gap: 1rem; align-items: start }

@@ -8,17 +8,29 @@ import ../share/things { Thing }
 import ./access
 import ./state { State, Tray }
 
-pub data ListedTray { number: Int, found: ClockTime, lane: Int, shelf: Text, objects: List<Thing> }
+pub type Holding = held | part_returned | returned
+
+pub data ListedTray {
+  number: Int,
+  found: ClockTime,
+  lane: Int,
+  shelf: Text,
+  objects: List<Thing>,
+  returned_ids: List<Int>,
+  holding: Holding,
+}
 
 pub ListedTray is fields.Fields
 
 export query page(staff: Staff, db: State, query: Query) -> ServerPage<ListedTray> {
-  words = query.search_words()
+  (words, holdings) = (query.search_words(), query.filter_values("holding"))
   var rows = List<ListedTray>()
   for row in db.trays.all() {
     stored = row.value()
-    listed = to_listed(row.key(), access.open_tray(staff, stored))
-    if has_words(listed, words) { rows.push(listed) }
+    listed = to_listed(db, row.key(), access.open_tray(staff, stored))
+    if has_words(listed, words) and (holdings.is_empty() or holdings.has(listed.holding.name)) {
+      rows.push(listed)
+    }
   }
 
   order = query.order("-found")
@@ -33,14 +45,16 @@ export query page(staff: Staff, db: State, query: Query) -> ServerPage<ListedTra
   query.page_of(rows)
 }
 
-fn to_listed(number: Int, tray: Tray) -> ListedTray {
-  ListedTray {
-    number,
-    found: tray.found,
-    lane: tray.lane,
-    shelf: tray.shelf,
-    objects: tray.objects,
+fn to_listed(db: State, number: Int, tray: Tray) -> ListedTray {
+  Tray { found, lane, shelf, objects, .. } = tray
+  returned_ids = db.releases.all().under(number).keys().map(key => key.1)
+  holding: Holding = match returned_ids.size {
+    0 => :held
+    count if count < objects.size => :part_returned
+    else => :returned
   }
+
+  ListedTray { number, found, lane, shelf, objects, returned_ids, holding }
 }
 
 // The words have to be about one object, so "red belt" doesn't find a red hat beside a black belt.

@@ -1,7 +1,7 @@
 import test_tabs { css }
 import server/scenarios { wait }
 import ./account { joined }
-import ./helpers { hired, log_tray, thing }
+import ./helpers { file_claim, hired, log_tray, release_call, thing, verify_call }
 import ./main { play }
 
 with scenarios, test_tabs
@@ -21,6 +21,30 @@ test "trays are listed by when they were found, and can be sorted and searched" 
     tab.type("Search trays", each("red belt", "horseshoe", "tray 2"))
     wait(1s)
     expect tab.texts(css(".row-link")) == ["Tray 2"]
+  })
+}
+
+test "the list and a tray's own screen say what has gone, and where" {
+  play(() => {
+    (cy, phone, belt) = (hired("cy", :clerk), thing(:phone, :black, "Cracked"), thing(:belt, :red))
+    for objects in [[phone, belt], [belt, phone], [belt, belt]] {
+      _ = log_tray(cy, "08:00", objects)
+    }
+
+    number = file_claim(joined("ann"), "07:00", "08:00", [phone, phone, belt])
+    cy.send(verify_call(cy, number, 1, 1))
+    cy.send(verify_call(cy, number, 2, 2))
+    cy.send(release_call(cy, number, 1, [(2, 3)]))
+    cy.send(release_call(cy, number, 2, [(1, none), (2, 1)]))
+
+    tab = cy.open_tab("/trays")
+    expect tab.texts(css("td .badge")) == ["Held", "All returned", "Partly returned"]
+    expect tab.texts(css("del")) == ["Red belt", "Black phone", "Red belt"]
+    tab.visit("/trays?filter=holding:part_returned")
+    expect tab.texts(css(".row-link")) == ["Tray 1"]
+    tab.click("Tray 1")
+    expect tab.texts(css(".owner .badge")) == ["Verified for claim 1001", "Returned to claim 1001"]
+    expect not tab.is_visible("Delete")
   })
 }
 

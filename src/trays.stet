@@ -13,7 +13,10 @@ import ./state { desk_owner, Shelf, State, Tray }
 // been open all shift would give too early a time, and hide the tray from its owner's claim.
 pub data TrayDetails { lane: Lane, found: ClockTime? = none, shelf: Shelf = "", objects: Things }
 
-pub data TrayRecord { number: Int, details: TrayDetails, officer: Text }
+// The claim that an object has been verified for or released to. `at` is when that was.
+pub data Owner { object_id: Int, claim_number: Int, is_released: Bool, clerk: Text, at: ClockTime }
+
+pub data TrayRecord { number: Int, details: TrayDetails, officer: Text, owners: List<Owner> }
 
 // Returns the number for the tray's tag.
 export mutation log(staff: Staff, now: Now, edit db: State, details: TrayDetails) -> Int {
@@ -26,7 +29,25 @@ export mutation log(staff: Staff, now: Now, edit db: State, details: TrayDetails
 
 export query one(staff: Staff, db: State, number: Int) -> TrayRecord {
   tray = access.tray(db, staff, number)
-  TrayRecord { number, details: details_of(tray), officer: account.name_of(db, tray.officer_id) }
+  owners = tray.objects.filter_map(object => owner_of(db, number, object.id))
+  TrayRecord {
+    number,
+    details: details_of(tray),
+    officer: account.name_of(db, tray.officer_id),
+    owners,
+  }
+}
+
+fn owner_of(db: State, number: Int, object_id: Int) -> Owner? {
+  claim_number = try db.belongs_to(number, object_id)
+  if db.releases.get((number, object_id)) is some(release) {
+    clerk = account.name_of(db, release.clerk_id)
+    return Owner { object_id, claim_number, is_released: true, clerk, at: release.at }
+  }
+
+  verification = try db.verifications.get((claim_number, number))
+  clerk = account.name_of(db, verification.clerk_id)
+  Owner { object_id, claim_number, is_released: false, clerk, at: verification.at }
 }
 
 export mutation correct(

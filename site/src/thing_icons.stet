@@ -18,11 +18,14 @@ pub view ThingLine(thing: Thing) {
   </span>
 }
 
-// Several objects, small enough for a row of a list.
-pub view ThingChips(things: [Thing]) {
+// Several objects, small enough for a row of a list. `gone` has the ids of those to cross out.
+pub view ThingChips(things: [Thing], gone: [Int] = []) {
   <span class="chips">
     for thing in things {
-      <span class="thing-chip"><Tile kind={thing.kind} color={thing.color}/>{thing.name()}</span>
+      <span class="thing-chip">
+        <Tile kind={thing.kind} color={thing.color}/>
+        if gone.has(thing.id) { <del>{thing.name()}</del> } else { {thing.name()} }
+      </span>
     }
   </span>
 }

@@ -3,7 +3,7 @@ import calls
 import editing { Draft }
 import router
 import widgets/dialog
-import ../../src/trays { TrayRecord }
+import ../../src/trays { Owner, TrayRecord }
 import ./layout { Fact, Shell }
 import ./log_tray_screen { TrayFields }
 import ./thing_icons { ThingLine }
@@ -17,7 +17,7 @@ view TrayScreen(number: Int) at "/trays/{number}" in Shell {
   <header>
     <h1>"Tray {number}"</h1>
     <a class="button" href="/trays/{number}/edit">"Correct"</a>
-    <DeleteButton tray={@tray}/>
+    if @tray.owners.is_empty() { <DeleteButton tray={@tray}/> }
   </header>
   <dl class="facts">
     if @details.found is some(found) { <Fact label="Found">{times.full(found)}</Fact> }
@@ -26,8 +26,26 @@ view TrayScreen(number: Int) at "/trays/{number}" in Shell {
     <Fact label="Logged by">{@tray.officer}</Fact>
   </dl>
   <ul class="tray-bin things" aria-label="Contents">
-    for object in @details.objects { <li><ThingLine thing={object}/></li> }
+    for object in @details.objects {
+      <li>
+        <ThingLine thing={object}/>
+        if @tray.owners.first_where(it => it.object_id == object.id) is some(owner) {
+          <OwnerNote owner={owner}/>
+        }
+      </li>
+    }
   </ul>
+}
+
+view OwnerNote(owner: Owner) {
+  <div class="two-lines owner">
+    if owner.is_released {
+      <span class="badge success">"Returned to claim {owner.claim_number}"</span>
+    } else {
+      <span class="badge warning">"Verified for claim {owner.claim_number}"</span>
+    }
+    <small>"{times.full(owner.at)}, by {owner.clerk}"</small>
+  </div>
 }
 
 view DeleteButton(tray: TrayRecord) {

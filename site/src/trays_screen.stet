@@ -1,7 +1,7 @@
 // The staff's list of trays.
 import icons { Icon }
-import extra/data_table { column, Query }
-import ../../src/tray_list { ListedTray }
+import extra/data_table { column, FilterOption, Query }
+import ../../src/tray_list { Holding, ListedTray }
 import ./layout { Shell }
 import ./thing_icons { ThingChips }
 import ./times
@@ -35,6 +35,13 @@ view TraysScreen(
     column("found", "Found"),
     column("lane", "Lane"),
     column("shelf", "Shelf"),
+    column(
+      "holding",
+      "Status",
+      sortable: false,
+      options: Holding.all.map(it => FilterOption { value: it.name, label: holding_label(it) }),
+      cell_class: "card-top",
+    ),
   ]
   live table = data_table.table(
     @found.rows,
@@ -54,6 +61,7 @@ view TraysScreen(
   </header>
   <div class="row">
     <data_table.Search table={@table} label="Search trays"/>
+    <data_table.Filter table={@table} field="holding"/>
   </div>
   <data_table.Table table={@table} label="Trays" empty="No trays have been logged yet.">
     view cell(tray, field) { <TrayCell tray={tray} field={field}/> }
@@ -64,9 +72,18 @@ view TraysScreen(
 view TrayCell(tray: ListedTray, field: Str) {
   match field {
     "number" => <a class="row-link" href="/trays/{tray.number}">"Tray {tray.number}"</a>
-    "objects" => <ThingChips things={tray.objects}/>
+    "objects" => <ThingChips things={tray.objects} gone={tray.returned_ids}/>
     "found" => "{times.full(tray.found)}"
     "lane" => "{tray.lane}"
-    else => "{tray.shelf}"
+    "shelf" => "{tray.shelf}"
+    else => <span class="badge" class.success={tray.holding is :returned}>
+      {holding_label(tray.holding)}
+    </span>
   }
+}
+
+table holding_label(holding: Holding) -> Str {
+  :held          => "Held"
+  :part_returned => "Partly returned"
+  :returned      => "All returned"
 }
