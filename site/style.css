@@ -118,7 +118,7 @@ svg.outline { fill: none; stroke: currentColor; stroke-width: 2; stroke-linecap:
 @media (width >= 60rem) { .workbench { grid-template-columns: 21rem 1fr } }
 .plain-rows { display: grid; gap: 0.75rem; padding: 0 }
 .plain-rows > li { padding: 0 }
-.match-heading { display: flex; justify-content: space-between; align-items: start; gap: 1rem }
+.match-heading, .match-footing { display: flex; justify-content: space-between; align-items: start; gap: 1rem }
 .workbench article p { margin: 0; max-width: none }
 .match-heading h3 { margin: 0; font-size: 1.15rem }
 .match-heading h3 a { color: inherit; text-decoration: none }

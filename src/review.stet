@@ -6,30 +6,12 @@ import ../share/stages { Stage }
 import ../share/things { Thing }
 import ./access
 import ./account
-import ./pairing { exact_count, Pair }
+import ./comparing { tray_match, TrayMatch }
 import ./progress
-import ./ranking { Fit, Search }
-import ./ranking
+import ./ranking { Search }
 import ./receipts { Returned }
 import ./searching
 import ./state { State }
-
-// An object that's in a tray, and the line that it may answer. With no line, it's a companion that
-// the traveler hasn't mentioned.
-pub data Comparison { object: Thing, line: Thing?, is_exact: Bool }
-
-pub data TrayMatch {
-  key number: Int,
-  lane: Int,
-  found: ClockTime,
-  shelf: Text,
-  is_late: Bool,
-  is_other_lane: Bool,
-  accounted_for: Int,
-  comparisons: List<Comparison>,
-  absent: List<Thing>,      // the lines that nothing in this tray may answer
-  other_claims: List<Int>,  // those that it has been verified for
-}
 
 pub data VerifiedTray {
   tray: TrayMatch,
@@ -54,6 +36,7 @@ pub data Review {
   verified: List<VerifiedTray>,
   suggested: List<TrayMatch>,
   suggested_count: Int,
+  ruled_out: List<Int>,
 }
 
 // `limit` is the most suggestions to send.
@@ -62,6 +45,7 @@ export query one(staff: Staff, db: State, number: Int, limit: Int) -> Review {
   saved = access.any_claim(db, clerk, number)
   search = searching.search_for(db, number, saved)
   ranked = if saved.status is :open { searching.suggestions(db, staff, number, search) } else { [] }
+  ruled_out = db.ruled_out.all().under(number).keys().map(key => key.1)
   Review {
     number,
     traveler: saved.traveler,
@@ -78,6 +62,7 @@ export query one(staff: Staff, db: State, number: Int, limit: Int) -> Review {
       it => tray_match(db, staff, number, search, it.number)
     ),
     suggested_count: ranked.size,
+    ruled_out: ruled_out.filter(tray_number => db.trays.has(tray_number)),
   }
 }
 
@@ -101,40 +86,4 @@ fn verified_trays(
       has_handed_over: db.has_handed_over(claim_number, number),
     }
   })
-}
-
-fn tray_match(
-  db: State,
-  staff: Staff,
-  claim_number: Int,
-  search: Search,
-  number: Int,
-) -> TrayMatch {
-  tray = access.tray(db, staff, number)
-  candidate = searching.candidate(db, number, tray, owner: claim_number)
-  Fit { pairs, is_late, is_other_lane, .. } = ranking.compare(search, candidate)
-  verified_for = db.verifications.all_with_key(it => it.tray, number).keys().map(key => key.0)
-  TrayMatch {
-    number,
-    lane: tray.lane,
-    found: tray.found,
-    shelf: tray.shelf,
-    is_late,
-    is_other_lane,
-    accounted_for: exact_count(pairs),
-    comparisons: compare(search.lines, candidate.objects, pairs),
-    absent: search.lines.filter(line => not pairs.any(pair => pair.line_id == line.id)),
-    other_claims: verified_for.filter(other => other != claim_number),
-  }
-}
-
-// Exact matches come first, and companions last.
-fn compare(lines: [Thing], objects: [Thing], pairs: [Pair]) -> List<Comparison> {
-  comparisons = objects.map(object => {
-    pair = pairs.first_where(it => it.object_id == object.id)
-    line = lines.first_where(it => it.id == pair?.line_id)
-    Comparison { object, line, is_exact: pair?.is_exact else false }
-  })
-
-  comparisons.sorted_by(it => (not it.is_exact, it.line is none))
 }

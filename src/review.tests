@@ -46,7 +46,7 @@ test "trays appear as they're logged, five at a time" {
   play(() => {
     cy = hired("cy", :clerk)
     tab = cy.open_tab("/desk/{file_claim(joined("ann"), "07:00", "07:30", [belt])}")
-    expect tab.has_text(css(".empty"), "No tray found since Mar 1, 2027, 7:00 AM")
+    expect tab.has_text(css(".empty"), "trays found since Mar 1, 2027, 7:00 AM")
     for _ in 0..7 { _ = log_tray(cy, "07:00", [belt]) }
     expect test_tabs.becomes_true(15s, () => tab.is_visible("Show more trays (2 left)"))
     expect tab.count(css(".match")) == 5

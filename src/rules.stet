@@ -47,6 +47,10 @@ pub fn for_verifications(before: State, after: State, edit tx: Tx) {
 
   tx.guard_rule("only a clerk verifies, and never for their own claim", by_other_clerk)
 
+  ruled_by_clerk =
+    after.ruled_out.all_changes(before.ruled_out, (_, _, _) => tx.role >= Role.clerk.rank())
+  tx.guard_rule("only a clerk rules a tray out", ruled_by_clerk)
+
   are_sound = after.verifications.all_changes(before.verifications, (key, _, new_row) => {
     verification = new_row else return true
     is_sound(after, key.0, key.1, verification)

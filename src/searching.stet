@@ -60,5 +60,6 @@ fn candidates_since(db: State, staff: Staff, start: Moment) -> List<Candidate> {
 
 // Whether a tray is still to be judged for a claim.
 fn is_undecided(db: State, claim_number: Int, tray_number: Int) -> Bool {
-  not db.verifications.has((claim_number, tray_number))
+  key = (claim_number, tray_number)
+  not db.verifications.has(key) and not db.ruled_out.has(key)
 }

@@ -122,6 +122,9 @@ pub type State {
   pub verifications: store.Table<(Int, Int), Verification, store.InMemory, VerificationIndexes> =
     store.Table(),
 
+  // The clerk who decided that a tray isn't a traveler's, by claim and tray.
+  pub ruled_out: store.Table<(Int, Int), Text> = store.Table(),
+
   // By tray and object, so an object has at most one.
   pub releases: store.Table<(Int, Int), Release, store.InMemory, ReleaseIndexes> = store.Table(),
 }
@@ -189,6 +192,7 @@ pub State is saved_state.Stored {
       claims: _,
       last_claim_number: _,
       verifications: _,
+      ruled_out: _,
       releases: _,
     } = after
 

@@ -116,6 +116,11 @@ test "only a clerk verifies, and never for their own claim" {
   expect not is_allowed("bo", :admin, current => put_verification(edit current, 1002, 2, 1))
 }
 
+test "only a clerk rules a tray out" {
+  expect is_allowed("cy", :clerk, current => current.ruled_out.put((1004, 2), "cy"))
+  expect not is_allowed("olu", :officer, current => current.ruled_out.put((1004, 2), "olu"))
+}
+
 test "a verified object is distinctive, is still here, and wasn't found too early" {
   (tray, object) = each((2, 2), (2, 9), (3, 1), (9, 1), (5, 2))
   expect not is_allowed("cy", :clerk, current => put_verification(edit current, 1004, tray, object))

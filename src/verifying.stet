@@ -1,4 +1,5 @@
-// A clerk verifies one distinctive object, which ties its whole tray to a claim.
+// A clerk verifies one distinctive object, which ties its whole tray to a claim, or else rules
+// the tray out.
 import calls { Seen }
 import server/backend { Now, Staff, Tx }
 import ../share/reports { Method, Report }
@@ -53,6 +54,10 @@ fn check_can_prove(db: State, claim_number: Int, tray_number: Int, object: Thing
     fail calls.invalid("Tray {tray_number} has already been verified for this claim.")
   }
 
+  if db.ruled_out.has((claim_number, tray_number)) {
+    fail calls.invalid("Tray {tray_number} has been ruled out for this claim. Restore it first.")
+  }
+
   if db.releases.get((tray_number, object.id)) is some(release) {
     fail calls.invalid("That object has been returned, to claim {release.claim_number}.")
   }
@@ -85,4 +90,20 @@ export mutation undo(
 
   db.verifications.remove((claim_number, tray_number))
   progress.complete_if_done(edit db, claim_number, saved)
+}
+
+// Stops a tray from being suggested for a claim.
+export mutation rule_out(staff: Staff, edit db: State, claim_number: Int, tray_number: Int) {
+  progress.check_open(claim_number, access.claim_to_decide(db, access.clerk(staff), claim_number))
+  _ = access.tray(db, staff, tray_number)
+  if db.verifications.has((claim_number, tray_number)) {
+    fail calls.invalid("Tray {tray_number} has just been verified for this claim.")
+  }
+
+  db.ruled_out.put((claim_number, tray_number), staff.id)
+}
+
+export mutation restore(staff: Staff, edit db: State, claim_number: Int, tray_number: Int) {
+  progress.check_open(claim_number, access.claim_to_decide(db, access.clerk(staff), claim_number))
+  db.ruled_out.remove((claim_number, tray_number))
 }

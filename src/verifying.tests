@@ -124,3 +124,26 @@ test "a verified object isn't offered to another claim until that's undone" with
     expect other.texts(css(".score strong")) == ["2 of 2"]
   })
 }
+
+test "a tray that's ruled out leaves one claim's suggestions and the queue, until it's restored"
+    with test_tabs {
+  play(() => {
+    cy = hired("cy", :clerk)
+    (both, only_phone) = (log_tray(cy, "07:10", [phone, belt]), log_tray(cy, "07:20", [phone]))
+    anns = file_claim(joined("ann"), "07:00", "07:30", [phone, belt])
+    _ = file_claim(joined("bo"), "07:00", "07:30", [phone, belt])
+    tab = cy.open_tab("/desk/{anns}")
+    tab.click("Tray 1 isn't theirs")
+    expect tab.texts(css(".match h3")) == ["Tray 2"]
+    expect cy.send(verify_call(cy, anns, both, 1)) fails e and e.message.contains("ruled out")
+    queue = cy.open_tab("/desk")
+    expect queue.texts(css(".row-link")) == ["bo", "ann"]
+    expect queue.texts(css(".score strong")) == ["2 of 2", "1 of 2"]
+
+    tab.click("Restore tray 1")
+    expect tab.texts(css(".match h3")) == ["Tray 1", "Tray 2"]
+    cy.send(verify_call(cy, anns, only_phone, 1))
+    expect cy.send(Server.verifying.rule_out(anns, only_phone)) fails e
+      and e.message.contains("just been verified")
+  })
+}

@@ -2,8 +2,9 @@
 import locale
 import widgets/dialog
 import ../../share/things { Thing }
+import ../../src/comparing { Comparison }
 import ../../src/handover { Pick }
-import ../../src/review { Comparison, Review, VerifiedTray }
+import ../../src/review { Review, VerifiedTray }
 import ./thing_icons { ThingLine }
 import ./tray_match { Verdict }
 

@@ -3,6 +3,7 @@ import calls
 import widgets/dialog
 import ../../src/desk
 import ../../src/review { Review }
+import ../../src/verifying
 import ./layout { Fact, Shell }
 import ./receipt { Lines, Receipt, StageBadge }
 import ./times
@@ -34,7 +35,7 @@ view ReviewScreen(number: Int, edit limit: Int = 5) at "/desk/{number}" in Shell
         <VerifiedTrayCard review={@review} verified={verified}/>
       }
       <Receipt returned={@review.returned}/>
-      if @review.stage.is_open {
+      if @review.stage.is_open and not @review.missing.is_empty() {
         <Suggestions review={@review} on.more={@limit = @review.suggested.size + trays_at_a_time}/>
       }
     </div>
@@ -83,11 +84,21 @@ view Suggestions(review: Review, on.more) {
   <h2>"Suggested trays"</h2>
   if review.suggested_count == 0 {
     <p class="empty">
-      "No tray found since {times.full(review.report.period.start())} has what's missing. New trays appear here as they're logged."
+      "There's nothing to suggest among the trays found since {times.full(review.report.period.start())}. New trays appear here as they're logged."
     </p>
   }
   for tray in review.suggested { <SuggestedTray review={review} tray={tray}/> }
   if @unseen > 0 {
     <button on.click={on.more()}>"Show more trays ({@unseen} left)"</button>
+  }
+  if review.may_decide and not review.ruled_out.is_empty() {
+    <div class="row">
+      <span class="muted">"Ruled out:"</span>
+      for number in review.ruled_out {
+        <button class="small" on.click={await Server.verifying.restore(review.number, number)}>
+          "Restore tray {number}"
+        </button>
+      }
+    </div>
   }
 }

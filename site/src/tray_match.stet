@@ -1,7 +1,9 @@
 // A tray, compared with a claim.
 import locale
 import ../../share/reports { Period }
-import ../../src/review { Comparison, Review, TrayMatch }
+import ../../src/comparing { Comparison, TrayMatch }
+import ../../src/review { Review }
+import ../../src/verifying
 import ./thing_icons { ThingLine }
 import ./times
 import ./verify_dialog { VerifyButton }
@@ -24,19 +26,34 @@ pub view SuggestedTray(review: Review, tray: TrayMatch) {
         </li>
       }
     </ul>
+    <div class="match-footing">
+      <Caveats tray={tray}/>
+      if review.may_decide {
+        <button
+          class="ghost small"
+          aria-label="Tray {tray.number} isn't theirs"
+          on.click={await Server.verifying.rule_out(review.number, tray.number)}
+        >
+          "Not theirs"
+        </button>
+      }
+    </div>
+  </article>
+}
+
+view Caveats(tray: TrayMatch) {
+  <div class="muted">
     if not tray.absent.is_empty() {
-      <p class="muted absent">
-        "Not accounted for: {tray.absent.map(line => line.name()).join(", ")}"
-      </p>
+      <p class="absent">"Not accounted for: {tray.absent.map(line => line.name()).join(", ")}"</p>
     }
     if not tray.comparisons.any(it => it.object.is_distinctive()) {
-      <p class="muted">
+      <p>
         "Nothing here is distinctive yet. Inspect the objects, and "
         <a href="/trays/{tray.number}/edit">"add a detail"</a>
         " to verify."
       </p>
     }
-  </article>
+  </div>
 }
 
 pub view TrayHeading(review: Review, tray: TrayMatch, children: view()) {

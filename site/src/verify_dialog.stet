@@ -2,7 +2,8 @@
 import calls
 import widgets/dialog
 import ../../share/reports { Method }
-import ../../src/review { Comparison, Review }
+import ../../src/comparing { Comparison }
+import ../../src/review { Review }
 import ../../src/verifying { Evidence }
 
 pub view VerifyButton(review: Review, tray_number: Int, comparison: Comparison) {
