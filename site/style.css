@@ -150,3 +150,11 @@ svg.outline { fill: none; stroke: currentColor; stroke-width: 2; stroke-linecap:
 /* The clerks' list of claims */
 .queue-bar { display: flex; flex-wrap: wrap; align-items: center; justify-content: space-between; gap: 0.75rem }
 .two-lines small { display: block; color: var(--muted-foreground); font-weight: 400 }
+
+/* Messages */
+.message { padding: 0.6rem 0.75rem; border-radius: var(--radius); background: var(--muted); margin-inline-start: 1.5rem }
+.message.from-desk { margin-inline: 0 1.5rem; background: #2563c922 }
+.message p { margin: 0; white-space: pre-line; overflow-wrap: anywhere }
+.reply { gap: 0.5rem }
+.reply textarea { width: 100% }
+.reply > button { justify-self: end; align-self: end }

@@ -34,7 +34,8 @@ test "only an admin can tell what someone's email address is" with scenarios {
 }
 
 // What a role may use is listed after `except`, so that a route that's added later is refused too.
-const refused_to_travelers = "/_calls/* except /_calls/claims/* {for_everyone}"
+const refused_to_travelers =
+  "/_calls/* except /_calls/claims/* /_calls/conversation/write_to_desk {for_everyone}"
 
 const refused_to_officers =
   "/_calls/* except /_calls/trays/* /_calls/tray_list/* /_calls/airport/time_zones {for_everyone}"

@@ -7,6 +7,7 @@ import ../share/stages { Stage }
 import ./access
 import ./account
 import ./airport
+import ./conversation { Said }
 import ./progress
 import ./receipts { Returned }
 import ./state { Claim, Name, State }
@@ -14,7 +15,13 @@ import ./state { Claim, Name, State }
 // This limits how many guesses one account can have waiting.
 const max_open_claims = 3
 
-pub data OwnClaim { key number: Int, report: Report, stage: Stage, returned: List<Returned> }
+pub data OwnClaim {
+  key number: Int,
+  report: Report,
+  stage: Stage,
+  returned: List<Returned>,
+  messages: List<Said>,
+}
 
 fn shown(db: State, number: Int, saved: Claim) -> OwnClaim {
   OwnClaim {
@@ -22,6 +29,7 @@ fn shown(db: State, number: Int, saved: Claim) -> OwnClaim {
     report: saved.report,
     stage: progress.stage(db, number, saved),
     returned: receipts.for_claim(db, number),
+    messages: conversation.shown(db, saved),
   }
 }
 
@@ -71,7 +79,9 @@ export mutation correct(
 
   progress.check_open(number, saved)
   if db.is_claim_verified(number) {
-    fail calls.invalid("The desk has matched this claim, so it can't be changed now.")
+    fail calls.invalid(
+      "The desk has matched this claim, so it can't be changed now. Send them a message."
+    )
   }
 
   airport.check_not_future(db, report.period.start(), now)

@@ -1,16 +1,18 @@
 // What a clerk does to a claim as a whole.
 import calls { Seen }
-import server/backend { Staff }
+import server/backend { Staff, Tx }
 import ../share/stages { Stage }
 import ./access
+import ./notices
 import ./progress
 import ./state { Claim, State }
 
 // Stops looking for whatever is still missing.
-export mutation close(staff: Staff, edit db: State, number: Int, seen: Seen<Stage>) {
+export mutation close(staff: Staff, edit db: State, edit tx: Tx, number: Int, seen: Seen<Stage>) {
   saved = access.claim_to_decide(db, access.clerk(staff), number)
   seen.check_unchanged(progress.stage(db, number, saved))
   progress.end(edit db, number, saved, :closed)
+  notices.send(db, edit tx, number, :closed)
 }
 
 export mutation reopen(staff: Staff, edit db: State, number: Int) {

@@ -18,6 +18,7 @@ pub data ListedClaim {
   traveler: Text,
   period: Period,
   stage: Stage,
+  is_unanswered: Bool,
   missing: List<Thing>,
   best_match: Int,  // the most of `missing` that a suggested tray accounts for
 }
@@ -52,6 +53,7 @@ export query page(staff: Staff, db: State, pile: Pile, query: Query) -> Queue {
       traveler: saved.traveler,
       period: saved.report.period,
       stage,
+      is_unanswered: stage.is_open and saved.notes.last() is some(note) and note.clerk_id is none,
       missing: search.lines,
       best_match: if stage.is_open { searching.best_match(db, number, search, trays) } else { 0 },
     })

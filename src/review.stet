@@ -7,6 +7,7 @@ import ../share/things { Thing }
 import ./access
 import ./account
 import ./comparing { tray_match, TrayMatch }
+import ./conversation { Said }
 import ./progress
 import ./ranking { Search }
 import ./receipts { Returned }
@@ -32,6 +33,7 @@ pub data Review {
   stage: Stage,
   missing: List<Thing>,
   returned: List<Returned>,
+  messages: List<Said>,
   may_decide: Bool,
   verified: List<VerifiedTray>,
   suggested: List<TrayMatch>,
@@ -56,6 +58,7 @@ export query one(staff: Staff, db: State, number: Int, limit: Int) -> Review {
     stage: progress.stage(db, number, saved),
     missing: search.lines,
     returned: receipts.for_claim(db, number),
+    messages: conversation.shown(db, saved),
     may_decide: access.may_decide(db, clerk, number),
     verified: verified_trays(db, staff, number, search),
     suggested: ranked[..limit.clamp(0, ranked.size)].map(

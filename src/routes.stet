@@ -5,8 +5,10 @@ import ./account
 import ./account_mail
 import ./airport
 import ./claims
+import ./conversation
 import ./desk
 import ./handover
+import ./notices
 import ./people
 import ./queue
 import ./reset
@@ -28,6 +30,7 @@ pub fn add(edit router: backend.Router) {
   account.add_routes(edit router)
   airport.add_routes(edit router)
   claims.add_routes(edit router)
+  conversation.add_routes(edit router)
   desk.add_routes(edit router)
   handover.add_routes(edit router)
   people.add_routes(edit router)
@@ -40,6 +43,7 @@ pub fn add(edit router: backend.Router) {
   backend.add_sign_out(edit router, database)
   router.background(() => account_mail.send_codes(database))
   router.background(() => account_mail.send_links(database))
+  router.background(() => notices.deliver_all())
 }
 
 // Says who sent each request.

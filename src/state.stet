@@ -48,12 +48,16 @@ pub TrayIndexes is store.Indexes<Int, Private<Tray>> {
 // withdraws it.
 pub type Status = open | completed | closed | withdrawn
 
+// A message on a claim. With no clerk, it's from the traveler.
+pub data Note { clerk_id: Text?, text: Message, at: ClockTime }
+
 pub data Claim {
   traveler: Name,
   contact: Text,
   report: Report,
   filed: ClockTime,
   status: Status = :open,
+  notes: List<Note> = [],
   corrections: Int = 0,  // A clerk is shown this, since many corrections look like guessing.
 }
 

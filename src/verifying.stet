@@ -6,6 +6,7 @@ import ../share/reports { Method, Report }
 import ../share/things { Thing }
 import ./access
 import ./airport
+import ./notices
 import ./progress
 import ./ranking
 import ./searching
@@ -47,6 +48,8 @@ export mutation verify(
     clerk_id: tx.user_id,
     at: airport.clock(db, now),
   })
+
+  notices.send(db, edit tx, claim_number, :found)
 }
 
 fn check_can_prove(db: State, claim_number: Int, tray_number: Int, object: Thing) {
@@ -75,6 +78,7 @@ fn check_can_prove(db: State, claim_number: Int, tray_number: Int, object: Thing
 export mutation undo(
   staff: Staff,
   edit db: State,
+  edit tx: Tx,
   claim_number: Int,
   tray_number: Int,
   object_id: Int,
@@ -90,6 +94,7 @@ export mutation undo(
 
   db.verifications.remove((claim_number, tray_number))
   progress.complete_if_done(edit db, claim_number, saved)
+  notices.send(db, edit tx, claim_number, :not_found)
 }
 
 // Stops a tray from being suggested for a claim.

@@ -4,7 +4,9 @@ import icons { Icon }
 import widgets/dialog
 import ../../src/airport
 import ../../src/claims { OwnClaim }
+import ../../src/conversation
 import ./layout { Shell }
+import ./messages { Messages }
 import ./receipt { Lines, Receipt }
 import ./times
 
@@ -25,6 +27,12 @@ view MyClaimScreen(number: Int) at "/claims/{number}" in Shell {
       <Lines lines={@own.report.lines} returned={@own.returned}/>
     </div>
     <Receipt returned={@own.returned}/>
+    <Messages
+      said={@own.messages}
+      may_write={@own.stage.is_open}
+      hint="Remembered something else? Tell the desk."
+      on.send={await Server.conversation.write_to_desk(number, value)}
+    />
   </div>
 }
 
@@ -32,7 +40,7 @@ view News(own: OwnClaim, directions: Str) {
   <div class="news" class.ready={own.stage is :ready} role="status">
     match own.stage {
       :searching => <Headline icon={icons.search} title="We're looking">
-        "A clerk compares your list with what's been left at the checkpoint. You'll see it here when they've matched something to you."
+        "A clerk compares your list with what's been left at the checkpoint. We'll email you when they've matched something to you."
       </Headline>
       :ready => <Headline icon={icons.package_check} title="We have something of yours">
         "{directions}\nBring photo ID, and quote claim {own.number}."

@@ -91,6 +91,9 @@ view ClaimCell(listed: ListedClaim, field: Str) {
     } else if listed.stage is :searching | :part_returned {
       <span class="muted">"None yet"</span>
     }
-    else => <StageBadge stage={listed.stage}/>
+    else => <div class="two-lines">
+      <StageBadge stage={listed.stage}/>
+      if listed.is_unanswered { <small>"Traveler wrote"</small> }
+    </div>
   }
 }

@@ -1,10 +1,12 @@
 // Where a clerk works on one claim.
 import calls
 import widgets/dialog
+import ../../src/conversation
 import ../../src/desk
 import ../../src/review { Review }
 import ../../src/verifying
 import ./layout { Fact, Shell }
+import ./messages { Messages }
 import ./receipt { Lines, Receipt, StageBadge }
 import ./times
 import ./tray_match { SuggestedTray }
@@ -29,6 +31,12 @@ view ReviewScreen(number: Int, edit limit: Int = 5) at "/desk/{number}" in Shell
   <div class="workbench">
     <aside class="stack">
       <Reported review={@review}/>
+      <Messages
+        said={@review.messages}
+        may_write={@review.may_decide and @review.stage.is_open}
+        hint="Ask them to describe something. Don't say what's in a tray."
+        on.send={await Server.conversation.write_to_traveler(number, value)}
+      />
     </aside>
     <div class="stack">
       for verified in @review.verified key verified.tray.number {

@@ -1,0 +1,74 @@
+import calls { Seen }
+import test_tabs { css }
+import server/scenarios { becomes_true, checkpoint, last_as_reply, wait }
+import ./account { joined }
+import ./claims
+import ./desk
+import ./helpers { file_claim, hired, log_tray, thing, verify_call }
+import ./main { play }
+import ./verifying
+
+with scenarios
+
+const phone = thing(:phone, :black, "Cracked corner")
+
+test "a clerk asks for a description, and the queue shows when it has come" with test_tabs {
+  play(() => {
+    (cy, ann) = (hired("cy", :clerk), joined("ann"))
+    number = file_claim(ann, "07:00", "07:30", [thing(:phone, :black)])
+    at_desk = cy.open_tab("/desk/{number}")
+    at_desk.type("Message", "What's on the lock screen?")
+    at_desk.click("Send")
+    at_desk.click("Claims")
+    expect not at_desk.is_visible("Traveler wrote")
+
+    at_home = ann.open_tab("/claims/{number}")
+    at_home.type("Message", "A beagle")
+    at_home.click("Send")
+    expect at_home.texts(css(".message p")) == ["What's on the lock screen?", "A beagle"]
+    expect at_home.texts(css(".message small"))
+      == ["cy, Mar 1, 2027, 9:00 AM", "ann, Mar 1, 2027, 9:00 AM"]
+    expect becomes_true(15s, () => at_desk.is_visible("Traveler wrote"))
+  })
+}
+
+test "only its traveler and a clerk write on a claim, and only while it's open and has room" {
+  play(() => {
+    (cy, ann) = (hired("cy", :clerk), joined("ann"))
+    number = file_claim(ann, "07:00", "07:30", [phone])
+    to_desk = Server.conversation.write_to_desk(number, "Hello")
+    to_traveler = Server.conversation.write_to_traveler(number, "Hello")
+    expect joined("bo").send(to_desk) fails e and e.kind is :not_found
+    expect ann.send(to_traveler) fails e and e.kind is :forbidden
+
+    for _ in 0..50 { ann.send(to_desk) }
+    expect ann.send(to_desk) fails e and e.message.contains("no room")
+    cy.send(to_traveler)
+    ann.send(Server.claims.withdraw(number, Seen.of(:searching)))
+    expect cy.send(to_traveler) fails e and e.message.contains("withdrawn")
+  })
+}
+
+test "a traveler is mailed at each piece of news, and the mail doesn't describe anything" {
+  play(() => {
+    cy = hired("cy", :clerk)
+    (tray, number) =
+      (log_tray(cy, "07:10", [phone]), file_claim(joined("ann"), "07:00", "07:30", [phone]))
+    steps = [
+      (verify_call(cy, number, tray, 1), "We have something of yours"),
+      (Server.verifying.undo(number, tray, 1), "Please check your claim"),
+      (Server.conversation.write_to_traveler(number, "Is it Cracked?"), "has written to you"),
+      (Server.desk.close(number, Seen.of(:searching)), "has been closed"),
+    ]
+
+    for step in steps {
+      since = checkpoint()
+      cy.send(step.0)
+      wait(20s)
+      sent = since.outgoing_calls("MAIL ann@example.com")
+      body = last_as_reply(sent).body
+      expect sent.size == 1 and body.contains(step.1) and not body.contains("Cracked")
+      expect body.contains("https://app.example/claims/1001")
+    }
+  })
+}
