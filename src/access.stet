@@ -4,7 +4,7 @@ import calls
 import server/backend { Staff, User }
 import server/private_rows { Private }
 import ./roles { Role }
-import ./state { Claim, State, Tray }
+import ./state { Claim, desk_owner, State, Tray }
 
 pub fn check_admin(staff: Staff) {
   if staff.role < Role.admin.rank() { fail calls.forbidden("Only an admin can do that.") }
@@ -83,4 +83,16 @@ pub fn claim_to_decide(db: State, at_desk: Clerk, number: Int) -> Claim {
   }
 
   any_claim(db, at_desk, number)
+}
+
+pub fn is_walk_in(db: State, number: Int) -> Bool { db.claims.get(number)?.owner == desk_owner }
+
+// A claim that a clerk may reword, since a clerk wrote it down.
+pub fn walk_in_claim(db: State, at_desk: Clerk, number: Int) -> Claim {
+  saved = any_claim(db, at_desk, number)
+  if not is_walk_in(db, number) {
+    fail calls.forbidden("Only its traveler can change this claim.")
+  }
+
+  saved
 }

@@ -1,12 +1,10 @@
 // A traveler's own claims. Nothing here reads a tray, so no answer or refusal can tell of one.
 import calls { Edit, Seen }
 import server/backend { Now, Tx, User }
-import server/private_rows { Private }
 import ../share/reports { Report }
 import ../share/stages { Stage }
 import ./access
 import ./account
-import ./airport
 import ./conversation { Said }
 import ./progress
 import ./receipts { Returned }
@@ -52,17 +50,9 @@ export mutation file(user: User, now: Now, edit db: State, edit tx: Tx, report: 
     )
   }
 
-  airport.check_not_future(db, report.period.start(), now)
-  filed = Claim {
-    traveler: Name.of(account.name_of(db, user.id)) else panic("joining saves a name"),
-    contact: tx.members.get(user.id)?.name else "",
-    report,
-    filed: airport.clock(db, now),
-  }
-
-  db.last_claim_number += 1
-  db.claims.insert(db.last_claim_number, Private(tx.user_id, filed))
-  db.last_claim_number
+  name = Name.of(account.name_of(db, user.id)) else panic("joining saves a name")
+  email = tx.members.get(user.id)?.name else ""
+  progress.begin(edit db, now, tx.user_id, name, email, report)
 }
 
 export mutation correct(
@@ -72,22 +62,10 @@ export mutation correct(
   number: Int,
   change: Edit<Report>,
 ) -> Report {
-  var saved = access.own_claim(db, user, number)
+  saved = access.own_claim(db, user, number)
   access.check_traveler(user)
   report = change.over(saved.report)
-  if report == saved.report { return report }
-
-  progress.check_open(number, saved)
-  if db.is_claim_verified(number) {
-    fail calls.invalid(
-      "The desk has matched this claim, so it can't be changed now. Send them a message."
-    )
-  }
-
-  airport.check_not_future(db, report.period.start(), now)
-  saved.report = report
-  saved.corrections += 1
-  db.save_claim(number, saved)
+  progress.reword(edit db, now, number, saved, report)
   report
 }
 

@@ -46,6 +46,10 @@ export mutation write_to_traveler(
   text: MessageText,
 ) {
   saved = access.claim_to_decide(db, access.clerk(staff), number)
+  if access.is_walk_in(db, number) {
+    fail calls.invalid("This traveler has no account, so they wouldn't see a message.")
+  }
+
   add(edit db, number, saved, Note { clerk_id: staff.id, text, at: airport.clock(db, now) })
   notices.send(db, edit tx, number, :message)
 }

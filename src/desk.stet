@@ -1,11 +1,36 @@
 // What a clerk does to a claim as a whole.
-import calls { Seen }
-import server/backend { Staff, Tx }
+import calls { Edit, Seen }
+import server/backend { Now, Staff, Tx }
+import ../share/reports { Report }
 import ../share/stages { Stage }
 import ./access
 import ./notices
 import ./progress
-import ./state { Claim, State }
+import ./state { Claim, desk_owner, Name, State }
+
+pub type Contact = Text where it.char_count() <= 200, "Keep that to 200 characters."
+
+// A claim by someone who has no account. It belongs to the desk.
+pub data WalkIn { traveler: Name, contact: Contact = "", report: Report }
+
+// Returns the claim's number.
+export mutation take_claim(staff: Staff, now: Now, edit db: State, walk_in: WalkIn) -> Int {
+  _ = access.clerk(staff)
+  progress.begin(edit db, now, desk_owner, walk_in.traveler, walk_in.contact, walk_in.report)
+}
+
+export mutation correct(
+  staff: Staff,
+  now: Now,
+  edit db: State,
+  number: Int,
+  change: Edit<Report>,
+) -> Report {
+  saved = access.walk_in_claim(db, access.clerk(staff), number)
+  report = change.over(saved.report)
+  progress.reword(edit db, now, number, saved, report)
+  report
+}
 
 // Stops looking for whatever is still missing.
 export mutation close(staff: Staff, edit db: State, edit tx: Tx, number: Int, seen: Seen<Stage>) {

@@ -26,7 +26,7 @@ Notices is jobs.Queue {
   Value = Notice
 }
 
-// The mail is saved with the change that causes it, and goes out afterward.
+// The mail is saved with the change that causes it, and goes out afterward. A walk-in gets none.
 pub fn send(db: State, edit tx: Tx, claim_number: Int, news: News) {
   stored = db.claims.get(claim_number) else return
   traveler = tx.members.get(stored.owner) else return

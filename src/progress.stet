@@ -1,7 +1,38 @@
-// How a claim moves from one stage to the next.
+// How a claim begins, changes and ends, whether its traveler or a clerk is at the keyboard.
 import calls
+import server/private_rows { Private }
+import ../share/reports { Report }
 import ../share/stages { Stage }
-import ./state { Claim, State, Status }
+import ./airport
+import ./state { Claim, Name, State, Status }
+
+// Returns the claim's number.
+pub fn begin(
+  edit db: State,
+  now: Moment,
+  owner: Str,
+  traveler: Name,
+  contact: Str,
+  report: Report,
+) -> Int {
+  airport.check_not_future(db, report.period.start(), now)
+  filed = Claim { traveler, contact, report, filed: airport.clock(db, now) }
+  db.last_claim_number += 1
+  db.claims.insert(db.last_claim_number, Private(owner, filed))
+  db.last_claim_number
+}
+
+pub fn reword(edit db: State, now: Moment, number: Int, saved: Claim, report: Report) {
+  if report == saved.report { return }
+
+  check_open(number, saved)
+  if db.is_claim_verified(number) {
+    fail calls.invalid("The desk has matched this claim, so it can't be changed now.")
+  }
+
+  airport.check_not_future(db, report.period.start(), now)
+  db.save_claim(number, Claim { ..saved, report, corrections: saved.corrections + 1 })
+}
 
 pub fn stage(db: State, number: Int, saved: Claim) -> Stage {
   match saved.status {

@@ -27,6 +27,7 @@ pub data Review {
   number: Int,
   traveler: Text,
   contact: Text,
+  is_walk_in: Bool,
   report: Report,
   filed: ClockTime,
   corrections: Int,
@@ -52,6 +53,7 @@ export query one(staff: Staff, db: State, number: Int, limit: Int) -> Review {
     number,
     traveler: saved.traveler,
     contact: saved.contact,
+    is_walk_in: access.is_walk_in(db, number),
     report: saved.report,
     filed: saved.filed,
     corrections: saved.corrections,

@@ -3,7 +3,7 @@
 import server/private_rows { Private }
 import server/saved_state { Tx }
 import ./roles { Role }
-import ./state { Release, State, Verification }
+import ./state { desk_owner, Release, State, Verification }
 
 pub fn for_airport(before: State, after: State, edit tx: Tx) {
   by_admin = after.airport == before.airport or tx.role >= Role.admin.rank()
@@ -24,15 +24,16 @@ pub fn for_trays(before: State, after: State, edit tx: Tx) {
 }
 
 pub fn for_claims(before: State, after: State, edit tx: Tx) {
+  is_clerk = tx.role >= Role.clerk.rank()
   own_words = after.claims.all_changes(before.claims, (_, old_row, new_row) => {
     now = new_row else return false
-    was = old_row else return now.owner == tx.user_id
+    is_author = now.owner == tx.user_id or (is_clerk and now.owner == desk_owner)
+    was = old_row else return is_author
     now.owner == was.owner
-      and (was.owner == tx.user_id
-        or (tx.role >= Role.clerk.rank() and inside(now).report == inside(was).report))
+      and (is_author or (is_clerk and inside(now).report == inside(was).report))
   })
 
-  tx.guard_rule("only its traveler words a claim, and only they or a clerk change it", own_words)
+  tx.guard_rule("only its author words a claim, and only they or a clerk change it", own_words)
 }
 
 pub fn for_verifications(before: State, after: State, edit tx: Tx) {

@@ -96,13 +96,15 @@ test "only staff can log or change a tray" {
   expect not is_allowed("ann", :traveler, current => current.trays.remove(2))
 }
 
-test "only its traveler words a claim, and only they or a clerk change it" {
+test "only its author words a claim, and only they or a clerk change it" {
   closed = Claim { ..sample_claim(), status: :closed }
   reworded = Claim { ..sample_claim(), report: report("06:00", "08:00", [thing(:hat, :red)]) }
   expect is_allowed("cy", :clerk, current => current.save_claim(1004, closed))
   expect not is_allowed("olu", :officer, current => current.save_claim(1004, closed))
   expect not is_allowed("cy", :clerk, current => current.save_claim(1004, reworded))
 
+  expect is_allowed("cy", :clerk, current => put_claim(edit current, 1003, desk_owner))
+  expect not is_allowed("olu", :officer, current => put_claim(edit current, 1003, desk_owner))
   expect is_allowed("bo", :traveler, current => put_claim(edit current, 1003, "bo"))
   expect not is_allowed("bo", :traveler, current => put_claim(edit current, 1003, "ann"))
   expect not is_allowed("bo", :traveler, current => put_claim(edit current, 1001, "bo"))

@@ -17,6 +17,7 @@ import ./review_screen
 import ./sign_in { SignInForm }
 import ./tray_screens
 import ./trays_screen
+import ./walk_in_screens
 
 // The page's settings, which an ordinary app leaves as they are.
 const config = site.Config {}

@@ -1,4 +1,5 @@
 // The clerks' list of claims.
+import icons { Icon }
 import locale
 import extra/data_table { column, Query }
 import widgets/tabs
@@ -43,7 +44,10 @@ view QueueScreen(
   )
 
   <title>"Claims"</title>
-  <header><h1>"Claims"</h1></header>
+  <header>
+    <h1>"Claims"</h1>
+    <a class="button primary" href="/desk/new"><Icon name={icons.plus}/>"Take a claim"</a>
+  </header>
   <div class="queue-bar">
     <tabs.Tabs
       id="piles"

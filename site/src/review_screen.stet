@@ -21,7 +21,11 @@ view ReviewScreen(number: Int, edit limit: Int = 5) at "/desk/{number}" in Shell
   <header>
     <hgroup>
       <h1 class="row">{@review.traveler} <StageBadge stage={@review.stage}/></h1>
-      <p>"Claim {number} · {@review.contact}"</p>
+      <p>
+        "Claim {number}"
+        if not @review.contact.is_blank() { " · {@review.contact}" }
+        if @review.is_walk_in { " · Taken at the desk, so they aren't emailed" }
+      </p>
     </hgroup>
     if @review.may_decide { <ClaimButtons review={@review}/> }
   </header>
@@ -33,7 +37,7 @@ view ReviewScreen(number: Int, edit limit: Int = 5) at "/desk/{number}" in Shell
       <Reported review={@review}/>
       <Messages
         said={@review.messages}
-        may_write={@review.may_decide and @review.stage.is_open}
+        may_write={@review.may_decide and @review.stage.is_open and not @review.is_walk_in}
         hint="Ask them to describe something. Don't say what's in a tray."
         on.send={await Server.conversation.write_to_traveler(number, value)}
       />
@@ -64,6 +68,9 @@ view ClaimButtons(review: Review) {
     }
   }
 
+  if review.is_walk_in and review.stage is :searching {
+    <a class="button" href="/desk/{review.number}/edit">"Change"</a>
+  }
   if review.stage.is_open { <button on.click={await close()}>"Close claim"</button> }
   if review.stage.is_ended() {
     <button on.click={await Server.desk.reopen(review.number)}>"Reopen"</button>
