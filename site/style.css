@@ -20,6 +20,17 @@ h1 .badge { letter-spacing: 0 }
 .facts dd { margin: 0; font-weight: 600 }
 
 /* Signing in */
+.welcome { display: grid; align-items: center; align-content: start; gap: 1.5rem; min-height: 100dvh }
+@media (width >= 60rem) { .welcome { grid-template-columns: 1.1fr 1fr; align-content: stretch } }
+.pitch {
+  align-self: stretch; display: grid; align-content: center; gap: 1.25rem;
+  padding: clamp(1.5rem, 6vw, 6rem); background: var(--navy); color: white;
+}
+.pitch > * { max-width: 30rem; margin: 0 }
+.pitch h1 { font-size: clamp(1.75rem, 4vw, 3rem); line-height: 1.1 }
+.pitch > p { font-size: 1.1rem }
+.wordmark { display: flex; align-items: center; gap: 0.5rem; color: var(--sign); font-weight: 700 }
+.welcome .sign-in { width: calc(100% - 2rem); margin-bottom: 1.5rem }
 .sign-in { width: 100%; max-width: 24rem; margin-inline: auto }
 .signed-out { visibility: hidden }
 .sign-in-again { width: 26rem; border: 0; background: none; box-shadow: none }

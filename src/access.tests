@@ -43,7 +43,7 @@ const refused_to_officers =
 const refused_to_clerks = "/_calls/people/* /_calls/airport/set_up"
 const for_everyone = """
   /_calls/account/* /_calls/reset/* /_calls/session /_calls/sign_out /_calls/airport/about
-  /_calls/airport/time_now /_calls/claims/mine
+  /_calls/airport/is_set_up /_calls/airport/time_now /_calls/claims/mine
   """
 
 // This is called for each of two users, on one server. If the test can't make an export work, it

@@ -27,6 +27,9 @@ pub fn check_not_future(db: State, entered: ClockTime, now: Moment) {
 
 export query about(_user: User, db: State) -> Airport { shown(db.airport) }
 
+// Until it is, trays are stamped in UTC, which can hide them from claims that give local times.
+export query is_set_up(_user: User, db: State) -> Bool { db.airport != state.Airport {} }
+
 export query time_now(_user: User, now: Now, db: State) -> ClockTime { clock(db, now) }
 
 export query time_zones(_staff: Staff) -> List<Text> { tzdata.names() }

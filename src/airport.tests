@@ -9,8 +9,10 @@ with scenarios
 test "the airport's clock decides which times are in the future" with test_tabs {
   play(() => {
     (tab, olu) = (signed_in("admin").open_tab("/airport"), hired("olu", :officer))
+    expect tab.is_visible("Set up the airport")
     tab.type("Time zone", "America/Los_Angeles")
     tab.click("Save")
+    expect not tab.is_visible("Set up the airport")
     expect tab.has_text(css("main"), "clock shows Mar 1, 2027, 1:00")
 
     belt = thing(:belt, :black)

@@ -14,20 +14,20 @@ import ./people_screen
 import ./queue_screen
 import ./reset_screens
 import ./review_screen
-import ./sign_in { SignInForm }
 import ./tray_screens
 import ./trays_screen
 import ./walk_in_screens
+import ./welcome { Welcome }
 
-// The page's settings, which an ordinary app leaves as they are.
-const config = site.Config {}
+// The page's settings. A checkpoint's tablet is shared, so unsent typing goes at a sign-out.
+const config = site.Config { erase_unsent_at_sign_out: true }
 
 // This takes a screen's place if there's no such address, or if a query that the screen awaits is
 // refused.
 view ErrorPage(error: CallError) at else in Layout {
   // If a session has just ended, the layout is already offering a sign-in.
   if error.kind is :signed_out and not Server.session_ended {
-    <SignInForm/>
+    <Welcome/>
   } else {
     <main class="flow narrow">
       <h1>{error.message}</h1>

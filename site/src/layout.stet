@@ -5,6 +5,7 @@ import router
 import widgets/dialog
 import widgets/toasts
 import ../../src/account
+import ../../src/airport
 import ../../src/roles { Role }
 import ./sign_in { SignInAgain }
 
@@ -28,6 +29,7 @@ pub view Plain(children: view()) in Layout { <main class="flow narrow">children(
 // Goes around the screens that need one.
 pub view Shell(children: view()) in Layout {
   live me = await Server.account.me()
+  live is_set_up = await Server.airport.is_set_up()
 
   task live { await Server.follow_changes() }
 
@@ -51,7 +53,18 @@ pub view Shell(children: view()) in Layout {
         </button>
       </div>
     </header>
-    <main class="flow">children()</main>
+    <main class="flow">
+      if @me.role is :admin and not @is_set_up {
+        <p class="alert warning">
+          <span>
+            "The clock is on UTC. "
+            <a href="/airport">"Set up the airport"</a>
+            " before anyone logs a tray."
+          </span>
+        </p>
+      }
+      children()
+    </main>
   </div>
 }
 
@@ -75,11 +88,20 @@ view Navigation(role: Role) {
 }
 
 view NavLink(to: Href, icon: icons.Drawing, label: Str) {
-  live is_current = "{to}" == "/{router.segments().join("/")}"
+  live is_current = "{to}" == current_section(router.segments())
 
   <a href={to} aria-current={if @is_current { "page" }}>
     <Icon name={icon}/>{label}
   </a>
+}
+
+// A record's screens count as part of its list.
+fn current_section(segments: [Text]) -> Text {
+  match segments {
+    ["trays" | "claims", "new"] => "/{segments[0]}/new"
+    [first, ..] => "/{first}"
+    else => "/"
+  }
 }
 
 // An input and its label. If what's typed is refused, Stet puts the reason after the label, inside
