@@ -15,6 +15,7 @@
 .long-form { max-width: none }
 h1 .badge { letter-spacing: 0 }
 .fields { display: grid; grid-template-columns: repeat(auto-fit, minmax(9rem, 14rem)); gap: 0.75rem 1rem }
+@media (width < 40rem) { .fields { grid-template-columns: repeat(2, minmax(0, 1fr)) } }
 .facts { display: flex; flex-wrap: wrap; gap: 0.5rem 2rem; margin: 0 }
 .facts dt { color: var(--muted-foreground); font-size: 0.85em; font-weight: 400 }
 .facts dd { margin: 0; font-weight: 600 }
@@ -29,6 +30,8 @@ h1 .badge { letter-spacing: 0 }
 .pitch > * { max-width: 30rem; margin: 0 }
 .pitch h1 { font-size: clamp(1.75rem, 4vw, 3rem); line-height: 1.1 }
 .pitch > p { font-size: 1.1rem }
+.pitch .things { color: var(--foreground) }
+@media (width < 60rem) { .pitch .things { display: none } }
 .wordmark { display: flex; align-items: center; gap: 0.5rem; color: var(--sign); font-weight: 700 }
 .welcome .sign-in { width: calc(100% - 2rem); margin-bottom: 1.5rem }
 .sign-in { width: 100%; max-width: 24rem; margin-inline: auto }
@@ -69,6 +72,7 @@ svg.outline { fill: none; stroke: currentColor; stroke-width: 2; stroke-linecap:
 .thing strong { font-weight: 600 }
 .thing small { display: block; color: var(--muted-foreground); font-size: 0.9em; font-weight: 400 }
 .things { margin: 0; list-style: none }
+.facts + .things { margin-top: 1.25rem }
 .things > li {
   display: flex; flex-wrap: wrap; align-items: center; justify-content: space-between; gap: 0.5rem;
   margin: 0; padding: 0.6rem; border-radius: var(--radius); background: var(--card);
@@ -91,7 +95,15 @@ svg.outline { fill: none; stroke: currentColor; stroke-width: 2; stroke-linecap:
 }
 .tray-bin:has(> p:only-child) { place-content: center; min-height: 5rem; text-align: center }
 .kinds { display: grid; grid-template-columns: repeat(auto-fill, minmax(5.25rem, 1fr)); gap: 0.4rem }
-.kinds button { flex-direction: column; gap: 0.3rem; height: auto; padding: 0.6rem 0.1rem; font-size: 0.75rem }
+.kinds button { position: relative; flex-direction: column; gap: 0.3rem; height: auto; padding: 0.6rem 0.1rem; font-size: 0.75rem }
+.kinds .count {
+  position: absolute; inset-block-start: 0.2rem; inset-inline-end: 0.2rem; min-width: 1.15rem;
+  border-radius: 1rem; background: var(--sign); color: var(--navy); line-height: 1.15rem;
+}
+@media (width < 40rem) {
+  .kinds { grid-template-columns: repeat(4, minmax(0, 1fr)); gap: 0.25rem }
+  .kinds button { font-size: 0.68rem; white-space: normal; line-height: 1.1 }
+}
 .kinds svg { width: 1.4rem; height: 1.4rem; color: var(--primary-text) }
 .thing-row {
   display: grid; grid-template-columns: auto 1fr auto; align-items: center; gap: 0.5rem 0.75rem;

@@ -53,6 +53,7 @@ test "an officer is told what's missing, and then gets the number for the tag" w
     tab.click("Log tray")
     expect tab.is_visible("Add from 1 to 20 objects.")
     tab.click("Add belt")
+    expect tab.texts(css(".kinds .count")) == ["1"]
     tab.click("Log tray")
     expect not tab.has_text(css("main"), "on the tag")
     tab.click("Object 1 is black")

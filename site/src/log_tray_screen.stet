@@ -50,7 +50,7 @@ view LogTrayScreen() at "/trays/new" in Shell {
 pub view TrayFields(edit tray: Draft<TrayDetails>, is_new: Bool) {
   <div class="fields">
     <Field label="Lane" inputmode="numeric" value={edit @tray.lane} required/>
-    <Field label="Shelf (optional)" placeholder="Where it'll be kept" value={edit @tray.shelf}/>
+    <Field label="Shelf (optional)" placeholder="Such as B2" value={edit @tray.shelf}/>
   </div>
   if is_new {
     <label>
@@ -64,8 +64,5 @@ pub view TrayFields(edit tray: Draft<TrayDetails>, is_new: Bool) {
     </div>
   }
   <h2>"What's in it?"</h2>
-  <ThingsEditor
-    things={edit @tray.objects}
-    hint="A detail that only its owner would know, if it has one"
-  />
+  <ThingsEditor things={edit @tray.objects} hint="A detail only its owner would know"/>
 }

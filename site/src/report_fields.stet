@@ -21,8 +21,5 @@ pub view ReportFields(edit report: Draft<Report>) {
       "Add everything, even a plain belt. Describe at least one thing in a way that only its owner could."
     </p>
   </hgroup>
-  <ThingsEditor
-    things={edit @report.lines}
-    hint="A sticker, scratch, name or lock screen (optional)"
-  />
+  <ThingsEditor things={edit @report.lines} hint="Any sticker, scratch or name?"/>
 }

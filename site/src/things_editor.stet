@@ -22,6 +22,7 @@ pub view ThingsEditor(edit things: Draft<Things>, hint: Str) {
         form-part={edit @things}
       >
         for kind in Kind.all {
+          count = @things.count(it => it.kind.value() == kind)
           <button
             type="button"
             aria-label="Add {kind.noun}"
@@ -30,6 +31,7 @@ pub view ThingsEditor(edit things: Draft<Things>, hint: Str) {
           >
             <KindIcon kind={kind}/>
             {capitalized(kind.noun)}
+            if count > 0 { <b class="count">"{count}"</b> }
           </button>
         }
       </div>

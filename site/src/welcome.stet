@@ -17,9 +17,9 @@ pub view Welcome() {
       <p class="wordmark"><Icon name={icons.inbox}/>"Left in the Same Tray"</p>
       <h1>"Left something at security?"</h1>
       <p>
-        "We keep things that were found together, together. Tell us everything you're missing, and one thing that's unmistakably yours can bring the rest home."
+        "Things that are found together stay together. Tell us everything you're missing, and one thing that's unmistakably yours can bring the rest home."
       </p>
-      <ul class="tray-bin things wide-only" aria-label="An example">
+      <ul class="tray-bin things light" aria-label="An example">
         for thing in example { <li><ThingLine thing={thing}/></li> }
       </ul>
     </div>
