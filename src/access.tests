@@ -1,11 +1,15 @@
+import calls { Edit, Seen }
 import server/access_test { Customer }
 import server/scenarios { anonymous }
 import server/two_worlds
 import ./account { joined, signed_in }
-import ./helpers { file_claim, log_tray, release_call, thing, verify_call }
+import ./claims
+import ./desk { WalkIn }
+import ./helpers { file_claim, hired, log_tray, numbered, release_call, report, thing, verify_call }
 import ./main { play }
 import ./people { invited }
 import ./airport
+import ./trays { TrayDetails }
 
 // This fails if a user can see or change what's another's, or use what's only for staff. It finds
 // each export by itself. What the app is meant to share is listed here.
@@ -33,6 +37,44 @@ test "only an admin can tell what someone's email address is" with scenarios {
   })
 }
 
+test "a traveler can't tell that a tray exists, even one that matches their claim" with scenarios {
+  set_time_limit(5m)
+  two_worlds.run(play, worlds => {
+    (olu, ann, phone) = (hired("olu", :officer), joined("ann"), thing(:phone, :black, "Cracked"))
+    number = file_claim(ann, "07:00", "07:30", [phone])
+    logging =
+      Server.trays.log(TrayDetails { lane: 1, objects: numbered([phone, thing(:hat, :red)]) })
+    _ = worlds.secretly(owner: olu, outsiders: [ann, anonymous()], () => olu.post_call(logging))
+
+    (first, second) =
+      (report("07:00", "07:30", [phone]), report("07:00", "09:00", [thing(:hat, :red)]))
+    _ = ann.send(Server.claims.correct(number, Edit.of(first, second)))
+    ann.send(
+      Server.claims.withdraw(file_claim(ann, "06:00", "09:00", [phone]), Seen.of(:searching))
+    )
+  })
+}
+
+test "a traveler can't tell what else is in their verified tray" with scenarios {
+  set_time_limit(5m)
+  two_worlds.run(play, worlds => {
+    (cy, ann, phone) = (hired("cy", :clerk), joined("ann"), thing(:phone, :black, "Cracked"))
+    number = file_claim(ann, "07:00", "07:30", [thing(:phone, :black), thing(:belt, :red)])
+    _ = worlds.secretly_either(
+      owner: cy,
+      outsiders: [ann],
+      () => cy.post_call(Server.trays.log(TrayDetails { lane: 1, objects: numbered([phone]) })),
+      () => cy.post_call(Server.trays.log(TrayDetails {
+        lane: 2,
+        objects: numbered([phone, thing(:belt, :red)]),
+      })),
+    )
+
+    cy.send(verify_call(cy, number, 1, 1))
+    cy.send(release_call(cy, number, 1, [(1, 1)]))
+  })
+}
+
 // What a role may use is listed after `except`, so that a route that's added later is refused too.
 const refused_to_travelers =
   "/_calls/* except /_calls/claims/* /_calls/conversation/write_to_desk {for_everyone}"
@@ -55,11 +97,14 @@ fn set_up_users(name: Str) -> Customer {
     (invited("officer-{name}", :officer), invited("clerk-{name}", :clerk))
   (leaver, leaver_id) = invited("left-{name}", :clerk)
   airport = admin.send(Server.airport.about())
-  _ = admin.send(Server.airport.set_up(calls.Edit.of(airport, airport)))
+  _ = admin.send(Server.airport.set_up(Edit.of(airport, airport)))
   tray = log_tray(officer, "08:00", [thing(:phone, :black, "{name}'s crack"), thing(:belt, :red)])
   number = file_claim(user, "07:30", "08:00", [thing(:phone, :black, "{name}'s sticker")])
   clerk.send(verify_call(clerk, number, tray, 1))
   clerk.send(release_call(clerk, number, tray, [(2, none)]))
+  walk_in = WalkIn { traveler: "A walk-in", report: report("07:30", "08:00", [thing(:hat, :red)]) }
+  unchanged = Edit.of(walk_in.report, walk_in.report)
+  _ = clerk.send(Server.desk.correct(clerk.send(Server.desk.take_claim(walk_in)), unchanged))
   Customer {
     people: [user],
     staff: [copy admin, copy clerk],  // They may see every user's data.
