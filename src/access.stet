@@ -1,7 +1,7 @@
 // Who may see and do what. Queries and mutations get their rows from these functions, and don't
 // test the user themselves.
 import calls
-import server/backend { Staff, User }
+import server/backend { Staff, Tx, User }
 import server/private_rows { Private }
 import ./roles { Role }
 import ./state { Claim, desk_owner, State, Tray }
@@ -16,8 +16,12 @@ pub check Clerk { pub readonly id: Text }
 pub fn clerk(staff: Staff) -> Clerk {
   claim succeeds == (staff.role >= Role.clerk.rank())
 
-  if staff.role < Role.clerk.rank() { fail calls.forbidden("Only a clerk can do that.") }
-  Clerk { id: staff.id }
+  clerk_with(staff.id, staff.role)
+}
+
+fn clerk_with(id: Str, rank: Int) -> Clerk {
+  if rank < Role.clerk.rank() { fail calls.forbidden("Only a clerk can do that.") }
+  Clerk { id }
 }
 
 // Staff can read each object's detail, so their own word would prove nothing.
@@ -76,8 +80,10 @@ pub fn may_decide(db: State, at_desk: Clerk, number: Int) -> Bool {
   db.claims.get(number)?.owner != at_desk.id
 }
 
-// A claim that this clerk may verify, or release things to.
-pub fn claim_to_decide(db: State, at_desk: Clerk, number: Int) -> Claim {
+// A claim that the clerk who is making this change may verify, or release things to. It goes by the
+// Tx, since that's who the rules are about.
+pub fn claim_to_decide(db: State, tx: Tx, number: Int) -> Claim {
+  at_desk = clerk_with(tx.user_id, tx.role)
   if not may_decide(db, at_desk, number) {
     fail calls.forbidden("Another clerk has to handle your own claim.")
   }

@@ -45,7 +45,7 @@ export mutation write_to_traveler(
   number: Int,
   text: MessageText,
 ) {
-  saved = access.claim_to_decide(db, access.clerk(staff), number)
+  saved = access.claim_to_decide(db, tx, number)
   if access.is_walk_in(db, number) {
     fail calls.invalid("This traveler has no account, so they wouldn't see a message.")
   }

@@ -33,15 +33,15 @@ export mutation correct(
 }
 
 // Stops looking for whatever is still missing.
-export mutation close(staff: Staff, edit db: State, edit tx: Tx, number: Int, seen: Seen<Stage>) {
-  saved = access.claim_to_decide(db, access.clerk(staff), number)
+export mutation close(_: Staff, edit db: State, edit tx: Tx, number: Int, seen: Seen<Stage>) {
+  saved = access.claim_to_decide(db, tx, number)
   seen.check_unchanged(progress.stage(db, number, saved))
   progress.end(edit db, number, saved, :closed)
   notices.send(db, edit tx, number, :closed)
 }
 
-export mutation reopen(staff: Staff, edit db: State, number: Int) {
-  saved = access.claim_to_decide(db, access.clerk(staff), number)
+export mutation reopen(_: Staff, edit db: State, edit tx: Tx, number: Int) {
+  saved = access.claim_to_decide(db, tx, number)
   if saved.status is not (:closed | :withdrawn) {
     fail calls.invalid("Claim {number} isn't closed.")
   }

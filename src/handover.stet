@@ -20,7 +20,7 @@ export mutation release(
   tray_number: Int,
   picks: List<Pick>,
 ) {
-  saved = access.claim_to_decide(db, access.clerk(staff), claim_number)
+  saved = access.claim_to_decide(db, tx, claim_number)
   progress.check_not_ended(claim_number, saved)
   tray = access.tray(db, staff, tray_number)
   if not db.verifications.has((claim_number, tray_number)) {
@@ -30,7 +30,19 @@ export mutation release(
   if picks.is_empty() { fail calls.invalid("Tick the things that you're returning.") }
 
   at = airport.clock(db, now)
+  spec earlier = db.releases
   for pick in picks {
+    // All that the loop does is add releases that have passed the checks.
+    invariant every key: (Int, Int) {
+      db.releases.row(key) == earlier.row(key)
+        or (earlier.row(key) is none
+          and db.releases.row(key) is some(added)
+          and key.0 == tray_number
+          and added.claim_number == claim_number
+          and (db.verified_for(key.0, key.1) else claim_number) == claim_number
+          and is_of(added, key.1, tray.objects, saved.report.lines))
+    }
+
     Pick { object, line_id } = pick
     check_object(db, claim_number, tray_number, tray, object)
     if line_id is some(id) { check_line(db, claim_number, saved, id, object) }
@@ -70,4 +82,9 @@ fn check_line(db: State, claim_number: Int, saved: Claim, line_id: Int, object: 
   if db.is_line_satisfied(claim_number, line_id) {
     fail calls.invalid("Only one object can count as their line “{line.name()}”.")
   }
+}
+
+spec fn is_of(added: Release, object_id: Int, objects: [Thing], lines: [Thing]) -> Bool {
+  objects.any(it => it.id == object_id and it.kind == added.kind and it.color == added.color)
+    and (added.line_id is none or lines.any(it => it.id == added.line_id and it.kind == added.kind))
 }

@@ -72,6 +72,18 @@ pub fn complete_if_done(edit db: State, number: Int, saved: Claim) {
 // Whatever was verified and never collected becomes free for other claims.
 pub fn end(edit db: State, number: Int, saved: Claim, status: Status) {
   check_open(number, saved)
-  for key in uncollected_trays(db, number) { db.verifications.remove(key) }
+  spec earlier = db.verifications
+  for key in db.verifications.keys_in(:under(number)) {
+    // All that the loop does is remove this claim's unused verifications.
+    invariant every other: (Int, Int) {
+      db.verifications.row(other) == earlier.row(other)
+        or (db.verifications.row(other) is none
+          and other.0 == number
+          and not db.has_handed_over(other.0, other.1))
+    }
+
+    if not db.has_handed_over(key.0, key.1) { db.verifications.remove(key) }
+  }
+
   db.save_claim(number, Claim { ..saved, status })
 }

@@ -200,12 +200,64 @@ pub State is saved_state.Stored {
       releases: _,
     } = after
 
-    rules.for_airport(before, after, edit tx)
-    rules.for_names(before, after, edit tx)
-    rules.for_trays(before, after, edit tx)
-    rules.for_claims(before, after, edit tx)
-    rules.for_verifications(before, after, edit tx)
-    rules.for_evidence(before, after, edit tx)
-    rules.for_releases(before, after, edit tx)
+    admin_sets_up = tx.keeps_rule(
+      "only an admin sets up the airport, or sets someone else's name",
+      rules.admin_sets_up(before, after, tx),
+    )
+    proved require admin_sets_up
+
+    staff_log_trays =
+      tx.keeps_rule("only staff can log or change a tray", rules.staff_log_trays(before, after, tx))
+    proved require staff_log_trays
+
+    authors_word_claims = tx.keeps_rule(
+      "only its author words a claim, and only they or a clerk change it",
+      rules.authors_word_claims(before, after, tx),
+    )
+    proved require authors_word_claims
+
+    other_clerks_decide = tx.keeps_rule(
+      "only a clerk verifies or releases, and never for their own claim",
+      rules.other_clerks_decide(before, after, tx),
+    )
+    proved require other_clerks_decide
+
+    verifications_are_sound = tx.keeps_rule(
+      "a verified object is distinctive, is still here, and wasn't found too early",
+      rules.verifications_are_sound(before, after),
+    )
+    proved require verifications_are_sound
+
+    verified_claims_stay =
+      tx.keeps_rule("a verified claim isn't reworded", rules.verified_claims_stay(before, after))
+    proved require verified_claims_stay
+
+    verified_trays_stay = tx.keeps_rule(
+      "a verified tray keeps its time, and the objects that have an owner",
+      rules.verified_trays_stay(before, after),
+    )
+    proved require verified_trays_stay
+
+    used_verifications_stay = tx.keeps_rule(
+      "a verification stays once something has been released by it",
+      rules.used_verifications_stay(before, after),
+    )
+    proved require used_verifications_stay
+
+    releases_are_final =
+      tx.keeps_rule("no object is released to two claims", rules.releases_are_final(before, after))
+    proved require releases_are_final
+
+    releases_are_verified = tx.keeps_rule(
+      "a release is from a verified tray, and not of another's verified object",
+      rules.releases_are_verified(before, after),
+    )
+    proved require releases_are_verified
+
+    releases_are_real = tx.keeps_rule(
+      "a release is of an object in the tray, for a line of its kind or none",
+      rules.releases_are_real(before, after),
+    )
+    proved require releases_are_real
   }
 }

@@ -25,7 +25,7 @@ export mutation verify(
   seen: Seen<Evidence>,
   method: Method,
 ) {
-  saved = access.claim_to_decide(db, access.clerk(staff), claim_number)
+  saved = access.claim_to_decide(db, tx, claim_number)
   progress.check_open(claim_number, saved)
   tray = access.tray(db, staff, tray_number)
   object = tray.objects.first_where(it => it.id == seen.value.object.id)
@@ -76,14 +76,14 @@ fn check_can_prove(db: State, claim_number: Int, tray_number: Int, object: Thing
 
 // `object_id` is the object that the clerk saw as verified, so a newer verification isn't undone.
 export mutation undo(
-  staff: Staff,
+  _: Staff,
   edit db: State,
   edit tx: Tx,
   claim_number: Int,
   tray_number: Int,
   object_id: Int,
 ) {
-  saved = access.claim_to_decide(db, access.clerk(staff), claim_number)
+  saved = access.claim_to_decide(db, tx, claim_number)
   if db.verifications.get((claim_number, tray_number))?.object_id != object_id {
     fail calls.invalid("Another clerk has already undone that verification.")
   }
@@ -98,17 +98,29 @@ export mutation undo(
 }
 
 // Stops a tray from being suggested for a claim.
-export mutation rule_out(staff: Staff, edit db: State, claim_number: Int, tray_number: Int) {
-  progress.check_open(claim_number, access.claim_to_decide(db, access.clerk(staff), claim_number))
+export mutation rule_out(
+  staff: Staff,
+  edit db: State,
+  edit tx: Tx,
+  claim_number: Int,
+  tray_number: Int,
+) {
+  progress.check_open(claim_number, access.claim_to_decide(db, tx, claim_number))
   _ = access.tray(db, staff, tray_number)
   if db.verifications.has((claim_number, tray_number)) {
     fail calls.invalid("Tray {tray_number} has just been verified for this claim.")
   }
 
-  db.ruled_out.put((claim_number, tray_number), staff.id)
+  db.ruled_out.put((claim_number, tray_number), tx.user_id)
 }
 
-export mutation restore(staff: Staff, edit db: State, claim_number: Int, tray_number: Int) {
-  progress.check_open(claim_number, access.claim_to_decide(db, access.clerk(staff), claim_number))
+export mutation restore(
+  _: Staff,
+  edit db: State,
+  edit tx: Tx,
+  claim_number: Int,
+  tray_number: Int,
+) {
+  progress.check_open(claim_number, access.claim_to_decide(db, tx, claim_number))
   db.ruled_out.remove((claim_number, tray_number))
 }
