@@ -1,9 +1,10 @@
 import calls { Seen }
 import test_tabs { css, wait }
 import server/scenarios { TestClient }
+import ../share/things { Thing }
 import ./account { joined }
 import ./claims
-import ./helpers { file_claim, hired, log_tray, release_call, thing, verify_call }
+import ./helpers { file_claim, hired, log_tray, release_call, report, thing, verify_call }
 import ./main { play }
 
 with scenarios, test_tabs
@@ -65,5 +66,23 @@ test "a new desk has no claims, and an officer can't list them" {
   play(() => {
     expect hired("cy", :clerk).open_tab("/desk").is_visible("There are no claims here.")
     expect hired("olu", :officer).open_tab("/desk").is_visible("Only a clerk can do that.")
+  })
+}
+
+test "a stranger's odd claim doesn't break the clerk's screens" {
+  play(() => {
+    (cy, mal) = (hired("cy", :clerk), joined("mal"))
+    _ = log_tray(cy, "07:10", [phone])
+    _ = file_claim(mal, "0000-01-01 00:00", "23:59", [
+      thing(:phone, :black, "<b>{"w".repeat(190)}"),
+    ])
+    var odd = report("07:00", "07:30", [phone])
+    odd.lines = [Thing { ..phone, id: Int.max_value() }]
+    _ = mal.send(Server.claims.file(odd))
+
+    tab = cy.open_tab("/desk")
+    expect tab.texts(css(".row-link")) == ["mal", "mal"]
+    tab.visit("/desk/1001")
+    expect tab.texts(css(".match h3")) == ["Tray 1"]
   })
 }
