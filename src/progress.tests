@@ -7,6 +7,7 @@ import ./desk
 import ./helpers { file_claim, hired, log_tray, release_call, report, thing, verify_call }
 import ./main { play }
 import ./review
+import ./verifying
 
 with scenarios
 
@@ -103,5 +104,22 @@ test "closing a claim keeps the record of what was returned" {
     cy.send(Server.desk.close(number, Seen.of(:part_returned)))
     closed = cy.send(Server.review.one(number, 5))
     expect closed.stage is :closed and closed.returned.size == 1 and closed.verified.size == 1
+  })
+}
+
+test "a claim isn't finished while a verified tray is waiting, or closed from a screen that's behind" {
+  play(() => {
+    (cy, ann) = (hired("cy", :clerk), joined("ann"))
+    (first, second) = (log_tray(cy, "07:10", [phone, belt]), log_tray(cy, "07:11", [watch, belt]))
+    number = file_claim(ann, "07:00", "07:30", [phone, belt])
+    cy.send(verify_call(cy, number, first, 1))
+    cy.send(verify_call(cy, number, second, 1))
+    expect cy.send(Server.desk.close(number, Seen.of(:searching))) fails e
+      and e.code == "changed_elsewhere"
+
+    cy.send(release_call(cy, number, first, [(1, 1), (2, 2)]))
+    expect ann.send(Server.claims.one(number)).stage is :ready
+    cy.send(Server.verifying.undo(number, second, 1))
+    expect ann.send(Server.claims.one(number)).stage is :completed
   })
 }

@@ -4,7 +4,10 @@ import test_tabs { css }
 import server/scenarios
 import ./account { joined, signed_in }
 import ./claims
-import ./helpers { clock_time, file_claim, hired, log_tray, numbered, report, thing, verify_call }
+import ./desk
+import ./helpers {
+  clock_time, file_claim, hired, log_tray, numbered, release_call, report, thing, verify_call,
+}
 import ./main { play }
 import ./people { invited }
 import ./trays { TrayDetails }
@@ -35,7 +38,7 @@ test "only a distinctive object in a suggested tray can be verified, and only by
   })
 }
 
-test "a traveler who becomes a clerk can't verify or change their own claim" {
+test "a traveler who becomes a clerk can't decide or change their own claim" {
   play(() => {
     ((ann, ann_id), admin) = (invited("ann"), signed_in("admin"))
     (tray, number) = (log_tray(admin, "07:10", [phone]), file_claim(ann, "07:00", "07:30", [phone]))
@@ -46,6 +49,18 @@ test "a traveler who becomes a clerk can't verify or change their own claim" {
 
     change = Edit.of(report("07:00", "07:30", [phone]), report("07:00", "07:30", [belt]))
     expect ann.send(Server.claims.correct(number, change)) fails e and e.kind is :forbidden
+
+    admin.send(verify_call(admin, number, tray, 1))
+    deciding = [
+      release_call(ann, number, tray, [(1, 1)]),
+      Server.verifying.undo(number, tray, 1),
+      Server.verifying.rule_out(number, tray),
+      Server.desk.close(number, Seen.of(:ready)),
+    ]
+
+    for call in deciding {
+      expect ann.send(call) fails e and e.message.contains("your own claim")
+    }
   })
 }
 
@@ -94,6 +109,19 @@ test "a verified tray keeps its time and its verified object, but the rest can b
     expect cy.send(Server.trays.delete(tray, Seen.of(seen))) fails e
       and e.message.contains("can't be deleted")
     expect cy.send(Server.trays.correct(tray, Edit.of(seen, harmless))) == harmless
+  })
+}
+
+test "a late undo doesn't remove a newer verification" {
+  play(() => {
+    cy = hired("cy", :clerk)
+    tray = log_tray(cy, "07:10", [phone, thing(:watch, :gold, "Engraved")])
+    number = file_claim(joined("ann"), "07:00", "07:30", [phone])
+    undoing = Server.verifying.undo(number, tray, 1)
+    cy.send(verify_call(cy, number, tray, 1))
+    cy.send(undoing)
+    cy.send(verify_call(cy, number, tray, 2))
+    expect cy.send(undoing) fails e and e.message.contains("already undone")
   })
 }
 
