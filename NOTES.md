@@ -4,17 +4,18 @@
 - **What if nothing in a tray is distinctive?** The brief has a clerk verify one distinctive object first, so a tray with only a plain belt can't be returned as it stands. A clerk can inspect the belt and add a detail to the tray's record, and then verify that.
 - **How long after the traveler's time may a tray have been found?** The brief only rules out earlier trays, so there's no limit. A later tray loses ties, and the clerk is told how late it is.
 - **Who is told about companions?** Only the clerk. Telling the traveler would show them part of the tray list.
+- **What if a return is recorded by mistake?** It can't be undone, since that would let an object be released twice. The clerk has to confirm each one.
 - **How long are things kept?** The brief doesn't say, so trays and claims stay until someone deals with them.
 
 ## Rules that must always hold
 Who may see and do what:
 - A **traveler** files claims, and sees, corrects and withdraws only their own. Anyone can join as one.
-- An **officer** logs, sees and corrects trays, and sees no claims.
+- An **officer** logs, sees and corrects trays, and sees only the number of a claim that an object went to.
 - A **clerk** does what an officer does, sees every claim, verifies objects and records what was returned.
 - An **admin** does what a clerk does, gives out roles and sets up the airport.
 
 Whoever is asking:
-1. Travelers never see the tray list. Logging or correcting a tray changes nothing that they can see.
+1. Travelers never see the tray list. Logging or correcting a tray changes nothing that they can see, and a receipt has only what they were given.
 2. One found object satisfies only one line of a claim, and one line is satisfied by only one object.
 3. A tray found before the traveler's time range is never suggested, and can't be verified for that claim.
 4. A tray that accounts for more of a claim is never ranked below one that accounts for less.
@@ -22,9 +23,24 @@ Whoever is asking:
 6. Nothing leaves a tray until a clerk has verified one distinctive object in it for that claim.
 7. An object that's verified as one traveler's isn't verified for another, or released to them.
 8. Nobody verifies or releases anything for their own claim.
-9. What a verification rested on doesn't change afterward: the claim, the tray's time and the object.
+9. What a verification rested on doesn't change while it stands: the claim, the tray's time and the object.
 
 ## Other rules
 - Every time is what the airport's clock showed, wherever the person is now.
 - A tray can't be found in the future, and a claim's time range can't begin in the future.
 - An object is distinctive if the staff recorded a detail for it that only its owner would know.
+- A tray that's logged as found just now gets the time when it's saved. Changing the airport's time zone doesn't change saved times.
+- A time range is within one day, and includes its first minute.
+- A tray accounts for a line only if an object has the same kind and color. The same kind in another color is pointed out, and the clerk may count it as that line when returning it.
+- A tray is late if it was found over an hour after the time range. One with only other colors is suggested last, and not at all if it's late.
+- Ties go to the tray that isn't late, then to more matches in other colors, then to the traveler's lane, then to the earlier tray.
+- Ranking counts only the lines that are still missing, and the objects that are neither returned nor verified as someone's.
+- A clerk may verify any distinctive object in a suggested tray, even a companion. A shared tray can be verified for several claims, each by a different object.
+- A tray that a clerk rules out isn't suggested for that claim until it's restored.
+- A verification can be undone until something is returned by it. A verified tray can't be deleted.
+- A claim is finished when every line is returned and no verified tray is waiting. A companion can still be returned after that.
+- Closing or withdrawing a claim frees whatever was verified and never collected. A clerk can reopen either.
+- Staff can't file or reword their own claims, since they can read the trays. A clerk takes one for them.
+- A clerk can reword only a claim that was taken at the desk. Such a claim has no messages or mail.
+- A traveler is mailed when a tray is verified, when that's undone, when the desk writes, and when it closes the claim. The mail describes nothing.
+- A tray or a claim has up to 20 objects. A traveler can have 3 open claims, and each side can write 50 messages on one.
