@@ -44,9 +44,7 @@ fn add_pairs(edit pairs: List<Pair>, lines: [Thing], objects: [Thing], is_exact:
   claim every i in (old pairs).size..pairs.size { pairs[i].is_exact == is_exact }
   claim every line in lines { is_settled(pairs, line, objects, is_exact) }
 
-  for at, line in lines {
-    invariant every done in lines[..at] { is_settled(pairs, done, objects, is_exact) }
-
+  for line in lines {
     free = objects.first_where(object => {
       fits(line, object, is_exact) and not pairs.any(pair => pair.uses_either(line, object))
     })
