@@ -23,7 +23,7 @@ Open http://127.0.0.1:8081 and sign in. Set the time zone under Airport, and inv
 For every mutation, by `State.rules` in src/state.stet, which is also checked on every change:
 - Once an object is released, that record is never changed or removed, so it can't go to a second claim or satisfy a second line.
 - An object is only released from a tray that's verified for that claim, and never if it's the verified object of another claim.
-- A verified object has a recorded detail, hasn't been released, and is in a tray that wasn't found before the traveler's time range.
+- When an object is verified, it has a recorded detail, hasn't been released, and is in a tray that wasn't found before the traveler's time range.
 - While a verification stands, the claim's wording, the tray's time and the verified object don't change. It can't be undone once something has been released by it.
 - Only staff change trays. Only a clerk or an admin verifies or releases, and never for a claim that their own account filed.
 
@@ -32,9 +32,9 @@ For any lines and trays, in src/pairing.stet and src/ranking.stet:
 - A tray that was found before the time range is never suggested, and no other tray is left out if it has a missing thing's kind and color.
 - A tray is never ranked below one that accounts for fewer lines.
 
-Choosing which saved trays and lines go into that ranking, and drawing its answer, are only tested.
+Choosing which saved trays and lines go into that ranking, dropping the trays that a clerk has already verified or ruled out, and drawing the answer are only tested.
 
-For secrecy, the compiler checks that only src/access.stet and the rules look inside a saved tray or claim. It's proved that logging or correcting a tray doesn't change what a traveler is sent when they open a claim.
+For secrecy, the compiler checks that only src/access.stet, the rules and the indexes look inside a saved tray or claim. It's proved that logging or correcting a tray doesn't change what a traveler is sent when they open a claim.
 
 ## What's only tested
 - That no other route tells a traveler about a tray, or shows them someone else's claim.

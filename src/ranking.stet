@@ -56,9 +56,15 @@ pub fn rank(search: Search, trays: [Candidate]) -> List<Fit> {
     }
   }
 
-  // A tray is never below one that accounts for fewer lines.
+  // Each suggestion has its own tray's pairs, and is never below one that accounts for fewer lines.
+  claim every suggestion in result {
+    any tray in trays {
+      tray.number == suggestion.number and suggestion.pairs == pair_up(search.lines, tray.objects)
+    }
+  }
+
   claim every i in 1..result.size {
-    exact_count(result[i - 1].pairs) >= exact_count(result[i].pairs)
+    result[i - 1].pairs.count(it => it.is_exact) >= result[i].pairs.count(it => it.is_exact)
   }
 
   var suggestions = trays.filter_map(tray => suggest(search, tray))
