@@ -118,9 +118,10 @@ svg.outline { fill: none; stroke: currentColor; stroke-width: 2; stroke-linecap:
   border: 1px solid #88888888; background: var(--paint); cursor: pointer;
 }
 .swatches input:checked { box-shadow: 0 0 0 2px var(--card), 0 0 0 4px var(--foreground) }
+.tag-notice { position: sticky; bottom: 4.5rem }
 .logged {
   display: flex; align-items: center; gap: 0.75rem; padding: 1rem; border-radius: var(--radius);
-  background: var(--sign); color: var(--navy);
+  max-width: none; background: var(--sign); color: var(--navy);
 }
 .logged strong { font-size: 1.4rem }
 

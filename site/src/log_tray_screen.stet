@@ -32,7 +32,7 @@ view LogTrayScreen() at "/trays/new" in Shell {
   >
     <TrayFields tray={edit @draft} is_new={true}/>
     <footer><button class="primary">"Log tray"</button></footer>
-    <div role="status">
+    <div class="tag-notice" role="status">
       if @last_number is some(number) and @draft.objects.is_empty() {
         <p class="logged">
           <Icon name={icons.tag}/>
