@@ -43,6 +43,15 @@ export mutation release(
           and is_of(added, key.1, tray.objects, saved.report.lines))
     }
 
+    // No other release is for a line that it has satisfied.
+    invariant every key: (Int, Int) {
+      every other: (Int, Int) {
+        if earlier.row(key) is none and db.releases.row(key)?.line_id is some(id) and other != key {
+          not (db.releases.row(other) is some(rival) and rival.satisfies(claim_number, id))
+        }
+      }
+    }
+
     Pick { object, line_id } = pick
     check_object(db, claim_number, tray_number, tray, object)
     if line_id is some(id) { check_line(db, claim_number, saved, id, object) }

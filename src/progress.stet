@@ -73,13 +73,19 @@ pub fn complete_if_done(edit db: State, number: Int, saved: Claim) {
 pub fn end(edit db: State, number: Int, saved: Claim, status: Status) {
   check_open(number, saved)
   spec earlier = db.verifications
-  for key in db.verifications.keys_in(:under(number)) {
+  keys = db.verifications.keys_in(:under(number))
+  for done, key in keys {
     // All that the loop does is remove this claim's unused verifications.
     invariant every other: (Int, Int) {
       db.verifications.row(other) == earlier.row(other)
         or (db.verifications.row(other) is none
           and other.0 == number
           and not db.has_handed_over(other.0, other.1))
+    }
+
+    // It misses none of them.
+    invariant every other in keys[..done] {
+      db.verifications.row(other) is none or db.has_handed_over(other.0, other.1)
     }
 
     if not db.has_handed_over(key.0, key.1) { db.verifications.remove(key) }

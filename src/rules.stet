@@ -60,6 +60,16 @@ pub fn verifications_are_sound(before: State, after: State) -> Bool {
   })
 }
 
+// This doesn't use the unique index that the mutations ask, so it would notice a slip in that too.
+pub fn objects_prove_one_claim(before: State, after: State) -> Bool {
+  after.verifications.all_changes(before.verifications, (key, _, new_row) => {
+    object_id = new_row?.object_id else return true
+    after.verifications.all_with_key(it => it.tray, key.1).keys().all(other => {
+      other == key or after.verifications.get(other)?.object_id != object_id
+    })
+  })
+}
+
 pub fn verified_claims_stay(before: State, after: State) -> Bool {
   after.claims.all_changes(before.claims, (number, old_row, new_row) => {
     (some(was), some(now)) = (old_row, new_row) else return true
@@ -109,6 +119,45 @@ pub fn releases_are_real(before: State, after: State) -> Bool {
       and (release.line_id is none
         or lines.any(it => it.id == release.line_id and it.kind == release.kind))
   })
+}
+
+// As in `objects_prove_one_claim`, this doesn't go by the unique index.
+pub fn lines_take_one_object(before: State, after: State) -> Bool {
+  after.releases.all_changes(before.releases, (key, _, new_row) => {
+    release = new_row else return true
+    line_id = release.line_id else return true
+    after.releases.all_with_key(it => it.claimed_by, release.claim_number).keys().all(other => {
+      other == key or after.releases.get(other)?.line_id != line_id
+    })
+  })
+}
+
+// ## Claims that have ended
+
+// This tests both sides of the change, so it can't end or reopen a claim and also give it
+// something.
+pub fn ended_claims_get_nothing(before: State, after: State) -> Bool {
+  after.verifications.all_changes(before.verifications, (key, _, new_row) => {
+    new_row is none or not (has_ended(before, key.0) or has_ended(after, key.0))
+  })
+    and after.releases.all_new_values(
+      before.releases,
+      it => it.claim_number,
+      number => { not (has_ended(before, number) or has_ended(after, number)) },
+    )
+}
+
+// Otherwise an object would wait for someone who isn't coming, and its owner couldn't have it.
+pub fn ended_claims_hold_nothing(before: State, after: State) -> Bool {
+  after.claims.all_changes(before.claims, (number, _, _) => {
+    has_ended(before, number)
+      or not has_ended(after, number)
+      or after.verifications.keys_in(:under(number)).all(key => after.has_handed_over(key.0, key.1))
+  })
+}
+
+fn has_ended(db: State, claim_number: Int) -> Bool {
+  db.claims.get(claim_number) is some(stored) and inside(stored).status is :closed | :withdrawn
 }
 
 // The rules answer nobody, so they may look inside any row. A claim in main.stet keeps exports from

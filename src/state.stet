@@ -94,6 +94,10 @@ pub data Release {
   at: ClockTime,
 }
 
+pub spec fn Release.satisfies(self, claim_number: Int, line_id: Int) -> Bool {
+  @claim_number == claim_number and @line_id == line_id
+}
+
 pub data ReleaseIndexes {
   claimed_by: store.Index<Int>,
   claim_and_tray: store.Index<(Int, Int)>,
@@ -148,6 +152,10 @@ pub fn State.belongs_to(self, tray_number: Int, object_id: Int) -> Int? {
 }
 
 pub fn State.is_line_satisfied(self, claim_number: Int, line_id: Int) -> Bool {
+  claim result == any key: (Int, Int) {
+    @releases.row(key) is some(release) and release.satisfies(claim_number, line_id)
+  }
+
   @releases.count_by(it => it.line, (claim_number, line_id)) > 0
 }
 
@@ -228,6 +236,12 @@ pub State is saved_state.Stored {
     )
     proved require verifications_are_sound
 
+    objects_prove_one_claim = tx.keeps_rule(
+      "an object is verified for only one claim",
+      rules.objects_prove_one_claim(before, after),
+    )
+    proved require objects_prove_one_claim
+
     verified_claims_stay =
       tx.keeps_rule("a verified claim isn't reworded", rules.verified_claims_stay(before, after))
     proved require verified_claims_stay
@@ -259,5 +273,23 @@ pub State is saved_state.Stored {
       rules.releases_are_real(before, after),
     )
     proved require releases_are_real
+
+    lines_take_one_object = tx.keeps_rule(
+      "one line is satisfied by only one object",
+      rules.lines_take_one_object(before, after),
+    )
+    proved require lines_take_one_object
+
+    ended_claims_get_nothing = tx.keeps_rule(
+      "nothing is verified for or released to a claim that's closed or withdrawn",
+      rules.ended_claims_get_nothing(before, after),
+    )
+    proved require ended_claims_get_nothing
+
+    ended_claims_hold_nothing = tx.keeps_rule(
+      "ending a claim frees each tray that nothing was collected from",
+      rules.ended_claims_hold_nothing(before, after),
+    )
+    proved require ended_claims_hold_nothing
   }
 }

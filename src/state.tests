@@ -72,11 +72,14 @@ fn sample_state() -> State {
 }
 
 fn is_allowed(user_id: Str, role: Role, make_edit: fn(edit State)) -> Bool {
-  before = sample_state()
+  broken_rule(sample_state(), user_id, role, make_edit) is none
+}
+
+fn broken_rule(before: State, user_id: Str, role: Role, make_edit: fn(edit State)) -> Text? {
   var after = copy before, tx = saved_state.fake_tx(user_id, Moment.epoch(), role.rank())
   make_edit(edit after)
   saved_state.run_rules(before, after, edit tx)
-  tx.broken_rule is none
+  (tx.broken_rule?.text()).map(line => copy Str(line))
 }
 
 test "only an admin can set up the airport" {
@@ -172,4 +175,62 @@ test "a release is of an object in the tray, for a line of its kind or none" {
     :clerk,
     current => put_release(edit current, 1001, (1, 2), each(1, 9)),
   )
+}
+
+test "an object is verified for only one claim" {
+  expect is_allowed("cy", :clerk, current => put_verification(edit current, 1004, 2, 1))
+  expect broken_rule(sample_state(), "cy", :clerk, current => {
+    put_verification(edit current, 1004, 1, 1)
+  }) == "an object is verified for only one claim"
+}
+
+test "one line is satisfied by only one object" {
+  var before = sample_state()
+  put_verification(edit before, 1001, 2, 1)
+  put_release(edit before, 1001, (1, 2), 2)
+  expect broken_rule(before, "cy", :clerk, current => put_release(edit current, 1001, (2, 2), none))
+    is none
+  expect broken_rule(before, "cy", :clerk, current => put_release(edit current, 1001, (2, 2), 2))
+    == "one line is satisfied by only one object"
+}
+
+fn set_status(edit current: State, number: Int, status: Status) {
+  current.save_claim(number, Claim { ..sample_claim(), status })
+}
+
+test "nothing is verified for or released to a claim that's closed or withdrawn" {
+  (status, is_release) = (each(Status.closed, :withdrawn), each(true, false))
+  (was, becomes) = each((status, status), (status, Status.open), (Status.open, status))
+  var before = sample_state()
+  before.verifications.remove((1001, 1))
+  set_status(edit before, 1001, was)
+  expect broken_rule(before, "cy", :clerk, current => {
+    set_status(edit current, 1001, becomes)
+    if is_release {
+      put_release(edit current, 1001, (5, 1), 1)
+    } else {
+      put_verification(edit current, 1001, 2, 1)
+    }
+  }) == "nothing is verified for or released to a claim that's closed or withdrawn"
+}
+
+test "a completed claim can still be given a companion" {
+  var before = sample_state()
+  set_status(edit before, 1001, :completed)
+  expect broken_rule(before, "cy", :clerk, current => put_release(edit current, 1001, (1, 2), none))
+    is none
+}
+
+test "ending a claim frees each tray that nothing was collected from" {
+  status = each(Status.closed, :withdrawn)
+  expect broken_rule(
+    sample_state(),
+    "cy",
+    :clerk,
+    current => set_status(edit current, 1001, status),
+  ) == "ending a claim frees each tray that nothing was collected from"
+  expect is_allowed("cy", :clerk, current => {
+    current.verifications.remove((1001, 1))
+    set_status(edit current, 1001, status)
+  })
 }
