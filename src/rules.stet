@@ -27,16 +27,17 @@ pub fn authors_word_claims(before: State, after: State, tx: Tx) -> Bool {
   })
 }
 
-// A traveler who withdraws their claim gives up its verifications.
+// A traveler who withdraws their claim gives up its verifications. Owners are read after the
+// change, since it may have filed the claim too.
 pub fn other_clerks_decide(before: State, after: State, tx: Tx) -> Bool {
   after.verifications.all_changes(before.verifications, (key, _, new_row) => {
-    if is_own(before, tx, key.0) { new_row is none } else { is_clerk(tx) }
+    if is_own(after, tx, key.0) { new_row is none } else { is_clerk(tx) }
   })
-    and after.ruled_out.all_changes(before.ruled_out, (_, _, _) => is_clerk(tx))
+    and after.ruled_out.all_changes(before.ruled_out, (key, _, _) => { is_clerk(tx) and not is_own(after, tx, key.0) })
     and after.releases.all_new_values(
       before.releases,
       it => it.claim_number,
-      number => { is_clerk(tx) and not is_own(before, tx, number) },
+      number => { is_clerk(tx) and not is_own(after, tx, number) },
     )
 }
 

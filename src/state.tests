@@ -121,7 +121,15 @@ test "only a clerk verifies, and never for their own claim" {
   expect not is_allowed("bo", :admin, current => put_verification(edit current, 1002, 2, 1))
 }
 
-test "only a clerk rules a tray out" {
+test "a clerk can't file a claim of their own and verify it in one change" {
+  expect broken_rule(sample_state(), "cy", :clerk, current => {
+    put_claim(edit current, 1003, "cy")
+    put_verification(edit current, 1003, 2, 1)
+  }) == "only a clerk verifies or releases, and never for their own claim"
+}
+
+test "only a clerk rules a tray out, and never for their own claim" {
+  expect not is_allowed("di", :clerk, current => current.ruled_out.put((1004, 2), "di"))
   expect is_allowed("cy", :clerk, current => current.ruled_out.put((1004, 2), "cy"))
   expect not is_allowed("olu", :officer, current => current.ruled_out.put((1004, 2), "olu"))
 }
