@@ -5,6 +5,7 @@
 - **How long after the traveler's time may a tray have been found?** The brief only rules out earlier trays, so there's no limit. A later tray loses ties, and the clerk is told how late it is.
 - **Who is told about companions?** Only the clerk. Telling the traveler would show them part of the tray list.
 - **What if a return is recorded by mistake?** It can't be undone, since that would let an object be released twice. The clerk has to confirm each one.
+- **Should ending a claim free a verified object that was left behind when the rest of its tray was returned?** It doesn't, since that verification is what the returns rest on. The object stays that traveler's, and a clerk reopens the claim to hand it over.
 - **How long are things kept?** The brief doesn't say, so trays and claims stay until someone deals with them.
 
 ## Rules that must always hold
@@ -24,6 +25,7 @@ Whoever is asking:
 7. An object that's verified as one traveler's isn't verified for another, or released to them.
 8. Nobody verifies or releases anything for their own claim.
 9. What a verification rested on doesn't change while it stands: the claim, the tray's time and the object.
+10. Nothing is verified for, or released to, a claim that's closed or withdrawn.
 
 ## Other rules
 - Every time is what the airport's clock showed, wherever the person is now.
@@ -39,7 +41,7 @@ Whoever is asking:
 - A tray that a clerk rules out isn't suggested for that claim until it's restored.
 - A verification can be undone until something is returned by it. A verified tray can't be deleted.
 - A claim is finished when every line is returned and no verified tray is waiting. A companion can still be returned after that.
-- Closing or withdrawing a claim frees whatever was verified and never collected. A clerk can reopen either.
+- Closing or withdrawing a claim undoes each verification that nothing was returned by. A clerk can reopen either.
 - Staff can't file or reword their own claims, since they can read the trays. A clerk takes one for them.
 - A clerk can reword only a claim that was taken at the desk. Such a claim has no messages or mail.
 - A traveler is mailed when a tray is verified, when that's undone, when the desk writes, and when it closes the claim. The mail describes nothing.

@@ -69,7 +69,7 @@ pub fn complete_if_done(edit db: State, number: Int, saved: Claim) {
   if is_done { db.save_claim(number, Claim { ..saved, status: :completed }) }
 }
 
-// Whatever was verified and never collected becomes free for other claims.
+// A verified tray that nothing was collected from becomes free for other claims.
 pub fn end(edit db: State, number: Int, saved: Claim, status: Status) {
   check_open(number, saved)
   spec earlier = db.verifications

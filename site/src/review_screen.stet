@@ -58,7 +58,7 @@ view ClaimButtons(review: Review) {
   live decision = calls.deciding_on(review.stage)
 
   fn close() {
-    detail = "The desk stops looking. Anything that's verified and not collected becomes free for other claims."
+    detail = "The desk stops looking. A verified tray that they've had nothing from becomes free for other claims."
     if await dialog.confirm(
       "Close claim {review.number}?",
       detail: detail,
