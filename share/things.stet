@@ -57,6 +57,8 @@ pub type Things = List<Thing>
   where 1 <= it.size <= max_things and have_distinct_ids(it), "Add from 1 to 20 objects."
 
 fn have_distinct_ids(things: [Thing]) -> Bool {
+  claim if result { things.all_distinct(it => it.id) }
+
   things.all(thing => things.count(other => other.id == thing.id) == 1)
 }
 

@@ -1,4 +1,6 @@
 // Which object in a tray answers which line of a claim.
+part proofs/pairing
+
 import ../share/things { Thing }
 
 // If a pair isn't exact, the kind is the same and the color isn't. That's a hint for the clerk, and
@@ -32,6 +34,9 @@ pub fn pair_up(lines: [Thing], objects: [Thing]) -> List<Pair> {
     }
   }
 
+  // It makes as many exact pairs as counting says there can be.
+  claim if have_own_ids(lines, objects) { exact_count(result) == by_counting(lines, objects) }
+
   var pairs = List<Pair>()
   add_pairs(edit pairs, lines, objects, is_exact: true)
   add_pairs(edit pairs, lines, objects, is_exact: false)
@@ -43,11 +48,26 @@ fn add_pairs(edit pairs: List<Pair>, lines: [Thing], objects: [Thing], is_exact:
   claim every i in 0..(old pairs).size { pairs[i] == (old pairs)[i] }
   claim every i in (old pairs).size..pairs.size { pairs[i].is_exact == is_exact }
   claim every line in lines { is_settled(pairs, line, objects, is_exact) }
+  claim if is_exact and (old pairs).is_empty() and have_own_ids(lines, objects) {
+    pairs.size == by_counting(lines, objects)
+  }
 
-  for line in lines {
+  for at, line in lines {
+    invariant if is_exact and (old pairs).is_empty() and have_own_ids(lines, objects) {
+      is_counted(pairs, lines[..at], objects)
+    }
+
     free = objects.first_where(object => {
       fits(line, object, is_exact) and not pairs.any(pair => pair.uses_either(line, object))
     })
+
+    proof if is_exact and (old pairs).is_empty() and have_own_ids(lines, objects) {
+      if free is some(object) {
+        paired_line_counts(pairs, lines[..at], line, objects, object)
+      } else {
+        unpaired_line_counts(pairs, lines[..at], line, objects)
+      }
+    }
 
     if free is some(object) {
       pairs.push(Pair { line_id: line.id, object_id: object.id, is_exact })
@@ -80,4 +100,24 @@ pub spec fn are_one_to_one(pairs: [Pair]) -> Bool {
       pairs[i].line_id != pairs[j].line_id and pairs[i].object_id != pairs[j].object_id
     }
   }
+}
+
+pub spec fn have_own_ids(lines: [Thing], objects: [Thing]) -> Bool {
+  lines.all_distinct(it => it.id) and objects.all_distinct(it => it.id)
+}
+
+pub spec fn are_alike(a: Thing, b: Thing) -> Bool { a.kind == b.kind and a.color == b.color }
+
+spec fn count_like(things: [Thing], sample: Thing) -> Int {
+  things.count(it => are_alike(it, sample))
+}
+
+// How many lines the objects account for, worked out with no pairing: a claim's third black belt is
+// accounted for if there are at least three black belts.
+pub spec fn by_counting(lines: [Thing], objects: [Thing]) -> Int {
+  claim 0 <= result <= lines.size
+
+  last = lines.last() else return 0
+  by_counting(lines[..lines.size - 1], objects)
+    + Int(count_like(lines, last) <= count_like(objects, last))
 }

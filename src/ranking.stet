@@ -67,6 +67,9 @@ pub fn rank(search: Search, trays: [Candidate]) -> List<Fit> {
     result[i - 1].pairs.count(it => it.is_exact) >= result[i].pairs.count(it => it.is_exact)
   }
 
+  // No tray is suggested twice.
+  claim if trays.all_distinct(it => it.number) { result.all_distinct(it => it.number) }
+
   var suggestions = trays.filter_map(tray => suggest(search, tray))
   suggestions.sort_by(it => {
     (-Int(exact_count(it.pairs)), it.is_late, -Int(it.pairs.size), it.is_other_lane, it.found)
