@@ -1,7 +1,7 @@
 // Which trays are suggested for a claim, and in what order.
 import ../share/reports { Period }
 import ../share/things { Thing }
-import ./pairing { exact_count, Pair, pair_up }
+import ./pairing { by_counting, exact_count, have_own_ids, Pair, pair_up }
 
 // What a traveler is still missing.
 pub data Search { period: Period, lane: Int?, lines: List<Thing> }
@@ -34,6 +34,13 @@ pub fn compare(search: Search, tray: Candidate) -> Fit {
 // Returns none if the tray isn't worth the clerk's time. Things of the right kind in the wrong
 // colors are only worth it if the time fits.
 pub fn suggest(search: Search, tray: Candidate) -> Fit? {
+  spec is_in_time = tray.found >= search.period.date.at(search.period.from)
+  claim if result is some(fit) { is_in_time and fit.number == tray.number }
+  claim if is_in_time and have_own_ids(search.lines, tray.objects) {
+    by_counting(search.lines, tray.objects)
+      == if result is some(fit) { exact_count(fit.pairs) } else { 0 }
+  }
+
   if is_too_early(tray.found, search.period) { return none }
 
   fit = compare(search, tray)
@@ -69,6 +76,26 @@ pub fn rank(search: Search, trays: [Candidate]) -> List<Fit> {
 
   // No tray is suggested twice.
   claim if trays.all_distinct(it => it.number) { result.all_distinct(it => it.number) }
+
+  // The same goes for the lines that a tray accounts for by counting, whatever the pairing does.
+  claim if every tray in trays { have_own_ids(search.lines, tray.objects) } {
+    (every suggestion in result {
+      any tray in trays {
+        tray.number == suggestion.number
+          and exact_count(suggestion.pairs) == by_counting(search.lines, tray.objects)
+      }
+    })
+      and every tray in trays {
+        if tray.found >= search.period.date.at(search.period.from)
+            and by_counting(search.lines, tray.objects) > 0 {
+          any suggestion in result { suggestion.number == tray.number }
+        }
+      }
+  }
+
+  claim every i in 0..result.size {
+    every j in 0..i { exact_count(result[j].pairs) >= exact_count(result[i].pairs) }
+  }
 
   var suggestions = trays.filter_map(tray => suggest(search, tray))
   suggestions.sort_by(it => {

@@ -33,7 +33,9 @@ pub fn other_clerks_decide(before: State, after: State, tx: Tx) -> Bool {
   after.verifications.all_changes(before.verifications, (key, _, new_row) => {
     if is_own(after, tx, key.0) { new_row is none } else { is_clerk(tx) }
   })
-    and after.ruled_out.all_changes(before.ruled_out, (key, _, _) => { is_clerk(tx) and not is_own(after, tx, key.0) })
+    and after.ruled_out.all_changes(before.ruled_out, (key, _, _) => {
+      is_clerk(tx) and not is_own(after, tx, key.0)
+    })
     and after.releases.all_new_values(
       before.releases,
       it => it.claim_number,

@@ -1,12 +1,16 @@
 // Turns saved trays and claims into what ranking.stet compares.
 import server/backend { Staff }
+import ../share/things { Thing }
 import ./access
 import ./access { Clerk }
-import ./pairing { exact_count }
+import ./expected { may_suggest, score }
+import ./pairing { by_counting, exact_count, have_own_ids }
 import ./ranking { Candidate, Fit, Search }
 import ./state { Claim, State, Tray }
 
 pub fn search_for(db: State, number: Int, saved: Claim) -> Search {
+  claim if expected.saved_claim(db, number) == saved { is_search_for(db, number, result) }
+
   lines = saved.report.lines.filter(line => not db.is_line_satisfied(number, line.id))
   Search { period: saved.report.period, lane: saved.report.lane, lines }
 }
@@ -14,20 +18,65 @@ pub fn search_for(db: State, number: Int, saved: Claim) -> Search {
 // Has the objects that nobody is known to own. If the tray is verified for the claim numbered
 // `owner`, that object comes before them, so that it gets its line ahead of any that looks like it.
 pub fn candidate(db: State, number: Int, tray: Tray, owner: Int? = none) -> Candidate {
-  proof = tray.objects.filter(object => {
-    owner is not none
-      and db.verified_for(number, object.id) == owner
-      and not db.releases.has((number, object.id))
-  })
+  spec has_proof =
+    owner is some(claim_number) and db.verifications.row((claim_number, number)) is not none
+  claim result.number == number and result.objects.all_distinct(it => it.id)
+  claim if expected.saved_tray(db, number) == tray and not has_proof { is_as_saved(db, result) }
 
-  objects = proof + tray.objects.filter(object => db.belongs_to(number, object.id) is none)
-  Candidate { number, found: tray.found.reading(), lane: tray.lane, objects }
+  var verified = List<Thing>(), free = List<Thing>()
+  for at, object in tray.objects {
+    invariant free == tray.objects[..at].filter(it => expected.is_free(db, number, it.id))
+    invariant has_proof or verified.is_empty()
+    invariant (verified + free).all_distinct(it => it.id)
+    invariant every it in verified + free {
+      any i in 0..at { tray.objects[i].id == it.id }
+    }
+
+    if db.releases.has((number, object.id)) { continue }
+    match db.verified_for(number, object.id) {
+      none => free.push(object)
+      some(claim_number) => if claim_number == owner { verified.push(object) }
+    }
+  }
+
+  Candidate { number, found: tray.found.reading(), lane: tray.lane, objects: verified + free }
 }
 
 // The trays that a clerk should look at for a claim, with the best first.
 pub fn suggestions(db: State, staff: Staff, claim_number: Int, search: Search) -> List<Fit> {
+  proved require is_search_for(db, claim_number, search) and expected.is_open(db, claim_number)
+  claim succeeds and result.all_distinct(it => it.number)
+  claim succeeds and every fit in result { may_suggest(db, claim_number, fit.number) }
+  claim succeeds and every i in 0..result.size {
+    every j in 0..i {
+      score(db, claim_number, result[j].number) >= score(db, claim_number, result[i].number)
+    }
+  }
+
+  claim succeeds and every number: Int {
+    if may_suggest(db, claim_number, number) and score(db, claim_number, number) > 0 {
+      any fit in result { fit.number == number }
+    }
+  }
+
   trays = candidates_since(db, staff, search.period.start().reading())
-  ranking.rank(search, trays).filter(fit => is_undecided(db, claim_number, fit.number))
+  ranked = ranking.rank(search, trays)
+  prove every tray in trays { have_own_ids(search.lines, tray.objects) }
+  prove every tray in trays {
+    by_counting(search.lines, tray.objects) == score(db, claim_number, tray.number)
+  }
+
+  prove every fit in ranked {
+    exact_count(fit.pairs) == score(db, claim_number, fit.number)
+  }
+
+  prove every number: Int {
+    if may_suggest(db, claim_number, number) and score(db, claim_number, number) > 0 {
+      any fit in ranked { fit.number == number }
+    }
+  }
+
+  ranked.filter(fit => is_undecided(db, claim_number, fit.number))
 }
 
 // How many lines the first of a claim's suggestions accounts for. The queue asks this of every open
@@ -54,12 +103,63 @@ pub fn candidates_for_open_claims(db: State, staff: Staff, clerk: Clerk) -> List
 }
 
 fn candidates_since(db: State, staff: Staff, start: Moment) -> List<Candidate> {
-  numbers = db.trays.all_by(it => it.found).from(start).keys()
-  numbers.map(number => candidate(db, number, access.tray(db, staff, number)))
+  claim succeeds and result.all_distinct(it => it.number)
+  claim succeeds and every tray in result { is_as_saved(db, tray) }
+  claim succeeds and every number: Int {
+    if expected.is_found_since(db, number, start) {
+      any tray in result { tray.number == number }
+    }
+  }
+
+  numbers_since(db, start).map(number => saved_candidate(db, staff, number))
+}
+
+fn numbers_since(db: State, start: Moment) -> List<Int> {
+  claim result.all_distinct(it => it)
+  claim every number in result { db.trays.row(number) is not none }
+  claim every number: Int {
+    if expected.is_found_since(db, number, start) { result.has(number) }
+  }
+
+  keys = db.trays.all_by(it => it.found).from(start).keys()
+  prove every number: Int {
+    if expected.is_found_since(db, number, start) { keys.has(number) }
+  } by {
+    is_indexed_by_time(db, number)
+  }
+
+  // The store doesn't promise that a walk gives a row only once.
+  Set.of(keys).into_list()
+}
+
+fn saved_candidate(db: State, staff: Staff, number: Int) -> Candidate {
+  claim succeeds == (db.trays.row(number) is not none)
+  claim if succeeds { result.number == number and is_as_saved(db, result) }
+
+  candidate(db, number, access.tray(db, staff, number))
 }
 
 // Whether a tray is still to be judged for a claim.
 fn is_undecided(db: State, claim_number: Int, tray_number: Int) -> Bool {
   key = (claim_number, tray_number)
   not db.verifications.has(key) and not db.ruled_out.has(key)
+}
+
+pub spec fn is_search_for(db: State, number: Int, search: Search) -> Bool {
+  expected.saved_claim(db, number)?.report.period == search.period
+    and search.lines == expected.missing_lines(db, number)
+    and search.lines.all_distinct(it => it.id)
+}
+
+pub spec fn is_as_saved(db: State, it: Candidate) -> Bool {
+  expected.saved_tray(db, it.number) is some(tray)
+    and it.found == tray.found.date.at(tray.found.time)
+    and it.objects == expected.free_objects(db, it.number)
+    and it.objects.all_distinct(object => object.id)
+}
+
+proof fn is_indexed_by_time(db: State, number: Int) {
+  claim if expected.saved_tray(db, number) is some(tray) {
+    db.trays.rows_with(it => it.found, tray.found.date.at(tray.found.time)).has(number)
+  }
 }

@@ -1,0 +1,62 @@
+// What a clerk should be told of a claim and a tray, worked out from the saved rows alone. Only
+// claims use this. It shares no index or helper with the code that they judge, and has to stay so.
+import server/private_rows { Private }
+import ../share/things { Thing }
+import ./pairing { by_counting }
+import ./state { State }
+
+pub spec fn inside<T>(stored: Private<T>) -> T? { stored.read(private_rows.read_as(stored.owner)) }
+
+pub spec fn saved_claim(db: State, number: Int) -> state.Claim? {
+  inside(try db.claims.row(number))
+}
+
+pub spec fn saved_tray(db: State, number: Int) -> state.Tray? { inside(try db.trays.row(number)) }
+
+pub spec fn is_missing(db: State, claim_number: Int, line_id: Int) -> Bool {
+  not any key: (Int, Int) {
+    db.releases.row(key) is some(release)
+      and release.claim_number == claim_number
+      and release.line_id == line_id
+  }
+}
+
+pub spec fn missing_lines(db: State, claim_number: Int) -> [Thing] {
+  saved = saved_claim(db, claim_number) else return []
+  saved.report.lines.filter(line => is_missing(db, claim_number, line.id))
+}
+
+pub spec fn is_free(db: State, tray_number: Int, object_id: Int) -> Bool {
+  db.releases.row((tray_number, object_id)) is none and every claim_number: Int {
+    db.verifications.row((claim_number, tray_number))?.object_id != object_id
+  }
+}
+
+// The objects that are neither returned nor verified as someone's.
+pub spec fn free_objects(db: State, tray_number: Int) -> [Thing] {
+  tray = saved_tray(db, tray_number) else return []
+  tray.objects.filter(object => is_free(db, tray_number, object.id))
+}
+
+// How many of a claim's missing things a tray accounts for.
+pub spec fn score(db: State, claim_number: Int, tray_number: Int) -> Int {
+  by_counting(missing_lines(db, claim_number), free_objects(db, tray_number))
+}
+
+pub spec fn is_open(db: State, claim_number: Int) -> Bool {
+  saved_claim(db, claim_number)?.status == state.Status.open
+}
+
+pub spec fn is_found_since(db: State, tray_number: Int, start: Moment) -> Bool {
+  saved_tray(db, tray_number) is some(tray) and tray.found.date.at(tray.found.time) >= start
+}
+
+// The claim is open, the tray wasn't found before its time range, and no clerk has verified the
+// tray for it or ruled it out.
+pub spec fn may_suggest(db: State, claim_number: Int, tray_number: Int) -> Bool {
+  period = saved_claim(db, claim_number)?.report.period else return false
+  is_open(db, claim_number)
+    and is_found_since(db, tray_number, period.date.at(period.from))
+    and db.verifications.row((claim_number, tray_number)) is none
+    and db.ruled_out.row((claim_number, tray_number)) is none
+}
