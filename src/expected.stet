@@ -32,6 +32,13 @@ pub spec fn is_free(db: State, tray_number: Int, object_id: Int) -> Bool {
   }
 }
 
+// It hasn't been returned, and isn't verified for any other claim.
+pub spec fn is_free_for(db: State, claim_number: Int, tray_number: Int, object_id: Int) -> Bool {
+  db.releases.row((tray_number, object_id)) is none and every other: Int {
+    other == claim_number or db.verifications.row((other, tray_number))?.object_id != object_id
+  }
+}
+
 // The objects that are neither returned nor verified as someone's.
 pub spec fn free_objects(db: State, tray_number: Int) -> [Thing] {
   tray = saved_tray(db, tray_number) else return []

@@ -14,16 +14,7 @@ pub fn pair_up(lines: [Thing], objects: [Thing]) -> List<Pair> {
   claim are_one_to_one(result)
 
   // An exact pair is a line and an object that have the same kind and color.
-  claim every pair in result {
-    any line in lines {
-      any object in objects {
-        pair.line_id == line.id
-          and pair.object_id == object.id
-          and line.kind == object.kind
-          and pair.is_exact == (line.color == object.color)
-      }
-    }
-  }
+  claim are_from(result, lines, objects)
 
   // No line goes without an exact pair while an object just like it does too.
   claim every line in lines {
@@ -98,6 +89,19 @@ pub spec fn are_one_to_one(pairs: [Pair]) -> Bool {
   every i in 0..pairs.size {
     every j in 0..i {
       pairs[i].line_id != pairs[j].line_id and pairs[i].object_id != pairs[j].object_id
+    }
+  }
+}
+
+pub spec fn are_from(pairs: [Pair], lines: [Thing], objects: [Thing]) -> Bool {
+  every pair in pairs {
+    any line in lines {
+      any object in objects {
+        pair.line_id == line.id
+          and pair.object_id == object.id
+          and line.kind == object.kind
+          and pair.is_exact == (line.color == object.color)
+      }
     }
   }
 }

@@ -8,8 +8,9 @@ import ./access
 import ./account
 import ./comparing { tray_match, TrayMatch }
 import ./conversation { Said }
+import ./expected { may_suggest, score }
 import ./progress
-import ./ranking { Search }
+import ./ranking { Fit, Search }
 import ./receipts { Returned }
 import ./searching
 import ./state { State }
@@ -44,6 +45,13 @@ pub data Review {
 
 // `limit` is the most suggestions to send.
 export query one(staff: Staff, db: State, number: Int, limit: Int) -> Review {
+  claim if succeeds {
+    result.missing == expected.missing_lines(db, number)
+      and every it in result.verified { comparing.is_sound(db, number, it.tray) }
+  }
+
+  claim if succeeds { are_best(db, number, limit, result.suggested) }
+
   clerk = access.clerk(staff)
   saved = access.any_claim(db, clerk, number)
   search = searching.search_for(db, number, saved)
@@ -63,12 +71,27 @@ export query one(staff: Staff, db: State, number: Int, limit: Int) -> Review {
     messages: conversation.shown(db, saved),
     may_decide: access.may_decide(db, clerk, number),
     verified: verified_trays(db, staff, number, search),
-    suggested: ranked[..limit.clamp(0, ranked.size)].map(
-      it => tray_match(db, staff, number, search, it.number)
-    ),
+    suggested: first_matches(db, staff, number, search, ranked, limit),
     suggested_count: ranked.size,
     ruled_out: ruled_out.filter(tray_number => db.trays.has(tray_number)),
   }
+}
+
+fn first_matches(
+  db: State,
+  staff: Staff,
+  claim_number: Int,
+  search: Search,
+  ranked: [Fit],
+  limit: Int,
+) -> List<TrayMatch> {
+  proved require searching.is_search_for(db, claim_number, search)
+    and searching.is_ranking(db, claim_number, ranked)
+  claim succeeds and are_best(db, claim_number, limit, result)
+
+  ranked[..limit.clamp(0, ranked.size)].map(
+    it => tray_match(db, staff, claim_number, search, it.number)
+  )
 }
 
 fn verified_trays(
@@ -77,6 +100,11 @@ fn verified_trays(
   claim_number: Int,
   search: Search,
 ) -> List<VerifiedTray> {
+  proved require searching.is_search_for(db, claim_number, search)
+  claim if succeeds {
+    every it in result { comparing.is_sound(db, claim_number, it.tray) }
+  }
+
   db.verifications.all().under(claim_number).to_list().map((((_, number), verification)) => {
     proof = access.tray(db, staff, number).objects
         .first_where(it => it.id == verification.object_id)
@@ -91,4 +119,33 @@ fn verified_trays(
       has_handed_over: db.has_handed_over(claim_number, number),
     }
   })
+}
+
+// What's promised of the suggestions that a clerk is sent.
+spec fn are_best(db: State, claim_number: Int, limit: Int, sent: [TrayMatch]) -> Bool {
+  // None was found too early or has been decided, and each is paired one to one.
+  are_allowed = every it in sent {
+    may_suggest(db, claim_number, it.number)
+      and comparing.is_sound(db, claim_number, it)
+      and comparing.is_whole(db, claim_number, it)
+  }
+
+  // None comes twice, or below one that accounts for less.
+  are_in_order = every i in 0..sent.size {
+    every j in 0..i {
+      sent[j].number != sent[i].number and sent[j].accounted_for >= sent[i].accounted_for
+    }
+  }
+
+  // A tray that accounts for anything is only left out if the list is full of trays that are as
+  // good.
+  miss_none = every number: Int {
+    if may_suggest(db, claim_number, number) and score(db, claim_number, number) > 0 {
+      (any it in sent { it.number == number })
+        or (sent.size >= limit
+          and every it in sent { it.accounted_for >= score(db, claim_number, number) })
+    }
+  }
+
+  are_allowed and are_in_order and miss_none
 }

@@ -21,11 +21,23 @@ pub fn candidate(db: State, number: Int, tray: Tray, owner: Int? = none) -> Cand
   spec has_proof =
     owner is some(claim_number) and db.verifications.row((claim_number, number)) is not none
   claim result.number == number and result.objects.all_distinct(it => it.id)
+  claim if owner is some(claim_number) {
+    every it in result.objects {
+      tray.objects.has(it) and expected.is_free_for(db, claim_number, number, it.id)
+    }
+  }
+
   claim if expected.saved_tray(db, number) == tray and not has_proof { is_as_saved(db, result) }
 
   var verified = List<Thing>(), free = List<Thing>()
   for at, object in tray.objects {
     invariant free == tray.objects[..at].filter(it => expected.is_free(db, number, it.id))
+    invariant if owner is some(claim_number) {
+      every it in verified {
+        tray.objects.has(it) and expected.is_free_for(db, claim_number, number, it.id)
+      }
+    }
+
     invariant has_proof or verified.is_empty()
     invariant (verified + free).all_distinct(it => it.id)
     invariant every it in verified + free {
@@ -45,19 +57,7 @@ pub fn candidate(db: State, number: Int, tray: Tray, owner: Int? = none) -> Cand
 // The trays that a clerk should look at for a claim, with the best first.
 pub fn suggestions(db: State, staff: Staff, claim_number: Int, search: Search) -> List<Fit> {
   proved require is_search_for(db, claim_number, search) and expected.is_open(db, claim_number)
-  claim succeeds and result.all_distinct(it => it.number)
-  claim succeeds and every fit in result { may_suggest(db, claim_number, fit.number) }
-  claim succeeds and every i in 0..result.size {
-    every j in 0..i {
-      score(db, claim_number, result[j].number) >= score(db, claim_number, result[i].number)
-    }
-  }
-
-  claim succeeds and every number: Int {
-    if may_suggest(db, claim_number, number) and score(db, claim_number, number) > 0 {
-      any fit in result { fit.number == number }
-    }
-  }
+  claim succeeds and is_ranking(db, claim_number, result)
 
   trays = candidates_since(db, staff, search.period.start().reading())
   ranked = ranking.rank(search, trays)
@@ -143,6 +143,22 @@ fn saved_candidate(db: State, staff: Staff, number: Int) -> Candidate {
 fn is_undecided(db: State, claim_number: Int, tray_number: Int) -> Bool {
   key = (claim_number, tray_number)
   not db.verifications.has(key) and not db.ruled_out.has(key)
+}
+
+// It has each tray that may be suggested and accounts for something, once, with the best first.
+pub spec fn is_ranking(db: State, claim_number: Int, ranked: [Fit]) -> Bool {
+  ranked.all_distinct(it => it.number)
+    and (every fit in ranked { may_suggest(db, claim_number, fit.number) })
+    and (every i in 0..ranked.size {
+      every j in 0..i {
+        score(db, claim_number, ranked[j].number) >= score(db, claim_number, ranked[i].number)
+      }
+    })
+    and every number: Int {
+      if may_suggest(db, claim_number, number) and score(db, claim_number, number) > 0 {
+        any fit in ranked { fit.number == number }
+      }
+    }
 }
 
 pub spec fn is_search_for(db: State, number: Int, search: Search) -> Bool {
