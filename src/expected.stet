@@ -67,3 +67,13 @@ pub spec fn may_suggest(db: State, claim_number: Int, tray_number: Int) -> Bool 
     and db.verifications.row((claim_number, tray_number)) is none
     and db.ruled_out.row((claim_number, tray_number)) is none
 }
+
+// `count` is the most that any tray which may be suggested accounts for, or 0 if there's none.
+pub spec fn is_best_score(db: State, claim_number: Int, count: Int) -> Bool {
+  (count == 0 or any number: Int {
+    may_suggest(db, claim_number, number) and score(db, claim_number, number) == count
+  })
+    and every number: Int {
+      if may_suggest(db, claim_number, number) { score(db, claim_number, number) <= count }
+    }
+}

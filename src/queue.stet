@@ -7,6 +7,7 @@ import ../share/reports { Period }
 import ../share/stages { Stage }
 import ../share/things { Thing }
 import ./access
+import ./expected
 import ./progress
 import ./searching
 import ./state { Claim, State }
@@ -29,11 +30,17 @@ pub data Queue { page: ServerPage<ListedClaim>, to_match: Int, to_collect: Int }
 
 // A search covers every pile, since whoever is at the counter doesn't know which one they're in.
 export query page(staff: Staff, db: State, pile: Pile, query: Query) -> Queue {
+  claim if succeeds {
+    every row in result.page.rows { is_right(db, row) }
+  }
+
   clerk = access.clerk(staff)
   words = query.search_words()
   trays = searching.candidates_for_open_claims(db, staff, clerk)
   var rows = List<ListedClaim>(), to_match = 0, to_collect = 0
   for row in db.claims.all() {
+    invariant every it in rows { is_right(db, it) }
+
     (number, stored) = (row.key(), row.value())
     saved = access.open_claim(clerk, stored)
     stage = progress.stage(db, number, saved)
@@ -60,7 +67,10 @@ export query page(staff: Staff, db: State, pile: Pile, query: Query) -> Queue {
   }
 
   sort(edit rows, query.order(if pile is :to_match { "-best_match" } else { "-number" }))
-  Queue { page: query.page_of(rows), to_match, to_collect }
+  prove every it in rows { is_right(db, it) }
+  sent = query.page_of(rows)
+  prove every it in sent.rows { rows.has(it) }
+  Queue { page: sent, to_match, to_collect }
 }
 
 table pile_of(stage: Stage) -> Pile {
@@ -76,6 +86,8 @@ fn has_words(number: Int, saved: Claim, words: [Text]) -> Bool {
 
 // The rows come in by number. Among equal matches, whoever has waited longest is first.
 fn sort(edit rows: List<ListedClaim>, order: data_table.Sort) {
+  claim is_permutation(rows, old rows)
+
   match order.field {
     "best_match" => rows.sort_by(row => (row.best_match, -row.number))
     "traveler" => rows.sort_by(row => text_search.fold(row.traveler))
@@ -84,4 +96,10 @@ fn sort(edit rows: List<ListedClaim>, order: data_table.Sort) {
   }
 
   if order.is_descending { rows.reverse() }
+}
+
+spec fn is_right(db: State, row: ListedClaim) -> Bool {
+  opaque
+  row.missing == expected.missing_lines(db, row.number)
+    and expected.is_best_score(db, row.number, row.best_match)
 }

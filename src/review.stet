@@ -52,6 +52,11 @@ export query one(staff: Staff, db: State, number: Int, limit: Int) -> Review {
 
   claim if succeeds { are_best(db, number, limit, result.suggested) }
 
+  // So the first has the count that's in the queue.
+  claim if succeeds and limit > 0 {
+    expected.is_best_score(db, number, result.suggested.first()?.accounted_for else 0)
+  }
+
   clerk = access.clerk(staff)
   saved = access.any_claim(db, clerk, number)
   search = searching.search_for(db, number, saved)

@@ -82,8 +82,23 @@ pub fn suggestions(db: State, staff: Staff, claim_number: Int, search: Search) -
 // How many lines the first of a claim's suggestions accounts for. The queue asks this of every open
 // claim, so it skips the trays that can't beat the best so far.
 pub fn best_match(db: State, claim_number: Int, search: Search, trays: [Candidate]) -> Int {
+  proved require is_search_for(db, claim_number, search) and expected.is_open(db, claim_number)
+  proved require cover_open_claims(db, trays)
+  claim expected.is_best_score(db, claim_number, result)
+
   var best = 0
-  for tray in trays {
+  for at, tray in trays {
+    invariant best == 0 or any number: Int {
+      may_suggest(db, claim_number, number) and score(db, claim_number, number) == best
+    }
+
+    invariant every it in trays[..at] {
+      if may_suggest(db, claim_number, it.number) { score(db, claim_number, it.number) <= best }
+    }
+
+    prove is_as_saved(db, tray)
+    prove score(db, claim_number, tray.number) == by_counting(search.lines, tray.objects)
+    proof pairing.counting_is_bounded(search.lines, tray.objects)
     if min(tray.objects.size, search.lines.size) <= best { continue }
     fit = ranking.suggest(search, tray) else continue
     count = exact_count(fit.pairs)
@@ -94,12 +109,26 @@ pub fn best_match(db: State, claim_number: Int, search: Search, trays: [Candidat
 }
 
 pub fn candidates_for_open_claims(db: State, staff: Staff, clerk: Clerk) -> List<Candidate> {
-  starts = db.claims.all_by(it => it.open_by_owner).values().map(stored => {
-    access.open_claim(clerk, stored).report.period.start().reading()
-  })
+  claim succeeds and cover_open_claims(db, result)
 
-  earliest = starts.min() else return []
+  earliest = open_starts(db, clerk).min() else return []
   candidates_since(db, staff, earliest)
+}
+
+fn open_starts(db: State, clerk: Clerk) -> List<Moment> {
+  claim every number: Int {
+    if expected.is_open(db, number)
+        and expected.saved_claim(db, number)?.report.period is some(period) {
+      result.has(period.date.at(period.from))
+    }
+  }
+
+  rows = db.claims.all_by(it => it.open_by_owner).values()
+  prove every number: Int {
+    if expected.is_open(db, number) and db.claims.row(number) is some(stored) { rows.has(stored) }
+  }
+
+  rows.map(stored => access.open_claim(clerk, stored).report.period.start().reading())
 }
 
 fn candidates_since(db: State, staff: Staff, start: Moment) -> List<Candidate> {
@@ -177,5 +206,16 @@ pub spec fn is_as_saved(db: State, it: Candidate) -> Bool {
 proof fn is_indexed_by_time(db: State, number: Int) {
   claim if expected.saved_tray(db, number) is some(tray) {
     db.trays.rows_with(it => it.found, tray.found.date.at(tray.found.time)).has(number)
+  }
+}
+
+// They're as saved, and include each tray that may be suggested for any claim.
+pub spec fn cover_open_claims(db: State, trays: [Candidate]) -> Bool {
+  (every tray in trays { is_as_saved(db, tray) }) and every claim_number: Int {
+    every number: Int {
+      if may_suggest(db, claim_number, number) {
+        any tray in trays { tray.number == number }
+      }
+    }
   }
 }

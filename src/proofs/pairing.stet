@@ -79,3 +79,32 @@ proof fn unpaired_line_counts(pairs: [Pair], done: [Thing], line: Thing, objects
   prove (done + [line])[..done.size] == done
   prove pairs.size == by_counting(done + [line], objects)
 }
+
+pub proof fn counting_is_bounded(lines: [Thing], objects: [Thing]) {
+  claim by_counting(lines, objects) <= objects.size
+
+  if objects.last() is some(last) {
+    earlier = objects[..objects.size - 1]
+    counting_is_bounded(lines, earlier)
+    one_more_object(lines, earlier, last)
+    prove earlier + [last] == objects
+  } else if lines.size > 0 {
+    counting_is_bounded(lines[..lines.size - 1], objects)
+  }
+}
+
+proof fn one_more_object(lines: [Thing], objects: [Thing], object: Thing) {
+  claim by_counting(lines, objects + [object])
+    == by_counting(lines, objects) + Int(count_like(objects, object) < count_like(lines, object))
+
+  last = lines.last() else return
+  earlier = lines[..lines.size - 1]
+  one_more_object(earlier, objects, object)
+  prove count_like(objects + [object], last)
+    == count_like(objects, last) + Int(are_alike(object, last))
+  prove count_like(lines, object) == count_like(earlier, object) + Int(are_alike(object, last))
+  prove if are_alike(object, last) {
+    count_like(lines, object) == count_like(lines, last)
+      and count_like(objects, object) == count_like(objects, last)
+  }
+}
