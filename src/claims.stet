@@ -7,6 +7,7 @@ import ../share/stages { Stage }
 import ./access
 import ./account
 import ./conversation { Said }
+import ./expected
 import ./progress
 import ./receipts { Returned }
 import ./state { Claim, Name, State, Tray }
@@ -22,7 +23,7 @@ pub data OwnClaim {
   messages: List<Said>,
 }
 
-fn shown(db: State, number: Int, saved: Claim) -> OwnClaim {
+pub fn shown(db: State, number: Int, saved: Claim) -> OwnClaim {
   OwnClaim {
     number,
     report: saved.report,
@@ -34,8 +35,24 @@ fn shown(db: State, number: Int, saved: Claim) -> OwnClaim {
 
 // Gives the newest first.
 export query mine(user: User, db: State) -> List<OwnClaim> {
-  numbers = db.claims.all_with_key(it => it.owner, user.id).reversed().keys()
-  numbers.map(number => shown(db, number, access.own_claim(db, user, number)))
+  claim succeeds and result.map(it => it.number) == own_numbers(db, user)
+  claim succeeds and every it in result {
+    expected.saved_claim(db, it.number) is some(saved)
+      and shown(db, it.number, saved) returns _
+      and identical(shown(db, it.number, saved), it)
+  }
+
+  own_numbers(db, user).map(number => shown(db, number, access.own_claim(db, user, number)))
+}
+
+pub fn own_numbers(db: State, user: User) -> List<Int> {
+  claim every number: Int {
+    result.has(number) == (db.claims.row(number)?.owner == user.id)
+  }
+
+  claim result.strictly_sorted((a, b) => a > b)
+
+  db.claims.all_with_key(it => it.owner, user.id).reversed().keys()
 }
 
 export query one(user: User, db: State, number: Int) -> OwnClaim {

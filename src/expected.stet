@@ -77,3 +77,21 @@ pub spec fn is_best_score(db: State, claim_number: Int, count: Int) -> Bool {
       if may_suggest(db, claim_number, number) { score(db, claim_number, number) <= count }
     }
 }
+
+pub spec fn has_had_any(db: State, claim_number: Int, tray_number: Int) -> Bool {
+  any key: (Int, Int) {
+    key.0 == tray_number and db.releases.row(key)?.claim_number == claim_number
+  }
+}
+
+// A tray is verified for the claim, and they've had nothing from it yet.
+pub spec fn has_tray_waiting(db: State, claim_number: Int) -> Bool {
+  any number: Int {
+    db.verifications.row((claim_number, number)) is not none
+      and not has_had_any(db, claim_number, number)
+  }
+}
+
+pub spec fn has_verified_tray(db: State, claim_number: Int) -> Bool {
+  any number: Int { db.verifications.row((claim_number, number)) is not none }
+}

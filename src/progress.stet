@@ -4,6 +4,7 @@ import server/private_rows { Private }
 import ../share/reports { Report }
 import ../share/stages { Stage }
 import ./airport
+import ./expected
 import ./state { Claim, Name, State, Status }
 
 // Returns the claim's number.
@@ -35,6 +36,10 @@ pub fn reword(edit db: State, now: Moment, number: Int, saved: Claim, report: Re
 }
 
 pub fn stage(db: State, number: Int, saved: Claim) -> Stage {
+  claim (result is :ready) == (saved.status is :open and expected.has_tray_waiting(db, number))
+  claim (result is :searching)
+    == (saved.status is :open and not expected.has_verified_tray(db, number))
+
   match saved.status {
     :open if not uncollected_trays(db, number).is_empty() => :ready
     :open if db.is_claim_verified(number) => :part_returned
@@ -47,7 +52,15 @@ pub fn stage(db: State, number: Int, saved: Claim) -> Stage {
 
 // The keys of a claim's verifications that nothing has been released by yet.
 fn uncollected_trays(db: State, number: Int) -> List<(Int, Int)> {
-  db.verifications.all().under(number).keys().filter(key => not db.has_handed_over(key.0, key.1))
+  claim result.is_empty() != expected.has_tray_waiting(db, number)
+
+  keys = db.verifications.all().under(number).keys()
+  prove every tray: Int {
+    keys.has((number, tray)) == (db.verifications.row((number, tray)) is not none)
+  }
+
+  prove every key in keys { key.0 == number }
+  keys.filter(key => not db.has_handed_over(key.0, key.1))
 }
 
 pub fn check_not_ended(number: Int, saved: Claim) {

@@ -7,6 +7,7 @@ import server/store
 import ../share/checkpoint { ClockTime, Lane }
 import ../share/reports { Method, Report }
 import ../share/things { Color, Kind, Things }
+import ./expected
 import ./roles { Role }
 import ./rules
 
@@ -161,6 +162,8 @@ pub fn State.is_line_satisfied(self, claim_number: Int, line_id: Int) -> Bool {
 
 // Whether anything in a tray has gone to a claim.
 pub fn State.has_handed_over(self, claim_number: Int, tray_number: Int) -> Bool {
+  claim result == expected.has_had_any(self, claim_number, tray_number)
+
   @releases.count_by(it => it.claim_and_tray, (claim_number, tray_number)) > 0
 }
 

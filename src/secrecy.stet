@@ -1,0 +1,148 @@
+// Proves that a traveler can learn nothing about the trays, or about anyone else's claim. Nothing
+// calls this code.
+import server/backend { Now, User }
+import ./account
+import ./airport
+import ./claims
+import ./conversation
+import ./expected
+import ./progress
+import ./receipts
+import ./state { Claim, Release, State }
+
+// The two differ only in what this traveler isn't meant to know: the trays, what's been ruled out,
+// and other people's claims, with whatever was verified for those or released to them.
+pub spec fn look_alike(a: State, b: State, user_id: Str) -> Bool {
+  identical(a.airport, b.airport)
+    and identical(a.names, b.names)
+    and a.last_claim_number == b.last_claim_number
+    and (every number: Int {
+      if is_anothers(a, number, user_id) {
+        is_anothers(b, number, user_id)
+      } else {
+        identical(a.claims.row(number), b.claims.row(number)) and have_same_progress(a, b, number)
+      }
+    })
+}
+
+spec fn is_anothers(db: State, number: Int, user_id: Str) -> Bool {
+  db.claims.row(number) is some(stored) and stored.owner != user_id
+}
+
+spec fn have_same_progress(a: State, b: State, number: Int) -> Bool {
+  (every tray: Int {
+    (a.verifications.row((number, tray)) is none) == (b.verifications.row((number, tray)) is none)
+  })
+    and every key: (Int, Int) {
+      if a.releases.row(key)?.claim_number == number
+          or b.releases.row(key)?.claim_number == number {
+        identical(a.releases.row(key), b.releases.row(key))
+      }
+    }
+}
+
+pub proof fn same_stage(a: State, b: State, number: Int, saved: Claim) {
+  require have_same_progress(a, b, number)
+  claim progress.stage(a, number, saved) == progress.stage(b, number, saved)
+
+  prove every tray: Int {
+    expected.has_had_any(a, number, tray) == expected.has_had_any(b, number, tray)
+  }
+
+  prove expected.has_tray_waiting(a, number) == expected.has_tray_waiting(b, number)
+  prove expected.has_verified_tray(a, number) == expected.has_verified_tray(b, number)
+}
+
+pub proof fn same_receipt(a: State, b: State, number: Int) {
+  require have_same_progress(a, b, number), identical(a.names, b.names)
+  claim identical(receipts.for_claim(a, number), receipts.for_claim(b, number))
+
+  same_members_sorted(
+    receipts.keys_of_releases(a, number),
+    receipts.keys_of_releases(b, number),
+    (x, y) => x < y,
+  )
+  prove identical(receipts.releases_to(a, number), receipts.releases_to(b, number))
+}
+
+pub proof fn same_messages(a: State, b: State, saved: Claim) {
+  require identical(a.names, b.names)
+  claim identical(conversation.shown(a, saved), conversation.shown(b, saved))
+}
+
+type Outcome<T, E> = replied(T) | refused(E)
+
+fn outcome<T, E>(call: fn() -> T fails E) -> Outcome<T, E> {
+  :replied(call() catch failure { return :refused(failure) })
+}
+
+pub fn opening_tells_nothing(a: State, b: State, user: User, number: Int) -> ProofOnly<Bool>
+    fails nothing {
+  proved require look_alike(a, b, user.id)
+  claim result
+
+  (in_a, in_b) =
+    (outcome(() => claims.one(user, a, number)), outcome(() => claims.one(user, b, number)))
+  proof same_claim(a, b, user.id, number)
+  proof_only(identical(in_a, in_b))
+}
+
+proof fn same_claim(a: State, b: State, user_id: Str, number: Int) {
+  require look_alike(a, b, user_id)
+  claim if not is_anothers(a, number, user_id) and expected.saved_claim(a, number) is some(saved) {
+    identical(claims.shown(a, number, saved), claims.shown(b, number, saved))
+  }
+
+  if not is_anothers(a, number, user_id) and expected.saved_claim(a, number) is some(saved) {
+    same_stage(a, b, number, saved)
+    same_receipt(a, b, number)
+    same_messages(a, b, saved)
+  }
+}
+
+pub fn listing_tells_nothing(a: State, b: State, user: User) -> ProofOnly<Bool> fails nothing {
+  proved require look_alike(a, b, user.id)
+  claim result
+
+  // `mine` claims that it never refuses.
+  in_a = claims.mine(user, a) catch _ { return proof_only(false) }
+  in_b = claims.mine(user, b) catch _ { return proof_only(false) }
+  proof same_members_sorted(
+    claims.own_numbers(a, user),
+    claims.own_numbers(b, user),
+    (x, y) => x > y,
+  )
+  prove in_a.size == in_b.size
+  prove every i in 0..in_a.size { identical(in_a[i], in_b[i]) } by {
+    prove in_a[i].number == in_b[i].number
+    prove not is_anothers(a, in_a[i].number, user.id)
+    prove identical(a.claims.row(in_a[i].number), b.claims.row(in_a[i].number))
+    same_claim(a, b, user.id, in_a[i].number)
+  }
+
+  proof_only(identical(in_a, in_b))
+}
+
+pub fn other_queries_tell_nothing(a: State, b: State, user: User, now: Now) -> ProofOnly<Bool>
+    fails nothing {
+  proved require look_alike(a, b, user.id)
+  claim result
+
+  in_a = outcome(
+    () => (
+      account.me(user, a),
+      airport.about(user, a),
+      airport.is_set_up(user, a),
+      airport.time_now(user, now, a),
+    )
+  )
+  in_b = outcome(
+    () => (
+      account.me(user, b),
+      airport.about(user, b),
+      airport.is_set_up(user, b),
+      airport.time_now(user, now, b),
+    )
+  )
+  proof_only(identical(in_a, in_b))
+}
