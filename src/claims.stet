@@ -55,6 +55,16 @@ pub fn own_numbers(db: State, user: User) -> List<Int> {
   db.claims.all_with_key(it => it.owner, user.id).reversed().keys()
 }
 
+pub fn open_numbers(db: State, user: User) -> List<Int> {
+  claim every number: Int {
+    result.has(number) == (db.claims.row(number)?.owner == user.id and expected.is_open(db, number))
+  }
+
+  claim result.strictly_sorted((a, b) => a < b)
+
+  db.claims.all_with_key(it => it.open_by_owner, user.id).keys()
+}
+
 export query one(user: User, db: State, number: Int) -> OwnClaim {
   shown(db, number, access.own_claim(db, user, number))
 }
@@ -62,7 +72,7 @@ export query one(user: User, db: State, number: Int) -> OwnClaim {
 // Returns the claim's number.
 export mutation file(user: User, now: Now, edit db: State, edit tx: Tx, report: Report) -> Int {
   access.check_traveler(user)
-  if db.claims.count_by(it => it.open_by_owner, user.id) >= max_open_claims {
+  if open_numbers(db, user).size >= max_open_claims {
     fail calls.invalid(
       "You already have {max_open_claims} open claims. Add to one of those, or withdraw one."
     )

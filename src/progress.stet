@@ -84,6 +84,17 @@ pub fn complete_if_done(edit db: State, number: Int, saved: Claim) {
 
 // A verified tray that nothing was collected from becomes free for other claims.
 pub fn end(edit db: State, number: Int, saved: Claim, status: Status) {
+  claim if succeeds {
+    every key: (Int, Int) {
+      db.verifications.row(key)
+        == if key.0 == number and not expected.has_had_any(old db, number, key.1) {
+          none
+        } else {
+          (old db).verifications.row(key)
+        }
+    }
+  }
+
   check_open(number, saved)
   spec earlier = db.verifications
   keys = db.verifications.keys_in(:under(number))

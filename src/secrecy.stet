@@ -1,6 +1,9 @@
 // Proves that a traveler can learn nothing about the trays, or about anyone else's claim. Nothing
 // calls this code.
-import server/backend { Now, User }
+import calls { Edit, Seen }
+import server/backend { Now, Tx, User }
+import ../share/reports { Report }
+import ../share/stages { Stage }
 import ./account
 import ./airport
 import ./claims
@@ -145,4 +148,81 @@ pub fn other_queries_tell_nothing(a: State, b: State, user: User, now: Now) -> P
     )
   )
   proof_only(identical(in_a, in_b))
+}
+
+pub fn filing_tells_nothing(
+  edit a: State,
+  edit b: State,
+  user: User,
+  now: Now,
+  edit tx: Tx,
+  report: Report,
+) -> ProofOnly<Bool> fails nothing {
+  proved require look_alike(a, b, user.id)
+  claim result
+
+  proof same_members_sorted(
+    claims.open_numbers(a, user),
+    claims.open_numbers(b, user),
+    (x, y) => x < y,
+  )
+  in_a = outcome(() => claims.file(user, now, edit a, edit tx, report))
+  in_b = outcome(() => claims.file(user, now, edit b, edit tx, report))
+  prove identical(in_a, in_b)
+  proof_only(identical(in_a, in_b) and look_alike(a, b, user.id))
+}
+
+pub fn correcting_tells_nothing(
+  edit a: State,
+  edit b: State,
+  user: User,
+  now: Now,
+  number: Int,
+  change: Edit<Report>,
+) -> ProofOnly<Bool> fails nothing {
+  proved require look_alike(a, b, user.id)
+  claim result
+
+  in_a = outcome(() => claims.correct(user, now, edit a, number, change))
+  in_b = outcome(() => claims.correct(user, now, edit b, number, change))
+  proof_only(identical(in_a, in_b) and look_alike(a, b, user.id))
+}
+
+pub fn withdrawing_tells_nothing(
+  edit a: State,
+  edit b: State,
+  user: User,
+  number: Int,
+  seen: Seen<Stage>,
+) -> ProofOnly<Bool> fails nothing {
+  proved require look_alike(a, b, user.id)
+  claim result
+
+  proof if not is_anothers(a, number, user.id) and expected.saved_claim(a, number) is some(saved) {
+    same_stage(a, b, number, saved)
+    prove every tray: Int {
+      expected.has_had_any(a, number, tray) == expected.has_had_any(b, number, tray)
+    }
+  }
+
+  in_a = outcome(() => claims.withdraw(user, edit a, number, seen))
+  in_b = outcome(() => claims.withdraw(user, edit b, number, seen))
+  prove identical(in_a, in_b)
+  proof_only(identical(in_a, in_b) and look_alike(a, b, user.id))
+}
+
+pub fn writing_tells_nothing(
+  edit a: State,
+  edit b: State,
+  user: User,
+  now: Now,
+  number: Int,
+  text: conversation.MessageText,
+) -> ProofOnly<Bool> fails nothing {
+  proved require look_alike(a, b, user.id)
+  claim result
+
+  in_a = outcome(() => conversation.write_to_desk(user, now, edit a, number, text))
+  in_b = outcome(() => conversation.write_to_desk(user, now, edit b, number, text))
+  proof_only(identical(in_a, in_b) and look_alike(a, b, user.id))
 }
