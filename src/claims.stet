@@ -1,7 +1,7 @@
 // A traveler's own claims. Nothing here reads a tray, so no answer or refusal can tell of one.
+// secrecy.stet proves that of each export, so add a new one there too.
 import calls { Edit, Seen }
 import server/backend { Now, Tx, User }
-import server/private_rows { Private }
 import ../share/reports { Report }
 import ../share/stages { Stage }
 import ./access
@@ -10,7 +10,7 @@ import ./conversation { Said }
 import ./expected
 import ./progress
 import ./receipts { Returned }
-import ./state { Claim, Name, State, Tray }
+import ./state { Claim, Name, State }
 
 // This limits how many guesses one account can have waiting.
 const max_open_claims = 3
@@ -101,27 +101,4 @@ export mutation withdraw(user: User, edit db: State, number: Int, seen: Seen<Sta
   saved = access.own_claim(db, user, number)
   seen.check_unchanged(progress.stage(db, number, saved))
   progress.end(edit db, number, saved, :withdrawn)
-}
-
-type Outcome<T, E> = replied(T) | refused(E)
-
-fn outcome<T, E>(query: fn() -> T fails E) -> Outcome<T, E> {
-  :replied(query() catch failure { return :refused(failure) })
-}
-
-// Nothing calls this. It proves that logging or correcting a tray makes no difference to what a
-// traveler is shown of any claim.
-pub fn hides_trays(
-  edit db: State,
-  user: User,
-  number: Int,
-  tray_number: Int,
-  take tray: Private<Tray>,
-) -> ProofOnly<Bool> fails nothing {
-  claim result
-
-  before = outcome(() => one(user, db, number))
-  db.trays.put(tray_number, tray)
-  after = outcome(() => one(user, db, number))
-  proof_only(identical(before, after))
 }

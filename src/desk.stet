@@ -6,6 +6,7 @@ import ../share/stages { Stage }
 import ./access
 import ./notices
 import ./progress
+import ./secrecy
 import ./state { Claim, desk_owner, Name, State }
 
 pub type Contact = Text where it.char_count() <= 200, "Keep that to 200 characters."
@@ -34,6 +35,8 @@ export mutation correct(
 
 // Stops looking for whatever is still missing.
 export mutation close(_: Staff, edit db: State, edit tx: Tx, number: Int, seen: Seen<Stage>) {
+  claim secrecy.only_its_traveler_can_tell(old db, db, number)
+
   saved = access.claim_to_decide(db, tx, number)
   seen.check_unchanged(progress.stage(db, number, saved))
   progress.end(edit db, number, saved, :closed)
@@ -41,6 +44,8 @@ export mutation close(_: Staff, edit db: State, edit tx: Tx, number: Int, seen: 
 }
 
 export mutation reopen(_: Staff, edit db: State, edit tx: Tx, number: Int) {
+  claim secrecy.only_its_traveler_can_tell(old db, db, number)
+
   saved = access.claim_to_decide(db, tx, number)
   if saved.status is not (:closed | :withdrawn) {
     fail calls.invalid("Claim {number} isn't closed.")

@@ -5,6 +5,7 @@ import ../share/things { Thing }
 import ./access
 import ./airport
 import ./progress
+import ./secrecy
 import ./state { Claim, Release, State, Tray }
 
 // An object as the clerk saw it, and the line of the claim that it satisfies. A companion has none.
@@ -20,6 +21,8 @@ export mutation release(
   tray_number: Int,
   picks: List<Pick>,
 ) {
+  claim secrecy.only_its_traveler_can_tell(old db, db, claim_number)
+
   saved = access.claim_to_decide(db, tx, claim_number)
   progress.check_not_ended(claim_number, saved)
   tray = access.tray(db, staff, tray_number)

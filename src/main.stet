@@ -15,7 +15,6 @@ import server/saved_state
 import ./access
 import ./people
 import ./routes
-import ./secrecy
 import ./state { database }
 
 // Nothing else can look inside a saved tray or claim.

@@ -28,6 +28,16 @@ pub spec fn look_alike(a: State, b: State, user_id: Str) -> Bool {
     })
 }
 
+pub spec fn no_traveler_can_tell(before: State, after: State) -> Bool {
+  every user_id: Text { look_alike(before, after, user_id) }
+}
+
+pub spec fn only_its_traveler_can_tell(before: State, after: State, claim_number: Int) -> Bool {
+  every user_id: Text {
+    if before.claims.row(claim_number)?.owner != user_id { look_alike(before, after, user_id) }
+  }
+}
+
 spec fn is_anothers(db: State, number: Int, user_id: Str) -> Bool {
   db.claims.row(number) is some(stored) and stored.owner != user_id
 }

@@ -7,6 +7,7 @@ import ../share/things { Things }
 import ./access
 import ./account
 import ./airport
+import ./secrecy
 import ./state { desk_owner, Shelf, State, Tray }
 
 // If `found` is none, the tray was found just now. The server fills that in, since a form that has
@@ -20,6 +21,8 @@ pub data TrayRecord { number: Int, details: TrayDetails, officer: Text, owners: 
 
 // Returns the number for the tray's tag.
 export mutation log(staff: Staff, now: Now, edit db: State, details: TrayDetails) -> Int {
+  claim secrecy.no_traveler_can_tell(old db, db)
+
   TrayDetails { lane, found, shelf, objects } = details
   tray = Tray { lane, found: time_found(db, found, now), shelf, objects, officer_id: staff.id }
   db.last_tray_number += 1
@@ -57,6 +60,8 @@ export mutation correct(
   number: Int,
   change: Edit<TrayDetails>,
 ) -> TrayDetails {
+  claim secrecy.no_traveler_can_tell(old db, db)
+
   saved = access.tray(db, staff, number)
   TrayDetails { lane, found, shelf, objects } = change.over(details_of(saved))
 
@@ -82,6 +87,8 @@ fn check_keeps_evidence(db: State, number: Int, saved: Tray, corrected: Tray) {
 }
 
 export mutation delete(staff: Staff, edit db: State, number: Int, seen: Seen<TrayDetails>) {
+  claim secrecy.no_traveler_can_tell(old db, db)
+
   seen.check_unchanged(details_of(access.tray(db, staff, number)))
   if db.is_tray_verified(number) {
     fail calls.invalid("This tray has been verified for a claim, so it can't be deleted.")

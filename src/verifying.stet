@@ -10,6 +10,7 @@ import ./notices
 import ./progress
 import ./ranking
 import ./searching
+import ./secrecy
 import ./state { State, Verification }
 
 // What the clerk compared. If either side has changed since, they have to look again.
@@ -25,6 +26,8 @@ export mutation verify(
   seen: Seen<Evidence>,
   method: Method,
 ) {
+  claim secrecy.only_its_traveler_can_tell(old db, db, claim_number)
+
   saved = access.claim_to_decide(db, tx, claim_number)
   progress.check_open(claim_number, saved)
   tray = access.tray(db, staff, tray_number)
@@ -83,6 +86,8 @@ export mutation undo(
   tray_number: Int,
   object_id: Int,
 ) {
+  claim secrecy.only_its_traveler_can_tell(old db, db, claim_number)
+
   saved = access.claim_to_decide(db, tx, claim_number)
   if db.verifications.get((claim_number, tray_number))?.object_id != object_id {
     fail calls.invalid("Another clerk has already undone that verification.")
@@ -105,6 +110,8 @@ export mutation rule_out(
   claim_number: Int,
   tray_number: Int,
 ) {
+  claim secrecy.no_traveler_can_tell(old db, db)
+
   progress.check_open(claim_number, access.claim_to_decide(db, tx, claim_number))
   _ = access.tray(db, staff, tray_number)
   if db.verifications.has((claim_number, tray_number)) {
@@ -121,6 +128,8 @@ export mutation restore(
   claim_number: Int,
   tray_number: Int,
 ) {
+  claim secrecy.no_traveler_can_tell(old db, db)
+
   progress.check_open(claim_number, access.claim_to_decide(db, tx, claim_number))
   db.ruled_out.remove((claim_number, tray_number))
 }
