@@ -1,15 +1,21 @@
 import calls { Edit, Seen }
 import server/access_test { Customer }
-import server/scenarios { anonymous }
+import server/scenarios { anonymous, TestClient }
 import server/two_worlds
+import ../share/things { Thing }
 import ./account { joined, signed_in }
 import ./claims
 import ./desk { WalkIn }
-import ./helpers { file_claim, hired, log_tray, numbered, release_call, report, thing, verify_call }
+import ./helpers {
+  clock_time, file_claim, hired, log_tray, numbered, release_call, report, thing, verify_call,
+}
 import ./main { play }
 import ./people { invited }
 import ./airport
 import ./trays { TrayDetails }
+import ./verifying { Evidence }
+import ./handover { Pick }
+import ./conversation
 
 // This fails if a user can see or change what's another's, or use what's only for staff. It finds
 // each export by itself. What the app is meant to share is listed here.
@@ -34,6 +40,8 @@ test "only an admin can tell what someone's email address is" with scenarios {
       () => admin.post_call(Server.people.invite("Ann", "ann@example.com", :traveler)),
       () => admin.post_call(Server.people.invite("Ann", "amy@example.com", :traveler)),
     )
+
+    try_desk_calls([bo, anonymous()], 1001, tray_of([thing(:hat, :red)]))
   })
 }
 
@@ -42,9 +50,13 @@ test "a traveler can't tell that a tray exists, even one that matches their clai
   two_worlds.run(play, worlds => {
     (olu, ann, phone) = (hired("olu", :officer), joined("ann"), thing(:phone, :black, "Cracked"))
     number = file_claim(ann, "07:00", "07:30", [phone])
-    logging =
-      Server.trays.log(TrayDetails { lane: 1, objects: numbered([phone, thing(:hat, :red)]) })
-    _ = worlds.secretly(owner: olu, outsiders: [ann, anonymous()], () => olu.post_call(logging))
+    details = tray_of([phone, thing(:hat, :red)])
+    _ = worlds.secretly(
+      owner: olu,
+      outsiders: [ann, anonymous()],
+      () => olu.post_call(Server.trays.log(details)),
+    )
+    try_desk_calls([ann, anonymous()], number, details)
 
     (first, second) =
       (report("07:00", "07:30", [phone]), report("07:00", "09:00", [thing(:hat, :red)]))
@@ -63,7 +75,7 @@ test "a traveler can't tell what else is in their verified tray" with scenarios 
     _ = worlds.secretly_either(
       owner: cy,
       outsiders: [ann],
-      () => cy.post_call(Server.trays.log(TrayDetails { lane: 1, objects: numbered([phone]) })),
+      () => cy.post_call(Server.trays.log(tray_of([phone]))),
       () => cy.post_call(Server.trays.log(TrayDetails {
         lane: 2,
         objects: numbered([phone, thing(:belt, :red)]),
@@ -71,8 +83,68 @@ test "a traveler can't tell what else is in their verified tray" with scenarios 
     )
 
     cy.send(verify_call(cy, number, 1, 1))
+    try_desk_calls([ann], number, tray_of([phone]))
     cy.send(release_call(cy, number, 1, [(1, 1)]))
   })
+}
+
+type DeskWork = correct | delete | rule_out | verify_for_bo | undo_for_bo | release_to_bo
+
+test "a traveler can't tell what the desk does with a tray that matches their claim"
+    with scenarios {
+  set_time_limit(10m)
+  work = each(DeskWork.all)
+  two_worlds.run(play, worlds => {
+    (cy, ann, phone) = (hired("cy", :clerk), joined("ann"), thing(:phone, :black, "Cracked"))
+    details = tray_of([phone, thing(:hat, :red)])
+    tray = cy.send(Server.trays.log(details))
+    (anns, bos) = (
+      file_claim(ann, "07:00", "07:30", [phone]),
+      file_claim(joined("bo"), "07:00", "07:30", [phone]),
+    )
+    verifying_for_bo = verify_call(cy, bos, tray, 1)
+    if work is :undo_for_bo | :release_to_bo { cy.send(verifying_for_bo) }
+
+    _ = worlds.secretly(owner: cy, outsiders: [ann], () => match work {
+      :correct =>
+        cy.post_call(Server.trays.correct(tray, Edit.of(details, tray_of([thing(:hat, :red)]))))
+      :delete => cy.post_call(Server.trays.delete(tray, Seen.of(details)))
+      :rule_out => cy.post_call(Server.verifying.rule_out(anns, tray))
+      :verify_for_bo => cy.post_call(verifying_for_bo)
+      :undo_for_bo => cy.post_call(Server.verifying.undo(bos, tray, 1))
+      :release_to_bo => cy.post_call(release_call(cy, bos, tray, [(1, 1)]))
+    })
+
+    try_desk_calls([ann], bos, details)
+    (first, second) = (report("07:00", "07:30", [phone]), report("06:00", "09:00", [phone]))
+    _ = ann.send(Server.claims.correct(anns, Edit.of(first, second)))
+    ann.send(Server.conversation.write_to_desk(anns, "Is it in tray 1?"))
+    ann.send(
+      Server.claims.withdraw(file_claim(ann, "06:00", "09:00", [phone]), Seen.of(:searching))
+    )
+  })
+}
+
+fn tray_of(objects: [Thing]) -> TrayDetails {
+  TrayDetails { lane: 1, found: clock_time("08:00"), objects: numbered(objects) }
+}
+
+// The leak tests can't make up these calls, since their inputs have to agree. Each is what a clerk
+// would send if tray 1 were as `guess` says, and its first object were this claim's phone.
+fn try_desk_calls(outsiders: [TestClient], claim_number: Int, guess: TrayDetails) {
+  object = guess.objects[0]
+  evidence = Evidence { report: report("07:00", "07:30", [object]), object }
+  for outsider in outsiders {
+    replies = [
+      outsider.post_call(Server.trays.correct(1, Edit.of(guess, guess))),
+      outsider.post_call(Server.verifying.verify(claim_number, 1, Seen.of(evidence), :described)),
+      outsider.post_call(Server.verifying.undo(claim_number, 1, object.id)),
+      outsider.post_call(Server.handover.release(claim_number, 1, [Pick { object, line_id: 1 }])),
+    ]
+
+    refusal = if outsider.name == anonymous().name { 401 } else { 403 }
+    expect replies.all(reply => reply.status() == refusal)
+  }
 }
 
 // What a role may use is listed after `except`, so that a route that's added later is refused too.
@@ -100,6 +172,10 @@ fn set_up_users(name: Str) -> Customer {
   _ = admin.send(Server.airport.set_up(Edit.of(airport, airport)))
   tray = log_tray(officer, "08:00", [thing(:phone, :black, "{name}'s crack"), thing(:belt, :red)])
   number = file_claim(user, "07:30", "08:00", [thing(:phone, :black, "{name}'s sticker")])
+  details = officer.send(Server.trays.one(tray)).details
+  _ = officer.send(Server.trays.correct(tray, Edit.of(details, details)))
+  clerk.send(verify_call(clerk, number, tray, 1))
+  clerk.send(Server.verifying.undo(number, tray, 1))
   clerk.send(verify_call(clerk, number, tray, 1))
   clerk.send(release_call(clerk, number, tray, [(2, none)]))
   walk_in = WalkIn { traveler: "A walk-in", report: report("07:30", "08:00", [thing(:hat, :red)]) }
