@@ -84,8 +84,6 @@ fn compare(lines: [Thing], objects: [Thing], pairs: [Pair]) -> List<Comparison> 
 
   proof exact_pairs_are_counted(objects, pairs)
   prove every i in 0..objects.size { comparisons[i].is_exact == has_exact_pair(pairs, objects[i]) }
-  prove comparisons.count(it => it.is_exact) == objects.count(it => has_exact_pair(pairs, it))
-  prove are_paired_fairly(comparisons, lines)
   comparisons.sorted_by(it => (not it.is_exact, it.line is none))
 }
 

@@ -44,6 +44,7 @@ fn add_pairs(edit pairs: List<Pair>, lines: [Thing], objects: [Thing], is_exact:
   }
 
   for at, line in lines {
+    // While it's making exact pairs, it has as many as counting gives for the lines so far.
     invariant if is_exact and (old pairs).is_empty() and have_own_ids(lines, objects) {
       is_counted(pairs, lines[..at], objects)
     }

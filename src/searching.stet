@@ -96,8 +96,6 @@ pub fn best_match(db: State, claim_number: Int, search: Search, trays: [Candidat
       if may_suggest(db, claim_number, it.number) { score(db, claim_number, it.number) <= best }
     }
 
-    prove is_as_saved(db, tray)
-    prove score(db, claim_number, tray.number) == by_counting(search.lines, tray.objects)
     proof pairing.counting_is_bounded(search.lines, tray.objects)
     if min(tray.objects.size, search.lines.size) <= best { continue }
     fit = ranking.suggest(search, tray) else continue

@@ -57,13 +57,6 @@ spec fn have_same_progress(a: State, b: State, number: Int) -> Bool {
 pub proof fn same_stage(a: State, b: State, number: Int, saved: Claim) {
   require have_same_progress(a, b, number)
   claim progress.stage(a, number, saved) == progress.stage(b, number, saved)
-
-  prove every tray: Int {
-    expected.has_had_any(a, number, tray) == expected.has_had_any(b, number, tray)
-  }
-
-  prove expected.has_tray_waiting(a, number) == expected.has_tray_waiting(b, number)
-  prove expected.has_verified_tray(a, number) == expected.has_verified_tray(b, number)
 }
 
 pub proof fn same_receipt(a: State, b: State, number: Int) {
@@ -107,9 +100,7 @@ proof fn same_claim(a: State, b: State, user_id: Str, number: Int) {
   }
 
   if not is_anothers(a, number, user_id) and expected.saved_claim(a, number) is some(saved) {
-    same_stage(a, b, number, saved)
     same_receipt(a, b, number)
-    same_messages(a, b, saved)
   }
 }
 

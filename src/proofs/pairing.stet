@@ -33,30 +33,10 @@ proof fn paired_line_counts(
   )
 
   more = pairs + [Pair { line_id: line.id, object_id: object.id, is_exact: true }]
-  at = objects.find(object) else return
   prove every sample: Thing {
     spare_like(more, objects, sample)
       == spare_like(pairs, objects, sample) - Int(are_alike(object, sample))
-  } by {
-    count_differs_at(
-      objects,
-      at,
-      it => are_alike(it, sample) and not more.any(pair => pair.object_id == it.id),
-      it => are_alike(it, sample) and not pairs.any(pair => pair.object_id == it.id),
-    )
   }
-
-  prove every sample: Thing {
-    count_like(done + [line], sample) == count_like(done, sample) + Int(are_alike(line, sample))
-  }
-
-  prove every sample: Thing {
-    if are_alike(line, sample) { spare_like(pairs, objects, sample) > 0 }
-  }
-
-  prove count_like(done, line) < count_like(objects, line)
-  prove (done + [line])[..done.size] == done
-  prove more.size == by_counting(done + [line], objects)
 }
 
 proof fn unpaired_line_counts(pairs: [Pair], done: [Thing], line: Thing, objects: [Thing]) {
@@ -68,16 +48,8 @@ proof fn unpaired_line_counts(pairs: [Pair], done: [Thing], line: Thing, objects
   claim is_counted(pairs, done + [line], objects)
 
   prove every sample: Thing {
-    count_like(done + [line], sample) == count_like(done, sample) + Int(are_alike(line, sample))
-  }
-
-  prove every sample: Thing {
     if are_alike(line, sample) { spare_like(pairs, objects, sample) == 0 }
   }
-
-  prove count_like(done, line) >= count_like(objects, line)
-  prove (done + [line])[..done.size] == done
-  prove pairs.size == by_counting(done + [line], objects)
 }
 
 pub proof fn counting_is_bounded(lines: [Thing], objects: [Thing]) {
@@ -87,7 +59,6 @@ pub proof fn counting_is_bounded(lines: [Thing], objects: [Thing]) {
     earlier = objects[..objects.size - 1]
     counting_is_bounded(lines, earlier)
     one_more_object(lines, earlier, last)
-    prove earlier + [last] == objects
   } else if lines.size > 0 {
     counting_is_bounded(lines[..lines.size - 1], objects)
   }
