@@ -35,6 +35,7 @@ pub fn shown(db: State, number: Int, saved: Claim) -> OwnClaim {
 
 // Gives the newest first.
 export query mine(user: User, db: State) -> List<OwnClaim> {
+  // It has just their own claims, and shows each as `one` does.
   claim succeeds and result.map(it => it.number) == own_numbers(db, user)
   claim succeeds and every it in result {
     expected.saved_claim(db, it.number) is some(saved)

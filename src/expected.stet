@@ -1,11 +1,11 @@
-// What a clerk should be told of a claim and a tray, worked out from the saved rows alone. Only
+// How a claim stands, and what each tray has for it, worked out from the saved rows alone. Only
 // claims use this. It shares no index or helper with the code that they judge, and has to stay so.
 import server/private_rows { Private }
 import ../share/things { Thing }
 import ./pairing { by_counting }
 import ./state { State }
 
-pub spec fn inside<T>(stored: Private<T>) -> T? { stored.read(private_rows.read_as(stored.owner)) }
+spec fn inside<T>(stored: Private<T>) -> T? { stored.read(private_rows.read_as(stored.owner)) }
 
 pub spec fn saved_claim(db: State, number: Int) -> state.Claim? {
   inside(try db.claims.row(number))
@@ -78,6 +78,7 @@ pub spec fn is_best_score(db: State, claim_number: Int, count: Int) -> Bool {
     }
 }
 
+// Something in the tray has been released to the claim.
 pub spec fn has_had_any(db: State, claim_number: Int, tray_number: Int) -> Bool {
   any key: (Int, Int) {
     key.0 == tray_number and db.releases.row(key)?.claim_number == claim_number

@@ -30,6 +30,7 @@ pub data Queue { page: ServerPage<ListedClaim>, to_match: Int, to_collect: Int }
 
 // A search covers every pile, since whoever is at the counter doesn't know which one they're in.
 export query page(staff: Staff, db: State, pile: Pile, query: Query) -> Queue {
+  // Each row's count is the best that any suggested tray has, as on the claim's own screen.
   claim if succeeds {
     every row in result.page.rows { is_right(db, row) }
   }

@@ -77,7 +77,8 @@ pub fn rank(search: Search, trays: [Candidate]) -> List<Fit> {
   // No tray is suggested twice.
   claim if trays.all_distinct(it => it.number) { result.all_distinct(it => it.number) }
 
-  // The same goes for the lines that a tray accounts for by counting, whatever the pairing does.
+  // Each suggestion accounts for as many lines as counting says, and no tray that's in time and
+  // accounts for any is left out.
   claim if every tray in trays { have_own_ids(search.lines, tray.objects) } {
     (every suggestion in result {
       any tray in trays {
@@ -93,6 +94,7 @@ pub fn rank(search: Search, trays: [Candidate]) -> List<Fit> {
       }
   }
 
+  // The order holds between any two, so it's kept when some are dropped.
   claim every i in 0..result.size {
     every j in 0..i { exact_count(result[j].pairs) >= exact_count(result[i].pairs) }
   }

@@ -36,7 +36,7 @@ pub fn keys_of_releases(db: State, number: Int) -> List<(Int, Int)> {
   db.releases.all_with_key(it => it.claimed_by, number).keys()
 }
 
-pub fn receipt(db: State, releases: [Release]) -> List<Returned> {
+fn receipt(db: State, releases: [Release]) -> List<Returned> {
   in_order = releases.sorted_by(it => (it.at.reading(), it.line_id is none))
   List.filled_by(in_order.size, id => Returned {
     object: Thing { id, kind: in_order[id].kind, color: in_order[id].color },

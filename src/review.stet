@@ -45,6 +45,7 @@ pub data Review {
 
 // `limit` is the most suggestions to send.
 export query one(staff: Staff, db: State, number: Int, limit: Int) -> Review {
+  // A verified tray is paired one to one too, with the lines that are still missing.
   claim if succeeds {
     result.missing == expected.missing_lines(db, number)
       and every it in result.verified { comparing.is_sound(db, number, it.tray) }

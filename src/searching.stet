@@ -155,7 +155,7 @@ fn numbers_since(db: State, start: Moment) -> List<Int> {
     is_indexed_by_time(db, number)
   }
 
-  // The store doesn't promise that a walk gives a row only once.
+  // A walk gives a row once for each of its keys in the index, and a proof can't tell that's one.
   Set.of(keys).into_list()
 }
 
@@ -188,13 +188,15 @@ pub spec fn is_ranking(db: State, claim_number: Int, ranked: [Fit]) -> Bool {
     }
 }
 
+// It has the claim's time range, and just the lines that are still missing.
 pub spec fn is_search_for(db: State, number: Int, search: Search) -> Bool {
   expected.saved_claim(db, number)?.report.period == search.period
     and search.lines == expected.missing_lines(db, number)
     and search.lines.all_distinct(it => it.id)
 }
 
-pub spec fn is_as_saved(db: State, it: Candidate) -> Bool {
+// It has its tray's time, and just the objects that nobody is known to own.
+spec fn is_as_saved(db: State, it: Candidate) -> Bool {
   expected.saved_tray(db, it.number) is some(tray)
     and it.found == tray.found.date.at(tray.found.time)
     and it.objects == expected.free_objects(db, it.number)

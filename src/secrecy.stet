@@ -1,5 +1,9 @@
-// Proves that a traveler can learn nothing about the trays, or about anyone else's claim. Nothing
-// calls this code.
+// Proves that no reply tells a traveler about the trays, or about anyone else's claim. Nothing
+// calls this code. There are two halves:
+// - Each route that a traveler can use answers the same in any two stores that look alike to them.
+// - The desk's work leaves the store looking alike. Each of its mutations claims that itself.
+part proofs/secrecy
+
 import calls { Edit, Seen }
 import server/backend { Now, Tx, User }
 import ../share/reports { Report }
@@ -11,7 +15,7 @@ import ./conversation
 import ./expected
 import ./progress
 import ./receipts
-import ./state { Claim, Release, State }
+import ./state { Claim, State }
 
 // The two differ only in what this traveler isn't meant to know: the trays, what's been ruled out,
 // and other people's claims, with whatever was verified for those or released to them.
@@ -54,33 +58,13 @@ spec fn have_same_progress(a: State, b: State, number: Int) -> Bool {
     }
 }
 
-pub proof fn same_stage(a: State, b: State, number: Int, saved: Claim) {
-  require have_same_progress(a, b, number)
-  claim progress.stage(a, number, saved) == progress.stage(b, number, saved)
-}
-
-pub proof fn same_receipt(a: State, b: State, number: Int) {
-  require have_same_progress(a, b, number), identical(a.names, b.names)
-  claim identical(receipts.for_claim(a, number), receipts.for_claim(b, number))
-
-  same_members_sorted(
-    receipts.keys_of_releases(a, number),
-    receipts.keys_of_releases(b, number),
-    (x, y) => x < y,
-  )
-  prove identical(receipts.releases_to(a, number), receipts.releases_to(b, number))
-}
-
-pub proof fn same_messages(a: State, b: State, saved: Claim) {
-  require identical(a.names, b.names)
-  claim identical(conversation.shown(a, saved), conversation.shown(b, saved))
-}
-
 type Outcome<T, E> = replied(T) | refused(E)
 
 fn outcome<T, E>(call: fn() -> T fails E) -> Outcome<T, E> {
   :replied(call() catch failure { return :refused(failure) })
 }
+
+// ## Queries
 
 pub fn opening_tells_nothing(a: State, b: State, user: User, number: Int) -> ProofOnly<Bool>
     fails nothing {
@@ -91,17 +75,6 @@ pub fn opening_tells_nothing(a: State, b: State, user: User, number: Int) -> Pro
     (outcome(() => claims.one(user, a, number)), outcome(() => claims.one(user, b, number)))
   proof same_claim(a, b, user.id, number)
   proof_only(identical(in_a, in_b))
-}
-
-proof fn same_claim(a: State, b: State, user_id: Str, number: Int) {
-  require look_alike(a, b, user_id)
-  claim if not is_anothers(a, number, user_id) and expected.saved_claim(a, number) is some(saved) {
-    identical(claims.shown(a, number, saved), claims.shown(b, number, saved))
-  }
-
-  if not is_anothers(a, number, user_id) and expected.saved_claim(a, number) is some(saved) {
-    same_receipt(a, b, number)
-  }
 }
 
 pub fn listing_tells_nothing(a: State, b: State, user: User) -> ProofOnly<Bool> fails nothing {
@@ -151,6 +124,9 @@ pub fn other_queries_tell_nothing(a: State, b: State, user: User, now: Now) -> P
   proof_only(identical(in_a, in_b))
 }
 
+// ## Mutations
+
+// Each of these also leaves the two looking alike, so no series of calls can tell them apart.
 pub fn filing_tells_nothing(
   edit a: State,
   edit b: State,

@@ -1,0 +1,30 @@
+// Why one of a traveler's claims is shown the same way in two stores that look alike to them.
+part of secrecy
+
+proof fn same_stage(a: State, b: State, number: Int, saved: Claim) {
+  require have_same_progress(a, b, number)
+  claim progress.stage(a, number, saved) == progress.stage(b, number, saved)
+}
+
+proof fn same_receipt(a: State, b: State, number: Int) {
+  require have_same_progress(a, b, number), identical(a.names, b.names)
+  claim identical(receipts.for_claim(a, number), receipts.for_claim(b, number))
+
+  same_members_sorted(
+    receipts.keys_of_releases(a, number),
+    receipts.keys_of_releases(b, number),
+    (x, y) => x < y,
+  )
+  prove identical(receipts.releases_to(a, number), receipts.releases_to(b, number))
+}
+
+proof fn same_claim(a: State, b: State, user_id: Str, number: Int) {
+  require look_alike(a, b, user_id)
+  claim if not is_anothers(a, number, user_id) and expected.saved_claim(a, number) is some(saved) {
+    identical(claims.shown(a, number, saved), claims.shown(b, number, saved))
+  }
+
+  if not is_anothers(a, number, user_id) and expected.saved_claim(a, number) is some(saved) {
+    same_receipt(a, b, number)
+  }
+}
