@@ -23,9 +23,9 @@ Whoever is asking:
 5. No object is released to two claims. The record of a release is never changed or removed.
 6. Nothing leaves a tray until a clerk has verified one distinctive object in it for that claim.
 7. An object that's verified as one traveler's isn't verified for another, or released to them.
-8. Nobody verifies or releases anything for their own claim.
+8. Nobody verifies or releases anything, or rules a tray out, for their own claim.
 9. What a verification rested on doesn't change while it stands: the claim, the tray's time and the object.
-10. Nothing is verified for, or released to, a claim that's closed or withdrawn.
+10. Nothing more is verified for, or released to, a claim that's closed or withdrawn.
 
 ## Other rules
 - Every time is what the airport's clock showed, wherever the person is now.

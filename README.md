@@ -20,34 +20,52 @@ Open http://127.0.0.1:8081 and sign in. Set the time zone under Airport, and inv
     stet accept                       # after the saved types change
 
 ## What's proved
+The proofs take the store's word for how its tables and indexes work, and say nothing of a call that panics.
+
+### Saved data
 For every mutation, by `State.rules` in src/state.stet, which is also checked on every change:
 - Once an object is released, that record is never changed or removed, so it can't go to a second claim or satisfy a second line.
+- A line is satisfied by only one object, and an object is verified for only one claim.
 - An object is only released from a tray that's verified for that claim, and never if it's the verified object of another claim.
 - When an object is verified, it has a recorded detail, hasn't been released, and is in a tray that wasn't found before the traveler's time range.
 - While a verification stands, the claim's wording, the tray's time and the verified object don't change. It can't be undone once something has been released by it.
-- Only staff change trays. Only a clerk or an admin verifies or releases, and never for a claim that their own account filed.
+- Nothing more is verified for, or released to, a claim that's closed or withdrawn. Ending a claim undoes each verification that nothing was released by.
+- Only staff change trays. Only a clerk or an admin verifies, releases or rules a tray out, and never for a claim that their own account filed.
 
-For any lines and trays, in src/pairing.stet and src/ranking.stet:
-- A suggestion uses each object for at most one line, and each line for at most one object. No line goes without an exact match while an object of its kind and color does too.
-- A tray that was found before the time range is never suggested, and no other tray is left out if it has a missing thing's kind and color.
-- A tray is never ranked below one that accounts for fewer lines.
+These are about changes, so they don't test rows that another release saved.
 
-Choosing which saved trays and lines go into that ranking, dropping the trays that a clerk has already verified or ruled out, and drawing the answer are only tested.
+### What a clerk is sent
+For any saved data, whenever `review.one` or `queue.page` answers. The claims compare the reply with src/expected.stet, which works from the saved rows by counting, with no index and no pairing.
+- A tray is only suggested for an open claim, and never if it was found before the time range, or has been verified or ruled out for that claim.
+- No tray is suggested twice, or below one that accounts for fewer lines. Any other tray that accounts for a line is only left out if the list is full, and all that are on it account for as many.
+- A suggestion's count is the most missing lines that its objects can match in kind and color. It shows all of its objects that are neither returned nor verified as someone's, so no companion is hidden.
+- In a suggested or verified tray, no object is set beside two lines, and no line beside two objects. Nothing is offered that has been returned, or is verified for another claim.
+- A claim's count in the queue is that of its first suggestion, or 0 if it has none.
 
-For secrecy, the compiler checks that only src/access.stet, the rules and the indexes look inside a saved tray or claim. It's proved that logging or correcting a tray doesn't change what a traveler is sent when they open a claim.
+They stop at the reply. Not covered are the order of ties, when a tray with only other colors is suggested, the list of lines that a tray lacks, the number of further suggestions, and which claims are in each pile and in what order.
+
+### What a traveler is sent
+src/secrecy.stet takes any two stores that differ only in their trays, in what's ruled out, and in other people's claims, with whatever was verified for those or released to them.
+- A traveler gets the same answer or refusal from both when they list, open, file, correct or withdraw a claim, write to the desk, or ask about themselves or the airport. The stores still look alike afterward, so no series of those calls can tell them apart.
+- Logging, correcting or deleting a tray makes only such a difference, and so does ruling one out or restoring it. So does verifying, undoing, releasing, closing or reopening, to everyone but that claim's traveler.
+- A receipt has only kinds and colors that were released to that claim, and no object's detail.
+
+The compiler also checks that only src/access.stet, the rules and the indexes look inside a saved tray or claim when the server runs.
+
+A new route for travelers has to be added to that file by hand. The proof doesn't cover signing in, mail or how long a reply takes, and it doesn't count the number of a traveler's own verified tray as a secret. Claim numbers show how many claims have been filed. An open page refreshes after every save, so it can tell when something was saved, but not what.
 
 ## What's only tested
-- That no other route tells a traveler about a tray, or shows them someone else's claim.
-- That a line gets only one released object, and an object is verified for only one claim. The store's unique indexes also refuse both.
-- That the right calls succeed, the order of ties, the stages of a claim, messages and mail.
+- That the right calls succeed, and what stage a claim is then at. src/model.tests compares the server with a plain model, over random orders of verifying, releasing, ruling out, closing and undoing those.
+- That each role is refused the routes that aren't for it, and that the running server gives a traveler nothing away by any route. src/access.tests finds the routes by itself.
+- What the proofs of a clerk's replies leave out, and messages and mail.
 - Every screen, with out-of-date pages, people acting at once, lost replies and crashes.
-- Size: test/busy_airport.py checks rankings among 6,000 trays and 500 open claims. There the clerks' queue took about 80 ms, and it grows with both numbers.
+- Size: test/busy_airport.py logs 6,000 trays and 500 claims, and takes up to 200 of those through ruling out, verifying, returning or closing. It then checks every claim's place in the queue and its first 20 suggestions, ties included, and the whole ranking of every 25th. With all 500 open the clerks' queue took about 120 ms, and it grows with both numbers.
 
 Nothing stops a member of staff from passing a detail to a friend, or to a second account. Each verification and release records who made it.
 
 ## Finding your way
 - share/ has what both sides know: the kinds, the colors and a claim's report.
-- src/ is the server. Start with state.stet, then access.stet, ranking.stet, verifying.stet and handover.stet.
+- src/ is the server. Start with state.stet, then access.stet, ranking.stet, verifying.stet and handover.stet. src/proofs/ has lemmas, which you can skip.
 - site/src/ is the page, with a file for each screen. src/showcase.tests sets up a realistic morning for screenshots.
 - The page uses Stet's look, data_table, tabs, dialog, toasts, avatar and icons. It leaves out combobox and its MultiSelect, since a claim may name one kind twice, and a grid of pictures is quicker at a lane than typing.
 
