@@ -59,7 +59,7 @@ A new route for travelers has to be added to that file by hand. The proof doesn'
 - That each role is refused the routes that aren't for it, and that the running server gives a traveler nothing away by any route. src/access.tests finds the routes by itself.
 - What the proofs of a clerk's replies leave out, and messages and mail.
 - Every screen, with out-of-date pages, people acting at once, lost replies and crashes.
-- Size: test/busy_airport.py logs 6,000 trays and 500 claims, and takes up to 200 of those through ruling out, verifying, returning or closing. It then checks every claim's place in the queue and its first 20 suggestions, ties included, and the whole ranking of every 25th. With all 500 open the clerks' queue took about 120 ms, and it grows with both numbers.
+- Size: test/busy_airport.py logs 6,000 trays and 500 claims, and takes up to 200 of those through ruling out, verifying, returning or closing. It then checks every claim's pile and count in the queue, and its first 20 suggestions, ties included, and the whole ranking of every 25th. With all 500 open the clerks' queue took about 120 ms, and it grows with both numbers.
 
 Nothing stops a member of staff from passing a detail to a friend, or to a second account. Each verification and release records who made it.
 
