@@ -126,6 +126,22 @@ test "a verified object stays its traveler's after closing, if they've had part 
   })
 }
 
+test "a phone that was verified for the wrong traveler can still go to its owner" {
+  play(() => {
+    cy = hired("cy", :clerk)
+    tray = log_tray(cy, "07:10", [phone, belt])
+    anns = file_claim(joined("ann"), "07:00", "07:30", [phone, belt])
+    bos = file_claim(joined("bo"), "07:00", "07:30", [phone])
+    cy.send(verify_call(cy, anns, tray, 1))
+
+    // Ann can't unlock the phone, so the clerk tries to give her just the belt.
+    _ = cy.post_call(release_call(cy, anns, tray, [(2, 2)]))
+    cy.send(Server.desk.close(anns, Seen.of(cy.send(Server.review.one(anns, 0)).stage)))
+    cy.send(verify_call(cy, bos, tray, 1))
+    cy.send(release_call(cy, bos, tray, [(1, 1)]))
+  })
+}
+
 test "a claim isn't finished while a verified tray is waiting, or closed from a screen that's behind" {
   play(() => {
     (cy, ann) = (hired("cy", :clerk), joined("ann"))
