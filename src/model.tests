@@ -10,6 +10,7 @@ import ./desk
 import ./helpers { file_claim, hired, log_tray, release_call, thing, verify_call }
 import ./main { play }
 import ./review
+import ./trays
 import ./verifying
 
 with scenarios
@@ -190,6 +191,13 @@ fn check_claim(model: Model, number: Int, clerk: TestClient, traveler: TestClien
   (at_desk, own) =
     (clerk.send(Server.review.one(number, 5)), traveler.send(Server.claims.one(number)))
   expect own.stage == model.stage(number) and at_desk.stage == own.stage
+
+  // Whatever the model says, the desk only keeps an object for someone who's told to come for it.
+  for tray in tray_numbers {
+    owners = clerk.send(Server.trays.one(tray)).owners
+    expect own.stage is :ready or owners.all(it => it.claim_number != number or it.is_released)
+  }
+
   expect at_desk.suggested.map(it => (it.number, it.accounted_for)) == model.suggested(number)
   expect at_desk.verified.map(it => (it.tray.number, it.proof.id))
     == model.standing(:verify, number).map(it => (it.tray, it.item.id)).sorted()

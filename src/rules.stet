@@ -112,6 +112,16 @@ pub fn releases_are_verified(before: State, after: State) -> Bool {
   })
 }
 
+// A verification can't be undone once it's been used, so an object that it left at the desk would
+// be held for good, even if it turned out to be someone else's.
+pub fn verified_objects_go_first(before: State, after: State) -> Bool {
+  after.releases.all_changes(before.releases, (key, _, new_row) => {
+    number = new_row?.claim_number else return true
+    verification = after.verifications.get((number, key.0)) else return false
+    after.releases.get((key.0, verification.object_id))?.claim_number == number
+  })
+}
+
 pub fn releases_are_real(before: State, after: State) -> Bool {
   after.releases.all_changes(before.releases, (key, _, new_row) => {
     release = new_row else return true

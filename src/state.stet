@@ -271,6 +271,12 @@ pub State is saved_state.Stored {
     )
     proved require releases_are_verified
 
+    verified_objects_go_first = tx.keeps_rule(
+      "nothing leaves a tray ahead of the object that it was verified by",
+      rules.verified_objects_go_first(before, after),
+    )
+    proved require verified_objects_go_first
+
     releases_are_real = tx.keeps_rule(
       "a release is of an object in the tray, for a line of its kind or none",
       rules.releases_are_real(before, after),
