@@ -5,7 +5,7 @@
 - **How long after the traveler's time may a tray have been found?** The brief only rules out earlier trays, so there's no limit. A later tray loses ties, and the clerk is told how late it is.
 - **Who is told about companions?** Only the clerk. Telling the traveler would show them part of the tray list.
 - **What if a return is recorded by mistake?** It can't be undone, since that would let an object be released twice. The clerk has to confirm each one.
-- **Should ending a claim free a verified object that was left behind when the rest of its tray was returned?** It doesn't, since that verification is what the returns rest on. The object stays that traveler's, and a clerk reopens the claim to hand it over.
+- **May the rest of a tray go back while its verified object stays at the desk?** No, since that object is what identifies the rest, and left behind it would be held for good. If it can't be handed over, the clerk undoes the verification and verifies another object. The alternative is to allow it, and let a clerk free that object later.
 - **How long are things kept?** The brief doesn't say, so trays and claims stay until someone deals with them.
 
 ## Rules that must always hold
@@ -21,7 +21,7 @@ Whoever is asking:
 3. A tray found before the traveler's time range is never suggested, and can't be verified for that claim.
 4. A tray that accounts for more of a claim is never ranked below one that accounts for less.
 5. No object is released to two claims. The record of a release is never changed or removed.
-6. Nothing leaves a tray until a clerk has verified one distinctive object in it for that claim.
+6. Nothing leaves a tray until a clerk has verified one distinctive object in it for that claim, and nothing leaves ahead of that object.
 7. An object that's verified as one traveler's isn't verified for another, or released to them.
 8. Nobody verifies or releases anything, or rules a tray out, for their own claim.
 9. What a verification rested on doesn't change while it stands: the claim, the tray's time and the object.

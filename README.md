@@ -27,6 +27,7 @@ For every mutation, by `State.rules` in src/state.stet, which is also checked on
 - Once an object is released, that record is never changed or removed, so it can't go to a second claim or satisfy a second line.
 - A line is satisfied by only one object, and an object is verified for only one claim.
 - An object is only released from a tray that's verified for that claim, and never if it's the verified object of another claim.
+- Nothing is released from a tray ahead of the object that it was verified by.
 - When an object is verified, it has a recorded detail, hasn't been released, and is in a tray that wasn't found before the traveler's time range.
 - While a verification stands, the claim's wording, the tray's time and the verified object don't change. It can't be undone once something has been released by it.
 - Nothing more is verified for, or released to, a claim that's closed or withdrawn. Ending a claim undoes each verification that nothing was released by.

@@ -177,7 +177,7 @@ fn set_up_users(name: Str) -> Customer {
   clerk.send(verify_call(clerk, number, tray, 1))
   clerk.send(Server.verifying.undo(number, tray, 1))
   clerk.send(verify_call(clerk, number, tray, 1))
-  clerk.send(release_call(clerk, number, tray, [(2, none)]))
+  clerk.send(release_call(clerk, number, tray, [(1, none), (2, none)]))
   walk_in = WalkIn { traveler: "A walk-in", report: report("07:30", "08:00", [thing(:hat, :red)]) }
   unchanged = Edit.of(walk_in.report, walk_in.report)
   _ = clerk.send(Server.desk.correct(clerk.send(Server.desk.take_claim(walk_in)), unchanged))

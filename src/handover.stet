@@ -26,9 +26,8 @@ export mutation release(
   saved = access.claim_to_decide(db, tx, claim_number)
   progress.check_not_ended(claim_number, saved)
   tray = access.tray(db, staff, tray_number)
-  if not db.verifications.has((claim_number, tray_number)) {
-    fail calls.invalid("Verify one distinctive object in tray {tray_number} first.")
-  }
+  verification = db.verifications.get((claim_number, tray_number))
+    else fail calls.invalid("Verify one distinctive object in tray {tray_number} first.")
 
   if picks.is_empty() { fail calls.invalid("Tick the things that you're returning.") }
 
@@ -66,6 +65,10 @@ export mutation release(
       clerk_id: tx.user_id,
       at,
     })
+  }
+
+  if db.releases.get((tray_number, verification.object_id))?.claim_number != claim_number {
+    fail calls.invalid("Return the verified object too. If it isn't theirs, undo the verification.")
   }
 
   progress.complete_if_done(edit db, claim_number, saved)

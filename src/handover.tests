@@ -22,7 +22,7 @@ test "nothing leaves a tray until it's verified for that claim, and only a clerk
       (log_tray(cy, "07:10", [phone, belt]), log_tray(cy, "07:10", [phone, belt]))
     number = file_claim(ann, "07:00", "07:30", [phone, belt])
     cy.send(verify_call(cy, number, other_tray, 1))
-    call = release_call(cy, number, tray, [(2, 2)])
+    call = release_call(cy, number, tray, [(1, 1), (2, 2)])
     expect cy.send(call) fails e and e.message.contains("Verify one distinctive object")
 
     cy.send(verify_call(cy, number, tray, 1))
@@ -30,6 +30,8 @@ test "nothing leaves a tray until it's verified for that claim, and only a clerk
     expect hired("olu", :officer).send(call) fails e and e.kind is :forbidden
     expect cy.send(release_call(cy, number, tray, [])) fails e
       and e.message.contains("Tick the things")
+    expect cy.send(release_call(cy, number, tray, [(2, 2)])) fails e
+      and e.message.contains("Return the verified object too")
     cy.send(call)
     expect cy.send(Server.verifying.undo(number, tray, 1)) fails e
       and e.message.contains("can't be undone")
@@ -64,13 +66,16 @@ test "two clerks release one belt to two claims at once, and only one claim gets
     expect cy.send(release_call(cy, anns, tray, [(2, none)])) fails e
       and e.message == "Gold watch has been verified for claim 1002."
 
-    sent = [anns, bos].map(number => release_call(cy, number, tray, [(3, 2)]))
+    sent = [
+      release_call(cy, anns, tray, [(1, 1), (3, 2)]),
+      release_call(cy, bos, tray, [(2, 1), (3, 2)]),
+    ]
     replies = tasks.map_index(2, i => clerks[i].post_call(sent[i]))
     expect replies.count(reply => reply.status() == 200) == 1
     expect replies.count(reply => reply.contains("Brown belt has already been returned")) == 1
     kill()
     start([])
-    expect [anns, bos].sum(number => cy.send(Server.review.one(number, 5)).returned.size) == 1
+    expect [anns, bos].sum(number => cy.send(Server.review.one(number, 5)).returned.size) == 2
   })
 }
 
@@ -94,6 +99,7 @@ test "an object that has been corrected isn't released unseen, and a released on
     tray = log_tray(cy, "07:10", [phone, belt])
     number = file_claim(joined("ann"), "07:00", "07:30", [phone, belt])
     cy.send(verify_call(cy, number, tray, 1))
+    cy.send(release_call(cy, number, tray, [(1, 1)]))
     (out_of_date, first) =
       (release_call(cy, number, tray, [(2, 2)]), cy.send(Server.trays.one(tray)).details)
     second = TrayDetails { ..first, objects: numbered([phone, thing(:belt, :red)]) }
@@ -119,6 +125,8 @@ test "a clerk returns what's claimed, a companion, and a scarf in another color"
 
     tab = cy.open_tab("/desk/{number}")
     expect tab.is_enabled("Return 2 things") and tab.texts(css(".score strong")) == ["2 of 4"]
+    expect tab.count(css(".pick input:disabled")) == 1
+    expect tab.has_text(css(".pick:has(input:disabled)"), "Cracked corner")
     tab.click("Return Gold keys")
     tab.click("Return Gray scarf")
     tab.click("Return 4 things")

@@ -112,6 +112,7 @@ fn Model.allows(self, step: Step) -> Bool {
   may_release = is_verified
     and stage is not (:closed | :withdrawn)
     and @taking(tray, item).all(it => it.action is :verify and it.number == number)
+    and (@has_collected(number, tray) or @steps.has(Step { ..step, action: :verify }))
   match action {
     :verify => item.is_distinctive
       and @taking(tray, item).is_empty()

@@ -107,25 +107,6 @@ test "closing a claim keeps the record of what was returned" {
   })
 }
 
-test "a verified object stays its traveler's after closing, if they've had part of its tray" {
-  play(() => {
-    cy = hired("cy", :clerk)
-    tray = log_tray(cy, "07:10", [phone, belt])
-    anns = file_claim(joined("ann"), "07:00", "07:30", [phone, belt])
-    bos = file_claim(joined("bo"), "07:00", "07:30", [phone])
-    cy.send(verify_call(cy, anns, tray, 1))
-    cy.send(release_call(cy, anns, tray, [(2, 2)]))
-    cy.send(Server.desk.close(anns, Seen.of(:part_returned)))
-    expect cy.send(verify_call(cy, bos, tray, 1)) fails e
-      and e.message == "That object has been verified for claim 1001."
-    expect cy.send(release_call(cy, anns, tray, [(1, 1)])) fails e and e.message.contains("closed")
-
-    cy.send(Server.desk.reopen(anns))
-    cy.send(release_call(cy, anns, tray, [(1, 1)]))
-    expect cy.send(Server.review.one(anns, 5)).stage is :completed
-  })
-}
-
 test "a phone that was verified for the wrong traveler can still go to its owner" {
   play(() => {
     cy = hired("cy", :clerk)

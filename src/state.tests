@@ -50,8 +50,8 @@ fn put_release(edit current: State, claim_number: Int, key: (Int, Int), line_id:
 }
 
 // Ann's claim is 1001 and Bo's is 1002. Tray 1's phone is verified as Ann's. Tray 2 is like tray 1,
-// and tray 3 was found too early for either claim. Tray 5 is verified for both, and Ann has its
-// belt.
+// and tray 3 was found too early for either claim. Tray 5 is verified for both, each by a belt,
+// and Ann has hers.
 fn sample_state() -> State {
   var sample = State {}
   put_tray(edit sample, 1, sample_tray())
@@ -64,7 +64,7 @@ fn sample_state() -> State {
     thing(:phone, :black, "Cracked"), thing(:belt, :brown, "Studs"), thing(:belt, :brown, "Long"),
   ])
   put_tray(edit sample, 5, Tray { ..sample_tray(), objects })
-  put_verification(edit sample, 1001, 5, 1)
+  put_verification(edit sample, 1001, 5, 2)
   put_verification(edit sample, 1002, 5, 3)
   put_release(edit sample, 1001, (5, 2), none)
   put_claim(edit sample, 1004, "di")
@@ -136,7 +136,9 @@ test "only a clerk rules a tray out, and never for their own claim" {
 
 test "a verified object is distinctive, is still here, and wasn't found too early" {
   (tray, object) = each((2, 2), (2, 9), (3, 1), (9, 1), (5, 2))
-  expect not is_allowed("cy", :clerk, current => put_verification(edit current, 1004, tray, object))
+  expect broken_rule(sample_state(), "cy", :clerk, current => {
+    put_verification(edit current, 1004, tray, object)
+  }) == "a verified object is distinctive, is still here, and wasn't found too early"
 }
 
 test "a verified claim isn't reworded" {
@@ -161,27 +163,44 @@ test "a verification stays once something has been released by it" {
 }
 
 test "no object is released to two claims" {
-  expect not is_allowed("cy", :admin, current => put_release(edit current, 1002, (5, 2), none))
+  expect broken_rule(sample_state(), "cy", :admin, current => {
+    put_release(edit current, 1002, (5, 3), none)
+    put_release(edit current, 1002, (5, 2), none)
+  }) == "no object is released to two claims"
+
   expect not is_allowed("cy", :admin, current => current.releases.remove((5, 2)))
 }
 
 test "only a clerk releases, and never to their own claim" {
-  expect is_allowed("cy", :clerk, current => put_release(edit current, 1001, (1, 2), 2))
-  expect not is_allowed("olu", :officer, current => put_release(edit current, 1001, (1, 2), 2))
-  expect not is_allowed("ann", :clerk, current => put_release(edit current, 1001, (1, 2), 2))
+  expect is_allowed("cy", :clerk, current => put_release(edit current, 1001, (1, 1), 1))
+  expect not is_allowed("olu", :officer, current => put_release(edit current, 1001, (1, 1), 1))
+  expect not is_allowed("ann", :clerk, current => put_release(edit current, 1001, (1, 1), 1))
 }
 
 test "a release is from a verified tray, and not of another's verified object" {
-  key = each((1, 2), (5, 1))
-  expect not is_allowed("cy", :clerk, current => put_release(edit current, 1002, key, none))
+  (number, key) = each((1002, (1, 2)), (1001, (5, 3)))
+  expect broken_rule(sample_state(), "cy", :clerk, current => {
+    put_release(edit current, number, key, none)
+  }) == "a release is from a verified tray, and not of another's verified object"
+}
+
+test "nothing leaves a tray ahead of the object that it was verified by" {
+  expect broken_rule(sample_state(), "cy", :clerk, current => {
+    put_release(edit current, 1001, (1, 2), 2)
+  }) == "nothing leaves a tray ahead of the object that it was verified by"
+
+  expect is_allowed("cy", :clerk, current => {
+    put_release(edit current, 1001, (1, 2), 2)
+    put_release(edit current, 1001, (1, 1), 1)
+  })
 }
 
 test "a release is of an object in the tray, for a line of its kind or none" {
-  expect not is_allowed("cy", :clerk, current => put_release(edit current, 1001, (1, 9), none))
+  expect not is_allowed("cy", :clerk, current => put_release(edit current, 1001, (5, 9), none))
   expect not is_allowed(
     "cy",
     :clerk,
-    current => put_release(edit current, 1001, (1, 2), each(1, 9)),
+    current => put_release(edit current, 1001, (1, 1), each(2, 9)),
   )
 }
 
@@ -195,10 +214,10 @@ test "an object is verified for only one claim" {
 test "one line is satisfied by only one object" {
   var before = sample_state()
   put_verification(edit before, 1001, 2, 1)
-  put_release(edit before, 1001, (1, 2), 2)
-  expect broken_rule(before, "cy", :clerk, current => put_release(edit current, 1001, (2, 2), none))
+  put_release(edit before, 1001, (1, 1), 1)
+  expect broken_rule(before, "cy", :clerk, current => put_release(edit current, 1001, (2, 1), none))
     is none
-  expect broken_rule(before, "cy", :clerk, current => put_release(edit current, 1001, (2, 2), 2))
+  expect broken_rule(before, "cy", :clerk, current => put_release(edit current, 1001, (2, 1), 1))
     == "one line is satisfied by only one object"
 }
 
@@ -225,7 +244,7 @@ test "nothing is verified for or released to a claim that's closed or withdrawn"
 test "a completed claim can still be given a companion" {
   var before = sample_state()
   set_status(edit before, 1001, :completed)
-  expect broken_rule(before, "cy", :clerk, current => put_release(edit current, 1001, (1, 2), none))
+  expect broken_rule(before, "cy", :clerk, current => put_release(edit current, 1001, (5, 1), none))
     is none
 }
 

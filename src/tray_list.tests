@@ -27,23 +27,24 @@ test "trays are listed by when they were found, and can be sorted and searched" 
 test "the list and a tray's own screen say what has gone, and where" {
   play(() => {
     (cy, phone, belt) = (hired("cy", :clerk), thing(:phone, :black, "Cracked"), thing(:belt, :red))
-    for objects in [[phone, belt], [belt, phone], [belt, belt]] {
-      _ = log_tray(cy, "08:00", objects)
-    }
+    _ = log_tray(cy, "08:00", [phone, belt, phone])
+    for objects in [[belt, phone], [belt, belt]] { _ = log_tray(cy, "08:00", objects) }
 
     number = file_claim(joined("ann"), "07:00", "08:00", [phone, phone, belt])
     cy.send(verify_call(cy, number, 1, 1))
     cy.send(verify_call(cy, number, 2, 2))
-    cy.send(release_call(cy, number, 1, [(2, 3)]))
+    cy.send(verify_call(cy, file_claim(joined("bo"), "07:00", "08:00", [phone]), 1, 3))
+    cy.send(release_call(cy, number, 1, [(1, 2), (2, 3)]))
     cy.send(release_call(cy, number, 2, [(1, none), (2, 1)]))
 
     tab = cy.open_tab("/trays")
     expect tab.texts(css("td .badge")) == ["Held", "All returned", "Partly returned"]
-    expect tab.texts(css("del")) == ["Red belt", "Black phone", "Red belt"]
+    expect tab.texts(css("del")) == ["Red belt", "Black phone", "Black phone", "Red belt"]
     tab.visit("/trays?filter=holding:part_returned")
     expect tab.texts(css(".row-link")) == ["Tray 1"]
     tab.click("Tray 1")
-    expect tab.texts(css(".owner .badge")) == ["Verified for claim 1001", "Returned to claim 1001"]
+    expect tab.texts(css(".owner .badge"))
+      == ["Returned to claim 1001", "Returned to claim 1001", "Verified for claim 1002"]
     expect not tab.is_visible("Delete")
   })
 }

@@ -22,7 +22,7 @@ pub view HandoverForm(review: Review, verified: VerifiedTray, children: view()) 
   // A companion is only returned if the clerk ticks it, having asked the traveler about it.
   fn is_ticked(comparison: Comparison) -> Bool {
     id = comparison.object.id
-    @ticks.get(id) else (comparison.is_exact or id == verified.proof.id)
+    id == verified.proof.id or (@ticks.get(id) else comparison.is_exact)
   }
 
   fn line_of(comparison: Comparison) -> Int? {
@@ -50,6 +50,7 @@ pub view HandoverForm(review: Review, verified: VerifiedTray, children: view()) 
   <form class="long-form" on.submit={await hand_over()}>
     <p class="muted">
       "Tick what you hand over."
+      if not verified.has_handed_over { " The verified object has to go with it." }
       if @tray.comparisons.any(it => it.line is none) {
         " They haven't mentioned everything here, so ask what else they had in the tray."
       }
@@ -63,6 +64,7 @@ pub view HandoverForm(review: Review, verified: VerifiedTray, children: view()) 
               type="checkbox"
               aria-label="Return {object.name()}"
               checked={is_ticked(comparison)}
+              disabled={object.id == verified.proof.id}
               on.change={@ticks[object.id] = checked}
             />
             <ThingLine thing={object}/>
