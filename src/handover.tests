@@ -158,3 +158,32 @@ test "a clerk can say that an object isn't the one on the claim" with test_tabs 
     expect cy.send(Server.review.one(number, 5)).missing.map(line => line.name()) == ["Blue scarf"]
   })
 }
+
+test "a stranger's phone isn't ticked when theirs was verified in another color" with test_tabs {
+  play(() => {
+    cy = hired("cy", :clerk)
+    theirs = thing(:phone, :gray, "Cracked corner")
+    tray = log_tray(cy, "07:10", [thing(:phone, :black, "A fox sticker"), theirs])
+    number = file_claim(joined("ann"), "07:00", "07:30", [phone])
+    cy.send(verify_call(cy, number, tray, 2))
+    tab = cy.open_tab("/desk/{number}")
+    expect not tab.is_checked("Return Black phone")
+    tab.click("Return 1 thing")
+    tab.click("Record as returned")
+    expect tab.is_visible("All returned") and not tab.is_checked("Return Black phone")
+  })
+}
+
+test "a stranger's phone isn't ticked when theirs was verified in another tray" with test_tabs {
+  play(() => {
+    cy = hired("cy", :clerk)
+    first = log_tray(cy, "07:10", [watch, thing(:phone, :black, "A fox sticker"), belt])
+    second = log_tray(cy, "07:11", [phone])
+    number = file_claim(joined("ann"), "07:00", "07:30", [phone, watch, belt])
+    for tray in [first, second] { cy.send(verify_call(cy, number, tray, 1)) }
+    tab = cy.open_tab("/desk/{number}")
+    expect tab.texts(css(".pick:has(input:checked) strong"))
+      == ["Gold watch", "Brown belt", "Black phone"]
+    expect tab.is_visible("Return 2 things") and tab.is_visible("Return 1 thing")
+  })
+}
