@@ -1,7 +1,9 @@
 import calls { Edit }
+import random
 import tasks
 import test_tabs { css }
 import server/scenarios { kill, start }
+import ../share/things { Kind }
 import ./account { joined }
 import ./helpers { file_claim, hired, log_tray, numbered, release_call, thing, verify_call }
 import ./main { play }
@@ -185,5 +187,52 @@ test "a stranger's phone isn't ticked when theirs was verified in another tray" 
     expect tab.texts(css(".pick:has(input:checked) strong"))
       == ["Gold watch", "Brown belt", "Black phone"]
     expect tab.is_visible("Return 2 things") and tab.is_visible("Return 1 thing")
+  })
+}
+
+// There are only four looks, so that most things have a rival.
+fn look_alikes(edit rng: random.Rng) -> List<Thing> {
+  var drawn = List<Thing>()
+  for _ in 0..=rng.below(4) {
+    kind: Kind = if rng.below(2) == 0 { :phone } else { :belt }
+    drawn.push(thing(kind, if rng.below(2) == 0 { :black } else { :gray }, "Marked"))
+  }
+
+  drawn
+}
+
+const in_any_tray = ".verified .primary:enabled"
+const in_first_tray = ".verified:first-child .primary:enabled"
+
+test "accepting each form as it stands returns what's claimed or verified, and no more" (seed: u32)
+    with test_tabs {
+  set_time_limit(2m)
+  play(() => {
+    (cy, ann) = (hired("cy", :clerk), joined("ann"))
+    var rng = random.new(seed)
+    for _ in 0..3 {
+      lines = look_alikes(edit rng)
+      number = file_claim(ann, "07:00", "07:30", lines + [belt])
+      for _ in 0..2 {
+        objects = look_alikes(edit rng)
+        tray = log_tray(cy, "07:10", objects + [belt])
+        cy.send(verify_call(cy, number, tray, 1 + rng.below(objects.size)))
+      }
+
+      tab = cy.open_tab("/desk/{number}")
+      while tab.count(css(in_any_tray)) > 0 {
+        tab.click(css(if tab.count(css(in_first_tray)) > 0 { in_first_tray } else { in_any_tray }))
+        tab.click("Record as returned")
+      }
+
+      after = cy.send(Server.review.one(number, 0))
+      for kind in [Kind.phone, Kind.belt] {
+        claimed = after.report.lines.count(it => it.kind == kind)
+        verified = after.verified.count(it => it.proof.kind == kind)
+        expect after.returned.count(it => it.object.kind == kind) <= max(claimed, verified)
+      }
+
+      expect after.verified.all(it => it.has_handed_over and it.tray.accounted_for == 0)
+    }
   })
 }
