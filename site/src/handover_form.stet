@@ -19,18 +19,23 @@ pub view HandoverForm(review: Review, verified: VerifiedTray, children: view()) 
     .filter(it => is_ticked(it))
     .map(it => Pick { object: it.object, line_id: line_of(it) })
 
-  // A companion is only returned if the clerk ticks it, having asked the traveler about it.
+  // A companion is only returned if the clerk ticks it, having asked the traveler about it. So is a
+  // match while a verified object of its kind is waiting, since that may be the one that they mean.
   fn is_ticked(comparison: Comparison) -> Bool {
-    id = comparison.object.id
-    id == verified.proof.id or (@ticks.get(id) else comparison.is_exact)
+    Comparison { object, is_exact, .. } = comparison
+    has_rival = review.verified.any(it => not it.has_handed_over and it.proof.kind == object.kind)
+    object.id == verified.proof.id or (@ticks.get(object.id) else (is_exact and not has_rival))
   }
 
+  // The verified object counts as a line of its kind, even if another object has that line's color.
   fn line_of(comparison: Comparison) -> Int? {
-    if @chosen_lines.get(comparison.object.id) is some(chosen) {
-      chosen
-    } else {
-      comparison.line?.id
+    Comparison { object, line, .. } = comparison
+    if @chosen_lines.get(object.id) is some(chosen) { return chosen }
+    if line is none and object.id == verified.proof.id {
+      return review.missing.first_where(it => it.kind == object.kind)?.id
     }
+
+    line?.id
   }
 
   fn hand_over() {
