@@ -153,6 +153,19 @@ test "a verified object isn't offered to another claim until that's undone" with
   })
 }
 
+test "a clerk sees what the traveler wrote of a phone, whichever line it's paired with"
+    with test_tabs {
+  play(() => {
+    cy = hired("cy", :clerk)
+    _ = log_tray(cy, "07:10", [thing(:phone, :black), thing(:phone, :black, "Fox sticker")])
+    theirs = thing(:phone, :black, "There's a fox on it")
+    lines: List<Thing> = if each(true, false) { [theirs] } else { [theirs, phone] }
+    tab = cy.open_tab("/desk/{file_claim(joined("ann"), "07:00", "07:30", lines)}")
+    tab.click("Verify Black phone in tray 1")
+    expect tab.has_text(css(".accounts"), "There's a fox on it")
+  })
+}
+
 test "a tray that's ruled out leaves one claim's suggestions and the queue, until it's restored"
     with test_tabs {
   play(() => {
