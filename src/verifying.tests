@@ -2,6 +2,7 @@ import calls { Edit, Seen }
 import tasks
 import test_tabs { css }
 import server/scenarios
+import ../share/things { Detail }
 import ./account { joined, signed_in }
 import ./claims
 import ./desk
@@ -163,6 +164,35 @@ test "a clerk sees what the traveler wrote of a phone, whichever line it's paire
     tab = cy.open_tab("/desk/{file_claim(joined("ann"), "07:00", "07:30", lines)}")
     tab.click("Verify Black phone in tray 1")
     expect tab.has_text(css(".accounts"), "There's a fox on it")
+  })
+}
+
+const looks = [thing(:phone, :black), thing(:phone, :gray), thing(:belt, :black)]
+
+fn marked(look: Int, detail: Detail) -> Thing { Thing { ..looks[look], detail } }
+
+test "beside each object is all that the traveler wrote of its kind, and nothing else"
+    with test_tabs {
+  set_time_limit(2m)
+  play(() => {
+    cy = hired("cy", :clerk)
+    for i in 0..9 {
+      _ = log_tray(cy, "07:10", [marked(i / 3, "One"), marked(i % 3, "Two")])
+    }
+
+    lines = [marked(each(0..3), "A fox"), marked(each(0..3), "A crack")]
+    number = file_claim(joined("ann"), "07:00", "07:30", lines)
+    tab = cy.open_tab("/desk/{number}?limit=9")
+    for at, tray in cy.send(Server.review.one(number, 9)).suggested {
+      for i, comparison in tray.comparisons {
+        row = ".match:nth-of-type({at + 1}) .comparison:nth-child({i + 1})"
+        written = lines.filter(it => it.kind == comparison.object.kind).map(it => it.detail)
+        expect tab.texts(css("{row} .verdict q")) == written
+        tab.click(css("{row} button"))
+        expect tab.texts(css(".accounts > :last-child dd:not(.muted)")) == written
+        tab.click("Cancel")
+      }
+    }
   })
 }
 
