@@ -37,6 +37,7 @@ Whoever is asking:
 - A tray is late if it was found over an hour after the time range. One with only other colors is suggested last, and not at all if it's late.
 - Ties go to the tray that isn't late, then to more matches in other colors, then to the traveler's lane, then to the earlier tray.
 - Ranking counts only the lines that are still missing, and the objects that are neither returned nor verified as someone's.
+- Beside an object, a clerk is shown what the traveler wrote of every missing thing of its kind.
 - A clerk may verify any distinctive object in a suggested tray, even a companion. A shared tray can be verified for several claims, each by a different object.
 - The handover form starts with the verified object and the exact matches ticked. It leaves out a match while a verified object of the same kind is waiting in any tray, since that may be the one that's claimed.
 - A tray that a clerk rules out isn't suggested for that claim until it's restored.

@@ -64,6 +64,12 @@ fn have_distinct_ids(things: [Thing]) -> Bool {
 
 pub fn Thing.is_distinctive(self) -> Bool { not @detail.is_blank() }
 
+// What a traveler wrote that may be about an object. It goes by kind, and not by the line that the
+// object is paired with, since pairing can't tell one black phone from another.
+pub fn descriptions_of(object: Thing, lines: [Thing]) -> List<Thing> {
+  lines.filter(line => line.kind == object.kind and line.is_distinctive())
+}
+
 // As in "Black belt".
 pub fn Thing.name(self) -> Text { describe(@kind, @color) }
 

@@ -29,7 +29,7 @@ test "a clerk sees whole trays in order, with their companions, and no tray that
       == ["Brown belt", "Black phone", "Gold keys", "Black phone", "White charger", "Black belt"]
     expect tab.texts(css(".verdict .badge"))
       == ["Claimed", "Claimed", "Not mentioned", "Not mentioned", "Claimed", "They said brown"]
-    expect tab.texts(css(".verdict q")) == ["A crack"]
+    expect tab.texts(css(".verdict q")) == ["A crack", "A crack"]
     expect tab.texts(css(".absent")) == [
       "Not accounted for: White charger, White charger",
       "Not accounted for: Black phone, White charger",

@@ -74,7 +74,7 @@ pub view HandoverForm(review: Review, verified: VerifiedTray, children: view()) 
             />
             <ThingLine thing={object}/>
           </label>
-          <Verdict comparison={comparison}/>
+          <Verdict comparison={comparison} missing={review.missing}/>
           if is_ticked(comparison) and has_choice(comparison, @tray.comparisons, review.missing) {
             <LineChoice
               object={object}

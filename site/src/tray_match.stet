@@ -1,6 +1,7 @@
 // A tray, compared with a claim.
 import locale
 import ../../share/reports { Period }
+import ../../share/things { descriptions_of, Thing }
 import ../../src/comparing { Comparison, TrayMatch }
 import ../../src/review { Review }
 import ../../src/verifying
@@ -17,10 +18,10 @@ pub view SuggestedTray(review: Review, tray: TrayMatch) {
       for comparison in tray.comparisons key comparison.object.id {
         <li class="comparison" class.companion={comparison.line is none}>
           <ThingLine thing={comparison.object}/>
-          <Verdict comparison={comparison}/>
+          <Verdict comparison={comparison} missing={review.missing}/>
           <div class="row-action">
             if review.may_decide and comparison.object.is_distinctive() {
-              <VerifyButton review={review} tray_number={tray.number} comparison={comparison}/>
+              <VerifyButton review={review} tray_number={tray.number} object={comparison.object}/>
             }
           </div>
         </li>
@@ -93,7 +94,7 @@ pub view Score(count: Int, out_of: Int) {
 }
 
 // What the traveler said about an object, if anything.
-pub view Verdict(comparison: Comparison) {
+pub view Verdict(comparison: Comparison, missing: [Thing]) {
   <div class="verdict">
     if comparison.line is some(line) {
       if comparison.is_exact {
@@ -101,9 +102,9 @@ pub view Verdict(comparison: Comparison) {
       } else {
         <span class="badge warning">"They said {line.color.word}"</span>
       }
-      if line.is_distinctive() { <q>{line.detail}</q> }
     } else {
       <span class="badge not-mentioned">"Not mentioned"</span>
     }
+    for line in descriptions_of(comparison.object, missing) { <q>{line.detail}</q> }
   </div>
 }

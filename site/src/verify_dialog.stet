@@ -2,18 +2,17 @@
 import calls
 import widgets/dialog
 import ../../share/reports { Method }
-import ../../src/comparing { Comparison }
+import ../../share/things { descriptions_of, Thing }
 import ../../src/review { Review }
 import ../../src/verifying { Evidence }
 
-pub view VerifyButton(review: Review, tray_number: Int, comparison: Comparison) {
-  live object = comparison.object
-  live decision = calls.deciding_on(Evidence { report: review.report, object: @object })
+pub view VerifyButton(review: Review, tray_number: Int, object: Thing) {
+  live decision = calls.deciding_on(Evidence { report: review.report, object })
   var is_open = false
 
   <button
     class="small"
-    aria-label="Verify {@object.name()} in tray {tray_number}"
+    aria-label="Verify {object.name()} in tray {tray_number}"
     on.click={@is_open = true}
   >
     "Verify"
@@ -23,8 +22,8 @@ pub view VerifyButton(review: Review, tray_number: Int, comparison: Comparison) 
       <form
         on.submit={await Server.verifying.verify(review.number, tray_number, @decision.seen, form)}
       >
-        <h2>"Is it theirs? {@object.name()}, tray {tray_number}"</h2>
-        <Accounts traveler={review.traveler} comparison={comparison}/>
+        <h2>"Is it theirs? {object.name()}, tray {tray_number}"</h2>
+        <Accounts review={review} object={object}/>
         <fieldset>
           <legend>"How did they show it?"</legend>
           for method in Method.all {
@@ -43,14 +42,15 @@ pub view VerifyButton(review: Review, tray_number: Int, comparison: Comparison) 
 }
 
 // The staff's description and the traveler's, side by side.
-view Accounts(traveler: Str, comparison: Comparison) {
+view Accounts(review: Review, object: Thing) {
+  live written = descriptions_of(object, review.missing)
+
   <dl class="accounts">
-    <div><dt>"Staff wrote (keep it secret)"</dt><dd>{comparison.object.detail}</dd></div>
+    <div><dt>"Staff wrote (keep it secret)"</dt><dd>{object.detail}</dd></div>
     <div>
-      <dt>"{traveler} wrote"</dt>
-      if comparison.line is some(line) and line.is_distinctive() {
-        <dd>{line.detail}</dd>
-      } else {
+      <dt>"{review.traveler} wrote"</dt>
+      for line in @written { <dd>{line.detail}</dd> }
+      if @written.is_empty() {
         <dd class="muted">"Nothing about it. Ask them to describe it."</dd>
       }
     </div>
