@@ -1,9 +1,10 @@
 """Fills a server through its real routes, works some of its claims, and checks every claim's
 ranking against plain counting."""
-import json, os, random, socket, subprocess, sys, tempfile, time, urllib.error, urllib.request, uuid
+import random, sys
 from collections import Counter
 from concurrent.futures import ThreadPoolExecutor
 from datetime import date, datetime, timedelta
+from running import server
 
 TRAYS, CLAIMS, DAYS = 6000, 500, 90
 WORKED_CLAIMS = 200
@@ -14,38 +15,6 @@ USUAL_LIMIT = 20
 KINDS = "phone laptop headphones charger watch wallet keys glasses belt hat scarf bag".split()
 COLORS = "black black black gray silver white brown red blue green".split()
 QUERY = {"search": "", "filter": "", "sort": "", "page": 1, "page_size": 25}
-
-
-class Admin:
-    def __init__(self, port):
-        self.site = f"http://127.0.0.1:{port}"
-        self.browser = urllib.request.build_opener(
-            urllib.request.ProxyHandler({}), urllib.request.HTTPCookieProcessor())
-
-    def call(self, name, **arguments):
-        headers = {"content-type": "application/json", "origin": self.site,
-                   "idempotency-key": str(uuid.uuid4())}
-        request = urllib.request.Request(
-            f"{self.site}/_calls/{name}", json.dumps(arguments).encode(), headers)
-        try:
-            return json.loads(self.browser.open(request, timeout=60).read() or "null")
-        except urllib.error.HTTPError as refusal:
-            sys.exit(f"{name} was refused: {refusal.read().decode()}\n{arguments}")
-
-    def timed(self, name, **arguments):
-        start = time.monotonic()
-        result = self.call(name, **arguments)
-        print(f"{name}: {(time.monotonic() - start) * 1000:.0f} ms")
-        return result
-
-    def sign_in(self):
-        for _ in range(300):
-            try:
-                self.browser.open(f"{self.site}/healthz", timeout=5)
-                break
-            except OSError:
-                time.sleep(0.1)
-        self.call("account/sign_in", email="admin@example.com", password="a-password")
 
 
 def some_things():
@@ -232,23 +201,6 @@ def check(admin):
             check_claim(admin, desk, row)
 
 
-def main():
-    random.seed(1)
-    with socket.socket() as probe:
-        probe.bind(("127.0.0.1", 0))
-        port = probe.getsockname()[1]
-    with tempfile.TemporaryDirectory() as folder:
-        settings = {"PORT": str(port), "DATA": f"{folder}/data",
-                    "ADMIN_EMAIL": "admin@example.com", "ADMIN_PASSWORD": "a-password"}
-        server = subprocess.Popen([sys.argv[1]], env={**os.environ, **settings},
-                                  stdout=subprocess.DEVNULL, stderr=subprocess.DEVNULL)
-        try:
-            admin = Admin(port)
-            admin.sign_in()
-            check(admin)
-        finally:
-            server.terminate()
-            server.wait()
-
-
-main()
+random.seed(1)
+with server(sys.argv[1]) as (_, admin, _):
+    check(admin)
