@@ -3,7 +3,7 @@
 import server/private_rows { Private }
 import server/saved_state { Tx }
 import ./roles { Role }
-import ./state { desk_owner, State }
+import ./state { Claim, desk_owner, State }
 
 // ## Who may make a change
 
@@ -47,6 +47,24 @@ fn is_clerk(tx: Tx) -> Bool { tx.role >= Role.clerk.rank() }
 
 fn is_own(db: State, tx: Tx, claim_number: Int) -> Bool {
   db.claims.get(claim_number)?.owner == tx.user_id
+}
+
+// ## What one account may save
+
+// Anyone can join, and a claim is never removed. Each of its parts has a size limit in its type,
+// so this bounds all that a traveler can store.
+pub fn accounts_are_bounded(before: State, after: State) -> Bool {
+  after.claims.all_changes(before.claims, (_, old_row, new_row) => {
+    now = new_row else return true
+    was = old_row
+      else return now.owner == desk_owner
+        or (inside(now).notes.is_empty() and after.claims.count_by(it => it.owner, now.owner) <= 30)
+    traveler_notes(now) <= max(50, traveler_notes(was))
+  })
+}
+
+fn traveler_notes(stored: Private<Claim>) -> Int {
+  inside(stored).notes.count(note => note.clerk_id is none)
 }
 
 // ## Verifying

@@ -233,6 +233,12 @@ pub State is saved_state.Stored {
     )
     proved require other_clerks_decide
 
+    accounts_are_bounded = tx.keeps_rule(
+      "an account has up to 30 claims, and writes up to 50 messages on each",
+      rules.accounts_are_bounded(before, after),
+    )
+    proved require accounts_are_bounded
+
     verifications_are_sound = tx.keeps_rule(
       "a verified object is distinctive, is still here, and wasn't found too early",
       rules.verifications_are_sound(before, after),

@@ -134,6 +134,22 @@ test "only a clerk rules a tray out, and never for their own claim" {
   expect not is_allowed("olu", :officer, current => current.ruled_out.put((1004, 2), "olu"))
 }
 
+test "an account has up to 30 claims, and writes up to 50 messages on each" {
+  too_many = each(0, 1)
+  expect (too_many == 0) == is_allowed("ann", :traveler, current => {
+    for number in 2000..2029 + too_many { put_claim(edit current, number, "ann") }
+  })
+
+  note = Note { clerk_id: none, text: "Any news?", at: clock_time("09:00") }
+  expect (too_many == 0) == is_allowed("ann", :traveler, current => {
+    current.save_claim(1001, Claim { ..sample_claim(), notes: List.filled(50 + too_many, note) })
+  })
+
+  expect is_allowed("cy", :clerk, current => {
+    for number in 2000..2040 { put_claim(edit current, number, desk_owner) }
+  })
+}
+
 test "a verified object is distinctive, is still here, and wasn't found too early" {
   (tray, object) = each((2, 2), (2, 9), (3, 1), (9, 1), (5, 2))
   expect broken_rule(sample_state(), "cy", :clerk, current => {
