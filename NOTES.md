@@ -47,4 +47,4 @@ Whoever is asking:
 - Staff can't file or reword their own claims, since they can read the trays. A clerk takes one for them.
 - A clerk can reword only a claim that was taken at the desk. Such a claim has no messages or mail.
 - A traveler is mailed when a tray is verified, when that's undone, when the desk writes, and when it closes the claim. The mail describes nothing.
-- A tray or a claim has up to 20 objects. A traveler can have 3 open claims, and each side can write 50 messages on one.
+- A tray or a claim has up to 20 objects. A traveler can have 3 open claims and 30 in all, and each side can write 50 messages on one.

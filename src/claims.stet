@@ -15,6 +15,9 @@ import ./state { Claim, Name, State }
 // This limits how many guesses one account can have waiting.
 const max_open_claims = 3
 
+// A claim is never removed, so this keeps one account from filling the server.
+const max_claims = 30
+
 pub data OwnClaim {
   key number: Int,
   report: Report,
@@ -73,6 +76,10 @@ export query one(user: User, db: State, number: Int) -> OwnClaim {
 // Returns the claim's number.
 export mutation file(user: User, now: Now, edit db: State, edit tx: Tx, report: Report) -> Int {
   access.check_traveler(user)
+  if db.claims.count_by(it => it.owner, tx.user_id) >= max_claims {
+    fail calls.invalid("An account can file {max_claims} claims. Ask the desk to take this one.")
+  }
+
   if open_numbers(db, user).size >= max_open_claims {
     fail calls.invalid(
       "You already have {max_open_claims} open claims. Add to one of those, or withdraw one."

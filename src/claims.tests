@@ -1,6 +1,7 @@
 import test_tabs { css }
 import server/scenarios { anonymous, wait }
 import ./account { joined }
+import ./desk { WalkIn }
 import ./helpers { file_claim, hired, report, thing }
 import ./main { play }
 
@@ -41,6 +42,22 @@ test "a traveler can have three open claims" {
     expect ann.send(Server.claims.mine()).map(own => own.number) == [1003, 1002, 1001]
     ann.send(Server.claims.withdraw(1002, Seen.of(:searching)))
     expect file_claim(ann, "08:00", "09:00", [belt]) == 1004
+  })
+}
+
+test "an account can file 30 claims in all, and the desk can take any number" {
+  play(() => {
+    (cy, ann, belt) = (hired("cy", :clerk), joined("ann"), thing(:belt, :black))
+    for _ in 0..30 {
+      ann.send(
+        Server.claims.withdraw(file_claim(ann, "08:00", "09:00", [belt]), Seen.of(:searching))
+      )
+    }
+
+    expect file_claim(ann, "08:00", "09:00", [belt]) fails e and e.message.contains("Ask the desk")
+    walk_in = WalkIn { traveler: "ann", report: report("08:00", "09:00", [belt]) }
+    for _ in 0..31 { _ = cy.send(Server.desk.take_claim(walk_in)) }
+    expect file_claim(joined("bo"), "08:00", "09:00", [belt]) == 1062
   })
 }
 

@@ -135,7 +135,8 @@ pub fn filing_tells_nothing(
   edit tx: Tx,
   report: Report,
 ) -> ProofOnly<Bool> fails nothing {
-  proved require look_alike(a, b, user.id)
+  // The server makes each change for whoever called.
+  proved require look_alike(a, b, user.id) and tx.user_id == user.id
   claim result
 
   proof same_members_sorted(
@@ -143,6 +144,7 @@ pub fn filing_tells_nothing(
     claims.open_numbers(b, user),
     (x, y) => x < y,
   )
+  proof same_claim_count(a, b, user.id)
   in_a = outcome(() => claims.file(user, now, edit a, edit tx, report))
   in_b = outcome(() => claims.file(user, now, edit b, edit tx, report))
   prove identical(in_a, in_b)

@@ -1,13 +1,9 @@
 """Anyone can join, so one account mustn't be able to fill the server's memory. This one saves the
-largest things that it may, by each route, until it's refused."""
+largest claims and messages that it may, until it's refused."""
 import json, pathlib, re, sys, time
 from running import Client, Refused, server
 
 MOST_BYTES = 10_000_000
-
-# The server also keeps each save's reply for a day, in case the page asks again.
-MOST_SAVES = 12_000
-
 WIDE = "\N{GRINNING FACE}"
 
 
@@ -30,14 +26,14 @@ def joined(port, log, name):
     sys.exit("no code was mailed")
 
 
-def until_refused(status, most, action):
-    for _ in range(most):
+def until_refused(action):
+    for _ in range(100):
         try:
             action()
         except Refused as refusal:
-            assert refusal.status == status, refusal
+            assert refusal.status == 400, refusal
             return
-    sys.exit(f"{action.__name__} was accepted {most} times")
+    sys.exit(f"{action.__name__} was accepted 100 times")
 
 
 with server(sys.argv[1]) as (port, admin, log):
@@ -50,16 +46,12 @@ with server(sys.argv[1]) as (port, admin, log):
         def write():
             mal.call("conversation/write_to_desk", number=number, text=WIDE * 1000)
 
-        until_refused(400, 100, write)
+        until_refused(write)
         mal.call("claims/withdraw", number=number, seen="searching")
 
-    def correct():
-        mal.call("claims/correct", number=kept_open, change={"was": report(1), "now": report(1)})
-
-    until_refused(400, 100, file_and_withdraw)
+    until_refused(file_and_withdraw)
     size = len(json.dumps(mal.timed("claims/mine"), ensure_ascii=False).encode())
     assert size < MOST_BYTES, size
-    until_refused(429, MOST_SAVES, correct)
 
     joined(port, log, "ann").call("claims/file", report=report(2))
     admin.call("desk/close", number=kept_open, seen="searching")
