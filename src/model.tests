@@ -141,6 +141,20 @@ fn Model.apply(edit self, step: Step) {
   @steps.push(step)
 }
 
+fn Model.draw_step(self, edit rng: random.Rng, number: Int) -> Step {
+  action = actions[rng.below(actions.size)]
+
+  // Nothing else can leave a tray until its verified object has, so most releases try that.
+  if action is :release | :release_as_companion
+      and @standing(:verify, number).first_where(it => not @has_collected(number, it.tray))
+        is some(waiting)
+      and rng.below(4) > 0 {
+    return Step { ..waiting, action }
+  }
+
+  Step { action, number, tray: tray_numbers[rng.below(2)], item: Item.all[rng.below(3)] }
+}
+
 fn call_for(clerk: TestClient, step: Step, stage: Stage) -> ExportCall<()> {
   Step { action, number, tray, item } = step
   match action {
@@ -168,12 +182,7 @@ test "the desk accepts just what a plain model does, and both sides see the same
     var model = Model {}, rng = random.new(seed)
     for _ in 0..80 {
       whose = rng.below(2)
-      step = Step {
-        action: actions[rng.below(actions.size)],
-        number: claim_numbers[whose],
-        tray: tray_numbers[rng.below(2)],
-        item: Item.all[rng.below(3)],
-      }
+      step = model.draw_step(edit rng, claim_numbers[whose])
 
       sender = if step.action is :withdraw { copy travelers[whose] } else { copy cy }
       reply = sender.post_call(call_for(cy, step, model.stage(step.number)))
