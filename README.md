@@ -54,7 +54,7 @@ src/secrecy.stet takes any two stores that differ only in their trays, in what's
 
 The compiler also checks that only src/access.stet, the rules and the indexes look inside a saved tray or claim when the server runs.
 
-A new route for travelers has to be added to that file by hand. The proof doesn't cover signing in, mail or how long a reply takes, and it doesn't count the number of a traveler's own verified tray as a secret. Claim numbers show how many claims have been filed. An open page refreshes after every save, so it can tell when something was saved, but not what.
+A new route for travelers has to be added to that file by hand. The proof doesn't cover signing in, mail or how long a reply takes, and it doesn't count the number of a traveler's own verified tray as a secret. Claim numbers show how many claims have been filed. That an open page is sent nothing when a tray is logged is only tested.
 
 ## What's only tested
 - That the right calls succeed, and what stage a claim is then at. src/model.tests compares the server with a plain model, over random orders of verifying, releasing, ruling out, closing and undoing those.

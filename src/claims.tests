@@ -2,7 +2,7 @@ import test_tabs { css }
 import server/scenarios { anonymous, wait }
 import ./account { joined }
 import ./desk { WalkIn }
-import ./helpers { file_claim, hired, report, thing }
+import ./helpers { file_claim, hired, log_tray, report, thing, verify_call }
 import ./main { play }
 
 with scenarios
@@ -90,5 +90,23 @@ test "a traveler mends a mistake, files one claim despite a lost reply, and adds
     tab.click("Save")
     tab.click("My claims")
     expect tab.texts(css(".thing-chip")) == ["Silver laptop", "Brown belt"]
+  })
+}
+
+test "a traveler's open page is sent nothing when a tray is logged, until it's verified for them"
+    with test_tabs {
+  play(() => {
+    (cy, ann, phone) = (hired("cy", :clerk), joined("ann"), thing(:phone, :black, "Cracked"))
+    number = file_claim(ann, "07:00", "07:30", [phone])
+    tab = ann.open_tab("/claims/{number}")
+    wait(3s)
+    before = tab.received_text()
+    tray = log_tray(cy, "07:10", [phone])
+    wait(3s)
+    expect tab.received_text() == before
+
+    cy.send(verify_call(cy, number, tray, 1))
+    wait(3s)
+    expect tab.received_text() != before
   })
 }

@@ -1,3 +1,4 @@
+import tasks
 import test_tabs { open_tab }
 import server/scenarios { TestClient, anonymous, checkpoint }
 import ./account { mailed_code, signed_in }
@@ -57,5 +58,15 @@ test "an admin can disable another, even the first, but not themselves" with sce
     ann.send(Server.people.set_disabled(id_of(ann, "admin"), true))
     expect first.send(Server.people.list()) fails e and e.kind is :signed_out
     expect ann.send(Server.people.set_disabled(ann_id, true)) fails e and e.kind is :forbidden
+  })
+}
+
+test "two admins demote each other at once, and one is left" with scenarios {
+  play(() => {
+    ((ann, ann_id), first) = (invited("ann", :admin), signed_in("admin"))
+    (admins, others) = ([copy ann, copy first], [id_of(first, "admin"), ann_id])
+    replies =
+      tasks.map_index(2, i => admins[i].post_call(Server.people.set_role(others[i], :clerk)))
+    expect replies.map(reply => reply.status()).sorted() == [200, 403]
   })
 }
