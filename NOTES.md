@@ -1,12 +1,15 @@
 # Notes
 
 ## Open questions
+- **Should it take two people to return something on a claim that was taken at the desk?** It doesn't, so that one clerk can run the counter. But such a claim belongs to no account, so a clerk can take one for themselves, read a tray's detail, verify it and release it. A claim that a colleague took for them is no different. The alternative is to record who took it, and have another clerk verify.
+- **Should a tray that was ruled out come back when the claim or the tray is corrected?** It doesn't until a clerk restores it. So if a traveler then adds the laptop that's in it, the queue still says "None yet". The alternative is for each correction to clear the rulings, which lets someone who is guessing put a tray back before the clerk.
+- **What should happen when the airport's clock moves?** Times are compared as the clock showed them. So a tray can look too early, and never be suggested, if it was logged before the time zone was set or in the hour after the clocks go back. Staff can correct its time, but nothing points it out. The alternative is to save the real instant too, and to refuse trays until the zone is set.
 - **What if nothing in a tray is distinctive?** The brief has a clerk verify one distinctive object first, so a tray with only a plain belt can't be returned as it stands. A clerk can inspect the belt and add a detail to the tray's record, and then verify that.
 - **How long after the traveler's time may a tray have been found?** The brief only rules out earlier trays, so there's no limit. A later tray loses ties, and the clerk is told how late it is.
 - **Who is told about companions?** Only the clerk. Telling the traveler would show them part of the tray list.
 - **What if a return is recorded by mistake?** It can't be undone, since that would let an object be released twice. The clerk has to confirm each one.
 - **May the rest of a tray go back while its verified object stays at the desk?** No, since that object is what identifies the rest, and left behind it would be held for good. If it can't be handed over, the clerk undoes the verification and verifies another object. The alternative is to allow it, and let a clerk free that object later.
-- **How long are things kept?** The brief doesn't say, so trays and claims stay until someone deals with them.
+- **How long are things kept?** The brief doesn't say, so trays and claims stay until someone deals with them. The clerks' queue slows with both: it took 1 s with 24,000 trays and 2,000 open claims, and 8 s with three times as many, and at 10 s it fails. Someone with many email addresses can add to that, and to the memory used. The alternative is to close claims and retire trays after a set time.
 
 ## Rules that must always hold
 Who may see and do what:
@@ -23,7 +26,7 @@ Whoever is asking:
 5. No object is released to two claims. The record of a release is never changed or removed.
 6. Nothing leaves a tray until a clerk has verified one distinctive object in it for that claim, and nothing leaves ahead of that object.
 7. An object that's verified as one traveler's isn't verified for another, or released to them.
-8. Nobody verifies or releases anything, or rules a tray out, for their own claim.
+8. Nobody verifies or releases anything, or rules a tray out, for a claim that they filed as a traveler.
 9. What a verification rested on doesn't change while it stands: the claim, the tray's time and the object.
 10. Nothing more is verified for, or released to, a claim that's closed or withdrawn.
 

@@ -31,7 +31,7 @@ For every mutation, by `State.rules` in src/state.stet, which is also checked on
 - When an object is verified, it has a recorded detail, hasn't been released, and is in a tray that wasn't found before the traveler's time range.
 - While a verification stands, the claim's wording, the tray's time and the verified object don't change. It can't be undone once something has been released by it.
 - Nothing more is verified for, or released to, a claim that's closed or withdrawn. Ending a claim undoes each verification that nothing was released by.
-- Only staff change trays. Only a clerk or an admin verifies, releases or rules a tray out, and never for a claim that their own account filed.
+- Only staff change trays. Only a clerk or an admin verifies, releases or rules a tray out, and never for a claim that they filed as a traveler. That doesn't cover a claim that they took at the desk.
 - An account has at most 30 claims, and writes at most 50 messages on each.
 
 These are about changes, so they don't test rows that another release saved.
@@ -60,10 +60,12 @@ A new route for travelers has to be added to that file by hand. The proof doesn'
 - That the right calls succeed, and what stage a claim is then at. src/model.tests compares the server with a plain model, over random orders of verifying, releasing, ruling out, closing and undoing those.
 - That each role is refused the routes that aren't for it, and that the running server gives a traveler nothing away by any route. src/access.tests finds the routes by itself.
 - What the proofs of a clerk's replies leave out, and messages and mail.
+- What the handover form ticks to begin with, and which of the traveler's words are quoted beside an object.
 - Every screen, with out-of-date pages, people acting at once, lost replies and crashes.
 - Size: test/busy_airport.py logs 6,000 trays and 500 claims, and takes up to 200 of those through ruling out, verifying, returning or closing. It then checks every claim's pile and count in the queue, and its first 20 suggestions, ties included, and the whole ranking of every 25th. With all 500 open the clerks' queue took about 120 ms, and it grows with both numbers.
+- One account's share: test/greedy_traveler.py saves the largest claims and messages until it's refused, which comes to about 7 MB. The replies that the server keeps for a day, for retries, aren't counted. One account can take those to half of memory, where they stop growing.
 
-Nothing stops a member of staff from passing a detail to a friend, or to a second account. Each verification and release records who made it.
+Nothing stops a member of staff from passing a detail to a friend or to a second account, or a clerk from taking a claim at the desk for themselves. Each verification and release records who made it.
 
 ## Finding your way
 - share/ has what both sides know: the kinds, the colors and a claim's report.
