@@ -35,13 +35,6 @@ proof fn same_claim_count(a: State, b: State, user_id: Text) {
 
   (in_a, in_b) =
     (a.claims.rows_with(it => it.owner, user_id), b.claims.rows_with(it => it.owner, user_id))
-  prove every number: Int {
-    if in_a.has(number) { a.claims.row(number)?.owner == user_id }
-  }
-
-  prove every number: Int {
-    if in_b.has(number) { b.claims.row(number)?.owner == user_id }
-  }
 
   prove every number: Int { identical(in_a.get(number), in_b.get(number)) }
   prove in_a.size() == in_b.size()
