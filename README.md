@@ -32,7 +32,7 @@ For every mutation, by `State.rules` in src/state.stet, which is also checked on
 - While a verification stands, the claim's wording, the tray's time and the verified object don't change. It can't be undone once something has been released by it.
 - Nothing more is verified for, or released to, a claim that's closed or withdrawn. Ending a claim undoes each verification that nothing was released by.
 - Only staff change trays. Only a clerk or an admin verifies, releases or rules a tray out, and never for a claim that they filed as a traveler. That doesn't cover a claim that they took at the desk.
-- An account has at most 30 claims, and writes at most 50 messages on each.
+- An account has at most 30 claims of its own, and a claim has at most 50 messages from its traveler.
 
 These are about changes, so they don't test rows that another release saved.
 
