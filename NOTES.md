@@ -1,15 +1,7 @@
 # Notes
 
 ## Open questions
-- **Should it take two people to return something on a claim that was taken at the desk?** It doesn't, so that one clerk can run the counter. But such a claim belongs to no account, so a clerk can take one for themselves, read a tray's detail, verify it and release it. A claim that a colleague took for them is no different. The alternative is to record who took it, and have another clerk verify.
-- **Should a tray that was ruled out come back when the claim or the tray is corrected?** It doesn't until a clerk restores it. So if a traveler then adds the laptop that's in it, the queue still says "None yet". The alternative is for each correction to clear the rulings, which lets someone who is guessing put a tray back before the clerk.
-- **What should happen when the airport's clock moves?** Times are compared as the clock showed them. So a tray can look too early, and never be suggested, if it was logged before the time zone was set or in the hour after the clocks go back. Staff can correct its time, but nothing points it out. The alternative is to save the real instant too, and to refuse trays until the zone is set.
-- **What if nothing in a tray is distinctive?** The brief has a clerk verify one distinctive object first, so a tray with only a plain belt can't be returned as it stands. A clerk can inspect the belt and add a detail to the tray's record, and then verify that.
-- **How long after the traveler's time may a tray have been found?** The brief only rules out earlier trays, so there's no limit. A later tray loses ties, and the clerk is told how late it is.
-- **Who is told about companions?** Only the clerk. Telling the traveler would show them part of the tray list.
-- **What if a return is recorded by mistake?** It can't be undone, since that would let an object be released twice. The clerk has to confirm each one.
-- **May the rest of a tray go back while its verified object stays at the desk?** No, since that object is what identifies the rest, and left behind it would be held for good. If it can't be handed over, the clerk undoes the verification and verifies another object. The alternative is to allow it, and let a clerk free that object later.
-- **How long are things kept?** The brief doesn't say, so trays and claims stay until someone deals with them. The clerks' queue slows with both: it took 1 s with 24,000 trays and 2,000 open claims, and 8 s with three times as many, and at 10 s it fails. Someone with many email addresses can add to that, and to the memory used. The alternative is to close claims and retire trays after a set time.
+There are none.
 
 ## Rules that must always hold
 Who may see and do what:
@@ -31,23 +23,28 @@ Whoever is asking:
 10. Nothing more is verified for, or released to, a claim that's closed or withdrawn.
 
 ## Other rules
-- Every time is what the airport's clock showed, wherever the person is now.
+- Every time is what the airport's clock showed, wherever the person is now. That goes for the hour that repeats when the clocks go back, too.
 - A tray can't be found in the future, and a claim's time range can't begin in the future.
-- An object is distinctive if the staff recorded a detail for it that only its owner would know.
+- An object is distinctive if the staff recorded a detail for it that only its owner would know. If nothing in a tray is, a clerk inspects it and records a detail first.
 - A tray that's logged as found just now gets the time when it's saved. Changing the airport's time zone doesn't change saved times.
 - A time range is within one day, and includes its first minute.
 - A tray accounts for a line only if an object has the same kind and color. The same kind in another color is pointed out, and the clerk may count it as that line when returning it.
-- A tray is late if it was found over an hour after the time range. One with only other colors is suggested last, and not at all if it's late.
+- A tray is late if it was found over an hour after the time range. One with only other colors is suggested last, and not at all if it's late. There's no limit on how late any other may be.
 - Ties go to the tray that isn't late, then to more matches in other colors, then to the traveler's lane, then to the earlier tray.
 - Ranking counts only the lines that are still missing, and the objects that are neither returned nor verified as someone's.
+- Only clerks are told of companions.
 - Beside an object, a clerk is shown what the traveler wrote of every missing thing of its kind.
 - A clerk may verify any distinctive object in a suggested tray, even a companion. A shared tray can be verified for several claims, each by a different object.
 - The handover form starts with the verified object and the exact matches ticked. It leaves out a match while a verified object of the same kind is waiting in any tray, since that may be the one that's claimed.
 - A tray that a clerk rules out isn't suggested for that claim until it's restored.
+- The verified object goes back with the first things from its tray. If it can't, the clerk undoes the verification and verifies another object.
 - A verification can be undone until something is returned by it. A verified tray can't be deleted.
+- A return can't be undone, so the clerk has to confirm each one.
 - A claim is finished when every line is returned and no verified tray is waiting. A companion can still be returned after that.
 - Closing or withdrawing a claim undoes each verification that nothing was returned by. A clerk can reopen either.
 - Staff can't file or reword their own claims, since they can read the trays. A clerk takes one for them.
+- One clerk may take a claim at the desk and see it through.
 - A clerk can reword only a claim that was taken at the desk. Such a claim has no messages or mail.
 - A traveler is mailed when a tray is verified, when that's undone, when the desk writes, and when it closes the claim. The mail describes nothing.
-- A tray or a claim has up to 20 objects. A traveler can have 3 open claims and 30 in all, and each side can write 50 messages on one.
+- A tray or a claim has up to 20 objects. An account can have 3 open claims and 30 in all, and each side can write 50 messages on one.
+- Nothing expires. Trays and claims stay until someone deals with them.
