@@ -24,6 +24,38 @@ test "trays are listed by when they were found, and can be sorted and searched" 
   })
 }
 
+test "a search goes by the starts of words" {
+  play(() => {
+    olu = hired("olu", :officer)
+    objects = [
+      thing(:scarf, :red),
+      thing(:scarf, :multi),
+      thing(:scarf, :blue, "Embroidered initials"),
+      thing(:phone, :pink),
+      thing(:headphones, :pink),
+      thing(:jewelry, :gold, "Ring, engraved"),
+      thing(:jewelry, :gold, "One earring"),
+    ]
+
+    for object in objects { _ = log_tray(olu, "08:00", [object]) }
+    searches: List<(Text, List<Int>)> = [
+      ("Red scarf", [1]),
+      ("pink phone", [4]),
+      ("pink head", [5]),
+      ("gold ring", [6]),
+      ("ENGRAV", [6]),
+      ("Scarf", [1, 2, 3]),
+    ]
+
+    tab = olu.open_tab("/trays?sort=number")
+    for (typed, numbers) in searches {
+      tab.type("Search trays", typed)
+      wait(1s)
+      expect tab.texts(css(".row-link")) == numbers.map(number => "Tray {number}")
+    }
+  })
+}
+
 test "the list and a tray's own screen say what has gone, and where" {
   play(() => {
     (cy, phone, belt) = (hired("cy", :clerk), thing(:phone, :black, "Cracked"), thing(:belt, :red))
