@@ -1,7 +1,8 @@
+import random
 import test_tabs { css }
 import server/scenarios { wait }
 import ./account { joined }
-import ./helpers { file_claim, hired, log_tray, release_call, thing, verify_call }
+import ./helpers { clock_time, file_claim, hired, log_tray, release_call, thing, verify_call }
 import ./main { play }
 
 with scenarios, test_tabs
@@ -54,6 +55,51 @@ test "a search goes by the starts of words" {
       expect tab.texts(css(".row-link")) == numbers.map(number => "Tray {number}")
     }
   })
+}
+
+// None of these is in "tray 1 Red hat". `plain` is what's left without case or accents.
+table Sign | written: Str | plain: Str | is_digit_or_latin: Bool {
+  z        | "z"          | "z"        | true
+  capital  | "Z"          | "z"        | true
+  accented | "z\u{301}"   | "z"        | true
+  thorn    | "þ"          | "þ"        | true
+  digit    | "7"          | "7"        | true
+  arabic   | "٧"          | "7"        | true
+  dash     | "-"          | "-"        | false
+  cyrillic | "Ж"          | "ж"        | false
+  chinese  | "手"         | "手"       | false
+  space    | " "          | " "        | false
+}
+
+fn written(signs: [Sign]) -> Text { signs.map(it => it.written).join("") }
+
+test "a typed word is found just where no digit or Latin letter comes before it" (seed: u32) {
+  var rng = random.new(seed)
+
+  // With only three signs, a word often comes twice, or overlaps itself.
+  signs = List.filled_by(3, _ => Sign.all[rng.below(Sign.all.size)])
+  detail = List.filled_by(8, _ => signs[rng.below(3)])
+  tray = to_listed(State {}, 1, Tray {
+    lane: 1,
+    found: clock_time("08:00"),
+    shelf: "",
+    objects: [thing(:hat, :red, written(detail))],
+    officer_id: "olu",
+  })
+
+  for from in 0..detail.size {
+    for until in from + 1..=detail.size {
+      word = detail[from..until]
+      if word.has(:space) { continue }
+      var is_there = false
+      for at in 0..=detail.size - word.size {
+        is_same = detail[at..at + word.size].map(it => it.plain) == word.map(it => it.plain)
+        if is_same and (at == 0 or not detail[at - 1].is_digit_or_latin) { is_there = true }
+      }
+
+      expect has_words(tray, Query { search: written(word) }.search_words()) == is_there
+    }
+  }
 }
 
 test "the list and a tray's own screen say what has gone, and where" {
