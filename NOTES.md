@@ -47,4 +47,5 @@ Whoever is asking:
 - A clerk can reword only a claim that was taken at the desk. Such a claim has no messages or mail.
 - A traveler is mailed when a tray is verified, when that's undone, when the desk writes, and when it closes the claim. The mail describes nothing.
 - A tray or a claim has up to 20 objects. An account can have 3 open claims and 30 in all, and each side can write 50 messages on one.
+- In a search of trays, each typed word matches only where no digit or Latin letter comes just before it, so the start of a word is enough. In a search of claims, it matches anywhere.
 - Nothing expires. Trays and claims stay until someone deals with them.

@@ -54,7 +54,7 @@ test "the most promising claims come first, and each pile has its own" {
 test "a search finds a claim in any pile" {
   play(() => {
     tab = busy_desk().open_tab("/desk")
-    tab.type("Name or claim number", each("FLO", "1005"))
+    tab.type("Name or claim number", each("FLO", "1005", "005"))
     wait(1s)
     expect tab.texts(css(".row-link")) == ["flo"]
     tab.click("flo")

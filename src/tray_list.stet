@@ -1,6 +1,7 @@
 // The staff's list of trays, a page at a time.
 import fields
 import text_search
+import unicode
 import extra/data_table { Query, ServerPage }
 import server/backend { Staff }
 import ../share/checkpoint { ClockTime }
@@ -60,7 +61,19 @@ fn to_listed(db: State, number: Int, tray: Tray) -> ListedTray {
 // The words have to be about one object, so "red belt" doesn't find a red hat beside a black belt.
 fn has_words(tray: ListedTray, words: [Text]) -> Bool {
   words.is_empty() or tray.objects.any(object => {
-    text = "tray {tray.number} {tray.shelf} {object.name()} {object.detail}"
-    words.all(word => text_search.contains(text, word))
+    text = text_search.fold("tray {tray.number} {tray.shelf} {object.name()} {object.detail}")
+    words.all(word => has_word_starting(text, word))
   })
+}
+
+// So "red" doesn't find "multicolored". Other scripts may have no spaces between their words, so
+// a word can start after any of their letters.
+fn has_word_starting(text: Str, start: Str) -> Bool {
+  var may_start = true
+  for (at, c) in unicode.char_indices(text) {
+    if may_start and text.bytes[at..].starts_with(start) { return true }
+    may_start = not (unicode.is_digit(c) or (unicode.is_letter(c) and unicode.script(c) is :latin))
+  }
+
+  false
 }
