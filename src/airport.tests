@@ -1,10 +1,41 @@
 import test_tabs { css }
 import server/scenarios
 import ./account { signed_in }
-import ./helpers { hired, log_tray, thing }
+import ./helpers { hired, log_tray, numbered, thing }
 import ./main { play }
+import ./trays { TrayDetails }
 
 with scenarios
+
+test "no tray is logged until an admin has chosen a time zone, and UTC counts" with test_tabs {
+  play(() => {
+    (olu, belt) = (hired("olu", :officer), thing(:belt, :black))
+    just_now = Server.trays.log(TrayDetails { lane: 1, objects: numbered([belt]) })
+    expect olu.send(just_now) fails e and e.message.contains("An admin must set up the airport")
+    expect log_tray(olu, "08:00", [belt]) fails e
+      and e.message.contains("An admin must set up the airport")
+
+    logging = olu.open_tab("/trays/new")
+    expect logging.count(css("main form")) == 0
+    expect logging.has_text(css("main"), "An admin must set up the airport")
+
+    tab = signed_in("admin").open_tab("/airport")
+    expect tab.value("Time zone") == "" and not tab.has_text(css("main"), "clock shows")
+    tab.click("Save")
+    expect tab.is_visible("Set up the airport") and not tab.is_visible("Saved")
+    tab.type("Time zone", "UTC")
+    tab.click("Save")
+    expect not tab.is_visible("Set up the airport")
+
+    expect test_tabs.becomes_true(15s, () => logging.is_visible("Log tray"))
+    expect not logging.has_text(css("main"), "An admin must set up the airport")
+    logging.type("Lane", "4")
+    logging.click("Add belt")
+    logging.click("Object 1 is black")
+    logging.click("Log tray")
+    expect logging.has_text(css(".logged"), "Tray 1")
+  })
+}
 
 test "the airport's clock decides which times are in the future" with test_tabs {
   play(() => {
