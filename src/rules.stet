@@ -67,6 +67,15 @@ fn traveler_notes(stored: Private<Claim>) -> Int {
   inside(stored).notes.count(note => note.clerk_id is none)
 }
 
+// ## Logging trays
+
+// By any other clock, a tray could look too early for its owner's claim.
+pub fn trays_wait_for_zone(before: State, after: State) -> Bool {
+  after.trays.all_changes(before.trays, (_, old_row, _) => {
+    old_row is not none or before.airport != state.Airport {}
+  })
+}
+
 // ## Verifying
 
 pub fn verifications_are_sound(before: State, after: State) -> Bool {

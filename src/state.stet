@@ -221,6 +221,12 @@ pub State is saved_state.Stored {
       tx.keeps_rule("only staff can log or change a tray", rules.staff_log_trays(before, after, tx))
     proved require staff_log_trays
 
+    trays_wait_for_zone = tx.keeps_rule(
+      "no tray is logged until the time zone has been chosen",
+      rules.trays_wait_for_zone(before, after),
+    )
+    proved require trays_wait_for_zone
+
     authors_word_claims = tx.keeps_rule(
       "only its author words a claim, and only they or a clerk change it",
       rules.authors_word_claims(before, after, tx),

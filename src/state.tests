@@ -54,6 +54,7 @@ fn put_release(edit current: State, claim_number: Int, key: (Int, Int), line_id:
 // and Ann has hers.
 fn sample_state() -> State {
   var sample = State {}
+  sample.airport.time_zone = "Australia/Sydney"
   put_tray(edit sample, 1, sample_tray())
   put_tray(edit sample, 2, sample_tray())
   put_tray(edit sample, 3, Tray { ..sample_tray(), found: clock_time("07:29") })
@@ -97,6 +98,18 @@ test "only staff can log or change a tray" {
   expect is_allowed("olu", :officer, current => put_tray(edit current, 4, sample_tray()))
   expect not is_allowed("ann", :traveler, current => put_tray(edit current, 4, sample_tray()))
   expect not is_allowed("ann", :traveler, current => current.trays.remove(2))
+}
+
+test "no tray is logged until the time zone has been chosen" {
+  var before = sample_state()
+  before.airport = Airport {}
+  expect broken_rule(before, "olu", :officer, current => put_tray(edit current, 4, sample_tray()))
+    == "no tray is logged until the time zone has been chosen"
+
+  // One that's already there can be corrected.
+  corrected = Tray { ..sample_tray(), lane: 2 }
+  expect broken_rule(before, "olu", :officer, current => put_tray(edit current, 2, corrected))
+    is none
 }
 
 test "only its author words a claim, and only they or a clerk change it" {
