@@ -21,9 +21,11 @@ Whoever is asking:
 8. Nobody verifies or releases anything, or rules a tray out, for a claim that they filed as a traveler.
 9. What a verification rested on doesn't change while it stands: the claim, the tray's time and the object.
 10. Nothing more is verified for, or released to, a claim that's closed or withdrawn.
+11. No tray is logged until the airport's time zone has been chosen.
 
 ## Other rules
 - Every time is what the airport's clock showed, wherever the person is now. That goes for the hour that repeats when the clocks go back, too.
+- No time zone is chosen in advance, and choosing UTC counts. Until an admin has saved one, Log a tray has no form, and claims go by UTC. An airport that an earlier release saved has one if anything in its set-up was changed.
 - A tray can't be found in the future, and a claim's time range can't begin in the future.
 - An object is distinctive if the staff recorded a detail for it that only its owner would know. If nothing in a tray is, a clerk inspects it and records a detail first.
 - A tray that's logged as found just now gets the time when it's saved. Changing the airport's time zone doesn't change saved times.

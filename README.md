@@ -15,7 +15,7 @@ Times are saved and compared as the airport's clock showed them. So in the hour 
 
     ADMIN_EMAIL=you@example.com ADMIN_PASSWORD=a-long-password stet run --watch
 
-Open http://127.0.0.1:8081 and sign in. Set the time zone under Airport, and invite officers and clerks under People. Anyone else joins as a traveler, with a code that's mailed to them. `stet run` prints the mail. Admins can demote or disable each other.
+Open http://127.0.0.1:8081 and sign in. Choose the time zone under Airport, since no tray can be logged until then, and invite officers and clerks under People. Anyone else joins as a traveler, with a code that's mailed to them. `stet run` prints the mail. Admins can demote or disable each other.
 
     stet prove --thorough
     stet test --thorough --scripts    # needs Node 22.15 or later, Python 3 and Chromium
@@ -33,6 +33,7 @@ For every mutation, by `State.rules` in src/state.stet, which is also checked on
 - When an object is verified, it has a recorded detail, hasn't been released, and is in a tray that wasn't found before the traveler's time range.
 - While a verification stands, the claim's wording, the tray's time and the verified object don't change. It can't be undone once something has been released by it.
 - Nothing more is verified for, or released to, a claim that's closed or withdrawn. Ending a claim undoes each verification that nothing was released by.
+- No tray is logged while the airport has no time zone.
 - Only staff change trays. Only a clerk or an admin verifies, releases or rules a tray out, and never for a claim that they filed as a traveler. That doesn't cover a claim that they took at the desk.
 - An account has at most 30 claims of its own, and a claim has at most 50 messages from its traveler.
 

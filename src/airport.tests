@@ -1,14 +1,14 @@
 import test_tabs { css }
 import server/scenarios
-import ./account { signed_in }
-import ./helpers { hired, log_tray, numbered, thing }
-import ./main { play }
+import ./account { joined, signed_in }
+import ./helpers { file_claim, hired, log_tray, numbered, thing }
+import ./main { play_on_new_server }
 import ./trays { TrayDetails }
 
 with scenarios
 
 test "no tray is logged until an admin has chosen a time zone, and UTC counts" with test_tabs {
-  play(() => {
+  play_on_new_server(() => {
     (olu, belt) = (hired("olu", :officer), thing(:belt, :black))
     just_now = Server.trays.log(TrayDetails { lane: 1, objects: numbered([belt]) })
     expect olu.send(just_now) fails e and e.message.contains("An admin must set up the airport")
@@ -38,7 +38,7 @@ test "no tray is logged until an admin has chosen a time zone, and UTC counts" w
 }
 
 test "the airport's clock decides which times are in the future" with test_tabs {
-  play(() => {
+  play_on_new_server(() => {
     (tab, olu) = (signed_in("admin").open_tab("/airport"), hired("olu", :officer))
     expect tab.is_visible("Set up the airport")
     tab.type("Time zone", "America/Los_Angeles")
@@ -53,14 +53,22 @@ test "the airport's clock decides which times are in the future" with test_tabs 
 }
 
 test "only an admin sets up the airport, and only with a real time zone" {
-  play(() => {
+  play_on_new_server(() => {
     (admin, cy) = (signed_in("admin"), hired("cy", :clerk))
     saved = admin.send(Server.airport.about())
-    renaming = Server.airport.set_up(Edit.of(saved, Airport { ..saved, name: "Tiree" }))
+    tiree = Airport { ..saved, name: "Tiree", time_zone: "Europe/London" }
+    renaming = Server.airport.set_up(Edit.of(saved, tiree))
     expect cy.send(renaming) fails e and e.kind is :forbidden
 
-    moving = Server.airport.set_up(Edit.of(saved, Airport { ..saved, time_zone: "Mars/Gale" }))
+    time_zone: Text? = each(some("Mars/Gale"), some(""), none)
+    moving = Server.airport.set_up(Edit.of(saved, Airport { ..tiree, time_zone }))
     expect admin.send(moving) fails e and e.message == "Choose a time zone from the list."
     expect admin.send(renaming).name == "Tiree"
+  })
+}
+
+test "a traveler can file a claim before the airport is set up" {
+  play_on_new_server(() => {
+    expect file_claim(joined("ann"), "07:00", "07:30", [thing(:belt, :black)]) == 1001
   })
 }

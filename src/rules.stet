@@ -72,7 +72,7 @@ fn traveler_notes(stored: Private<Claim>) -> Int {
 // By any other clock, a tray could look too early for its owner's claim.
 pub fn trays_wait_for_zone(before: State, after: State) -> Bool {
   after.trays.all_changes(before.trays, (_, old_row, _) => {
-    old_row is not none or before.airport != state.Airport {}
+    old_row is not none or before.airport.time_zone is not none
   })
 }
 

@@ -20,9 +20,27 @@ pub type Message = Text
 
 pub data Airport {
   name: Name = "Security checkpoint",
+  time_zone: Text? = none,  // until an admin has chosen one
+  directions: Message = "Come to the lost property desk at the security checkpoint.",
+}
+
+pub Airport is store.Row {
+  version = 2
+
+  // An airport counted as set up once anything in it had been changed.
+  fn upgrade(take old: AirportV1) -> Airport {
+    time_zone: Text? = if old == AirportV1 {} { none } else { old.time_zone }
+    Airport { name: old.name, time_zone, directions: old.directions }
+  }
+}
+
+data AirportV1 {
+  name: Name = "Security checkpoint",
   time_zone: Text = "UTC",
   directions: Message = "Come to the lost property desk at the security checkpoint.",
 }
+
+pub AirportV1 is store.Row
 
 pub type Shelf = Text where it.char_count() <= 40, "Keep the shelf to 40 characters."
 

@@ -88,6 +88,15 @@ test "only an admin can set up the airport" {
   expect not is_allowed("cy", :clerk, current => { current.airport.name = "Tiree" })
 }
 
+test "an airport that an earlier release saved has a time zone if it had been set up" {
+  expect Airport.upgrade(AirportV1 {}) == Airport {}
+  expect Airport.upgrade(AirportV1 { name: "Tiree" }) == Airport { name: "Tiree", time_zone: "UTC" }
+  expect Airport.upgrade(AirportV1 { directions: "Gate 2" })
+    == Airport { time_zone: "UTC", directions: "Gate 2" }
+  expect Airport.upgrade(AirportV1 { time_zone: "Asia/Tokyo" })
+    == Airport { time_zone: "Asia/Tokyo" }
+}
+
 test "only an admin can set someone else's name" {
   expect is_allowed("ann", :traveler, current => current.names.put("ann", "Ann"))
   expect not is_allowed("cy", :clerk, current => current.names.put("ann", "Ann"))

@@ -23,6 +23,7 @@ pub data TrayRecord { number: Int, details: TrayDetails, officer: Text, owners: 
 export mutation log(staff: Staff, now: Now, edit db: State, details: TrayDetails) -> Int {
   claim secrecy.no_traveler_can_tell(old db, db)
 
+  airport.check_set_up(db)
   TrayDetails { lane, found, shelf, objects } = details
   tray = Tray { lane, found: time_found(db, found, now), shelf, objects, officer_id: staff.id }
   db.last_tray_number += 1

@@ -94,6 +94,8 @@ class Desk:
 
 
 def fill(admin):
+    airport = admin.call("airport/about")
+    admin.call("airport/set_up", change={"was": airport, "now": {**airport, "time_zone": "UTC"}})
     trays = [some_tray() for _ in range(TRAYS)]
     with ThreadPoolExecutor(8) as pool:
         numbers = list(pool.map(lambda tray: admin.call("trays/log", details=tray), trays))

@@ -26,13 +26,16 @@ view AirportScreen() at "/airport" in Shell {
     <div>
       <label>
         "Time zone"
-        <select value={edit @draft.time_zone}>
+        <select value={edit @draft.time_zone} required>
+          if @about.time_zone is none { <option value="">"Choose a time zone"</option> }
           for zone in @zones { <option value={zone}>{zone}</option> }
         </select>
       </label>
-      <small class="muted">
-        "By the saved zone, the airport's clock shows {times.full(@time_now)}."
-      </small>
+      if @about.time_zone is not none {
+        <small class="muted">
+          "By the saved zone, the airport's clock shows {times.full(@time_now)}."
+        </small>
+      }
     </div>
     <div>
       <label>

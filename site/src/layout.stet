@@ -57,9 +57,9 @@ pub view Shell(children: view()) in Layout {
       if @me.role is :admin and not @is_set_up {
         <p class="alert warning">
           <span>
-            "The clock is on UTC. "
+            "No time zone has been chosen. "
             <a href="/airport">"Set up the airport"</a>
-            " before anyone logs a tray."
+            " so that trays can be logged."
           </span>
         </p>
       }

@@ -2,11 +2,27 @@
 import editing { Draft }
 import icons { Icon }
 import ../../share/checkpoint { Lane }
+import ../../src/airport
 import ../../src/trays { TrayDetails }
 import ./layout { Field, Shell }
 import ./things_editor { ThingsEditor }
 
 view LogTrayScreen() at "/trays/new" in Shell {
+  live is_set_up = await Server.airport.is_set_up()
+
+  <title>"Log a tray"</title>
+  <hgroup>
+    <h1>"Log a tray"</h1>
+    <p>"List everything that was left together, however plain it is."</p>
+  </hgroup>
+  if @is_set_up {
+    <LogTrayForm/>
+  } else {
+    <p class="empty">"An admin must set up the airport before a tray can be logged."</p>
+  }
+}
+
+view LogTrayForm() {
   var last_number: Int? = none
   var last_lane: Lane? = none
 
@@ -15,11 +31,6 @@ view LogTrayScreen() at "/trays/new" in Shell {
     if @last_lane is some(lane) { new.lane.set(lane) }
   })
 
-  <title>"Log a tray"</title>
-  <hgroup>
-    <h1>"Log a tray"</h1>
-    <p>"List everything that was left together, however plain it is."</p>
-  </hgroup>
   <form
     class="card long-form"
     edits={edit @draft}
