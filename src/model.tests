@@ -47,7 +47,8 @@ const actions: List<Action> = [
   :reopen,
 ]
 
-data Step { action: Action, number: Int, tray: Int, item: Item }
+// `covered` is what the tray accounted for when it was ruled out.
+data Step { action: Action, number: Int, tray: Int, item: Item, covered: List<Item> = [] }
 
 // The rules in NOTES.md. All that it keeps is the steps that were accepted and still stand.
 data Model { steps: List<Step> = [] }
@@ -90,24 +91,28 @@ fn Model.stage(self, number: Int) -> Stage {
   if verified.is_empty() { :searching } else { :part_returned }
 }
 
+fn Model.accounted_for(self, number: Int, tray: Int) -> List<Item> {
+  Item.all.filter(item => @is_missing(number, item) and @taking(tray, item).is_empty())
+}
+
+fn Model.is_ruled_out(self, number: Int, tray: Int) -> Bool {
+  @standing(:rule_out, number)
+    .any(it => it.tray == tray and @accounted_for(number, tray).all(item => it.covered.has(item)))
+}
+
 // Each suggested tray and how many lines it accounts for, with the best first.
 fn Model.suggested(self, number: Int) -> List<(Int, Int)> {
   if not @stage(number).is_open { return [] }
 
   tray_numbers
-    .filter(tray => not @has(:verify, number, tray) and not @has(:rule_out, number, tray))
-    .map(
-      tray => (
-        tray,
-        Int(Item.all.count(item => @is_missing(number, item) and @taking(tray, item).is_empty())),
-      )
-    )
+    .filter(tray => not @has(:verify, number, tray) and not @is_ruled_out(number, tray))
+    .map(tray => (tray, Int(@accounted_for(number, tray).size)))
     .filter(it => it.1 > 0)
     .sorted_by(it => -it.1)
 }
 
 fn Model.allows(self, step: Step) -> Bool {
-  Step { action, number, tray, item } = step
+  Step { action, number, tray, item, .. } = step
   (stage, is_verified) = (@stage(number), @has(:verify, number, tray))
   may_release = is_verified
     and stage is not (:closed | :withdrawn)
@@ -131,14 +136,15 @@ fn Model.apply(edit self, step: Step) {
   @steps.retain(
     it => it.number != step.number or not match step.action {
       :undo => it.action is :verify and it.tray == step.tray
-      :restore => it.action is :rule_out and it.tray == step.tray
+      :rule_out | :restore => it.action is :rule_out and it.tray == step.tray
       :close | :withdraw => it.action is :verify and not before.has_collected(it.number, it.tray)
       :reopen => it.action is :close | :withdraw
       else => false
     }
   )
 
-  @steps.push(step)
+  covered = if step.action is :rule_out { @accounted_for(step.number, step.tray) } else { [] }
+  @steps.push(Step { ..step, covered })
 }
 
 fn Model.draw_step(self, edit rng: random.Rng, number: Int) -> Step {
@@ -156,7 +162,7 @@ fn Model.draw_step(self, edit rng: random.Rng, number: Int) -> Step {
 }
 
 fn call_for(clerk: TestClient, step: Step, stage: Stage) -> ExportCall<()> {
-  Step { action, number, tray, item } = step
+  Step { action, number, tray, item, .. } = step
   match action {
     :verify => verify_call(clerk, number, tray, item.id)
     :undo => Server.verifying.undo(number, tray, item.id)

@@ -1,5 +1,7 @@
 import calls { Edit }
+import random
 import test_tabs { css }
+import extra/data_table { Query }
 import server/scenarios { kill, start, TestClient, wait }
 import ../share/things { Thing }
 import ./account { joined }
@@ -151,5 +153,84 @@ test "a tray comes back when an object in it becomes free" {
 
     press(cy, anns, "Undo verification")
     expect said_of_tray(cy, bos) == ["2 of 2", "Ruled out earlier"]
+  })
+}
+
+// ## Any series of changes
+
+// Two have the same kind, and two the same color.
+const looks = [thing(:belt, :black), thing(:belt, :gray), thing(:phone, :black)]
+
+fn some_things(edit rng: random.Rng) -> List<Thing> {
+  List.filled_by(1 + rng.below(4), _ => {
+    Thing { ..looks[rng.below(looks.size)], detail: if rng.below(2) == 0 { "" } else { "Marked" } }
+  })
+}
+
+// How many of each look are both missing and there.
+fn in_common(lines: [Thing], objects: [Thing]) -> List<Int> {
+  looks.map(
+    look => Int(
+      min(
+        lines.count(it => it.name() == look.name()),
+        objects.count(it => it.name() == look.name()),
+      )
+    )
+  )
+}
+
+type Change = reword | refill | verify_or_undo | rule_out | restore
+
+test "a ruling hides a tray just while it accounts for no more than it did" (seed: u32) {
+  set_time_limit(2m)
+  play(() => {
+    var rng = random.new(seed), is_phone_free = true, covered: List<Int>? = none
+    var lines = some_things(edit rng), rest = some_things(edit rng)
+    (cy, ann) = (clerk_with_tray([phone] + rest), joined("ann"))
+    (anns, bos) = (claim_for(ann, lines), claim_for(joined("bo"), [phone]))
+    for _ in 0..30 {
+      change = Change.all[rng.below(Change.all.size)]
+      match change {
+        :reword => {
+          lines = some_things(edit rng)
+          reword(ann, anns, lines)
+        }
+        :refill => {
+          rest = some_things(edit rng)
+          refill(cy, [phone] + rest)
+        }
+        :verify_or_undo => {
+          cy.send(
+            if is_phone_free {
+              verify_call(cy, bos, 1, 1)
+            } else {
+              Server.verifying.undo(bos, 1, 1)
+            }
+          )
+          is_phone_free = not is_phone_free
+        }
+        :rule_out => cy.send(Server.verifying.rule_out(anns, 1))
+        :restore => cy.send(Server.verifying.restore(anns, 1))
+      }
+
+      free = if is_phone_free { [phone] + rest } else { copy rest }
+      counts = in_common(lines, free)
+      if change is :rule_out { covered = counts }
+      if change is :restore { covered = none }
+
+      var is_hidden = covered is not none
+      for i, count in counts {
+        if covered is some(most) and count > most[i] { is_hidden = false }
+      }
+
+      is_suggested = not is_hidden and lines.any(line => free.any(it => it.kind == line.kind))
+      at_desk = cy.send(Server.review.one(anns, 5))
+      expect at_desk.suggested.map(it => it.accounted_for)
+        == if is_suggested { [counts.sum()] } else { [] }
+      expect at_desk.ruled_out.has(1) == is_hidden
+
+      listed = cy.send(Server.queue.page(:to_match, Query { search: "ann" })).page.rows[0]
+      expect listed.best_match == if is_hidden { 0 } else { counts.sum() }
+    }
   })
 }
