@@ -22,6 +22,8 @@ Whoever is asking:
 9. What a verification rested on doesn't change while it stands: the claim, the tray's time and the object.
 10. Nothing more is verified for, or released to, a claim that's closed or withdrawn.
 11. No tray is logged until the airport's time zone has been chosen.
+12. A ruling never hides a match that the tray didn't have when the ruling was made, unless an earlier release saved it without its matches.
+13. Travelers can tell nothing of a ruling, or of a tray's coming back.
 
 ## Other rules
 - Every time is what the airport's clock showed, wherever the person is now. That goes for the hour that repeats when the clocks go back, too.
@@ -38,7 +40,8 @@ Whoever is asking:
 - Beside an object, a clerk is shown what the traveler wrote of every missing thing of its kind.
 - A clerk may verify any distinctive object in a suggested tray, even a companion. A shared tray can be verified for several claims, each by a different object.
 - The handover form starts with the verified object and the exact matches ticked. It leaves out a match while a verified object of the same kind is waiting in any tray, since that may be the one that's claimed.
-- A tray that a clerk rules out isn't suggested for that claim until it's restored.
+- Ruling a tray out for a claim covers what the tray then accounts for. While it accounts for anything beyond that (another kind and color, or one more of the same), it's suggested, counted and verifiable as usual, and marked "Ruled out earlier". Fewer matches or a reworded detail bring nothing back.
+- Ruling a tray out again replaces the old ruling, and restoring it removes the ruling. Restore is offered only while the ruling holds. A ruling that an earlier release saved holds until it's restored.
 - The verified object goes back with the first things from its tray. If it can't, the clerk undoes the verification and verifies another object.
 - A verification can be undone until something is returned by it. A verified tray can't be deleted.
 - A return can't be undone, so the clerk has to confirm each one.

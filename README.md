@@ -35,19 +35,21 @@ For every mutation, by `State.rules` in src/state.stet, which is also checked on
 - Nothing more is verified for, or released to, a claim that's closed or withdrawn. Ending a claim undoes each verification that nothing was released by.
 - No tray is logged while the airport has no time zone.
 - Only staff change trays. Only a clerk or an admin verifies, releases or rules a tray out, and never for a claim that they filed as a traveler. That doesn't cover a claim that they took at the desk.
+- A ruling is only saved with a list of what it covers, and that has nothing that the tray doesn't then account for. Ruling a tray out covers all that it does.
 - An account has at most 30 claims of its own, and a claim has at most 50 messages from its traveler.
 
 These are about changes, so they don't test rows that another release saved.
 
 ### What a clerk is sent
 For any saved data, whenever `review.one` or `queue.page` answers. The claims compare the reply with src/expected.stet, which works from the saved rows by counting, with no index and no pairing.
-- A tray is only suggested for an open claim, and never if it was found before the time range, or has been verified or ruled out for that claim.
+- A tray is only suggested for an open claim, and never if it was found before the time range, or has been verified for that claim.
+- A ruling keeps a tray out just while it accounts for no more of any kind and color than the ruling covers. One that an earlier release saved covers everything. A suggestion is marked just if it has a ruling.
 - No tray is suggested twice, or below one that accounts for fewer lines. Any other tray that accounts for a line is only left out if the list is full, and all that are on it account for as many.
 - A suggestion's count is the most missing lines that its objects can match in kind and color. It shows all of its objects that are neither returned nor verified as someone's, so no companion is hidden.
 - In a suggested or verified tray, no object is set beside two lines, and no line beside two objects. Nothing is offered that has been returned, or is verified for another claim.
 - A claim's count in the queue is that of its first suggestion, or 0 if it has none.
 
-They stop at the reply. Not covered are the order of ties, when a tray with only other colors is suggested, the list of lines that a tray lacks, the number of further suggestions, and which claims are in each pile and in what order.
+They stop at the reply. Not covered are the order of ties, when a tray with only other colors is suggested, the list of lines that a tray lacks, the number of further suggestions, the list of trays to restore, and which claims are in each pile and in what order.
 
 ### What a traveler is sent
 src/secrecy.stet takes any two stores that differ only in their trays, in what's ruled out, and in other people's claims, with whatever was verified for those or released to them.
@@ -61,6 +63,7 @@ A new route for travelers has to be added to that file by hand. The proof doesn'
 
 ## What's only tested
 - That the right calls succeed, and what stage a claim is then at. src/model.tests compares the server with a plain model, over random orders of verifying, releasing, ruling out, closing and undoing those.
+- That a tray which has come back can be verified, and one that's still ruled out can't. src/rulings.tests also compares what's hidden with counting, over random corrections.
 - That each role is refused the routes that aren't for it, and that the running server gives a traveler nothing away by any route. src/access.tests finds the routes by itself.
 - What the proofs of a clerk's replies leave out, and messages and mail.
 - What the handover form ticks to begin with, and which of the traveler's words are quoted beside an object.

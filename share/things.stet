@@ -64,6 +64,27 @@ fn have_distinct_ids(things: [Thing]) -> Bool {
 
 pub fn Thing.is_distinctive(self) -> Bool { not @detail.is_blank() }
 
+// All that an object needs to account for a line.
+pub data Look { kind: Kind, color: Color }
+
+pub fn Thing.has_look(self, look: Look) -> Bool { @kind == look.kind and @color == look.color }
+
+// The look of each line that the objects account for.
+pub fn matches(lines: [Thing], objects: [Thing]) -> List<Look> {
+  claim every look: Look {
+    result.count(it => it == look)
+      == min(lines.count(it => it.has_look(look)), objects.count(it => it.has_look(look)))
+  }
+
+  var looks = List<Look>()
+  for line in lines {
+    look = Look { kind: line.kind, color: line.color }
+    if looks.count(it => it == look) < objects.count(it => it.has_look(look)) { looks.push(look) }
+  }
+
+  looks
+}
+
 // What a traveler wrote that may be about an object. It goes by kind, and not by the line that the
 // object is paired with, since pairing can't tell one black phone from another.
 pub fn descriptions_of(object: Thing, lines: [Thing]) -> List<Thing> {

@@ -22,6 +22,7 @@ pub data TrayMatch {
   shelf: Text,
   is_late: Bool,
   is_other_lane: Bool,
+  was_ruled_out: Bool,
   accounted_for: Int,
   comparisons: List<Comparison>,
   absent: List<Thing>,      // the lines that nothing in this tray may answer
@@ -56,6 +57,7 @@ pub fn tray_match(
     shelf: tray.shelf,
     is_late,
     is_other_lane,
+    was_ruled_out: db.ruled_out.has((claim_number, number)),
     accounted_for: exact_count(pairs),
     comparisons: compare(search.lines, candidate.objects, pairs),
     absent: search.lines.filter(line => not pairs.any(pair => pair.line_id == line.id)),
@@ -100,9 +102,10 @@ pub spec fn is_sound(db: State, claim_number: Int, shown: TrayMatch) -> Bool {
     }
 }
 
-// True of a suggestion too. It misses no match, and shows each companion.
+// True of a suggestion too. It misses no match, shows each companion, and tells of any ruling.
 pub spec fn is_whole(db: State, claim_number: Int, shown: TrayMatch) -> Bool {
   shown.accounted_for == expected.score(db, claim_number, shown.number)
+    and shown.was_ruled_out == (db.ruled_out.row((claim_number, shown.number)) is not none)
     and every object in expected.free_objects(db, shown.number) {
       any it in shown.comparisons { it.object == object }
     }

@@ -1,7 +1,7 @@
 // How a claim stands, and what each tray has for it, worked out from the saved rows alone. Only
 // claims use this. It shares no index or helper with the code that they judge, and has to stay so.
 import server/private_rows { Private }
-import ../share/things { Thing }
+import ../share/things { Look, Thing }
 import ./pairing { by_counting }
 import ./state { State }
 
@@ -58,14 +58,31 @@ pub spec fn is_found_since(db: State, tray_number: Int, start: Moment) -> Bool {
   saved_tray(db, tray_number) is some(tray) and tray.found.date.at(tray.found.time) >= start
 }
 
-// The claim is open, the tray wasn't found before its time range, and no clerk has verified the
-// tray for it or ruled it out.
+// How many missing things of one kind and color a tray accounts for.
+pub spec fn score_in(db: State, claim_number: Int, tray_number: Int, look: Look) -> Int {
+  min(
+    missing_lines(db, claim_number).count(it => it.kind == look.kind and it.color == look.color),
+    free_objects(db, tray_number).count(it => it.kind == look.kind and it.color == look.color),
+  )
+}
+
+// There's a ruling, and the tray accounts for nothing beyond what that covers.
+pub spec fn is_ruled_out(db: State, claim_number: Int, tray_number: Int) -> Bool {
+  ruling = db.ruled_out.row((claim_number, tray_number)) else return false
+  covered = ruling.covered else return true
+  every look: Look {
+    score_in(db, claim_number, tray_number, look) <= covered.count(it => it == look)
+  }
+}
+
+// The claim is open, the tray wasn't found before its time range, and it's neither verified nor
+// ruled out for the claim.
 pub spec fn may_suggest(db: State, claim_number: Int, tray_number: Int) -> Bool {
   period = saved_claim(db, claim_number)?.report.period else return false
   is_open(db, claim_number)
     and is_found_since(db, tray_number, period.date.at(period.from))
     and db.verifications.row((claim_number, tray_number)) is none
-    and db.ruled_out.row((claim_number, tray_number)) is none
+    and not is_ruled_out(db, claim_number, tray_number)
 }
 
 // `count` is the most that any tray which may be suggested accounts for, or 0 if there's none.

@@ -62,7 +62,6 @@ export query one(staff: Staff, db: State, number: Int, limit: Int) -> Review {
   saved = access.any_claim(db, clerk, number)
   search = searching.search_for(db, number, saved)
   ranked = if saved.status is :open { searching.suggestions(db, staff, number, search) } else { [] }
-  ruled_out = db.ruled_out.all().under(number).keys().map(key => key.1)
   Review {
     number,
     traveler: saved.traveler,
@@ -79,7 +78,7 @@ export query one(staff: Staff, db: State, number: Int, limit: Int) -> Review {
     verified: verified_trays(db, staff, number, search),
     suggested: first_matches(db, staff, number, search, ranked, limit),
     suggested_count: ranked.size,
-    ruled_out: ruled_out.filter(tray_number => db.trays.has(tray_number)),
+    ruled_out: ruled_out_trays(db, staff, number, search),
   }
 }
 
@@ -98,6 +97,20 @@ fn first_matches(
   ranked[..limit.clamp(0, ranked.size)].map(
     it => tray_match(db, staff, claim_number, search, it.number)
   )
+}
+
+// The trays that a ruling is keeping from the suggestions.
+fn ruled_out_trays(db: State, staff: Staff, claim_number: Int, search: Search) -> List<Int> {
+  db.ruled_out.all().under(claim_number).keys().map(key => key.1).filter(number => {
+    db.trays.has(number)
+      and not db.verifications.has((claim_number, number))
+      and searching.is_ruled_out(
+        db,
+        claim_number,
+        search,
+        searching.saved_candidate(db, staff, number),
+      )
+  })
 }
 
 fn verified_trays(

@@ -2,6 +2,8 @@
 // change, and looks only at the rows that differ.
 import server/private_rows { Private }
 import server/saved_state { Tx }
+import ../share/things { Look }
+import ./expected
 import ./roles { Role }
 import ./state { Claim, desk_owner, State }
 
@@ -74,6 +76,29 @@ pub fn trays_wait_for_zone(before: State, after: State) -> Bool {
   after.trays.all_changes(before.trays, (_, old_row, _) => {
     old_row is not none or before.airport.time_zone is not none
   })
+}
+
+// ## Ruling out
+
+// Anything more would hide a match that nobody has judged.
+pub fn rulings_cover_only_matches(before: State, after: State) -> Bool {
+  after.ruled_out.all_changes(before.ruled_out, (key, _, new_row) => {
+    ruling = new_row else return true
+    covered = ruling.covered else return false
+    covered.all(look => covered.count(it => it == look) <= accounted_for(before, key, look))
+  })
+}
+
+fn accounted_for(db: State, key: (Int, Int), look: Look) -> Int {
+  claim result == expected.score_in(db, key.0, key.1, look)
+
+  (some(stored_claim), some(stored_tray)) =
+    (db.claims.get(key.0), db.trays.get(key.1)) else return 0
+  missing = inside(stored_claim).report.lines.filter(it => not db.is_line_satisfied(key.0, it.id))
+  free = inside(stored_tray).objects.filter(it => db.is_free(key.1, it.id))
+  prove missing == expected.missing_lines(db, key.0)
+  prove free == expected.free_objects(db, key.1)
+  min(missing.count(it => it.has_look(look)), free.count(it => it.has_look(look)))
 }
 
 // ## Verifying

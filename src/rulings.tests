@@ -9,7 +9,10 @@ import ./claims
 import ./helpers { file_claim, hired, log_tray, numbered, report, thing, verify_call }
 import ./main { play }
 import ./queue
+import ./ranking { Candidate, Search }
 import ./review
+import ./searching
+import ./state { Ruling, State }
 import ./trays { TrayDetails }
 import ./verifying
 
@@ -156,6 +159,30 @@ test "a tray comes back when an object in it becomes free" {
   })
 }
 
+test "a tray that had only other colors comes back for its first match, also after a restart" {
+  play(() => {
+    (cy, ann) = (clerk_with_tray([belt, laptop]), joined("ann"))
+    (gray_belt, gray_laptop) = (thing(:belt, :gray), thing(:laptop, :gray))
+    number = claim_for(ann, [gray_belt])
+    press(cy, number, "Tray 1 isn't theirs")
+    kill()
+    start([])
+    reword(ann, number, [gray_belt, gray_laptop])
+    expect said_of_tray(cy, number) == ["Restore tray 1"]
+    reword(ann, number, [belt, gray_laptop])
+    expect said_of_tray(cy, number) == ["1 of 2", "Ruled out earlier"]
+  })
+}
+
+test "a ruling that an earlier release saved stands, whatever the tray accounts for" {
+  var db = State {}
+  db.ruled_out.put((1001, 1), Ruling.upgrade("cy"))
+  claimed = report("09:50", "10:10", [belt, laptop])
+  search = Search { period: claimed.period, lane: none, lines: claimed.lines }
+  tray = Candidate { number: 1, found: Moment.epoch(), lane: 1, objects: claimed.lines }
+  expect searching.is_ruled_out(db, 1001, search, tray)
+}
+
 // ## Any series of changes
 
 // Two have the same kind, and two the same color.
@@ -227,6 +254,7 @@ test "a ruling hides a tray just while it accounts for no more than it did" (see
       at_desk = cy.send(Server.review.one(anns, 5))
       expect at_desk.suggested.map(it => it.accounted_for)
         == if is_suggested { [counts.sum()] } else { [] }
+      expect at_desk.suggested.all(it => it.was_ruled_out == (covered is not none))
       expect at_desk.ruled_out.has(1) == is_hidden
 
       listed = cy.send(Server.queue.page(:to_match, Query { search: "ann" })).page.rows[0]

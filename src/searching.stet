@@ -1,6 +1,6 @@
 // Turns saved trays and claims into what ranking.stet compares.
 import server/backend { Staff }
-import ../share/things { Thing }
+import ../share/things { matches, Thing }
 import ./access
 import ./access { Clerk }
 import ./expected { may_suggest, score }
@@ -59,7 +59,8 @@ pub fn suggestions(db: State, staff: Staff, claim_number: Int, search: Search) -
   proved require is_search_for(db, claim_number, search) and expected.is_open(db, claim_number)
   claim succeeds and is_ranking(db, claim_number, result)
 
-  trays = candidates_since(db, staff, search.period.start().reading())
+  var trays = candidates_since(db, staff, search.period.start().reading())
+  trays.retain(tray => is_undecided(db, claim_number, search, tray))
   ranked = ranking.rank(search, trays)
   prove every tray in trays { have_own_ids(search.lines, tray.objects) }
   prove every tray in trays {
@@ -76,7 +77,7 @@ pub fn suggestions(db: State, staff: Staff, claim_number: Int, search: Search) -
     }
   }
 
-  ranked.filter(fit => is_undecided(db, claim_number, fit.number))
+  ranked
 }
 
 // How many lines the first of a claim's suggestions accounts for. The queue asks this of every open
@@ -100,7 +101,7 @@ pub fn best_match(db: State, claim_number: Int, search: Search, trays: [Candidat
     if min(tray.objects.size, search.lines.size) <= best { continue }
     fit = ranking.suggest(search, tray) else continue
     count = exact_count(fit.pairs)
-    if count > best and is_undecided(db, claim_number, tray.number) { best = count }
+    if count > best and is_undecided(db, claim_number, search, tray) { best = count }
   }
 
   best
@@ -159,7 +160,7 @@ fn numbers_since(db: State, start: Moment) -> List<Int> {
   Set.of(keys).into_list()
 }
 
-fn saved_candidate(db: State, staff: Staff, number: Int) -> Candidate {
+pub fn saved_candidate(db: State, staff: Staff, number: Int) -> Candidate {
   claim succeeds == (db.trays.row(number) is not none)
   claim if succeeds { result.number == number and is_as_saved(db, result) }
 
@@ -167,9 +168,21 @@ fn saved_candidate(db: State, staff: Staff, number: Int) -> Candidate {
 }
 
 // Whether a tray is still to be judged for a claim.
-fn is_undecided(db: State, claim_number: Int, tray_number: Int) -> Bool {
-  key = (claim_number, tray_number)
-  not db.verifications.has(key) and not db.ruled_out.has(key)
+fn is_undecided(db: State, claim_number: Int, search: Search, tray: Candidate) -> Bool {
+  not db.verifications.has((claim_number, tray.number))
+    and not is_ruled_out(db, claim_number, search, tray)
+}
+
+// A ruling holds only while the tray accounts for nothing beyond what it covers.
+pub fn is_ruled_out(db: State, claim_number: Int, search: Search, tray: Candidate) -> Bool {
+  claim if is_search_for(db, claim_number, search) and is_as_saved(db, tray) {
+    result == expected.is_ruled_out(db, claim_number, tray.number)
+  }
+
+  ruling = db.ruled_out.get((claim_number, tray.number)) else return false
+  covered = ruling.covered else return true
+  looks = matches(search.lines, tray.objects)
+  looks.all(look => looks.count(it => it == look) <= covered.count(it => it == look))
 }
 
 // It has each tray that may be suggested and accounts for something, once, with the best first.

@@ -6,7 +6,7 @@ import server/saved_state
 import server/store
 import ../share/checkpoint { ClockTime, Lane }
 import ../share/reports { Method, Report }
-import ../share/things { Color, Kind, Things }
+import ../share/things { Color, Kind, Look, Things }
 import ./expected
 import ./roles { Role }
 import ./rules
@@ -102,6 +102,15 @@ pub VerificationIndexes is store.Indexes<(Int, Int), Verification> {
   }
 }
 
+// A clerk's finding that a tray isn't a traveler's. `covered` is what the tray then accounted for.
+// An earlier release didn't save that, so its rulings have none, and stand until they're restored.
+pub data Ruling { clerk_id: Text, covered: List<Look>? }
+
+pub Ruling is store.Row {
+  version = 2
+  fn upgrade(take clerk_id: Text) -> Ruling { Ruling { clerk_id, covered: none } }
+}
+
 // An object that went back to a traveler. Its kind and color are copied, so that their receipt
 // needs nothing from the tray.
 pub data Release {
@@ -149,8 +158,8 @@ pub type State {
   pub verifications: store.Table<(Int, Int), Verification, store.InMemory, VerificationIndexes> =
     store.Table(),
 
-  // The clerk who decided that a tray isn't a traveler's, by claim and tray.
-  pub ruled_out: store.Table<(Int, Int), Text> = store.Table(),
+  // By claim and tray. A ruling is kept while its tray is back, so ask `searching.is_ruled_out`.
+  pub ruled_out: store.Table<(Int, Int), Ruling> = store.Table(),
 
   // By tray and object, so an object has at most one.
   pub releases: store.Table<(Int, Int), Release, store.InMemory, ReleaseIndexes> = store.Table(),
@@ -168,6 +177,12 @@ pub fn State.verified_for(self, tray_number: Int, object_id: Int) -> Int? {
 pub fn State.belongs_to(self, tray_number: Int, object_id: Int) -> Int? {
   if @releases.get((tray_number, object_id)) is some(release) { return release.claim_number }
   @verified_for(tray_number, object_id)
+}
+
+pub fn State.is_free(self, tray_number: Int, object_id: Int) -> Bool {
+  claim result == expected.is_free(self, tray_number, object_id)
+
+  @belongs_to(tray_number, object_id) is none
 }
 
 pub fn State.is_line_satisfied(self, claim_number: Int, line_id: Int) -> Bool {
@@ -262,6 +277,12 @@ pub State is saved_state.Stored {
       rules.accounts_are_bounded(before, after),
     )
     proved require accounts_are_bounded
+
+    rulings_cover_only_matches = tx.keeps_rule(
+      "a ruling covers only what its tray accounts for",
+      rules.rulings_cover_only_matches(before, after),
+    )
+    proved require rulings_cover_only_matches
 
     verifications_are_sound = tx.keeps_rule(
       "a verified object is distinctive, is still here, and wasn't found too early",

@@ -150,10 +150,42 @@ test "a clerk can't file a claim of their own and verify it in one change" {
   }) == "only a clerk verifies or releases, and never for their own claim"
 }
 
+fn put_ruling(edit current: State, key: (Int, Int), covered: List<Look>?) {
+  current.ruled_out.put(key, Ruling { clerk_id: "cy", covered })
+}
+
 test "only a clerk rules a tray out, and never for their own claim" {
-  expect not is_allowed("di", :clerk, current => current.ruled_out.put((1004, 2), "di"))
-  expect is_allowed("cy", :clerk, current => current.ruled_out.put((1004, 2), "cy"))
-  expect not is_allowed("olu", :officer, current => current.ruled_out.put((1004, 2), "olu"))
+  expect not is_allowed("di", :clerk, current => put_ruling(edit current, (1004, 2), some([])))
+  expect is_allowed("cy", :clerk, current => put_ruling(edit current, (1004, 2), some([])))
+  expect not is_allowed("olu", :officer, current => put_ruling(edit current, (1004, 2), some([])))
+}
+
+test "a ruling covers only what its tray accounts for" {
+  (phone, belt) = (Look { kind: :phone, color: :black }, Look { kind: :belt, color: :brown })
+  var before = sample_state()
+  put_release(edit before, 1002, (5, 3), 2)
+  put_tray(edit before, 6, Tray {
+    ..sample_tray(),
+    objects: numbered([thing(:belt, :brown), thing(:belt, :brown)]),
+  })
+
+  expect broken_rule(before, "cy", :clerk, current => put_ruling(edit current, (1004, 2), some([
+    phone,
+    belt,
+  ]))) is none
+
+  too_much: List<((Int, Int), List<Look>?)> = [
+    ((1004, 2), none),
+    ((1004, 6), some([phone])),       // It isn't in the tray.
+    ((1004, 6), some([belt, belt])),  // Only one is claimed.
+    ((1004, 1), some([phone])),       // It's verified as Ann's.
+    ((1002, 2), some([belt])),        // Bo has his.
+  ]
+
+  for (key, covered) in too_much {
+    expect broken_rule(before, "cy", :clerk, current => put_ruling(edit current, key, covered))
+      == "a ruling covers only what its tray accounts for"
+  }
 }
 
 test "an account has up to 30 claims, and writes up to 50 messages on each" {

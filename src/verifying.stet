@@ -3,15 +3,16 @@
 import calls { Seen }
 import server/backend { Now, Staff, Tx }
 import ../share/reports { Method, Report }
-import ../share/things { Thing }
+import ../share/things { Look, matches, Thing }
 import ./access
 import ./airport
+import ./expected
 import ./notices
 import ./progress
 import ./ranking
 import ./searching
 import ./secrecy
-import ./state { State, Verification }
+import ./state { Ruling, State, Verification }
 
 // What the clerk compared. If either side has changed since, they have to look again.
 pub data Evidence { report: Report, object: Thing }
@@ -36,12 +37,17 @@ export mutation verify(
   seen.check_unchanged(Evidence { report: saved.report, object })
   check_can_prove(db, claim_number, tray_number, object)
 
+  search = searching.search_for(db, claim_number, saved)
+  candidate = searching.candidate(db, tray_number, tray)
+  if searching.is_ruled_out(db, claim_number, search, candidate) {
+    fail calls.invalid("Tray {tray_number} has been ruled out for this claim. Restore it first.")
+  }
+
   if ranking.is_too_early(tray.found.reading(), saved.report.period) {
     fail calls.invalid("Tray {tray_number} was found before the traveler passed through.")
   }
 
-  candidate = searching.candidate(db, tray_number, tray)
-  if ranking.suggest(searching.search_for(db, claim_number, saved), candidate) is none {
+  if ranking.suggest(search, candidate) is none {
     fail calls.invalid("Tray {tray_number} isn't suggested for this claim.")
   }
 
@@ -58,10 +64,6 @@ export mutation verify(
 fn check_can_prove(db: State, claim_number: Int, tray_number: Int, object: Thing) {
   if db.verifications.has((claim_number, tray_number)) {
     fail calls.invalid("Tray {tray_number} has already been verified for this claim.")
-  }
-
-  if db.ruled_out.has((claim_number, tray_number)) {
-    fail calls.invalid("Tray {tray_number} has been ruled out for this claim. Restore it first.")
   }
 
   if db.releases.get((tray_number, object.id)) is some(release) {
@@ -102,7 +104,7 @@ export mutation undo(
   notices.send(db, edit tx, claim_number, :not_found)
 }
 
-// Stops a tray from being suggested for a claim.
+// Stops a tray from being suggested for a claim, while it accounts for no more than it does now.
 export mutation rule_out(
   staff: Staff,
   edit db: State,
@@ -111,14 +113,21 @@ export mutation rule_out(
   tray_number: Int,
 ) {
   claim secrecy.no_traveler_can_tell(old db, db)
+  claim if succeeds {
+    db.ruled_out.row((claim_number, tray_number))?.covered is some(looks) and every look: Look {
+      looks.count(it => it == look) == expected.score_in(old db, claim_number, tray_number, look)
+    }
+  }
 
-  progress.check_open(claim_number, access.claim_to_decide(db, tx, claim_number))
-  _ = access.tray(db, staff, tray_number)
+  saved = access.claim_to_decide(db, tx, claim_number)
+  progress.check_open(claim_number, saved)
+  candidate = searching.saved_candidate(db, staff, tray_number)
   if db.verifications.has((claim_number, tray_number)) {
     fail calls.invalid("Tray {tray_number} has just been verified for this claim.")
   }
 
-  db.ruled_out.put((claim_number, tray_number), tx.user_id)
+  covered = matches(searching.search_for(db, claim_number, saved).lines, candidate.objects)
+  db.ruled_out.put((claim_number, tray_number), Ruling { clerk_id: tx.user_id, covered })
 }
 
 export mutation restore(

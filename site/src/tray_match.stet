@@ -12,7 +12,10 @@ import ./verify_dialog { VerifyButton }
 pub view SuggestedTray(review: Review, tray: TrayMatch) {
   <article class="card stack match" aria-label="Tray {tray.number}">
     <TrayHeading review={review} tray={tray}>
-      <Score count={tray.accounted_for} out_of={review.missing.size}/>
+      <div class="row">
+        if tray.was_ruled_out { <span class="badge warning">"Ruled out earlier"</span> }
+        <Score count={tray.accounted_for} out_of={review.missing.size}/>
+      </div>
     </TrayHeading>
     <ul class="tray-bin things">
       for comparison in tray.comparisons key comparison.object.id {
