@@ -174,6 +174,23 @@ test "a tray that had only other colors comes back for its first match, also aft
   })
 }
 
+test "a ruling doesn't hide a match that came after the clerk looked" {
+  play(() => {
+    (cy, ann) = (clerk_with_tray([belt, fox_laptop]), joined("ann"))
+    number = claim_for(ann, [belt])
+    tab = cy.open_tab("/desk/{number}")
+    tab.set_network(:late_request(5s))
+    tab.click("Tray 1 isn't theirs")
+    reword(ann, number, [belt, laptop])
+    tab.set_network(:ok)
+    wait(30s)
+    expect said_of_tray(cy, number) == ["2 of 2"]
+
+    tab.click("Tray 1 isn't theirs")
+    expect said_of_tray(cy, number) == ["Restore tray 1"]
+  })
+}
+
 test "a ruling that an earlier release saved stands, whatever the tray accounts for" {
   var db = State {}
   db.ruled_out.put((1001, 1), Ruling.upgrade("cy"))
