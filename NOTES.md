@@ -41,6 +41,7 @@ Whoever is asking:
 - A clerk may verify any distinctive object in a suggested tray, even a companion. A shared tray can be verified for several claims, each by a different object.
 - The handover form starts with the verified object and the exact matches ticked. It leaves out a match while a verified object of the same kind is waiting in any tray, since that may be the one that's claimed.
 - Ruling a tray out for a claim covers what the tray then accounts for. While it accounts for anything beyond that (another kind and color, or one more of the same), it's suggested, counted and verifiable as usual, and marked "Ruled out earlier". Fewer matches or a reworded detail bring nothing back.
+- If what a tray accounts for changes as a clerk rules it out, nothing is saved, and they can press again.
 - Ruling a tray out again replaces the old ruling, and restoring it removes the ruling. Restore is offered only while the ruling holds. A ruling that an earlier release saved holds until it's restored.
 - The verified object goes back with the first things from its tray. If it can't, the clerk undoes the verification and verifies another object.
 - A verification can be undone until something is returned by it. A verified tray can't be deleted.

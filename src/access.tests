@@ -7,7 +7,8 @@ import ./account { joined, signed_in }
 import ./claims
 import ./desk { WalkIn }
 import ./helpers {
-  clock_time, file_claim, hired, log_tray, numbered, release_call, report, thing, verify_call,
+  clock_time, file_claim, hired, log_tray, numbered, release_call, report, rule_out_call, thing,
+  verify_call,
 }
 import ./main { play }
 import ./people { invited }
@@ -103,13 +104,14 @@ test "a traveler can't tell what the desk does with a tray that matches their cl
       file_claim(joined("bo"), "07:00", "07:30", [phone]),
     )
     verifying_for_bo = verify_call(cy, bos, tray, 1)
+    ruling_out = rule_out_call(cy, anns, tray)
     if work is :undo_for_bo | :release_to_bo { cy.send(verifying_for_bo) }
 
     _ = worlds.secretly(owner: cy, outsiders: [ann], () => match work {
       :correct =>
         cy.post_call(Server.trays.correct(tray, Edit.of(details, tray_of([thing(:hat, :red)]))))
       :delete => cy.post_call(Server.trays.delete(tray, Seen.of(details)))
-      :rule_out => cy.post_call(Server.verifying.rule_out(anns, tray))
+      :rule_out => cy.post_call(ruling_out)
       :verify_for_bo => cy.post_call(verifying_for_bo)
       :undo_for_bo => cy.post_call(Server.verifying.undo(bos, tray, 1))
       :release_to_bo => cy.post_call(release_call(cy, bos, tray, [(1, 1)]))
@@ -174,6 +176,8 @@ fn set_up_users(name: Str) -> Customer {
   number = file_claim(user, "07:30", "08:00", [thing(:phone, :black, "{name}'s sticker")])
   details = officer.send(Server.trays.one(tray)).details
   _ = officer.send(Server.trays.correct(tray, Edit.of(details, details)))
+  clerk.send(rule_out_call(clerk, number, tray))
+  clerk.send(Server.verifying.restore(number, tray))
   clerk.send(verify_call(clerk, number, tray, 1))
   clerk.send(Server.verifying.undo(number, tray, 1))
   clerk.send(verify_call(clerk, number, tray, 1))

@@ -4,7 +4,7 @@ import time
 import server/scenarios { TestClient }
 import ../share/checkpoint { ClockTime, Lane }
 import ../share/reports { Period, Report }
-import ../share/things { Color, Detail, Kind, Thing, Things }
+import ../share/things { Color, Detail, Kind, matches, Thing, Things }
 import ./handover { Pick }
 import ./people { invited }
 import ./review
@@ -67,6 +67,15 @@ pub fn verify_call(
   }
 
   Server.verifying.verify(claim_number, tray, Seen.of(evidence), :described)
+}
+
+// The call that rules a tray out, with the matches that `clerk` sees in it now.
+pub fn rule_out_call(clerk: TestClient, claim_number: Int, tray: Int) -> ExportCall<()> {
+  record = clerk.send(Server.trays.one(tray))
+  free =
+    record.details.objects.filter(object => not record.owners.any(it => it.object_id == object.id))
+  missing = clerk.send(Server.review.one(claim_number, 0)).missing
+  Server.verifying.rule_out(claim_number, tray, Seen.of(matches(missing, free)))
 }
 
 // The call that releases objects as `clerk` sees them now. Each pick is an object's id and a

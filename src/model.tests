@@ -7,7 +7,7 @@ import ../share/stages { Stage }
 import ./account { joined }
 import ./claims
 import ./desk
-import ./helpers { file_claim, hired, log_tray, release_call, thing, verify_call }
+import ./helpers { file_claim, hired, log_tray, release_call, rule_out_call, thing, verify_call }
 import ./main { play }
 import ./review
 import ./trays
@@ -168,7 +168,7 @@ fn call_for(clerk: TestClient, step: Step, stage: Stage) -> ExportCall<()> {
     :undo => Server.verifying.undo(number, tray, item.id)
     :release => release_call(clerk, number, tray, [(item.id, item.id)])
     :release_as_companion => release_call(clerk, number, tray, [(item.id, none)])
-    :rule_out => Server.verifying.rule_out(number, tray)
+    :rule_out => rule_out_call(clerk, number, tray)
     :restore => Server.verifying.restore(number, tray)
     :close => Server.desk.close(number, Seen.of(stage))
     :withdraw => Server.claims.withdraw(number, Seen.of(stage))

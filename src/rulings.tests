@@ -6,7 +6,9 @@ import server/scenarios { kill, start, TestClient, wait }
 import ../share/things { Thing }
 import ./account { joined }
 import ./claims
-import ./helpers { file_claim, hired, log_tray, numbered, report, thing, verify_call }
+import ./helpers {
+  file_claim, hired, log_tray, numbered, report, rule_out_call, thing, verify_call,
+}
 import ./main { play }
 import ./queue
 import ./ranking { Candidate, Search }
@@ -253,7 +255,7 @@ test "a ruling hides a tray just while it accounts for no more than it did" (see
           )
           is_phone_free = not is_phone_free
         }
-        :rule_out => cy.send(Server.verifying.rule_out(anns, 1))
+        :rule_out => cy.send(rule_out_call(cy, anns, 1))
         :restore => cy.send(Server.verifying.restore(anns, 1))
       }
 

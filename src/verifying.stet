@@ -105,12 +105,14 @@ export mutation undo(
 }
 
 // Stops a tray from being suggested for a claim, while it accounts for no more than it does now.
+// `seen` has the matches that the clerk was shown, so that a newer one isn't ruled out with them.
 export mutation rule_out(
   staff: Staff,
   edit db: State,
   edit tx: Tx,
   claim_number: Int,
   tray_number: Int,
+  seen: Seen<List<Look>>,
 ) {
   claim secrecy.no_traveler_can_tell(old db, db)
   claim if succeeds {
@@ -127,6 +129,7 @@ export mutation rule_out(
   }
 
   covered = matches(searching.search_for(db, claim_number, saved).lines, candidate.objects)
+  seen.check_unchanged(covered)
   db.ruled_out.put((claim_number, tray_number), Ruling { clerk_id: tx.user_id, covered })
 }
 

@@ -7,7 +7,8 @@ import ./account { joined, signed_in }
 import ./claims
 import ./desk
 import ./helpers {
-  clock_time, file_claim, hired, log_tray, numbered, release_call, report, thing, verify_call,
+  clock_time, file_claim, hired, log_tray, numbered, release_call, report, rule_out_call, thing,
+  verify_call,
 }
 import ./main { play }
 import ./people { invited }
@@ -55,7 +56,7 @@ test "a traveler who becomes a clerk can't decide or change their own claim" {
     deciding = [
       release_call(ann, number, tray, [(1, 1)]),
       Server.verifying.undo(number, tray, 1),
-      Server.verifying.rule_out(number, tray),
+      rule_out_call(ann, number, tray),
       Server.desk.close(number, Seen.of(:ready)),
     ]
 
@@ -214,7 +215,7 @@ test "a tray that's ruled out leaves one claim's suggestions and the queue, unti
     tab.click("Restore tray 1")
     expect tab.texts(css(".match h3")) == ["Tray 1", "Tray 2"]
     cy.send(verify_call(cy, anns, only_phone, 1))
-    expect cy.send(Server.verifying.rule_out(anns, only_phone)) fails e
+    expect cy.send(rule_out_call(cy, anns, only_phone)) fails e
       and e.message.contains("just been verified")
   })
 }

@@ -61,6 +61,16 @@ def in_common(a, b):
     return sum(min(a[key], b[key]) for key in a.keys() & b.keys())
 
 
+def matches(missing, free):
+    """The kind and color of each line that's accounted for, in the claim's order."""
+    spare, found = free.looks.copy(), []
+    for line in missing.things:
+        spare[line["kind"], line["color"]] -= 1
+        if spare[line["kind"], line["color"]] >= 0:
+            found.append({"kind": line["kind"], "color": line["color"]})
+    return found
+
+
 class Desk:
     """The rules in NOTES.md, with no pairing and no index."""
 
@@ -119,7 +129,8 @@ def work(admin, desk, claim):
     plan = random.choice(["undone", "closed", "verified", "returned", "returned"]) if proof \
         else random.choice(["restored", "ruled out", "ruled out"])
     if not proof:
-        admin.call("verifying/rule_out", **both)
+        seen = matches(desk.missing[claim], desk.free[tray])
+        admin.call("verifying/rule_out", **both, seen=seen)
     else:
         evidence = {"report": desk.reports[claim], "object": proof}
         admin.call("verifying/verify", **both, seen=evidence, method="described")

@@ -1,7 +1,8 @@
 // A tray, compared with a claim.
+import calls
 import locale
 import ../../share/reports { Period }
-import ../../share/things { descriptions_of, Thing }
+import ../../share/things { descriptions_of, matches, Thing }
 import ../../src/comparing { Comparison, TrayMatch }
 import ../../src/review { Review }
 import ../../src/verifying
@@ -10,6 +11,8 @@ import ./times
 import ./verify_dialog { VerifyButton }
 
 pub view SuggestedTray(review: Review, tray: TrayMatch) {
+  live decision = calls.deciding_on(matches(review.missing, tray.comparisons.map(it => it.object)))
+
   <article class="card stack match" aria-label="Tray {tray.number}">
     <TrayHeading review={review} tray={tray}>
       <div class="row">
@@ -36,7 +39,7 @@ pub view SuggestedTray(review: Review, tray: TrayMatch) {
         <button
           class="ghost small"
           aria-label="Tray {tray.number} isn't theirs"
-          on.click={await Server.verifying.rule_out(review.number, tray.number)}
+          on.click={await Server.verifying.rule_out(review.number, tray.number, @decision.seen)}
         >
           "Not theirs"
         </button>
