@@ -68,7 +68,7 @@ A new route for travelers has to be added to that file by hand. The proof doesn'
 - What the proofs of a clerk's replies leave out, and messages and mail.
 - What the handover form ticks to begin with, and which of the traveler's words are quoted beside an object.
 - Every screen, with out-of-date pages, people acting at once, lost replies and crashes.
-- Size: test/busy_airport.py logs 6,000 trays and 500 claims, and takes up to 200 of those through ruling out, verifying, returning or closing. It then checks every claim's pile and count in the queue, and its first 20 suggestions, ties included, and the whole ranking of every 25th. With all 500 open the clerks' queue took about 120 ms, and it grows with both numbers, since nothing expires. It took 1 s with 24,000 trays and 2,000 open claims, and 8 s with three times as many, and at 10 s it fails.
+- Size: test/busy_airport.py logs 6,000 trays and 500 claims, and takes up to 200 of those through ruling out, rewording, verifying, returning or closing. It then checks every claim's pile and count in the queue, and its first 20 suggestions, ties included, and the whole ranking of every 25th. With all 500 open the clerks' queue took about 120 ms, and it grows with both numbers, since nothing expires. It took 1 s with 24,000 trays and 2,000 open claims, and 8 s with three times as many, and at 10 s it fails.
 - One account's share: test/greedy_traveler.py saves the largest claims and messages until it's refused, which comes to about 7 MB. The replies that the server keeps for a day, for retries, aren't counted. One account can take those to half of memory, where they stop growing.
 
 Nothing stops a member of staff from passing a detail to a friend or to a second account, or a clerk from taking a claim at the desk for themselves. Each verification and release records who made it.

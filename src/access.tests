@@ -2,7 +2,7 @@ import calls { Edit, Seen }
 import server/access_test { Customer }
 import server/scenarios { anonymous, TestClient }
 import server/two_worlds
-import ../share/things { Thing }
+import ../share/things { matches, Thing }
 import ./account { joined, signed_in }
 import ./claims
 import ./desk { WalkIn }
@@ -127,6 +127,26 @@ test "a traveler can't tell what the desk does with a tray that matches their cl
   })
 }
 
+test "a traveler can't tell that a tray was ruled out, or that it has come back" with scenarios {
+  set_time_limit(5m)
+  two_worlds.run(play, worlds => {
+    (cy, ann) = (hired("cy", :clerk), joined("ann"))
+    (phone, hat) = (thing(:phone, :black, "Cracked"), thing(:hat, :red))
+    details = tray_of([phone, hat])
+    (tray, number) =
+      (cy.send(Server.trays.log(details)), file_claim(ann, "07:00", "07:30", [phone]))
+    ruling_out = rule_out_call(cy, number, tray)
+    _ = worlds.secretly(owner: cy, outsiders: [ann], () => cy.post_call(ruling_out))
+
+    (first, second) = (report("07:00", "07:30", [phone]), report("07:00", "07:30", [phone, hat]))
+    _ = ann.send(Server.claims.correct(number, Edit.of(first, second)))
+    try_desk_calls([ann], number, details)
+    ann.send(
+      Server.claims.withdraw(file_claim(ann, "06:00", "09:00", [phone]), Seen.of(:searching))
+    )
+  })
+}
+
 fn tray_of(objects: [Thing]) -> TrayDetails {
   TrayDetails { lane: 1, found: clock_time("08:00"), objects: numbered(objects) }
 }
@@ -140,6 +160,9 @@ fn try_desk_calls(outsiders: [TestClient], claim_number: Int, guess: TrayDetails
     replies = [
       outsider.post_call(Server.trays.correct(1, Edit.of(guess, guess))),
       outsider.post_call(Server.verifying.verify(claim_number, 1, Seen.of(evidence), :described)),
+      outsider.post_call(
+        Server.verifying.rule_out(claim_number, 1, Seen.of(matches([object], [object])))
+      ),
       outsider.post_call(Server.verifying.undo(claim_number, 1, object.id)),
       outsider.post_call(Server.handover.release(claim_number, 1, [Pick { object, line_id: 1 }])),
     ]

@@ -79,8 +79,16 @@ class Desk:
         self.found = {n: moment(**tray["found"]) for n, tray in trays.items()}
         self.free = {n: Pile(tray["objects"]) for n, tray in trays.items()}
         self.missing = {n: Pile(report["lines"]) for n, report in reports.items()}
-        self.decided = {n: set() for n in reports}  # the trays that are verified or ruled out
+        self.verified = {n: set() for n in reports}
+        self.rulings = {n: {} for n in reports}  # what each tray accounted for when it was ruled out
         self.piles = {n: "to_match" for n in reports}
+
+    def accounted_for(self, claim, tray):
+        return self.missing[claim].looks & self.free[tray].looks
+
+    def is_ruled_out(self, claim, tray):
+        rulings = self.rulings[claim]
+        return tray in rulings and not self.accounted_for(claim, tray) - rulings[tray]
 
     def ranking(self, claim):
         """The number of each suggested tray and how many lines it accounts for, best first."""
@@ -91,7 +99,7 @@ class Desk:
         late = moment(period["date"], period["until"]) + timedelta(hours=1)
         wanted, ranked = self.missing[claim], []
         for number, found in self.found.items():
-            if found < start or number in self.decided[claim]:
+            if found < start or number in self.verified[claim] or self.is_ruled_out(claim, number):
                 continue
             exact = in_common(wanted.looks, self.free[number].looks)
             if exact == 0 and found > late:
@@ -127,7 +135,7 @@ def work(admin, desk, claim):
     both = {"claim_number": claim, "tray_number": tray}
     proof = next((it for it in desk.free[tray].things if it["detail"]), None)
     plan = random.choice(["undone", "closed", "verified", "returned", "returned"]) if proof \
-        else random.choice(["restored", "ruled out", "ruled out"])
+        else random.choice(["restored", "ruled out", "reworded", "reworded"])
     if not proof:
         seen = matches(desk.missing[claim], desk.free[tray])
         admin.call("verifying/rule_out", **both, seen=seen)
@@ -142,15 +150,27 @@ def work(admin, desk, claim):
     elif plan == "closed":
         admin.call("desk/close", number=claim, seen="ready")
         desk.piles[claim] = "finished"
+    elif proof:
+        desk.verified[claim].add(tray)
     else:
-        desk.decided[claim].add(tray)
+        desk.rulings[claim][tray] = desk.accounted_for(claim, tray)
 
     if plan == "verified":
         desk.free[tray] = desk.free[tray].without(proof)
         desk.piles[claim] = "to_collect"
     elif plan == "returned":
         hand_over(admin, desk, claim, tray, proof)
+    elif plan == "reworded":
+        add_line(admin, desk, claim, random.choice(desk.free[tray].things))
     return plan
+
+
+def add_line(admin, desk, claim, thing):
+    """Claims one more thing like this one, which brings its tray back if it has one to spare."""
+    was = desk.reports[claim]
+    now = {**was, "lines": was["lines"] + [{**thing, "id": len(was["lines"])}]}
+    admin.call("desk/correct", number=claim, change={"was": was, "now": now})
+    desk.reports[claim], desk.missing[claim] = now, Pile(now["lines"])
 
 
 def hand_over(admin, desk, claim, tray, proof):
@@ -186,7 +206,9 @@ def check_claim(admin, desk, row):
     assert review["suggested_count"] == len(ranking), claim
     sent = [(tray["number"], tray["accounted_for"]) for tray in review["suggested"]]
     assert sent == ranking[:limit], claim
+    assert review["ruled_out"] == [n for n in desk.rulings[claim] if desk.is_ruled_out(claim, n)]
     for tray in review["suggested"]:
+        assert tray["was_ruled_out"] == (tray["number"] in desk.rulings[claim]), tray
         shown = tray["comparisons"]
         assert ids(it["object"] for it in shown) == ids(desk.free[tray["number"]].things), tray
         paired = [it["line"] for it in shown if it.get("line")]
@@ -202,7 +224,9 @@ def check(admin):
 
     claims = random.sample(list(desk.reports), WORKED_CLAIMS)
     plans = Counter(work(admin, desk, claim) for claim in claims)
-    assert len(plans.keys() - {None}) == 6, f"some kind of work was never done: {plans}"
+    assert len(plans.keys() - {None}) == 7, f"some kind of work was never done: {plans}"
+    assert any(not desk.is_ruled_out(n, tray) for n in claims for tray in desk.rulings[n]), \
+        "no tray came back"
 
     for pile in ["to_match", "to_collect", "finished"]:
         rows = queue_rows(admin, pile)
