@@ -24,6 +24,7 @@ Whoever is asking:
 11. No tray is logged until the airport's time zone has been chosen.
 12. A ruling never hides a match that the tray didn't have when the ruling was made, unless an earlier release saved it without its matches.
 13. Travelers can tell nothing of a ruling, or of a tray's coming back.
+14. A clerk is shown every free companion in a verified tray, also when travelers shared it.
 
 ## Other rules
 - Every time is what the airport's clock showed, wherever the person is now. That goes for the hour that repeats when the clocks go back, too.

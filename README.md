@@ -45,7 +45,8 @@ For any saved data, whenever `review.one` or `queue.page` answers. The claims co
 - A tray is only suggested for an open claim, and never if it was found before the time range, or has been verified for that claim.
 - A ruling keeps a tray out just while it accounts for no more of any kind and color than the ruling covers. One that an earlier release saved covers everything. A suggestion is marked just if it has a ruling.
 - No tray is suggested twice, or below one that accounts for fewer lines. Any other tray that accounts for a line is only left out if the list is full, and all that are on it account for as many.
-- A suggestion's count is the most missing lines that its objects can match in kind and color. It shows all of its objects that are neither returned nor verified as someone's, so no companion is hidden.
+- A suggestion's count is the most missing lines that its objects can match in kind and color.
+- Every tray that's verified for the claim is sent. A suggested or verified tray has all of its objects that are neither returned nor verified for another claim, so no companion is left out, even if travelers shared it.
 - In a suggested or verified tray, no object is set beside two lines, and no line beside two objects. Nothing is offered that has been returned, or is verified for another claim.
 - A claim's count in the queue is that of its first suggestion, or 0 if it has none.
 
@@ -66,7 +67,7 @@ A new route for travelers has to be added to that file by hand. The proof doesn'
 - That a tray which has come back can be verified, and one that's still ruled out can't. src/rulings.tests also compares what's hidden with counting, over random corrections.
 - That each role is refused the routes that aren't for it, and that the running server gives a traveler nothing away by any route. src/access.tests finds the routes by itself.
 - What the proofs of a clerk's replies leave out, and messages and mail.
-- What the handover form ticks to begin with, and which of the traveler's words are quoted beside an object.
+- That the handover form lists each object that it's sent, what it ticks to begin with, and which of the traveler's words are quoted beside an object.
 - Every screen, with out-of-date pages, people acting at once, lost replies and crashes.
 - Size: test/busy_airport.py logs 6,000 trays and 500 claims, and takes up to 200 of those through ruling out, rewording, verifying, returning or closing. It then checks every claim's pile and count in the queue, and its first 20 suggestions, ties included, and the whole ranking of every 25th. With all 500 open the clerks' queue took about 120 ms, and it grows with both numbers, since nothing expires. It took 1 s with 24,000 trays and 2,000 open claims, and 8 s with three times as many, and at 10 s it fails.
 - One account's share: test/greedy_traveler.py saves the largest claims and messages until it's refused, which comes to about 7 MB. The replies that the server keeps for a day, for retries, aren't counted. One account can take those to half of memory, where they stop growing.

@@ -90,25 +90,28 @@ fn compare(lines: [Thing], objects: [Thing], pairs: [Pair]) -> List<Comparison> 
 }
 
 // True of every tray that a clerk is sent for a claim. It has the saved time, offers nothing that's
-// gone or is someone else's, and its count is the number of exact matches that it shows.
+// gone or is someone else's, hides nothing else, and its count is the number of exact matches that
+// it shows.
 pub spec fn is_sound(db: State, claim_number: Int, shown: TrayMatch) -> Bool {
   tray = expected.saved_tray(db, shown.number) else return false
   shown.found == tray.found
     and are_paired_fairly(shown.comparisons, expected.missing_lines(db, claim_number))
     and shown.accounted_for == shown.comparisons.count(it => it.is_exact)
-    and every it in shown.comparisons {
+    and (every it in shown.comparisons {
       tray.objects.has(it.object)
         and expected.is_free_for(db, claim_number, shown.number, it.object.id)
+    })
+    and every object in tray.objects {
+      if expected.is_free_for(db, claim_number, shown.number, object.id) {
+        any it in shown.comparisons { it.object == object }
+      }
     }
 }
 
-// True of a suggestion too. It misses no match, shows each companion, and tells of any ruling.
+// True of a suggestion too. It misses no match, and tells of any ruling.
 pub spec fn is_whole(db: State, claim_number: Int, shown: TrayMatch) -> Bool {
   shown.accounted_for == expected.score(db, claim_number, shown.number)
     and shown.was_ruled_out == (db.ruled_out.row((claim_number, shown.number)) is not none)
-    and every object in expected.free_objects(db, shown.number) {
-      any it in shown.comparisons { it.object == object }
-    }
 }
 
 // No object or line comes twice, and a match is only called exact if its kind and color are.

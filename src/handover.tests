@@ -2,7 +2,7 @@ import calls { Edit }
 import random
 import tasks
 import test_tabs { css }
-import server/scenarios { kill, start }
+import server/scenarios { kill, start, wait }
 import ../share/things { Kind }
 import ./account { joined }
 import ./helpers { file_claim, hired, log_tray, numbered, release_call, thing, verify_call }
@@ -190,6 +190,38 @@ test "a stranger's phone isn't ticked when theirs was verified in another tray" 
   })
 }
 
+test "each traveler who shared a tray is offered its free companion, and not the other's object"
+    with test_tabs {
+  play(() => {
+    wait(2h)
+    cy = hired("cy", :clerk)
+    tray =
+      log_tray(cy, "10:00", [thing(:watch, :gold, "Engraved T.L."), phone, thing(:scarf, :gray)])
+    ann = joined("ann")
+    anns = file_claim(ann, "09:50", "10:10", [thing(:watch, :gold)])
+    bos = file_claim(joined("bo"), "09:50", "10:10", [thing(:phone, :black)])
+    cy.send(verify_call(cy, anns, tray, 1))
+    cy.send(verify_call(cy, bos, tray, 2))
+
+    (first, second) = (cy.open_tab("/desk/{anns}"), cy.open_tab("/desk/{bos}"))
+    expect first.texts(css(".pick strong")) == ["Gold watch", "Gray scarf"]
+    expect second.texts(css(".pick strong")) == ["Black phone", "Gray scarf"]
+    for tab in [first, second] {
+      expect tab.texts(css(".verdict .badge")) == ["Claimed", "Not mentioned"]
+      expect not tab.is_checked("Return Gray scarf")
+    }
+
+    first.click("Return Gray scarf")
+    first.click("Return 2 things")
+    first.click("Record as returned")
+    expect first.texts(css(".receipt strong")) == ["Gold watch", "Gray scarf"]
+    expect ann.open_tab("/claims/{anns}").texts(css(".receipt strong"))
+      == ["Gold watch", "Gray scarf"]
+    second.reload()
+    expect second.texts(css(".pick strong")) == ["Black phone"]
+  })
+}
+
 // There are only four looks, so that most things have a rival.
 fn look_alikes(edit rng: random.Rng) -> List<Thing> {
   var drawn = List<Thing>()
@@ -233,6 +265,41 @@ test "accepting each form as it stands returns what's claimed or verified, and n
       }
 
       expect after.verified.all(it => it.has_handed_over and it.tray.accounted_for == 0)
+    }
+  })
+}
+
+test "a form lists all that's left in its tray, apart from what's verified for others" (seed: u32)
+    with test_tabs {
+  set_time_limit(2m)
+  play(() => {
+    (cy, ann) = (hired("cy", :clerk), joined("ann"))
+    var rng = random.new(seed)
+
+    // Up to three claims share the tray. The one at index i is verified by the object at i.
+    sharing = 1 + rng.below(3)
+    drawn = List.filled(sharing, belt) + look_alikes(edit rng) + [watch]
+    objects = List.filled_by(drawn.size, i => thing(drawn[i].kind, drawn[i].color, "Mark {i}"))
+    tray = log_tray(cy, "07:10", objects)
+    var numbers = List<Int>(), left = List.filled_by(objects.size, i => i)
+    for i in 0..sharing {
+      numbers.push(file_claim(ann, "07:00", "07:30", look_alikes(edit rng) + [belt]))
+      cy.send(verify_call(cy, numbers[i], tray, i + 1))
+    }
+
+    // Each form is read before anything is returned, and after each claim has had its turn.
+    tabs = numbers.map(number => cy.open_tab("/desk/{number}"))
+    for turn in 0..=sharing {
+      for i, tab in tabs {
+        tab.reload()
+        expect tab.texts(css(".pick small")).sorted()
+          == left.filter(at => at == i or at >= sharing).map(at => "Mark {at}")
+      }
+
+      if turn == sharing { break }
+      taken = left.filter(at => at == turn or (at >= sharing and rng.below(3) == 0))
+      cy.send(release_call(cy, numbers[turn], tray, taken.map(at => (at + 1, none))))
+      left.retain(at => not taken.has(at))
     }
   })
 }

@@ -45,12 +45,8 @@ pub data Review {
 
 // `limit` is the most suggestions to send.
 export query one(staff: Staff, db: State, number: Int, limit: Int) -> Review {
-  // A verified tray is paired one to one too, with the lines that are still missing.
-  claim if succeeds {
-    result.missing == expected.missing_lines(db, number)
-      and every it in result.verified { comparing.is_sound(db, number, it.tray) }
-  }
-
+  claim if succeeds { result.missing == expected.missing_lines(db, number) }
+  claim if succeeds { are_verified(db, number, result.verified) }
   claim if succeeds { are_best(db, number, limit, result.suggested) }
 
   // So the first has the count that's in the queue.
@@ -120,24 +116,49 @@ fn verified_trays(
   search: Search,
 ) -> List<VerifiedTray> {
   proved require searching.is_search_for(db, claim_number, search)
-  claim if succeeds {
-    every it in result { comparing.is_sound(db, claim_number, it.tray) }
+  claim if succeeds { are_verified(db, claim_number, result) }
+
+  keys = db.verifications.all().under(claim_number).keys()
+  prove every number: Int {
+    keys.has((claim_number, number)) == (db.verifications.row((claim_number, number)) is not none)
   }
 
-  db.verifications.all().under(claim_number).to_list().map((((_, number), verification)) => {
-    proof = access.tray(db, staff, number).objects
-        .first_where(it => it.id == verification.object_id)
-      else panic("a verified object stays in its tray's record")
+  keys.map(key => verified_tray(db, staff, claim_number, search, key.1))
+}
 
-    VerifiedTray {
-      tray: tray_match(db, staff, claim_number, search, number),
-      proof,
-      method: verification.method,
-      clerk: account.name_of(db, verification.clerk_id),
-      at: verification.at,
-      has_handed_over: db.has_handed_over(claim_number, number),
+fn verified_tray(
+  db: State,
+  staff: Staff,
+  claim_number: Int,
+  search: Search,
+  number: Int,
+) -> VerifiedTray {
+  proved require searching.is_search_for(db, claim_number, search)
+  claim if succeeds {
+    result.tray.number == number and comparing.is_sound(db, claim_number, result.tray)
+  }
+
+  verification = db.verifications.get((claim_number, number)) else panic("its key was just read")
+  proof = access.tray(db, staff, number).objects.first_where(it => it.id == verification.object_id)
+    else panic("a verified object stays in its tray's record")
+
+  VerifiedTray {
+    tray: tray_match(db, staff, claim_number, search, number),
+    proof,
+    method: verification.method,
+    clerk: account.name_of(db, verification.clerk_id),
+    at: verification.at,
+    has_handed_over: db.has_handed_over(claim_number, number),
+  }
+}
+
+// No verified tray is left out, and each is paired one to one and shows all of its free companions.
+spec fn are_verified(db: State, claim_number: Int, sent: [VerifiedTray]) -> Bool {
+  (every it in sent { comparing.is_sound(db, claim_number, it.tray) }) and every number: Int {
+    if db.verifications.row((claim_number, number)) is not none {
+      any it in sent { it.tray.number == number }
     }
-  })
+  }
 }
 
 // What's promised of the suggestions that a clerk is sent.

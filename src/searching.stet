@@ -27,6 +27,12 @@ pub fn candidate(db: State, number: Int, tray: Tray, owner: Int? = none) -> Cand
     }
   }
 
+  claim if owner is some(claim_number) {
+    every it in tray.objects {
+      if expected.is_free_for(db, claim_number, number, it.id) { result.objects.has(it) }
+    }
+  }
+
   claim if expected.saved_tray(db, number) == tray and not has_proof { is_as_saved(db, result) }
 
   var verified = List<Thing>(), free = List<Thing>()
@@ -35,6 +41,14 @@ pub fn candidate(db: State, number: Int, tray: Tray, owner: Int? = none) -> Cand
     invariant if owner is some(claim_number) {
       every it in verified {
         tray.objects.has(it) and expected.is_free_for(db, claim_number, number, it.id)
+      }
+    }
+
+    invariant if owner is some(claim_number) {
+      every it in tray.objects[..at] {
+        if expected.is_free_for(db, claim_number, number, it.id) {
+          verified.has(it) or free.has(it)
+        }
       }
     }
 
