@@ -31,6 +31,12 @@ pub fn check_traveler(user: User) {
   }
 }
 
+// The rules go by who a change is for, and a reply goes to its caller. The server makes each change
+// for whoever called, and with this no proof has to take its word for that.
+pub fn check_own_change(user: User, tx: Tx) {
+  if tx.user_id != user.id { fail calls.forbidden("You can only do that for yourself.") }
+}
+
 // ## Trays
 
 // This is the only way for an export to look inside a tray, and no traveler can have a `Staff`.

@@ -76,6 +76,7 @@ export query one(user: User, db: State, number: Int) -> OwnClaim {
 // Returns the claim's number.
 export mutation file(user: User, now: Now, edit db: State, edit tx: Tx, report: Report) -> Int {
   access.check_traveler(user)
+  access.check_own_change(user, tx)
   if db.claims.count_by(it => it.owner, tx.user_id) >= max_claims {
     fail calls.invalid("An account can file {max_claims} claims. Ask the desk to take this one.")
   }

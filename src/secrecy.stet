@@ -135,8 +135,7 @@ pub fn filing_tells_nothing(
   edit tx: Tx,
   report: Report,
 ) -> ProofOnly<Bool> fails nothing {
-  // The server makes each change for whoever called.
-  proved require look_alike(a, b, user.id) and tx.user_id == user.id
+  proved require look_alike(a, b, user.id)
   claim result
 
   proof same_members_sorted(
