@@ -2,10 +2,12 @@ import test_tabs { css }
 import server/scenarios
 import ./account { joined, signed_in }
 import ./helpers { file_claim, hired, log_tray, numbered, thing }
-import ./main { play_on_new_server }
+import ./main { server_settings }
 import ./trays { TrayDetails }
 
 with scenarios
+
+fn play_on_new_server(scene: fn()) { scenarios.run(main.main, settings: server_settings(), scene) }
 
 test "no tray is logged until an admin has chosen a time zone, and UTC counts" with test_tabs {
   play_on_new_server(() => {

@@ -1,30 +1,29 @@
 // Scenes run the real main on a simulated network, disk and clock.
 import calls { Edit }
 import server/scenarios
-import ./airport { Airport }
 
+import ./airport { Airport }
 import ./account { joined, signed_in }  // so that stet eval has them
 import ./showcase { busy_morning }      // so that stet eval has it
 
-// Runs a scene at an airport that's on UTC.
-pub fn play(scene: fn()) {
-  play_on_new_server(() => {
-    admin = signed_in("admin")
-    saved = admin.send(Server.airport.about())
-    _ = admin.send(Server.airport.set_up(Edit.of(saved, Airport { ..saved, time_zone: "UTC" })))
-    scene()
-  })
-}
-
-// Starts the server and runs a scene. Put any settings that the server needs here, as in "LIMIT=5".
-pub fn play_on_new_server(scene: fn()) {
-  settings: [Str] = [
+// Put any settings that the server needs here, as in "LIMIT=5".
+pub fn server_settings() -> List<Text> {
+  [
     "ADMIN_EMAIL=admin@example.com",
     "ADMIN_PASSWORD=a-password",
     "SMTP={scenarios.mail_relay_address("smtp")}",
     "MAIL_FROM=app@example.com",
     "SITE_URL=https://app.example",
   ]
+}
 
-  scenarios.run(main, settings: settings, scene)
+// Starts the server and runs a scene, at an airport that's on UTC. `stet eval` needs this to be the
+// only function here that does so.
+pub fn play(scene: fn()) {
+  scenarios.run(main, settings: server_settings(), () => {
+    admin = signed_in("admin")
+    saved = admin.send(Server.airport.about())
+    _ = admin.send(Server.airport.set_up(Edit.of(saved, Airport { ..saved, time_zone: "UTC" })))
+    scene()
+  })
 }

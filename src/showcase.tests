@@ -35,7 +35,6 @@ pub fn busy_morning() -> Cast {
   _ = admin.send(Server.airport.set_up(Edit.of(saved, Airport {
     ..saved,
     name: "Harbor International",
-    time_zone: "UTC",
     directions,
   })))
 
