@@ -150,6 +150,7 @@ svg.outline { fill: none; stroke: currentColor; stroke-width: 2; stroke-linecap:
 .match-heading > div { display: grid; gap: 0.3rem }
 .timing { --gap: 0.4rem }
 .score { display: inline-grid; gap: 0.25rem; white-space: nowrap }
+.match-heading .standing { flex: none; justify-items: end }
 .match-heading .score { justify-items: end; font-size: 1.3rem }
 .pips { display: flex; flex-wrap: wrap; gap: 3px; max-width: 7rem }
 .pips i { width: 0.9rem; height: 0.4rem; border-radius: 1rem; background: #7686a055 }

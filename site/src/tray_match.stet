@@ -15,7 +15,7 @@ pub view SuggestedTray(review: Review, tray: TrayMatch) {
 
   <article class="card stack match" aria-label="Tray {tray.number}">
     <TrayHeading review={review} tray={tray}>
-      <div class="row">
+      <div class="standing">
         if tray.was_ruled_out { <span class="badge warning">"Ruled out earlier"</span> }
         <Score count={tray.accounted_for} out_of={review.missing.size}/>
       </div>
