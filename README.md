@@ -43,7 +43,7 @@ These are about changes, so they don't test rows that another release saved.
 ### What a clerk is sent
 For any saved data, whenever `review.one` or `queue.page` answers. The claims compare the reply with src/expected.stet, which works from the saved rows by counting, with no index and no pairing.
 - A tray is only suggested for an open claim, and never if it was found before the time range, or has been verified for that claim.
-- A ruling keeps a tray out just while it accounts for no more of any kind and color than the ruling covers. One that an earlier release saved covers everything. A suggestion is marked just if it has a ruling.
+- A ruling keeps a tray out just while it accounts for no more of any kind and color than the ruling covers. One with no such list, as an earlier release saved them, covers everything. A suggestion is marked just if it has a ruling.
 - No tray is suggested twice, or below one that accounts for fewer lines. Any other tray that accounts for a line is only left out if the list is full, and all that are on it account for as many.
 - A suggestion's count is the most missing lines that its objects can match in kind and color.
 - Every tray that's verified for the claim is sent. A suggested or verified tray has all of its objects that are neither returned nor verified for another claim, so no companion is left out, even if travelers shared it.
@@ -65,6 +65,7 @@ A new route for travelers has to be added to that file by hand. The proof doesn'
 ## What's only tested
 - That the right calls succeed, and what stage a claim is then at. src/model.tests compares the server with a plain model, over random orders of verifying, releasing, ruling out, closing and undoing those.
 - That a tray which has come back can be verified, and one that's still ruled out can't. src/rulings.tests also compares what's hidden with counting, over random corrections.
+- What a search of trays finds, and how an earlier release's rulings and set-up are read.
 - That each role is refused the routes that aren't for it, and that the running server gives a traveler nothing away by any route. src/access.tests finds the routes by itself.
 - What the proofs of a clerk's replies leave out, and messages and mail.
 - That the handover form lists each object that it's sent, what it ticks to begin with, and which of the traveler's words are quoted beside an object.
@@ -86,6 +87,6 @@ Stet's pages are experimental, and `stet doc KNOWN.pages` lists their known bugs
 For a hosting service, run `stet release --verify --target x86_64-linux-gnu` and then `stet deploy docker`, which adds a Dockerfile and out/backup. Ship everything in out/, and give it these settings. `stet doc DEPLOY BACKUPS` has the rest.
 - HOST=0.0.0.0 serves other machines, and PORT is 8080 by default. HOSTS lists the names that people call it by, separated by commas, such as notes.example.com or a router's nas.lan or nas.fritz.box. The server refuses any other, apart from an address or a local name such as localhost.
 - STET_BEHIND_PROXY=https says that a proxy in front of it handles TLS. With no proxy, as on a local network, set it to `none`. Passwords and cookies then travel unencrypted.
-- DATA is the folder that it saves in, which has to be on a disk that lasts. After the first start, set DATA_THERE=1, so that it won't start empty if that disk is missing. Back it up with `out/backup --from FOLDER --to NEW_FOLDER`, and never with cp.
+- DATA is the folder that it saves in, which has to be on a disk that lasts. After the first start, set DATA_THERE=1, so that it won't start empty if that disk is missing. Back it up with `out/backup --from FOLDER --to NEW_FOLDER`, and never with cp. Take one before you upgrade, since an older release may refuse what a newer one has saved.
 - ADMIN_EMAIL and ADMIN_PASSWORD add an admin. Use an address that's yours, since its mail can reset the password. If no admin can sign in, a new address adds another.
 - SMTP is the mail relay's HOST:PORT, and SMTP_LOGIN is user:password@HOST if it needs a login. MAIL_FROM is the sender's address, and SITE_URL is where a mail's links lead.
