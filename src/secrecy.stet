@@ -163,6 +163,7 @@ pub fn correcting_tells_nothing(
 
   in_a = outcome(() => claims.correct(user, now, edit a, number, change))
   in_b = outcome(() => claims.correct(user, now, edit b, number, change))
+  prove identical(in_a, in_b)
   proof_only(identical(in_a, in_b) and look_alike(a, b, user.id))
 }
 
