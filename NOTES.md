@@ -1,13 +1,14 @@
 # Notes
 
 ## Open questions
-There are none.
+- Should a tray still be wanted once its claim has had something from it? As the ticket words it, it is for as long as that claim is open. So to clear the rest, a clerk has to close a claim that's only partly returned.
+- May travelers know the holding period? No screen of theirs shows it, but it's sent to them with the airport's name and directions.
 
 ## Rules that must always hold
 Who may see and do what:
 - A **traveler** files claims, and sees, corrects and withdraws only their own. Anyone can join as one.
 - An **officer** logs, sees and corrects trays, and sees only the number of a claim that an object went to.
-- A **clerk** does what an officer does, sees every claim, verifies objects and records what was returned.
+- A **clerk** does what an officer does, sees every claim, verifies objects, and records what was returned or disposed of.
 - An **admin** does what a clerk does, gives out roles and sets up the airport.
 
 Whoever is asking:
@@ -16,7 +17,7 @@ Whoever is asking:
 3. A tray found before the traveler's time range is never suggested, and can't be verified for that claim.
 4. A tray that accounts for more of a claim is never ranked below one that accounts for less.
 5. No object is released to two claims. The record of a release is never changed or removed.
-6. Nothing leaves a tray until a clerk has verified one distinctive object in it for that claim, and nothing leaves ahead of that object.
+6. Nothing is returned from a tray until a clerk has verified one distinctive object in it for that claim, and nothing is returned ahead of that object.
 7. An object that's verified as one traveler's isn't verified for another, or released to them.
 8. Nobody verifies or releases anything, or rules a tray out, for a claim that they filed as a traveler.
 9. What a verification rested on doesn't change while it stands: the claim, the tray's time and the object.
@@ -25,10 +26,14 @@ Whoever is asking:
 12. A ruling never hides a match that the tray didn't have when the ruling was made, unless an earlier release saved it without its matches.
 13. Travelers can tell nothing of a ruling, or of a tray's coming back.
 14. A clerk is shown every free companion in a verified tray, also when travelers shared it.
+15. An object leaves the desk only once. What's been disposed of is never offered, verified, returned or disposed of again, and its record never changes. Nor do the object and its tray's time, and the tray can't be deleted.
+16. Nothing is disposed of while an open claim wants its tray, or before it's due except to the police.
+17. An ID or passport is only disposed of to the police, and a verified object isn't disposed of at all.
+18. Travelers can tell nothing of a disposal.
 
 ## Other rules
 - Every time is what the airport's clock showed, wherever the person is now. That goes for the hour that repeats when the clocks go back, too.
-- No time zone is chosen in advance, and choosing UTC counts. Until an admin has saved one, Log a tray has no form, and claims go by UTC. An airport that an earlier release saved has one if anything in its set-up was changed.
+- No time zone is chosen in advance, and choosing UTC counts. Until an admin has saved one, Log a tray has no form, and claims and disposals go by UTC. An airport that an earlier release saved has one if anything in its set-up was changed.
 - A tray can't be found in the future, and a claim's time range can't begin in the future.
 - An object is distinctive if the staff recorded a detail for it that only its owner would know. If nothing in a tray is, a clerk inspects it and records a detail first.
 - A tray that's logged as found just now gets the time when it's saved. Changing the airport's time zone doesn't change saved times.
@@ -36,7 +41,7 @@ Whoever is asking:
 - A tray accounts for a line only if an object has the same kind and color. The same kind in another color is pointed out, and the clerk may count it as that line when returning it.
 - A tray is late if it was found over an hour after the time range. One with only other colors is suggested last, and not at all if it's late. There's no limit on how late any other may be.
 - Ties go to the tray that isn't late, then to more matches in other colors, then to the traveler's lane, then to the earlier tray.
-- Ranking counts only the lines that are still missing, and the objects that are neither returned nor verified as someone's.
+- Ranking counts only the lines that are still missing, and the objects that are not returned, disposed of or verified as someone's.
 - Only clerks are told of companions.
 - Beside an object, a clerk is shown what the traveler wrote of every missing thing of its kind.
 - A clerk may verify any distinctive object in a suggested tray, even a companion. A shared tray can be verified for several claims, each by a different object.
@@ -55,4 +60,11 @@ Whoever is asking:
 - A traveler is mailed when a tray is verified, when that's undone, when the desk writes, and when it closes the claim. The mail describes nothing.
 - A tray or a claim has up to 20 objects. An account can have 3 open claims and 30 in all, and each side can write 50 messages on one.
 - In a search of trays, each typed word matches only where no digit or Latin letter comes just before it, so the start of a word is enough. In a search of claims, it matches anywhere.
-- Nothing expires. Trays and claims stay until someone deals with them.
+- An admin sets the holding period, from 1 to 365 days. It starts at 30, and a change applies to every tray. A tray is due once that many whole days have passed after the day it was found.
+- Nothing expires, and being due changes nothing by itself. Trays and claims stay until someone deals with them.
+- An open claim wants a tray that's verified for it, or that's suggested for it and isn't late, even with only other colors.
+- A disposal is to Police, Donated or Destroyed, with a reference of up to 100 characters or none. It has to be confirmed, and either all that's ticked goes or none does. All staff see its record on the tray's page.
+- If an object has changed since it was ticked, or on To clear what's left in a ticked tray has, nothing is saved. The refusal names each, and the clerk can look and press again.
+- In Trays, what's been disposed of is struck out, and a search still finds it. A tray with nothing left and something disposed of is "Cleared". Its other statuses go by returns alone.
+- To clear lists the due trays that still hold something, even a verified object, earliest found first and then by number. Turning its page drops the ticks.
+- "No longer here" shows clerks, on an open claim, each disposed object of the same kind as a missing line, whose tray was found neither before the time range nor late. The earliest found is first. Colors and rulings don't affect it, and it counts toward no ranking.
