@@ -3,6 +3,9 @@ import time
 
 pub type Lane = Int where 1 <= it <= 99, "Enter a lane from 1 to 99."
 
+// How long things are kept.
+pub type HoldingDays = Int where 1 <= it <= 365, "Enter from 1 to 365 days."
+
 // What the airport's clock showed. A traveler may be filing from the other side of the world, so no
 // time is ever converted to the reader's zone.
 pub data ClockTime { date: time.Date, time: time.TimeOfDay }

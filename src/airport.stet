@@ -1,15 +1,16 @@
-// The airport's name, its clock, and where its desk is.
+// The airport's name, its clock, where its desk is, and how long it keeps things.
 import calls { Edit }
 import tzdata
 import server/backend { Now, Staff, User }
-import ../share/checkpoint { ClockTime }
+import ../share/checkpoint { ClockTime, HoldingDays }
 import ./access
 import ./state { Message, Name, State }
 
-pub data Airport { name: Name, time_zone: Text?, directions: Message }
+pub data Airport { name: Name, time_zone: Text?, directions: Message, holding_days: HoldingDays }
 
 fn shown(saved: state.Airport) -> Airport {
-  Airport { name: saved.name, time_zone: saved.time_zone, directions: saved.directions }
+  state.Airport { name, time_zone, directions, holding_days } = saved
+  Airport { name, time_zone, directions, holding_days }
 }
 
 // Claims can be filed before a zone is chosen, and go by UTC until then.
@@ -43,10 +44,10 @@ export query time_zones(_staff: Staff) -> List<Text> { tzdata.names() }
 
 export mutation set_up(staff: Staff, edit db: State, change: Edit<Airport>) -> Airport {
   access.check_admin(staff)
-  Airport { name, time_zone, directions } = change.over(shown(db.airport))
+  Airport { name, time_zone, directions, holding_days } = change.over(shown(db.airport))
   is_known = time_zone is some(chosen) and tzdata.load(chosen) is not none
   if not is_known { fail calls.invalid("Choose a time zone from the list.") }
 
-  db.airport = state.Airport { name, time_zone, directions }
+  db.airport = state.Airport { name, time_zone, directions, holding_days }
   shown(db.airport)
 }

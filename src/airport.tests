@@ -74,3 +74,22 @@ test "a traveler can file a claim before the airport is set up" {
     expect file_claim(joined("ann"), "07:00", "07:30", [thing(:belt, :black)]) == 1001
   })
 }
+
+test "an admin sets how long things are kept, from 1 to 365 days" with test_tabs {
+  play_on_new_server(() => {
+    (admin, cy) = (signed_in("admin"), hired("cy", :clerk))
+    tab = admin.open_tab("/airport")
+    expect tab.value("Days to keep things") == "30"
+    tab.type("Time zone", "UTC")
+    for (typed, kept) in [("0", 30), ("366", 30), ("1", 1), ("365", 365)] {
+      tab.type("Days to keep things", typed)
+      tab.click("Save")
+      expect tab.is_visible("Enter from 1 to 365 days.") == (kept == 30)
+      expect admin.send(Server.airport.about()).holding_days == kept
+    }
+
+    saved = cy.send(Server.airport.about())
+    shortening = Server.airport.set_up(Edit.of(saved, Airport { ..saved, holding_days: 29 }))
+    expect cy.send(shortening) fails e and e.kind is :forbidden
+  })
+}

@@ -4,7 +4,7 @@ import server/members
 import server/private_rows { Private }
 import server/saved_state
 import server/store
-import ../share/checkpoint { ClockTime, Lane }
+import ../share/checkpoint { ClockTime, HoldingDays, Lane }
 import ../share/reports { Method, Report }
 import ../share/things { Color, Kind, Look, Things }
 import ./expected
@@ -22,6 +22,7 @@ pub data Airport {
   name: Name = "Security checkpoint",
   time_zone: Text? = none,  // until an admin has chosen one
   directions: Message = "Come to the lost property desk at the security checkpoint.",
+  holding_days: HoldingDays = 30,
 }
 
 pub Airport is store.Row {

@@ -97,6 +97,13 @@ test "an airport that an earlier release saved has a time zone if it had been se
     == Airport { time_zone: "Asia/Tokyo" }
 }
 
+// The store reads a field that wasn't saved as its default, and `stet check` keeps that from
+// changing.
+test "an airport that an earlier release saved keeps things for 30 days" {
+  expect Airport {}.holding_days == 30
+  expect Airport.upgrade(AirportV1 { name: "Tiree" }).holding_days == 30
+}
+
 test "only an admin can set someone else's name" {
   expect is_allowed("ann", :traveler, current => current.names.put("ann", "Ann"))
   expect not is_allowed("cy", :clerk, current => current.names.put("ann", "Ann"))

@@ -44,6 +44,17 @@ view AirportScreen() at "/airport" in Shell {
       </label>
       <small class="muted">"A traveler is shown this once their things are found."</small>
     </div>
+    <div>
+      <Field
+        label="Days to keep things"
+        inputmode="numeric"
+        value={edit @draft.holding_days}
+        required
+      />
+      <small class="muted">
+        "A tray is due to be cleared after this many whole days. A change applies to every tray."
+      </small>
+    </div>
     <footer><button class="primary">"Save"</button></footer>
   </form>
 }
