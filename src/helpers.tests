@@ -1,10 +1,13 @@
 // What the scenes share. A scene starts on Monday 2027-03-01, just after 09:00 UTC.
 import calls { ExportCall, Seen }
+import test_tabs { css }
 import time
-import server/scenarios { TestClient }
+import server/scenarios { move_clock, TestClient }
 import ../share/checkpoint { ClockTime, Lane }
 import ../share/reports { Period, Report }
 import ../share/things { Color, Detail, Kind, matches, Thing, Things }
+import ./account { signed_in }
+import ./airport
 import ./handover { Pick }
 import ./people { invited }
 import ./review
@@ -37,6 +40,12 @@ pub fn clock_time(text: Str) -> ClockTime {
     date: time.Date.parse(date) else panic("that's not a date"),
     time: time.TimeOfDay.parse(of_day) else panic("that's not a time"),
   }
+}
+
+// Sets the airport's clock forward. Anyone who had signed in may have to do so again.
+pub fn skip_to(text: Str) {
+  current = signed_in("admin").send(Server.airport.time_now())
+  move_clock(clock_time(text).reading() - current.reading())
 }
 
 pub fn log_tray(officer: TestClient, found: Str, objects: [Thing], lane: Lane = 1) -> Int {
@@ -89,4 +98,17 @@ pub fn release_call(
   objects = clerk.send(Server.trays.one(tray)).details.objects
   picks = ids.map(((object_id, line_id)) => Pick { object: objects[object_id - 1], line_id })
   Server.handover.release(claim_number, tray, picks)
+}
+
+// Each row of To clear, as in "Tray 2: Black belt, Green hat, Claim 1001".
+pub fn to_clear_rows(clerk: TestClient) -> List<Text> {
+  tab = clerk.open_tab("/to-clear")
+  var rows = tab.texts(css(".tray-link"))
+  for i, edit row in rows {
+    parts = tab.texts(css("tbody tr:nth-child({i + 1}) :is(.thing-chip, .wanted a)"))
+    row.add(": {parts.join(", ")}")
+  }
+
+  tab.close()
+  rows
 }

@@ -21,12 +21,16 @@ pub fn is_too_early(found: Moment, period: Period) -> Bool {
   found < period.start().reading()
 }
 
+pub fn is_late(found: Moment, period: Period) -> Bool {
+  found > period.end().reading() + usual_delay
+}
+
 pub fn compare(search: Search, tray: Candidate) -> Fit {
   Fit {
     number: tray.number,
     found: tray.found,
     pairs: pair_up(search.lines, tray.objects),
-    is_late: tray.found > search.period.end().reading() + usual_delay,
+    is_late: is_late(tray.found, search.period),
     is_other_lane: search.lane is some(lane) and lane != tray.lane,
   }
 }

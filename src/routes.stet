@@ -14,6 +14,7 @@ import ./queue
 import ./reset
 import ./review
 import ./state { database }
+import ./to_clear
 import ./tray_list
 import ./trays
 import ./verifying
@@ -36,6 +37,7 @@ pub fn add(edit router: backend.Router) {
   queue.add_routes(edit router)
   reset.add_routes(edit router)
   review.add_routes(edit router)
+  to_clear.add_routes(edit router)
   tray_list.add_routes(edit router)
   trays.add_routes(edit router)
   verifying.add_routes(edit router)

@@ -1,12 +1,13 @@
 // What the server saves. Rows are held in memory, and each change is synced to a log on disk before
 // the reply is sent. rules.stet has what every change has to obey.
+import time
 import server/members
 import server/private_rows { Private }
 import server/saved_state
 import server/store
 import ../share/checkpoint { ClockTime, HoldingDays, Lane }
 import ../share/reports { Method, Report }
-import ../share/things { Color, Kind, Look, Things }
+import ../share/things { Color, Kind, Look, Thing, Things }
 import ./expected
 import ./roles { Role }
 import ./rules
@@ -33,6 +34,11 @@ pub Airport is store.Row {
     time_zone: Text? = if old == AirportV1 {} { none } else { old.time_zone }
     Airport { name: old.name, time_zone, directions: old.directions }
   }
+}
+
+// The day that a tray was found isn't one of the whole days that it's kept.
+pub fn Airport.is_due(self, found: time.Date, today: time.Date) -> Bool {
+  Int(today.day_number()) - found.day_number() > @holding_days
 }
 
 data AirportV1 {
@@ -184,6 +190,11 @@ pub fn State.is_free(self, tray_number: Int, object_id: Int) -> Bool {
   claim result == expected.is_free(self, tray_number, object_id)
 
   @belongs_to(tray_number, object_id) is none
+}
+
+// What's still on the shelf. That includes an object that's verified and waiting to be collected.
+pub fn State.left_in(self, number: Int, tray: Tray) -> List<Thing> {
+  tray.objects.filter(object => not @releases.has((number, object.id)))
 }
 
 pub fn State.is_line_satisfied(self, claim_number: Int, line_id: Int) -> Bool {

@@ -14,6 +14,7 @@ import ./people_screen
 import ./queue_screen
 import ./reset_screens
 import ./review_screen
+import ./to_clear_screen
 import ./tray_screens
 import ./trays_screen
 import ./walk_in_screens

@@ -80,6 +80,9 @@ view Navigation(role: Role) {
       <NavLink to="/trays/new" icon={icons.plus} label="Log a tray"/>
       <NavLink to="/trays" icon={icons.layers} label="Trays"/>
     }
+    if role is :clerk | :admin {
+      <NavLink to="/to-clear" icon={icons.archive_x} label="To clear"/>
+    }
     if role is :admin {
       <NavLink to="/people" icon={icons.users} label="People"/>
       <NavLink to="/airport" icon={icons.plane} label="Airport"/>
