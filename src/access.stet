@@ -19,6 +19,9 @@ pub fn clerk(staff: Staff) -> Clerk {
   clerk_with(staff.id, staff.role)
 }
 
+// The clerk who is making this change. It goes by the Tx, since that's who the rules are about.
+pub fn acting_clerk(tx: Tx) -> Clerk { clerk_with(tx.user_id, tx.role) }
+
 fn clerk_with(id: Str, rank: Int) -> Clerk {
   if rank < Role.clerk.rank() { fail calls.forbidden("Only a clerk can do that.") }
   Clerk { id }
@@ -86,10 +89,9 @@ pub fn may_decide(db: State, at_desk: Clerk, number: Int) -> Bool {
   db.claims.get(number)?.owner != at_desk.id
 }
 
-// A claim that the clerk who is making this change may verify, or release things to. It goes by the
-// Tx, since that's who the rules are about.
+// A claim that the clerk who is making this change may verify, or release things to.
 pub fn claim_to_decide(db: State, tx: Tx, number: Int) -> Claim {
-  at_desk = clerk_with(tx.user_id, tx.role)
+  at_desk = acting_clerk(tx)
   if not may_decide(db, at_desk, number) {
     fail calls.forbidden("Another clerk has to handle your own claim.")
   }

@@ -7,8 +7,8 @@ import ./account { joined, signed_in }
 import ./claims
 import ./desk { WalkIn }
 import ./helpers {
-  clock_time, file_claim, hired, log_tray, numbered, release_call, report, rule_out_call, thing,
-  verify_call,
+  clock_time, dispose_call, file_claim, hired, log_tray, numbered, release_call, report,
+  rule_out_call, thing, verify_call,
 }
 import ./main { play }
 import ./people { invited }
@@ -205,6 +205,7 @@ fn set_up_users(name: Str) -> Customer {
   clerk.send(Server.verifying.undo(number, tray, 1))
   clerk.send(verify_call(clerk, number, tray, 1))
   clerk.send(release_call(clerk, number, tray, [(1, none), (2, none)]))
+  clerk.send(dispose_call(clerk, log_tray(officer, "06:00", [thing(:hat, :red)]), [1], :police))
   walk_in = WalkIn { traveler: "A walk-in", report: report("07:30", "08:00", [thing(:hat, :red)]) }
   unchanged = Edit.of(walk_in.report, walk_in.report)
   _ = clerk.send(Server.desk.correct(clerk.send(Server.desk.take_claim(walk_in)), unchanged))

@@ -26,20 +26,26 @@ pub spec fn missing_lines(db: State, claim_number: Int) -> [Thing] {
   saved.report.lines.filter(line => is_missing(db, claim_number, line.id))
 }
 
+// It has been neither returned nor disposed of.
+pub spec fn is_here(db: State, tray_number: Int, object_id: Int) -> Bool {
+  db.releases.row((tray_number, object_id)) is none
+    and db.disposals.row((tray_number, object_id)) is none
+}
+
 pub spec fn is_free(db: State, tray_number: Int, object_id: Int) -> Bool {
-  db.releases.row((tray_number, object_id)) is none and every claim_number: Int {
+  is_here(db, tray_number, object_id) and every claim_number: Int {
     db.verifications.row((claim_number, tray_number))?.object_id != object_id
   }
 }
 
-// It hasn't been returned, and isn't verified for any other claim.
+// It's still here, and isn't verified for any other claim.
 pub spec fn is_free_for(db: State, claim_number: Int, tray_number: Int, object_id: Int) -> Bool {
-  db.releases.row((tray_number, object_id)) is none and every other: Int {
+  is_here(db, tray_number, object_id) and every other: Int {
     other == claim_number or db.verifications.row((other, tray_number))?.object_id != object_id
   }
 }
 
-// The objects that are neither returned nor verified as someone's.
+// The objects that are still here, and aren't verified as someone's.
 pub spec fn free_objects(db: State, tray_number: Int) -> [Thing] {
   tray = saved_tray(db, tray_number) else return []
   tray.objects.filter(object => is_free(db, tray_number, object.id))

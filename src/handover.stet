@@ -85,6 +85,10 @@ fn check_object(db: State, claim_number: Int, tray_number: Int, tray: Tray, obje
     )
   }
 
+  if db.disposals.has((tray_number, object.id)) {
+    fail calls.invalid("{object.name()} has been disposed of.")
+  }
+
   if db.verified_for(tray_number, object.id) is some(other) and other != claim_number {
     fail calls.invalid("{object.name()} has been verified for claim {other}.")
   }

@@ -4,10 +4,12 @@ import test_tabs { css }
 import time
 import server/scenarios { move_clock, TestClient }
 import ../share/checkpoint { ClockTime, Lane }
+import ../share/destinations { Destination, Dispatch, Reference }
 import ../share/reports { Period, Report }
 import ../share/things { Color, Detail, Kind, matches, Thing, Things }
-import ./account { signed_in }
+import ./account { joined, signed_in }
 import ./airport
+import ./disposing { Lot }
 import ./handover { Pick }
 import ./people { invited }
 import ./review
@@ -98,6 +100,32 @@ pub fn release_call(
   objects = clerk.send(Server.trays.one(tray)).details.objects
   picks = ids.map(((object_id, line_id)) => Pick { object: objects[object_id - 1], line_id })
   Server.handover.release(claim_number, tray, picks)
+}
+
+// ## Clearing the shelves
+
+// By then, the trays that were found on March 1 are due.
+pub fn clerk_in_april() -> TestClient {
+  skip_to("2027-04-01 09:00")
+  hired("cy", :clerk)
+}
+
+// A new traveler's claim, for around 10:00 on March 1.
+pub fn claim_for(name: Str, lines: [Thing]) -> Int {
+  file_claim(joined(name), "09:50", "10:10", lines)
+}
+
+// The call that disposes of objects as `clerk` sees them now.
+pub fn dispose_call(
+  clerk: TestClient,
+  tray: Int,
+  ids: [Int],
+  destination: Destination,
+  reference: Reference = "",
+) -> ExportCall<()> {
+  objects = clerk.send(Server.trays.one(tray)).details.objects
+  lot = Lot { tray_number: tray, objects: ids.map(id => objects[id - 1]) }
+  Server.disposing.dispose(lot, Dispatch { destination, reference })
 }
 
 // Each row of To clear, as in "Tray 2: Black belt, Green hat, Claim 1001".

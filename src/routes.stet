@@ -7,6 +7,7 @@ import ./airport
 import ./claims
 import ./conversation
 import ./desk
+import ./disposing
 import ./handover
 import ./notices
 import ./people
@@ -32,6 +33,7 @@ pub fn add(edit router: backend.Router) {
   claims.add_routes(edit router)
   conversation.add_routes(edit router)
   desk.add_routes(edit router)
+  disposing.add_routes(edit router)
   handover.add_routes(edit router)
   people.add_routes(edit router)
   queue.add_routes(edit router)

@@ -15,8 +15,9 @@ pub fn search_for(db: State, number: Int, saved: Claim) -> Search {
   Search { period: saved.report.period, lane: saved.report.lane, lines }
 }
 
-// Has the objects that nobody is known to own. If the tray is verified for the claim numbered
-// `owner`, that object comes before them, so that it gets its line ahead of any that looks like it.
+// Has the objects that are still here, and that nobody is known to own. If the tray is verified for
+// the claim numbered `owner`, that object comes before them, so that it gets its line ahead of any
+// that looks like it.
 pub fn candidate(db: State, number: Int, tray: Tray, owner: Int? = none) -> Candidate {
   spec has_proof =
     owner is some(claim_number) and db.verifications.row((claim_number, number)) is not none
@@ -58,7 +59,7 @@ pub fn candidate(db: State, number: Int, tray: Tray, owner: Int? = none) -> Cand
       any i in 0..at { tray.objects[i].id == it.id }
     }
 
-    if db.releases.has((number, object.id)) { continue }
+    if db.is_gone(number, object.id) { continue }
     match db.verified_for(number, object.id) {
       none => free.push(object)
       some(claim_number) => if claim_number == owner { verified.push(object) }
@@ -222,7 +223,7 @@ pub spec fn is_search_for(db: State, number: Int, search: Search) -> Bool {
     and search.lines.all_distinct(it => it.id)
 }
 
-// It has its tray's time, and just the objects that nobody is known to own.
+// It has its tray's time, and just the objects that are free.
 spec fn is_as_saved(db: State, it: Candidate) -> Bool {
   expected.saved_tray(db, it.number) is some(tray)
     and it.found == tray.found.date.at(tray.found.time)

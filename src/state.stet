@@ -6,6 +6,7 @@ import server/private_rows { Private }
 import server/saved_state
 import server/store
 import ../share/checkpoint { ClockTime, HoldingDays, Lane }
+import ../share/destinations { Destination, Reference }
 import ../share/reports { Method, Report }
 import ../share/things { Color, Kind, Look, Thing, Things }
 import ./expected
@@ -147,6 +148,9 @@ pub ReleaseIndexes is store.Indexes<(Int, Int), Release> {
   }
 }
 
+// An object that left the desk unclaimed. It stays in its tray's record, which says what it was.
+pub data Disposal { destination: Destination, reference: Reference, clerk_id: Text, at: ClockTime }
+
 pub type State {
   pub airport: Airport = Airport {},
 
@@ -170,6 +174,9 @@ pub type State {
 
   // By tray and object, so an object has at most one.
   pub releases: store.Table<(Int, Int), Release, store.InMemory, ReleaseIndexes> = store.Table(),
+
+  // By tray and object too.
+  pub disposals: store.Table<(Int, Int), Disposal> = store.Table(),
 }
 
 pub State is store.Tables
@@ -189,12 +196,17 @@ pub fn State.belongs_to(self, tray_number: Int, object_id: Int) -> Int? {
 pub fn State.is_free(self, tray_number: Int, object_id: Int) -> Bool {
   claim result == expected.is_free(self, tray_number, object_id)
 
-  @belongs_to(tray_number, object_id) is none
+  @belongs_to(tray_number, object_id) is none and not @disposals.has((tray_number, object_id))
+}
+
+// Whether an object has been returned or disposed of.
+pub fn State.is_gone(self, tray_number: Int, object_id: Int) -> Bool {
+  @releases.has((tray_number, object_id)) or @disposals.has((tray_number, object_id))
 }
 
 // What's still on the shelf. That includes an object that's verified and waiting to be collected.
 pub fn State.left_in(self, number: Int, tray: Tray) -> List<Thing> {
-  tray.objects.filter(object => not @releases.has((number, object.id)))
+  tray.objects.filter(object => not @is_gone(number, object.id))
 }
 
 pub fn State.is_line_satisfied(self, claim_number: Int, line_id: Int) -> Bool {
@@ -215,6 +227,8 @@ pub fn State.has_handed_over(self, claim_number: Int, tray_number: Int) -> Bool 
 pub fn State.is_tray_verified(self, number: Int) -> Bool {
   @verifications.count_by(it => it.tray, number) > 0
 }
+
+pub fn State.has_disposals(self, number: Int) -> Bool { @disposals.count_under(number) > 0 }
 
 pub fn State.is_claim_verified(self, number: Int) -> Bool { @verifications.count_under(number) > 0 }
 
@@ -254,6 +268,7 @@ pub State is saved_state.Stored {
       verifications: _,
       ruled_out: _,
       releases: _,
+      disposals: _,
     } = after
 
     admin_sets_up = tx.keeps_rule(

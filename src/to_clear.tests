@@ -1,13 +1,13 @@
 import calls { Edit, Seen }
 import test_tabs { css }
 import extra/data_table { Query }
-import server/scenarios { TestClient }
+import server/scenarios
 import ./account { joined, signed_in }
 import ./airport { Airport }
 import ./desk
 import ./helpers {
-  file_claim, hired, log_tray, release_call, rule_out_call, skip_to, thing, to_clear_rows,
-  verify_call,
+  claim_for, clerk_in_april, hired, log_tray, release_call, rule_out_call, skip_to, thing,
+  to_clear_rows, verify_call,
 }
 import ./main { play }
 
@@ -16,14 +16,6 @@ with scenarios, test_tabs
 const belt = thing(:belt, :black)
 const hat = thing(:hat, :green)
 const watch = thing(:watch, :gold, "Engraved T.L.")
-
-// Unless a scene says otherwise, it's a month after the trays were found.
-fn clerk_in_april() -> TestClient {
-  skip_to("2027-04-01 09:00")
-  hired("cy", :clerk)
-}
-
-fn claim_for(name: Str, lines: [Thing]) -> Int { file_claim(joined(name), "09:50", "10:10", lines) }
 
 fn change_airport(change: fn(edit Airport)) {
   admin = signed_in("admin")

@@ -70,6 +70,7 @@ export mutation correct(
   found_at = if found == saved.found { saved.found } else { time_found(db, found, now) }
   corrected = Tray { ..saved, lane, found: found_at, shelf, objects }
   if db.is_tray_verified(number) { check_keeps_evidence(db, number, saved, corrected) }
+  if db.has_disposals(number) { check_keeps_disposed(db, number, saved, corrected) }
   db.trays.put(number, Private(desk_owner, corrected))
   details_of(corrected)
 }
@@ -87,12 +88,28 @@ fn check_keeps_evidence(db: State, number: Int, saved: Tray, corrected: Tray) {
   }
 }
 
+fn check_keeps_disposed(db: State, number: Int, saved: Tray, corrected: Tray) {
+  if corrected.found != saved.found {
+    fail calls.invalid("Things in this tray have been disposed of, so its time can't be changed.")
+  }
+
+  for object in saved.objects {
+    if db.disposals.has((number, object.id)) and not corrected.objects.has(object) {
+      fail calls.invalid("{object.name()} has been disposed of, so it can't be changed.")
+    }
+  }
+}
+
 export mutation delete(staff: Staff, edit db: State, number: Int, seen: Seen<TrayDetails>) {
   claim secrecy.no_traveler_can_tell(old db, db)
 
   seen.check_unchanged(details_of(access.tray(db, staff, number)))
   if db.is_tray_verified(number) {
     fail calls.invalid("This tray has been verified for a claim, so it can't be deleted.")
+  }
+
+  if db.has_disposals(number) {
+    fail calls.invalid("Things in this tray have been disposed of, so it can't be deleted.")
   }
 
   db.trays.remove(number)

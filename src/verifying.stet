@@ -70,6 +70,10 @@ fn check_can_prove(db: State, claim_number: Int, tray_number: Int, object: Thing
     fail calls.invalid("That object has been returned, to claim {release.claim_number}.")
   }
 
+  if db.disposals.has((tray_number, object.id)) {
+    fail calls.invalid("That object has been disposed of.")
+  }
+
   if db.verified_for(tray_number, object.id) is some(other) {
     fail calls.invalid("That object has been verified for claim {other}.")
   }
