@@ -197,6 +197,56 @@ pub fn lines_take_one_object(before: State, after: State) -> Bool {
   })
 }
 
+// ## Disposing
+
+pub fn clerks_dispose(before: State, after: State, tx: Tx) -> Bool {
+  after.disposals.all_changes(before.disposals, (_, _, new_row) => {
+    is_clerk(tx) and new_row?.clerk_id == tx.user_id
+  })
+}
+
+pub fn disposals_are_final(before: State, after: State) -> Bool {
+  after.disposals.all_old_rows(before.disposals, _ => false)
+}
+
+pub fn objects_leave_once(before: State, after: State) -> Bool {
+  after.disposals.all_changes(
+    before.disposals,
+    (key, _, _) => after.belongs_to(key.0, key.1) is none,
+  )
+    and after.releases.all_changes(before.releases, (key, _, _) => not after.disposals.has(key))
+    and after.verifications.all_changes(before.verifications, (key, _, new_row) => {
+      object_id = new_row?.object_id else return true
+      not after.disposals.has((key.1, object_id))
+    })
+}
+
+pub fn disposals_are_allowed(before: State, after: State) -> Bool {
+  after.disposals.all_changes(before.disposals, (key, _, new_row) => {
+    disposal = new_row else return true
+    stored = before.trays.get(key.0) else return false
+    tray = inside(stored)
+    days_between = Int(disposal.at.date.day_number()) - tray.found.date.day_number() - 1
+    tray.objects.any(object => {
+      object.id == key.1
+        and (disposal.destination is :police
+          or (days_between >= before.airport.holding_days and object.kind is not :document))
+    })
+  })
+}
+
+// A disposal's record doesn't say what the object was, or when it was found.
+pub fn disposed_objects_stay(before: State, after: State) -> Bool {
+  after.trays.all_changes(before.trays, (number, old_row, new_row) => {
+    was = old_row else return true
+    if not after.has_disposals(number) { return true }
+    now = new_row else return false
+    inside(now).found == inside(was).found and inside(was).objects.all(object => {
+      not after.disposals.has((number, object.id)) or inside(now).objects.has(object)
+    })
+  })
+}
+
 // ## Claims that have ended
 
 // This tests both sides of the change, so it can't end or reopen a claim and also give it

@@ -350,7 +350,7 @@ pub State is saved_state.Stored {
     proved require releases_are_verified
 
     verified_objects_go_first = tx.keeps_rule(
-      "nothing leaves a tray ahead of the object that it was verified by",
+      "nothing is returned ahead of the object that it was verified by",
       rules.verified_objects_go_first(before, after),
     )
     proved require verified_objects_go_first
@@ -378,5 +378,35 @@ pub State is saved_state.Stored {
       rules.ended_claims_hold_nothing(before, after),
     )
     proved require ended_claims_hold_nothing
+
+    clerks_dispose = tx.keeps_rule(
+      "only a clerk disposes of things, and in their own name",
+      rules.clerks_dispose(before, after, tx),
+    )
+    proved require clerks_dispose
+
+    disposals_are_final = tx.keeps_rule(
+      "the record of a disposal never changes",
+      rules.disposals_are_final(before, after),
+    )
+    proved require disposals_are_final
+
+    objects_leave_once = tx.keeps_rule(
+      "no object is both disposed of, and verified or returned",
+      rules.objects_leave_once(before, after),
+    )
+    proved require objects_leave_once
+
+    disposals_are_allowed = tx.keeps_rule(
+      "a disposal is of an object in the tray, and to the police if it's an ID or isn't due",
+      rules.disposals_are_allowed(before, after),
+    )
+    proved require disposals_are_allowed
+
+    disposed_objects_stay = tx.keeps_rule(
+      "a tray keeps its time, and the objects that have been disposed of",
+      rules.disposed_objects_stay(before, after),
+    )
+    proved require disposed_objects_stay
   }
 }

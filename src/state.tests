@@ -261,10 +261,10 @@ test "a release is from a verified tray, and not of another's verified object" {
   }) == "a release is from a verified tray, and not of another's verified object"
 }
 
-test "nothing leaves a tray ahead of the object that it was verified by" {
+test "nothing is returned ahead of the object that it was verified by" {
   expect broken_rule(sample_state(), "cy", :clerk, current => {
     put_release(edit current, 1001, (1, 2), 2)
-  }) == "nothing leaves a tray ahead of the object that it was verified by"
+  }) == "nothing is returned ahead of the object that it was verified by"
 
   expect is_allowed("cy", :clerk, current => {
     put_release(edit current, 1001, (1, 2), 2)
@@ -337,4 +337,103 @@ test "ending a claim frees each tray that nothing was collected from" {
     current.verifications.remove((1001, 1))
     set_status(edit current, 1001, status)
   })
+}
+
+// Unless it says otherwise, it's the first moment at which the sample's trays are due.
+fn put_disposal(
+  edit current: State,
+  key: (Int, Int),
+  destination: Destination = :donated,
+  at: Str = "2027-04-01 00:00",
+) {
+  current.disposals.put(key, Disposal {
+    destination,
+    reference: "",
+    clerk_id: "cy",
+    at: clock_time(at),
+  })
+}
+
+// The sample, after tray 2's phone has been donated.
+fn with_disposal() -> State {
+  var sample = sample_state()
+  put_disposal(edit sample, (2, 1))
+  sample
+}
+
+test "only a clerk disposes of things, and in their own name" {
+  expect is_allowed("cy", :clerk, current => put_disposal(edit current, (3, 1)))
+  expect not is_allowed("cy", :officer, current => put_disposal(edit current, (3, 1)))
+  expect not is_allowed("di", :clerk, current => put_disposal(edit current, (3, 1)))
+}
+
+test "the record of a disposal never changes" {
+  expect broken_rule(
+    with_disposal(),
+    "cy",
+    :admin,
+    current => put_disposal(edit current, (2, 1), :police),
+  ) == "the record of a disposal never changes"
+  expect broken_rule(with_disposal(), "cy", :admin, current => current.disposals.remove((2, 1)))
+    is not none
+}
+
+test "no object is both disposed of, and verified or returned" {
+  rule = "no object is both disposed of, and verified or returned"
+  var before = with_disposal()
+  put_release(edit before, 1001, (5, 1), none)
+  put_disposal(edit before, (1, 2))
+  for key in [(1, 1), (5, 1)] {
+    expect broken_rule(before, "cy", :clerk, current => put_disposal(edit current, key)) == rule
+  }
+
+  expect broken_rule(before, "cy", :clerk, current => put_verification(edit current, 1004, 2, 1))
+    == rule
+  expect broken_rule(before, "cy", :clerk, current => {
+    put_release(edit current, 1001, (1, 1), none)
+    put_release(edit current, 1001, (1, 2), none)
+  }) == rule
+}
+
+test "a disposal is of an object in the tray, and to the police if it's an ID or isn't due" {
+  var before = sample_state()
+  put_tray(edit before, 6, Tray { ..sample_tray(), objects: numbered([thing(:document, :red)]) })
+  destination = each(Destination.all)
+  tries = [
+    ((3, 1), "2027-04-01 00:00", true),
+    ((3, 1), "2027-03-31 23:59", destination is :police),
+    ((6, 1), "2027-04-01 00:00", destination is :police),
+    ((3, 9), "2027-04-01 00:00", false),
+    ((9, 1), "2027-04-01 00:00", false),
+  ]
+
+  for (key, at, is_fine) in tries {
+    broken =
+      broken_rule(before, "cy", :clerk, current => put_disposal(edit current, key, destination, at))
+    expect (broken is none) == is_fine
+  }
+}
+
+test "a tray keeps its time, and the objects that have been disposed of" {
+  rule = "a tray keeps its time, and the objects that have been disposed of"
+  changed = each(
+    Tray { ..sample_tray(), found: clock_time("08:01") },
+    Tray { ..sample_tray(), objects: numbered([thing(:phone, :black, "Like new")]) },
+  )
+  expect broken_rule(
+    with_disposal(),
+    "olu",
+    :officer,
+    current => put_tray(edit current, 2, changed),
+  ) == rule
+  expect broken_rule(with_disposal(), "olu", :officer, current => current.trays.remove(2)) == rule
+
+  moved = Tray {
+    ..sample_tray(),
+    shelf: "C4",
+    objects: numbered([thing(:phone, :black, "Cracked")]),
+  }
+
+  expect broken_rule(with_disposal(), "olu", :officer, current => put_tray(edit current, 2, moved))
+    is none
 }
