@@ -78,6 +78,7 @@ svg.outline { fill: none; stroke: currentColor; stroke-width: 2; stroke-linecap:
   margin: 0; padding: 0.6rem; border-radius: var(--radius); background: var(--card);
 }
 .owner { margin-inline-start: auto; text-align: end }
+.disposal { overflow-wrap: anywhere }
 .chips { display: flex; flex-wrap: wrap; gap: 0.35rem 0.9rem; padding-block: 0.2rem }
 .thing-chip { --tile: 1.6rem; display: inline-flex; align-items: center; gap: 0.4rem; white-space: nowrap }
 .thing-chip:has(del) { color: var(--muted-foreground) }

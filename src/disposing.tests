@@ -1,6 +1,7 @@
 import calls { Edit, Seen }
+import tasks
 import test_tabs { css }
-import server/scenarios
+import server/scenarios { kill, start, TestClient, wait }
 import ./account { joined }
 import ./helpers {
   claim_for, clerk_in_april, clock_time, dispose_call, hired, log_tray, numbered, release_call,
@@ -18,6 +19,10 @@ const scarf = thing(:scarf, :gray)
 const watch = thing(:watch, :gold, "Engraved T.L.")
 const passport = thing(:document, :blue, "R. Okafor")
 const phone = thing(:phone, :purple, "Cracked corner")
+
+fn statuses(staff: TestClient) -> List<Text> {
+  staff.open_tab("/trays?sort=number").texts(css("td .badge"))
+}
 
 test "only a clerk disposes of things, once each, and either all go or none do" {
   play(() => {
@@ -112,6 +117,7 @@ test "nothing goes from a verified tray until its claim is finished, and the res
     expect cy.send(dispose_call(cy, tray, [1], :donated)) fails e
       and e.message == "Gold watch in tray 1 has been returned, to claim 1001."
     cy.send(dispose_call(cy, tray, [2], :donated))
+    expect statuses(cy) == ["Partly returned"]
 
     tab = cy.open_tab("/desk/{number}")
     expect tab.texts(css(".pick strong")) == ["Green hat"]
@@ -119,6 +125,7 @@ test "nothing goes from a verified tray until its claim is finished, and the res
     tab.click("Return 1 thing")
     tab.click("Record as returned")
     expect tab.texts(css(".receipt strong")) == ["Gold watch", "Green hat"]
+    expect statuses(cy) == ["Cleared"]
   })
 }
 
@@ -132,5 +139,70 @@ test "a refusal names every claim that wants the tray" {
 
     expect cy.send(dispose_call(cy, tray, [3], :police)) fails e
       and e.message == "Tray 1 is wanted by claim 1001, claim 1003."
+  })
+}
+
+test "all staff see where each thing went, and a tray with nothing left is cleared" {
+  play(() => {
+    (cy, olu) = (clerk_in_april(), hired("olu", :officer))
+    tray = log_tray(olu, "10:00", [belt, hat])
+    _ = log_tray(olu, "2027-03-20 10:00", [scarf])
+    cy.send(dispose_call(cy, tray, [1], :donated, "Box 12"))
+    expect statuses(olu) == ["Held", "Held"] and to_clear_rows(cy) == ["Tray 1: Green hat"]
+    expect olu.open_tab("/trays").texts(css("del")) == ["Black belt"]
+    expect not olu.open_tab("/trays/1").is_visible("Delete")
+
+    wait(5m)
+    cy.send(dispose_call(cy, tray, [2], :destroyed))
+    if each(false, true) {
+      kill()
+      start([])
+    }
+
+    expect statuses(olu) == ["Cleared", "Held"] and to_clear_rows(cy) == []
+    tab = olu.open_tab("/trays?filter=holding:cleared")
+    expect tab.texts(css(".row-link")) == ["Tray 1"]
+    tab.visit("/trays?search=black+belt")
+    expect tab.texts(css("del")) == ["Black belt", "Green hat"]
+    tab.click("Tray 1")
+    expect tab.texts(css(".disposal > *")) == [
+      "Donated", "Reference: Box 12", "Apr 1, 2027, 9:00 AM, by cy",
+      "Destroyed", "Apr 1, 2027, 9:05 AM, by cy",
+    ]
+  })
+}
+
+test "one clerk returns a scarf as another donates it, and it only leaves once" {
+  play(() => {
+    clerks = [clerk_in_april(), hired("di", :clerk)]
+    cy = copy clerks[0]
+    tray = log_tray(cy, "10:00", [watch, scarf])
+    number = claim_for("ann", [thing(:watch, :gold)])
+    cy.send(verify_call(cy, number, tray, 1))
+    cy.send(release_call(cy, number, tray, [(1, 1)]))
+
+    var sent = [release_call(cy, number, tray, [(2, none)]), dispose_call(cy, tray, [2], :donated)]
+    returning = each(0, 1)
+    sent.swap(0, returning)
+    replies = tasks.map_index(2, i => clerks[i].post_call(sent[i]).status())
+    expect replies.sorted() == [200, 400]
+
+    notes = cy.open_tab("/trays/1").texts(css("li:nth-child(2) .owner .badge"))
+    expect notes == [if replies[returning] == 200 { "Returned to claim 1001" } else { "Donated" }]
+  })
+}
+
+test "a disposal is saved once, even if it's sent again after the server is killed" {
+  play(() => {
+    cy = clerk_in_april()
+    call = dispose_call(cy, log_tray(cy, "10:00", [belt, hat]), [1, 2], :donated)
+    same_call = cy.with_header("idempotency-key", "k1")
+    same_call.send(call)
+    saved = cy.send(Server.trays.one(1)).disposed
+    kill()
+    start([])
+    wait(2m)
+    same_call.send(call)
+    expect saved.size == 2 and cy.send(Server.trays.one(1)).disposed == saved
   })
 }

@@ -83,8 +83,8 @@ pub fn verify_call(
 // The call that rules a tray out, with the matches that `clerk` sees in it now.
 pub fn rule_out_call(clerk: TestClient, claim_number: Int, tray: Int) -> ExportCall<()> {
   record = clerk.send(Server.trays.one(tray))
-  free =
-    record.details.objects.filter(object => not record.owners.any(it => it.object_id == object.id))
+  taken = record.owners.map(it => it.object_id) + record.disposed.map(it => it.object_id)
+  free = record.details.objects.filter(object => not taken.has(object.id))
   missing = clerk.send(Server.review.one(claim_number, 0)).missing
   Server.verifying.rule_out(claim_number, tray, Seen.of(matches(missing, free)))
 }

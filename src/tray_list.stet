@@ -9,7 +9,7 @@ import ../share/things { Thing }
 import ./access
 import ./state { State, Tray }
 
-pub type Holding = held | part_returned | returned
+pub type Holding = held | part_returned | returned | cleared
 
 pub data ListedTray {
   number: Int,
@@ -17,7 +17,7 @@ pub data ListedTray {
   lane: Int,
   shelf: Text,
   objects: List<Thing>,
-  returned_ids: List<Int>,
+  gone_ids: List<Int>,  // of those that were returned or disposed of
   holding: Holding,
 }
 
@@ -49,13 +49,15 @@ export query page(staff: Staff, db: State, query: Query) -> ServerPage<ListedTra
 fn to_listed(db: State, number: Int, tray: Tray) -> ListedTray {
   Tray { found, lane, shelf, objects, .. } = tray
   returned_ids = db.releases.all().under(number).keys().map(key => key.1)
+  gone_ids = returned_ids + db.disposals.all().under(number).keys().map(key => key.1)
   holding: Holding = match returned_ids.size {
+    count if count < gone_ids.size and gone_ids.size == objects.size => :cleared
     0 => :held
     count if count < objects.size => :part_returned
     else => :returned
   }
 
-  ListedTray { number, found, lane, shelf, objects, returned_ids, holding }
+  ListedTray { number, found, lane, shelf, objects, gone_ids, holding }
 }
 
 // The words have to be about one object, so "red belt" doesn't find a red hat beside a black belt.

@@ -3,12 +3,13 @@ import calls { Edit, Seen }
 import server/backend { Now, Staff }
 import server/private_rows { Private }
 import ../share/checkpoint { ClockTime, Lane }
+import ../share/destinations { Destination }
 import ../share/things { Things }
 import ./access
 import ./account
 import ./airport
 import ./secrecy
-import ./state { desk_owner, Shelf, State, Tray }
+import ./state { desk_owner, Disposal, Shelf, State, Tray }
 
 // If `found` is none, the tray was found just now. The server fills that in, since a form that has
 // been open all shift would give too early a time, and hide the tray from its owner's claim.
@@ -17,7 +18,22 @@ pub data TrayDetails { lane: Lane, found: ClockTime? = none, shelf: Shelf = "", 
 // The claim that an object has been verified for or released to. `at` is when that was.
 pub data Owner { object_id: Int, claim_number: Int, is_released: Bool, clerk: Text, at: ClockTime }
 
-pub data TrayRecord { number: Int, details: TrayDetails, officer: Text, owners: List<Owner> }
+// Where an object went that nobody had claimed, and who recorded that.
+pub data Disposed {
+  object_id: Int,
+  destination: Destination,
+  reference: Text,
+  clerk: Text,
+  at: ClockTime,
+}
+
+pub data TrayRecord {
+  number: Int,
+  details: TrayDetails,
+  officer: Text,
+  owners: List<Owner>,
+  disposed: List<Disposed>,
+}
 
 // Returns the number for the tray's tag.
 export mutation log(staff: Staff, now: Now, edit db: State, details: TrayDetails) -> Int {
@@ -39,6 +55,7 @@ export query one(staff: Staff, db: State, number: Int) -> TrayRecord {
     details: details_of(tray),
     officer: account.name_of(db, tray.officer_id),
     owners,
+    disposed: tray.objects.filter_map(object => disposal_of(db, number, object.id)),
   }
 }
 
@@ -52,6 +69,11 @@ fn owner_of(db: State, number: Int, object_id: Int) -> Owner? {
   verification = try db.verifications.get((claim_number, number))
   clerk = account.name_of(db, verification.clerk_id)
   Owner { object_id, claim_number, is_released: false, clerk, at: verification.at }
+}
+
+pub fn disposal_of(db: State, number: Int, object_id: Int) -> Disposed? {
+  Disposal { destination, reference, clerk_id, at } = try db.disposals.get((number, object_id))
+  Disposed { object_id, destination, reference, clerk: account.name_of(db, clerk_id), at }
 }
 
 export mutation correct(

@@ -4,6 +4,7 @@ import editing { Draft }
 import router
 import widgets/dialog
 import ../../src/trays { Owner, TrayRecord }
+import ./disposal_note { DisposalNote }
 import ./layout { Fact, Shell }
 import ./log_tray_screen { TrayFields }
 import ./thing_icons { ThingLine }
@@ -17,7 +18,7 @@ view TrayScreen(number: Int) at "/trays/{number}" in Shell {
   <header>
     <h1>"Tray {number}"</h1>
     <a class="button" href="/trays/{number}/edit">"Correct"</a>
-    if @tray.owners.is_empty() { <DeleteButton tray={@tray}/> }
+    if @tray.owners.is_empty() and @tray.disposed.is_empty() { <DeleteButton tray={@tray}/> }
   </header>
   <dl class="facts">
     if @details.found is some(found) { <Fact label="Found">{times.full(found)}</Fact> }
@@ -31,6 +32,9 @@ view TrayScreen(number: Int) at "/trays/{number}" in Shell {
         <ThingLine thing={object}/>
         if @tray.owners.first_where(it => it.object_id == object.id) is some(owner) {
           <OwnerNote owner={owner}/>
+        }
+        if @tray.disposed.first_where(it => it.object_id == object.id) is some(disposed) {
+          <DisposalNote disposed={disposed}/>
         }
       </li>
     }

@@ -72,7 +72,7 @@ view TraysScreen(
 view TrayCell(tray: ListedTray, field: Str) {
   match field {
     "number" => <a class="row-link" href="/trays/{tray.number}">"Tray {tray.number}"</a>
-    "objects" => <ThingChips things={tray.objects} gone={tray.returned_ids}/>
+    "objects" => <ThingChips things={tray.objects} gone={tray.gone_ids}/>
     "found" => "{times.full(tray.found)}"
     "lane" => "{tray.lane}"
     "shelf" => "{tray.shelf}"
@@ -86,4 +86,5 @@ table holding_label(holding: Holding) -> Str {
   :held          => "Held"
   :part_returned => "Partly returned"
   :returned      => "All returned"
+  :cleared       => "Cleared"
 }
