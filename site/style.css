@@ -177,6 +177,11 @@ svg.outline { fill: none; stroke: currentColor; stroke-width: 2; stroke-linecap:
 .queue-bar { display: flex; flex-wrap: wrap; align-items: center; justify-content: space-between; gap: 0.75rem }
 .two-lines small { display: block; color: var(--muted-foreground); font-weight: 400 }
 
+/* Disposing of things */
+.dispose-bar { display: flex; flex-wrap: wrap; justify-content: end; gap: 0.5rem }
+.lots { --tile: 1.6rem; display: grid; gap: 0.4rem; max-height: 30dvh; overflow-y: auto }
+.lots h3 { margin: 0; font-size: 1rem }
+
 /* Messages */
 .message { padding: 0.6rem 0.75rem; border-radius: var(--radius); background: var(--muted); margin-inline-start: 1.5rem }
 .message.from-desk { margin-inline: 0 1.5rem; background: #2563c922 }

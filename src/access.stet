@@ -22,6 +22,8 @@ pub fn clerk(staff: Staff) -> Clerk {
 // The clerk who is making this change. It goes by the Tx, since that's who the rules are about.
 pub fn acting_clerk(tx: Tx) -> Clerk { clerk_with(tx.user_id, tx.role) }
 
+pub fn may_dispose(staff: Staff) -> Bool { staff.role >= Role.clerk.rank() }
+
 fn clerk_with(id: Str, rank: Int) -> Clerk {
   if rank < Role.clerk.rank() { fail calls.forbidden("Only a clerk can do that.") }
   Clerk { id }

@@ -4,8 +4,8 @@ import test_tabs { css }
 import server/scenarios { kill, start, TestClient, wait }
 import ./account { joined }
 import ./helpers {
-  claim_for, clerk_in_april, clock_time, dispose_call, hired, log_tray, numbered, release_call,
-  skip_to, thing, to_clear_rows, verify_call,
+  claim_for, clerk_in_april, clock_time, dispose_call, hired, log_tray, numbered, record_disposal,
+  refill_tray, release_call, skip_to, thing, to_clear_rows, verify_call,
 }
 import ./main { play }
 import ./review
@@ -204,5 +204,82 @@ test "a disposal is saved once, even if it's sent again after the server is kill
     wait(2m)
     same_call.send(call)
     expect saved.size == 2 and cy.send(Server.trays.one(1)).disposed == saved
+  })
+}
+
+// ## Through the page
+
+test "a clerk ticks objects, says where they're going, and confirms" {
+  play(() => {
+    cy = clerk_in_april()
+    _ = log_tray(cy, "10:00", [belt, hat, passport])
+    expect hired("olu", :officer)
+        .open_tab("/trays/1")
+        .count(css("main :is(input, .dispose-bar button)"))
+      == 0
+
+    tab = cy.open_tab("/trays/1")
+    expect tab.is_disabled("Dispose of 0 things")
+    for name in ["Black belt", "Green hat", "Blue ID or passport", "Green hat"] {
+      tab.click("Tick {name}")
+    }
+
+    tab.click("Dispose of 2 things")
+    expect tab.texts(css(".lots strong")) == ["Black belt", "Blue ID or passport"]
+    tab.click("Record disposal")
+    record_disposal(tab, "Police", "é".repeat(101))
+    expect tab.is_visible("Keep the reference to 100 characters.")
+    record_disposal(tab, "Donated")
+    expect tab.is_visible("Blue ID or passport in tray 1 can only go to the police.")
+    tab.click("Cancel")
+    expect tab.count(css(".disposal")) == 0
+
+    tab.click("Dispose of 2 things")
+    record_disposal(tab, "Police", "é".repeat(100))
+    expect tab.texts(css(".disposal .badge")) == ["Police", "Police"]
+      and tab.count(css("dialog")) == 0
+    expect tab.texts(css(".pick strong")) == ["Green hat"]
+
+    // Nothing is carried over to the next one.
+    tab.click("Tick Green hat")
+    tab.click("Dispose of 1 thing")
+    expect tab.value("Reference (optional)") == "" and not tab.is_checked("Police")
+    record_disposal(tab, "Destroyed")
+    expect tab.texts(css(".disposal .badge")) == ["Police", "Destroyed", "Police"]
+    expect tab.count(css(".dispose-bar button")) == 0
+  })
+}
+
+test "an object that has changed since it was ticked is refused, whether or not the page has heard" {
+  play(() => {
+    (cy, olu) = (clerk_in_april(), hired("olu", :officer))
+    tray = log_tray(olu, "10:00", [belt, hat])
+    tab = cy.open_tab("/trays/1")
+    for name in ["Black belt", "Green hat"] { tab.click("Tick {name}") }
+    tab.click("Dispose of 2 things")
+    tab.click("Donated")
+    refill_tray(olu, tray, [thing(:belt, :black, "Gold buckle"), hat])
+    if each(false, true) { wait(20s) }
+    tab.click("Record disposal")
+    expect tab.has_text(css("dialog"), "Tray 1 has been corrected since you ticked Black belt.")
+    expect tab.count(css(".disposal")) == 0 and tab.texts(css(".lots small")) == ["Gold buckle"]
+
+    tab.click("Record disposal")
+    expect tab.texts(css(".disposal .badge")) == ["Donated", "Donated"]
+  })
+}
+
+test "a clerk is told if another has disposed of what they ticked" {
+  play(() => {
+    (cy, di) = (clerk_in_april(), hired("di", :clerk))
+    tray = log_tray(cy, "10:00", [belt])
+    tab = cy.open_tab("/trays/1")
+    tab.click("Tick Black belt")
+    tab.click("Dispose of 1 thing")
+    di.send(dispose_call(di, tray, [1], :destroyed))
+    wait(20s)
+    record_disposal(tab, "Donated")
+    expect tab.is_visible("Black belt in tray 1 has already been disposed of.")
+    expect tab.texts(css(".disposal .badge")) == ["Destroyed"]
   })
 }

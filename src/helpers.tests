@@ -1,6 +1,6 @@
 // What the scenes share. A scene starts on Monday 2027-03-01, just after 09:00 UTC.
-import calls { ExportCall, Seen }
-import test_tabs { css }
+import calls { Edit, ExportCall, Seen }
+import test_tabs { BrowserTab, css }
 import time
 import server/scenarios { move_clock, TestClient }
 import ../share/checkpoint { ClockTime, Lane }
@@ -126,6 +126,22 @@ pub fn dispose_call(
   objects = clerk.send(Server.trays.one(tray)).details.objects
   lot = Lot { tray_number: tray, objects: ids.map(id => objects[id - 1]) }
   Server.disposing.dispose(lot, Dispatch { destination, reference })
+}
+
+// Fills in the dialog that's open, and confirms it.
+pub fn record_disposal(tab: BrowserTab, destination: Str, reference: Str = "") {
+  tab.click(destination)
+  tab.type("Reference (optional)", reference)
+  tab.click("Record disposal")
+}
+
+// Replaces a tray's objects, which are given the ids 1, 2, 3 and so on.
+pub fn refill_tray(staff: TestClient, tray: Int, objects: [Thing]) {
+  was = staff.send(Server.trays.one(tray)).details
+  _ = staff.send(Server.trays.correct(tray, Edit.of(was, TrayDetails {
+    ..was,
+    objects: numbered(objects),
+  })))
 }
 
 // Each row of To clear, as in "Tray 2: Black belt, Green hat, Claim 1001".

@@ -33,6 +33,7 @@ pub data TrayRecord {
   officer: Text,
   owners: List<Owner>,
   disposed: List<Disposed>,
+  may_dispose: Bool,
 }
 
 // Returns the number for the tray's tag.
@@ -56,6 +57,7 @@ export query one(staff: Staff, db: State, number: Int) -> TrayRecord {
     officer: account.name_of(db, tray.officer_id),
     owners,
     disposed: tray.objects.filter_map(object => disposal_of(db, number, object.id)),
+    may_dispose: access.may_dispose(staff),
   }
 }
 

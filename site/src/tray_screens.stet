@@ -3,8 +3,11 @@ import calls
 import editing { Draft }
 import router
 import widgets/dialog
+import ../../share/things { Thing }
+import ../../src/disposing { Lot }
 import ../../src/trays { Owner, TrayRecord }
 import ./disposal_note { DisposalNote }
+import ./dispose_dialog { DisposeButton }
 import ./layout { Fact, Shell }
 import ./log_tray_screen { TrayFields }
 import ./thing_icons { ThingLine }
@@ -26,19 +29,65 @@ view TrayScreen(number: Int) at "/trays/{number}" in Shell {
     if not @details.shelf.is_blank() { <Fact label="Shelf">{@details.shelf}</Fact> }
     <Fact label="Logged by">{@tray.officer}</Fact>
   </dl>
+  <Contents tray={@tray}/>
+}
+
+view Contents(tray: TrayRecord) {
+  var ticked = List<Thing>()
+  live free = free_objects(tray)
+  live lot = Lot { tray_number: tray.number, objects: @ticked }
+
+  fn is_ticked(object: Thing) -> Bool { @ticked.any(it => it.id == object.id) }
+
+  fn tick(object: Thing, is_on: Bool) {
+    @ticked.retain(it => it.id != object.id)
+    if is_on { @ticked.push(object) }
+  }
+
   <ul class="tray-bin things" aria-label="Contents">
-    for object in @details.objects {
+    for object in tray.details.objects {
       <li>
-        <ThingLine thing={object}/>
-        if @tray.owners.first_where(it => it.object_id == object.id) is some(owner) {
+        if tray.may_dispose and (@free.has(object) or is_ticked(object)) {
+          <label class="pick">
+            <input
+              type="checkbox"
+              aria-label="Tick {object.name()}"
+              checked={is_ticked(object)}
+              on.change={tick(object, checked)}
+            />
+            <ThingLine thing={object}/>
+          </label>
+        } else {
+          <ThingLine thing={object}/>
+        }
+        if tray.owners.first_where(it => it.object_id == object.id) is some(owner) {
           <OwnerNote owner={owner}/>
         }
-        if @tray.disposed.first_where(it => it.object_id == object.id) is some(disposed) {
+        if tray.disposed.first_where(it => it.object_id == object.id) is some(disposed) {
           <DisposalNote disposed={disposed}/>
         }
       </li>
     }
   </ul>
+  <div class="dispose-bar">
+    <DisposeButton
+      lots={[@lot]}
+      is_offered={tray.may_dispose and not @free.is_empty()}
+      on.confirm={
+        await Server.disposing.dispose(@lot, value)
+        @ticked.clear()
+      }
+      on.refuse={
+        latest = await Server.trays.one(tray.number)
+        @ticked = free_objects(latest).filter(it => is_ticked(it))
+      }
+    />
+  </div>
+}
+
+fn free_objects(tray: TrayRecord) -> List<Thing> {
+  taken = tray.owners.map(it => it.object_id) + tray.disposed.map(it => it.object_id)
+  tray.details.objects.filter(object => not taken.has(object.id))
 }
 
 view OwnerNote(owner: Owner) {
