@@ -179,6 +179,10 @@ svg.outline { fill: none; stroke: currentColor; stroke-width: 2; stroke-linecap:
 
 /* Disposing of things */
 .dispose-bar { display: flex; flex-wrap: wrap; justify-content: end; gap: 0.5rem }
+.dispose-bar.floating { position: sticky; bottom: 0; padding-block: 0.5rem; background: var(--background) }
+.due-trays tr:has(:checked) { --row-background: #2563c922 }
+.ticking { display: flex; align-items: center; gap: 0.25rem; font-weight: 600 }
+.ticking label { margin: -0.6rem 0 -0.6rem -0.6rem; padding: 0.6rem; cursor: pointer }
 .lots { --tile: 1.6rem; display: grid; gap: 0.4rem; max-height: 30dvh; overflow-y: auto }
 .lots h3 { margin: 0; font-size: 1rem }
 

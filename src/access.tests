@@ -2,10 +2,12 @@ import calls { Edit, Seen }
 import server/access_test { Customer }
 import server/scenarios { anonymous, TestClient }
 import server/two_worlds
+import ../share/destinations { Dispatch }
 import ../share/things { matches, Thing }
 import ./account { joined, signed_in }
 import ./claims
 import ./desk { WalkIn }
+import ./disposing { Lot }
 import ./helpers {
   clock_time, dispose_call, file_claim, hired, log_tray, numbered, release_call, report,
   rule_out_call, thing, verify_call,
@@ -206,6 +208,9 @@ fn set_up_users(name: Str) -> Customer {
   clerk.send(verify_call(clerk, number, tray, 1))
   clerk.send(release_call(clerk, number, tray, [(1, none), (2, none)]))
   clerk.send(dispose_call(clerk, log_tray(officer, "06:00", [thing(:hat, :red)]), [1], :police))
+  hat = numbered([thing(:hat, :red)])
+  lot = Lot { tray_number: log_tray(officer, "06:00", hat), objects: hat }
+  clerk.send(Server.disposing.clear([lot], Dispatch { destination: :police }))
   walk_in = WalkIn { traveler: "A walk-in", report: report("07:30", "08:00", [thing(:hat, :red)]) }
   unchanged = Edit.of(walk_in.report, walk_in.report)
   _ = clerk.send(Server.desk.correct(clerk.send(Server.desk.take_claim(walk_in)), unchanged))

@@ -4,7 +4,7 @@ import server/backend { Now, Staff, Tx }
 import ../share/checkpoint { ClockTime }
 import ../share/destinations { Destination, Dispatch }
 import ../share/things { Thing }
-import ./access
+import ./access { Clerk }
 import ./airport
 import ./searching
 import ./secrecy
@@ -35,16 +35,54 @@ export mutation dispose(
     )
   }
 
-  at = airport.clock(db, now)
-  check_may_go(db, staff, wanting.open_claims(db, clerk), lot, dispatch.destination, at)
+  send_away(staff, now, edit db, clerk, [lot], dispatch)
+}
+
+// Disposes of all that's left in several trays, which is what each lot has to hold. Either all of
+// them go, or none do.
+export mutation clear(
+  staff: Staff,
+  now: Now,
+  edit db: State,
+  edit tx: Tx,
+  lots: List<Lot>,
+  dispatch: Dispatch,
+) {
+  claim secrecy.no_traveler_can_tell(old db, db)
+
+  clerk = access.acting_clerk(tx)
+  if lots.is_empty() { fail calls.invalid("Tick the trays that you're clearing.") }
+
+  // Each one is named, since the page then takes the clerk to have been told of every change.
+  changed = lots.filter(lot => not is_all_that_is_left(db, staff, lot))
+  if not changed.is_empty() {
+    names = changed.map(lot => "tray {lot.tray_number}").join(", ")
+    fail calls.invalid("What's left in {names} has changed since you ticked it. Check it again.")
+  }
+
+  send_away(staff, now, edit db, clerk, lots, dispatch)
+}
+
+fn is_all_that_is_left(db: State, staff: Staff, lot: Lot) -> Bool {
+  stored = db.trays.get(lot.tray_number) else return false
+  lot.objects == db.left_in(lot.tray_number, access.open_tray(staff, stored))
+}
+
+fn send_away(
+  staff: Staff,
+  now: Moment,
+  edit db: State,
+  clerk: Clerk,
+  lots: [Lot],
+  dispatch: Dispatch,
+) {
   Dispatch { destination, reference } = dispatch
-  for object in lot.objects {
-    db.disposals.put((lot.tray_number, object.id), Disposal {
-      destination,
-      reference,
-      clerk_id: clerk.id,
-      at,
-    })
+  (at, open) = (airport.clock(db, now), wanting.open_claims(db, clerk))
+  for lot in lots { check_may_go(db, staff, open, lot, destination, at) }
+
+  disposal = Disposal { destination, reference, clerk_id: clerk.id, at }
+  for lot in lots {
+    for object in lot.objects { db.disposals.put((lot.tray_number, object.id), disposal) }
   }
 }
 
