@@ -183,6 +183,8 @@ svg.outline { fill: none; stroke: currentColor; stroke-width: 2; stroke-linecap:
 .due-trays tr:has(:checked) { --row-background: #2563c922 }
 .ticking { display: flex; align-items: center; gap: 0.25rem; font-weight: 600 }
 .ticking label { margin: -0.6rem 0 -0.6rem -0.6rem; padding: 0.6rem; cursor: pointer }
+.gone .thing { flex: 1 1 12rem }
+.gone .disposal { flex: 0 1 15rem }
 .lots { --tile: 1.6rem; display: grid; gap: 0.4rem; max-height: 30dvh; overflow-y: auto }
 .lots h3 { margin: 0; font-size: 1rem }
 

@@ -9,6 +9,7 @@ import ./account
 import ./comparing { tray_match, TrayMatch }
 import ./conversation { Said }
 import ./expected { may_suggest, score }
+import ./no_longer_here { GoneObject }
 import ./progress
 import ./ranking { Fit, Search }
 import ./receipts { Returned }
@@ -41,6 +42,7 @@ pub data Review {
   suggested: List<TrayMatch>,
   suggested_count: Int,
   ruled_out: List<Int>,
+  no_longer_here: List<GoneObject>,
 }
 
 // `limit` is the most suggestions to send.
@@ -75,6 +77,11 @@ export query one(staff: Staff, db: State, number: Int, limit: Int) -> Review {
     suggested: first_matches(db, staff, number, search, ranked, limit),
     suggested_count: ranked.size,
     ruled_out: ruled_out_trays(db, staff, number, search),
+    no_longer_here: if saved.status is :open {
+      no_longer_here.for_search(db, staff, search)
+    } else {
+      []
+    },
   }
 }
 

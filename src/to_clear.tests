@@ -160,6 +160,7 @@ test "if one tray is wanted then none goes, until it's ruled out or the claim is
       expect cy.send(Server.trays.one(tray)).disposed.map(it => it.reference) == ["Box 12"]
     }
 
+    expect not cy.open_tab("/desk/{number}").is_visible("No longer here")
     cy.send(rule_out_call(cy, number, 4))
     tick(tab, [4])
     record_disposal(tab, "Donated")
@@ -169,6 +170,8 @@ test "if one tray is wanted then none goes, until it's ruled out or the claim is
     expect tab.is_visible("No trays are due.")
     cy.send(Server.desk.reopen(number))
     expect cy.send(Server.review.one(number, 5)).suggested_count == 0
+    expect cy.open_tab("/desk/{number}").texts(css(".gone :is(strong, a)"))
+      == ["Brown belt", "Tray 4", "Black belt", "Tray 2"]
   })
 }
 

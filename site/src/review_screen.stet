@@ -3,11 +3,14 @@ import calls
 import widgets/dialog
 import ../../src/conversation
 import ../../src/desk
+import ../../src/no_longer_here { GoneObject }
 import ../../src/review { Review }
 import ../../src/verifying
+import ./disposal_note { DisposalNote }
 import ./layout { Fact, Shell }
 import ./messages { Messages }
 import ./receipt { Lines, Receipt, StageBadge }
+import ./thing_icons { ThingLine }
 import ./times
 import ./tray_match { SuggestedTray }
 import ./verified_tray { VerifiedTrayCard }
@@ -50,6 +53,7 @@ view ReviewScreen(number: Int, edit limit: Int = 5) at "/desk/{number}" in Shell
       if @review.stage.is_open and not @review.missing.is_empty() {
         <Suggestions review={@review} on.more={@limit = @review.suggested.size + trays_at_a_time}/>
       }
+      if not @review.no_longer_here.is_empty() { <NoLongerHere gone={@review.no_longer_here}/> }
     </div>
   </div>
 }
@@ -116,4 +120,20 @@ view Suggestions(review: Review, on.more) {
       }
     </div>
   }
+}
+
+view NoLongerHere(gone: [GoneObject]) {
+  <div class="card stack gone">
+    <h2>"No longer here"</h2>
+    <p class="muted">"These were found around their time, and have been disposed of."</p>
+    <ul class="things plain-rows">
+      for item in gone key (item.tray_number, item.object.id) {
+        <li>
+          <ThingLine thing={item.object}/>
+          <a href="/trays/{item.tray_number}">"Tray {item.tray_number}"</a>
+          <DisposalNote disposed={item.disposed}/>
+        </li>
+      }
+    </ul>
+  </div>
 }
