@@ -11,6 +11,10 @@
 .shell > header nav [aria-current] { background: #ffffff1f }
 .shell > header nav [aria-current] svg { color: var(--sign) }
 .me { display: flex; align-items: center; gap: 0.5rem; color: inherit; text-decoration: none }
+/* On a tablet, an admin's six links leave no room for the names. */
+@media (48rem <= width < 66rem) {
+  .shell > header:has(nav a:nth-child(6)) :is(.brand > span, .me > .wide-only) { display: none }
+}
 .short-form { max-width: 28rem }
 .long-form { max-width: none }
 h1 .badge { letter-spacing: 0 }
@@ -178,8 +182,9 @@ svg.outline { fill: none; stroke: currentColor; stroke-width: 2; stroke-linecap:
 .two-lines small { display: block; color: var(--muted-foreground); font-weight: 400 }
 
 /* Disposing of things */
-.dispose-bar { display: flex; flex-wrap: wrap; justify-content: end; gap: 0.5rem }
-.dispose-bar.floating { position: sticky; bottom: 0; padding-block: 0.5rem; background: var(--background) }
+.dispose-bar { display: flex; flex-wrap: wrap; justify-content: end; gap: 0.5rem; padding-block: 0.75rem }
+/* It stays above a phone's nav, which is what's left of the bars without the header. */
+.dispose-bar.floating { position: sticky; bottom: calc(var(--look-bars) - 3.25rem); background: var(--background) }
 .due-trays tr:has(:checked) { --row-background: #2563c922 }
 .ticking { display: flex; align-items: center; gap: 0.25rem; font-weight: 600 }
 .ticking label { margin: -0.6rem 0 -0.6rem -0.6rem; padding: 0.6rem; cursor: pointer }

@@ -3,8 +3,8 @@ import calls { Edit }
 import server/scenarios
 
 import ./airport { Airport }
-import ./account { joined, signed_in }  // so that stet eval has them
-import ./showcase { busy_morning }      // so that stet eval has it
+import ./account { joined, signed_in }           // so that stet eval has them
+import ./showcase { busy_morning, month_later }  // so that stet eval has them
 
 // Put any settings that the server needs here, as in "LIMIT=5".
 pub fn server_settings() -> List<Text> {

@@ -4,7 +4,9 @@ import server/scenarios { TestClient, anonymous, checkpoint }
 import ./account { mailed_code, signed_in }
 import ./airport { Airport }
 import ./claims
-import ./helpers { clock_time, log_tray, numbered, release_call, report, thing, verify_call }
+import ./helpers {
+  clock_time, dispose_call, log_tray, numbered, release_call, report, skip_to, thing, verify_call,
+}
 import ./people
 import ./reset
 import ./roles { Role }
@@ -49,6 +51,17 @@ pub fn busy_morning() -> Cast {
   log_trays(cast.officer)
   file_claims(cast)
   cast
+}
+
+// The same desk a month later, when its trays are due. Claim 1005 has come too late for a passport.
+pub fn month_later() -> TestClient {
+  cast = busy_morning()
+  cast.clerk.send(dispose_call(cast.clerk, 6, [1], :police, "PR-4471"))
+  _ = cast.tom.send(Server.claims.file(report("08:30", "09:00", [
+    thing(:document, :blue), thing(:phone, :purple),
+  ])))
+  skip_to("2027-04-01 09:00")
+  signed_in("admin")
 }
 
 fn log_trays(officer: TestClient) {

@@ -35,7 +35,9 @@ pub view Shell(children: view()) in Layout {
 
   <div class="shell">
     <header class="dark">
-      <a class="brand" href="/"><Icon name={icons.inbox}/>"Left in the Same Tray"</a>
+      <a class="brand" href="/" aria-label="Left in the Same Tray">
+        <Icon name={icons.inbox}/><span>"Left in the Same Tray"</span>
+      </a>
       <Navigation role={@me.role}/>
       <div class="row">
         <a class="me" href="/account" aria-label="Your account">
