@@ -149,6 +149,24 @@ test "a traveler can't tell that a tray was ruled out, or that it has come back"
   })
 }
 
+test "a traveler can't tell that what they're missing has been disposed of" with scenarios {
+  set_time_limit(5m)
+  two_worlds.run(play, worlds => {
+    (cy, ann, phone) = (hired("cy", :clerk), joined("ann"), thing(:phone, :black, "Cracked"))
+    details = tray_of([phone, thing(:hat, :red)])
+    (tray, number) =
+      (cy.send(Server.trays.log(details)), file_claim(ann, "07:00", "07:30", [phone]))
+    cy.send(rule_out_call(cy, number, tray))
+    disposing = dispose_call(cy, tray, [1, 2], :police, "PR-4471")
+    _ = worlds.secretly(owner: cy, outsiders: [ann], () => cy.post_call(disposing))
+
+    try_desk_calls([ann], number, details)
+    ann.send(
+      Server.claims.withdraw(file_claim(ann, "06:00", "09:00", [phone]), Seen.of(:searching))
+    )
+  })
+}
+
 fn tray_of(objects: [Thing]) -> TrayDetails {
   TrayDetails { lane: 1, found: clock_time("08:00"), objects: numbered(objects) }
 }
@@ -158,6 +176,8 @@ fn tray_of(objects: [Thing]) -> TrayDetails {
 fn try_desk_calls(outsiders: [TestClient], claim_number: Int, guess: TrayDetails) {
   object = guess.objects[0]
   evidence = Evidence { report: report("07:00", "07:30", [object]), object }
+  (lot, to_police) =
+    (Lot { tray_number: 1, objects: guess.objects }, Dispatch { destination: :police })
   for outsider in outsiders {
     replies = [
       outsider.post_call(Server.trays.correct(1, Edit.of(guess, guess))),
@@ -167,6 +187,8 @@ fn try_desk_calls(outsiders: [TestClient], claim_number: Int, guess: TrayDetails
       ),
       outsider.post_call(Server.verifying.undo(claim_number, 1, object.id)),
       outsider.post_call(Server.handover.release(claim_number, 1, [Pick { object, line_id: 1 }])),
+      outsider.post_call(Server.disposing.dispose(lot, to_police)),
+      outsider.post_call(Server.disposing.clear([lot], to_police)),
     ]
 
     refusal = if outsider.name == anonymous().name { 401 } else { 403 }
@@ -198,6 +220,8 @@ fn set_up_users(name: Str) -> Customer {
   airport = admin.send(Server.airport.about())
   _ = admin.send(Server.airport.set_up(Edit.of(airport, airport)))
   tray = log_tray(officer, "08:00", [thing(:phone, :black, "{name}'s crack"), thing(:belt, :red)])
+  hats = numbered([thing(:hat, :red), thing(:hat, :red)])
+  unclaimed = log_tray(officer, "06:00", hats)
   number = file_claim(user, "07:30", "08:00", [thing(:phone, :black, "{name}'s sticker")])
   details = officer.send(Server.trays.one(tray)).details
   _ = officer.send(Server.trays.correct(tray, Edit.of(details, details)))
@@ -207,9 +231,8 @@ fn set_up_users(name: Str) -> Customer {
   clerk.send(Server.verifying.undo(number, tray, 1))
   clerk.send(verify_call(clerk, number, tray, 1))
   clerk.send(release_call(clerk, number, tray, [(1, none), (2, none)]))
-  clerk.send(dispose_call(clerk, log_tray(officer, "06:00", [thing(:hat, :red)]), [1], :police))
-  hat = numbered([thing(:hat, :red)])
-  lot = Lot { tray_number: log_tray(officer, "06:00", hat), objects: hat }
+  clerk.send(dispose_call(clerk, unclaimed, [1], :police))
+  lot = Lot { tray_number: unclaimed, objects: [hats[1]] }
   clerk.send(Server.disposing.clear([lot], Dispatch { destination: :police }))
   walk_in = WalkIn { traveler: "A walk-in", report: report("07:30", "08:00", [thing(:hat, :red)]) }
   unchanged = Edit.of(walk_in.report, walk_in.report)

@@ -7,7 +7,9 @@ import ../share/stages { Stage }
 import ./account { joined }
 import ./claims
 import ./desk
-import ./helpers { file_claim, hired, log_tray, release_call, rule_out_call, thing, verify_call }
+import ./helpers {
+  dispose_call, file_claim, hired, log_tray, release_call, rule_out_call, thing, verify_call,
+}
 import ./main { play }
 import ./review
 import ./trays
@@ -39,12 +41,13 @@ type Action =
   | close
   | withdraw
   | reopen
+  | dispose
 
 // Some come more than once, so that most runs get as far as returning things.
 const actions: List<Action> = [
   :verify, :verify, :verify, :verify, :release, :release, :release, :release, :release, :release,
   :release_as_companion, :undo, :rule_out, :restore, :restore, :close, :withdraw, :reopen, :reopen,
-  :reopen,
+  :reopen, :dispose, :dispose, :dispose,
 ]
 
 // `covered` is what the tray accounted for when it was ruled out.
@@ -73,10 +76,10 @@ fn Model.is_missing(self, number: Int, item: Item) -> Bool {
   item.is_claimed and not @standing(:release, number).any(it => it.item == item)
 }
 
-// The steps that have verified or released an object.
+// The steps that have verified, released or disposed of an object.
 fn Model.taking(self, tray: Int, item: Item) -> List<Step> {
   @steps.filter(
-    it => it.action is :verify | :release | :release_as_companion
+    it => it.action is :verify | :release | :release_as_companion | :dispose
       and it.tray == tray
       and it.item == item
   )
@@ -111,6 +114,20 @@ fn Model.suggested(self, number: Int) -> List<(Int, Int)> {
     .sorted_by(it => -it.1)
 }
 
+// No tray here is late.
+fn Model.wants(self, number: Int, tray: Int) -> Bool {
+  @stage(number).is_open
+    and (@has(:verify, number, tray) or @suggested(number).any(it => it.0 == tray))
+}
+
+// Each tray and object, in order.
+fn Model.no_longer_here(self, number: Int) -> List<(Int, Int)> {
+  @steps
+    .filter(it => it.action is :dispose and @stage(number).is_open and @is_missing(number, it.item))
+    .map(it => (it.tray, it.item.id))
+    .sorted()
+}
+
 fn Model.allows(self, step: Step) -> Bool {
   Step { action, number, tray, item, .. } = step
   (stage, is_verified) = (@stage(number), @has(:verify, number, tray))
@@ -128,6 +145,7 @@ fn Model.allows(self, step: Step) -> Bool {
     :rule_out => stage.is_open and not is_verified
     :restore | :close | :withdraw => stage.is_open
     :reopen => stage is :closed | :withdrawn
+    :dispose => @taking(tray, item).is_empty() and not claim_numbers.any(it => @wants(it, tray))
   }
 }
 
@@ -173,6 +191,7 @@ fn call_for(clerk: TestClient, step: Step, stage: Stage) -> ExportCall<()> {
     :close => Server.desk.close(number, Seen.of(stage))
     :withdraw => Server.claims.withdraw(number, Seen.of(stage))
     :reopen => Server.desk.reopen(number)
+    :dispose => dispose_call(clerk, tray, [item.id], :police)
   }
 }
 
@@ -186,7 +205,7 @@ test "the desk accepts just what a plain model does, and both sides see the same
     for traveler in travelers { _ = file_claim(traveler, "07:00", "07:30", things[..2]) }
 
     var model = Model {}, rng = random.new(seed)
-    for _ in 0..80 {
+    for _ in 0..92 {
       whose = rng.below(2)
       step = model.draw_step(edit rng, claim_numbers[whose])
 
@@ -215,6 +234,8 @@ fn check_claim(model: Model, number: Int, clerk: TestClient, traveler: TestClien
   }
 
   expect at_desk.suggested.map(it => (it.number, it.accounted_for)) == model.suggested(number)
+  expect at_desk.no_longer_here.map(it => (it.tray_number, it.object.id))
+    == model.no_longer_here(number)
   expect at_desk.verified.map(it => (it.tray.number, it.proof.id))
     == model.standing(:verify, number).map(it => (it.tray, it.item.id)).sorted()
   expect own.returned.map(it => (it.object.kind.name, it.line_id is none)).sorted()

@@ -1,13 +1,15 @@
-"""Fills a server through its real routes, works some of its claims, and checks every claim's
-ranking against plain counting."""
+"""Fills a server through its real routes, works some of its claims, clears some of its shelves,
+and checks To clear and every claim's ranking against plain counting."""
 import random, sys
 from collections import Counter
 from concurrent.futures import ThreadPoolExecutor
 from datetime import date, datetime, timedelta
-from running import server
+from running import Refused, server
 
 TRAYS, CLAIMS, DAYS = 6000, 500, 90
 WORKED_CLAIMS = 200
+HOLDING_DAYS = 30
+LARGEST_PAGE = 1000
 
 # Each claim is checked this far down its ranking, and every 25th to the end.
 USUAL_LIMIT = 20
@@ -39,6 +41,12 @@ def some_report():
 
 def moment(date, time):
     return datetime.fromisoformat(f"{date}T{time}")
+
+
+def window(period):
+    """From when a tray isn't too early, until when it isn't late."""
+    return (moment(period["date"], period["from"]),
+            moment(period["date"], period["until"]) + timedelta(hours=1))
 
 
 def ids(things):
@@ -82,6 +90,33 @@ class Desk:
         self.verified = {n: set() for n in reports}
         self.rulings = {n: {} for n in reports}  # what each tray accounted for when it was ruled out
         self.piles = {n: "to_match" for n in reports}
+        self.left = {n: list(tray["objects"]) for n, tray in trays.items()}
+        self.disposed = {}
+        self.windows = {n: window(report["period"]) for n, report in reports.items()}
+
+    def is_in_time(self, claim, tray):
+        return self.windows[claim][0] <= self.found[tray] <= self.windows[claim][1]
+
+    def wanted_by(self, tray):
+        return [claim for claim, pile in self.piles.items() if pile != "finished" and (
+            tray in self.verified[claim]
+            or self.is_in_time(claim, tray) and not self.is_ruled_out(claim, tray)
+            and self.missing[claim].kinds & self.free[tray].kinds)]
+
+    def by_time(self, trays):
+        return sorted(trays, key=lambda tray: (self.found[tray], tray))
+
+    def to_clear(self, today):
+        last_due = date.fromisoformat(today) - timedelta(days=HOLDING_DAYS + 1)
+        due = [n for n, found in self.found.items() if found.date() <= last_due and self.left[n]]
+        return [(n, self.left[n], self.wanted_by(n)) for n in self.by_time(due)]
+
+    def no_longer_here(self, claim):
+        if self.piles[claim] == "finished":
+            return []
+        trays = self.by_time(tray for tray in self.disposed if self.is_in_time(claim, tray))
+        return [(tray, thing) for tray in trays for thing in self.disposed[tray]
+                if self.missing[claim].kinds[thing["kind"]]]
 
     def accounted_for(self, claim, tray):
         return self.missing[claim].looks & self.free[tray].looks
@@ -94,9 +129,7 @@ class Desk:
         """The number of each suggested tray and how many lines it accounts for, best first."""
         if self.piles[claim] == "finished":
             return []
-        period, lane = self.reports[claim]["period"], self.reports[claim]["lane"]
-        start = moment(period["date"], period["from"])
-        late = moment(period["date"], period["until"]) + timedelta(hours=1)
+        (start, late), lane = self.windows[claim], self.reports[claim]["lane"]
         wanted, ranked = self.missing[claim], []
         for number, found in self.found.items():
             if found < start or number in self.verified[claim] or self.is_ruled_out(claim, number):
@@ -180,10 +213,56 @@ def hand_over(admin, desk, claim, tray, proof):
         line = next((it for it in desk.missing[claim].things if it["kind"] == thing["kind"]), None)
         picks.append({"object": thing, "line_id": line and line["id"]})
         desk.free[tray] = desk.free[tray].without(thing)
+        desk.left[tray].remove(thing)
         desk.missing[claim] = desk.missing[claim].without(line)
     admin.call("handover/release", claim_number=claim, tray_number=tray, picks=picks)
     if not desk.missing[claim].things:
         desk.piles[claim] = "finished"
+
+
+def checked_to_clear(admin, desk):
+    """Gives each row's tray, what's left in it and the claims that want it."""
+    today, rows, total = admin.call("airport/time_now")["date"], [], 1
+    while len(rows) < total:
+        query = {**QUERY, "page": len(rows) // LARGEST_PAGE + 1, "page_size": LARGEST_PAGE}
+        reply = admin.call("to_clear/page", query=query)
+        rows += [(row["number"], row["left"], row["wanted_by"]) for row in reply["rows"]]
+        total = reply["total"]
+    if today != admin.call("airport/time_now")["date"]:  # Midnight has made more of them due.
+        return checked_to_clear(admin, desk)
+    assert rows == desk.to_clear(today)
+    return rows
+
+
+def clear_shelves(admin, desk):
+    """Donates as many trays as a page can have, and one thing from each of some more."""
+    rows = checked_to_clear(admin, desk)
+    random.shuffle(rows)
+    lots = [{"tray_number": tray, "objects": left} for tray, left, claims in rows if not claims]
+    dispatch = {"destination": "donated", "reference": "Box 12"}
+    for tray, left, _ in [row for row in rows if row[2]]:
+        try:
+            wanted = {"tray_number": tray, "objects": left}
+            admin.call("disposing/clear", lots=[lots[-1], wanted], dispatch=dispatch)
+            raise AssertionError(f"tray {tray} was wanted")
+        except Refused as refusal:
+            assert f"Tray {tray} is wanted" in str(refusal), refusal
+
+    whole = lots[:LARGEST_PAGE]
+    parts = [{**lot, "objects": lot["objects"][:1]} for lot in lots[LARGEST_PAGE:LARGEST_PAGE + 200]]
+    admin.timed("disposing/clear", lots=whole, dispatch=dispatch)
+    for lot in parts:
+        admin.call("disposing/dispose", lot=lot, dispatch=dispatch)
+    for lot in whole + parts:
+        tray = lot["tray_number"]
+        desk.disposed[tray] = lot["objects"]
+        for thing in lot["objects"]:
+            desk.free[tray] = desk.free[tray].without(thing)
+            desk.left[tray].remove(thing)
+
+    checked_to_clear(admin, desk)
+    cleared = admin.timed("tray_list/page", query={**QUERY, "filter": "holding:cleared"})["total"]
+    assert cleared == sum(not desk.left[tray] for tray in desk.disposed)
 
 
 def queue_rows(admin, pile):
@@ -207,6 +286,8 @@ def check_claim(admin, desk, row):
     sent = [(tray["number"], tray["accounted_for"]) for tray in review["suggested"]]
     assert sent == ranking[:limit], claim
     assert review["ruled_out"] == [n for n in desk.rulings[claim] if desk.is_ruled_out(claim, n)]
+    gone = [(it["tray_number"], it["object"]) for it in review["no_longer_here"]]
+    assert gone == desk.no_longer_here(claim), claim
     for tray in review["suggested"]:
         assert tray["was_ruled_out"] == (tray["number"] in desk.rulings[claim]), tray
         shown = tray["comparisons"]
@@ -221,12 +302,24 @@ def check(admin):
     admin.timed("tray_list/page", query={**QUERY, "search": "black belt"})
     assert admin.timed("queue/page", pile="to_match", query=QUERY)["to_match"] == CLAIMS
     admin.timed("review/one", number=min(desk.reports), limit=5)
+    admin.timed("to_clear/page", query=QUERY)
 
     claims = random.sample(list(desk.reports), WORKED_CLAIMS)
     plans = Counter(work(admin, desk, claim) for claim in claims)
     assert len(plans.keys() - {None}) == 7, f"some kind of work was never done: {plans}"
     assert any(not desk.is_ruled_out(n, tray) for n in claims for tray in desk.rulings[n]), \
         "no tray came back"
+
+    # Once they're reopened, these claims have come too late for some things.
+    paused = [claim for claim in desk.reports if claim not in claims][:150]
+    for claim in paused:
+        admin.call("desk/close", number=claim, seen="searching")
+        desk.piles[claim] = "finished"
+    clear_shelves(admin, desk)
+    for claim in paused:
+        admin.call("desk/reopen", number=claim)
+        desk.piles[claim] = "to_match"
+    assert any(desk.no_longer_here(claim) for claim in paused), "no claim came too late"
 
     for pile in ["to_match", "to_collect", "finished"]:
         rows = queue_rows(admin, pile)
