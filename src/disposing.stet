@@ -1,11 +1,11 @@
 // A clerk records that things which nobody has claimed have left the desk.
 import calls
 import server/backend { Now, Staff, Tx }
-import ../share/checkpoint { ClockTime }
 import ../share/destinations { Destination, Dispatch }
 import ../share/things { Thing }
 import ./access { Clerk }
 import ./airport
+import ./expected
 import ./searching
 import ./secrecy
 import ./state { Disposal, State }
@@ -64,6 +64,8 @@ export mutation clear(
 }
 
 fn is_all_that_is_left(db: State, staff: Staff, lot: Lot) -> Bool {
+  claim if result { is_as_seen(db, lot) }
+
   stored = db.trays.get(lot.tray_number) else return false
   lot.objects == db.left_in(lot.tray_number, access.open_tray(staff, stored))
 }
@@ -76,25 +78,47 @@ fn send_away(
   lots: [Lot],
   dispatch: Dispatch,
 ) {
+  proved require every lot in lots { is_as_seen(db, lot) }
+  claim identical(db, State { ..old db, disposals: db.disposals })
+  claim every key: (Int, Int) {
+    db.disposals.row(key) == (old db).disposals.row(key)
+      or (db.disposals.row(key) is some(added)
+        and added.clerk_id == clerk.id
+        and may_go(old db, key, added))
+  }
+
   Dispatch { destination, reference } = dispatch
   (at, open) = (airport.clock(db, now), wanting.open_claims(db, clerk))
-  for lot in lots { check_may_go(db, staff, open, lot, destination, at) }
-
   disposal = Disposal { destination, reference, clerk_id: clerk.id, at }
-  for lot in lots {
-    for object in lot.objects { db.disposals.put((lot.tray_number, object.id), disposal) }
+  keys = lots.flat_map(lot => checked_keys(db, staff, open, lot, disposal))
+  prove every key in keys { may_go(db, key, disposal) }
+
+  spec earlier = db.disposals
+  for key in keys {
+    invariant every other: (Int, Int) {
+      db.disposals.row(other) == earlier.row(other)
+        or (keys.has(other) and db.disposals.row(other) == disposal)
+    }
+
+    db.disposals.put(key, disposal)
   }
 }
 
-fn check_may_go(
+// Gives the key to save each object's disposal under, or else refuses the lot.
+fn checked_keys(
   db: State,
   staff: Staff,
   open: [OpenClaim],
   lot: Lot,
-  destination: Destination,
-  at: ClockTime,
-) {
-  number = lot.tray_number
+  disposal: Disposal,
+) -> List<(Int, Int)> {
+  proved require wanting.are_all_open(db, open)
+  proved require is_as_seen(db, lot)
+  claim if succeeds {
+    every key in result { may_go(db, key, disposal) }
+  }
+
+  (number, destination) = (lot.tray_number, disposal.destination)
   tray = access.tray(db, staff, number)
   if lot.objects.is_empty() {
     fail calls.invalid("Tick the things that you're disposing of.")
@@ -105,14 +129,25 @@ fn check_may_go(
     fail calls.invalid("Tray {number} is wanted by {claims.map(it => "claim {it}").join(", ")}.")
   }
 
-  if destination is not :police and not db.airport.is_due(tray.found.date, at.date) {
+  if destination is not :police and not db.airport.is_due(tray.found.date, disposal.at.date) {
     fail calls.invalid("Tray {number} isn't due yet, so its things can only go to the police.")
   }
 
-  for object in lot.objects { check_object(db, number, object, destination) }
+  for at, object in lot.objects {
+    invariant every it in lot.objects[..at] { may_go(db, (number, it.id), disposal) }
+
+    check_object(db, number, object, destination)
+  }
+
+  lot.objects.map(object => (number, object.id))
 }
 
 fn check_object(db: State, number: Int, object: Thing, destination: Destination) {
+  claim if succeeds {
+    expected.is_free(db, number, object.id)
+      and (destination is :police or object.kind is not :document)
+  }
+
   named = "{object.name()} in tray {number}"
   if db.disposals.has((number, object.id)) {
     fail calls.invalid("{named} has already been disposed of.")
@@ -129,4 +164,21 @@ fn check_object(db: State, number: Int, object: Thing, destination: Destination)
   if object.kind is :document and destination is not :police {
     fail calls.invalid("{named} can only go to the police.")
   }
+}
+
+spec fn is_as_seen(db: State, lot: Lot) -> Bool {
+  expected.saved_tray(db, lot.tray_number) is some(tray)
+    and every object in lot.objects { tray.objects.has(object) }
+}
+
+spec fn may_go(db: State, key: (Int, Int), disposal: Disposal) -> Bool {
+  tray = expected.saved_tray(db, key.0) else return false
+  expected.is_unwanted(db, key.0)
+    and expected.is_free(db, key.0, key.1)
+    and tray.objects.any(object => {
+      object.id == key.1
+        and (disposal.destination is :police
+          or (db.airport.is_due(tray.found.date, disposal.at.date)
+            and object.kind is not :document))
+    })
 }

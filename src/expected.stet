@@ -119,3 +119,28 @@ pub spec fn has_tray_waiting(db: State, claim_number: Int) -> Bool {
 pub spec fn has_verified_tray(db: State, claim_number: Int) -> Bool {
   any number: Int { db.verifications.row((claim_number, number)) is not none }
 }
+
+// It was found neither before the claim's time range, nor over an hour after it.
+pub spec fn is_on_time(db: State, claim_number: Int, tray_number: Int) -> Bool {
+  period = saved_claim(db, claim_number)?.report.period else return false
+  found = saved_tray(db, tray_number)?.found else return false
+  period.date.at(period.from) <= found.date.at(found.time) <= period.date.at(period.until) + 1h
+}
+
+// The claim is open, and the tray is either verified for it, or is on time, isn't ruled out, and
+// has a free object of a kind that's missing, in any color.
+pub spec fn wants(db: State, claim_number: Int, tray_number: Int) -> Bool {
+  has_missing_kind = any line in missing_lines(db, claim_number) {
+    any object in free_objects(db, tray_number) { line.kind == object.kind }
+  }
+
+  is_open(db, claim_number)
+    and (db.verifications.row((claim_number, tray_number)) is not none
+      or (is_on_time(db, claim_number, tray_number)
+        and not is_ruled_out(db, claim_number, tray_number)
+        and has_missing_kind))
+}
+
+pub spec fn is_unwanted(db: State, tray_number: Int) -> Bool {
+  every claim_number: Int { not wants(db, claim_number, tray_number) }
+}

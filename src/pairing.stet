@@ -25,6 +25,9 @@ pub fn pair_up(lines: [Thing], objects: [Thing]) -> List<Pair> {
     }
   }
 
+  // It pairs something if any object is of a line's kind.
+  claim result.is_empty() != have_kind_in_common(lines, objects)
+
   // It makes as many exact pairs as counting says there can be.
   claim if have_own_ids(lines, objects) { exact_count(result) == by_counting(lines, objects) }
 
@@ -104,6 +107,12 @@ pub spec fn are_from(pairs: [Pair], lines: [Thing], objects: [Thing]) -> Bool {
           and pair.is_exact == (line.color == object.color)
       }
     }
+  }
+}
+
+pub spec fn have_kind_in_common(lines: [Thing], objects: [Thing]) -> Bool {
+  any line in lines {
+    any object in objects { line.kind == object.kind }
   }
 }
 

@@ -22,6 +22,8 @@ pub fn is_too_early(found: Moment, period: Period) -> Bool {
 }
 
 pub fn is_late(found: Moment, period: Period) -> Bool {
+  claim result == (found > period.date.at(period.until) + 1h)
+
   found > period.end().reading() + usual_delay
 }
 
@@ -43,6 +45,10 @@ pub fn suggest(search: Search, tray: Candidate) -> Fit? {
   claim if is_in_time and have_own_ids(search.lines, tray.objects) {
     by_counting(search.lines, tray.objects)
       == if result is some(fit) { exact_count(fit.pairs) } else { 0 }
+  }
+
+  claim if is_in_time and not is_late(tray.found, search.period) {
+    (result is not none) == pairing.have_kind_in_common(search.lines, tray.objects)
   }
 
   if is_too_early(tray.found, search.period) { return none }

@@ -224,7 +224,7 @@ pub spec fn is_search_for(db: State, number: Int, search: Search) -> Bool {
 }
 
 // It has its tray's time, and just the objects that are free.
-spec fn is_as_saved(db: State, it: Candidate) -> Bool {
+pub spec fn is_as_saved(db: State, it: Candidate) -> Bool {
   expected.saved_tray(db, it.number) is some(tray)
     and it.found == tray.found.date.at(tray.found.time)
     and it.objects == expected.free_objects(db, it.number)

@@ -17,8 +17,9 @@ import ./progress
 import ./receipts
 import ./state { Claim, State }
 
-// The two differ only in what this traveler isn't meant to know: the trays, what's been ruled out,
-// and other people's claims, with whatever was verified for those or released to them.
+// The two differ only in what this traveler isn't meant to know: the trays, what's been ruled out
+// or disposed of, and other people's claims, with whatever was verified for those or released to
+// them.
 pub spec fn look_alike(a: State, b: State, user_id: Str) -> Bool {
   identical(a.airport, b.airport)
     and identical(a.names, b.names)

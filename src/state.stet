@@ -408,5 +408,15 @@ pub State is saved_state.Stored {
       rules.disposed_objects_stay(before, after),
     )
     proved require disposed_objects_stay
+
+    // Nothing is disposed of while an open claim wants its tray. This one is only proved, since
+    // testing it would go through all the open claims again for each object.
+    if not tx.skips_proof {
+      proved require every key: (Int, Int) {
+        if before.disposals.row(key) is none and after.disposals.row(key) is not none {
+          expected.is_unwanted(before, key.0)
+        }
+      }
+    }
   }
 }

@@ -6,6 +6,7 @@ import ../share/checkpoint { ClockTime }
 import ../share/things { Thing }
 import ./access
 import ./airport
+import ./expected
 import ./searching
 import ./state { State }
 import ./wanting
@@ -21,6 +22,14 @@ pub data DueTray {
 pub DueTray is fields.Fields
 
 export query page(staff: Staff, now: Now, db: State, query: Query) -> ServerPage<DueTray> {
+  claim if succeeds {
+    every row in result.rows {
+      every number: Int {
+        row.wanted_by.has(number) == expected.wants(db, number, row.number)
+      }
+    }
+  }
+
   clerk = access.clerk(staff)
   today = airport.clock(db, now).date
   var rows = List<DueTray>()

@@ -100,6 +100,12 @@ export mutation correct(
 }
 
 fn check_keeps_evidence(db: State, number: Int, saved: Tray, corrected: Tray) {
+  claim if succeeds {
+    corrected.found == saved.found and every object in saved.objects {
+      db.belongs_to(number, object.id) is none or corrected.objects.has(object)
+    }
+  }
+
   if corrected.found != saved.found {
     fail calls.invalid("This tray has been verified for a claim, so its time can't be changed.")
   }
@@ -113,6 +119,12 @@ fn check_keeps_evidence(db: State, number: Int, saved: Tray, corrected: Tray) {
 }
 
 fn check_keeps_disposed(db: State, number: Int, saved: Tray, corrected: Tray) {
+  claim if succeeds {
+    corrected.found == saved.found and every object in saved.objects {
+      db.disposals.row((number, object.id)) is none or corrected.objects.has(object)
+    }
+  }
+
   if corrected.found != saved.found {
     fail calls.invalid("Things in this tray have been disposed of, so its time can't be changed.")
   }
