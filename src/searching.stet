@@ -59,6 +59,7 @@ pub fn candidate(db: State, number: Int, tray: Tray, owner: Int? = none) -> Cand
       any i in 0..at { tray.objects[i].id == it.id }
     }
 
+    prove expected.is_free(db, number, object.id) == db.is_free(number, object.id)
     if db.is_gone(number, object.id) { continue }
     match db.verified_for(number, object.id) {
       none => free.push(object)

@@ -201,6 +201,8 @@ pub fn State.is_free(self, tray_number: Int, object_id: Int) -> Bool {
 
 // Whether an object has been returned or disposed of.
 pub fn State.is_gone(self, tray_number: Int, object_id: Int) -> Bool {
+  claim result != expected.is_here(self, tray_number, object_id)
+
   @releases.has((tray_number, object_id)) or @disposals.has((tray_number, object_id))
 }
 
