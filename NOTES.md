@@ -66,5 +66,5 @@ Whoever is asking:
 - A disposal is to Police, Donated or Destroyed, with a reference of up to 100 characters or none. It has to be confirmed, and either all that's ticked goes or none does. All staff see its record on the tray's page.
 - If an object has changed since it was ticked, or on To clear what's left in a ticked tray has, nothing is saved. The refusal names each, and the clerk can look and press again.
 - In Trays, what's been disposed of is struck out, and a search still finds it. A tray with nothing left and something disposed of is "Cleared". Its other statuses go by returns alone.
-- To clear lists the due trays that still hold something, even a verified object, earliest found first and then by number. Turning its page drops the ticks.
+- To clear lists the due trays that still hold something, even a verified object, earliest found first and then by number. Turning its page drops the ticks, and "Tick all unwanted" ticks each tray on the page that no claim wants.
 - "No longer here" shows clerks, on an open claim, each disposed object of the same kind as a missing line, whose tray was found neither before the time range nor late. The earliest found is first. Colors and rulings don't affect it, and it counts toward no ranking.
