@@ -1,8 +1,8 @@
 # Notes
 
 ## Open questions
-- Should a tray still be wanted once its claim has had something from it? As the ticket words it, it is for as long as that claim is open. So to clear the rest, a clerk has to close a claim that's only partly returned.
-- May travelers know the holding period? No screen of theirs shows it, but it's sent to them with the airport's name and directions.
+- Should "Waiting for you" follow a tray after it's been verified? It's what the tray accounted for at that moment, since by rule 1 a correction can't change what a traveler sees, and they can't tell what's done for another claim. So a thing stays listed if its object is then corrected away, or goes to someone who shared the tray. A clerk can write to the traveler, or undo the verification and verify again.
+- Do travelers whose tray was verified before this release need a list? Nothing was saved of what it accounted for, so it lists nothing until a clerk undoes that and verifies again, which mails them twice.
 
 ## Rules that must always hold
 Who may see and do what:
@@ -30,6 +30,8 @@ Whoever is asking:
 16. Nothing is disposed of while an open claim wants its tray, or before it's due except to the police.
 17. An ID or passport is only disposed of to the police, and a verified object isn't disposed of at all.
 18. Travelers can tell nothing of a disposal.
+19. "Waiting for you" has only things that the traveler reported and is still missing, each at most once. It has no recorded detail, tray number or shelf.
+20. Being listed there reserves nothing. It changes no ranking, and nothing about what can be verified, returned or disposed of.
 
 ## Other rules
 - Every time is what the airport's clock showed, wherever the person is now. That goes for the hour that repeats when the clocks go back, too.
@@ -49,6 +51,8 @@ Whoever is asking:
 - Ruling a tray out for a claim covers what the tray then accounts for. While it accounts for anything beyond that (another kind and color, or one more of the same), it's suggested, counted and verifiable as usual, and marked "Ruled out earlier". Fewer matches or a reworded detail bring nothing back.
 - If what a tray accounts for changes as a clerk rules it out, nothing is saved, and they can press again.
 - Ruling a tray out again replaces the old ruling, and restoring it removes the ruling. Restore is offered only while the ruling holds. A ruling that an earlier release saved holds until it's restored.
+- "Waiting for you" shows a traveler the kind and color of each missing thing that their waiting trays account for, in the claim's order. One object lists one thing, and where there are too few, the first are listed. With nothing to list, it isn't shown.
+- For that list, a tray counts as it was when it was verified: the verified object, and those that weren't returned, disposed of or verified as someone else's. It stops counting once anything has been returned from it to that claim, or its verification is undone. In a shared tray, one object may be on two travelers' lists.
 - The verified object goes back with the first things from its tray. If it can't, the clerk undoes the verification and verifies another object.
 - A verification can be undone until something is returned by it. A verified tray can't be deleted.
 - A return can't be undone, so the clerk has to confirm each one.
@@ -60,9 +64,9 @@ Whoever is asking:
 - A traveler is mailed when a tray is verified, when that's undone, when the desk writes, and when it closes the claim. The mail describes nothing.
 - A tray or a claim has up to 20 objects. An account can have 3 open claims and 30 in all, and each side can write 50 messages on one.
 - In a search of trays, each typed word matches only where no digit or Latin letter comes just before it, so the start of a word is enough. In a search of claims, it matches anywhere.
-- An admin sets the holding period, from 1 to 365 days. It starts at 30, and a change applies to every tray. A tray is due once that many whole days have passed after the day it was found.
+- An admin sets the holding period, from 1 to 365 days. It starts at 30, a change applies to every tray, and travelers may know it. A tray is due once that many whole days have passed after the day it was found.
 - Nothing expires, and being due changes nothing by itself. Trays and claims stay until someone deals with them.
-- An open claim wants a tray that's verified for it, or that's suggested for it and isn't late, even with only other colors.
+- An open claim wants a tray that's suggested for it and isn't late, even with only other colors. It also wants one that's verified for it, even after a return, since the traveler may come back for a companion.
 - A disposal is to Police, Donated or Destroyed, with a reference of up to 100 characters or none. It has to be confirmed, and either all that's ticked goes or none does. All staff see its record on the tray's page.
 - If an object has changed since it was ticked, or on To clear what's left in a ticked tray has, nothing is saved. The refusal names each, and the clerk can look and press again.
 - In Trays, what's been disposed of is struck out, and a search still finds it. A tray with nothing left and something disposed of is "Cleared". Its other statuses go by returns alone.
