@@ -115,6 +115,14 @@ pub fn verifications_are_sound(before: State, after: State) -> Bool {
   })
 }
 
+// Anything more would bring a traveler back for something that isn't there.
+pub fn verifications_list_only_matches(before: State, after: State) -> Bool {
+  after.verifications.all_changes(before.verifications, (key, _, new_row) => {
+    matched = new_row?.matched else return true
+    matched.all(look => matched.count(it => it == look) <= accounted_for(before, key, look))
+  })
+}
+
 // This doesn't use the unique index that the mutations ask, so it would notice a slip in that too.
 pub fn objects_prove_one_claim(before: State, after: State) -> Bool {
   after.verifications.all_changes(before.verifications, (key, _, new_row) => {

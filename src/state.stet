@@ -99,7 +99,16 @@ pub ClaimIndexes is store.Indexes<Int, Private<Claim>> {
 
 // A clerk's finding that one object in a tray belongs to a claim's traveler. A family may have
 // shared a tray, so it can be verified for several claims, each by a different object.
-pub data Verification { object_id: Int, method: Method, clerk_id: Text, at: ClockTime }
+pub data Verification {
+  object_id: Int,
+  method: Method,
+  clerk_id: Text,
+  at: ClockTime,
+
+  // What the tray then accounted for, which an earlier release didn't save. The traveler is told
+  // from this copy, so that they can't tell what happens to the tray afterward.
+  matched: List<Look> = [],
+}
 
 pub data VerificationIndexes { tray: store.Index<Int>, object: store.Index<(Int, Int)> }
 
@@ -318,6 +327,12 @@ pub State is saved_state.Stored {
       rules.verifications_are_sound(before, after),
     )
     proved require verifications_are_sound
+
+    verifications_list_only_matches = tx.keeps_rule(
+      "a verification lists only what its tray accounts for",
+      rules.verifications_list_only_matches(before, after),
+    )
+    proved require verifications_list_only_matches
 
     objects_prove_one_claim = tx.keeps_rule(
       "an object is verified for only one claim",

@@ -25,12 +25,19 @@ fn put_claim(edit current: State, number: Int, owner: Str) {
   current.claims.put(number, Private(owner, sample_claim()))
 }
 
-fn put_verification(edit current: State, claim_number: Int, tray_number: Int, object_id: Int) {
+fn put_verification(
+  edit current: State,
+  claim_number: Int,
+  tray_number: Int,
+  object_id: Int,
+  matched: [Look] = [],
+) {
   verification = Verification {
     object_id,
     method: :described,
     clerk_id: "cy",
     at: clock_time("09:00"),
+    matched,
   }
 
   current.verifications.put((claim_number, tray_number), verification)
@@ -216,6 +223,34 @@ test "a verified object is distinctive, is still here, and wasn't found too earl
   expect broken_rule(sample_state(), "cy", :clerk, current => {
     put_verification(edit current, 1004, tray, object)
   }) == "a verified object is distinctive, is still here, and wasn't found too early"
+}
+
+test "a verification lists only what its tray accounts for" {
+  (phone, belt) = (Look { kind: :phone, color: :black }, Look { kind: :belt, color: :brown })
+  var before = sample_state()
+  put_release(edit before, 1002, (5, 3), 2)
+  put_tray(edit before, 6, Tray {
+    ..sample_tray(),
+    objects: numbered([thing(:hat, :red, "A pin"), thing(:belt, :brown), thing(:belt, :brown)]),
+  })
+
+  expect broken_rule(before, "cy", :clerk, current => {
+    put_verification(edit current, 1004, 2, 1, matched: [phone, belt])
+  }) is none
+
+  too_much: List<(Int, Int, List<Look>)> = [
+    (1004, 6, [phone]),                             // It isn't in the tray.
+    (1004, 6, [belt, belt]),                        // Only one is claimed.
+    (1004, 6, [Look { kind: :hat, color: :red }]),  // It's a companion.
+    (1004, 5, [belt]),                              // Both have been returned.
+    (1002, 2, [belt]),                              // Bo has his.
+  ]
+
+  for (number, tray, matched) in too_much {
+    expect broken_rule(before, "cy", :clerk, current => {
+      put_verification(edit current, number, tray, 1, matched: matched)
+    }) == "a verification lists only what its tray accounts for"
+  }
 }
 
 test "a verified claim isn't reworded" {

@@ -56,6 +56,7 @@ export mutation verify(
     method,
     clerk_id: tx.user_id,
     at: airport.clock(db, now),
+    matched: matches(search.lines, candidate.objects),
   })
 
   notices.send(db, edit tx, claim_number, :found)
