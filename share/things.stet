@@ -67,6 +67,8 @@ pub fn Thing.is_distinctive(self) -> Bool { not @detail.is_blank() }
 // All that an object needs to account for a line.
 pub data Look { kind: Kind, color: Color }
 
+fn Thing.look(self) -> Look { Look { kind: @kind, color: @color } }
+
 pub fn Thing.has_look(self, look: Look) -> Bool { @kind == look.kind and @color == look.color }
 
 // The look of each line that the objects account for.
@@ -76,10 +78,16 @@ pub fn matches(lines: [Thing], objects: [Thing]) -> List<Look> {
       == min(lines.count(it => it.has_look(look)), objects.count(it => it.has_look(look)))
   }
 
+  first_with(lines, objects.map(it => it.look()))
+}
+
+// The same, for objects of which only the looks are known. Where there are too few, the earlier
+// lines get them.
+pub fn first_with(lines: [Thing], available: [Look]) -> List<Look> {
   var looks = List<Look>()
   for line in lines {
-    look = Look { kind: line.kind, color: line.color }
-    if looks.count(it => it == look) < objects.count(it => it.has_look(look)) { looks.push(look) }
+    look = line.look()
+    if looks.count(it => it == look) < available.count(it => it == look) { looks.push(look) }
   }
 
   looks

@@ -140,6 +140,8 @@ svg.outline { fill: none; stroke: currentColor; stroke-width: 2; stroke-linecap:
 .news p { margin-top: 0.25rem; white-space: pre-line; overflow-wrap: anywhere }
 .news.ready { background: var(--sign); color: var(--navy) }
 .news.ready > svg { color: inherit }
+.card.waiting { border-color: var(--sign); box-shadow: 0 0 0 1px var(--sign) }
+.waiting .things { grid-template-columns: repeat(auto-fill, minmax(min(14rem, 100%), 1fr)) }
 
 /* A clerk's view of a claim */
 .workbench { display: grid; gap: 1.5rem; align-items: start }

@@ -4,6 +4,7 @@ import calls { Edit, Seen }
 import server/backend { Now, Tx, User }
 import ../share/reports { Report }
 import ../share/stages { Stage }
+import ../share/things { Look }
 import ./access
 import ./account
 import ./conversation { Said }
@@ -11,6 +12,7 @@ import ./expected
 import ./progress
 import ./receipts { Returned }
 import ./state { Claim, Name, State }
+import ./waiting
 
 // This limits how many guesses one account can have waiting.
 const max_open_claims = 3
@@ -22,6 +24,7 @@ pub data OwnClaim {
   key number: Int,
   report: Report,
   stage: Stage,
+  waiting: List<Look>,
   returned: List<Returned>,
   messages: List<Said>,
 }
@@ -31,6 +34,7 @@ pub fn shown(db: State, number: Int, saved: Claim) -> OwnClaim {
     number,
     report: saved.report,
     stage: progress.stage(db, number, saved),
+    waiting: waiting.for_claim(db, number, saved),
     returned: receipts.for_claim(db, number),
     messages: conversation.shown(db, saved),
   }

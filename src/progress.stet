@@ -51,7 +51,7 @@ pub fn stage(db: State, number: Int, saved: Claim) -> Stage {
 }
 
 // The keys of a claim's verifications that nothing has been released by yet.
-fn uncollected_trays(db: State, number: Int) -> List<(Int, Int)> {
+pub fn uncollected_trays(db: State, number: Int) -> List<(Int, Int)> {
   claim result.is_empty() != expected.has_tray_waiting(db, number)
 
   keys = db.verifications.all().under(number).keys()

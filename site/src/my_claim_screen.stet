@@ -2,12 +2,14 @@
 import calls
 import icons { Icon }
 import widgets/dialog
+import ../../share/things { Look, Thing }
 import ../../src/airport
 import ../../src/claims { OwnClaim }
 import ../../src/conversation
 import ./layout { Shell }
 import ./messages { Messages }
 import ./receipt { Lines, Receipt }
+import ./thing_icons { ThingLine }
 import ./times
 
 view MyClaimScreen(number: Int) at "/claims/{number}" in Shell {
@@ -21,6 +23,7 @@ view MyClaimScreen(number: Int) at "/claims/{number}" in Shell {
     if @own.stage.is_open { <WithdrawButton own={@own}/> }
   </header>
   <News own={@own} directions={@about.directions}/>
+  <Waiting looks={@own.waiting}/>
   <div class="halves">
     <div class="card stack">
       <h2>"What you reported"</h2>
@@ -64,6 +67,20 @@ view News(own: OwnClaim, directions: Str) {
 view Headline(icon: icons.Drawing, title: Str, children: view()) {
   <Icon name={icon}/>
   <div><h2>{title}</h2><p>children()</p></div>
+}
+
+view Waiting(looks: [Look]) {
+  if not looks.is_empty() {
+    <div class="card stack waiting">
+      <h2>"Waiting for you"</h2>
+      <ul class="things plain-rows">
+        for id, look in looks key id {
+          <li><ThingLine thing={Thing { id, kind: look.kind, color: look.color }}/></li>
+        }
+      </ul>
+      <p class="muted">"A clerk will check each of these with you."</p>
+    </div>
+  }
 }
 
 view WithdrawButton(own: OwnClaim) {

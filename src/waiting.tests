@@ -1,0 +1,158 @@
+import calls { Seen }
+import test_tabs { BrowserTab, css }
+import server/scenarios { checkpoint, kill, last_as_reply, start, TestClient, wait }
+import ../share/things { Thing }
+import ./account { joined }
+import ./desk
+import ./helpers {
+  dispose_call, file_claim, hired, log_tray, release_call, skip_to, thing, verify_call,
+}
+import ./main { play }
+import ./verifying
+
+with scenarios, test_tabs
+
+const belt = thing(:belt, :black)
+const laptop = thing(:laptop, :silver, "Fox sticker")
+const watch = thing(:watch, :gold, "Engraved T.L.")
+
+fn clerk_at_noon() -> TestClient {
+  skip_to("12:00")
+  hired("cy", :clerk)
+}
+
+// Files a new traveler's claim for around 10:00, with no details, and opens its page.
+fn claim_page(name: Str, lines: [Thing]) -> BrowserTab {
+  traveler = joined(name)
+  number = file_claim(traveler, "09:50", "10:10", lines.map(it => thing(it.kind, it.color)))
+  traveler.open_tab("/claims/{number}")
+}
+
+// What an open page lists, once it has had time to hear of a change.
+fn listed(tab: BrowserTab) -> List<Text> {
+  wait(3s)
+  rows = tab.texts(css(".waiting li"))
+  for words in ["Waiting for you", "A clerk will check each of these with you."] {
+    expect tab.is_visible(words) != rows.is_empty()
+  }
+
+  rows
+}
+
+// The laptop is object 2 of tray 1, and line 1 of claim 1001.
+fn laptop_claim(clerk: TestClient) -> BrowserTab {
+  _ = log_tray(clerk, "10:00", [belt, laptop, thing(:scarf, :gray), thing(:keys, :silver)])
+  claim_page("ann", [laptop, thing(:scarf, :blue), belt, thing(:charger, :white)])
+}
+
+test "verifying a tray lists what it accounts for, and tells of nothing else in it" {
+  play(() => {
+    cy = clerk_at_noon()
+    tab = laptop_claim(cy)
+    expect listed(tab).is_empty()
+
+    // The page's own files name every kind and color.
+    (since, loaded) = (checkpoint(), tab.received_text().size)
+    cy.send(verify_call(cy, 1001, 1, 2))
+    expect listed(tab) == ["Silver laptop", "Black belt"]
+    news = tab.received_text()[loaded..]
+    expect news.contains("laptop")
+    for secret in ["keys", "gray", "Fox sticker"] { expect not news.contains(secret) }
+
+    wait(20s)
+    sent = since.outgoing_calls("MAIL ann@example.com")
+    mail = last_as_reply(sent).body.lower_ascii()
+    expect sent.size == 1 and mail.contains("we have something of yours")
+    for name in ["laptop", "belt", "scarf", "keys", "charger"] { expect not mail.contains(name) }
+
+    kill()
+    start([])
+    tab.reload()
+    expect listed(tab) == ["Silver laptop", "Black belt"]
+  })
+}
+
+test "the list goes when its verification is undone, also by closing or withdrawing" {
+  play(() => {
+    cy = clerk_at_noon()
+    tab = laptop_claim(cy)
+    cy.send(verify_call(cy, 1001, 1, 2))
+    cy.send(Server.verifying.undo(1001, 1, 2))
+    expect listed(tab).is_empty()
+
+    cy.send(verify_call(cy, 1001, 1, 2))
+    expect listed(tab) == ["Silver laptop", "Black belt"]
+
+    if each(true, false) {
+      cy.send(Server.desk.close(1001, Seen.of(:ready)))
+    } else {
+      tab.reload()  // Otherwise the first press only says that the claim has changed.
+      tab.click("Withdraw")
+      tab.click("Withdraw claim")
+    }
+
+    expect listed(tab).is_empty()
+    cy.send(Server.desk.reopen(1001))
+    expect listed(tab).is_empty() and tab.is_visible("We're looking")
+  })
+}
+
+test "a tray stops counting once anything has been returned from it" {
+  play(() => {
+    cy = clerk_at_noon()
+    tab = laptop_claim(cy)
+    cy.send(verify_call(cy, 1001, 1, 2))
+    cy.send(release_call(cy, 1001, 1, [(2, 1)]))
+    expect listed(tab).is_empty()
+    expect tab.texts(css(".receipt strong")) == ["Silver laptop"]
+    tab.click("My claims")
+    expect tab.is_visible("Partly returned")
+  })
+}
+
+test "several trays make one list, in the claim's order, of what's still missing" {
+  play(() => {
+    cy = clerk_at_noon()
+    _ = log_tray(cy, "10:00", [watch, belt])
+    _ = log_tray(cy, "10:00", [laptop, belt, belt])
+    tab = claim_page("ann", [belt, watch, belt, laptop])
+    cy.send(verify_call(cy, 1001, 1, 1))
+    expect listed(tab) == ["Black belt", "Gold watch"]
+
+    cy.send(verify_call(cy, 1001, 2, 1))
+    expect listed(tab) == ["Black belt", "Gold watch", "Black belt", "Silver laptop"]
+
+    cy.send(release_call(cy, 1001, 1, [(1, 2), (2, 1)]))
+    expect listed(tab) == ["Black belt", "Silver laptop"]
+  })
+}
+
+test "a companion or another color isn't listed, even if it's the verified object" {
+  play(() => {
+    cy = clerk_at_noon()
+    _ = log_tray(cy, "10:00", [belt, thing(:hat, :green, "Sounders cap")])
+    anns = claim_page("ann", [belt])
+    cy.send(verify_call(cy, 1001, 1, 2))
+    expect listed(anns) == ["Black belt"]
+
+    _ = log_tray(cy, "10:00", [thing(:wallet, :brown, "Library card")])
+    bos = claim_page("bo", [thing(:wallet, :black)])
+    cy.send(verify_call(cy, 1002, 2, 1))
+    expect listed(bos).is_empty() and bos.is_visible("We have something of yours")
+  })
+}
+
+test "what has been disposed of, or verified as someone else's, isn't listed" {
+  play(() => {
+    (cy, passport) = (clerk_at_noon(), thing(:document, :blue))
+    phone = thing(:phone, :purple, "Cracked corner")
+    _ = log_tray(cy, "10:00", [passport, phone, watch])
+    cy.send(dispose_call(cy, 1, [1], :police))
+    anns = claim_page("ann", [watch])
+    cy.send(verify_call(cy, 1001, 1, 3))
+    bos = claim_page("bo", [passport, watch, phone])
+    cy.send(verify_call(cy, 1002, 1, 2))
+    expect listed(anns) == ["Gold watch"]
+    expect listed(bos) == ["Purple phone"]
+  })
+}
