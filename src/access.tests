@@ -91,6 +91,30 @@ test "a traveler can't tell what else is in their verified tray" with scenarios 
   })
 }
 
+test "while a tray is waiting, its traveler can only tell which of their things it accounts for"
+    with scenarios {
+  set_time_limit(5m)
+  two_worlds.run(play, worlds => {
+    (cy, ann) = (hired("cy", :clerk), joined("ann"))
+    (phone, belt) = (thing(:phone, :black, "Cracked"), thing(:belt, :red))
+    (passport, hat) = (thing(:document, :blue), thing(:hat, :red))
+    others = [thing(:phone, :black, "Dented"), belt, belt, thing(:hat, :green), thing(:keys, :gold)]
+    _ = worlds.secretly_either(
+      owner: cy,
+      outsiders: [ann],
+      () => cy.post_call(Server.trays.log(tray_of([thing(:toy, :pink), phone, belt]))),
+      () => cy.post_call(Server.trays.log(TrayDetails { ..tray_of([passport] + others), shelf: "B2" })),
+    )
+
+    // A passport that has gone to the police looks just like one that was never found.
+    cy.send(dispose_call(cy, 1, [1], :police))
+    number = file_claim(ann, "07:00", "07:30", [thing(:phone, :black), belt, hat, passport])
+    cy.send(verify_call(cy, number, 1, 2))
+    expect ann.send(Server.claims.one(number)).waiting.map(it => it.kind) == [:phone, :belt]
+    try_desk_calls([ann], number, tray_of([phone]))
+  })
+}
+
 type DeskWork = correct | delete | rule_out | verify_for_bo | undo_for_bo | release_to_bo
 
 test "a traveler can't tell what the desk does with a tray that matches their claim"

@@ -53,8 +53,9 @@ const actions: List<Action> = [
 // `covered` is what the tray accounted for when it was ruled out.
 data Step { action: Action, number: Int, tray: Int, item: Item, covered: List<Item> = [] }
 
-// The rules in NOTES.md. All that it keeps is the steps that were accepted and still stand.
-data Model { steps: List<Step> = [] }
+// The rules in NOTES.md. It keeps the steps that were accepted and still stand, and what each tray
+// accounted for when it was last verified for a claim.
+data Model { steps: List<Step> = [], when_verified: Map<(Int, Int), List<Item>> = Map() }
 
 fn Model.standing(self, action: Action, number: Int) -> List<Step> {
   @steps.filter(it => it.action == action and it.number == number)
@@ -128,6 +129,13 @@ fn Model.no_longer_here(self, number: Int) -> List<(Int, Int)> {
     .sorted()
 }
 
+fn Model.waiting(self, number: Int) -> List<Item> {
+  uncollected = @standing(:verify, number).filter(it => not @has_collected(number, it.tray))
+  Item.all.filter(item => {
+    @is_missing(number, item) and uncollected.any(it => @when_verified[(number, it.tray)].has(item))
+  })
+}
+
 fn Model.allows(self, step: Step) -> Bool {
   Step { action, number, tray, item, .. } = step
   (stage, is_verified) = (@stage(number), @has(:verify, number, tray))
@@ -160,6 +168,10 @@ fn Model.apply(edit self, step: Step) {
       else => false
     }
   )
+
+  if step.action is :verify {
+    @when_verified[(step.number, step.tray)] = @accounted_for(step.number, step.tray)
+  }
 
   covered = if step.action is :rule_out { @accounted_for(step.number, step.tray) } else { [] }
   @steps.push(Step { ..step, covered })
@@ -238,6 +250,7 @@ fn check_claim(model: Model, number: Int, clerk: TestClient, traveler: TestClien
     == model.no_longer_here(number)
   expect at_desk.verified.map(it => (it.tray.number, it.proof.id))
     == model.standing(:verify, number).map(it => (it.tray, it.item.id)).sorted()
+  expect own.waiting.map(it => it.kind.name) == model.waiting(number).map(it => it.name)
   expect own.returned.map(it => (it.object.kind.name, it.line_id is none)).sorted()
     == model.returned(number).map(it => (it.item.name, it.action is :release_as_companion)).sorted()
 }

@@ -5,9 +5,10 @@ import ../share/things { Thing }
 import ./account { joined }
 import ./desk
 import ./helpers {
-  dispose_call, file_claim, hired, log_tray, release_call, skip_to, thing, verify_call,
+  dispose_call, file_claim, hired, log_tray, refill_tray, release_call, skip_to, thing, verify_call,
 }
 import ./main { play }
+import ./review
 import ./verifying
 
 with scenarios, test_tabs
@@ -154,5 +155,69 @@ test "what has been disposed of, or verified as someone else's, isn't listed" {
     cy.send(verify_call(cy, 1002, 1, 2))
     expect listed(anns) == ["Gold watch"]
     expect listed(bos) == ["Purple phone"]
+  })
+}
+
+test "correcting a verified tray sends its traveler nothing, until it's verified again" {
+  play(() => {
+    cy = clerk_at_noon()
+    tab = laptop_claim(cy)
+    cy.send(verify_call(cy, 1001, 1, 2))
+    expect listed(tab) == ["Silver laptop", "Black belt"]
+
+    before = tab.received_text()
+    refill_tray(cy, 1, [thing(:belt, :brown), laptop, thing(:scarf, :blue)])
+    expect listed(tab) == ["Silver laptop", "Black belt"] and tab.received_text() == before
+    tab.reload()
+    expect listed(tab) == ["Silver laptop", "Black belt"]
+
+    cy.send(Server.verifying.undo(1001, 1, 2))
+    cy.send(verify_call(cy, 1001, 1, 2))
+    expect listed(tab) == ["Silver laptop", "Blue scarf"]
+  })
+}
+
+test "what's listed for one traveler is still ranked, verified and returned for another" {
+  play(() => {
+    cy = clerk_at_noon()
+    _ = log_tray(cy, "10:00", [laptop, watch, belt])
+    (anns, bos) = (claim_page("ann", [laptop, watch, belt]), claim_page("bo", [watch, belt]))
+    cy.send(verify_call(cy, 1001, 1, 1))
+    expect listed(anns) == ["Silver laptop", "Gold watch", "Black belt"]
+    expect cy.send(Server.review.one(1002, 5)).suggested.map(it => it.accounted_for) == [2]
+
+    cy.send(verify_call(cy, 1002, 1, 2))
+    expect listed(bos) == ["Gold watch", "Black belt"]
+    cy.send(release_call(cy, 1002, 1, [(2, 1), (3, 2)]))
+
+    // Ann can't tell what's done for Bo.
+    expect listed(anns) == ["Silver laptop", "Gold watch", "Black belt"]
+    expect cy.send(release_call(cy, 1001, 1, [(1, 1), (3, 3)])) fails e
+      and e.message.contains("already been returned")
+  })
+}
+
+test "once another color has been returned for a line, the next like it is listed in its place" {
+  play(() => {
+    cy = clerk_at_noon()
+    _ = log_tray(cy, "10:00", [laptop, belt])
+    _ = log_tray(cy, "10:00", [watch, thing(:belt, :brown)])
+    tab = claim_page("ann", [belt, laptop, belt, watch])
+    for tray in [1, 2] { cy.send(verify_call(cy, 1001, tray, 1)) }
+    expect listed(tab) == ["Black belt", "Silver laptop", "Gold watch"]
+
+    cy.send(release_call(cy, 1001, 2, [(1, 4), (2, 1)]))
+    expect listed(tab) == ["Silver laptop", "Black belt"]
+  })
+}
+
+test "two trays with one belt each list two belts, but only as many as are missing" {
+  play(() => {
+    cy = clerk_at_noon()
+    for distinctive in [laptop, watch] { _ = log_tray(cy, "10:00", [distinctive, belt]) }
+    reported = each(1, 2, 3)
+    tab = claim_page("ann", List.filled(reported, belt))
+    for tray in [1, 2] { cy.send(verify_call(cy, 1001, tray, 1)) }
+    expect listed(tab) == List.filled(min(reported, 2), "Black belt")
   })
 }
