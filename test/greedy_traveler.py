@@ -1,7 +1,7 @@
 """Anyone can join, so one account mustn't be able to fill the server's memory. This one saves the
 largest claims and messages that it may, until it's refused."""
-import json, pathlib, re, sys, time
-from running import Client, Refused, server
+import json, sys
+from running import Refused, joined, server
 
 MOST_BYTES = 10_000_000
 WIDE = "\N{GRINNING FACE}"
@@ -11,19 +11,6 @@ def report(lane):
     lines = [{"id": i, "kind": "phone", "color": "black", "detail": WIDE * 200} for i in range(20)]
     period = {"date": "2020-01-01", "from": "07:00", "until": "07:30"}
     return {"period": period, "lane": lane, "lines": lines}
-
-
-def joined(port, log, name):
-    client = Client(port)
-    form = {"name": name, "email": f"{name}@example.com", "password": "a-password"}
-    client.call("account/join", **form, code=None)
-    for _ in range(300):
-        mail = re.search(rf'(?s)"{name}@.*?mail: +(\w+-\w+-\w+)', pathlib.Path(log).read_text())
-        if mail:
-            client.call("account/join", **form, code=mail[1])
-            return client
-        time.sleep(0.1)
-    sys.exit("no code was mailed")
 
 
 def until_refused(action):

@@ -1,5 +1,6 @@
 """Starts the built server, and calls it as a page would."""
-import contextlib, json, os, socket, subprocess, tempfile, time, urllib.error, urllib.request, uuid
+import contextlib, json, os, pathlib, re, socket, subprocess, sys, tempfile, time
+import urllib.error, urllib.request, uuid
 
 
 class Refused(Exception):
@@ -29,6 +30,19 @@ class Client:
         result = self.call(name, **arguments)
         print(f"{name}: {(time.monotonic() - start) * 1000:.0f} ms")
         return result
+
+
+def joined(port, log, name):
+    client = Client(port)
+    form = {"name": name, "email": f"{name}@example.com", "password": "a-password"}
+    client.call("account/join", **form, code=None)
+    for _ in range(300):
+        mail = re.search(rf'(?s)"{name}@.*?mail: +(\w+-\w+-\w+)', pathlib.Path(log).read_text())
+        if mail:
+            client.call("account/join", **form, code=mail[1])
+            return client
+        time.sleep(0.1)
+    sys.exit("no code was mailed")
 
 
 @contextlib.contextmanager
