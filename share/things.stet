@@ -84,6 +84,12 @@ pub fn matches(lines: [Thing], objects: [Thing]) -> List<Look> {
 // The same, for objects of which only the looks are known. Where there are too few, the earlier
 // lines get them.
 pub fn first_with(lines: [Thing], available: [Look]) -> List<Look> {
+  claim result == by_place(lines, available)
+  claim every look: Look {
+    result.count(it => it == look)
+      == min(lines.count(it => it.has_look(look)), available.count(it => it == look))
+  }
+
   var looks = List<Look>()
   for line in lines {
     look = line.look()
@@ -91,6 +97,15 @@ pub fn first_with(lines: [Thing], available: [Look]) -> List<Look> {
   }
 
   looks
+}
+
+// A claim's third black belt is in this list if at least three black belts are available.
+pub spec fn by_place(lines: [Thing], available: [Look]) -> [Look] {
+  last = lines.last() else return []
+  (look, earlier) =
+    (Look { kind: last.kind, color: last.color }, by_place(lines[..lines.size - 1], available))
+  place = lines.count(it => it.kind == last.kind and it.color == last.color)
+  if place <= available.count(it => it == look) { earlier + [look] } else { earlier }
 }
 
 // What a traveler wrote that may be about an object. It goes by kind, and not by the line that the

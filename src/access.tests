@@ -103,7 +103,10 @@ test "while a tray is waiting, its traveler can only tell which of their things 
       owner: cy,
       outsiders: [ann],
       () => cy.post_call(Server.trays.log(tray_of([thing(:toy, :pink), phone, belt]))),
-      () => cy.post_call(Server.trays.log(TrayDetails { ..tray_of([passport] + others), shelf: "B2" })),
+      () => cy.post_call(Server.trays.log(TrayDetails {
+        ..tray_of([passport] + others),
+        shelf: "B2",
+      })),
     )
 
     // A passport that has gone to the police looks just like one that was never found.

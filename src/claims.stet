@@ -74,6 +74,8 @@ pub fn open_numbers(db: State, user: User) -> List<Int> {
 }
 
 export query one(user: User, db: State, number: Int) -> OwnClaim {
+  claim if succeeds { waiting.is_right(db, number, result.waiting) }
+
   shown(db, number, access.own_claim(db, user, number))
 }
 

@@ -53,6 +53,14 @@ pub fn stage(db: State, number: Int, saved: Claim) -> Stage {
 // The keys of a claim's verifications that nothing has been released by yet.
 pub fn uncollected_trays(db: State, number: Int) -> List<(Int, Int)> {
   claim result.is_empty() != expected.has_tray_waiting(db, number)
+  claim every key: (Int, Int) {
+    result.has(key)
+      == (key.0 == number
+        and db.verifications.row(key) is not none
+        and not expected.has_had_any(db, number, key.1))
+  }
+
+  claim result.strictly_sorted((a, b) => a < b)
 
   keys = db.verifications.all().under(number).keys()
   prove every tray: Int {

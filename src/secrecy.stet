@@ -16,10 +16,11 @@ import ./expected
 import ./progress
 import ./receipts
 import ./state { Claim, State }
+import ./waiting
 
 // The two differ only in what this traveler isn't meant to know: the trays, what's been ruled out
 // or disposed of, and other people's claims, with whatever was verified for those or released to
-// them.
+// them. Of a tray that's verified for their own claim, they may know what it then accounted for.
 pub spec fn look_alike(a: State, b: State, user_id: Str) -> Bool {
   identical(a.airport, b.airport)
     and identical(a.names, b.names)
@@ -49,7 +50,7 @@ spec fn is_anothers(db: State, number: Int, user_id: Str) -> Bool {
 
 spec fn have_same_progress(a: State, b: State, number: Int) -> Bool {
   (every tray: Int {
-    (a.verifications.row((number, tray)) is none) == (b.verifications.row((number, tray)) is none)
+    a.verifications.row((number, tray))?.matched == b.verifications.row((number, tray))?.matched
   })
     and every key: (Int, Int) {
       if a.releases.row(key)?.claim_number == number

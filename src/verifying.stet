@@ -28,6 +28,11 @@ export mutation verify(
   method: Method,
 ) {
   claim secrecy.only_its_traveler_can_tell(old db, db, claim_number)
+  claim if succeeds {
+    db.verifications.row((claim_number, tray_number))?.matched is some(looks) and every look: Look {
+      looks.count(it => it == look) == expected.score_in(old db, claim_number, tray_number, look)
+    }
+  }
 
   saved = access.claim_to_decide(db, tx, claim_number)
   progress.check_open(claim_number, saved)

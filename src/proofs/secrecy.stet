@@ -18,6 +18,36 @@ proof fn same_receipt(a: State, b: State, number: Int) {
   prove identical(receipts.releases_to(a, number), receipts.releases_to(b, number))
 }
 
+proof fn same_waiting(a: State, b: State, number: Int, saved: Claim) {
+  require have_same_progress(a, b, number)
+  require expected.saved_claim(a, number) == saved, expected.saved_claim(b, number) == saved
+  claim identical(waiting.for_claim(a, number, saved), waiting.for_claim(b, number, saved))
+
+  keys = progress.uncollected_trays(a, number)
+  prove every tray: Int {
+    expected.has_had_any(a, number, tray) == expected.has_had_any(b, number, tray)
+  }
+
+  same_members_sorted(keys, progress.uncollected_trays(b, number), (x, y) => x < y)
+  flat_map_same(
+    keys,
+    key => a.verifications.row(key)?.matched else [],
+    keys,
+    key => b.verifications.row(key)?.matched else [],
+  )
+  prove waiting.as_saved(a, keys) == waiting.as_saved(b, keys)
+  prove every line_id: Int {
+    expected.is_missing(a, number, line_id) == expected.is_missing(b, number, line_id)
+  }
+
+  filter_same(
+    saved.report.lines,
+    line => expected.is_missing(a, number, line.id),
+    line => expected.is_missing(b, number, line.id),
+  )
+  prove expected.missing_lines(a, number) == expected.missing_lines(b, number)
+}
+
 proof fn same_claim(a: State, b: State, user_id: Str, number: Int) {
   require look_alike(a, b, user_id)
   claim if not is_anothers(a, number, user_id) and expected.saved_claim(a, number) is some(saved) {
@@ -26,6 +56,7 @@ proof fn same_claim(a: State, b: State, user_id: Str, number: Int) {
 
   if not is_anothers(a, number, user_id) and expected.saved_claim(a, number) is some(saved) {
     same_receipt(a, b, number)
+    same_waiting(a, b, number, saved)
   }
 }
 
