@@ -5,7 +5,7 @@ An airport checkpoint's lost property desk. Things that are found together stay 
 1. An **officer** logs each abandoned tray: its lane, its time, and each object's kind, color and any detail that only its owner would know.
 2. A **traveler** reports everything that's missing in one claim, and says roughly when they passed through. A clerk can also take a claim at the counter.
 3. A **clerk** sees whole trays ranked by how many claimed objects they account for, with the companions that the traveler hasn't mentioned. They can write to the traveler, verify one distinctive object, and tick off what's returned.
-4. The traveler is mailed when something is ready, and gets a receipt. They never see a tray.
+4. The traveler is mailed when something is ready, sees which of their things are **Waiting for you**, and gets a receipt. They never see a tray.
 5. Once a tray has been kept for the holding period, it's listed under **To clear**. If no open claim wants it, a clerk records that its things went to the police, were donated or were destroyed. An owner who comes too late can still be told where.
 
 NOTES.md has the rules.
@@ -32,6 +32,7 @@ For every mutation, by `State.rules` in src/state.stet, which is also checked on
 - An object is only released from a tray that's verified for that claim, and never if it's the verified object of another claim.
 - Nothing is released from a tray ahead of the object that it was verified by.
 - When an object is verified, it has a recorded detail, hasn't been released, and is in a tray that wasn't found before the traveler's time range.
+- A verification is only saved with a list that has nothing beyond what its tray then accounts for. Verifying a tray saves all that it does.
 - While a verification stands, the claim's wording, the tray's time and the verified object don't change. It can't be undone once something has been released by it.
 - Nothing more is verified for, or released to, a claim that's closed or withdrawn. Ending a claim undoes each verification that nothing was released by.
 - No tray is logged while the airport has no time zone.
@@ -58,10 +59,12 @@ For any saved data, whenever `review.one`, `queue.page` or `to_clear.page` answe
 They stop at the reply. Not covered are the order of ties, when a tray with only other colors is suggested, the list of lines that a tray lacks, the number of further suggestions, the list of trays to restore, which claims are in each pile and in what order, which trays are on To clear and what's left in them, and "No longer here".
 
 ### What a traveler is sent
-src/secrecy.stet takes any two stores that differ only in their trays, in what's ruled out or disposed of, and in other people's claims, with whatever was verified for those or released to them.
+src/secrecy.stet takes any two stores that differ only in their trays, in what's ruled out or disposed of, and in other people's claims, with whatever was verified for those or released to them. What a tray accounted for when it was verified for their own claim is the same in both, since that's no secret from them.
 - A traveler gets the same answer or refusal from both when they list, open, file, correct or withdraw a claim, write to the desk, or ask about themselves or the airport. The stores still look alike afterward, so no series of those calls can tell them apart.
 - Logging, correcting or deleting a tray makes only such a difference, and so does ruling one out, restoring it or disposing of its things. So does verifying, undoing, releasing, closing or reopening, to everyone but that claim's traveler.
 - A receipt has only kinds and colors that were released to that claim, and no object's detail.
+- "Waiting for you" has only kinds and colors that the claim is still missing, none more often than it's missing, and nothing unless a verified tray is waiting.
+- It has just the missing things that the waiting trays accounted for when they were verified, in the claim's order, and the first where there are too few. That doesn't say that they're still there: a tray can be corrected, or a thing can go to someone who shared it.
 
 The compiler also checks that only src/access.stet, the rules and the indexes look inside a saved tray or claim when the server runs.
 
@@ -70,6 +73,7 @@ A new route for travelers has to be added to that file by hand. The proof doesn'
 ## What's only tested
 - That the right calls succeed, and what stage a claim is then at. src/model.tests compares the server with a plain model, over random orders of verifying, releasing, ruling out, disposing, closing and undoing those.
 - That a tray which has come back can be verified, and one that's still ruled out can't. src/rulings.tests also compares what's hidden with counting, over random corrections.
+- That being listed as waiting doesn't keep a thing from being verified or returned for someone else. That it changes no ranking, or which trays are wanted, follows from the proofs above.
 - That a disposal takes all that was ticked or nothing, and is refused if any of it has changed.
 - What a search of trays finds, a tray's status, and how an earlier release's rulings and set-up are read.
 - That each role is refused the routes that aren't for it, and that the running server gives a traveler nothing away by any route. src/access.tests finds the routes by itself.
@@ -77,6 +81,7 @@ A new route for travelers has to be added to that file by hand. The proof doesn'
 - That the handover form lists each object that it's sent, what it ticks to begin with, and which of the traveler's words are quoted beside an object.
 - Every screen, with out-of-date pages, people acting at once, lost replies and crashes.
 - Size: test/busy_airport.py logs 6,000 trays and 500 claims, and takes up to 200 of those through ruling out, rewording, verifying, returning or closing. It donates 1,000 trays at once and parts of 200 more, and checks all of To clear before and after. It then checks every claim's "No longer here", its pile and count in the queue, and its first 20 suggestions, ties included, and the whole ranking of every 25th. With all 500 open the clerks' queue took about 120 ms, and it grows with both numbers, since nothing expires. It took 1 s with 24,000 trays and 2,000 open claims, and 8 s with three times as many, and at 10 s it fails. To clear took under a tenth as long as the queue with 6,000 trays. A request can be 2 MB, which holds a page of 100 full trays. With a larger page size in the address, a clerk may have to tick fewer at a time.
+- The longest wait: test/many_waiting.py verifies 500 full trays for one full claim, and checks its list after each. Opening that claim then took 2 ms.
 - One account's share: test/greedy_traveler.py saves the largest claims and messages until it's refused, which comes to about 7 MB. The replies that the server keeps for a day, for retries, aren't counted. One account can take those to half of memory, where they stop growing.
 
 Nothing stops a member of staff from passing a detail to a friend or to a second account, or a clerk from taking a claim at the desk for themselves. Each verification, release and disposal records who made it.
