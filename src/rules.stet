@@ -199,10 +199,20 @@ pub fn lines_take_one_object(before: State, after: State) -> Bool {
   after.releases.all_changes(before.releases, (key, _, new_row) => {
     release = new_row else return true
     line_id = release.line_id else return true
-    after.releases.all_with_key(it => it.claimed_by, release.claim_number).keys().all(other => {
-      other == key or after.releases.get(other)?.line_id != line_id
-    })
+    has_no_rival(after, key, release.claim_number, line_id)
   })
+}
+
+fn has_no_rival(db: State, key: (Int, Int), claim_number: Int, line_id: Int) -> Bool {
+  claim result == every other: (Int, Int) {
+    other == key
+      or not (db.releases.row(other) is some(rival) and rival.satisfies(claim_number, line_id))
+  }
+
+  db.releases
+    .all_with_key(it => it.claimed_by, claim_number)
+    .keys()
+    .all(other => { other == key or db.releases.get(other)?.line_id != line_id })
 }
 
 // ## Disposing

@@ -163,6 +163,10 @@ pub fn correcting_tells_nothing(
   proved require look_alike(a, b, user.id)
   claim result
 
+  prove if not is_anothers(a, number, user.id) {
+    expected.has_verified_tray(a, number) == expected.has_verified_tray(b, number)
+  }
+
   in_a = outcome(() => claims.correct(user, now, edit a, number, change))
   in_b = outcome(() => claims.correct(user, now, edit b, number, change))
   prove identical(in_a, in_b)

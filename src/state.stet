@@ -241,7 +241,11 @@ pub fn State.is_tray_verified(self, number: Int) -> Bool {
 
 pub fn State.has_disposals(self, number: Int) -> Bool { @disposals.count_under(number) > 0 }
 
-pub fn State.is_claim_verified(self, number: Int) -> Bool { @verifications.count_under(number) > 0 }
+pub fn State.is_claim_verified(self, number: Int) -> Bool {
+  claim result == expected.has_verified_tray(self, number)
+
+  @verifications.count_under(number) > 0
+}
 
 // Replaces a claim, which keeps its owner.
 pub fn State.save_claim(edit self, number: Int, take changed: Claim) {
