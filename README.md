@@ -64,7 +64,7 @@ src/secrecy.stet takes any two stores that differ only in their trays, in what's
 - Logging, correcting or deleting a tray makes only such a difference, and so does ruling one out, restoring it or disposing of its things. So does verifying, undoing, releasing, closing or reopening, to everyone but that claim's traveler.
 - A receipt has only kinds and colors that were released to that claim, and no object's detail.
 - "Waiting for you" has only kinds and colors that the claim is still missing, none more often than it's missing, and nothing unless a verified tray is waiting.
-- It has just the missing things that the waiting trays accounted for when they were verified, in the claim's order, and the first where there are too few. That doesn't say that they're still there: a tray can be corrected, or a thing can go to someone who shared it.
+- It has just the missing things that the waiting trays accounted for when they were verified, in the claim's order, and the first where there are too few. That doesn't say that they're still there: a tray can be corrected, or a thing can go to someone who shared it. A tray that an earlier release verified lists nothing.
 
 The compiler also checks that only src/access.stet, the rules and the indexes look inside a saved tray or claim when the server runs.
 
@@ -73,7 +73,7 @@ A new route for travelers has to be added to that file by hand. The proof doesn'
 ## What's only tested
 - That the right calls succeed, and what stage a claim is then at. src/model.tests compares the server with a plain model, over random orders of verifying, releasing, ruling out, disposing, closing and undoing those.
 - That a tray which has come back can be verified, and one that's still ruled out can't. src/rulings.tests also compares what's hidden with counting, over random corrections.
-- That being listed as waiting doesn't keep a thing from being verified or returned for someone else. That it changes no ranking, or which trays are wanted, follows from the proofs above.
+- That being listed as waiting doesn't keep a thing from being verified or returned for someone else.
 - That a disposal takes all that was ticked or nothing, and is refused if any of it has changed.
 - What a search of trays finds, a tray's status, and how an earlier release's rulings and set-up are read.
 - That each role is refused the routes that aren't for it, and that the running server gives a traveler nothing away by any route. src/access.tests finds the routes by itself.
