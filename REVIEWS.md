@@ -1,0 +1,30 @@
+# Reviews
+
+## 2027-01-09, of f87a1af
+Two small bugs. I found no way to release an object twice, to be suggested a tray that's too early, or for a traveler to see a tray.
+
+**Tried on the built server:** strangers and travelers on staff routes; 60 races for one belt; a kill with mail waiting; clashing corrections; odd ids, dates, text and page numbers; inviting or joining with an address that's taken; the last release's data; and 6,000 trays with 1,650 full claims from strangers, where the queue took 1 s.
+
+**Tried on the pages, in scenes:** double presses, slow and lost replies, forms left open overnight, going between claims that share a tray, Back after signing out, a browser in another time zone, random presses, and pictures at phone and desktop widths.
+
+Below, claims give 9:50 to 10:10 and trays were found at 10:00, unless it says otherwise.
+
+### Bugs
+1. **A traveler's last mail can say "We have something of yours" after that's been undone.**
+   - Input: a clerk verifies a tray, and the mail relay answers that one mail with `451 try later`. The clerk then undoes the verification, and the relay takes all mail from there on.
+   - Right: the last mail is "Please check your claim before you come", since it's there to take the first one back, and to save a journey for nothing.
+   - Got: "Please check your claim before you come" came first, and "We have something of yours" five minutes later, with nothing after it. The claim's page rightly had nothing waiting.
+2. **The handover form can refuse a return over a choice that it no longer shows.**
+   - Input: tray 1 has a silver laptop and a brown belt, and tray 2 a gold watch and a black belt. A claim has the laptop, the watch and a black belt, and both trays are verified for it. In tray 1, tick the brown belt, and set "Counts as" to "Something that isn't on the claim" and back to "Black belt". Return tray 2's watch and belt. Then return tray 1's two things.
+   - Right: both go back, the belt as a companion. The form marks it "Not mentioned", and NOTES.md lets a companion be returned.
+   - Got: "Only one object can count as their line “Black belt”." There's no "Counts as" left to change, and ticking the belt again doesn't help. It works after a reload. Nothing wrong was saved.
+
+### For the owner to decide
+I saw each of these. They may be deliberate, but each could hurt someone.
+1. **"Waiting for you" can list what has gone.** A tray has a laptop, a watch and a belt. Ann claims all three, and is verified by the laptop. Bo is verified by the watch, and is given it and the belt. Ann's page still lists all three, so she may fly back for them. A belt that's corrected out of the tray stays listed too. The clerk's screen doesn't show her list. This is the first question in NOTES.md.
+2. **A list can leave out the thing that's worth coming for.** The last release verified a laptop. This one then verified a second tray, with a watch and a belt. The list had just the watch and the belt, and looked complete. This is the second question in NOTES.md.
+3. **An open claim's best suggestion can be destroyed.** A tray found at 11:11 has both the laptop, with its sticker, and the belt that a claim reports. It's suggested as 2 of 2, but it's a minute late, so the claim doesn't want it. Once it was due, a clerk could destroy both, and "No longer here" then showed nothing.
+4. **A lone match has to count as the claimed thing.** Ann claims a laptop and a black phone with "Fox sticker". Her verified tray has the laptop and her other black phone, with "Cat sticker". The form has no "Counts as" for it, so returning it finishes the claim. The tray with the Fox phone is no longer suggested, and the claim can't be reopened.
+5. **Of two things that look alike, the form starts with the first.** Ann claims black phones with "Fox on it" and "Cat on it", and the Cat phone is verified. Unless the clerk changes "Counts as", the Fox line is marked as returned, for good. The Fox phone is then shown beside "Cat on it", and looks like someone else's.
+6. **The hour when the clocks go back hides a tray.** In New York on 2027-11-07, a traveler passed between 1:40 and 1:55. A tray logged ten minutes later was saved as 1:05, and wasn't suggested. README.md says that staff can correct the time, but nothing tells them to.
+7. **One clerk can give themselves anything.** An admin took a claim at the desk in their own name, verified a phone by the detail that they could read, and returned it. README.md names this, and the record says who did it.
