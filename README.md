@@ -23,52 +23,67 @@ Open http://127.0.0.1:8081 and sign in. Choose the time zone under Airport, sinc
     stet accept                       # after the saved types change
 
 ## What's proved
-The proofs take the store's word for how its tables and indexes work, and say nothing of a call that panics.
+The proofs are about what the server saves and replies, and not about the screens or the mail. They take the store's word for how its tables and indexes work, and say nothing of a call that panics.
+
+Some words that are used below:
+- A *line* is one thing on a claim. A tray *accounts for* a missing line if it has an object of the same kind and color that isn't returned, disposed of or verified as someone's. Each object counts for one line.
+- A *ruling* is a clerk's "Not theirs". It *covers* what the tray accounted for at the time.
+- A verified tray is *waiting* until something from it is returned to that claim.
 
 ### Saved data
-For every mutation, by `State.rules` in src/state.stet, which is also checked on every change:
-- Once an object is released, that record is never changed or removed, so it can't go to a second claim or satisfy a second line.
+Every change obeys these rules. Most are in `State.rules` in src/state.stet, and are checked again as the server runs. They don't test what another release saved.
+
+Verifying and returning:
+- The record of a return is never changed or removed, so an object can't go to a second claim or satisfy a second line.
 - A line is satisfied by only one object, and an object is verified for only one claim.
-- An object is only released from a tray that's verified for that claim, and never if it's the verified object of another claim.
-- Nothing is released from a tray ahead of the object that it was verified by.
-- When an object is verified, it has a recorded detail, hasn't been released, and is in a tray that wasn't found before the traveler's time range.
-- A verification is only saved with a list that has nothing beyond what its tray then accounts for. Verifying a tray saves all that it does.
-- While a verification stands, the claim's wording, the tray's time and the verified object don't change. It can't be undone once something has been released by it.
-- Nothing more is verified for, or released to, a claim that's closed or withdrawn. Ending a claim undoes each verification that nothing was released by.
-- No tray is logged while the airport has no time zone.
-- Only staff change trays. Only a clerk or an admin verifies, releases or rules a tray out, and never for a claim that they filed as a traveler. That doesn't cover a claim that they took at the desk.
-- A ruling is only saved with a list of what it covers, and that has nothing that the tray doesn't then account for. Ruling a tray out covers all that it does.
-- No object is both disposed of, and verified or released. The record of a disposal is never changed or removed, and neither are the object and its tray's time.
-- Only a clerk or an admin disposes of anything, and in their own name. An ID or passport only goes to the police, and so does anything that isn't due on the date in its record. That this date is the airport's is only tested.
-- Nothing is disposed of while an open claim wants its tray, as src/expected.stet works that out from the saved rows. This rule alone isn't checked again as the server runs, except by the routes that dispose of things.
+- To be verified, an object has to have a recorded detail, still be here, and be in a tray that wasn't found before the traveler's time range.
+- An object is only returned from a tray that's verified for that claim, and never if it's the verified object of another claim.
+- Nothing is returned from a tray ahead of the object that it was verified by.
+- While a verification stands, the claim's wording, the tray's time and the verified object don't change. It can't be undone once something has been returned by it.
+- Nothing more is verified for, or returned to, a claim that's closed or withdrawn. Ending a claim undoes the verification of each waiting tray.
+- Verifying a tray, or ruling it out, saves just what it then accounts for.
+
+Disposing:
+- No object is both disposed of, and verified or returned. The record of a disposal is never changed or removed, and neither are the object and its tray's time.
+- An ID or passport only goes to the police, and so does anything that isn't yet due. That goes by the date in the disposal's record. That this is the airport's date is only tested.
+- Nothing is disposed of while an open claim wants its tray. A claim wants the trays that are verified for it, and those that are suggested for it and were found at most an hour after its time range. **A later tray can be disposed of, even if it's the claim's best suggestion.**
+
+Who may do what:
+- Only staff change trays, and none is logged until the airport has a time zone.
+- Only a clerk or an admin verifies, returns or rules a tray out, and never for a claim that they filed as a traveler. That doesn't cover a claim that they took at the desk.
+- Only a clerk or an admin disposes of anything, and in their own name.
 - An account has at most 30 claims of its own, and a claim has at most 50 messages from its traveler.
 
-These are about changes, so they don't test rows that another release saved.
-
 ### What a clerk is sent
-For any saved data, whenever `review.one`, `queue.page` or `to_clear.page` answers. The claims compare the reply with src/expected.stet, which works from the saved rows by counting, with no index and no pairing.
+These hold for any saved data. The proofs compare each reply with src/expected.stet, which works out the answer by plain counting.
 - A tray is only suggested for an open claim, and never if it was found before the time range, or has been verified for that claim.
-- A ruling keeps a tray out just while it accounts for no more of any kind and color than the ruling covers. One with no such list, as an earlier release saved them, covers everything. A suggestion is marked just if it has a ruling.
-- No tray is suggested twice, or below one that accounts for fewer lines. Any other tray that accounts for a line is only left out if the list is full, and all that are on it account for as many.
-- A suggestion's count is the most missing lines that its objects can match in kind and color.
-- Every tray that's verified for the claim is sent. A suggested or verified tray has all of its objects that aren't returned, disposed of or verified for another claim, so no companion is left out, even if travelers shared it.
-- In a suggested or verified tray, no object is set beside two lines, and no line beside two objects. Nothing is offered or counted that has been returned or disposed of, or is verified for another claim.
-- A claim's count in the queue is that of its first suggestion, or 0 if it has none.
+- A tray that's ruled out stays out until it accounts for something that the ruling doesn't cover. It's then suggested again, marked as ruled out earlier. A ruling that an earlier release saved covers everything.
+- Apart from those, every tray that accounts for a line is suggested, unless the list is already full of trays that account for at least as many.
+- No tray is suggested twice, or below one that accounts for fewer lines.
+- A suggestion's count is the number of lines that it accounts for. A claim's count in the queue is that of its first suggestion, or 0 if it has none.
+- Every tray that's verified for the claim is sent.
+- A suggested or verified tray has just its objects that aren't returned, disposed of or verified for another claim. So no companion is left out, even if travelers shared the tray.
+- No object in a tray is set beside two lines, and no line beside two of its objects.
 - Each row of To clear has just the claims that want its tray.
 
-They stop at the reply. Not covered are the order of ties, when a tray with only other colors is suggested, the list of lines that a tray lacks, the number of further suggestions, the list of trays to restore, which claims are in each pile and in what order, which trays are on To clear and what's left in them, and "No longer here".
+These parts of the replies aren't proved:
+- On a claim: the order of ties, when a tray with only other colors is suggested, that each match in a verified tray is marked as claimed, the lines that a tray lacks, the number of further suggestions, the trays to restore, and "No longer here".
+- In the queue: which claims are in each pile, and in what order.
+- On To clear: which trays are listed, and what's left in them.
 
 ### What a traveler is sent
-src/secrecy.stet takes any two stores that differ only in their trays, in what's ruled out or disposed of, and in other people's claims, with whatever was verified for those or released to them. What a tray accounted for when it was verified for their own claim is the same in both, since that's no secret from them.
-- A traveler gets the same answer or refusal from both when they list, open, file, correct or withdraw a claim, write to the desk, or ask about themselves or the airport. The stores still look alike afterward, so no series of those calls can tell them apart.
-- Logging, correcting or deleting a tray makes only such a difference, and so does ruling one out, restoring it or disposing of its things. So does verifying, undoing, releasing, closing or reopening, to everyone but that claim's traveler.
-- A receipt has only kinds and colors that were released to that claim, and no object's detail.
-- "Waiting for you" has only kinds and colors that the claim is still missing, none more often than it's missing, and nothing unless a verified tray is waiting.
-- It has just the missing things that the waiting trays accounted for when they were verified, in the claim's order, and the first where there are too few. That doesn't say that they're still there: a tray can be corrected, or a thing can go to someone who shared it. A tray that an earlier release verified lists nothing.
+A traveler can't learn about the trays, what's been ruled out or disposed of, or what's on other people's claims. The exception is a tray that's verified for their own claim, where they may learn what it then accounted for, and what they were given from it. src/secrecy.stet has the proof.
+- Whatever those secrets are, a traveler gets the same answer or refusal when they list, open, file, correct or withdraw a claim, write to the desk, or ask about themselves or the airport. That holds for any series of those calls.
+- Logging, correcting or deleting a tray changes none of those answers. Nor does ruling it out, restoring it or disposing of its things. Verifying, undoing, returning, closing and reopening change them only for that claim's traveler.
+- A receipt has only kinds and colors that were returned to that claim, and no object's detail. That it leaves nothing out is only tested.
+- "Waiting for you" has only kinds and colors that the claim is still missing, none more often than it's missing, and nothing unless a tray is waiting.
+- It has just the missing things that the waiting trays accounted for when they were verified, in the claim's order. If two black belts are missing and one was found, it has the first. A tray that an earlier release verified lists nothing.
+
+**A listed thing may no longer be there.** It stays listed if the tray is corrected, or if it goes to someone who shared the tray.
+
+The proof covers only the calls named above, and a new one for travelers has to be added to it by hand. That a traveler is refused the staff's calls, such as the tray list, is only tested. So is that their open page is sent nothing when a tray is logged or disposed of, and that a disposal sends no mail. The proof leaves out signing in and how long a reply takes, and doesn't count the number of a traveler's own verified tray as a secret. Claim numbers show how many claims have been filed.
 
 The compiler also checks that only src/access.stet, the rules and the indexes look inside a saved tray or claim when the server runs.
-
-A new route for travelers has to be added to that file by hand. The proof doesn't cover signing in, mail or how long a reply takes, and it doesn't count the number of a traveler's own verified tray as a secret. Claim numbers show how many claims have been filed. That an open page is sent nothing when a tray is logged or disposed of, and that a disposal sends no mail, are only tested.
 
 ## What's only tested
 - That the right calls succeed, and what stage a claim is then at. src/model.tests compares the server with a plain model, over random orders of verifying, releasing, ruling out, disposing, closing and undoing those.
@@ -84,7 +99,7 @@ A new route for travelers has to be added to that file by hand. The proof doesn'
 - The longest wait: test/many_waiting.py verifies 500 full trays for one full claim, and checks its list after each. Opening that claim then took 2 ms.
 - One account's share: test/greedy_traveler.py saves the largest claims and messages until it's refused, which comes to about 7 MB. The replies that the server keeps for a day, for retries, aren't counted. One account can take those to half of memory, where they stop growing.
 
-Nothing stops a member of staff from passing a detail to a friend or to a second account, or a clerk from taking a claim at the desk for themselves. Each verification, release and disposal records who made it.
+Nothing stops a member of staff from passing a detail to a friend or to a second account, or a clerk from taking a claim at the desk for themselves. Each verification, return and disposal records who made it.
 
 ## Finding your way
 - share/ has what both sides know: the kinds, the colors and a claim's report.
