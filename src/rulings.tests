@@ -1,13 +1,15 @@
-import calls { Edit }
+import calls { Edit, Seen }
 import random
-import test_tabs { css }
+import test_tabs { BrowserTab, css }
 import extra/data_table { Query }
 import server/scenarios { kill, start, TestClient, wait }
 import ../share/things { Thing }
 import ./account { joined }
 import ./claims
+import ./desk
 import ./helpers {
-  file_claim, hired, log_tray, numbered, report, rule_out_call, thing, verify_call,
+  dispose_call, file_claim, hired, log_tray, numbered, report, rule_out_call, skip_to, thing,
+  to_clear_rows, verify_call,
 }
 import ./main { play }
 import ./queue
@@ -200,6 +202,129 @@ test "a ruling that an earlier release saved stands, whatever the tray accounts 
   search = Search { period: claimed.period, lane: none, lines: claimed.lines }
   tray = Candidate { number: 1, found: Moment.epoch(), lane: 1, objects: claimed.lines }
   expect searching.is_ruled_out(db, 1001, search, tray)
+}
+
+// ## Objects that look alike
+
+const black_phone = thing(:phone, :black)
+const fox_phone = thing(:phone, :black, "Fox sticker")
+const cat_phone = thing(:phone, :black, "Cat sticker")
+
+fn details_shown(tab: BrowserTab) -> List<Text> { tab.texts(css(".match .thing small")) }
+
+// Claim 1001 is verified by the Fox phone, so its owner's claim, 1002, is shown only the Cat phone.
+fn rule_out_unaware_of_fox_phone() -> TestClient {
+  cy = clerk_with_tray([fox_phone, cat_phone])
+  cy.send(verify_call(cy, claim_for(joined("bo"), [black_phone]), 1, 1))
+  tab = cy.open_tab("/desk/{claim_for(joined("ann"), [fox_phone])}")
+  expect details_shown(tab) == ["Cat sticker"]
+  tab.click("Tray 1 isn't theirs")
+  tab.close()
+  cy
+}
+
+test "a tray comes back for a phone that was verified for someone else at the ruling" {
+  play(() => {
+    cy = rule_out_unaware_of_fox_phone()
+    press(cy, 1001, "Undo verification")
+    cy.send(verify_call(cy, 1001, 1, 2))
+    expect said_of_tray(cy, 1002) == ["1 of 1", "Ruled out earlier"]
+    expect cy.open_tab("/desk").texts(css(".score strong")) == ["1 of 1"]
+
+    tab = cy.open_tab("/desk/1002")
+    expect details_shown(tab) == ["Fox sticker"]
+    tab.click("Verify Black phone in tray 1")
+    tab.click("They described its detail")
+    tab.click("It's theirs")
+    expect tab.is_enabled("Return 1 thing")
+  })
+}
+
+test "a phone that the clerk wasn't shown can't be destroyed, until that's ruled out too" {
+  play(() => {
+    rule_out_unaware_of_fox_phone().send(Server.desk.close(1001, Seen.of(:ready)))
+    skip_to("2027-04-01 09:00")
+    di = hired("di", :clerk)
+    expect to_clear_rows(di) == ["Tray 1: Black phone, Black phone, Claim 1002"]
+    for id in [1, 2] {
+      expect di.send(dispose_call(di, 1, [id], :destroyed)) fails e and e.message.contains("1002")
+    }
+
+    tab = di.open_tab("/desk/1002")
+    expect details_shown(tab) == ["Fox sticker", "Cat sticker"]
+    tab.click("Tray 1 isn't theirs")
+    tab.close()
+    kill()
+    start([])
+    expect said_of_tray(di, 1002) == ["Restore tray 1"]
+    di.send(dispose_call(di, 1, [1, 2], :destroyed))
+  })
+}
+
+test "a tray is back while it has a matching phone that's new, and its traveler sees no change" {
+  play(() => {
+    (cy, olu, ann) = (clerk_with_tray([cat_phone]), hired("olu", :officer), joined("ann"))
+    number = claim_for(ann, [black_phone])
+    own = ann.open_tab("/claims/{number}")
+    at_first = own.screen()
+    press(cy, number, "Tray 1 isn't theirs")
+
+    (reworded, hat) = (thing(:phone, :black, "A tabby on the back"), thing(:hat, :green))
+    gray_phone = thing(:phone, :gray)
+    out: List<Text> = ["Restore tray 1"]
+    corrections: List<(List<Thing>, List<Text>)> = [
+      ([reworded], out),
+      ([reworded, hat], out),
+      ([reworded, hat, gray_phone], out),
+      ([reworded, hat, gray_phone, black_phone], ["1 of 1", "Ruled out earlier"]),
+      ([reworded, hat, gray_phone], out),
+    ]
+
+    for (objects, said) in corrections {
+      refill(olu, objects)
+      own.reload()
+      expect said_of_tray(cy, number) == said and own.screen() == at_first
+    }
+  })
+}
+
+test "a tray comes back when a phone in it is corrected to the color that's missing" {
+  play(() => {
+    cy = clerk_with_tray([cat_phone, thing(:phone, :gray, "Fox sticker")])
+    number = claim_for(joined("ann"), [black_phone])
+    press(cy, number, "Tray 1 isn't theirs")
+    refill(cy, [cat_phone, fox_phone])
+    expect said_of_tray(cy, number) == ["1 of 1", "Ruled out earlier"]
+  })
+}
+
+test "a ruling doesn't hide a second phone that was added as the clerk pressed" {
+  play(() => {
+    (cy, olu) = (clerk_with_tray([black_phone]), hired("olu", :officer))
+    number = claim_for(joined("ann"), [black_phone])
+    tab = cy.open_tab("/desk/{number}")
+    tab.set_network(:late_request(5s))
+    tab.click("Tray 1 isn't theirs")
+    refill(olu, [black_phone, black_phone])
+    tab.set_network(:ok)
+    wait(30s)
+    expect said_of_tray(cy, number) == ["1 of 1"]
+
+    expect tab.texts(css(".match .thing strong")) == ["Black phone", "Black phone"]
+    tab.click("Tray 1 isn't theirs")
+    expect said_of_tray(cy, number) == ["Restore tray 1"]
+  })
+}
+
+test "a ruling isn't stopped by a new detail, or by an object that matches nothing" {
+  play(() => {
+    cy = clerk_with_tray([black_phone])
+    number = claim_for(joined("ann"), [black_phone])
+    call = rule_out_call(cy, number, 1)
+    refill(cy, [cat_phone, thing(:hat, :green), thing(:phone, :gray)])
+    cy.send(call)
+    expect said_of_tray(cy, number) == ["Restore tray 1"]
+  })
 }
 
 // ## Any series of changes
