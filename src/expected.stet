@@ -2,7 +2,7 @@
 // claims use this. It shares no index or helper with the code that they judge, and has to stay so.
 import server/private_rows { Private }
 import ../share/things { Look, Thing }
-import ./pairing { by_counting }
+import ./pairing { are_alike, by_counting }
 import ./state { State }
 
 spec fn inside<T>(stored: Private<T>) -> T? { stored.read(private_rows.read_as(stored.owner)) }
@@ -78,6 +78,22 @@ pub spec fn is_ruled_out(db: State, claim_number: Int, tray_number: Int) -> Bool
   covered = ruling.covered else return true
   every look: Look {
     score_in(db, claim_number, tray_number, look) <= covered.count(it => it == look)
+  }
+}
+
+// Each free object that's like a missing thing was free earlier too, with that kind and color.
+pub spec fn has_no_new_match(
+  earlier: State,
+  db: State,
+  claim_number: Int,
+  tray_number: Int,
+) -> Bool {
+  every object in free_objects(db, tray_number) {
+    if any line in missing_lines(db, claim_number) { are_alike(line, object) } {
+      any was in free_objects(earlier, tray_number) {
+        was.id == object.id and are_alike(was, object)
+      }
+    }
   }
 }
 

@@ -131,6 +131,17 @@ export mutation rule_out(
     }
   }
 
+  // Whatever happens later, this ruling hides only matches that a clerk is shown now.
+  claim if succeeds {
+    every later: State {
+      if later.ruled_out.row((claim_number, tray_number))
+            == db.ruled_out.row((claim_number, tray_number))
+          and expected.is_ruled_out(later, claim_number, tray_number) {
+        expected.has_no_new_match(old db, later, claim_number, tray_number)
+      }
+    }
+  }
+
   saved = access.claim_to_decide(db, tx, claim_number)
   progress.check_open(claim_number, saved)
   candidate = searching.saved_candidate(db, staff, tray_number)
