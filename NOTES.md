@@ -23,7 +23,7 @@ Whoever is asking:
 9. What a verification rested on doesn't change while it stands: the claim, the tray's time and the object.
 10. Nothing more is verified for, or released to, a claim that's closed or withdrawn.
 11. No tray is logged until the airport's time zone has been chosen.
-12. A ruling never hides a match that the tray didn't have when the ruling was made, unless an earlier release saved it without its matches.
+12. A ruling never hides a match that the tray didn't have when the ruling was made, or a matching object that the clerk wasn't shown. One that an earlier release saved works as it did.
 13. Travelers can tell nothing of a ruling, or of a tray's coming back.
 14. A clerk is shown every free companion in a verified tray, also when travelers shared it.
 15. An object leaves the desk only once. What's been disposed of is never offered, verified, returned or disposed of again, and its record never changes. Nor do the object and its tray's time, and the tray can't be deleted.
@@ -48,9 +48,10 @@ Whoever is asking:
 - Beside an object, a clerk is shown what the traveler wrote of every missing thing of its kind.
 - A clerk may verify any distinctive object in a suggested tray, even a companion. A shared tray can be verified for several claims, each by a different object.
 - The handover form starts with the verified object and the exact matches ticked. It leaves out a match while a verified object of the same kind is waiting in any tray, since that may be the one that's claimed.
-- Ruling a tray out for a claim covers what the tray then accounts for. While it accounts for anything beyond that (another kind and color, or one more of the same), it's suggested, counted and verifiable as usual, and marked "Ruled out earlier". Fewer matches or a reworded detail bring nothing back.
-- If what a tray accounts for changes as a clerk rules it out, nothing is saved, and they can press again.
-- Ruling a tray out again replaces the old ruling, and restoring it removes the ruling. Restore is offered only while the ruling holds. A ruling that an earlier release saved holds until it's restored.
+- Ruling a tray out for a claim covers what the tray then accounts for. It comes back while it accounts for anything beyond that (another kind and color, or one more of the same). It's then suggested, counted, wanted and verifiable as usual, and marked "Ruled out earlier". Fewer matches or a reworded detail bring nothing back.
+- It also comes back while it has a free object, of a missing thing's kind and color, that wasn't there or wasn't free at the ruling, even if it accounts for no more. An object whose kind or color has been corrected since counts as a new one.
+- If what a tray accounts for changes as a clerk rules it out, or its free objects of a missing thing's kind and color do, nothing is saved, and they can press again.
+- Ruling a tray out again replaces the old ruling, and restoring it removes the ruling. Restore is offered only while the ruling holds. A ruling that an earlier release saved without its objects goes only by what it covers, and one that was saved without that too holds until it's restored.
 - "Waiting for you" shows a traveler the kind and color of each missing thing that their waiting trays account for, in the claim's order. One object lists one thing, and where there are too few, the first are listed. With nothing to list, it isn't shown.
 - For that list, a tray counts as it was when it was verified: the verified object, and those that weren't returned, disposed of or verified as someone else's. It stops counting once anything has been returned from it to that claim, or its verification is undone. In a shared tray, one object may be on two travelers' lists.
 - The verified object goes back with the first things from its tray. If it can't, the clerk undoes the verification and verifies another object.

@@ -27,7 +27,7 @@ The proofs are about what the server saves and replies, and not about the screen
 
 Some words that are used below:
 - A *line* is one thing on a claim. A tray *accounts for* a missing line if it has an object of the same kind and color that isn't returned, disposed of or verified as someone's. Each object counts for one line.
-- A *ruling* is a clerk's "Not theirs". It *covers* what the tray accounted for at the time.
+- A *ruling* is a clerk's "Not theirs". It *covers* what the tray accounted for at the time, and *names* each free object that had a missing thing's kind and color.
 - A verified tray is *waiting* until something from it is returned to that claim.
 
 ### Saved data
@@ -42,6 +42,7 @@ Verifying and returning:
 - While a verification stands, the claim's wording, the tray's time and the verified object don't change. It can't be undone once something has been returned by it.
 - Nothing more is verified for, or returned to, a claim that's closed or withdrawn. Ending a claim undoes the verification of each waiting tray.
 - Verifying a tray, or ruling it out, saves just what it then accounts for.
+- A ruling names only objects that are free, and just those that the clerk's page said it was showing. Whatever happens later, it never hides a free object of a missing thing's kind and color unless that was free at the ruling too, with that kind and color.
 
 Disposing:
 - No object is both disposed of, and verified or returned. The record of a disposal is never changed or removed, and neither are the object and its tray's time.
@@ -57,7 +58,7 @@ Who may do what:
 ### What a clerk is sent
 These hold for any saved data. The proofs compare each reply with src/expected.stet, which works out the answer by plain counting.
 - A tray is only suggested for an open claim, and never if it was found before the time range, or has been verified for that claim.
-- A tray that's ruled out stays out until it accounts for something that the ruling doesn't cover. It's then suggested again, marked as ruled out earlier. A ruling that an earlier release saved covers everything.
+- A tray that's ruled out stays out, except while it accounts for something that the ruling doesn't cover, or has a free object of a missing thing's kind and color that the ruling doesn't name. It's then suggested again, marked as ruled out earlier. A ruling from before objects were named goes only by what it covers, and the oldest cover everything.
 - Apart from those, every tray that accounts for a line is suggested, unless the list is already full of trays that account for at least as many.
 - No tray is suggested twice, or below one that accounts for fewer lines.
 - A suggestion's count is the number of lines that it accounts for. A claim's count in the queue is that of its first suggestion, or 0 if it has none.
@@ -87,7 +88,7 @@ The compiler also checks that only src/access.stet, the rules and the indexes lo
 
 ## What's only tested
 - That the right calls succeed, and what stage a claim is then at. src/model.tests compares the server with a plain model, over random orders of verifying, releasing, ruling out, disposing, closing and undoing those.
-- That a tray which has come back can be verified, and one that's still ruled out can't. src/rulings.tests also compares what's hidden with counting, over random corrections.
+- That "Not theirs" sends the objects that are on the screen. That a tray which has come back can be verified, and one that's still ruled out can't. src/rulings.tests also compares what's hidden with counting, over random corrections.
 - That being listed as waiting doesn't keep a thing from being verified or returned for someone else.
 - That a disposal takes all that was ticked or nothing, and is refused if any of it has changed.
 - What a search of trays finds, a tray's status, and how an earlier release's rulings and set-up are read.

@@ -108,6 +108,33 @@ pub spec fn by_place(lines: [Thing], available: [Look]) -> [Look] {
   if place <= available.count(it => it == look) { earlier + [look] } else { earlier }
 }
 
+// One object in a tray. Rewording its detail leaves it the same, and changing its look doesn't.
+pub data Sighting { object_id: Int, look: Look }
+
+pub fn Thing.sighting(self) -> Sighting { Sighting { object_id: @id, look: @look() } }
+
+// Each object that has the kind and color of a line, even if there are more of them than lines.
+// They're in order of id, so the page and the server make the same list.
+pub fn matching_objects(lines: [Thing], objects: [Thing]) -> List<Sighting> {
+  claim every object in objects {
+    if any line in lines { line.kind == object.kind and line.color == object.color } {
+      result.has(object.sighting())
+    }
+  }
+
+  claim every it in result {
+    any object in objects {
+      it == object.sighting()
+        and any line in lines { line.kind == object.kind and line.color == object.color }
+    }
+  }
+
+  objects
+    .filter(object => lines.any(line => line.has_look(object.look())))
+    .map(it => it.sighting())
+    .sorted_by(it => it.object_id)
+}
+
 // What a traveler wrote that may be about an object. It goes by kind, and not by the line that the
 // object is paired with, since pairing can't tell one black phone from another.
 pub fn descriptions_of(object: Thing, lines: [Thing]) -> List<Thing> {

@@ -3,7 +3,7 @@ import server/access_test { Customer }
 import server/scenarios { anonymous, TestClient }
 import server/two_worlds
 import ../share/destinations { Dispatch }
-import ../share/things { matches, Thing }
+import ../share/things { matches, matching_objects, Thing }
 import ./account { joined, signed_in }
 import ./claims
 import ./desk { WalkIn }
@@ -16,7 +16,7 @@ import ./main { play }
 import ./people { invited }
 import ./airport
 import ./trays { TrayDetails }
-import ./verifying { Evidence }
+import ./verifying { Evidence, Matches }
 import ./handover { Pick }
 import ./conversation
 
@@ -203,15 +203,18 @@ fn tray_of(objects: [Thing]) -> TrayDetails {
 fn try_desk_calls(outsiders: [TestClient], claim_number: Int, guess: TrayDetails) {
   object = guess.objects[0]
   evidence = Evidence { report: report("07:00", "07:30", [object]), object }
+  matched = Matches {
+    covered: matches([object], [object]),
+    shown: matching_objects([object], [object]),
+  }
+
   (lot, to_police) =
     (Lot { tray_number: 1, objects: guess.objects }, Dispatch { destination: :police })
   for outsider in outsiders {
     replies = [
       outsider.post_call(Server.trays.correct(1, Edit.of(guess, guess))),
       outsider.post_call(Server.verifying.verify(claim_number, 1, Seen.of(evidence), :described)),
-      outsider.post_call(
-        Server.verifying.rule_out(claim_number, 1, Seen.of(matches([object], [object])))
-      ),
+      outsider.post_call(Server.verifying.rule_out(claim_number, 1, Seen.of(matched))),
       outsider.post_call(Server.verifying.undo(claim_number, 1, object.id)),
       outsider.post_call(Server.handover.release(claim_number, 1, [Pick { object, line_id: 1 }])),
       outsider.post_call(Server.disposing.dispose(lot, to_police)),

@@ -1,7 +1,7 @@
 // How a claim stands, and what each tray has for it, worked out from the saved rows alone. Only
 // claims use this. It shares no index or helper with the code that they judge, and has to stay so.
 import server/private_rows { Private }
-import ../share/things { Look, Thing }
+import ../share/things { Look, Sighting, Thing }
 import ./pairing { are_alike, by_counting }
 import ./state { State }
 
@@ -72,12 +72,27 @@ pub spec fn score_in(db: State, claim_number: Int, tray_number: Int, look: Look)
   )
 }
 
-// There's a ruling, and the tray accounts for nothing beyond what that covers.
+// There's a ruling, the tray accounts for nothing beyond what that covers, and the ruling names
+// each free object that's like a missing thing.
 pub spec fn is_ruled_out(db: State, claim_number: Int, tray_number: Int) -> Bool {
   ruling = db.ruled_out.row((claim_number, tray_number)) else return false
   covered = ruling.covered else return true
-  every look: Look {
+  (every look: Look {
     score_in(db, claim_number, tray_number, look) <= covered.count(it => it == look)
+  })
+    and if ruling.shown is some(shown) {
+      names_each_match(shown, missing_lines(db, claim_number), free_objects(db, tray_number))
+    }
+}
+
+pub spec fn names_each_match(shown: [Sighting], lines: [Thing], objects: [Thing]) -> Bool {
+  every object in objects {
+    if any line in lines { are_alike(line, object) } {
+      shown.has(Sighting {
+        object_id: object.id,
+        look: Look { kind: object.kind, color: object.color },
+      })
+    }
   }
 }
 

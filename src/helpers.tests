@@ -6,7 +6,7 @@ import server/scenarios { move_clock, TestClient }
 import ../share/checkpoint { ClockTime, Lane }
 import ../share/destinations { Destination, Dispatch, Reference }
 import ../share/reports { Period, Report }
-import ../share/things { Color, Detail, Kind, matches, Thing, Things }
+import ../share/things { Color, Detail, Kind, matches, matching_objects, Thing, Things }
 import ./account { joined, signed_in }
 import ./airport
 import ./disposing { Lot }
@@ -16,7 +16,7 @@ import ./review
 import ./roles { Role }
 import ./trays { TrayDetails }
 import ./claims
-import ./verifying { Evidence }
+import ./verifying { Evidence, Matches }
 
 pub fn hired(name: Str, role: Role) -> TestClient { invited(name, role).0 }
 
@@ -86,7 +86,8 @@ pub fn rule_out_call(clerk: TestClient, claim_number: Int, tray: Int) -> ExportC
   taken = record.owners.map(it => it.object_id) + record.disposed.map(it => it.object_id)
   free = record.details.objects.filter(object => not taken.has(object.id))
   missing = clerk.send(Server.review.one(claim_number, 0)).missing
-  Server.verifying.rule_out(claim_number, tray, Seen.of(matches(missing, free)))
+  seen = Matches { covered: matches(missing, free), shown: matching_objects(missing, free) }
+  Server.verifying.rule_out(claim_number, tray, Seen.of(seen))
 }
 
 // The call that releases objects as `clerk` sees them now. Each pick is an object's id and a

@@ -89,6 +89,20 @@ pub fn rulings_cover_only_matches(before: State, after: State) -> Bool {
   })
 }
 
+// A clerk isn't shown an object that's gone or is someone else's.
+pub fn rulings_name_free_objects(before: State, after: State) -> Bool {
+  after.ruled_out.all_changes(before.ruled_out, (key, _, new_row) => {
+    ruling = new_row else return true
+    shown = ruling.shown else return false
+    stored = before.trays.get(key.1) else return false
+    shown.all(it => {
+      before.is_free(key.1, it.object_id)
+        and inside(stored).objects
+          .any(object => object.id == it.object_id and object.has_look(it.look))
+    })
+  })
+}
+
 fn accounted_for(db: State, key: (Int, Int), look: Look) -> Int {
   claim result == expected.score_in(db, key.0, key.1, look)
 

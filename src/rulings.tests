@@ -3,7 +3,7 @@ import random
 import test_tabs { BrowserTab, css }
 import extra/data_table { Query }
 import server/scenarios { kill, start, TestClient, wait }
-import ../share/things { Thing }
+import ../share/things { matches, Thing }
 import ./account { joined }
 import ./claims
 import ./desk
@@ -204,6 +204,16 @@ test "a ruling that an earlier release saved stands, whatever the tray accounts 
   expect searching.is_ruled_out(db, 1001, search, tray)
 }
 
+test "a ruling that was saved without its objects goes by what the tray accounts for" {
+  var db = State {}
+  db.ruled_out.put((1001, 1), Ruling { clerk_id: "cy", covered: matches([belt], [belt]) })
+  claimed = report("09:50", "10:10", [belt, laptop])
+  search = Search { period: claimed.period, lane: none, lines: claimed.lines }
+  belts = Candidate { number: 1, found: Moment.epoch(), lane: 1, objects: numbered([belt, belt]) }
+  expect searching.is_ruled_out(db, 1001, search, belts)
+  expect not searching.is_ruled_out(db, 1001, search, Candidate { ..belts, objects: claimed.lines })
+}
+
 // ## Objects that look alike
 
 const black_phone = thing(:phone, :black)
@@ -352,10 +362,11 @@ fn in_common(lines: [Thing], objects: [Thing]) -> List<Int> {
 
 type Change = reword | refill | verify_or_undo | rule_out | restore
 
-test "a ruling hides a tray just while it accounts for no more than it did" (seed: u32) {
+test "a ruling hides a tray just while it accounts for no more, and has no new match" (seed: u32) {
   set_time_limit(2m)
   play(() => {
     var rng = random.new(seed), is_phone_free = true, covered: List<Int>? = none
+    var at_ruling = List<Thing>()
     var lines = some_things(edit rng), rest = some_things(edit rng)
     (cy, ann) = (clerk_with_tray([phone] + rest), joined("ann"))
     (anns, bos) = (claim_for(ann, lines), claim_for(joined("bo"), [phone]))
@@ -384,14 +395,20 @@ test "a ruling hides a tray just while it accounts for no more than it did" (see
         :restore => cy.send(Server.verifying.restore(anns, 1))
       }
 
-      free = if is_phone_free { [phone] + rest } else { copy rest }
+      free = numbered([phone] + rest).filter(it => is_phone_free or it.id != 1)
       counts = in_common(lines, free)
       if change is :rule_out { covered = counts }
+      if change is :rule_out { at_ruling = free }
       if change is :restore { covered = none }
 
       var is_hidden = covered is not none
       for i, count in counts {
         if covered is some(most) and count > most[i] { is_hidden = false }
+      }
+
+      for object in free {
+        is_new = not at_ruling.any(it => it.id == object.id and it.name() == object.name())
+        if is_new and lines.any(it => it.name() == object.name()) { is_hidden = false }
       }
 
       is_suggested = not is_hidden and lines.any(line => free.any(it => it.kind == line.kind))

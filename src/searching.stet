@@ -1,6 +1,6 @@
 // Turns saved trays and claims into what ranking.stet compares.
 import server/backend { Staff }
-import ../share/things { matches, Thing }
+import ../share/things { Look, matches, matching_objects, Sighting, Thing }
 import ./access
 import ./access { Clerk }
 import ./expected { may_suggest, score }
@@ -189,7 +189,8 @@ fn is_undecided(db: State, claim_number: Int, search: Search, tray: Candidate) -
     and not is_ruled_out(db, claim_number, search, tray)
 }
 
-// A ruling holds only while the tray accounts for nothing beyond what it covers.
+// A ruling holds only while the tray accounts for nothing beyond what it covers, and has no match
+// that the clerk wasn't shown.
 pub fn is_ruled_out(db: State, claim_number: Int, search: Search, tray: Candidate) -> Bool {
   claim if is_search_for(db, claim_number, search) and is_as_saved(db, tray) {
     result == expected.is_ruled_out(db, claim_number, tray.number)
@@ -197,8 +198,25 @@ pub fn is_ruled_out(db: State, claim_number: Int, search: Search, tray: Candidat
 
   ruling = db.ruled_out.get((claim_number, tray.number)) else return false
   covered = ruling.covered else return true
-  looks = matches(search.lines, tray.objects)
+  if not are_covered(search.lines, tray.objects, covered) { return false }
+  shown = ruling.shown else return true
+  were_shown(search.lines, tray.objects, shown)
+}
+
+fn are_covered(lines: [Thing], objects: [Thing], covered: [Look]) -> Bool {
+  claim result == every look: Look {
+    min(lines.count(it => it.has_look(look)), objects.count(it => it.has_look(look)))
+      <= covered.count(it => it == look)
+  }
+
+  looks = matches(lines, objects)
   looks.all(look => looks.count(it => it == look) <= covered.count(it => it == look))
+}
+
+fn were_shown(lines: [Thing], objects: [Thing], shown: [Sighting]) -> Bool {
+  claim result == expected.names_each_match(shown, lines, objects)
+
+  matching_objects(lines, objects).all(it => shown.has(it))
 }
 
 // It has each tray that may be suggested and accounts for something, once, with the best first.

@@ -8,7 +8,7 @@ import server/store
 import ../share/checkpoint { ClockTime, HoldingDays, Lane }
 import ../share/destinations { Destination, Reference }
 import ../share/reports { Method, Report }
-import ../share/things { Color, Kind, Look, Thing, Things }
+import ../share/things { Color, Kind, Look, Sighting, Thing, Things }
 import ./expected
 import ./roles { Role }
 import ./rules
@@ -119,9 +119,18 @@ pub VerificationIndexes is store.Indexes<(Int, Int), Verification> {
   }
 }
 
-// A clerk's finding that a tray isn't a traveler's. `covered` is what the tray then accounted for.
-// An earlier release didn't save that, so its rulings have none, and stand until they're restored.
-pub data Ruling { clerk_id: Text, covered: List<Look>? }
+// A clerk's finding that a tray isn't a traveler's.
+pub data Ruling {
+  clerk_id: Text,
+
+  // What the tray then accounted for. The oldest rulings were saved without that, and stand until
+  // they're restored.
+  covered: List<Look>?,
+
+  // The free objects that were like a missing thing. A ruling from before these were saved has
+  // none, and goes by `covered` alone.
+  shown: List<Sighting>? = none,
+}
 
 pub Ruling is store.Row {
   version = 2
@@ -325,6 +334,12 @@ pub State is saved_state.Stored {
       rules.rulings_cover_only_matches(before, after),
     )
     proved require rulings_cover_only_matches
+
+    rulings_name_free_objects = tx.keeps_rule(
+      "a ruling names the objects that it hides, and they're free",
+      rules.rulings_name_free_objects(before, after),
+    )
+    proved require rulings_name_free_objects
 
     verifications_are_sound = tx.keeps_rule(
       "a verified object is distinctive, is still here, and wasn't found too early",

@@ -164,8 +164,13 @@ test "a clerk can't file a claim of their own and verify it in one change" {
   }) == "only a clerk verifies or releases, and never for their own claim"
 }
 
-fn put_ruling(edit current: State, key: (Int, Int), covered: List<Look>?) {
-  current.ruled_out.put(key, Ruling { clerk_id: "cy", covered })
+fn put_ruling(
+  edit current: State,
+  key: (Int, Int),
+  covered: List<Look>?,
+  shown: List<Sighting>? = some([]),
+) {
+  current.ruled_out.put(key, Ruling { clerk_id: "cy", covered, shown })
 }
 
 test "only a clerk rules a tray out, and never for their own claim" {
@@ -199,6 +204,33 @@ test "a ruling covers only what its tray accounts for" {
   for (key, covered) in too_much {
     expect broken_rule(before, "cy", :clerk, current => put_ruling(edit current, key, covered))
       == "a ruling covers only what its tray accounts for"
+  }
+}
+
+test "a ruling names the objects that it hides, and they're free" {
+  (phone, belt) = (Look { kind: :phone, color: :black }, Look { kind: :belt, color: :brown })
+  (first, second) = (Sighting { object_id: 1, look: phone }, Sighting { object_id: 2, look: belt })
+  expect is_allowed(
+    "cy",
+    :clerk,
+    current => put_ruling(edit current, (1004, 2), some([]), shown: some([first, second])),
+  )
+
+  unseen: List<(Int, List<Sighting>?)> = [
+    (2, none),
+    (2, some([Sighting { ..first, object_id: 3 }])),  // It isn't in the tray.
+    (2, some([Sighting { ..first, look: belt }])),    // It's a phone.
+    (1, some([first])),                               // It's verified as Ann's.
+    (5, some([second])),                              // Ann has it.
+  ]
+
+  for (tray, shown) in unseen {
+    expect broken_rule(
+      sample_state(),
+      "cy",
+      :clerk,
+      current => put_ruling(edit current, (1004, tray), some([]), shown: shown),
+    ) == "a ruling names the objects that it hides, and they're free"
   }
 }
 

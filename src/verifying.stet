@@ -3,7 +3,7 @@
 import calls { Seen }
 import server/backend { Now, Staff, Tx }
 import ../share/reports { Method, Report }
-import ../share/things { Look, matches, Thing }
+import ../share/things { Look, matches, matching_objects, Sighting, Thing }
 import ./access
 import ./airport
 import ./expected
@@ -114,21 +114,28 @@ export mutation undo(
   notices.send(db, edit tx, claim_number, :not_found)
 }
 
-// Stops a tray from being suggested for a claim, while it accounts for no more than it does now.
-// `seen` has the matches that the clerk was shown, so that a newer one isn't ruled out with them.
+// What a clerk rules out: the lines that a tray accounts for, and each object that's like one.
+pub data Matches { covered: List<Look>, shown: List<Sighting> }
+
+// Stops a tray from being suggested for a claim, while it has no match that it hasn't now. `seen`
+// has the matches that the clerk was shown, so that a newer one isn't ruled out with them.
 export mutation rule_out(
   staff: Staff,
   edit db: State,
   edit tx: Tx,
   claim_number: Int,
   tray_number: Int,
-  seen: Seen<List<Look>>,
+  seen: Seen<Matches>,
 ) {
   claim secrecy.no_traveler_can_tell(old db, db)
   claim if succeeds {
     db.ruled_out.row((claim_number, tray_number))?.covered is some(looks) and every look: Look {
       looks.count(it => it == look) == expected.score_in(old db, claim_number, tray_number, look)
     }
+  }
+
+  claim if succeeds {
+    db.ruled_out.row((claim_number, tray_number))?.shown == seen.value.shown
   }
 
   // Whatever happens later, this ruling hides only matches that a clerk is shown now.
@@ -149,9 +156,10 @@ export mutation rule_out(
     fail calls.invalid("Tray {tray_number} has just been verified for this claim.")
   }
 
-  covered = matches(searching.search_for(db, claim_number, saved).lines, candidate.objects)
-  seen.check_unchanged(covered)
-  db.ruled_out.put((claim_number, tray_number), Ruling { clerk_id: tx.user_id, covered })
+  lines = searching.search_for(db, claim_number, saved).lines
+  (covered, shown) = (matches(lines, candidate.objects), matching_objects(lines, candidate.objects))
+  seen.check_unchanged(Matches { covered, shown })
+  db.ruled_out.put((claim_number, tray_number), Ruling { clerk_id: tx.user_id, covered, shown })
 }
 
 export mutation restore(

@@ -79,6 +79,12 @@ def matches(missing, free):
     return found
 
 
+def matching_objects(missing, free):
+    """The id, kind and color of each object that's like a missing thing."""
+    return {(it["id"], it["kind"], it["color"]) for it in free.things
+            if missing.looks[it["kind"], it["color"]]}
+
+
 class Desk:
     """The rules in NOTES.md, with no pairing and no index."""
 
@@ -88,7 +94,7 @@ class Desk:
         self.free = {n: Pile(tray["objects"]) for n, tray in trays.items()}
         self.missing = {n: Pile(report["lines"]) for n, report in reports.items()}
         self.verified = {n: set() for n in reports}
-        self.rulings = {n: {} for n in reports}  # what each tray accounted for when it was ruled out
+        self.rulings = {n: {} for n in reports}  # each tray's matches, and its free objects, at the time
         self.piles = {n: "to_match" for n in reports}
         self.left = {n: list(tray["objects"]) for n, tray in trays.items()}
         self.disposed = {}
@@ -122,8 +128,12 @@ class Desk:
         return self.missing[claim].looks & self.free[tray].looks
 
     def is_ruled_out(self, claim, tray):
-        rulings = self.rulings[claim]
-        return tray in rulings and not self.accounted_for(claim, tray) - rulings[tray]
+        if tray not in self.rulings[claim]:
+            return False
+        covered, was_free = self.rulings[claim][tray]
+        missing = self.missing[claim]
+        return (not self.accounted_for(claim, tray) - covered
+                and matching_objects(missing, self.free[tray]) <= matching_objects(missing, was_free))
 
     def ranking(self, claim):
         """The number of each suggested tray and how many lines it accounts for, best first."""
@@ -170,7 +180,10 @@ def work(admin, desk, claim):
     plan = random.choice(["undone", "closed", "verified", "returned", "returned"]) if proof \
         else random.choice(["restored", "ruled out", "reworded", "reworded"])
     if not proof:
-        seen = matches(desk.missing[claim], desk.free[tray])
+        missing, free = desk.missing[claim], desk.free[tray]
+        shown = [{"object_id": number, "look": {"kind": kind, "color": color}}
+                 for number, kind, color in sorted(matching_objects(missing, free))]
+        seen = {"covered": matches(missing, free), "shown": shown}
         admin.call("verifying/rule_out", **both, seen=seen)
     else:
         evidence = {"report": desk.reports[claim], "object": proof}
@@ -186,7 +199,7 @@ def work(admin, desk, claim):
     elif proof:
         desk.verified[claim].add(tray)
     else:
-        desk.rulings[claim][tray] = desk.accounted_for(claim, tray)
+        desk.rulings[claim][tray] = (desk.accounted_for(claim, tray), desk.free[tray])
 
     if plan == "verified":
         desk.free[tray] = desk.free[tray].without(proof)

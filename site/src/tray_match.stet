@@ -2,16 +2,20 @@
 import calls
 import locale
 import ../../share/reports { Period }
-import ../../share/things { descriptions_of, matches, Thing }
+import ../../share/things { descriptions_of, matches, matching_objects, Thing }
 import ../../src/comparing { Comparison, TrayMatch }
 import ../../src/review { Review }
-import ../../src/verifying
+import ../../src/verifying { Matches }
 import ./thing_icons { ThingLine }
 import ./times
 import ./verify_dialog { VerifyButton }
 
 pub view SuggestedTray(review: Review, tray: TrayMatch) {
-  live decision = calls.deciding_on(matches(review.missing, tray.comparisons.map(it => it.object)))
+  live objects = tray.comparisons.map(it => it.object)
+  live decision = calls.deciding_on(Matches {
+    covered: matches(review.missing, @objects),
+    shown: matching_objects(review.missing, @objects),
+  })
 
   <article class="card stack match" aria-label="Tray {tray.number}">
     <TrayHeading review={review} tray={tray}>
