@@ -5,7 +5,9 @@ import test_tabs { css }
 import server/scenarios { kill, start, wait }
 import ../share/things { Kind }
 import ./account { joined }
-import ./helpers { file_claim, hired, log_tray, numbered, release_call, thing, verify_call }
+import ./helpers {
+  claim_for, file_claim, hired, log_tray, numbered, release_call, thing, verify_call,
+}
 import ./main { play }
 import ./review
 import ./trays { TrayDetails }
@@ -158,6 +160,52 @@ test "a clerk can say that an object isn't the one on the claim" with test_tabs 
     tab.click("Return 2 things")
     tab.click("Record as returned")
     expect cy.send(Server.review.one(number, 5)).missing.map(line => line.name()) == ["Blue scarf"]
+  })
+}
+
+const laptop = thing(:laptop, :silver, "Dent by the hinge")
+const fox_phone = thing(:phone, :black, "Fox sticker")
+const cat_phone = thing(:phone, :black, "Cat sticker")
+const not_on_claim = "Something that isn't on the claim"
+
+test "a lone match counts as the claimed thing, unless the clerk says that it isn't"
+    with test_tabs {
+  is_other_phone = each(true, false)
+  play(() => {
+    wait(2h)
+    cy = hired("cy", :clerk)
+    (tray, _) = (log_tray(cy, "10:00", [laptop, cat_phone]), log_tray(cy, "10:00", [fox_phone]))
+    number = claim_for("ann", [thing(:laptop, :silver), fox_phone])
+    cy.send(verify_call(cy, number, tray, 1))
+    tab = cy.open_tab("/desk/{number}")
+    expect tab.is_checked("Return Silver laptop") and tab.is_checked("Return Black phone")
+    if is_other_phone { tab.type("Black phone counts as", not_on_claim) }
+    tab.click("Return 2 things")
+    tab.click("Record as returned")
+
+    expect tab.texts(css(".receipt strong")) == ["Silver laptop", "Black phone"]
+    if is_other_phone {
+      expect tab.is_visible("Partly returned") and tab.texts(css(".match h3")) == ["Tray 2"]
+      expect tab.texts(css(".score strong")) == ["1 of 1"]
+    } else {
+      expect tab.is_visible("All returned") and tab.count(css(".match")) == 0
+    }
+  })
+}
+
+test "the verified object can be returned as something that isn't on the claim" with test_tabs {
+  play(() => {
+    wait(2h)
+    cy = hired("cy", :clerk)
+    (tray, _) = (log_tray(cy, "10:00", [cat_phone]), log_tray(cy, "10:00", [fox_phone]))
+    number = claim_for("ann", [fox_phone])
+    cy.send(verify_call(cy, number, tray, 1))
+    tab = cy.open_tab("/desk/{number}")
+    tab.type("Black phone counts as", not_on_claim)
+    tab.click("Return 1 thing")
+    tab.click("Record as returned")
+    expect tab.texts(css(".receipt .badge")) == ["Not on the claim"]
+    expect tab.is_visible("Partly returned") and tab.texts(css(".match h3")) == ["Tray 2"]
   })
 }
 
