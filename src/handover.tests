@@ -317,6 +317,33 @@ test "accepting each form as it stands returns what's claimed or verified, and n
   })
 }
 
+test "whatever is ticked can be returned without using up any line of the claim" (seed: u32)
+    with test_tabs {
+  set_time_limit(2m)
+  play(() => {
+    cy = hired("cy", :clerk)
+    var rng = random.new(seed)
+    objects = look_alikes(edit rng) + [watch]
+    lines = look_alikes(edit rng) + [objects[rng.below(objects.size)]]
+    number = file_claim(joined("ann"), "07:00", "07:30", lines)
+    cy.send(verify_call(cy, number, log_tray(cy, "07:10", objects), 1 + rng.below(objects.size)))
+
+    tab = cy.open_tab("/desk/{number}")
+    for i in 1..=objects.size {
+      (tick, choice) =
+        (css(".comparison:nth-child({i}) input"), css(".comparison:nth-child({i}) select"))
+      if tab.is_enabled(tick) and rng.below(3) == 0 { tab.click(tick) }
+      if tab.count(choice) > 0 { tab.type(choice, not_on_claim) }
+    }
+
+    ticked = tab.count(css(".pick input:checked"))
+    tab.click(css(in_any_tray))
+    tab.click("Record as returned")
+    after = cy.send(Server.review.one(number, 0))
+    expect after.returned.size == ticked and after.missing == after.report.lines
+  })
+}
+
 test "a form lists all that's left in its tray, apart from what's verified for others" (seed: u32)
     with test_tabs {
   set_time_limit(2m)
