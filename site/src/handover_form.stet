@@ -27,12 +27,15 @@ pub view HandoverForm(review: Review, verified: VerifiedTray, children: view()) 
     object.id == verified.proof.id or (@ticks.get(object.id) else (is_exact and not has_rival))
   }
 
+  // The lines that an object may count as. Even a lone match may not be the thing that's claimed.
+  fn lines_for(object: Thing) -> List<Thing> { review.missing.filter(it => it.kind == object.kind) }
+
   // The verified object counts as a line of its kind, even if another object has that line's color.
   fn line_of(comparison: Comparison) -> Int? {
     Comparison { object, line, .. } = comparison
     if @chosen_lines.get(object.id) is some(chosen) { return chosen }
     if line is none and object.id == verified.proof.id {
-      return review.missing.first_where(it => it.kind == object.kind)?.id
+      return lines_for(object).first()?.id
     }
 
     line?.id
@@ -75,10 +78,10 @@ pub view HandoverForm(review: Review, verified: VerifiedTray, children: view()) 
             <ThingLine thing={object}/>
           </label>
           <Verdict comparison={comparison} missing={review.missing}/>
-          if is_ticked(comparison) and has_choice(comparison, @tray.comparisons, review.missing) {
+          if is_ticked(comparison) and not lines_for(object).is_empty() {
             <LineChoice
               object={object}
-              missing={review.missing}
+              lines={lines_for(object)}
               line_id={line_of(comparison)}
               on.choose={@chosen_lines[object.id] = value}
             />
@@ -95,20 +98,11 @@ pub view HandoverForm(review: Review, verified: VerifiedTray, children: view()) 
   </form>
 }
 
-// There's nothing to choose if no line is of the object's kind, or if it's the one match of its
-// kind.
-fn has_choice(comparison: Comparison, all: [Comparison], missing: [Thing]) -> Bool {
-  kind = comparison.object.kind
-  lines = missing.count(line => line.kind == kind)
-  lines > 0
-    and not (comparison.is_exact and lines == 1 and all.count(it => it.object.kind == kind) == 1)
-}
-
-view LineChoice(object: Thing, missing: [Thing], line_id: Int?, on.choose: Int?) {
+view LineChoice(object: Thing, lines: [Thing], line_id: Int?, on.choose: Int?) {
   <label class="line-choice">
     "Counts as"
     <select aria-label="{object.name()} counts as" value={line_id} on.change={on.choose(value)}>
-      for line in missing if line.kind == object.kind {
+      for line in lines {
         <option value={line.id}>
           if line.is_distinctive() { "{line.name()}: {line.detail}" } else { {line.name()} }
         </option>
