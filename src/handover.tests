@@ -209,6 +209,31 @@ test "the verified object can be returned as something that isn't on the claim" 
   })
 }
 
+test "a choice of a line lapses once that line has been returned from another tray" with test_tabs {
+  play(() => {
+    wait(2h)
+    (cy, black_belt) = (hired("cy", :clerk), thing(:belt, :black))
+    engraved = thing(:watch, :gold, "Engraved T.L.")
+    trays = [log_tray(cy, "10:00", [laptop, belt]), log_tray(cy, "10:00", [engraved, black_belt])]
+    number = claim_for("ann", [thing(:laptop, :silver), thing(:watch, :gold), black_belt])
+    for tray in trays { cy.send(verify_call(cy, number, tray, 1)) }
+
+    tab = cy.open_tab("/desk/{number}")
+    tab.click("Return Brown belt")
+    tab.type("Brown belt counts as", not_on_claim)
+    tab.type("Brown belt counts as", "Black belt")
+    for tray in [2, 1] {
+      tab.click(css("[aria-label='Tray {tray}'] .primary", text: "Return 2 things"))
+      tab.click("Record as returned")
+    }
+
+    expect tab.texts(css(".receipt strong")).sorted()
+      == ["Black belt", "Brown belt", "Gold watch", "Silver laptop"]
+    expect tab.texts(css(".receipt li:has(.badge) strong")) == ["Brown belt"]
+    expect tab.is_visible("All returned")
+  })
+}
+
 test "a stranger's phone isn't ticked when theirs was verified in another color" with test_tabs {
   play(() => {
     cy = hired("cy", :clerk)
