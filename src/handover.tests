@@ -1,7 +1,7 @@
 import calls { Edit }
 import random
 import tasks
-import test_tabs { css }
+import test_tabs { BrowserTab, css }
 import server/scenarios { kill, start, wait }
 import ../share/things { Kind }
 import ./account { joined }
@@ -366,6 +366,67 @@ test "whatever is ticked can be returned without using up any line of the claim"
     tab.click("Record as returned")
     after = cy.send(Server.review.one(number, 0))
     expect after.returned.size == ticked and after.missing == after.report.lines
+  })
+}
+
+// The selector of each row in a tray's form.
+fn rows_of(tab: BrowserTab, tray: Int) -> List<Text> {
+  row = "[aria-label='Tray {tray}'] .comparison"
+  List.filled_by(tab.count(css(row)), i => "{row}:nth-child({i + 1})")
+}
+
+// The line that a row is shown to count as.
+fn line_shown(tab: BrowserTab, row: Str) -> Int? {
+  if tab.count(css("{row} select")) == 0 { none } else { tab.value(css("{row} select")).to_int() }
+}
+
+test "a return records just what its form shows, whatever was chosen and returned before" (
+  seed: u32,
+) with test_tabs {
+  set_time_limit(2m)
+  play(() => {
+    cy = hired("cy", :clerk)
+    var rng = random.new(seed)
+    drawn = look_alikes(edit rng) + [belt]
+    lines = List.filled_by(drawn.size, i => thing(drawn[i].kind, drawn[i].color, "Line {i + 1}"))
+    (number, trays) = (file_claim(joined("ann"), "07:00", "07:30", lines), [1, 2, 3])
+    for tray in trays {
+      _ = log_tray(cy, "07:10", look_alikes(edit rng) + [belt])
+      cy.send(verify_call(cy, number, tray, 1))
+    }
+
+    // Every form is filled in before any is sent.
+    tab = cy.open_tab("/desk/{number}")
+    for row in trays.flat_map(tray => rows_of(tab, tray)) {
+      if not tab.is_checked(css("{row} input")) { tab.click(css("{row} input")) }
+      line = lines[rng.below(lines.size)]
+      if tab.has_text(css("{row} strong"), line.kind.noun) {
+        tab.type(css("{row} select"), not_on_claim)
+        tab.type(css("{row} select"), "{line.name()}: {line.detail}")
+      }
+    }
+
+    var shown = List<(Text, Int?)>()
+    for tray in trays {
+      first = shown.size
+      for row in rows_of(tab, tray) {
+        if not tab.is_checked(css("{row} input")) { continue }
+
+        // A clerk can see that two things in one form count as the same line, and mend that.
+        if line_shown(tab, row) is some(id) and shown[first..].any(it => it.1 == id) {
+          tab.type(css("{row} select"), not_on_claim)
+        }
+
+        shown.push((tab.texts(css("{row} strong"))[0], line_shown(tab, row)))
+      }
+
+      tab.click(css("[aria-label='Tray {tray}'] .primary"))
+      tab.click("Record as returned")
+      recorded =
+        cy.send(Server.review.one(number, 0)).returned.map(it => (it.object.name(), it.line_id))
+      expect recorded.sorted_by(it => "{it.0} {it.1 else 0}")
+        == shown.sorted_by(it => "{it.0} {it.1 else 0}")
+    }
   })
 }
 
