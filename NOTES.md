@@ -32,6 +32,7 @@ Whoever is asking:
 18. Travelers can tell nothing of a disposal.
 19. "Waiting for you" has only things that the traveler reported and is still missing, each at most once. It has no recorded detail, tray number or shelf.
 20. Being listed there reserves nothing. It changes no ranking, and nothing about what can be verified, returned or disposed of.
+21. A return records just what the form showed.
 
 ## Other rules
 - Every time is what the airport's clock showed, wherever the person is now. That goes for the hour that repeats when the clocks go back, too.
@@ -49,6 +50,7 @@ Whoever is asking:
 - A clerk may verify any distinctive object in a suggested tray, even a companion. A shared tray can be verified for several claims, each by a different object.
 - The handover form starts with the verified object and the exact matches ticked. It leaves out a match while a verified object of the same kind is waiting in any tray, since that may be the one that's claimed.
 - Any ticked object, even the verified one, can be returned as "Something that isn't on the claim", which uses up no line. It has "Counts as" whenever a thing of its kind is missing.
+- Once a line has been returned, a choice of it lapses, and the object counts as whatever the form then shows. If that happens while the clerk is confirming, nothing is saved, and they can press again.
 - Ruling a tray out for a claim covers what the tray then accounts for. It comes back while it accounts for anything beyond that (another kind and color, or one more of the same). It's then suggested, counted, wanted and verifiable as usual, and marked "Ruled out earlier". Fewer matches or a reworded detail bring nothing back.
 - It also comes back while it has a free object, of a missing thing's kind and color, that wasn't there or wasn't free at the ruling, even if it accounts for no more. An object whose kind or color has been corrected since counts as a new one.
 - If what a tray accounts for changes as a clerk rules it out, or its free objects of a missing thing's kind and color do, nothing is saved, and they can press again.

@@ -234,6 +234,29 @@ test "a choice of a line lapses once that line has been returned from another tr
   })
 }
 
+test "a return is refused if another clerk takes its line first, and can then be sent again"
+    with test_tabs {
+  play(() => {
+    (cy, di) = (hired("cy", :clerk), hired("di", :clerk))
+    trays = [log_tray(cy, "07:10", [laptop, belt]), log_tray(cy, "07:10", [watch, belt])]
+    number = file_claim(joined("ann"), "07:00", "07:30", [laptop, watch, belt])
+    for tray in trays { cy.send(verify_call(cy, number, tray, 1)) }
+    tab = cy.open_tab("/desk/{number}")
+    tab.type(css("[aria-label='Tray 1'] [aria-label='Brown belt counts as']"), not_on_claim)
+    tab.type(css("[aria-label='Tray 1'] [aria-label='Brown belt counts as']"), "Brown belt")
+    tab.click(css("[aria-label='Tray 1'] .primary"))
+    di.send(release_call(di, number, 2, [(1, 2), (2, 3)]))
+    tab.click("Record as returned")
+    expect tab.is_visible("Only one object can count as their line “Brown belt”.")
+
+    tab.click("Return Brown belt")
+    tab.click("Return 2 things")
+    tab.click("Record as returned")
+    expect tab.count(css(".receipt li")) == 4 and tab.is_visible("All returned")
+    expect tab.texts(css(".receipt li:has(.badge) strong")) == ["Brown belt"]
+  })
+}
+
 test "a stranger's phone isn't ticked when theirs was verified in another color" with test_tabs {
   play(() => {
     cy = hired("cy", :clerk)
@@ -405,6 +428,9 @@ test "a return records just what its form shows, whatever was chosen and returne
         tab.type(css("{row} select"), "{line.name()}: {line.detail}")
       }
     }
+
+    // A browser may put back what was in a field.
+    if rng.below(5) == 0 { tab.reload() }
 
     var shown = List<(Text, Int?)>()
     for tray in trays {

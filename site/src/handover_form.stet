@@ -30,14 +30,17 @@ pub view HandoverForm(review: Review, verified: VerifiedTray, children: view()) 
   // The lines that an object may count as. Even a lone match may not be the thing that's claimed.
   fn lines_for(object: Thing) -> List<Thing> { review.missing.filter(it => it.kind == object.kind) }
 
+  // A choice of a line lapses once that's no longer offered, as when another tray has satisfied it.
   // The verified object counts as a line of its kind, even if another object has that line's color.
   fn line_of(comparison: Comparison) -> Int? {
     Comparison { object, line, .. } = comparison
-    if @chosen_lines.get(object.id) is some(chosen) { return chosen }
-    if line is none and object.id == verified.proof.id {
-      return lines_for(object).first()?.id
+    offered = lines_for(object)
+    if @chosen_lines.get(object.id) is some(chosen)
+        and (chosen is none or offered.any(it => it.id == chosen)) {
+      return chosen
     }
 
+    if line is none and object.id == verified.proof.id { return offered.first()?.id }
     line?.id
   }
 
