@@ -1,17 +1,24 @@
 // A clerk's view of a claim, laid out by Chromium in narrow and wide windows.
 import test_tabs { BrowserTab, css }
 import server/scenarios { wait }
-import ../share/things { Detail }
-import ./helpers { claim_for, hired, log_tray, thing, verify_call }
+import ../share/things { Detail, Thing }
+import ./desk { Contact, WalkIn }
+import ./helpers {
+  claim_for, clock_time, hired, log_tray, numbered, release_call, report, thing, verify_call,
+}
 import ./main { play }
+import ./state { Name, Shelf }
+import ./trays { TrayDetails }
 
 with scenarios, test_tabs
 
-// Nothing has to be scrolled to, and no words are cut off or leave the verified tray's card.
+// Nothing has to be scrolled to, and no words are cut off or leave the handover form's card.
 fn check_fits(tab: BrowserTab) {
   expect not tab.overflows_horizontally(css("html, .card, .verdict"))
-  card = tab.bounding_box(css(".verified"))
-  for part in tab.bounding_boxes(css(".verified :is(.badge, q, .line-choice, select, button)")) {
+  card = tab.bounding_box(css(".verified:has(form)"))
+  for part in tab.bounding_boxes(
+    css(".verified:has(form) :is(.badge, q, .line-choice, select, button)")
+  ) {
     expect card.x <= part.x and part.x + part.width <= card.x + card.width
   }
 }
@@ -34,6 +41,46 @@ test "the handover form fits its card, with the warning and all of the traveler'
       tab.resize(width, 800)
       expect tab.is_visible("They said black") and tab.is_visible("Brown wallet counts as")
       expect tab.has_text(css(".verified q"), words.trim())
+      check_fits(tab)
+    }
+  })
+}
+
+// The longest text that a field takes, made of one piece over and over.
+fn filled(piece: Str, length: Int) -> Text { piece.repeat(length / piece.char_count()) }
+
+test "a claim's screen fits every width, with each field that's typed as long as it can be" {
+  set_time_limit(2m)
+  piece = each("a few words ", "W", "a\u{a0}", "line\n", "財布", "محفظة ", "👛", "﷽")
+  play(() => {
+    wait(2h)
+    (cy, detail) = (hired("cy", :clerk), Detail(filled(piece, 200)))
+    things: List<Thing> = [thing(:document, :multi, detail), thing(:wallet, :multi, detail)]
+    for _ in 0..3 {
+      _ = cy.send(Server.trays.log(TrayDetails {
+        lane: 1,
+        found: clock_time("10:00"),
+        shelf: Shelf(filled(piece, 40)),
+        objects: numbered(things + [thing(:wallet, :brown, detail)]),
+      }))
+    }
+
+    number = cy.send(Server.desk.take_claim(WalkIn {
+      traveler: Name(filled(piece, 100)),
+      contact: Contact(filled(piece, 200)),
+      report: report("09:50", "10:10", things + things + things),
+    }))
+
+    // Tray 1 is waiting, tray 2 has been emptied, and tray 3 is only suggested.
+    for tray in [1, 2] { cy.send(verify_call(cy, number, tray, 3)) }
+    cy.send(release_call(cy, number, 2, [(1, 1), (2, 2), (3, none)]))
+    tab = cy.open_tab("/desk/{number}")
+    tab.click("Return Multicolored wallet")
+    expect tab.count(css(".line-choice")) == 3
+
+    // The layout changes at 640, 768 and 960.
+    for width in [320, 360, 390, 480, 639, 640, 767, 768, 959, 960, 1_056, 1_280, 1_920] {
+      tab.resize(width, 800)
       check_fits(tab)
     }
   })
