@@ -51,6 +51,7 @@ Whoever is asking:
 - The handover form starts with the verified object and the exact matches ticked. It leaves out a match while a verified object of the same kind is waiting in any tray, since that may be the one that's claimed.
 - Any ticked object, even the verified one, can be returned as "Something that isn't on the claim", which uses up no line. It has "Counts as" whenever a thing of its kind is missing.
 - Once a line has been returned, a choice of it lapses, and the object counts as whatever the form then shows. If that happens while the clerk is confirming, nothing is saved, and they can press again.
+- The handover form fits its card at every width from 320, with its warnings and all of the traveler's words readable, whatever was typed.
 - Ruling a tray out for a claim covers what the tray then accounts for. It comes back while it accounts for anything beyond that (another kind and color, or one more of the same). It's then suggested, counted, wanted and verifiable as usual, and marked "Ruled out earlier". Fewer matches or a reworded detail bring nothing back.
 - It also comes back while it has a free object, of a missing thing's kind and color, that wasn't there or wasn't free at the ruling, even if it accounts for no more. An object whose kind or color has been corrected since counts as a new one.
 - If what a tray accounts for changes as a clerk rules it out, or its free objects of a missing thing's kind and color do, nothing is saved, and they can press again.

@@ -96,6 +96,7 @@ The compiler also checks that only src/access.stet, the rules and the indexes lo
 - What the proofs of a clerk's replies leave out, and messages and mail.
 - That a return records just what the handover form showed, and that anything can be returned as something that isn't on the claim. src/handover.tests fills in forms at random for both.
 - That the form lists each object that it's sent, what it ticks to begin with, and which of the traveler's words are quoted beside an object.
+- That a clerk's view of a claim fits the window. src/widths.tests measures it in Chromium, at 13 widths from 320 to 1,920, with the longest names and descriptions.
 - Every screen, with out-of-date pages, people acting at once, lost replies and crashes.
 - Size: test/busy_airport.py logs 6,000 trays and 500 claims, and takes up to 200 of those through ruling out, rewording, verifying, returning or closing. It donates 1,000 trays at once and parts of 200 more, and checks all of To clear before and after. It then checks every claim's "No longer here", its pile and count in the queue, and its first 20 suggestions, ties included, and the whole ranking of every 25th. With all 500 open the clerks' queue took about 120 ms, and it grows with both numbers, since nothing expires. It took 1 s with 24,000 trays and 2,000 open claims, and 8 s with three times as many, and at 10 s it fails. To clear took under a tenth as long as the queue with 6,000 trays. A request can be 2 MB, which holds a page of 100 full trays. With a larger page size in the address, a clerk may have to tick fewer at a time.
 - The longest wait: test/many_waiting.py verifies 500 full trays for one full claim, and checks its list after each. Opening that claim then took 2 ms.

@@ -11,6 +11,7 @@
 .shell > header nav [aria-current] { background: #ffffff1f }
 .shell > header nav [aria-current] svg { color: var(--sign) }
 .me { display: flex; align-items: center; gap: 0.5rem; color: inherit; text-decoration: none }
+.me > .wide-only { max-width: 16vw; overflow: hidden; text-overflow: ellipsis; white-space: nowrap }
 /* On a tablet, an admin's six links leave no room for the names. */
 @media (48rem <= width < 66rem) {
   .shell > header:has(nav a:nth-child(6)) :is(.brand > span, .me > .wide-only) { display: none }
@@ -18,6 +19,8 @@
 .short-form { max-width: 28rem }
 .long-form { max-width: none }
 h1 .badge { letter-spacing: 0 }
+/* These hold names and other typed text, which may have no spaces to wrap at. */
+hgroup, .workbench :is(p, small) { overflow-wrap: anywhere }
 .fields { display: grid; grid-template-columns: repeat(auto-fit, minmax(9rem, 14rem)); gap: 0.75rem 1rem }
 @media (width < 40rem) { .fields { grid-template-columns: repeat(2, minmax(0, 1fr)) } }
 .facts { display: flex; flex-wrap: wrap; gap: 0.5rem 2rem; margin: 0 }
@@ -156,6 +159,7 @@ svg.outline { fill: none; stroke: currentColor; stroke-width: 2; stroke-linecap:
 .match-heading h3 a:hover { text-decoration: underline }
 .match-heading > div { display: grid; gap: 0.3rem }
 .timing { --gap: 0.4rem }
+.timing .badge { white-space: normal }
 .score { display: inline-grid; gap: 0.25rem; white-space: nowrap }
 .match-heading .standing { flex: none; justify-items: end }
 .match-heading .score { justify-items: end; font-size: 1.3rem }
@@ -174,8 +178,9 @@ svg.outline { fill: none; stroke: currentColor; stroke-width: 2; stroke-linecap:
 .accounts dt { color: var(--muted-foreground); font-size: 0.8em; font-weight: 400 }
 .accounts dd { margin: 0.25rem 0 0 }
 .pick { flex: 1 1 15rem; display: flex; align-items: center; gap: 0.7rem; cursor: pointer }
-.line-choice { flex: 1 0 100%; display: flex; align-items: center; gap: 0.5rem; white-space: nowrap }
-.line-choice select { min-width: 0 }
+.line-choice { flex: 1 0 100%; display: flex; flex-wrap: wrap; align-items: center; gap: 0.25rem 0.5rem }
+/* With no width, it would be as wide as its longest option, and those have a traveler's words. */
+.line-choice select { flex: 1 1 14rem; width: 0; min-width: 0; text-overflow: ellipsis }
 .lines > li { flex-wrap: nowrap }
 .lines .badge { flex: none }
 

@@ -21,7 +21,7 @@ pub data Cast {
   tom: TestClient,
 }
 
-fn person(name: Name, login: Str, role: Role) -> TestClient {
+pub fn person(name: Name, login: Str, role: Role) -> TestClient {
   since = checkpoint()
   signed_in("admin").send(Server.people.invite(name, "{login}@example.com", role))
   anonymous().send(Server.reset.set_password(mailed_code(login, since), "a-password"))

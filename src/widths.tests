@@ -4,9 +4,11 @@ import server/scenarios { wait }
 import ../share/things { Detail, Thing }
 import ./desk { Contact, WalkIn }
 import ./helpers {
-  claim_for, clock_time, hired, log_tray, numbered, release_call, report, thing, verify_call,
+  claim_for, clock_time, hired, log_tray, numbered, refill_tray, release_call, report,
+  rule_out_call, thing, verify_call,
 }
 import ./main { play }
+import ./showcase { person }
 import ./state { Name, Shelf }
 import ./trays { TrayDetails }
 
@@ -54,7 +56,8 @@ test "a claim's screen fits every width, with each field that's typed as long as
   piece = each("a few words ", "W", "a\u{a0}", "line\n", "財布", "محفظة ", "👛", "﷽")
   play(() => {
     wait(2h)
-    (cy, detail) = (hired("cy", :clerk), Detail(filled(piece, 200)))
+    (name, detail) = (Name(filled(piece, 100)), Detail(filled(piece, 200)))
+    cy = person(name, "cy", :clerk)
     things: List<Thing> = [thing(:document, :multi, detail), thing(:wallet, :multi, detail)]
     for _ in 0..3 {
       _ = cy.send(Server.trays.log(TrayDetails {
@@ -66,19 +69,21 @@ test "a claim's screen fits every width, with each field that's typed as long as
     }
 
     number = cy.send(Server.desk.take_claim(WalkIn {
-      traveler: Name(filled(piece, 100)),
+      traveler: name,
       contact: Contact(filled(piece, 200)),
-      report: report("09:50", "10:10", things + things + things),
+      report: report("07:05", "07:15", things + things + things),
     }))
 
-    // Tray 1 is waiting, tray 2 has been emptied, and tray 3 is only suggested.
+    // They're all late. Tray 1 is waiting, tray 2 has been emptied, and tray 3 has come back.
+    cy.send(rule_out_call(cy, number, 3))
+    refill_tray(cy, 3, things + things)
     for tray in [1, 2] { cy.send(verify_call(cy, number, tray, 3)) }
     cy.send(release_call(cy, number, 2, [(1, 1), (2, 2), (3, none)]))
     tab = cy.open_tab("/desk/{number}")
     tab.click("Return Multicolored wallet")
-    expect tab.count(css(".line-choice")) == 3
+    expect tab.count(css(".line-choice")) == 3 and tab.is_visible("Ruled out earlier")
 
-    // The layout changes at 640, 768 and 960.
+    // The layout changes at 640, 768, 960 and 1,056.
     for width in [320, 360, 390, 480, 639, 640, 767, 768, 959, 960, 1_056, 1_280, 1_920] {
       tab.resize(width, 800)
       check_fits(tab)
