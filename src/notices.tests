@@ -1,6 +1,13 @@
-import server/scenarios { Checkpoint, checkpoint, kill, set_peer, start, TestClient, wait }
+import calls { Seen }
+import random
+import server/scenarios {
+  Checkpoint, checkpoint, kill, PeerResponse, set_peer, start, TestClient, wait,
+}
+import ./conversation
+import ./desk
 import ./helpers { claim_for, hired, log_tray, thing, verify_call }
 import ./main { play }
+import ./review
 import ./verifying
 
 with scenarios
@@ -19,10 +26,18 @@ fn clerk_with_two_claims() -> TestClient {
   cy
 }
 
-// What each mail about a claim said, in the order that the relay took them.
+// What each mail about a claim said, in the order that the relay took them. After a crash one may
+// come twice running, which counts as once.
 fn news_of(since: Checkpoint, number: Int) -> List<News> {
-  subjects = since.outgoing_calls("MAIL").map(it => it.header("subject"))
-  subjects.filter_map(it => News.all.first_where(news => it == "Claim {number}: {news.subject}"))
+  var taken = List<News>(), last_id = ""
+  for it in since.outgoing_calls("MAIL") {
+    news = News.all.first_where(news => it.header("subject") == "Claim {number}: {news.subject}")
+      else continue
+    if it.header("message-id") != last_id { taken.push(news) }
+    last_id = it.header("message-id")
+  }
+
+  taken
 }
 
 // The relay answers the mail about verifying tray 1 with `code`, and takes all the rest.
@@ -61,5 +76,59 @@ test "a mail that's refused for good holds nothing up" {
     expect news_of(since, 1001) == [:not_found]
     wait(1h)
     expect news_of(since, 1001) == [:not_found]
+  })
+}
+
+// Does something to a claim that its traveler is mailed about.
+fn make_news(clerk: TestClient, number: Int, edit rng: random.Rng) -> News {
+  (stage, tray) = (clerk.send(Server.review.one(number, 0)).stage, number - 1000)
+  match rng.below(4) {
+    0 => {
+      clerk.send(Server.conversation.write_to_traveler(number, "Hello"))
+      :message
+    }
+    1 => {
+      clerk.send(Server.desk.close(number, Seen.of(stage)))
+      clerk.send(Server.desk.reopen(number))
+      :closed
+    }
+    _ if stage is :ready => {
+      clerk.send(Server.verifying.undo(number, tray, 1))
+      :not_found
+    }
+    else => {
+      clerk.send(verify_call(clerk, number, tray, 1))
+      :found
+    }
+  }
+}
+
+const relay_moods: List<PeerResponse> = [:ok, :ok, :status(451), :status(421), :down, :slow(5s)]
+
+test "all of a claim's news is mailed in order, whatever delays and crashes there are" (seed: u32) {
+  set_time_limit(2m)
+  play(() => {
+    (cy, since) = (clerk_with_two_claims(), checkpoint())
+    var rng = random.new(seed), made = List<(Int, News)>()
+    for _ in 0..30 {
+      match rng.below(8) {
+        0 | 1 => set_peer("smtp", relay_moods[rng.below(relay_moods.size)], optional: true)
+        2 => wait(if rng.below(2) == 0 { 2s } else { 3m })
+        3 => {
+          kill()
+          start([])
+        }
+        else => {
+          number = 1001 + rng.below(2)
+          made.push((number, make_news(cy, number, edit rng)))
+        }
+      }
+    }
+
+    set_peer("smtp", :ok, optional: true)
+    wait(1h)
+    for number in [1001, 1002] {
+      expect news_of(since, number) == made.filter(it => it.0 == number).map(it => it.1)
+    }
   })
 }
