@@ -33,6 +33,7 @@ Whoever is asking:
 19. "Waiting for you" has only things that the traveler reported and is still missing, each at most once. It has no recorded detail, tray number or shelf.
 20. Being listed there reserves nothing. It changes no ranking, and nothing about what can be verified, returned or disposed of.
 21. A return records just what the form showed.
+22. A claim's mails never go out of order, even across a restart.
 
 ## Other rules
 - Every time is what the airport's clock showed, wherever the person is now. That goes for the hour that repeats when the clocks go back, too.
@@ -67,6 +68,7 @@ Whoever is asking:
 - One clerk may take a claim at the desk and see it through.
 - A clerk can reword only a claim that was taken at the desk. Such a claim has no messages or mail.
 - A traveler is mailed when a tray is verified, when that's undone, when the desk writes, and when it closes the claim. The mail describes nothing.
+- A mail waits for the one before it about the same claim, and for no other claim's. One that's refused for good, or has been failing for three days, is given up and logged, and the next then goes.
 - A tray or a claim has up to 20 objects. An account can have 3 open claims and 30 in all, and each side can write 50 messages on one.
 - In a search of trays, each typed word matches only where no digit or Latin letter comes just before it, so the start of a word is enough. In a search of claims, it matches anywhere.
 - An admin sets the holding period, from 1 to 365 days. It starts at 30, a change applies to every tray, and travelers may know it. A tray is due once that many whole days have passed after the day it was found.

@@ -94,6 +94,7 @@ The compiler also checks that only src/access.stet, the rules and the indexes lo
 - What a search of trays finds, a tray's status, and how an earlier release's rulings and set-up are read.
 - That each role is refused the routes that aren't for it, and that the running server gives a traveler nothing away by any route. src/access.tests finds the routes by itself.
 - What the proofs of a clerk's replies leave out, and messages and mail.
+- That a claim's mails go in order. src/notices.tests tries that while the relay defers, refuses or is down, and the server crashes. It's the order in which the relay takes them, and after a crash one may go twice running.
 - That a return records just what the handover form showed, and that anything can be returned as something that isn't on the claim. src/handover.tests fills in forms at random for both.
 - That the form lists each object that it's sent, what it ticks to begin with, and which of the traveler's words are quoted beside an object.
 - That a clerk's view of a claim fits the window. src/widths.tests measures it in Chromium, at 13 widths from 320 to 1,920, with the longest names and descriptions.

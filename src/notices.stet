@@ -1,6 +1,7 @@
 // The mail that tells a traveler to look at their claim. It says nothing about any object.
 import error
 import json { Json }
+import logging
 import smtp
 import server/backend { Tx }
 import server/jobs
@@ -26,22 +27,73 @@ Notices is jobs.Queue {
   Value = Notice
 }
 
-// The mail is saved with the change that causes it, and goes out afterward. A walk-in gets none.
-pub fn send(db: State, edit tx: Tx, claim_number: Int, news: News) {
+// The mail is saved with the change that causes it, and goes out afterward. A queue runs its jobs
+// in any order, so a claim has one job at a time, and the rest of its news is held.
+pub fn send(edit db: State, edit tx: Tx, claim_number: Int, news: News) {
+  db.held_news.put(claim_number, (db.held_news.get(claim_number) else []) + [news])
+  if Notices {}.count_for(tx, job_owner(claim_number)) == 0 {
+    queue_next(edit db, edit tx, claim_number)
+  }
+}
+
+// A walk-in gets no mail.
+fn queue_next(edit db: State, edit tx: Tx, claim_number: Int) {
+  var held = db.held_news.get(claim_number) else return
+  news = held.remove(0)
+  if held.is_empty() {
+    db.held_news.remove(claim_number)
+  } else {
+    db.held_news.put(claim_number, held)
+  }
+
   stored = db.claims.get(claim_number) else return
   traveler = tx.members.get(stored.owner) else return
-  Notices {}.add(edit tx, stored.owner, Notice { to: traveler.name, claim_number, news })
+  Notices {}.add(edit tx, job_owner(claim_number), Notice { to: traveler.name, claim_number, news })
+}
+
+fn job_owner(claim_number: Int) -> Text { "claim {claim_number}" }
+
+// An earlier release queued every mail at once, under its traveler's id. Any that are still waiting
+// have to be lined up before there's more news.
+pub fn line_up_earlier_jobs(edit db: State, edit tx: Tx) {
+  for user_id in db.names.all().keys() {
+    var earlier = List<jobs.Job<Notice>>()
+    while Notices {}.first_for(tx, user_id) is some(job) {
+      Notices {}.cancel(edit tx, job)
+      earlier.push(job)
+    }
+
+    for job in earlier.sorted_by(it => it.added_at) {
+      send(edit db, edit tx, job.value.claim_number, job.value.news)
+    }
+  }
 }
 
 // Runs until the server stops. account_mail.send_links logs what's wrong with the settings.
 pub fn deliver_all() {
   (mailer, site_url) = (mail_settings.mailer(), mail_settings.site_url()) catch _ { return }
-  Notices {}.run_calls(database, :one_peer, job => deliver(mailer, site_url, job))
+  Notices {}.run(
+    database,
+    :one_peer,
+    job => deliver(mailer, site_url, job),
+    (db, tx, done, _) => queue_next(edit db, edit tx, done.claim_number),
+  )
 }
 
+// This only fails if the mail will be tried again. Were the queue to give up on it, the claim's
+// next mail wouldn't be queued.
 fn deliver(mailer: Mailer, site_url: Href, job: jobs.Job<Notice>) {
+  verdict = try_to_send(mailer, site_url, job)
+  jobs.require_sent(verdict) catch e {
+    if verdict is not :give_up(..) and not job.is_last_try { fail e }
+    logging.error("gave up on a mail about claim {job.value.claim_number}: {e}")
+  }
+}
+
+fn try_to_send(mailer: Mailer, site_url: Href, job: jobs.Job<Notice>) -> error.Verdict<Text> {
   Notice { to, claim_number, news } = job.value
-  address = smtp.Address.parse_international(to) else fail jobs.give_up(error.other("bad address"))
+  address =
+    smtp.Address.parse_international(to) else return :give_up(error.other("bad address"), none)
   link: Href = "{site_url}/claims/{claim_number}"
   email = smtp.Mail {
     sender: smtp.Mailbox { name: "", address: mailer.sender },
@@ -50,5 +102,5 @@ fn deliver(mailer: Mailer, site_url: Href, job: jobs.Job<Notice>) {
     text: "{news.subject}. The latest on claim {claim_number} is at\n\n{link}\n",
   }
 
-  jobs.require_sent(mail.try_send_smtp(mailer.relay, job.idempotency_key, email))
+  mail.try_send_smtp(mailer.relay, job.idempotency_key, email)
 }

@@ -1,7 +1,8 @@
 import calls { Seen }
 import random
+import server/saved_state
 import server/scenarios {
-  Checkpoint, checkpoint, kill, PeerResponse, set_peer, start, TestClient, wait,
+  Checkpoint, checkpoint, kill, PeerResponse, set_peer, start, stored_rows, TestClient, wait,
 }
 import ./conversation
 import ./desk
@@ -77,6 +78,77 @@ test "a mail that's refused for good holds nothing up" {
     wait(1h)
     expect news_of(since, 1001) == [:not_found]
   })
+}
+
+test "news that's held is tried as soon as the mail before it has been refused for good" {
+  play(() => {
+    (cy, since) = (clerk_with_two_claims(), checkpoint())
+    verify_and_undo(cy, 451)
+    expect stored_rows("held_news").size == 1
+    set_peer("smtp", :status(550))
+    wait(301s)
+    expect since.log_lines().count(it => it.contains("gave up on a mail about claim 1001")) == 2
+    expect stored_rows("held_news").is_empty()
+  })
+}
+
+test "news that's held goes once the mail before it has failed for three days" {
+  set_time_limit(2m)
+  failure: PeerResponse = each(:status(451), :down, :stall)
+  play(() => {
+    (cy, since) = (clerk_with_two_claims(), checkpoint())
+    set_peer("smtp", failure)
+    cy.send(verify_call(cy, 1001, 1, 1))
+    cy.send(Server.verifying.undo(1001, 1, 1))
+    wait(80h)
+    mended = checkpoint()
+    set_peer("smtp", :ok)
+    wait(1h)
+    expect news_of(mended, 1001) == [:not_found]
+    expect since.was_logged("gave up on a mail about claim 1001")
+  })
+}
+
+test "however many travelers' mails are put off, another's goes at once" {
+  play(() => {
+    (cy, since) = (clerk_with_two_claims(), checkpoint())
+    others = List.filled_by(20, i => claim_for("other-{i}", [phone]))
+    set_peer("smtp", :status(451))
+    for number in others + others {
+      cy.send(Server.conversation.write_to_traveler(number, "Hello"))
+    }
+
+    wait(1s)
+    set_peer("smtp", :ok)
+    cy.send(verify_call(cy, 1002, 2, 1))
+    wait(1s)
+    expect news_of(since, 1002) == [:found]
+  })
+}
+
+test "a claim's mails keep their order if the server or its disk fails as they go" {
+  set_time_limit(2m)
+  play(() => {
+    (cy, since) = (clerk_with_two_claims(), checkpoint())
+    verify_and_undo(cy, 451)
+    cy.send(Server.conversation.write_to_traveler(1001, "Sorry"))
+    wait(290s)
+    simulate(() => wait(20s))
+    wait(1h)
+    expect news_of(since, 1001) == [:found, :not_found, :message]
+  })
+}
+
+test "the mail that an earlier release left waiting is held in order behind its claim's job" {
+  var db = State {}, tx = saved_state.fake_tx("", Moment.epoch())
+  db.names.put("ann", "Ann")
+  first = Notice { to: "ann@example.com", claim_number: 1001, news: :message }
+  Notices {}.add(edit tx, job_owner(1001), first)
+  for news in [News.found, :not_found] { Notices {}.add(edit tx, "ann", Notice { ..first, news }) }
+
+  line_up_earlier_jobs(edit db, edit tx)
+  expect (db.held_news.get(1001) else []) == [:found, :not_found]
+  expect Notices {}.count_for(tx, "ann") == 0
 }
 
 // Does something to a claim that its traveler is mailed about.

@@ -10,6 +10,7 @@ import ../share/destinations { Destination, Reference }
 import ../share/reports { Method, Report }
 import ../share/things { Color, Kind, Look, Sighting, Thing, Things }
 import ./expected
+import ./notices { News }
 import ./roles { Role }
 import ./rules
 
@@ -195,6 +196,10 @@ pub type State {
 
   // By tray and object too.
   pub disposals: store.Table<(Int, Int), Disposal> = store.Table(),
+
+  // By claim, what's to be mailed once an earlier mail has gone. The oldest is first, and a claim
+  // with none has no row.
+  pub held_news: store.Table<Int, List<News>> = store.Table(),
 }
 
 pub State is store.Tables
@@ -293,6 +298,7 @@ pub State is saved_state.Stored {
       ruled_out: _,
       releases: _,
       disposals: _,
+      held_news: _,
     } = after
 
     admin_sets_up = tx.keeps_rule(

@@ -64,7 +64,7 @@ export mutation verify(
     matched: matches(search.lines, candidate.objects),
   })
 
-  notices.send(db, edit tx, claim_number, :found)
+  notices.send(edit db, edit tx, claim_number, :found)
 }
 
 fn check_can_prove(db: State, claim_number: Int, tray_number: Int, object: Thing) {
@@ -111,7 +111,7 @@ export mutation undo(
 
   db.verifications.remove((claim_number, tray_number))
   progress.complete_if_done(edit db, claim_number, saved)
-  notices.send(db, edit tx, claim_number, :not_found)
+  notices.send(edit db, edit tx, claim_number, :not_found)
 }
 
 // What a clerk rules out: the lines that a tray accounts for, and each object that's like one.
