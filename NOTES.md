@@ -1,9 +1,5 @@
 # Notes
 
-## Open questions
-- Should "Waiting for you" follow a tray after it's been verified? It's what the tray accounted for at that moment, since by rule 1 a correction can't change what a traveler sees, and they can't tell what's done for another claim. So a thing stays listed if its object is then corrected away, or goes to someone who shared the tray. A clerk can write to the traveler, or undo the verification and verify again.
-- Do travelers whose tray was verified before this release need a list? Nothing was saved of what it accounted for, so it lists nothing until a clerk undoes that and verifies again, which mails them twice.
-
 ## Rules that must always hold
 Who may see and do what:
 - A **traveler** files claims, and sees, corrects and withdraws only their own. Anyone can join as one.
@@ -43,6 +39,7 @@ Whoever is asking:
 - A tray that's logged as found just now gets the time when it's saved. Changing the airport's time zone doesn't change saved times.
 - A time range is within one day, and includes its first minute.
 - A tray accounts for a line only if an object has the same kind and color. The same kind in another color is pointed out, and the clerk may count it as that line when returning it.
+- Look-alikes are paired in the order they were entered, with a verified object first. Details aren't compared, so the clerk has to read them.
 - A tray is late if it was found over an hour after the time range. One with only other colors is suggested last, and not at all if it's late. There's no limit on how late any other may be.
 - Ties go to the tray that isn't late, then to more matches in other colors, then to the traveler's lane, then to the earlier tray.
 - Ranking counts only the lines that are still missing, and the objects that are not returned, disposed of or verified as someone's.
@@ -58,7 +55,8 @@ Whoever is asking:
 - If what a tray accounts for changes as a clerk rules it out, or its free objects of a missing thing's kind and color do, nothing is saved, and they can press again.
 - Ruling a tray out again replaces the old ruling, and restoring it removes the ruling. Restore is offered only while the ruling holds. A ruling that an earlier release saved without its objects goes only by what it covers, and one that was saved without that too holds until it's restored.
 - "Waiting for you" shows a traveler the kind and color of each missing thing that their waiting trays account for, in the claim's order. One object lists one thing, and where there are too few, the first are listed. With nothing to list, it isn't shown.
-- For that list, a tray counts as it was when it was verified: the verified object, and those that weren't returned, disposed of or verified as someone else's. It stops counting once anything has been returned from it to that claim, or its verification is undone. In a shared tray, one object may be on two travelers' lists.
+- That list stays as it was at the verification, even if an object is then corrected away or goes to someone who shared the tray. A tray that was verified before the list existed needs none, and lists nothing.
+- For that list, a tray counts the verified object, and those that weren't then returned, disposed of or verified as someone else's. It stops counting once anything has been returned from it to that claim, or its verification is undone. In a shared tray, one object may be on two travelers' lists.
 - The verified object goes back with the first things from its tray. If it can't, the clerk undoes the verification and verifies another object.
 - A verification can be undone until something is returned by it. A verified tray can't be deleted.
 - A return can't be undone, so the clerk has to confirm each one.
@@ -70,6 +68,7 @@ Whoever is asking:
 - A traveler is mailed when a tray is verified, when that's undone, when the desk writes, and when it closes the claim. The mail describes nothing.
 - A mail waits for the one before it about the same claim, and for no other claim's. One that's refused for good, or has been failing for three days, is given up and logged, and the next then goes.
 - A tray or a claim has up to 20 objects. An account can have 3 open claims and 30 in all, and each side can write 50 messages on one.
+- The limit of 3 open claims is on filing. A clerk may reopen one beyond it.
 - In a search of trays, each typed word matches only where no digit or Latin letter comes just before it, so the start of a word is enough. In a search of claims, it matches anywhere.
 - An admin sets the holding period, from 1 to 365 days. It starts at 30, a change applies to every tray, and travelers may know it. A tray is due once that many whole days have passed after the day it was found.
 - Nothing expires, and being due changes nothing by itself. Trays and claims stay until someone deals with them.

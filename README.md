@@ -10,7 +10,12 @@ An airport checkpoint's lost property desk. Things that are found together stay 
 
 NOTES.md has the rules.
 
-Times are saved and compared as the airport's clock showed them. So in the hour that repeats when the clocks go back, a tray can look as if it was found before its owner passed through, and it's then not suggested. Staff can correct a tray's time, under Trays, unless the tray is verified for a claim or something in it has been disposed of.
+## Its limits
+- **"Waiting for you" stays as it was at the verification,** so a listed thing may no longer be there. It stays listed if the tray is corrected, or if it goes to someone who shared the tray. A tray that was verified before the list existed lists nothing.
+- **Details aren't compared, so the clerk has to read them.** Things of one kind and color are paired in the order they were entered, with a verified object first. "Counts as" changes that at the handover.
+- **The limit of 3 open claims is on filing.** A clerk may reopen one beyond it.
+- **A ruling that an earlier release saved can still hide an object that the clerk wasn't shown.** To see the tray as it is now, restore it.
+- Times are saved and compared as the airport's clock showed them. So in the hour that repeats when the clocks go back, a tray can look as if it was found before its owner passed through, and it's then not suggested. Staff can correct a tray's time, under Trays, unless the tray is verified for a claim or something in it has been disposed of.
 
 ## Starting it
 
@@ -68,7 +73,7 @@ These hold for any saved data. The proofs compare each reply with src/expected.s
 - Each row of To clear has just the claims that want its tray.
 
 These parts of the replies aren't proved:
-- On a claim: the order of ties, when a tray with only other colors is suggested, that each match in a verified tray is marked as claimed, the lines that a tray lacks, the number of further suggestions, the trays to restore, and "No longer here".
+- On a claim: the order of ties, which of two look-alikes gets a line, when a tray with only other colors is suggested, that each match in a verified tray is marked as claimed, the lines that a tray lacks, the number of further suggestions, the trays to restore, and "No longer here".
 - In the queue: which claims are in each pile, and in what order.
 - On To clear: which trays are listed, and what's left in them.
 
@@ -79,8 +84,6 @@ A traveler can't learn about the trays, what's been ruled out or disposed of, or
 - A receipt has only kinds and colors that were returned to that claim, and no object's detail. That it leaves nothing out is only tested.
 - "Waiting for you" has only kinds and colors that the claim is still missing, none more often than it's missing, and nothing unless a tray is waiting.
 - It has just the missing things that the waiting trays accounted for when they were verified, in the claim's order. If two black belts are missing and one was found, it has the first. A tray that an earlier release verified lists nothing.
-
-**A listed thing may no longer be there.** It stays listed if the tray is corrected, or if it goes to someone who shared the tray.
 
 The proof covers only the calls named above, and a new one for travelers has to be added to it by hand. That a traveler is refused the staff's calls, such as the tray list, is only tested. So is that their open page is sent nothing when a tray is logged or disposed of, and that a disposal sends no mail. The proof leaves out signing in and how long a reply takes, and doesn't count the number of a traveler's own verified tray as a secret. Claim numbers show how many claims have been filed.
 

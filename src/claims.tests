@@ -42,6 +42,10 @@ test "a traveler can have three open claims" {
     expect ann.send(Server.claims.mine()).map(own => own.number) == [1003, 1002, 1001]
     ann.send(Server.claims.withdraw(1002, Seen.of(:searching)))
     expect file_claim(ann, "08:00", "09:00", [belt]) == 1004
+
+    // The limit is only on filing.
+    hired("cy", :clerk).send(Server.desk.reopen(1002))
+    expect ann.send(Server.claims.mine()).count(own => own.stage.is_open) == 4
   })
 }
 

@@ -209,6 +209,22 @@ test "the verified object can be returned as something that isn't on the claim" 
   })
 }
 
+test "look-alikes are paired as they were entered, with the verified one first" {
+  play(() => {
+    wait(2h)
+    cy = hired("cy", :clerk)
+    tray = log_tray(cy, "10:00", [fox_phone, phone, cat_phone])
+    number = claim_for("ann", [fox_phone, cat_phone])
+    paired = cy.send(Server.review.one(number, 1)).suggested[0].comparisons
+    expect paired.map(it => (it.object.id, it.line?.id)) == [(1, some(1)), (2, some(2)), (3, none)]
+
+    cy.send(verify_call(cy, number, tray, 3))
+    now_paired = cy.send(Server.review.one(number, 0)).verified[0].tray.comparisons
+    expect now_paired.map(it => (it.object.id, it.line?.id))
+      == [(3, some(1)), (1, some(2)), (2, none)]
+  })
+}
+
 test "a choice of a line lapses once that line has been returned from another tray" with test_tabs {
   play(() => {
     wait(2h)
