@@ -47,7 +47,7 @@ Verifying and returning:
 - While a verification stands, the claim's wording, the tray's time and the verified object don't change. It can't be undone once something has been returned by it.
 - Nothing more is verified for, or returned to, a claim that's closed or withdrawn. Ending a claim undoes the verification of each waiting tray.
 - Verifying a tray, or ruling it out, saves just what it then accounts for.
-- A ruling names only objects that are free, and just those that the clerk's page said it was showing. Whatever happens later, it never hides a free object of a missing thing's kind and color unless that was free at the ruling too, with that kind and color.
+- A new ruling hides its tray. It names only objects that are free, and just those that the clerk's page said it was showing. Whatever happens later, it never hides a free object of a missing thing's kind and color unless that was free at the ruling too, with that kind and color.
 
 Disposing:
 - No object is both disposed of, and verified or returned. The record of a disposal is never changed or removed, and neither are the object and its tray's time.

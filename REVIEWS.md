@@ -1,4 +1,5 @@
 # Reviews
+The three bugs below have since been fixed, and so have the first review's case 4 and the second's case 1. The owner made the first review's cases 1, 2 and 5 rules, which are in NOTES.md.
 
 ## 2027-01-09, of f87a1af
 Two small bugs. I found no way to release an object twice, to be suggested a tray that's too early, or for a traveler to see a tray.

@@ -136,6 +136,7 @@ export mutation rule_out(
 
   claim if succeeds {
     db.ruled_out.row((claim_number, tray_number))?.shown == seen.value.shown
+      and expected.is_ruled_out(db, claim_number, tray_number)
   }
 
   // Whatever happens later, this ruling hides only matches that a clerk is shown now.
