@@ -85,7 +85,7 @@ test "the police can have a passport early, and it's then never offered, verifie
       and e.message.contains("Tray 1 isn't due yet")
     cy.send(dispose_call(cy, tray, [1], :police, "PR-4471"))
 
-    number = claim_for("ann", [thing(:document, :blue), thing(:phone, :purple)])
+    number = claim_for(joined("ann"), [thing(:document, :blue), thing(:phone, :purple)])
     tab = cy.open_tab("/desk")
     expect tab.is_visible("1 of 2")
     tab.click("ann")
@@ -106,7 +106,7 @@ test "nothing goes from a verified tray until its claim is finished, and the res
   play(() => {
     cy = clerk_in_april()
     tray = log_tray(cy, "14:00", [watch, scarf, hat])
-    number = claim_for("ann", [thing(:watch, :gold)])
+    number = claim_for(joined("ann"), [thing(:watch, :gold)])
     cy.send(verify_call(cy, number, tray, 1))
     for id in [1, 2] {
       expect cy.send(dispose_call(cy, tray, [id], :police)) fails e
@@ -134,7 +134,7 @@ test "a refusal names every claim that wants the tray" {
     cy = clerk_in_april()
     tray = log_tray(cy, "10:00", [belt, hat, scarf])
     for (name, line) in [("ann", hat), ("bo", watch), ("di", thing(:belt, :red))] {
-      _ = claim_for(name, [line])
+      _ = claim_for(joined(name), [line])
     }
 
     expect cy.send(dispose_call(cy, tray, [3], :police)) fails e
@@ -177,7 +177,7 @@ test "one clerk returns a scarf as another donates it, and it only leaves once" 
     clerks = [clerk_in_april(), hired("di", :clerk)]
     cy = copy clerks[0]
     tray = log_tray(cy, "10:00", [watch, scarf])
-    number = claim_for("ann", [thing(:watch, :gold)])
+    number = claim_for(joined("ann"), [thing(:watch, :gold)])
     cy.send(verify_call(cy, number, tray, 1))
     cy.send(release_call(cy, number, tray, [(1, 1)]))
 

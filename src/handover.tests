@@ -6,7 +6,7 @@ import server/scenarios { kill, start, wait }
 import ../share/things { Kind }
 import ./account { joined }
 import ./helpers {
-  claim_for, file_claim, hired, log_tray, numbered, release_call, thing, verify_call,
+  claim_for, clerk_at_noon, file_claim, hired, log_tray, numbered, release_call, thing, verify_call,
 }
 import ./main { play }
 import ./review
@@ -172,10 +172,9 @@ test "a lone match counts as the claimed thing, unless the clerk says that it is
     with test_tabs {
   is_other_phone = each(true, false)
   play(() => {
-    wait(2h)
-    cy = hired("cy", :clerk)
+    cy = clerk_at_noon()
     (tray, _) = (log_tray(cy, "10:00", [laptop, cat_phone]), log_tray(cy, "10:00", [fox_phone]))
-    number = claim_for("ann", [thing(:laptop, :silver), fox_phone])
+    number = claim_for(joined("ann"), [thing(:laptop, :silver), fox_phone])
     cy.send(verify_call(cy, number, tray, 1))
     tab = cy.open_tab("/desk/{number}")
     expect tab.is_checked("Return Silver laptop") and tab.is_checked("Return Black phone")
@@ -195,10 +194,9 @@ test "a lone match counts as the claimed thing, unless the clerk says that it is
 
 test "the verified object can be returned as something that isn't on the claim" with test_tabs {
   play(() => {
-    wait(2h)
-    cy = hired("cy", :clerk)
+    cy = clerk_at_noon()
     (tray, _) = (log_tray(cy, "10:00", [cat_phone]), log_tray(cy, "10:00", [fox_phone]))
-    number = claim_for("ann", [fox_phone])
+    number = claim_for(joined("ann"), [fox_phone])
     cy.send(verify_call(cy, number, tray, 1))
     tab = cy.open_tab("/desk/{number}")
     tab.type("Black phone counts as", not_on_claim)
@@ -211,10 +209,9 @@ test "the verified object can be returned as something that isn't on the claim" 
 
 test "look-alikes are paired as they were entered, with the verified one first" {
   play(() => {
-    wait(2h)
-    cy = hired("cy", :clerk)
+    cy = clerk_at_noon()
     tray = log_tray(cy, "10:00", [fox_phone, phone, cat_phone])
-    number = claim_for("ann", [fox_phone, cat_phone])
+    number = claim_for(joined("ann"), [fox_phone, cat_phone])
     paired = cy.send(Server.review.one(number, 1)).suggested[0].comparisons
     expect paired.map(it => (it.object.id, it.line?.id)) == [(1, some(1)), (2, some(2)), (3, none)]
 
@@ -227,11 +224,10 @@ test "look-alikes are paired as they were entered, with the verified one first" 
 
 test "a choice of a line lapses once that line has been returned from another tray" with test_tabs {
   play(() => {
-    wait(2h)
-    (cy, black_belt) = (hired("cy", :clerk), thing(:belt, :black))
+    (cy, black_belt) = (clerk_at_noon(), thing(:belt, :black))
     engraved = thing(:watch, :gold, "Engraved T.L.")
     trays = [log_tray(cy, "10:00", [laptop, belt]), log_tray(cy, "10:00", [engraved, black_belt])]
-    number = claim_for("ann", [thing(:laptop, :silver), thing(:watch, :gold), black_belt])
+    number = claim_for(joined("ann"), [thing(:laptop, :silver), thing(:watch, :gold), black_belt])
     for tray in trays { cy.send(verify_call(cy, number, tray, 1)) }
 
     tab = cy.open_tab("/desk/{number}")
@@ -305,13 +301,12 @@ test "a stranger's phone isn't ticked when theirs was verified in another tray" 
 test "each traveler who shared a tray is offered its free companion, and not the other's object"
     with test_tabs {
   play(() => {
-    wait(2h)
-    cy = hired("cy", :clerk)
+    cy = clerk_at_noon()
     tray =
       log_tray(cy, "10:00", [thing(:watch, :gold, "Engraved T.L."), phone, thing(:scarf, :gray)])
     ann = joined("ann")
-    anns = file_claim(ann, "09:50", "10:10", [thing(:watch, :gold)])
-    bos = file_claim(joined("bo"), "09:50", "10:10", [thing(:phone, :black)])
+    anns = claim_for(ann, [thing(:watch, :gold)])
+    bos = claim_for(joined("bo"), [thing(:phone, :black)])
     cy.send(verify_call(cy, anns, tray, 1))
     cy.send(verify_call(cy, bos, tray, 2))
 

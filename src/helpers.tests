@@ -7,28 +7,33 @@ import ../share/checkpoint { ClockTime, Lane }
 import ../share/destinations { Destination, Dispatch, Reference }
 import ../share/reports { Period, Report }
 import ../share/things { Color, Detail, Kind, matches, matching_objects, Thing, Things }
-import ./account { joined, signed_in }
-import ./airport
+import ./account { signed_in }
+import ./airport { Airport }
 import ./disposing { Lot }
 import ./handover { Pick }
 import ./people { invited }
 import ./review
 import ./roles { Role }
+import ./state { Name }
 import ./trays { TrayDetails }
 import ./claims
 import ./verifying { Evidence, Matches }
 
-pub fn hired(name: Str, role: Role) -> TestClient { invited(name, role).0 }
+// ## People and the airport
 
-pub fn thing(kind: Kind, color: Color, detail: Detail = "") -> Thing {
-  Thing { id: 0, kind, color, detail }
+pub fn hired(login: Str, role: Role, full_name: Name? = none) -> TestClient {
+  invited(login, role, full_name).0
 }
 
-// Gives the things the ids 1, 2, 3 and so on.
-pub fn numbered(things: [Thing]) -> Things {
-  Things.of(List.filled_by(things.size, i => Thing { ..things[i], id: i + 1 }))
-    else panic("there are too few or too many")
+pub fn change_airport(change: fn(edit Airport)) {
+  admin = signed_in("admin")
+  saved = admin.send(Server.airport.about())
+  var changed = copy saved
+  change(edit changed)
+  _ = admin.send(Server.airport.set_up(Edit.of(saved, changed)))
 }
+
+// ## Time
 
 // Reads "08:30", on the day that the scene starts, or "2027-02-28 08:30".
 pub fn clock_time(text: Str) -> ClockTime {
@@ -50,9 +55,42 @@ pub fn skip_to(text: Str) {
   move_clock(clock_time(text).reading() - current.reading())
 }
 
+// Nothing can be logged or claimed for a time that hasn't come, and many scenes are about 10:00.
+pub fn clerk_at_noon(full_name: Name? = none) -> TestClient {
+  skip_to("12:00")
+  hired("cy", :clerk, full_name)
+}
+
+// By then, the trays that were found on March 1 are due.
+pub fn clerk_in_april() -> TestClient {
+  skip_to("2027-04-01 09:00")
+  hired("cy", :clerk)
+}
+
+// ## Trays and claims
+
+pub fn thing(kind: Kind, color: Color, detail: Detail = "") -> Thing {
+  Thing { id: 0, kind, color, detail }
+}
+
+// Gives the things the ids 1, 2, 3 and so on.
+pub fn numbered(things: [Thing]) -> Things {
+  Things.of(List.filled_by(things.size, i => Thing { ..things[i], id: i + 1 }))
+    else panic("there are too few or too many")
+}
+
 pub fn log_tray(officer: TestClient, found: Str, objects: [Thing], lane: Lane = 1) -> Int {
   details = TrayDetails { lane, found: clock_time(found), objects: numbered(objects) }
   officer.send(Server.trays.log(details))
+}
+
+// Replaces a tray's objects, which are given the ids 1, 2, 3 and so on.
+pub fn refill_tray(staff: TestClient, tray: Int, objects: [Thing]) {
+  was = staff.send(Server.trays.one(tray)).details
+  _ = staff.send(Server.trays.correct(tray, Edit.of(was, TrayDetails {
+    ..was,
+    objects: numbered(objects),
+  })))
 }
 
 pub fn report(from: Str, until: Str, lines: [Thing], lane: Lane? = none) -> Report {
@@ -64,6 +102,13 @@ pub fn report(from: Str, until: Str, lines: [Thing], lane: Lane? = none) -> Repo
 pub fn file_claim(traveler: TestClient, from: Str, until: Str, lines: [Thing]) -> Int {
   traveler.send(Server.claims.file(report(from, until, lines)))
 }
+
+// Files a claim for around 10:00 on March 1.
+pub fn claim_for(traveler: TestClient, lines: [Thing]) -> Int {
+  file_claim(traveler, "09:50", "10:10", lines)
+}
+
+// ## A clerk's decisions
 
 // The call that verifies an object, with the claim and the tray as `clerk` sees them now.
 pub fn verify_call(
@@ -103,19 +148,6 @@ pub fn release_call(
   Server.handover.release(claim_number, tray, picks)
 }
 
-// ## Clearing the shelves
-
-// By then, the trays that were found on March 1 are due.
-pub fn clerk_in_april() -> TestClient {
-  skip_to("2027-04-01 09:00")
-  hired("cy", :clerk)
-}
-
-// A new traveler's claim, for around 10:00 on March 1.
-pub fn claim_for(name: Str, lines: [Thing]) -> Int {
-  file_claim(joined(name), "09:50", "10:10", lines)
-}
-
 // The call that disposes of objects as `clerk` sees them now.
 pub fn dispose_call(
   clerk: TestClient,
@@ -129,20 +161,13 @@ pub fn dispose_call(
   Server.disposing.dispose(lot, Dispatch { destination, reference })
 }
 
+// ## Clearing the shelves
+
 // Fills in the dialog that's open, and confirms it.
 pub fn record_disposal(tab: BrowserTab, destination: Str, reference: Str = "") {
   tab.click(destination)
   tab.type("Reference (optional)", reference)
   tab.click("Record disposal")
-}
-
-// Replaces a tray's objects, which are given the ids 1, 2, 3 and so on.
-pub fn refill_tray(staff: TestClient, tray: Int, objects: [Thing]) {
-  was = staff.send(Server.trays.one(tray)).details
-  _ = staff.send(Server.trays.correct(tray, Edit.of(was, TrayDetails {
-    ..was,
-    objects: numbered(objects),
-  })))
 }
 
 // Each row of To clear, as in "Tray 2: Black belt, Green hat, Claim 1001".

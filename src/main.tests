@@ -1,9 +1,8 @@
 // Scenes run the real main on a simulated network, disk and clock.
-import calls { Edit }
 import server/scenarios
 
-import ./airport { Airport }
-import ./account { joined, signed_in }           // so that stet eval has them
+import ./account { joined, signed_in }  // so that stet eval has them
+import ./helpers { change_airport }
 import ./showcase { busy_morning, month_later }  // so that stet eval has them
 
 // Put any settings that the server needs here, as in "LIMIT=5".
@@ -21,9 +20,7 @@ pub fn server_settings() -> List<Text> {
 // only function here that does so.
 pub fn play(scene: fn()) {
   scenarios.run(main, settings: server_settings(), () => {
-    admin = signed_in("admin")
-    saved = admin.send(Server.airport.about())
-    _ = admin.send(Server.airport.set_up(Edit.of(saved, Airport { ..saved, time_zone: "UTC" })))
+    change_airport(it => { it.time_zone = "UTC" })
     scene()
   })
 }

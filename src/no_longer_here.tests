@@ -1,6 +1,7 @@
 import calls { Seen }
 import test_tabs { css }
 import server/scenarios
+import ./account { joined }
 import ./desk
 import ./helpers {
   claim_for, clerk_in_april, dispose_call, hired, log_tray, release_call, skip_to, thing,
@@ -19,7 +20,7 @@ test "a clerk can tell an owner who comes too late where their passport went" {
     cy = hired("cy", :clerk)
     tray = log_tray(cy, "10:00", [thing(:document, :blue, "R. Okafor"), thing(:phone, :purple)])
     cy.send(dispose_call(cy, tray, [1], :police, "PR-4471"))
-    number = claim_for("ann", [thing(:document, :blue), thing(:phone, :purple)])
+    number = claim_for(joined("ann"), [thing(:document, :blue), thing(:phone, :purple)])
 
     tab = cy.open_tab("/desk/{number}")
     expect tab.is_visible("No longer here")
@@ -46,7 +47,7 @@ test "it goes by the kinds that are still missing, and by when each tray was fou
       cy.send(dispose_call(cy, tray, [1, 2, 3], :destroyed))
     }
 
-    (tray, number) = (log_tray(cy, "10:00", [watch]), claim_for("ann", [watch, belt]))
+    (tray, number) = (log_tray(cy, "10:00", [watch]), claim_for(joined("ann"), [watch, belt]))
     cy.send(verify_call(cy, number, tray, 1))
     listed = cy.send(Server.review.one(number, 0)).no_longer_here
     expect listed.map(it => (it.tray_number, it.object.id))

@@ -4,9 +4,10 @@ import server/saved_state
 import server/scenarios {
   Checkpoint, checkpoint, kill, PeerResponse, set_peer, start, stored_rows, TestClient, wait,
 }
+import ./account { joined }
 import ./conversation
 import ./desk
-import ./helpers { claim_for, hired, log_tray, thing, verify_call }
+import ./helpers { claim_for, clerk_at_noon, log_tray, thing, verify_call }
 import ./main { play }
 import ./review
 import ./verifying
@@ -17,11 +18,10 @@ const phone = thing(:phone, :black, "Cracked corner")
 
 // Trays 1 and 2 each have a phone, and so do Ann's claim, 1001, and Bo's, 1002.
 fn clerk_with_two_claims() -> TestClient {
-  wait(2h)
-  cy = hired("cy", :clerk)
+  cy = clerk_at_noon()
   for name in ["ann", "bo"] {
     _ = log_tray(cy, "10:00", [phone])
-    _ = claim_for(name, [phone])
+    _ = claim_for(joined(name), [phone])
   }
 
   cy
@@ -112,7 +112,7 @@ test "news that's held goes once the mail before it has failed for three days" {
 test "however many travelers' mails are put off, another's goes at once" {
   play(() => {
     (cy, since) = (clerk_with_two_claims(), checkpoint())
-    others = List.filled_by(20, i => claim_for("other-{i}", [phone]))
+    others = List.filled_by(20, i => claim_for(joined("other-{i}"), [phone]))
     set_peer("smtp", :status(451))
     for number in others + others {
       cy.send(Server.conversation.write_to_traveler(number, "Hello"))

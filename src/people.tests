@@ -6,13 +6,15 @@ import ./main { play }
 import ./people
 import ./reset
 import ./roles { Role }
+import ./state { Name }
 
-// Returns someone whom the admin has invited, and their account's id.
-pub fn invited(name: Str, role: Role = :traveler) -> (TestClient, Text) {
+// Returns someone whom the admin has invited, and their account's id. Screens call them by their
+// login, unless they're given a full name.
+pub fn invited(login: Str, role: Role = :traveler, full_name: Name? = none) -> (TestClient, Text) {
   (admin, since) = (signed_in("admin"), checkpoint())
-  admin.send(Server.people.invite(name, "{name}@example.com", role))
-  anonymous().send(Server.reset.set_password(mailed_code(name, since), "a-password"))
-  (signed_in(name), id_of(admin, name))
+  admin.send(Server.people.invite(full_name else Name(login), "{login}@example.com", role))
+  anonymous().send(Server.reset.set_password(mailed_code(login, since), "a-password"))
+  (signed_in(login), id_of(admin, login))
 }
 
 fn id_of(staff: TestClient, name: Str) -> Text {

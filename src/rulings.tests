@@ -8,8 +8,8 @@ import ./account { joined }
 import ./claims
 import ./desk
 import ./helpers {
-  dispose_call, file_claim, hired, log_tray, numbered, report, rule_out_call, skip_to, thing,
-  to_clear_rows, verify_call,
+  claim_for, clerk_at_noon, dispose_call, hired, log_tray, numbered, refill_tray, report,
+  rule_out_call, skip_to, thing, to_clear_rows, verify_call,
 }
 import ./main { play }
 import ./queue
@@ -17,7 +17,6 @@ import ./ranking { Candidate, Search }
 import ./review
 import ./searching
 import ./state { Ruling, State }
-import ./trays { TrayDetails }
 import ./verifying
 
 with scenarios, test_tabs
@@ -30,25 +29,14 @@ const phone = thing(:phone, :black, "Cracked corner")
 
 // Each scene here is about tray 1, which is found at 10:00.
 fn clerk_with_tray(objects: [Thing]) -> TestClient {
-  wait(2h)
-  cy = hired("cy", :clerk)
+  cy = clerk_at_noon()
   _ = log_tray(cy, "10:00", objects)
   cy
-}
-
-fn claim_for(traveler: TestClient, lines: [Thing]) -> Int {
-  file_claim(traveler, "09:50", "10:10", lines)
 }
 
 fn reword(traveler: TestClient, number: Int, lines: [Thing], from: Str = "09:50") {
   was = traveler.send(Server.claims.one(number)).report
   _ = traveler.send(Server.claims.correct(number, Edit.of(was, report(from, "10:10", lines))))
-}
-
-fn refill(staff: TestClient, objects: [Thing]) {
-  was = staff.send(Server.trays.one(1)).details
-  corrected = TrayDetails { ..was, objects: numbered(objects) }
-  _ = staff.send(Server.trays.correct(1, Edit.of(was, corrected)))
 }
 
 fn press(clerk: TestClient, number: Int, button: Str) {
@@ -138,11 +126,11 @@ test "a tray comes back for one more of the same, and its traveler sees no chang
     own.reload()
     expect own.screen() == at_first
 
-    refill(olu, [charger, hat])
+    refill_tray(olu, 1, [charger, hat])
     own.reload()
     expect said_of_tray(cy, number) == ["Restore tray 1"] and own.screen() == at_first
 
-    refill(olu, [charger, hat, charger])
+    refill_tray(olu, 1, [charger, hat, charger])
     own.reload()
     expect said_of_tray(cy, number) == ["2 of 2", "Ruled out earlier"] and own.screen() == at_first
   })
@@ -291,7 +279,7 @@ test "a tray is back while it has a matching phone that's new, and its traveler 
     ]
 
     for (objects, said) in corrections {
-      refill(olu, objects)
+      refill_tray(olu, 1, objects)
       own.reload()
       expect said_of_tray(cy, number) == said and own.screen() == at_first
     }
@@ -303,7 +291,7 @@ test "a tray comes back when a phone in it is corrected to the color that's miss
     cy = clerk_with_tray([cat_phone, thing(:phone, :gray, "Fox sticker")])
     number = claim_for(joined("ann"), [black_phone])
     press(cy, number, "Tray 1 isn't theirs")
-    refill(cy, [cat_phone, fox_phone])
+    refill_tray(cy, 1, [cat_phone, fox_phone])
     expect said_of_tray(cy, number) == ["1 of 1", "Ruled out earlier"]
   })
 }
@@ -315,7 +303,7 @@ test "a ruling doesn't hide a second phone that was added as the clerk pressed" 
     tab = cy.open_tab("/desk/{number}")
     tab.set_network(:late_request(5s))
     tab.click("Tray 1 isn't theirs")
-    refill(olu, [black_phone, black_phone])
+    refill_tray(olu, 1, [black_phone, black_phone])
     tab.set_network(:ok)
     wait(30s)
     expect said_of_tray(cy, number) == ["1 of 1"]
@@ -331,7 +319,7 @@ test "a ruling isn't stopped by a new detail, or by an object that matches nothi
     cy = clerk_with_tray([black_phone])
     number = claim_for(joined("ann"), [black_phone])
     call = rule_out_call(cy, number, 1)
-    refill(cy, [cat_phone, thing(:hat, :green), thing(:phone, :gray)])
+    refill_tray(cy, 1, [cat_phone, thing(:hat, :green), thing(:phone, :gray)])
     cy.send(call)
     expect said_of_tray(cy, number) == ["Restore tray 1"]
   })
@@ -379,7 +367,7 @@ test "a ruling hides a tray just while it accounts for no more, and has no new m
         }
         :refill => {
           rest = some_things(edit rng)
-          refill(cy, [phone] + rest)
+          refill_tray(cy, 1, [phone] + rest)
         }
         :verify_or_undo => {
           cy.send(

@@ -1,16 +1,12 @@
 // A realistic morning at the desk, for taking screenshots with `stet eval src/main.stet`.
-import calls { Edit }
-import server/scenarios { TestClient, anonymous, checkpoint }
-import ./account { mailed_code, signed_in }
-import ./airport { Airport }
+import server/scenarios { TestClient }
+import ./account { signed_in }
 import ./claims
 import ./helpers {
-  clock_time, dispose_call, log_tray, numbered, release_call, report, skip_to, thing, verify_call,
+  change_airport, clock_time, dispose_call, hired, log_tray, numbered, release_call, report,
+  skip_to, thing, verify_call,
 }
-import ./people
-import ./reset
-import ./roles { Role }
-import ./state { Name }
+import ./people { invited }
 import ./trays { TrayDetails }
 
 pub data Cast {
@@ -21,31 +17,20 @@ pub data Cast {
   tom: TestClient,
 }
 
-pub fn person(name: Name, login: Str, role: Role) -> TestClient {
-  since = checkpoint()
-  signed_in("admin").send(Server.people.invite(name, "{login}@example.com", role))
-  anonymous().send(Server.reset.set_password(mailed_code(login, since), "a-password"))
-  signed_in(login)
-}
-
 // Ines's claim, 1001, has several trays to choose from. Tom's, 1002, is ready to collect.
 pub fn busy_morning() -> Cast {
-  admin = signed_in("admin")
-  saved = admin.send(Server.airport.about())
-  directions =
-    "Come to the desk in Terminal B arrivals, opposite belt 4. It's open from 6 AM to 10 PM."
-  _ = admin.send(Server.airport.set_up(Edit.of(saved, Airport {
-    ..saved,
-    name: "Harbor International",
-    directions,
-  })))
+  change_airport(it => {
+    it.name = "Harbor International"
+    it.directions =
+      "Come to the desk in Terminal B arrivals, opposite belt 4. It's open from 6 AM to 10 PM."
+  })
 
   cast = Cast {
-    admin,
-    clerk: person("Celia Marsh", "celia", :clerk),
-    officer: person("Olu Adeyemi", "olu", :officer),
-    ines: person("Inês Carvalho", "ines", :traveler),
-    tom: person("Tom Lindqvist", "tom", :traveler),
+    admin: signed_in("admin"),
+    clerk: hired("celia", :clerk, full_name: "Celia Marsh"),
+    officer: hired("olu", :officer, full_name: "Olu Adeyemi"),
+    ines: invited("ines", full_name: "Inês Carvalho").0,
+    tom: invited("tom", full_name: "Tom Lindqvist").0,
   }
 
   log_trays(cast.officer)
@@ -124,7 +109,7 @@ fn file_claims(cast: Cast) {
   number = cast.tom.send(Server.claims.file(report("07:00", "07:30", toms)))
   cast.clerk.send(verify_call(cast.clerk, number, 4, 2))
 
-  mei = person("Mei Tanaka", "mei", :traveler)
+  mei = invited("mei", full_name: "Mei Tanaka").0
   _ = mei.send(Server.claims.file(report("08:00", "08:30", [
     thing(:tablet, :black), thing(:book, :yellow),
   ])))

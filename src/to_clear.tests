@@ -3,12 +3,11 @@ import test_tabs { BrowserTab, css }
 import extra/data_table { Query }
 import server/scenarios { checkpoint, wait }
 import ./account { joined, signed_in }
-import ./airport { Airport }
 import ./claims
 import ./desk
 import ./helpers {
-  claim_for, clerk_in_april, dispose_call, file_claim, record_disposal, refill_tray, report, hired,
-  log_tray, release_call, rule_out_call, skip_to, thing, to_clear_rows, verify_call,
+  change_airport, claim_for, clerk_in_april, dispose_call, hired, log_tray, record_disposal,
+  refill_tray, release_call, report, rule_out_call, skip_to, thing, to_clear_rows, verify_call,
 }
 import ./main { play }
 import ./trays
@@ -19,14 +18,6 @@ with scenarios, test_tabs
 const belt = thing(:belt, :black)
 const hat = thing(:hat, :green)
 const watch = thing(:watch, :gold, "Engraved T.L.")
-
-fn change_airport(change: fn(edit Airport)) {
-  admin = signed_in("admin")
-  saved = admin.send(Server.airport.about())
-  var changed = copy saved
-  change(edit changed)
-  _ = admin.send(Server.airport.set_up(Edit.of(saved, changed)))
-}
 
 test "a tray is due once the whole days have passed, by the airport's clock" {
   play(() => {
@@ -71,8 +62,8 @@ test "a claim wants a tray that's suggested and isn't late, even in another colo
     cy = clerk_in_april()
     for found in ["09:49", "11:10", "11:11"] { _ = log_tray(cy, found, [belt]) }
     for object in [thing(:belt, :brown), hat] { _ = log_tray(cy, "10:00", [object]) }
-    _ = claim_for("ann", [belt])
-    _ = claim_for("bo", [thing(:belt, :red), watch])
+    _ = claim_for(joined("ann"), [belt])
+    _ = claim_for(joined("bo"), [thing(:belt, :red), watch])
     cy.send(rule_out_call(cy, 1002, 4))
     expect to_clear_rows(cy) == [
       "Tray 1: Black belt",
@@ -93,7 +84,7 @@ test "a claim wants a tray that's verified for it, however late, for as long as 
     cy = clerk_in_april()
     _ = log_tray(cy, "14:00", [watch, hat])
     _ = log_tray(cy, "14:00", [watch])
-    number = claim_for("ann", [watch, belt])
+    number = claim_for(joined("ann"), [watch, belt])
     for tray in [1, 2] { cy.send(verify_call(cy, number, tray, 1)) }
     expect to_clear_rows(cy)
       == ["Tray 1: Gold watch, Green hat, Claim 1001", "Tray 2: Gold watch, Claim 1001"]
@@ -140,7 +131,7 @@ test "if one tray is wanted then none goes, until it's ruled out or the claim is
     cy = clerk_in_april()
     for found in ["09:49", "11:10", "11:11"] { _ = log_tray(cy, found, [belt]) }
     _ = log_tray(cy, "10:00", [thing(:belt, :brown)])
-    number = claim_for("ann", [belt])
+    number = claim_for(joined("ann"), [belt])
     rows: List<Text> = [
       "Tray 1: Black belt",
       "Tray 4: Brown belt, Claim 1001",
@@ -179,7 +170,7 @@ test "a tray that comes back after it was ticked is refused, and its traveler he
   play(() => {
     (cy, ann, laptop) = (clerk_in_april(), joined("ann"), thing(:laptop, :silver))
     tray = log_tray(cy, "10:00", [belt, laptop])
-    number = file_claim(ann, "09:50", "10:10", [belt])
+    number = claim_for(ann, [belt])
     cy.send(rule_out_call(cy, number, tray))
     expect to_clear_rows(cy) == ["Tray 1: Black belt, Silver laptop"]
 

@@ -5,7 +5,7 @@ import ../share/things { Thing }
 import ./account { joined }
 import ./desk
 import ./helpers {
-  dispose_call, file_claim, hired, log_tray, refill_tray, release_call, skip_to, thing, verify_call,
+  claim_for, clerk_at_noon, dispose_call, log_tray, refill_tray, release_call, thing, verify_call,
 }
 import ./main { play }
 import ./review
@@ -17,15 +17,10 @@ const belt = thing(:belt, :black)
 const laptop = thing(:laptop, :silver, "Fox sticker")
 const watch = thing(:watch, :gold, "Engraved T.L.")
 
-fn clerk_at_noon() -> TestClient {
-  skip_to("12:00")
-  hired("cy", :clerk)
-}
-
 // Files a new traveler's claim for around 10:00, with no details, and opens its page.
 fn claim_page(name: Str, lines: [Thing]) -> BrowserTab {
   traveler = joined(name)
-  number = file_claim(traveler, "09:50", "10:10", lines.map(it => thing(it.kind, it.color)))
+  number = claim_for(traveler, lines.map(it => thing(it.kind, it.color)))
   traveler.open_tab("/claims/{number}")
 }
 

@@ -1,14 +1,14 @@
 // A clerk's view of a claim, laid out by Chromium in narrow and wide windows.
 import test_tabs { BrowserTab, css }
-import server/scenarios { wait }
+import server/scenarios
 import ../share/things { Detail, Thing }
+import ./account { joined }
 import ./desk { Contact, WalkIn }
 import ./helpers {
-  claim_for, clock_time, hired, log_tray, numbered, refill_tray, release_call, report,
+  claim_for, clerk_at_noon, clock_time, log_tray, numbered, refill_tray, release_call, report,
   rule_out_call, thing, verify_call,
 }
 import ./main { play }
-import ./showcase { person }
 import ./state { Name, Shelf }
 import ./trays { TrayDetails }
 
@@ -33,10 +33,9 @@ test "the handover form fits its card, with the warning and all of the traveler'
     "W".repeat(200),
   )
   play(() => {
-    wait(2h)
-    cy = hired("cy", :clerk)
+    cy = clerk_at_noon()
     tray = log_tray(cy, "10:00", [thing(:wallet, :brown, "Library card")])
-    number = claim_for("ann", [thing(:wallet, :black, Detail(words))])
+    number = claim_for(joined("ann"), [thing(:wallet, :black, Detail(words))])
     cy.send(verify_call(cy, number, tray, 1))
     tab = cy.open_tab("/desk/{number}")
     for width in [320, 390, 1_280, 1_920] {
@@ -55,9 +54,8 @@ test "a claim's screen fits every width, with each field that's typed as long as
   set_time_limit(2m)
   piece = each("a few words ", "W", "a\u{a0}", "line\n", "財布", "محفظة ", "👛", "﷽")
   play(() => {
-    wait(2h)
     (name, detail) = (Name(filled(piece, 100)), Detail(filled(piece, 200)))
-    cy = person(name, "cy", :clerk)
+    cy = clerk_at_noon(full_name: name)
     things: List<Thing> = [thing(:document, :multi, detail), thing(:wallet, :multi, detail)]
     for _ in 0..3 {
       _ = cy.send(Server.trays.log(TrayDetails {
