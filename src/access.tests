@@ -13,6 +13,7 @@ import ./helpers {
   rule_out_call, thing, verify_call,
 }
 import ./main { play }
+import ./samples { black_phone, blue_passport, cracked_phone, green_hat, red_belt, red_hat }
 import ./people { invited }
 import ./airport
 import ./trays { TrayDetails }
@@ -44,16 +45,16 @@ test "only an admin can tell what someone's email address is" with scenarios {
       () => admin.post_call(Server.people.invite("Ann", "amy@example.com", :traveler)),
     )
 
-    try_desk_calls([bo, anonymous()], 1001, tray_of([thing(:hat, :red)]))
+    try_desk_calls([bo, anonymous()], 1001, tray_of([red_hat]))
   })
 }
 
 test "a traveler can't tell that a tray exists, even one that matches their claim" with scenarios {
   set_time_limit(5m)
   two_worlds.run(play, worlds => {
-    (olu, ann, phone) = (hired("olu", :officer), joined("ann"), thing(:phone, :black, "Cracked"))
-    number = file_claim(ann, "07:00", "07:30", [phone])
-    details = tray_of([phone, thing(:hat, :red)])
+    (olu, ann) = (hired("olu", :officer), joined("ann"))
+    number = file_claim(ann, "07:00", "07:30", [cracked_phone])
+    details = tray_of([cracked_phone, red_hat])
     _ = worlds.secretly(
       owner: olu,
       outsiders: [ann, anonymous()],
@@ -62,10 +63,13 @@ test "a traveler can't tell that a tray exists, even one that matches their clai
     try_desk_calls([ann, anonymous()], number, details)
 
     (first, second) =
-      (report("07:00", "07:30", [phone]), report("07:00", "09:00", [thing(:hat, :red)]))
+      (report("07:00", "07:30", [cracked_phone]), report("07:00", "09:00", [red_hat]))
     _ = ann.send(Server.claims.correct(number, Edit.of(first, second)))
     ann.send(
-      Server.claims.withdraw(file_claim(ann, "06:00", "09:00", [phone]), Seen.of(:searching))
+      Server.claims.withdraw(
+        file_claim(ann, "06:00", "09:00", [cracked_phone]),
+        Seen.of(:searching),
+      )
     )
   })
 }
@@ -73,20 +77,20 @@ test "a traveler can't tell that a tray exists, even one that matches their clai
 test "a traveler can't tell what else is in their verified tray" with scenarios {
   set_time_limit(5m)
   two_worlds.run(play, worlds => {
-    (cy, ann, phone) = (hired("cy", :clerk), joined("ann"), thing(:phone, :black, "Cracked"))
-    number = file_claim(ann, "07:00", "07:30", [thing(:phone, :black), thing(:belt, :red)])
+    (cy, ann) = (hired("cy", :clerk), joined("ann"))
+    number = file_claim(ann, "07:00", "07:30", [black_phone, red_belt])
     _ = worlds.secretly_either(
       owner: cy,
       outsiders: [ann],
-      () => cy.post_call(Server.trays.log(tray_of([phone]))),
+      () => cy.post_call(Server.trays.log(tray_of([cracked_phone]))),
       () => cy.post_call(Server.trays.log(TrayDetails {
         lane: 2,
-        objects: numbered([phone, thing(:belt, :red)]),
+        objects: numbered([cracked_phone, red_belt]),
       })),
     )
 
     cy.send(verify_call(cy, number, 1, 1))
-    try_desk_calls([ann], number, tray_of([phone]))
+    try_desk_calls([ann], number, tray_of([cracked_phone]))
     cy.send(release_call(cy, number, 1, [(1, 1)]))
   })
 }
@@ -96,25 +100,23 @@ test "while a tray is waiting, its traveler can only tell which of their things 
   set_time_limit(5m)
   two_worlds.run(play, worlds => {
     (cy, ann) = (hired("cy", :clerk), joined("ann"))
-    (phone, belt) = (thing(:phone, :black, "Cracked"), thing(:belt, :red))
-    (passport, hat) = (thing(:document, :blue), thing(:hat, :red))
-    others = [thing(:phone, :black, "Dented"), belt, belt, thing(:hat, :green), thing(:keys, :gold)]
+    others = [thing(:phone, :black, "Dented"), red_belt, red_belt, green_hat, thing(:keys, :gold)]
     _ = worlds.secretly_either(
       owner: cy,
       outsiders: [ann],
-      () => cy.post_call(Server.trays.log(tray_of([thing(:toy, :pink), phone, belt]))),
+      () => cy.post_call(Server.trays.log(tray_of([thing(:toy, :pink), cracked_phone, red_belt]))),
       () => cy.post_call(Server.trays.log(TrayDetails {
-        ..tray_of([passport] + others),
+        ..tray_of([blue_passport] + others),
         shelf: "B2",
       })),
     )
 
     // A passport that has gone to the police looks just like one that was never found.
     cy.send(dispose_call(cy, 1, [1], :police))
-    number = file_claim(ann, "07:00", "07:30", [thing(:phone, :black), belt, hat, passport])
+    number = file_claim(ann, "07:00", "07:30", [black_phone, red_belt, red_hat, blue_passport])
     cy.send(verify_call(cy, number, 1, 2))
     expect ann.send(Server.claims.one(number)).waiting.map(it => it.kind) == [:phone, :belt]
-    try_desk_calls([ann], number, tray_of([phone]))
+    try_desk_calls([ann], number, tray_of([cracked_phone]))
   })
 }
 
@@ -125,20 +127,19 @@ test "a traveler can't tell what the desk does with a tray that matches their cl
   set_time_limit(10m)
   work = each(DeskWork.all)
   two_worlds.run(play, worlds => {
-    (cy, ann, phone) = (hired("cy", :clerk), joined("ann"), thing(:phone, :black, "Cracked"))
-    details = tray_of([phone, thing(:hat, :red)])
+    (cy, ann) = (hired("cy", :clerk), joined("ann"))
+    details = tray_of([cracked_phone, red_hat])
     tray = cy.send(Server.trays.log(details))
     (anns, bos) = (
-      file_claim(ann, "07:00", "07:30", [phone]),
-      file_claim(joined("bo"), "07:00", "07:30", [phone]),
+      file_claim(ann, "07:00", "07:30", [cracked_phone]),
+      file_claim(joined("bo"), "07:00", "07:30", [cracked_phone]),
     )
     verifying_for_bo = verify_call(cy, bos, tray, 1)
     ruling_out = rule_out_call(cy, anns, tray)
     if work is :undo_for_bo | :release_to_bo { cy.send(verifying_for_bo) }
 
     _ = worlds.secretly(owner: cy, outsiders: [ann], () => match work {
-      :correct =>
-        cy.post_call(Server.trays.correct(tray, Edit.of(details, tray_of([thing(:hat, :red)]))))
+      :correct => cy.post_call(Server.trays.correct(tray, Edit.of(details, tray_of([red_hat]))))
       :delete => cy.post_call(Server.trays.delete(tray, Seen.of(details)))
       :rule_out => cy.post_call(ruling_out)
       :verify_for_bo => cy.post_call(verifying_for_bo)
@@ -147,11 +148,15 @@ test "a traveler can't tell what the desk does with a tray that matches their cl
     })
 
     try_desk_calls([ann], bos, details)
-    (first, second) = (report("07:00", "07:30", [phone]), report("06:00", "09:00", [phone]))
+    (first, second) =
+      (report("07:00", "07:30", [cracked_phone]), report("06:00", "09:00", [cracked_phone]))
     _ = ann.send(Server.claims.correct(anns, Edit.of(first, second)))
     ann.send(Server.conversation.write_to_desk(anns, "Is it in tray 1?"))
     ann.send(
-      Server.claims.withdraw(file_claim(ann, "06:00", "09:00", [phone]), Seen.of(:searching))
+      Server.claims.withdraw(
+        file_claim(ann, "06:00", "09:00", [cracked_phone]),
+        Seen.of(:searching),
+      )
     )
   })
 }
@@ -160,18 +165,23 @@ test "a traveler can't tell that a tray was ruled out, or that it has come back"
   set_time_limit(5m)
   two_worlds.run(play, worlds => {
     (cy, ann) = (hired("cy", :clerk), joined("ann"))
-    (phone, hat) = (thing(:phone, :black, "Cracked"), thing(:hat, :red))
-    details = tray_of([phone, hat])
+    details = tray_of([cracked_phone, red_hat])
     (tray, number) =
-      (cy.send(Server.trays.log(details)), file_claim(ann, "07:00", "07:30", [phone]))
+      (cy.send(Server.trays.log(details)), file_claim(ann, "07:00", "07:30", [cracked_phone]))
     ruling_out = rule_out_call(cy, number, tray)
     _ = worlds.secretly(owner: cy, outsiders: [ann], () => cy.post_call(ruling_out))
 
-    (first, second) = (report("07:00", "07:30", [phone]), report("07:00", "07:30", [phone, hat]))
+    (first, second) = (
+      report("07:00", "07:30", [cracked_phone]),
+      report("07:00", "07:30", [cracked_phone, red_hat]),
+    )
     _ = ann.send(Server.claims.correct(number, Edit.of(first, second)))
     try_desk_calls([ann], number, details)
     ann.send(
-      Server.claims.withdraw(file_claim(ann, "06:00", "09:00", [phone]), Seen.of(:searching))
+      Server.claims.withdraw(
+        file_claim(ann, "06:00", "09:00", [cracked_phone]),
+        Seen.of(:searching),
+      )
     )
   })
 }
@@ -179,17 +189,20 @@ test "a traveler can't tell that a tray was ruled out, or that it has come back"
 test "a traveler can't tell that what they're missing has been disposed of" with scenarios {
   set_time_limit(5m)
   two_worlds.run(play, worlds => {
-    (cy, ann, phone) = (hired("cy", :clerk), joined("ann"), thing(:phone, :black, "Cracked"))
-    details = tray_of([phone, thing(:hat, :red)])
+    (cy, ann) = (hired("cy", :clerk), joined("ann"))
+    details = tray_of([cracked_phone, red_hat])
     (tray, number) =
-      (cy.send(Server.trays.log(details)), file_claim(ann, "07:00", "07:30", [phone]))
+      (cy.send(Server.trays.log(details)), file_claim(ann, "07:00", "07:30", [cracked_phone]))
     cy.send(rule_out_call(cy, number, tray))
     disposing = dispose_call(cy, tray, [1, 2], :police, "PR-4471")
     _ = worlds.secretly(owner: cy, outsiders: [ann], () => cy.post_call(disposing))
 
     try_desk_calls([ann], number, details)
     ann.send(
-      Server.claims.withdraw(file_claim(ann, "06:00", "09:00", [phone]), Seen.of(:searching))
+      Server.claims.withdraw(
+        file_claim(ann, "06:00", "09:00", [cracked_phone]),
+        Seen.of(:searching),
+      )
     )
   })
 }
@@ -249,8 +262,8 @@ fn set_up_users(name: Str) -> Customer {
   (leaver, leaver_id) = invited("left-{name}", :clerk)
   airport = admin.send(Server.airport.about())
   _ = admin.send(Server.airport.set_up(Edit.of(airport, airport)))
-  tray = log_tray(officer, "08:00", [thing(:phone, :black, "{name}'s crack"), thing(:belt, :red)])
-  hats = numbered([thing(:hat, :red), thing(:hat, :red)])
+  tray = log_tray(officer, "08:00", [thing(:phone, :black, "{name}'s crack"), red_belt])
+  hats = numbered([red_hat, red_hat])
   unclaimed = log_tray(officer, "06:00", hats)
   number = file_claim(user, "07:30", "08:00", [thing(:phone, :black, "{name}'s sticker")])
   details = officer.send(Server.trays.one(tray)).details
@@ -264,7 +277,7 @@ fn set_up_users(name: Str) -> Customer {
   clerk.send(dispose_call(clerk, unclaimed, [1], :police))
   lot = Lot { tray_number: unclaimed, objects: [hats[1]] }
   clerk.send(Server.disposing.clear([lot], Dispatch { destination: :police }))
-  walk_in = WalkIn { traveler: "A walk-in", report: report("07:30", "08:00", [thing(:hat, :red)]) }
+  walk_in = WalkIn { traveler: "A walk-in", report: report("07:30", "08:00", [red_hat]) }
   unchanged = Edit.of(walk_in.report, walk_in.report)
   _ = clerk.send(Server.desk.correct(clerk.send(Server.desk.take_claim(walk_in)), unchanged))
   Customer {

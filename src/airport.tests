@@ -1,8 +1,9 @@
 import test_tabs { css }
 import server/scenarios
 import ./account { joined, signed_in }
-import ./helpers { file_claim, hired, log_tray, numbered, thing }
+import ./helpers { file_claim, hired, log_tray, numbered }
 import ./main { server_settings }
+import ./samples { black_belt }
 import ./trays { TrayDetails }
 
 with scenarios
@@ -11,10 +12,10 @@ fn play_on_new_server(scene: fn()) { scenarios.run(main.main, settings: server_s
 
 test "no tray is logged until an admin has chosen a time zone, and UTC counts" with test_tabs {
   play_on_new_server(() => {
-    (olu, belt) = (hired("olu", :officer), thing(:belt, :black))
-    just_now = Server.trays.log(TrayDetails { lane: 1, objects: numbered([belt]) })
+    olu = hired("olu", :officer)
+    just_now = Server.trays.log(TrayDetails { lane: 1, objects: numbered([black_belt]) })
     expect olu.send(just_now) fails e and e.message.contains("An admin must set up the airport")
-    expect log_tray(olu, "08:00", [belt]) fails e
+    expect log_tray(olu, "08:00", [black_belt]) fails e
       and e.message.contains("An admin must set up the airport")
 
     logging = olu.open_tab("/trays/new")
@@ -48,9 +49,9 @@ test "the airport's clock decides which times are in the future" with test_tabs 
     expect not tab.is_visible("Set up the airport")
     expect tab.has_text(css("main"), "clock shows Mar 1, 2027, 1:00")
 
-    belt = thing(:belt, :black)
-    expect log_tray(olu, "08:00", [belt]) fails e and e.message.contains("it's 01:00 on 2027-03-01")
-    expect log_tray(olu, "00:55", [belt]) == 1
+    expect log_tray(olu, "08:00", [black_belt]) fails e
+      and e.message.contains("it's 01:00 on 2027-03-01")
+    expect log_tray(olu, "00:55", [black_belt]) == 1
   })
 }
 
@@ -71,7 +72,7 @@ test "only an admin sets up the airport, and only with a real time zone" {
 
 test "a traveler can file a claim before the airport is set up" {
   play_on_new_server(() => {
-    expect file_claim(joined("ann"), "07:00", "07:30", [thing(:belt, :black)]) == 1001
+    expect file_claim(joined("ann"), "07:00", "07:30", [black_belt]) == 1001
   })
 }
 

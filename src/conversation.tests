@@ -4,18 +4,17 @@ import server/scenarios { becomes_true, checkpoint, last_as_reply, wait }
 import ./account { joined }
 import ./claims
 import ./desk
-import ./helpers { file_claim, hired, log_tray, thing, verify_call }
+import ./helpers { file_claim, hired, log_tray, verify_call }
 import ./main { play }
+import ./samples { black_phone, cracked_phone }
 import ./verifying
 
 with scenarios
 
-const phone = thing(:phone, :black, "Cracked corner")
-
 test "a clerk asks for a description, and the queue shows when it has come" with test_tabs {
   play(() => {
     (cy, ann) = (hired("cy", :clerk), joined("ann"))
-    number = file_claim(ann, "07:00", "07:30", [thing(:phone, :black)])
+    number = file_claim(ann, "07:00", "07:30", [black_phone])
     at_desk = cy.open_tab("/desk/{number}")
     at_desk.type("Message", "What's on the lock screen?")
     at_desk.click("Send")
@@ -35,7 +34,7 @@ test "a clerk asks for a description, and the queue shows when it has come" with
 test "only its traveler and a clerk write on a claim, and only while it's open and has room" {
   play(() => {
     (cy, ann) = (hired("cy", :clerk), joined("ann"))
-    number = file_claim(ann, "07:00", "07:30", [phone])
+    number = file_claim(ann, "07:00", "07:30", [cracked_phone])
     to_desk = Server.conversation.write_to_desk(number, "Hello")
     to_traveler = Server.conversation.write_to_traveler(number, "Hello")
     expect joined("bo").send(to_desk) fails e and e.kind is :not_found
@@ -52,8 +51,10 @@ test "only its traveler and a clerk write on a claim, and only while it's open a
 test "a traveler is mailed at each piece of news, and the mail doesn't describe anything" {
   play(() => {
     cy = hired("cy", :clerk)
-    (tray, number) =
-      (log_tray(cy, "07:10", [phone]), file_claim(joined("ann"), "07:00", "07:30", [phone]))
+    (tray, number) = (
+      log_tray(cy, "07:10", [cracked_phone]),
+      file_claim(joined("ann"), "07:00", "07:30", [cracked_phone]),
+    )
     steps = [
       (verify_call(cy, number, tray, 1), "We have something of yours"),
       (Server.verifying.undo(number, tray, 1), "Please check your claim"),

@@ -4,17 +4,16 @@ import server/scenarios
 import ./account { joined }
 import ./claims
 import ./conversation
-import ./helpers { file_claim, hired, log_tray, report, thing }
+import ./helpers { file_claim, hired, log_tray, report }
 import ./main { play }
+import ./samples { brown_belt, cracked_phone }
 
 with scenarios
-
-const belt = thing(:belt, :brown)
 
 test "a clerk takes a claim at the counter, and sees it through" with test_tabs {
   play(() => {
     cy = hired("cy", :clerk)
-    _ = log_tray(cy, "07:10", [thing(:phone, :black, "Cracked corner"), belt])
+    _ = log_tray(cy, "07:10", [cracked_phone, brown_belt])
     tab = cy.open_tab("/desk")
     tab.click("Take a claim")
     tab.type("Their name", "Mr Okafor")
@@ -43,8 +42,9 @@ test "a clerk takes a claim at the counter, and sees it through" with test_tabs 
 test "a clerk can't reword a traveler's own claim, and no traveler gets a walk-in's" {
   play(() => {
     (cy, ann) = (hired("cy", :clerk), joined("ann"))
-    (first, second) = (report("07:00", "07:30", [belt]), report("06:00", "07:30", [belt]))
-    number = file_claim(ann, "07:00", "07:30", [belt])
+    (first, second) =
+      (report("07:00", "07:30", [brown_belt]), report("06:00", "07:30", [brown_belt]))
+    number = file_claim(ann, "07:00", "07:30", [brown_belt])
     expect cy.send(Server.desk.correct(number, Edit.of(first, second))) fails e
       and e.message.contains("Only its traveler")
 

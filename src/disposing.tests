@@ -8,17 +8,14 @@ import ./helpers {
   refill_tray, release_call, skip_to, thing, to_clear_rows, verify_call,
 }
 import ./main { play }
+import ./samples {
+  black_belt, blue_passport, cracked_purple_phone, engraved_watch, gray_scarf, green_hat,
+  okafors_passport, red_belt,
+}
 import ./review
 import ./trays { TrayDetails }
 
 with scenarios, test_tabs
-
-const belt = thing(:belt, :black)
-const hat = thing(:hat, :green)
-const scarf = thing(:scarf, :gray)
-const watch = thing(:watch, :gold, "Engraved T.L.")
-const passport = thing(:document, :blue, "R. Okafor")
-const phone = thing(:phone, :purple, "Cracked corner")
 
 fn statuses(staff: TestClient) -> List<Text> {
   staff.open_tab("/trays?sort=number").texts(css("td .badge"))
@@ -27,7 +24,7 @@ fn statuses(staff: TestClient) -> List<Text> {
 test "only a clerk disposes of things, once each, and either all go or none do" {
   play(() => {
     cy = clerk_in_april()
-    tray = log_tray(cy, "10:00", [belt, hat, passport])
+    tray = log_tray(cy, "10:00", [black_belt, green_hat, okafors_passport])
     donating = dispose_call(cy, tray, [1], :donated)
     for outsider in [hired("olu", :officer), joined("ann")] {
       expect outsider.send(donating) fails e and e.kind is :forbidden
@@ -52,7 +49,7 @@ test "only a clerk disposes of things, once each, and either all go or none do" 
 test "a tray that something has been disposed of from keeps that object and its time" {
   play(() => {
     cy = clerk_in_april()
-    tray = log_tray(cy, "10:00", [belt, hat])
+    tray = log_tray(cy, "10:00", [black_belt, green_hat])
     cy.send(dispose_call(cy, tray, [1], :donated))
     saved = cy.send(Server.trays.one(tray)).details
     expect cy.send(Server.trays.delete(tray, Seen.of(saved))) fails e
@@ -61,7 +58,7 @@ test "a tray that something has been disposed of from keeps that object and its 
     refused = [
       TrayDetails { ..saved, found: clock_time("10:01") },
       TrayDetails { ..saved, found: none },
-      TrayDetails { ..saved, objects: numbered([thing(:belt, :black, "Studs"), hat]) },
+      TrayDetails { ..saved, objects: numbered([thing(:belt, :black, "Studs"), green_hat]) },
       TrayDetails { ..saved, objects: [saved.objects[1]] },
     ]
 
@@ -71,7 +68,12 @@ test "a tray that something has been disposed of from keeps that object and its 
         and e.message.contains("can't be changed")
     }
 
-    moved = TrayDetails { ..saved, shelf: "C4", objects: numbered([belt, scarf, watch]) }
+    moved = TrayDetails {
+      ..saved,
+      shelf: "C4",
+      objects: numbered([black_belt, gray_scarf, engraved_watch]),
+    }
+
     expect cy.send(Server.trays.correct(tray, Edit.of(saved, moved))) == moved
   })
 }
@@ -80,12 +82,12 @@ test "the police can have a passport early, and it's then never offered, verifie
   play(() => {
     skip_to("2027-03-02 09:00")
     cy = hired("cy", :clerk)
-    tray = log_tray(cy, "10:00", [passport, phone])
+    tray = log_tray(cy, "10:00", [okafors_passport, cracked_purple_phone])
     expect cy.send(dispose_call(cy, tray, [2], each(:donated, :destroyed))) fails e
       and e.message.contains("Tray 1 isn't due yet")
     cy.send(dispose_call(cy, tray, [1], :police, "PR-4471"))
 
-    number = claim_for(joined("ann"), [thing(:document, :blue), thing(:phone, :purple)])
+    number = claim_for(joined("ann"), [blue_passport, thing(:phone, :purple)])
     tab = cy.open_tab("/desk")
     expect tab.is_visible("1 of 2")
     tab.click("ann")
@@ -105,7 +107,7 @@ test "the police can have a passport early, and it's then never offered, verifie
 test "nothing goes from a verified tray until its claim is finished, and the rest carries on" {
   play(() => {
     cy = clerk_in_april()
-    tray = log_tray(cy, "14:00", [watch, scarf, hat])
+    tray = log_tray(cy, "14:00", [engraved_watch, gray_scarf, green_hat])
     number = claim_for(joined("ann"), [thing(:watch, :gold)])
     cy.send(verify_call(cy, number, tray, 1))
     for id in [1, 2] {
@@ -132,8 +134,8 @@ test "nothing goes from a verified tray until its claim is finished, and the res
 test "a refusal names every claim that wants the tray" {
   play(() => {
     cy = clerk_in_april()
-    tray = log_tray(cy, "10:00", [belt, hat, scarf])
-    for (name, line) in [("ann", hat), ("bo", watch), ("di", thing(:belt, :red))] {
+    tray = log_tray(cy, "10:00", [black_belt, green_hat, gray_scarf])
+    for (name, line) in [("ann", green_hat), ("bo", engraved_watch), ("di", red_belt)] {
       _ = claim_for(joined(name), [line])
     }
 
@@ -145,8 +147,8 @@ test "a refusal names every claim that wants the tray" {
 test "all staff see where each thing went, and a tray with nothing left is cleared" {
   play(() => {
     (cy, olu) = (clerk_in_april(), hired("olu", :officer))
-    tray = log_tray(olu, "10:00", [belt, hat])
-    _ = log_tray(olu, "2027-03-20 10:00", [scarf])
+    tray = log_tray(olu, "10:00", [black_belt, green_hat])
+    _ = log_tray(olu, "2027-03-20 10:00", [gray_scarf])
     cy.send(dispose_call(cy, tray, [1], :donated, "Box 12"))
     expect statuses(olu) == ["Held", "Held"] and to_clear_rows(cy) == ["Tray 1: Green hat"]
     expect olu.open_tab("/trays").texts(css("del")) == ["Black belt"]
@@ -176,7 +178,7 @@ test "one clerk returns a scarf as another donates it, and it only leaves once" 
   play(() => {
     clerks = [clerk_in_april(), hired("di", :clerk)]
     cy = copy clerks[0]
-    tray = log_tray(cy, "10:00", [watch, scarf])
+    tray = log_tray(cy, "10:00", [engraved_watch, gray_scarf])
     number = claim_for(joined("ann"), [thing(:watch, :gold)])
     cy.send(verify_call(cy, number, tray, 1))
     cy.send(release_call(cy, number, tray, [(1, 1)]))
@@ -195,7 +197,7 @@ test "one clerk returns a scarf as another donates it, and it only leaves once" 
 test "a disposal is saved once, even if it's sent again after the server is killed" {
   play(() => {
     cy = clerk_in_april()
-    call = dispose_call(cy, log_tray(cy, "10:00", [belt, hat]), [1, 2], :donated)
+    call = dispose_call(cy, log_tray(cy, "10:00", [black_belt, green_hat]), [1, 2], :donated)
     same_call = cy.with_header("idempotency-key", "k1")
     same_call.send(call)
     saved = cy.send(Server.trays.one(1)).disposed
@@ -212,7 +214,7 @@ test "a disposal is saved once, even if it's sent again after the server is kill
 test "a clerk ticks objects, says where they're going, and confirms" {
   play(() => {
     cy = clerk_in_april()
-    _ = log_tray(cy, "10:00", [belt, hat, passport])
+    _ = log_tray(cy, "10:00", [black_belt, green_hat, okafors_passport])
     expect hired("olu", :officer)
         .open_tab("/trays/1")
         .count(css("main :is(input, .dispose-bar button)"))
@@ -253,12 +255,12 @@ test "a clerk ticks objects, says where they're going, and confirms" {
 test "an object that has changed since it was ticked is refused, whether or not the page has heard" {
   play(() => {
     (cy, olu) = (clerk_in_april(), hired("olu", :officer))
-    tray = log_tray(olu, "10:00", [belt, hat])
+    tray = log_tray(olu, "10:00", [black_belt, green_hat])
     tab = cy.open_tab("/trays/1")
     for name in ["Black belt", "Green hat"] { tab.click("Tick {name}") }
     tab.click("Dispose of 2 things")
     tab.click("Donated")
-    refill_tray(olu, tray, [thing(:belt, :black, "Gold buckle"), hat])
+    refill_tray(olu, tray, [thing(:belt, :black, "Gold buckle"), green_hat])
     if each(false, true) { wait(20s) }
     tab.click("Record disposal")
     expect tab.has_text(css("dialog"), "Tray 1 has been corrected since you ticked Black belt.")
@@ -272,7 +274,7 @@ test "an object that has changed since it was ticked is refused, whether or not 
 test "a clerk is told if another has disposed of what they ticked" {
   play(() => {
     (cy, di) = (clerk_in_april(), hired("di", :clerk))
-    tray = log_tray(cy, "10:00", [belt])
+    tray = log_tray(cy, "10:00", [black_belt])
     tab = cy.open_tab("/trays/1")
     tab.click("Tick Black belt")
     tab.click("Dispose of 1 thing")

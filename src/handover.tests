@@ -9,22 +9,24 @@ import ./helpers {
   claim_for, clerk_at_noon, file_claim, hired, log_tray, numbered, release_call, thing, verify_call,
 }
 import ./main { play }
+import ./samples {
+  black_belt, black_phone, brown_belt, cat_phone, cracked_phone, dented_laptop, engraved_watch,
+  fox_phone, gray_scarf, red_belt, red_hat, silver_laptop,
+}
 import ./review
 import ./trays { TrayDetails }
 import ./verifying
 
 with scenarios
 
-const phone = thing(:phone, :black, "Cracked corner")
-const watch = thing(:watch, :gold, "Engraved B.K.")
-const belt = thing(:belt, :brown)
-
 test "nothing leaves a tray until it's verified for that claim, and only a clerk releases it" {
   play(() => {
     (cy, ann) = (hired("cy", :clerk), joined("ann"))
-    (tray, other_tray) =
-      (log_tray(cy, "07:10", [phone, belt]), log_tray(cy, "07:10", [phone, belt]))
-    number = file_claim(ann, "07:00", "07:30", [phone, belt])
+    (tray, other_tray) = (
+      log_tray(cy, "07:10", [cracked_phone, brown_belt]),
+      log_tray(cy, "07:10", [cracked_phone, brown_belt]),
+    )
+    number = file_claim(ann, "07:00", "07:30", [cracked_phone, brown_belt])
     cy.send(verify_call(cy, number, other_tray, 1))
     call = release_call(cy, number, tray, [(1, 1), (2, 2)])
     expect cy.send(call) fails e and e.message.contains("Verify one distinctive object")
@@ -45,8 +47,8 @@ test "nothing leaves a tray until it's verified for that claim, and only a clerk
 test "an object satisfies one line, and a line one object, or else nothing is released" {
   play(() => {
     cy = hired("cy", :clerk)
-    tray = log_tray(cy, "07:10", [phone, belt, belt])
-    number = file_claim(joined("ann"), "07:00", "07:30", [phone, belt, belt])
+    tray = log_tray(cy, "07:10", [cracked_phone, brown_belt, brown_belt])
+    number = file_claim(joined("ann"), "07:00", "07:30", [cracked_phone, brown_belt, brown_belt])
     cy.send(verify_call(cy, number, tray, 1))
     expect cy.send(release_call(cy, number, tray, [(2, 2), (2, 3)])) fails e
       and e.message.contains("already been returned")
@@ -62,9 +64,9 @@ test "two clerks release one belt to two claims at once, and only one claim gets
   play(() => {
     clerks = [hired("cy", :clerk), hired("di", :clerk)]
     cy = copy clerks[0]
-    tray = log_tray(cy, "07:10", [phone, watch, belt])
-    anns = file_claim(joined("ann"), "07:00", "07:30", [phone, belt])
-    bos = file_claim(joined("bo"), "07:00", "07:30", [watch, belt])
+    tray = log_tray(cy, "07:10", [cracked_phone, engraved_watch, brown_belt])
+    anns = file_claim(joined("ann"), "07:00", "07:30", [cracked_phone, brown_belt])
+    bos = file_claim(joined("bo"), "07:00", "07:30", [engraved_watch, brown_belt])
     cy.send(verify_call(cy, anns, tray, 1))
     cy.send(verify_call(cy, bos, tray, 2))
     expect cy.send(release_call(cy, anns, tray, [(2, none)])) fails e
@@ -86,8 +88,9 @@ test "two clerks release one belt to two claims at once, and only one claim gets
 test "a release is saved once, even if the server crashes or its disk fails" {
   play(() => {
     cy = hired("cy", :clerk)
-    tray = log_tray(cy, "07:10", [phone, belt])
-    number = file_claim(joined("ann"), "07:00", "07:30", [phone, belt, watch])
+    tray = log_tray(cy, "07:10", [cracked_phone, brown_belt])
+    number =
+      file_claim(joined("ann"), "07:00", "07:30", [cracked_phone, brown_belt, engraved_watch])
     cy.send(verify_call(cy, number, tray, 1))
     call = release_call(cy, number, tray, [(1, 1), (2, 2)])
     same_call = cy.with_header("idempotency-key", "k1")
@@ -100,13 +103,13 @@ test "a release is saved once, even if the server crashes or its disk fails" {
 test "an object that has been corrected isn't released unseen, and a released one isn't corrected" {
   play(() => {
     cy = hired("cy", :clerk)
-    tray = log_tray(cy, "07:10", [phone, belt])
-    number = file_claim(joined("ann"), "07:00", "07:30", [phone, belt])
+    tray = log_tray(cy, "07:10", [cracked_phone, brown_belt])
+    number = file_claim(joined("ann"), "07:00", "07:30", [cracked_phone, brown_belt])
     cy.send(verify_call(cy, number, tray, 1))
     cy.send(release_call(cy, number, tray, [(1, 1)]))
     (out_of_date, first) =
       (release_call(cy, number, tray, [(2, 2)]), cy.send(Server.trays.one(tray)).details)
-    second = TrayDetails { ..first, objects: numbered([phone, thing(:belt, :red)]) }
+    second = TrayDetails { ..first, objects: numbered([cracked_phone, red_belt]) }
     _ = cy.send(Server.trays.correct(tray, Edit.of(first, second)))
     expect cy.send(out_of_date) fails e and e.message.contains("has been corrected")
 
@@ -121,9 +124,9 @@ test "an object that has been corrected isn't released unseen, and a released on
 test "a clerk returns what's claimed, a companion, and a scarf in another color" with test_tabs {
   play(() => {
     cy = hired("cy", :clerk)
-    objects = [thing(:phone, :black), phone, thing(:keys, :gold), thing(:scarf, :gray), belt]
-    (tray, _) = (log_tray(cy, "07:10", objects), log_tray(cy, "07:20", [belt, thing(:hat, :red)]))
-    lines = [phone, belt, thing(:scarf, :blue), thing(:hat, :red)]
+    objects = [black_phone, cracked_phone, thing(:keys, :gold), gray_scarf, brown_belt]
+    (tray, _) = (log_tray(cy, "07:10", objects), log_tray(cy, "07:20", [brown_belt, red_hat]))
+    lines = [cracked_phone, brown_belt, thing(:scarf, :blue), red_hat]
     number = file_claim(joined("ann"), "07:00", "07:30", lines)
     cy.send(verify_call(cy, number, tray, 2))
 
@@ -151,8 +154,8 @@ test "a clerk returns what's claimed, a companion, and a scarf in another color"
 test "a clerk can say that an object isn't the one on the claim" with test_tabs {
   play(() => {
     cy = hired("cy", :clerk)
-    tray = log_tray(cy, "07:10", [phone, thing(:scarf, :gray)])
-    number = file_claim(joined("ann"), "07:00", "07:30", [phone, thing(:scarf, :blue)])
+    tray = log_tray(cy, "07:10", [cracked_phone, gray_scarf])
+    number = file_claim(joined("ann"), "07:00", "07:30", [cracked_phone, thing(:scarf, :blue)])
     cy.send(verify_call(cy, number, tray, 1))
     tab = cy.open_tab("/desk/{number}")
     tab.click("Return Gray scarf")
@@ -163,9 +166,6 @@ test "a clerk can say that an object isn't the one on the claim" with test_tabs 
   })
 }
 
-const laptop = thing(:laptop, :silver, "Dent by the hinge")
-const fox_phone = thing(:phone, :black, "Fox sticker")
-const cat_phone = thing(:phone, :black, "Cat sticker")
 const not_on_claim = "Something that isn't on the claim"
 
 test "a lone match counts as the claimed thing, unless the clerk says that it isn't"
@@ -173,8 +173,9 @@ test "a lone match counts as the claimed thing, unless the clerk says that it is
   is_other_phone = each(true, false)
   play(() => {
     cy = clerk_at_noon()
-    (tray, _) = (log_tray(cy, "10:00", [laptop, cat_phone]), log_tray(cy, "10:00", [fox_phone]))
-    number = claim_for(joined("ann"), [thing(:laptop, :silver), fox_phone])
+    (tray, _) =
+      (log_tray(cy, "10:00", [dented_laptop, cat_phone]), log_tray(cy, "10:00", [fox_phone]))
+    number = claim_for(joined("ann"), [silver_laptop, fox_phone])
     cy.send(verify_call(cy, number, tray, 1))
     tab = cy.open_tab("/desk/{number}")
     expect tab.is_checked("Return Silver laptop") and tab.is_checked("Return Black phone")
@@ -210,7 +211,7 @@ test "the verified object can be returned as something that isn't on the claim" 
 test "look-alikes are paired as they were entered, with the verified one first" {
   play(() => {
     cy = clerk_at_noon()
-    tray = log_tray(cy, "10:00", [fox_phone, phone, cat_phone])
+    tray = log_tray(cy, "10:00", [fox_phone, cracked_phone, cat_phone])
     number = claim_for(joined("ann"), [fox_phone, cat_phone])
     paired = cy.send(Server.review.one(number, 1)).suggested[0].comparisons
     expect paired.map(it => (it.object.id, it.line?.id)) == [(1, some(1)), (2, some(2)), (3, none)]
@@ -224,10 +225,12 @@ test "look-alikes are paired as they were entered, with the verified one first" 
 
 test "a choice of a line lapses once that line has been returned from another tray" with test_tabs {
   play(() => {
-    (cy, black_belt) = (clerk_at_noon(), thing(:belt, :black))
-    engraved = thing(:watch, :gold, "Engraved T.L.")
-    trays = [log_tray(cy, "10:00", [laptop, belt]), log_tray(cy, "10:00", [engraved, black_belt])]
-    number = claim_for(joined("ann"), [thing(:laptop, :silver), thing(:watch, :gold), black_belt])
+    cy = clerk_at_noon()
+    trays = [
+      log_tray(cy, "10:00", [dented_laptop, brown_belt]),
+      log_tray(cy, "10:00", [engraved_watch, black_belt]),
+    ]
+    number = claim_for(joined("ann"), [silver_laptop, thing(:watch, :gold), black_belt])
     for tray in trays { cy.send(verify_call(cy, number, tray, 1)) }
 
     tab = cy.open_tab("/desk/{number}")
@@ -250,8 +253,12 @@ test "a return is refused if another clerk takes its line first, and can then be
     with test_tabs {
   play(() => {
     (cy, di) = (hired("cy", :clerk), hired("di", :clerk))
-    trays = [log_tray(cy, "07:10", [laptop, belt]), log_tray(cy, "07:10", [watch, belt])]
-    number = file_claim(joined("ann"), "07:00", "07:30", [laptop, watch, belt])
+    trays = [
+      log_tray(cy, "07:10", [dented_laptop, brown_belt]),
+      log_tray(cy, "07:10", [engraved_watch, brown_belt]),
+    ]
+    number =
+      file_claim(joined("ann"), "07:00", "07:30", [dented_laptop, engraved_watch, brown_belt])
     for tray in trays { cy.send(verify_call(cy, number, tray, 1)) }
     tab = cy.open_tab("/desk/{number}")
     tab.type(css("[aria-label='Tray 1'] [aria-label='Brown belt counts as']"), not_on_claim)
@@ -274,7 +281,7 @@ test "a stranger's phone isn't ticked when theirs was verified in another color"
     cy = hired("cy", :clerk)
     theirs = thing(:phone, :gray, "Cracked corner")
     tray = log_tray(cy, "07:10", [thing(:phone, :black, "A fox sticker"), theirs])
-    number = file_claim(joined("ann"), "07:00", "07:30", [phone])
+    number = file_claim(joined("ann"), "07:00", "07:30", [cracked_phone])
     cy.send(verify_call(cy, number, tray, 2))
     tab = cy.open_tab("/desk/{number}")
     expect not tab.is_checked("Return Black phone")
@@ -287,9 +294,11 @@ test "a stranger's phone isn't ticked when theirs was verified in another color"
 test "a stranger's phone isn't ticked when theirs was verified in another tray" with test_tabs {
   play(() => {
     cy = hired("cy", :clerk)
-    first = log_tray(cy, "07:10", [watch, thing(:phone, :black, "A fox sticker"), belt])
-    second = log_tray(cy, "07:11", [phone])
-    number = file_claim(joined("ann"), "07:00", "07:30", [phone, watch, belt])
+    first =
+      log_tray(cy, "07:10", [engraved_watch, thing(:phone, :black, "A fox sticker"), brown_belt])
+    second = log_tray(cy, "07:11", [cracked_phone])
+    number =
+      file_claim(joined("ann"), "07:00", "07:30", [cracked_phone, engraved_watch, brown_belt])
     for tray in [first, second] { cy.send(verify_call(cy, number, tray, 1)) }
     tab = cy.open_tab("/desk/{number}")
     expect tab.texts(css(".pick:has(input:checked) strong"))
@@ -302,11 +311,10 @@ test "each traveler who shared a tray is offered its free companion, and not the
     with test_tabs {
   play(() => {
     cy = clerk_at_noon()
-    tray =
-      log_tray(cy, "10:00", [thing(:watch, :gold, "Engraved T.L."), phone, thing(:scarf, :gray)])
+    tray = log_tray(cy, "10:00", [engraved_watch, cracked_phone, gray_scarf])
     ann = joined("ann")
     anns = claim_for(ann, [thing(:watch, :gold)])
-    bos = claim_for(joined("bo"), [thing(:phone, :black)])
+    bos = claim_for(joined("bo"), [black_phone])
     cy.send(verify_call(cy, anns, tray, 1))
     cy.send(verify_call(cy, bos, tray, 2))
 
@@ -351,10 +359,10 @@ test "accepting each form as it stands returns what's claimed or verified, and n
     var rng = random.new(seed)
     for _ in 0..3 {
       lines = look_alikes(edit rng)
-      number = file_claim(ann, "07:00", "07:30", lines + [belt])
+      number = file_claim(ann, "07:00", "07:30", lines + [brown_belt])
       for _ in 0..2 {
         objects = look_alikes(edit rng)
-        tray = log_tray(cy, "07:10", objects + [belt])
+        tray = log_tray(cy, "07:10", objects + [brown_belt])
         cy.send(verify_call(cy, number, tray, 1 + rng.below(objects.size)))
       }
 
@@ -382,7 +390,7 @@ test "whatever is ticked can be returned without using up any line of the claim"
   play(() => {
     cy = hired("cy", :clerk)
     var rng = random.new(seed)
-    objects = look_alikes(edit rng) + [watch]
+    objects = look_alikes(edit rng) + [engraved_watch]
     lines = look_alikes(edit rng) + [objects[rng.below(objects.size)]]
     number = file_claim(joined("ann"), "07:00", "07:30", lines)
     cy.send(verify_call(cy, number, log_tray(cy, "07:10", objects), 1 + rng.below(objects.size)))
@@ -421,11 +429,11 @@ test "a return records just what its form shows, whatever was chosen and returne
   play(() => {
     cy = hired("cy", :clerk)
     var rng = random.new(seed)
-    drawn = look_alikes(edit rng) + [belt]
+    drawn = look_alikes(edit rng) + [brown_belt]
     lines = List.filled_by(drawn.size, i => thing(drawn[i].kind, drawn[i].color, "Line {i + 1}"))
     (number, trays) = (file_claim(joined("ann"), "07:00", "07:30", lines), [1, 2, 3])
     for tray in trays {
-      _ = log_tray(cy, "07:10", look_alikes(edit rng) + [belt])
+      _ = log_tray(cy, "07:10", look_alikes(edit rng) + [brown_belt])
       cy.send(verify_call(cy, number, tray, 1))
     }
 
@@ -476,12 +484,12 @@ test "a form lists all that's left in its tray, apart from what's verified for o
 
     // Up to three claims share the tray. The one at index i is verified by the object at i.
     sharing = 1 + rng.below(3)
-    drawn = List.filled(sharing, belt) + look_alikes(edit rng) + [watch]
+    drawn = List.filled(sharing, brown_belt) + look_alikes(edit rng) + [engraved_watch]
     objects = List.filled_by(drawn.size, i => thing(drawn[i].kind, drawn[i].color, "Mark {i}"))
     tray = log_tray(cy, "07:10", objects)
     var numbers = List<Int>(), left = List.filled_by(objects.size, i => i)
     for i in 0..sharing {
-      numbers.push(file_claim(ann, "07:00", "07:30", look_alikes(edit rng) + [belt]))
+      numbers.push(file_claim(ann, "07:00", "07:30", look_alikes(edit rng) + [brown_belt]))
       cy.send(verify_call(cy, numbers[i], tray, i + 1))
     }
 

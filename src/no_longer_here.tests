@@ -8,19 +8,18 @@ import ./helpers {
   verify_call,
 }
 import ./main { play }
+import ./samples { black_belt, blue_passport, engraved_watch, okafors_passport, red_belt, red_hat }
 import ./review
 
 with scenarios, test_tabs
-
-const belt = thing(:belt, :black)
 
 test "a clerk can tell an owner who comes too late where their passport went" {
   play(() => {
     skip_to("2027-03-02 09:00")
     cy = hired("cy", :clerk)
-    tray = log_tray(cy, "10:00", [thing(:document, :blue, "R. Okafor"), thing(:phone, :purple)])
+    tray = log_tray(cy, "10:00", [okafors_passport, thing(:phone, :purple)])
     cy.send(dispose_call(cy, tray, [1], :police, "PR-4471"))
-    number = claim_for(joined("ann"), [thing(:document, :blue), thing(:phone, :purple)])
+    number = claim_for(joined("ann"), [blue_passport, thing(:phone, :purple)])
 
     tab = cy.open_tab("/desk/{number}")
     expect tab.is_visible("No longer here")
@@ -41,13 +40,16 @@ test "a clerk can tell an owner who comes too late where their passport went" {
 
 test "it goes by the kinds that are still missing, and by when each tray was found" {
   play(() => {
-    (cy, watch) = (clerk_in_april(), thing(:watch, :gold, "T.L."))
+    cy = clerk_in_april()
     for found in ["11:11", "11:10", "09:50", "09:49", "09:50"] {
-      tray = log_tray(cy, found, [thing(:hat, :red), thing(:belt, :red), watch, belt])
+      tray = log_tray(cy, found, [red_hat, red_belt, engraved_watch, black_belt])
       cy.send(dispose_call(cy, tray, [1, 2, 3], :destroyed))
     }
 
-    (tray, number) = (log_tray(cy, "10:00", [watch]), claim_for(joined("ann"), [watch, belt]))
+    (tray, number) = (
+      log_tray(cy, "10:00", [engraved_watch]),
+      claim_for(joined("ann"), [engraved_watch, black_belt]),
+    )
     cy.send(verify_call(cy, number, tray, 1))
     listed = cy.send(Server.review.one(number, 0)).no_longer_here
     expect listed.map(it => (it.tray_number, it.object.id))

@@ -7,21 +7,20 @@ import server/scenarios {
 import ./account { joined }
 import ./conversation
 import ./desk
-import ./helpers { claim_for, clerk_at_noon, log_tray, thing, verify_call }
+import ./helpers { claim_for, clerk_at_noon, log_tray, verify_call }
 import ./main { play }
+import ./samples { cracked_phone }
 import ./review
 import ./verifying
 
 with scenarios
 
-const phone = thing(:phone, :black, "Cracked corner")
-
 // Trays 1 and 2 each have a phone, and so do Ann's claim, 1001, and Bo's, 1002.
 fn clerk_with_two_claims() -> TestClient {
   cy = clerk_at_noon()
   for name in ["ann", "bo"] {
-    _ = log_tray(cy, "10:00", [phone])
-    _ = claim_for(joined(name), [phone])
+    _ = log_tray(cy, "10:00", [cracked_phone])
+    _ = claim_for(joined(name), [cracked_phone])
   }
 
   cy
@@ -112,7 +111,7 @@ test "news that's held goes once the mail before it has failed for three days" {
 test "however many travelers' mails are put off, another's goes at once" {
   play(() => {
     (cy, since) = (clerk_with_two_claims(), checkpoint())
-    others = List.filled_by(20, i => claim_for(joined("other-{i}"), [phone]))
+    others = List.filled_by(20, i => claim_for(joined("other-{i}"), [cracked_phone]))
     set_peer("smtp", :status(451))
     for number in others + others {
       cy.send(Server.conversation.write_to_traveler(number, "Hello"))

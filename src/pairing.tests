@@ -1,15 +1,15 @@
 import ../share/things { Color, Kind }
-import ./helpers { numbered, thing }
+import ./helpers { numbered }
+import ./samples { black_belt, brown_belt, white_charger }
 
 test "one charger doesn't answer two lines, and two chargers don't answer one" {
-  charger = thing(:charger, :white)
-  expect pair_up(numbered([charger, charger]), numbered([charger])).size == 1
-  expect pair_up(numbered([charger]), numbered([charger, charger])).size == 1
+  expect pair_up(numbered([white_charger, white_charger]), numbered([white_charger])).size == 1
+  expect pair_up(numbered([white_charger]), numbered([white_charger, white_charger])).size == 1
 }
 
 test "a line in another color doesn't take the object that a later line matches exactly" {
-  lines = numbered([thing(:belt, :brown), thing(:belt, :black)])
-  expect pair_up(lines, numbered([thing(:belt, :black)]))
+  lines = numbered([brown_belt, black_belt])
+  expect pair_up(lines, numbered([black_belt]))
     == [Pair { line_id: 2, object_id: 1, is_exact: true }]
 }
 

@@ -6,21 +6,18 @@ import ./claims
 import ./desk
 import ./helpers { file_claim, hired, log_tray, release_call, report, thing, verify_call }
 import ./main { play }
+import ./samples { black_phone, brown_belt, cracked_phone, engraved_watch, red_hat }
 import ./review
 import ./verifying
 
 with scenarios
 
-const phone = thing(:phone, :black, "Cracked corner")
-const watch = thing(:watch, :gold, "Engraved B.K.")
-const belt = thing(:belt, :brown)
-
 test "a traveler follows their claim across two trays, and gets a receipt" with test_tabs {
   play(() => {
     (cy, ann) = (hired("cy", :clerk), joined("ann"))
-    first = log_tray(cy, "07:10", [phone, thing(:keys, :gold, "A red fob"), thing(:hat, :red)])
-    second = log_tray(cy, "07:11", [watch, belt])
-    number = file_claim(ann, "07:00", "07:30", [thing(:phone, :black), thing(:watch, :gold)])
+    first = log_tray(cy, "07:10", [cracked_phone, thing(:keys, :gold, "A red fob"), red_hat])
+    second = log_tray(cy, "07:11", [engraved_watch, brown_belt])
+    number = file_claim(ann, "07:00", "07:30", [black_phone, thing(:watch, :gold)])
     tab = ann.open_tab("/claims/{number}")
     expect tab.is_visible("We're looking")
 
@@ -40,7 +37,7 @@ test "a traveler follows their claim across two trays, and gets a receipt" with 
     cy.send(release_call(cy, number, second, [(2, none)]))
     tab.reload()
     expect tab.is_visible("4 things returned") and not tab.is_visible("Withdraw")
-    for secret in ["Cracked", "fob", "B.K.", `"hat"`] {
+    for secret in ["Cracked", "fob", "T.L.", `"hat"`] {
       expect not tab.received_text().contains(secret)
     }
 
@@ -53,10 +50,10 @@ test "a withdrawal frees what was verified, and stops a clerk whose screen is be
     with test_tabs {
   play(() => {
     (cy, ann) = (hired("cy", :clerk), joined("ann"))
-    tray = log_tray(cy, "07:10", [phone])
+    tray = log_tray(cy, "07:10", [cracked_phone])
     (anns, bos) = (
-      file_claim(ann, "07:00", "07:30", [phone]),
-      file_claim(joined("bo"), "07:00", "07:30", [phone]),
+      file_claim(ann, "07:00", "07:30", [cracked_phone]),
+      file_claim(joined("bo"), "07:00", "07:30", [cracked_phone]),
     )
     cy.send(verify_call(cy, anns, tray, 1))
     expect ann.send(Server.claims.withdraw(anns, Seen.of(:searching))) fails e
@@ -76,15 +73,16 @@ test "a withdrawal frees what was verified, and stops a clerk whose screen is be
 test "a closed claim has no suggestions and can't be changed, until it's reopened" with test_tabs {
   play(() => {
     (cy, ann) = (hired("cy", :clerk), joined("ann"))
-    _ = log_tray(cy, "07:10", [belt])
-    number = file_claim(ann, "07:00", "07:30", [belt])
+    _ = log_tray(cy, "07:10", [brown_belt])
+    number = file_claim(ann, "07:00", "07:30", [brown_belt])
     expect ann.send(Server.desk.close(number, Seen.of(:searching))) fails e and e.kind is :forbidden
     tab = cy.open_tab("/desk/{number}")
     tab.click("Close claim")
     tab.click("Stop looking")
     expect tab.is_visible("Closed") and tab.count(css(".match")) == 0
 
-    change = Edit.of(report("07:00", "07:30", [belt]), report("07:00", "07:30", [phone]))
+    change =
+      Edit.of(report("07:00", "07:30", [brown_belt]), report("07:00", "07:30", [cracked_phone]))
     expect ann.send(Server.claims.correct(number, change)) fails e and e.message.contains("closed")
     expect ann.send(Server.claims.withdraw(number, Seen.of(:closed))) fails e
       and e.message.contains("closed")
@@ -97,8 +95,10 @@ test "a closed claim has no suggestions and can't be changed, until it's reopene
 test "closing a claim keeps the record of what was returned" {
   play(() => {
     (cy, ann) = (hired("cy", :clerk), joined("ann"))
-    (tray, number) =
-      (log_tray(cy, "07:10", [phone]), file_claim(ann, "07:00", "07:30", [phone, belt]))
+    (tray, number) = (
+      log_tray(cy, "07:10", [cracked_phone]),
+      file_claim(ann, "07:00", "07:30", [cracked_phone, brown_belt]),
+    )
     cy.send(verify_call(cy, number, tray, 1))
     cy.send(release_call(cy, number, tray, [(1, 1)]))
     cy.send(Server.desk.close(number, Seen.of(:part_returned)))
@@ -110,9 +110,9 @@ test "closing a claim keeps the record of what was returned" {
 test "a phone that was verified for the wrong traveler can still go to its owner" {
   play(() => {
     cy = hired("cy", :clerk)
-    tray = log_tray(cy, "07:10", [phone, belt])
-    anns = file_claim(joined("ann"), "07:00", "07:30", [phone, belt])
-    bos = file_claim(joined("bo"), "07:00", "07:30", [phone])
+    tray = log_tray(cy, "07:10", [cracked_phone, brown_belt])
+    anns = file_claim(joined("ann"), "07:00", "07:30", [cracked_phone, brown_belt])
+    bos = file_claim(joined("bo"), "07:00", "07:30", [cracked_phone])
     cy.send(verify_call(cy, anns, tray, 1))
 
     // Ann can't unlock the phone, so the clerk tries to give her just the belt.
@@ -126,8 +126,11 @@ test "a phone that was verified for the wrong traveler can still go to its owner
 test "a claim isn't finished while a verified tray is waiting, or closed from a screen that's behind" {
   play(() => {
     (cy, ann) = (hired("cy", :clerk), joined("ann"))
-    (first, second) = (log_tray(cy, "07:10", [phone, belt]), log_tray(cy, "07:11", [watch, belt]))
-    number = file_claim(ann, "07:00", "07:30", [phone, belt])
+    (first, second) = (
+      log_tray(cy, "07:10", [cracked_phone, brown_belt]),
+      log_tray(cy, "07:11", [engraved_watch, brown_belt]),
+    )
+    number = file_claim(ann, "07:00", "07:30", [cracked_phone, brown_belt])
     cy.send(verify_call(cy, number, first, 1))
     cy.send(verify_call(cy, number, second, 1))
     expect cy.send(Server.desk.close(number, Seen.of(:searching))) fails e

@@ -6,32 +6,39 @@ import ./account { joined }
 import ./claims
 import ./helpers { file_claim, hired, log_tray, release_call, report, thing, verify_call }
 import ./main { play }
+import ./samples { brown_belt, cracked_phone, engraved_watch, red_hat }
 
 with scenarios, test_tabs
-
-const phone = thing(:phone, :black, "Cracked corner")
-const watch = thing(:watch, :gold, "Engraved B.K.")
-const belt = thing(:belt, :brown)
-const hat = thing(:hat, :red)
 
 // Returns the clerk.
 fn busy_desk() -> TestClient {
   cy = hired("cy", :clerk)
-  (phones, watches) =
-    (log_tray(cy, "07:10", [phone, phone, belt, hat]), log_tray(cy, "07:40", [watch, belt]))
+  (phones, watches) = (
+    log_tray(cy, "07:10", [cracked_phone, cracked_phone, brown_belt, red_hat]),
+    log_tray(cy, "07:40", [engraved_watch, brown_belt]),
+  )
 
   // too late for the first tray
-  _ = file_claim(joined("ann"), "07:30", "08:00", [phone, belt, hat])
-  _ = file_claim(joined("bo"), "07:00", "07:30", [belt, belt, hat, watch])
+  _ = file_claim(joined("ann"), "07:30", "08:00", [cracked_phone, brown_belt, red_hat])
+  _ = file_claim(joined("bo"), "07:00", "07:30", [brown_belt, brown_belt, red_hat, engraved_watch])
   _ = file_claim(joined("di"), "07:00", "07:30", [thing(:toy, :pink)])
 
-  eds = file_claim(joined("ed"), "07:00", "07:30", [phone, belt, thing(:book, :blue), watch])
+  eds = file_claim(joined("ed"), "07:00", "07:30", [
+    cracked_phone,
+    brown_belt,
+    thing(:book, :blue),
+    engraved_watch,
+  ])
   cy.send(verify_call(cy, eds, phones, 1))
   cy.send(release_call(cy, eds, phones, [(1, 1)]))
-  cy.send(verify_call(cy, file_claim(joined("flo"), "07:00", "07:30", [watch]), watches, 1))
+  cy.send(
+    verify_call(cy, file_claim(joined("flo"), "07:00", "07:30", [engraved_watch]), watches, 1)
+  )
 
   gus = joined("gus")
-  gus.send(Server.claims.withdraw(file_claim(gus, "07:00", "07:30", [hat]), Seen.of(:searching)))
+  gus.send(
+    Server.claims.withdraw(file_claim(gus, "07:00", "07:30", [red_hat]), Seen.of(:searching))
+  )
   cy
 }
 
@@ -72,12 +79,12 @@ test "a new desk has no claims, and an officer can't list them" {
 test "a stranger's odd claim doesn't break the clerk's screens" {
   play(() => {
     (cy, mal) = (hired("cy", :clerk), joined("mal"))
-    _ = log_tray(cy, "07:10", [phone])
+    _ = log_tray(cy, "07:10", [cracked_phone])
     _ = file_claim(mal, "0000-01-01 00:00", "23:59", [
       thing(:phone, :black, "<b>{"w".repeat(190)}"),
     ])
-    var odd = report("07:00", "07:30", [phone])
-    odd.lines = [Thing { ..phone, id: Int.max_value() }]
+    var odd = report("07:00", "07:30", [cracked_phone])
+    odd.lines = [Thing { ..cracked_phone, id: Int.max_value() }]
     _ = mal.send(Server.claims.file(odd))
 
     tab = cy.open_tab("/desk")

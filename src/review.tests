@@ -3,22 +3,19 @@ import server/scenarios
 import ./account { joined }
 import ./helpers { file_claim, hired, log_tray, report, thing }
 import ./main { play }
+import ./samples { black_belt, brown_belt, cracked_phone, red_hat, white_charger }
 import ./claims
 
 with scenarios, test_tabs
 
-const phone = thing(:phone, :black, "Cracked corner")
-const belt = thing(:belt, :brown)
-const charger = thing(:charger, :white)
-
 test "a clerk sees whole trays in order, with their companions, and no tray that's too early" {
   play(() => {
     cy = hired("cy", :clerk)
-    _ = log_tray(cy, "06:59", [phone, belt, charger, charger])
-    _ = log_tray(cy, "07:10", [charger, thing(:belt, :black)], lane: 2)
-    _ = log_tray(cy, "08:45", [thing(:keys, :gold), belt, phone, phone])
-    _ = log_tray(cy, "07:20", [thing(:hat, :red)])
-    lines = [thing(:phone, :black, "A crack"), belt, charger, charger]
+    _ = log_tray(cy, "06:59", [cracked_phone, brown_belt, white_charger, white_charger])
+    _ = log_tray(cy, "07:10", [white_charger, black_belt], lane: 2)
+    _ = log_tray(cy, "08:45", [thing(:keys, :gold), brown_belt, cracked_phone, cracked_phone])
+    _ = log_tray(cy, "07:20", [red_hat])
+    lines = [thing(:phone, :black, "A crack"), brown_belt, white_charger, white_charger]
     number = joined("ann").send(Server.claims.file(report("07:00", "07:30", lines, lane: 1)))
 
     tab = cy.open_tab("/desk/{number}")
@@ -45,9 +42,9 @@ test "a clerk sees whole trays in order, with their companions, and no tray that
 test "trays appear as they're logged, five at a time" {
   play(() => {
     cy = hired("cy", :clerk)
-    tab = cy.open_tab("/desk/{file_claim(joined("ann"), "07:00", "07:30", [belt])}")
+    tab = cy.open_tab("/desk/{file_claim(joined("ann"), "07:00", "07:30", [brown_belt])}")
     expect tab.has_text(css(".empty"), "trays found since Mar 1, 2027, 7:00 AM")
-    for _ in 0..7 { _ = log_tray(cy, "07:00", [belt]) }
+    for _ in 0..7 { _ = log_tray(cy, "07:00", [brown_belt]) }
     expect test_tabs.becomes_true(15s, () => tab.is_visible("Show more trays (2 left)"))
     expect tab.count(css(".match")) == 5
     tab.click("Show more trays (2 left)")
@@ -58,7 +55,7 @@ test "trays appear as they're logged, five at a time" {
 test "neither its traveler nor an officer can see a claim's suggestions" {
   play(() => {
     ann = joined("ann")
-    reviewing = Server.review.one(file_claim(ann, "07:00", "07:30", [belt]), 5)
+    reviewing = Server.review.one(file_claim(ann, "07:00", "07:30", [brown_belt]), 5)
     expect ann.send(reviewing) fails e and e.kind is :forbidden
     expect hired("olu", :officer).send(reviewing) fails e
       and e.message == "Only a clerk can do that."

@@ -12,6 +12,10 @@ import ./helpers {
   rule_out_call, skip_to, thing, to_clear_rows, verify_call,
 }
 import ./main { play }
+import ./samples {
+  black_belt, black_phone, cat_phone, cracked_phone, fox_laptop, fox_phone, green_hat,
+  silver_laptop, white_charger,
+}
 import ./queue
 import ./ranking { Candidate, Search }
 import ./review
@@ -20,12 +24,6 @@ import ./state { Ruling, State }
 import ./verifying
 
 with scenarios, test_tabs
-
-const belt = thing(:belt, :black)
-const laptop = thing(:laptop, :silver)
-const fox_laptop = thing(:laptop, :silver, "Fox sticker")
-const charger = thing(:charger, :white)
-const phone = thing(:phone, :black, "Cracked corner")
 
 // Each scene here is about tray 1, which is found at 10:00.
 fn clerk_with_tray(objects: [Thing]) -> TestClient {
@@ -59,12 +57,12 @@ fn said_of_tray(clerk: TestClient, number: Int) -> List<Text> {
 
 test "a tray that was ruled out comes back when the traveler adds something that's in it" {
   play(() => {
-    (cy, ann) = (clerk_with_tray([belt, fox_laptop]), joined("ann"))
-    number = claim_for(ann, [belt])
+    (cy, ann) = (clerk_with_tray([black_belt, fox_laptop]), joined("ann"))
+    number = claim_for(ann, [black_belt])
     press(cy, number, "Tray 1 isn't theirs")
     expect cy.open_tab("/desk").is_visible("None yet")
 
-    reword(ann, number, [belt, laptop])
+    reword(ann, number, [black_belt, silver_laptop])
     expect cy.open_tab("/desk").texts(css(".score strong")) == ["2 of 2"]
     expect said_of_tray(cy, number) == ["2 of 2", "Ruled out earlier"]
 
@@ -80,13 +78,17 @@ test "a tray that was ruled out comes back when the traveler adds something that
 
 test "a tray that's ruled out again stays out, until it's restored" {
   play(() => {
-    (cy, ann) = (clerk_with_tray([belt, fox_laptop]), joined("ann"))
-    number = claim_for(ann, [belt])
+    (cy, ann) = (clerk_with_tray([black_belt, fox_laptop]), joined("ann"))
+    number = claim_for(ann, [black_belt])
     press(cy, number, "Tray 1 isn't theirs")
-    reword(ann, number, [belt, laptop])
+    reword(ann, number, [black_belt, silver_laptop])
     press(cy, number, "Tray 1 isn't theirs")
 
-    rewordings: List<List<Thing>> = [[belt, fox_laptop], [belt], [belt, laptop]]
+    rewordings: List<List<Thing>> = [
+      [black_belt, fox_laptop],
+      [black_belt],
+      [black_belt, silver_laptop],
+    ]
     for lines in rewordings {
       reword(ann, number, lines)
       expect said_of_tray(cy, number) == ["Restore tray 1"]
@@ -103,13 +105,13 @@ test "a tray that's ruled out again stays out, until it's restored" {
 
 test "a tray comes back for a different match, but not if it was found too early" {
   play(() => {
-    (cy, ann) = (clerk_with_tray([belt, fox_laptop]), joined("ann"))
-    number = claim_for(ann, [belt])
+    (cy, ann) = (clerk_with_tray([black_belt, fox_laptop]), joined("ann"))
+    number = claim_for(ann, [black_belt])
     press(cy, number, "Tray 1 isn't theirs")
-    reword(ann, number, [laptop])
+    reword(ann, number, [silver_laptop])
     expect said_of_tray(cy, number) == ["1 of 1", "Ruled out earlier"]
 
-    reword(ann, number, [laptop], from: "10:01")
+    reword(ann, number, [silver_laptop], from: "10:01")
     expect said_of_tray(cy, number).is_empty() and cy.open_tab("/desk").is_visible("None yet")
     expect cy.send(verify_call(cy, number, 1, 2)) fails e and e.message.contains("found before")
   })
@@ -117,8 +119,8 @@ test "a tray comes back for a different match, but not if it was found too early
 
 test "a tray comes back for one more of the same, and its traveler sees no change" {
   play(() => {
-    (cy, olu, ann) = (clerk_with_tray([charger]), hired("olu", :officer), joined("ann"))
-    (number, hat) = (claim_for(ann, [charger, charger]), thing(:hat, :green))
+    (cy, olu, ann) = (clerk_with_tray([white_charger]), hired("olu", :officer), joined("ann"))
+    number = claim_for(ann, [white_charger, white_charger])
     own = ann.open_tab("/claims/{number}")
     at_first = own.screen()
 
@@ -126,11 +128,11 @@ test "a tray comes back for one more of the same, and its traveler sees no chang
     own.reload()
     expect own.screen() == at_first
 
-    refill_tray(olu, 1, [charger, hat])
+    refill_tray(olu, 1, [white_charger, green_hat])
     own.reload()
     expect said_of_tray(cy, number) == ["Restore tray 1"] and own.screen() == at_first
 
-    refill_tray(olu, 1, [charger, hat, charger])
+    refill_tray(olu, 1, [white_charger, green_hat, white_charger])
     own.reload()
     expect said_of_tray(cy, number) == ["2 of 2", "Ruled out earlier"] and own.screen() == at_first
   })
@@ -138,10 +140,10 @@ test "a tray comes back for one more of the same, and its traveler sees no chang
 
 test "a tray comes back when an object in it becomes free" {
   play(() => {
-    cy = clerk_with_tray([belt, phone])
-    anns = claim_for(joined("ann"), [phone])
+    cy = clerk_with_tray([black_belt, cracked_phone])
+    anns = claim_for(joined("ann"), [cracked_phone])
     cy.send(verify_call(cy, anns, 1, 2))
-    bos = claim_for(joined("bo"), [belt, thing(:phone, :black)])
+    bos = claim_for(joined("bo"), [black_belt, black_phone])
     expect said_of_tray(cy, bos) == ["1 of 2"]
     press(cy, bos, "Tray 1 isn't theirs")
     expect said_of_tray(cy, bos) == ["Restore tray 1"]
@@ -153,7 +155,7 @@ test "a tray comes back when an object in it becomes free" {
 
 test "a tray that had only other colors comes back for its first match, also after a restart" {
   play(() => {
-    (cy, ann) = (clerk_with_tray([belt, laptop]), joined("ann"))
+    (cy, ann) = (clerk_with_tray([black_belt, silver_laptop]), joined("ann"))
     (gray_belt, gray_laptop) = (thing(:belt, :gray), thing(:laptop, :gray))
     number = claim_for(ann, [gray_belt])
     press(cy, number, "Tray 1 isn't theirs")
@@ -161,19 +163,19 @@ test "a tray that had only other colors comes back for its first match, also aft
     start([])
     reword(ann, number, [gray_belt, gray_laptop])
     expect said_of_tray(cy, number) == ["Restore tray 1"]
-    reword(ann, number, [belt, gray_laptop])
+    reword(ann, number, [black_belt, gray_laptop])
     expect said_of_tray(cy, number) == ["1 of 2", "Ruled out earlier"]
   })
 }
 
 test "a ruling doesn't hide a match that came after the clerk looked" {
   play(() => {
-    (cy, ann) = (clerk_with_tray([belt, fox_laptop]), joined("ann"))
-    number = claim_for(ann, [belt])
+    (cy, ann) = (clerk_with_tray([black_belt, fox_laptop]), joined("ann"))
+    number = claim_for(ann, [black_belt])
     tab = cy.open_tab("/desk/{number}")
     tab.set_network(:late_request(5s))
     tab.click("Tray 1 isn't theirs")
-    reword(ann, number, [belt, laptop])
+    reword(ann, number, [black_belt, silver_laptop])
     tab.set_network(:ok)
     wait(30s)
     expect said_of_tray(cy, number) == ["2 of 2"]
@@ -186,7 +188,7 @@ test "a ruling doesn't hide a match that came after the clerk looked" {
 test "a ruling that an earlier release saved stands, whatever the tray accounts for" {
   var db = State {}
   db.ruled_out.put((1001, 1), Ruling.upgrade("cy"))
-  claimed = report("09:50", "10:10", [belt, laptop])
+  claimed = report("09:50", "10:10", [black_belt, silver_laptop])
   search = Search { period: claimed.period, lane: none, lines: claimed.lines }
   tray = Candidate { number: 1, found: Moment.epoch(), lane: 1, objects: claimed.lines }
   expect searching.is_ruled_out(db, 1001, search, tray)
@@ -194,19 +196,25 @@ test "a ruling that an earlier release saved stands, whatever the tray accounts 
 
 test "a ruling that was saved without its objects goes by what the tray accounts for" {
   var db = State {}
-  db.ruled_out.put((1001, 1), Ruling { clerk_id: "cy", covered: matches([belt], [belt]) })
-  claimed = report("09:50", "10:10", [belt, laptop])
+  db.ruled_out.put((1001, 1), Ruling {
+    clerk_id: "cy",
+    covered: matches([black_belt], [black_belt]),
+  })
+
+  claimed = report("09:50", "10:10", [black_belt, silver_laptop])
   search = Search { period: claimed.period, lane: none, lines: claimed.lines }
-  belts = Candidate { number: 1, found: Moment.epoch(), lane: 1, objects: numbered([belt, belt]) }
+  belts = Candidate {
+    number: 1,
+    found: Moment.epoch(),
+    lane: 1,
+    objects: numbered([black_belt, black_belt]),
+  }
+
   expect searching.is_ruled_out(db, 1001, search, belts)
   expect not searching.is_ruled_out(db, 1001, search, Candidate { ..belts, objects: claimed.lines })
 }
 
 // ## Objects that look alike
-
-const black_phone = thing(:phone, :black)
-const fox_phone = thing(:phone, :black, "Fox sticker")
-const cat_phone = thing(:phone, :black, "Cat sticker")
 
 fn details_shown(tab: BrowserTab) -> List<Text> { tab.texts(css(".match .thing small")) }
 
@@ -267,15 +275,15 @@ test "a tray is back while it has a matching phone that's new, and its traveler 
     at_first = own.screen()
     press(cy, number, "Tray 1 isn't theirs")
 
-    (reworded, hat) = (thing(:phone, :black, "A tabby on the back"), thing(:hat, :green))
+    reworded = thing(:phone, :black, "A tabby on the back")
     gray_phone = thing(:phone, :gray)
     out: List<Text> = ["Restore tray 1"]
     corrections: List<(List<Thing>, List<Text>)> = [
       ([reworded], out),
-      ([reworded, hat], out),
-      ([reworded, hat, gray_phone], out),
-      ([reworded, hat, gray_phone, black_phone], ["1 of 1", "Ruled out earlier"]),
-      ([reworded, hat, gray_phone], out),
+      ([reworded, green_hat], out),
+      ([reworded, green_hat, gray_phone], out),
+      ([reworded, green_hat, gray_phone, black_phone], ["1 of 1", "Ruled out earlier"]),
+      ([reworded, green_hat, gray_phone], out),
     ]
 
     for (objects, said) in corrections {
@@ -319,7 +327,7 @@ test "a ruling isn't stopped by a new detail, or by an object that matches nothi
     cy = clerk_with_tray([black_phone])
     number = claim_for(joined("ann"), [black_phone])
     call = rule_out_call(cy, number, 1)
-    refill_tray(cy, 1, [cat_phone, thing(:hat, :green), thing(:phone, :gray)])
+    refill_tray(cy, 1, [cat_phone, green_hat, thing(:phone, :gray)])
     cy.send(call)
     expect said_of_tray(cy, number) == ["Restore tray 1"]
   })
@@ -356,8 +364,8 @@ test "a ruling hides a tray just while it accounts for no more, and has no new m
     var rng = random.new(seed), is_phone_free = true, covered: List<Int>? = none
     var at_ruling = List<Thing>()
     var lines = some_things(edit rng), rest = some_things(edit rng)
-    (cy, ann) = (clerk_with_tray([phone] + rest), joined("ann"))
-    (anns, bos) = (claim_for(ann, lines), claim_for(joined("bo"), [phone]))
+    (cy, ann) = (clerk_with_tray([cracked_phone] + rest), joined("ann"))
+    (anns, bos) = (claim_for(ann, lines), claim_for(joined("bo"), [cracked_phone]))
     for _ in 0..30 {
       change = Change.all[rng.below(Change.all.size)]
       match change {
@@ -367,7 +375,7 @@ test "a ruling hides a tray just while it accounts for no more, and has no new m
         }
         :refill => {
           rest = some_things(edit rng)
-          refill_tray(cy, 1, [phone] + rest)
+          refill_tray(cy, 1, [cracked_phone] + rest)
         }
         :verify_or_undo => {
           cy.send(
@@ -383,7 +391,7 @@ test "a ruling hides a tray just while it accounts for no more, and has no new m
         :restore => cy.send(Server.verifying.restore(anns, 1))
       }
 
-      free = numbered([phone] + rest).filter(it => is_phone_free or it.id != 1)
+      free = numbered([cracked_phone] + rest).filter(it => is_phone_free or it.id != 1)
       counts = in_common(lines, free)
       if change is :rule_out { covered = counts }
       if change is :rule_out { at_ruling = free }

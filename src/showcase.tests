@@ -6,6 +6,7 @@ import ./helpers {
   change_airport, clock_time, dispose_call, hired, log_tray, numbered, release_call, report,
   skip_to, thing, verify_call,
 }
+import ./samples { black_belt, blue_passport, gray_scarf, white_charger }
 import ./people { invited }
 import ./trays { TrayDetails }
 
@@ -43,26 +44,26 @@ pub fn month_later() -> TestClient {
   cast = busy_morning()
   cast.clerk.send(dispose_call(cast.clerk, 6, [1], :police, "PR-4471"))
   _ = cast.tom.send(Server.claims.file(report("08:30", "09:00", [
-    thing(:document, :blue), thing(:phone, :purple),
+    blue_passport,
+    thing(:phone, :purple),
   ])))
   skip_to("2027-04-01 09:00")
   signed_in("admin")
 }
 
 fn log_trays(officer: TestClient) {
-  (belt, charger) = (thing(:belt, :black), thing(:charger, :white))
   _ = log_tray(
     officer,
     "2027-02-28 18:20",
-    [belt, charger, thing(:hat, :green, "Seattle Sounders cap")],
+    [black_belt, white_charger, thing(:hat, :green, "Seattle Sounders cap")],
     lane: 5,
   )
   _ = log_tray(officer, "06:15", [thing(:toy, :brown, "Bear with one ear, named Mo")], lane: 1)
   objects = numbered([
     thing(:laptop, :silver, "Fox sticker on the lid, dent by the hinge"),
-    belt,
-    charger,
-    thing(:scarf, :gray),
+    black_belt,
+    white_charger,
+    gray_scarf,
     thing(:keys, :silver, "Three keys on a cork sardine"),
   ])
   _ = officer.send(Server.trays.log(TrayDetails {
@@ -76,14 +77,14 @@ fn log_trays(officer: TestClient) {
     officer,
     "07:31",
     [
-      belt,
+      black_belt,
       thing(:watch, :gold, "Engraved “T.L. 1998”"),
       thing(:wallet, :brown),
       thing(:glasses, :red),
     ],
     lane: 2,
   )
-  _ = log_tray(officer, "08:48", [charger, thing(:headphones, :pink)], lane: 3)
+  _ = log_tray(officer, "08:48", [white_charger, thing(:headphones, :pink)], lane: 3)
   _ = log_tray(
     officer,
     "08:55",
@@ -95,17 +96,13 @@ fn log_trays(officer: TestClient) {
 fn file_claims(cast: Cast) {
   lines = [
     thing(:laptop, :silver, "There's an orange fox sticker on it"),
-    thing(:belt, :black),
-    thing(:charger, :white),
+    black_belt,
+    white_charger,
     thing(:scarf, :blue),
   ]
   _ = cast.ines.send(Server.claims.file(report("06:45", "07:15", lines, lane: 3)))
 
-  toms = [
-    thing(:watch, :gold, "My initials are on the back"),
-    thing(:belt, :black),
-    thing(:wallet, :black),
-  ]
+  toms = [thing(:watch, :gold, "My initials are on the back"), black_belt, thing(:wallet, :black)]
   number = cast.tom.send(Server.claims.file(report("07:00", "07:30", toms)))
   cast.clerk.send(verify_call(cast.clerk, number, 4, 2))
 

@@ -10,21 +10,18 @@ import ./helpers {
   refill_tray, release_call, report, rule_out_call, skip_to, thing, to_clear_rows, verify_call,
 }
 import ./main { play }
+import ./samples { black_belt, brown_belt, engraved_watch, green_hat, red_belt, silver_laptop }
 import ./trays
 import ./review
 
 with scenarios, test_tabs
-
-const belt = thing(:belt, :black)
-const hat = thing(:hat, :green)
-const watch = thing(:watch, :gold, "Engraved T.L.")
 
 test "a tray is due once the whole days have passed, by the airport's clock" {
   play(() => {
     change_airport(it => { it.time_zone = "Australia/Sydney" })
     skip_to("2027-03-31 23:59")
     cy = hired("cy", :clerk)
-    for found in ["23:59", "2027-03-02 00:00"] { _ = log_tray(cy, found, [belt]) }
+    for found in ["23:59", "2027-03-02 00:00"] { _ = log_tray(cy, found, [black_belt]) }
     expect cy.open_tab("/to-clear").is_visible("No trays are due.")
     expect cy.send(dispose_call(cy, 1, [1], :donated)) fails e and e.message.contains("isn't due")
 
@@ -42,7 +39,7 @@ test "a tray is due once the whole days have passed, by the airport's clock" {
 test "only a clerk or an admin can open To clear" {
   play(() => {
     cy = clerk_in_april()
-    _ = log_tray(cy, "10:00", [belt])
+    _ = log_tray(cy, "10:00", [black_belt])
     for outsider in [hired("olu", :officer), joined("ann")] {
       expect outsider.send(Server.to_clear.page(Query {})) fails e and e.kind is :forbidden
       expect not outsider.open_tab("/").is_visible("To clear")
@@ -60,10 +57,10 @@ test "only a clerk or an admin can open To clear" {
 test "a claim wants a tray that's suggested and isn't late, even in another color" {
   play(() => {
     cy = clerk_in_april()
-    for found in ["09:49", "11:10", "11:11"] { _ = log_tray(cy, found, [belt]) }
-    for object in [thing(:belt, :brown), hat] { _ = log_tray(cy, "10:00", [object]) }
-    _ = claim_for(joined("ann"), [belt])
-    _ = claim_for(joined("bo"), [thing(:belt, :red), watch])
+    for found in ["09:49", "11:10", "11:11"] { _ = log_tray(cy, found, [black_belt]) }
+    for object in [brown_belt, green_hat] { _ = log_tray(cy, "10:00", [object]) }
+    _ = claim_for(joined("ann"), [black_belt])
+    _ = claim_for(joined("bo"), [red_belt, engraved_watch])
     cy.send(rule_out_call(cy, 1002, 4))
     expect to_clear_rows(cy) == [
       "Tray 1: Black belt",
@@ -82,9 +79,9 @@ test "a claim wants a tray that's suggested and isn't late, even in another colo
 test "a claim wants a tray that's verified for it, however late, for as long as it's open" {
   play(() => {
     cy = clerk_in_april()
-    _ = log_tray(cy, "14:00", [watch, hat])
-    _ = log_tray(cy, "14:00", [watch])
-    number = claim_for(joined("ann"), [watch, belt])
+    _ = log_tray(cy, "14:00", [engraved_watch, green_hat])
+    _ = log_tray(cy, "14:00", [engraved_watch])
+    number = claim_for(joined("ann"), [engraved_watch, black_belt])
     for tray in [1, 2] { cy.send(verify_call(cy, number, tray, 1)) }
     expect to_clear_rows(cy)
       == ["Tray 1: Gold watch, Green hat, Claim 1001", "Tray 2: Gold watch, Claim 1001"]
@@ -100,8 +97,8 @@ test "a claim wants a tray that's verified for it, however late, for as long as 
 test "To clear comes a page at a time" {
   play(() => {
     cy = clerk_in_april()
-    for _ in 0..26 { _ = log_tray(cy, "10:00", [belt]) }
-    _ = log_tray(cy, "09:00", [belt])
+    for _ in 0..26 { _ = log_tray(cy, "10:00", [black_belt]) }
+    _ = log_tray(cy, "09:00", [black_belt])
     tab = cy.open_tab("/to-clear")
     expect tab.texts(css(".tray-link")) == ["Tray 27"] + List.filled_by(24, i => "Tray {i + 1}")
     tab.click("Next page")
@@ -129,9 +126,9 @@ fn tick(tab: BrowserTab, trays: [Int]) {
 test "if one tray is wanted then none goes, until it's ruled out or the claim is closed" {
   play(() => {
     cy = clerk_in_april()
-    for found in ["09:49", "11:10", "11:11"] { _ = log_tray(cy, found, [belt]) }
-    _ = log_tray(cy, "10:00", [thing(:belt, :brown)])
-    number = claim_for(joined("ann"), [belt])
+    for found in ["09:49", "11:10", "11:11"] { _ = log_tray(cy, found, [black_belt]) }
+    _ = log_tray(cy, "10:00", [brown_belt])
+    number = claim_for(joined("ann"), [black_belt])
     rows: List<Text> = [
       "Tray 1: Black belt",
       "Tray 4: Brown belt, Claim 1001",
@@ -168,15 +165,18 @@ test "if one tray is wanted then none goes, until it's ruled out or the claim is
 
 test "a tray that comes back after it was ticked is refused, and its traveler hears nothing" {
   play(() => {
-    (cy, ann, laptop) = (clerk_in_april(), joined("ann"), thing(:laptop, :silver))
-    tray = log_tray(cy, "10:00", [belt, laptop])
-    number = claim_for(ann, [belt])
+    (cy, ann) = (clerk_in_april(), joined("ann"))
+    tray = log_tray(cy, "10:00", [black_belt, silver_laptop])
+    number = claim_for(ann, [black_belt])
     cy.send(rule_out_call(cy, number, tray))
     expect to_clear_rows(cy) == ["Tray 1: Black belt, Silver laptop"]
 
     tab = cy.open_tab("/to-clear")
     tick(tab, [tray])
-    (was, now) = (report("09:50", "10:10", [belt]), report("09:50", "10:10", [belt, laptop]))
+    (was, now) = (
+      report("09:50", "10:10", [black_belt]),
+      report("09:50", "10:10", [black_belt, silver_laptop]),
+    )
     _ = ann.send(Server.claims.correct(number, Edit.of(was, now)))
     record_disposal(tab, "Donated")
     expect tab.is_visible("Tray 1 is wanted by claim 1001.")
@@ -197,8 +197,8 @@ test "a tray that comes back after it was ticked is refused, and its traveler he
 test "a tray with a passport, or with something new in it, keeps all the others on the shelf" {
   play(() => {
     (cy, olu) = (clerk_in_april(), hired("olu", :officer))
-    _ = log_tray(olu, "10:00", [hat])
-    _ = log_tray(olu, "10:00", [belt, thing(:document, :red)])
+    _ = log_tray(olu, "10:00", [green_hat])
+    _ = log_tray(olu, "10:00", [black_belt, thing(:document, :red)])
     tab = cy.open_tab("/to-clear")
     tick(tab, [1, 2])
     record_disposal(tab, "Destroyed")
@@ -209,7 +209,7 @@ test "a tray with a passport, or with something new in it, keeps all the others 
     tab.click("Cancel")
     tab.reload()
     for tray in [1, 2] { tab.click("Tick tray {tray}") }
-    refill_tray(olu, 1, [hat, watch])
+    refill_tray(olu, 1, [green_hat, engraved_watch])
     if each(false, true) { wait(20s) }
     tab.click("Dispose of 2 things")
     record_disposal(tab, "Destroyed")
@@ -226,7 +226,7 @@ test "a tray with a passport, or with something new in it, keeps all the others 
 test "a ticked tray that has left the list is refused by name" {
   play(() => {
     (cy, di) = (clerk_in_april(), hired("di", :clerk))
-    for _ in 0..3 { _ = log_tray(cy, "10:00", [belt]) }
+    for _ in 0..3 { _ = log_tray(cy, "10:00", [black_belt]) }
     tab = cy.open_tab("/to-clear")
     tab.click("Tick all unwanted")
     di.send(dispose_call(di, 1, [1], :police))

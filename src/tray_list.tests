@@ -4,13 +4,14 @@ import server/scenarios { wait }
 import ./account { joined }
 import ./helpers { clock_time, file_claim, hired, log_tray, release_call, thing, verify_call }
 import ./main { play }
+import ./samples { black_belt, cracked_phone, red_belt, red_hat }
 
 with scenarios, test_tabs
 
 test "trays are listed by when they were found, and can be sorted and searched" {
   play(() => {
     olu = hired("olu", :officer)
-    _ = log_tray(olu, "08:00", [thing(:belt, :black), thing(:hat, :red)], lane: 3)
+    _ = log_tray(olu, "08:00", [black_belt, red_hat], lane: 3)
     _ = log_tray(olu, "2027-02-28 22:00", [thing(:belt, :red, "Horseshoe buckle")], lane: 1)
     _ = log_tray(olu, "08:30", [thing(:keys, :silver)], lane: 2)
     tab = olu.open_tab("/trays")
@@ -104,14 +105,16 @@ test "a typed word is found just where no digit or Latin letter comes before it"
 
 test "the list and a tray's own screen say what has gone, and where" {
   play(() => {
-    (cy, phone, belt) = (hired("cy", :clerk), thing(:phone, :black, "Cracked"), thing(:belt, :red))
-    _ = log_tray(cy, "08:00", [phone, belt, phone])
-    for objects in [[belt, phone], [belt, belt]] { _ = log_tray(cy, "08:00", objects) }
+    cy = hired("cy", :clerk)
+    _ = log_tray(cy, "08:00", [cracked_phone, red_belt, cracked_phone])
+    for objects in [[red_belt, cracked_phone], [red_belt, red_belt]] {
+      _ = log_tray(cy, "08:00", objects)
+    }
 
-    number = file_claim(joined("ann"), "07:00", "08:00", [phone, phone, belt])
+    number = file_claim(joined("ann"), "07:00", "08:00", [cracked_phone, cracked_phone, red_belt])
     cy.send(verify_call(cy, number, 1, 1))
     cy.send(verify_call(cy, number, 2, 2))
-    cy.send(verify_call(cy, file_claim(joined("bo"), "07:00", "08:00", [phone]), 1, 3))
+    cy.send(verify_call(cy, file_claim(joined("bo"), "07:00", "08:00", [cracked_phone]), 1, 3))
     cy.send(release_call(cy, number, 1, [(1, 2), (2, 3)]))
     cy.send(release_call(cy, number, 2, [(1, none), (2, 1)]))
 
@@ -129,7 +132,7 @@ test "the list and a tray's own screen say what has gone, and where" {
 
 test "a traveler who types a tray's address is refused" {
   play(() => {
-    _ = log_tray(hired("olu", :officer), "08:00", [thing(:belt, :black)])
+    _ = log_tray(hired("olu", :officer), "08:00", [black_belt])
     tab = joined("ann").open_tab(each("/trays", "/trays/1", "/trays/2", "/trays/1/edit"))
     expect tab.is_visible("You don't have permission to do that.")
     expect not tab.screen().contains("belt")

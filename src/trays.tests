@@ -1,25 +1,26 @@
 import test_tabs { css }
 import server/scenarios { anonymous, kill, start, wait }
 import ./account { joined }
-import ./helpers { hired, log_tray, numbered, thing }
+import ./helpers { hired, log_tray, numbered }
 import ./main { play }
+import ./samples { black_belt, red_hat }
 
 with scenarios
 
 test "only staff can log a tray, and not in the future" {
   play(() => {
-    (olu, belt) = (hired("olu", :officer), thing(:belt, :black))
-    expect log_tray(joined("ann"), "08:00", [belt]) fails e and e.kind is :forbidden
-    expect log_tray(anonymous(), "08:00", [belt]) fails e and e.kind is :signed_out
-    expect log_tray(olu, "09:30", [belt]) fails e and e.message.contains("hasn't come yet")
-    expect log_tray(olu, "09:00", [belt]) == 1
+    olu = hired("olu", :officer)
+    expect log_tray(joined("ann"), "08:00", [black_belt]) fails e and e.kind is :forbidden
+    expect log_tray(anonymous(), "08:00", [black_belt]) fails e and e.kind is :signed_out
+    expect log_tray(olu, "09:30", [black_belt]) fails e and e.message.contains("hasn't come yet")
+    expect log_tray(olu, "09:00", [black_belt]) == 1
   })
 }
 
 test "a tray is logged once, even if it's sent again after the server is killed" {
   play(() => {
     olu = hired("olu", :officer)
-    logging = Server.trays.log(TrayDetails { lane: 2, objects: numbered([thing(:hat, :red)]) })
+    logging = Server.trays.log(TrayDetails { lane: 2, objects: numbered([red_hat]) })
     same_call = olu.with_header("idempotency-key", "k1")
     expect same_call.send(logging) == 1
     kill()
@@ -32,7 +33,7 @@ test "a tray is logged once, even if it's sent again after the server is killed"
 test "a tray that has changed since it was shown isn't overwritten or deleted" {
   play(() => {
     (olu, pat) = (hired("olu", :officer), hired("pat", :officer))
-    number = log_tray(olu, "08:00", [thing(:belt, :black)])
+    number = log_tray(olu, "08:00", [black_belt])
     seen = olu.send(Server.trays.one(number)).details
     _ = pat.send(Server.trays.correct(number, Edit.of(seen, TrayDetails { ..seen, lane: 7 })))
 
@@ -79,7 +80,7 @@ test "a tray gets the time when it's logged, and not when the form was opened" w
 test "an officer corrects a tray, and then deletes it" with test_tabs {
   play(() => {
     olu = hired("olu", :officer)
-    _ = log_tray(olu, "08:00", [thing(:belt, :black), thing(:hat, :red)])
+    _ = log_tray(olu, "08:00", [black_belt, red_hat])
     tab = olu.open_tab("/trays/1")
     tab.click("Correct")
     tab.type("Time found", "07:45")

@@ -11,21 +11,20 @@ import ./helpers {
   verify_call,
 }
 import ./main { play }
+import ./samples { black_belt, black_phone, brown_belt, cracked_phone, fox_phone }
 import ./people { invited }
 import ./trays { TrayDetails }
 import ./review
 
 with scenarios
 
-const phone = thing(:phone, :black, "Cracked corner")
-const belt = thing(:belt, :brown)
-
 test "only a distinctive object in a suggested tray can be verified, and only by a clerk" {
   play(() => {
     (cy, ann) = (hired("cy", :clerk), joined("ann"))
-    (early, right) = (log_tray(cy, "06:59", [phone]), log_tray(cy, "07:10", [phone, belt]))
+    (early, right) =
+      (log_tray(cy, "06:59", [cracked_phone]), log_tray(cy, "07:10", [cracked_phone, brown_belt]))
     unrelated = log_tray(cy, "07:10", [thing(:hat, :red, "A feather")])
-    number = file_claim(ann, "07:00", "07:30", [phone, belt])
+    number = file_claim(ann, "07:00", "07:30", [cracked_phone, brown_belt])
     expect cy.send(verify_call(cy, number, early, 1)) fails e and e.message.contains("found before")
     expect cy.send(verify_call(cy, number, unrelated, 1)) fails e
       and e.message.contains("isn't suggested")
@@ -43,13 +42,17 @@ test "only a distinctive object in a suggested tray can be verified, and only by
 test "a traveler who becomes a clerk can't decide or change their own claim" {
   play(() => {
     ((ann, ann_id), admin) = (invited("ann"), signed_in("admin"))
-    (tray, number) = (log_tray(admin, "07:10", [phone]), file_claim(ann, "07:00", "07:30", [phone]))
+    (tray, number) = (
+      log_tray(admin, "07:10", [cracked_phone]),
+      file_claim(ann, "07:00", "07:30", [cracked_phone]),
+    )
     admin.send(Server.people.set_role(ann_id, :clerk))
     expect not ann.send(Server.review.one(number, 5)).may_decide
     expect ann.send(verify_call(ann, number, tray, 1)) fails e
       and e.message.contains("your own claim")
 
-    change = Edit.of(report("07:00", "07:30", [phone]), report("07:00", "07:30", [belt]))
+    change =
+      Edit.of(report("07:00", "07:30", [cracked_phone]), report("07:00", "07:30", [brown_belt]))
     expect ann.send(Server.claims.correct(number, change)) fails e and e.kind is :forbidden
 
     admin.send(verify_call(admin, number, tray, 1))
@@ -69,8 +72,9 @@ test "a traveler who becomes a clerk can't decide or change their own claim" {
 test "of three clerks who verify one phone for three claims at once, one succeeds" {
   play(() => {
     clerks = ["cy", "di", "ed"].map(name => hired(name, :clerk))
-    tray = log_tray(clerks[0], "07:10", [phone])
-    numbers = ["ann", "bo", "flo"].map(name => file_claim(joined(name), "07:00", "07:30", [phone]))
+    tray = log_tray(clerks[0], "07:10", [cracked_phone])
+    numbers =
+      ["ann", "bo", "flo"].map(name => file_claim(joined(name), "07:00", "07:30", [cracked_phone]))
     sent = numbers.map(number => verify_call(clerks[0], number, tray, 1))
     replies = tasks.map_index(3, i => clerks[i].post_call(sent[i]))
     expect replies.count(reply => reply.status() == 200) == 1
@@ -81,8 +85,12 @@ test "of three clerks who verify one phone for three claims at once, one succeed
 test "a claim that changes while the clerk reads it isn't verified, and then can't change" {
   play(() => {
     (cy, ann) = (hired("cy", :clerk), joined("ann"))
-    (tray, number) = (log_tray(cy, "07:10", [phone]), file_claim(ann, "07:00", "07:30", [phone]))
-    (first, second) = (report("07:00", "07:30", [phone]), report("07:00", "07:30", [phone, belt]))
+    (tray, number) =
+      (log_tray(cy, "07:10", [cracked_phone]), file_claim(ann, "07:00", "07:30", [cracked_phone]))
+    (first, second) = (
+      report("07:00", "07:30", [cracked_phone]),
+      report("07:00", "07:30", [cracked_phone, brown_belt]),
+    )
     out_of_date = verify_call(cy, number, tray, 1)
     _ = ann.send(Server.claims.correct(number, Edit.of(first, second)))
     expect cy.send(out_of_date) fails e and e.code == "changed_elsewhere"
@@ -96,13 +104,13 @@ test "a claim that changes while the clerk reads it isn't verified, and then can
 test "a verified tray keeps its time and its verified object, but the rest can be corrected" {
   play(() => {
     cy = hired("cy", :clerk)
-    tray = log_tray(cy, "07:10", [phone, belt])
-    cy.send(verify_call(cy, file_claim(joined("ann"), "07:00", "07:30", [phone]), tray, 1))
+    tray = log_tray(cy, "07:10", [cracked_phone, brown_belt])
+    cy.send(verify_call(cy, file_claim(joined("ann"), "07:00", "07:30", [cracked_phone]), tray, 1))
     seen = cy.send(Server.trays.one(tray)).details
     var retimed = copy seen, reworded = copy seen, harmless = copy seen
     retimed.found = clock_time("06:00")
-    reworded.objects = numbered([thing(:phone, :black, "Like new"), belt])
-    harmless.objects = numbered([phone, thing(:belt, :black)])
+    reworded.objects = numbered([thing(:phone, :black, "Like new"), brown_belt])
+    harmless.objects = numbered([cracked_phone, black_belt])
 
     expect cy.send(Server.trays.correct(tray, Edit.of(seen, retimed))) fails e
       and e.message.contains("its time")
@@ -117,8 +125,8 @@ test "a verified tray keeps its time and its verified object, but the rest can b
 test "a late undo doesn't remove a newer verification" {
   play(() => {
     cy = hired("cy", :clerk)
-    tray = log_tray(cy, "07:10", [phone, thing(:watch, :gold, "Engraved")])
-    number = file_claim(joined("ann"), "07:00", "07:30", [phone])
+    tray = log_tray(cy, "07:10", [cracked_phone, thing(:watch, :gold, "Engraved")])
+    number = file_claim(joined("ann"), "07:00", "07:30", [cracked_phone])
     undoing = Server.verifying.undo(number, tray, 1)
     cy.send(verify_call(cy, number, tray, 1))
     cy.send(undoing)
@@ -132,9 +140,9 @@ test "a late undo doesn't remove a newer verification" {
 test "a verified object isn't offered to another claim until that's undone" with test_tabs {
   play(() => {
     cy = hired("cy", :clerk)
-    _ = log_tray(cy, "07:10", [phone, belt])
+    _ = log_tray(cy, "07:10", [cracked_phone, brown_belt])
     anns = file_claim(joined("ann"), "07:00", "07:30", [thing(:phone, :black, "It has a crack")])
-    bos = file_claim(joined("bo"), "07:00", "07:30", [phone, belt])
+    bos = file_claim(joined("bo"), "07:00", "07:30", [cracked_phone, brown_belt])
     tab = cy.open_tab("/desk/{anns}")
     expect not tab.is_visible("Verify Brown belt in tray 1")
     tab.click("Verify Black phone in tray 1")
@@ -159,9 +167,9 @@ test "a clerk sees what the traveler wrote of a phone, whichever line it's paire
     with test_tabs {
   play(() => {
     cy = hired("cy", :clerk)
-    _ = log_tray(cy, "07:10", [thing(:phone, :black), thing(:phone, :black, "Fox sticker")])
+    _ = log_tray(cy, "07:10", [black_phone, fox_phone])
     theirs = thing(:phone, :black, "There's a fox on it")
-    lines: List<Thing> = if each(true, false) { [theirs] } else { [theirs, phone] }
+    lines: List<Thing> = if each(true, false) { [theirs] } else { [theirs, cracked_phone] }
     tab = cy.open_tab("/desk/{file_claim(joined("ann"), "07:00", "07:30", lines)}")
     tab.click("Verify Black phone in tray 1")
     expect tab.has_text(css(".accounts"), "There's a fox on it")
@@ -201,9 +209,10 @@ test "a tray that's ruled out leaves one claim's suggestions and the queue, unti
     with test_tabs {
   play(() => {
     cy = hired("cy", :clerk)
-    (both, only_phone) = (log_tray(cy, "07:10", [phone, belt]), log_tray(cy, "07:20", [phone]))
-    anns = file_claim(joined("ann"), "07:00", "07:30", [phone, belt])
-    _ = file_claim(joined("bo"), "07:00", "07:30", [phone, belt])
+    (both, only_phone) =
+      (log_tray(cy, "07:10", [cracked_phone, brown_belt]), log_tray(cy, "07:20", [cracked_phone]))
+    anns = file_claim(joined("ann"), "07:00", "07:30", [cracked_phone, brown_belt])
+    _ = file_claim(joined("bo"), "07:00", "07:30", [cracked_phone, brown_belt])
     tab = cy.open_tab("/desk/{anns}")
     tab.click("Tray 1 isn't theirs")
     expect tab.texts(css(".match h3")) == ["Tray 2"]

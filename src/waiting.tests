@@ -8,14 +8,14 @@ import ./helpers {
   claim_for, clerk_at_noon, dispose_call, log_tray, refill_tray, release_call, thing, verify_call,
 }
 import ./main { play }
+import ./samples {
+  black_belt, blue_passport, brown_belt, cracked_purple_phone, engraved_watch, fox_laptop,
+  gray_scarf, white_charger,
+}
 import ./review
 import ./verifying
 
 with scenarios, test_tabs
-
-const belt = thing(:belt, :black)
-const laptop = thing(:laptop, :silver, "Fox sticker")
-const watch = thing(:watch, :gold, "Engraved T.L.")
 
 // Files a new traveler's claim for around 10:00, with no details, and opens its page.
 fn claim_page(name: Str, lines: [Thing]) -> BrowserTab {
@@ -37,8 +37,8 @@ fn listed(tab: BrowserTab) -> List<Text> {
 
 // The laptop is object 2 of tray 1, and line 1 of claim 1001.
 fn laptop_claim(clerk: TestClient) -> BrowserTab {
-  _ = log_tray(clerk, "10:00", [belt, laptop, thing(:scarf, :gray), thing(:keys, :silver)])
-  claim_page("ann", [laptop, thing(:scarf, :blue), belt, thing(:charger, :white)])
+  _ = log_tray(clerk, "10:00", [black_belt, fox_laptop, gray_scarf, thing(:keys, :silver)])
+  claim_page("ann", [fox_laptop, thing(:scarf, :blue), black_belt, white_charger])
 }
 
 test "verifying a tray lists what it accounts for, and tells of nothing else in it" {
@@ -109,9 +109,9 @@ test "a tray stops counting once anything has been returned from it" {
 test "several trays make one list, in the claim's order, of what's still missing" {
   play(() => {
     cy = clerk_at_noon()
-    _ = log_tray(cy, "10:00", [watch, belt])
-    _ = log_tray(cy, "10:00", [laptop, belt, belt])
-    tab = claim_page("ann", [belt, watch, belt, laptop])
+    _ = log_tray(cy, "10:00", [engraved_watch, black_belt])
+    _ = log_tray(cy, "10:00", [fox_laptop, black_belt, black_belt])
+    tab = claim_page("ann", [black_belt, engraved_watch, black_belt, fox_laptop])
     cy.send(verify_call(cy, 1001, 1, 1))
     expect listed(tab) == ["Black belt", "Gold watch"]
 
@@ -126,8 +126,8 @@ test "several trays make one list, in the claim's order, of what's still missing
 test "a companion or another color isn't listed, even if it's the verified object" {
   play(() => {
     cy = clerk_at_noon()
-    _ = log_tray(cy, "10:00", [belt, thing(:hat, :green, "Sounders cap")])
-    anns = claim_page("ann", [belt])
+    _ = log_tray(cy, "10:00", [black_belt, thing(:hat, :green, "Sounders cap")])
+    anns = claim_page("ann", [black_belt])
     cy.send(verify_call(cy, 1001, 1, 2))
     expect listed(anns) == ["Black belt"]
 
@@ -140,13 +140,12 @@ test "a companion or another color isn't listed, even if it's the verified objec
 
 test "what has been disposed of, or verified as someone else's, isn't listed" {
   play(() => {
-    (cy, passport) = (clerk_at_noon(), thing(:document, :blue))
-    phone = thing(:phone, :purple, "Cracked corner")
-    _ = log_tray(cy, "10:00", [passport, phone, watch])
+    cy = clerk_at_noon()
+    _ = log_tray(cy, "10:00", [blue_passport, cracked_purple_phone, engraved_watch])
     cy.send(dispose_call(cy, 1, [1], :police))
-    anns = claim_page("ann", [watch])
+    anns = claim_page("ann", [engraved_watch])
     cy.send(verify_call(cy, 1001, 1, 3))
-    bos = claim_page("bo", [passport, watch, phone])
+    bos = claim_page("bo", [blue_passport, engraved_watch, cracked_purple_phone])
     cy.send(verify_call(cy, 1002, 1, 2))
     expect listed(anns) == ["Gold watch"]
     expect listed(bos) == ["Purple phone"]
@@ -161,7 +160,7 @@ test "correcting a verified tray sends its traveler nothing, until it's verified
     expect listed(tab) == ["Silver laptop", "Black belt"]
 
     before = tab.received_text()
-    refill_tray(cy, 1, [thing(:belt, :brown), laptop, thing(:scarf, :blue)])
+    refill_tray(cy, 1, [brown_belt, fox_laptop, thing(:scarf, :blue)])
     expect listed(tab) == ["Silver laptop", "Black belt"] and tab.received_text() == before
     tab.reload()
     expect listed(tab) == ["Silver laptop", "Black belt"]
@@ -175,8 +174,11 @@ test "correcting a verified tray sends its traveler nothing, until it's verified
 test "what's listed for one traveler is still ranked, verified and returned for another" {
   play(() => {
     cy = clerk_at_noon()
-    _ = log_tray(cy, "10:00", [laptop, watch, belt])
-    (anns, bos) = (claim_page("ann", [laptop, watch, belt]), claim_page("bo", [watch, belt]))
+    _ = log_tray(cy, "10:00", [fox_laptop, engraved_watch, black_belt])
+    (anns, bos) = (
+      claim_page("ann", [fox_laptop, engraved_watch, black_belt]),
+      claim_page("bo", [engraved_watch, black_belt]),
+    )
     cy.send(verify_call(cy, 1001, 1, 1))
     expect listed(anns) == ["Silver laptop", "Gold watch", "Black belt"]
     expect cy.send(Server.review.one(1002, 5)).suggested.map(it => it.accounted_for) == [2]
@@ -195,9 +197,9 @@ test "what's listed for one traveler is still ranked, verified and returned for 
 test "once another color has been returned for a line, the next like it is listed in its place" {
   play(() => {
     cy = clerk_at_noon()
-    _ = log_tray(cy, "10:00", [laptop, belt])
-    _ = log_tray(cy, "10:00", [watch, thing(:belt, :brown)])
-    tab = claim_page("ann", [belt, laptop, belt, watch])
+    _ = log_tray(cy, "10:00", [fox_laptop, black_belt])
+    _ = log_tray(cy, "10:00", [engraved_watch, brown_belt])
+    tab = claim_page("ann", [black_belt, fox_laptop, black_belt, engraved_watch])
     for tray in [1, 2] { cy.send(verify_call(cy, 1001, tray, 1)) }
     expect listed(tab) == ["Black belt", "Silver laptop", "Gold watch"]
 
@@ -209,9 +211,12 @@ test "once another color has been returned for a line, the next like it is liste
 test "two trays with one belt each list two belts, but only as many as are missing" {
   play(() => {
     cy = clerk_at_noon()
-    for distinctive in [laptop, watch] { _ = log_tray(cy, "10:00", [distinctive, belt]) }
+    for distinctive in [fox_laptop, engraved_watch] {
+      _ = log_tray(cy, "10:00", [distinctive, black_belt])
+    }
+
     reported = each(1, 2, 3)
-    tab = claim_page("ann", List.filled(reported, belt))
+    tab = claim_page("ann", List.filled(reported, black_belt))
     for tray in [1, 2] { cy.send(verify_call(cy, 1001, tray, 1)) }
     expect listed(tab) == List.filled(min(reported, 2), "Black belt")
   })
