@@ -4,7 +4,7 @@ import server/scenarios { becomes_true, checkpoint, last_as_reply, wait }
 import ./account { joined }
 import ./claims
 import ./desk
-import ./helpers { file_claim, hired, log_tray, verify_call }
+import ./helpers { claim_for, clerk_at_noon, file_claim, hired, log_tray, verify_call }
 import ./main { play }
 import ./samples { black_phone, cracked_phone }
 import ./verifying
@@ -45,6 +45,18 @@ test "only its traveler and a clerk write on a claim, and only while it's open a
     cy.send(to_traveler)
     ann.send(Server.claims.withdraw(number, Seen.of(:searching)))
     expect cy.send(to_traveler) fails e and e.message.contains("withdrawn")
+  })
+}
+
+test "the desk can write 50 messages on a claim, which uses none of the traveler's" {
+  play(() => {
+    (cy, ann) = (clerk_at_noon(), joined("ann"))
+    number = claim_for(ann, [cracked_phone])
+    to_traveler = Server.conversation.write_to_traveler(number, "Hello")
+    for _ in 0..50 { cy.send(to_traveler) }
+    expect cy.send(to_traveler) fails e and e.message == "This claim has no room for more messages."
+    ann.send(Server.conversation.write_to_desk(number, "Hello"))
+    expect ann.send(Server.claims.one(number)).messages.size == 51
   })
 }
 

@@ -6,10 +6,10 @@ import server/scenarios {
 }
 import ./account { joined }
 import ./conversation
-import ./desk
-import ./helpers { claim_for, clerk_at_noon, log_tray, verify_call }
+import ./desk { WalkIn }
+import ./helpers { claim_for, clerk_at_noon, log_tray, report, verify_call }
 import ./main { play }
-import ./samples { cracked_phone }
+import ./samples { black_phone, cracked_phone }
 import ./review
 import ./verifying
 
@@ -47,6 +47,30 @@ fn verify_and_undo(clerk: TestClient, code: Int) {
   wait(1s)
   set_peer("smtp", :ok)
   clerk.send(Server.verifying.undo(1001, 1, 1))
+}
+
+test "a desk claim is never mailed about, even if its contact has an account" {
+  play(() => {
+    (cy, ann, since) = (clerk_at_noon(), joined("ann"), checkpoint())
+    tray = log_tray(cy, "10:00", [cracked_phone])
+    at_desk = cy.send(Server.desk.take_claim(WalkIn {
+      traveler: "Ann",
+      contact: "ann@example.com",
+      report: report("09:50", "10:10", [black_phone]),
+    }))
+
+    cy.send(verify_call(cy, at_desk, tray, 1))
+    cy.send(Server.verifying.undo(at_desk, tray, 1))
+    cy.send(Server.desk.close(at_desk, Seen.of(:searching)))
+    cy.send(verify_call(cy, claim_for(ann, [black_phone]), tray, 1))
+    wait(1m)
+    kill()
+    start([])
+    wait(1h)
+    expect since.outgoing_calls("MAIL").map(it => it.header("subject"))
+      == ["Claim 1002: We have something of yours"]
+    expect stored_rows("held_news").is_empty()
+  })
 }
 
 test "a mail that's put off holds up the next about its claim, and no other traveler's" {

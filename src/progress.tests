@@ -4,9 +4,12 @@ import server/scenarios
 import ./account { joined }
 import ./claims
 import ./desk
-import ./helpers { file_claim, hired, log_tray, release_call, report, thing, verify_call }
+import ./helpers {
+  claim_for, clerk_at_noon, file_claim, hired, log_tray, release_call, report, thing, verify_call,
+}
+import ./trays
 import ./main { play }
-import ./samples { black_phone, brown_belt, cracked_phone, engraved_watch, red_hat }
+import ./samples { black_belt, black_phone, brown_belt, cracked_phone, engraved_watch, red_hat }
 import ./review
 import ./verifying
 
@@ -140,5 +143,21 @@ test "a claim isn't finished while a verified tray is waiting, or closed from a 
     expect ann.send(Server.claims.one(number)).stage is :ready
     cy.send(Server.verifying.undo(number, second, 1))
     expect ann.send(Server.claims.one(number)).stage is :completed
+  })
+}
+
+test "a claim that's reopened is finished if closing it freed its last waiting tray" {
+  play(() => {
+    cy = clerk_at_noon()
+    for proof in [cracked_phone, engraved_watch] { _ = log_tray(cy, "10:00", [proof, black_belt]) }
+    number = claim_for(joined("ann"), [black_phone, black_belt])
+    for tray in [1, 2] { cy.send(verify_call(cy, number, tray, 1)) }
+    cy.send(release_call(cy, number, 1, [(1, 1), (2, 2)]))
+    expect cy.send(Server.review.one(number, 0)).stage.label == "Ready to collect"
+
+    cy.send(Server.desk.close(number, Seen.of(:ready)))
+    cy.send(Server.desk.reopen(number))
+    expect cy.send(Server.review.one(number, 0)).stage.label == "All returned"
+    expect cy.send(Server.trays.one(2)).owners.is_empty()
   })
 }

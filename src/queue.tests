@@ -4,9 +4,13 @@ import server/scenarios { TestClient }
 import ../share/things { Thing }
 import ./account { joined }
 import ./claims
-import ./helpers { file_claim, hired, log_tray, release_call, report, thing, verify_call }
+import ./helpers {
+  clerk_at_noon, file_claim, hired, log_tray, release_call, report, thing, verify_call,
+}
+import ./desk { WalkIn }
+import ./state { Name }
 import ./main { play }
-import ./samples { brown_belt, cracked_phone, engraved_watch, red_hat }
+import ./samples { black_belt, brown_belt, cracked_phone, engraved_watch, red_hat }
 
 with scenarios, test_tabs
 
@@ -55,6 +59,22 @@ test "the most promising claims come first, and each pile has its own" {
     expect tab.texts(css(".row-link")) == ["flo"]
     tab.click("Finished")
     expect tab.texts(css(".row-link")) == ["gus"]
+  })
+}
+
+test "claims sort by traveler, whatever the case or accents, and by when they passed through" {
+  play(() => {
+    cy = clerk_at_noon()
+    for (name, from) in [("Zoe", "09:00"), ("émile", "09:50"), ("Ann", "09:30")] {
+      walk_in = WalkIn { traveler: Name(name), report: report(from, "10:10", [black_belt]) }
+      _ = cy.send(Server.desk.take_claim(walk_in))
+    }
+
+    tab = cy.open_tab("/desk")
+    tab.click("Traveler")
+    expect tab.texts(css(".row-link")) == ["Ann", "émile", "Zoe"]
+    tab.click("Passed through")
+    expect tab.texts(css(".row-link")) == ["Zoe", "Ann", "émile"]
   })
 }
 

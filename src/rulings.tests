@@ -11,6 +11,7 @@ import ./helpers {
   claim_for, clerk_at_noon, dispose_call, hired, log_tray, numbered, refill_tray, report,
   rule_out_call, skip_to, thing, to_clear_rows, verify_call,
 }
+import ./trays
 import ./main { play }
 import ./samples {
   black_belt, black_phone, cat_phone, cracked_phone, fox_laptop, fox_phone, green_hat,
@@ -182,6 +183,21 @@ test "a ruling doesn't hide a match that came after the clerk looked" {
 
     tab.click("Tray 1 isn't theirs")
     expect said_of_tray(cy, number) == ["Restore tray 1"]
+  })
+}
+
+test "a ruling doesn't outlive its tray, even if the same thing is logged again" {
+  play(() => {
+    cy = clerk_with_tray([black_belt])
+    number = claim_for(joined("ann"), [black_belt])
+    press(cy, number, "Tray 1 isn't theirs")
+    expect said_of_tray(cy, number) == ["Restore tray 1"]
+    cy.send(Server.trays.delete(1, Seen.of(cy.send(Server.trays.one(1)).details)))
+    expect said_of_tray(cy, number).is_empty()
+
+    expect log_tray(cy, "10:00", [black_belt]) == 2
+    expect said_of_tray(cy, number) == ["1 of 1"]
+    expect cy.open_tab("/desk/{number}").texts(css(".match h3")) == ["Tray 2"]
   })
 }
 

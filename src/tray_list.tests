@@ -2,7 +2,12 @@ import random
 import test_tabs { css }
 import server/scenarios { wait }
 import ./account { joined }
-import ./helpers { clock_time, file_claim, hired, log_tray, release_call, thing, verify_call }
+import ./helpers {
+  clerk_at_noon, clock_time, file_claim, hired, log_tray, numbered, release_call, thing,
+  verify_call,
+}
+import ./state { Shelf }
+import ./trays { TrayDetails }
 import ./main { play }
 import ./samples { black_belt, cracked_phone, red_belt, red_hat }
 
@@ -23,6 +28,21 @@ test "trays are listed by when they were found, and can be sorted and searched" 
     tab.type("Search trays", each("red belt", "horseshoe", "tray 2"))
     wait(1s)
     expect tab.texts(css(".row-link")) == ["Tray 2"]
+  })
+}
+
+test "trays sort by shelf, whatever the case" {
+  play(() => {
+    cy = clerk_at_noon()
+    shelves: List<Shelf> = ["b2", "C1", "A9"]
+    for shelf in shelves {
+      (found, objects) = (clock_time("10:00"), numbered([black_belt]))
+      _ = cy.send(Server.trays.log(TrayDetails { lane: 1, found, shelf, objects }))
+    }
+
+    tab = cy.open_tab("/trays")
+    tab.click("Shelf")
+    expect tab.texts(css(".row-link")) == ["Tray 3", "Tray 1", "Tray 2"]
   })
 }
 

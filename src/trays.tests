@@ -1,9 +1,15 @@
 import test_tabs { css }
-import server/scenarios { anonymous, kill, start, wait }
+import server/scenarios { anonymous, kill, start, TestClient, wait }
 import ./account { joined }
-import ./helpers { hired, log_tray, numbered }
+import ./helpers {
+  change_airport, claim_for, clerk_at_noon, clock_time, dispose_call, hired, log_tray, numbered,
+  release_call, verify_call,
+}
+import ./review
 import ./main { play }
-import ./samples { black_belt, red_hat }
+import ./samples {
+  black_belt, cracked_phone, engraved_watch, fox_laptop, okafors_passport, red_hat,
+}
 
 with scenarios
 
@@ -42,6 +48,100 @@ test "a tray that has changed since it was shown isn't overwritten or deleted" {
     expect olu.send(Server.trays.delete(number, Seen.of(seen))) fails e
       and e.code == "changed_elsewhere"
     expect olu.send(Server.trays.one(number)).details.lane == 7
+  })
+}
+
+test "a tray's time is only tested if it's changed, since the airport's clock may have gone back" {
+  play(() => {
+    olu = hired("olu", :officer)
+    _ = olu.send(Server.trays.log(TrayDetails { lane: 1, objects: numbered([black_belt]) }))
+    change_airport(it => { it.time_zone = "America/Los_Angeles" })
+    logged = olu.send(Server.trays.one(1)).details
+    shelved = TrayDetails { ..logged, shelf: "C4" }
+    _ = olu.send(Server.trays.correct(1, Edit.of(logged, shelved)))
+    expect olu.send(Server.trays.one(1)).details == shelved and shelved.found == clock_time("09:00")
+
+    for moved in ["08:59", "09:01"] {
+      retimed = TrayDetails { ..shelved, found: clock_time(moved) }
+      expect olu.send(Server.trays.correct(1, Edit.of(shelved, retimed))) fails e
+        and e.message == "That time hasn't come yet at the airport, where it's 01:00 on 2027-03-01."
+    }
+  })
+}
+
+// ## What has become of each object
+
+// In tray 1, the watch has been returned to claim 1001, the phone is verified for 1002, the police
+// have the passport, and the laptop, which claim 1003 is missing, is free.
+fn clerk_with_mixed_tray() -> TestClient {
+  cy = clerk_at_noon()
+  _ = log_tray(cy, "10:00", [engraved_watch, cracked_phone, okafors_passport, fox_laptop])
+  cy.send(dispose_call(cy, 1, [3], :police))
+  for (name, line) in [("ann", engraved_watch), ("bo", cracked_phone), ("di", fox_laptop)] {
+    _ = claim_for(joined(name), [line])
+  }
+
+  cy.send(verify_call(cy, 1001, 1, 1))
+  cy.send(release_call(cy, 1001, 1, [(1, 1)]))
+  cy.send(verify_call(cy, 1002, 1, 2))
+  cy
+}
+
+test "an object that's gone or is someone else's is refused, with what has become of it" {
+  play(() => {
+    cy = clerk_with_mixed_tray()
+    for (id, refusal) in [
+      (1, "That object has been returned, to claim 1001."),
+      (2, "That object has been verified for claim 1002."),
+      (3, "That object has been disposed of."),
+    ] {
+      expect cy.send(verify_call(cy, 1003, 1, id)) fails e and e.message == refusal
+    }
+
+    cy.send(verify_call(cy, 1003, 1, 4))
+    for (id, refusal) in [
+      (1, "Gold watch has already been returned, to claim 1001."),
+      (2, "Black phone has been verified for claim 1002."),
+      (3, "Blue ID or passport has been disposed of."),
+    ] {
+      expect cy.send(release_call(cy, 1003, 1, [(4, 1), (id, none)])) fails e
+        and e.message == refusal
+    }
+
+    expect cy.send(Server.review.one(1003, 0)).returned.is_empty()
+  })
+}
+
+test "a tray with both verifications and a disposal keeps all that they rest on" {
+  play(() => {
+    cy = clerk_with_mixed_tray()
+    cy.send(verify_call(cy, 1003, 1, 4))
+    saved = cy.send(Server.trays.one(1)).details
+    expect cy.send(Server.trays.delete(1, Seen.of(saved))) fails e
+      and e.message == "This tray has been verified for a claim, so it can't be deleted."
+
+    (watch, phone, laptop) = (saved.objects[0], saved.objects[1], saved.objects[3])
+    for (changed, refusal) in [
+      (
+        TrayDetails { ..saved, found: clock_time("10:01") },
+        "This tray has been verified for a claim, so its time can't be changed.",
+      ),
+      (
+        TrayDetails { ..saved, objects: [watch, phone, laptop] },
+        "Blue ID or passport has been disposed of, so it can't be changed.",
+      ),
+      (
+        TrayDetails { ..saved, objects: [watch, phone] },
+        "Silver laptop belongs to claim 1003, so it can't be changed.",
+      ),
+    ] {
+      expect cy.send(Server.trays.correct(1, Edit.of(saved, changed))) fails e
+        and e.message == refusal
+    }
+
+    moved = TrayDetails { ..saved, lane: 2, shelf: "C4" }
+    _ = cy.send(Server.trays.correct(1, Edit.of(saved, moved)))
+    expect cy.send(Server.trays.one(1)).details == moved
   })
 }
 
