@@ -1,5 +1,5 @@
-// How staff and travelers describe an object. Both choose from the same lists, which is what lets a
-// claim be compared with a tray.
+// How staff and travelers describe an object, and which lines of a claim some objects account for.
+// Both choose from the same lists, which is what lets a claim be compared with a tray.
 
 pub table Kind | noun: Str {
   phone        | "phone"
@@ -67,12 +67,12 @@ pub fn Thing.is_distinctive(self) -> Bool { not @detail.is_blank() }
 // All that an object needs to account for a line.
 pub data Look { kind: Kind, color: Color }
 
-fn Thing.look(self) -> Look { Look { kind: @kind, color: @color } }
+pub fn Thing.look(self) -> Look { Look { kind: @kind, color: @color } }
 
 pub fn Thing.has_look(self, look: Look) -> Bool { @kind == look.kind and @color == look.color }
 
 // The look of each line that the objects account for.
-pub fn matches(lines: [Thing], objects: [Thing]) -> List<Look> {
+pub fn looks_accounted_for(lines: [Thing], objects: [Thing]) -> List<Look> {
   claim every look: Look {
     result.count(it => it == look)
       == min(lines.count(it => it.has_look(look)), objects.count(it => it.has_look(look)))
@@ -106,33 +106,6 @@ pub spec fn by_place(lines: [Thing], available: [Look]) -> [Look] {
     (Look { kind: last.kind, color: last.color }, by_place(lines[..lines.size - 1], available))
   place = lines.count(it => it.kind == last.kind and it.color == last.color)
   if place <= available.count(it => it == look) { earlier + [look] } else { earlier }
-}
-
-// One object in a tray. Rewording its detail leaves it the same, and changing its look doesn't.
-pub data Sighting { object_id: Int, look: Look }
-
-pub fn Thing.sighting(self) -> Sighting { Sighting { object_id: @id, look: @look() } }
-
-// Each object that has the kind and color of a line, even if there are more of them than lines.
-// They're in order of id, so the page and the server make the same list.
-pub fn matching_objects(lines: [Thing], objects: [Thing]) -> List<Sighting> {
-  claim every object in objects {
-    if any line in lines { line.kind == object.kind and line.color == object.color } {
-      result.has(object.sighting())
-    }
-  }
-
-  claim every it in result {
-    any object in objects {
-      it == object.sighting()
-        and any line in lines { line.kind == object.kind and line.color == object.color }
-    }
-  }
-
-  objects
-    .filter(object => lines.any(line => line.has_look(object.look())))
-    .map(it => it.sighting())
-    .sorted_by(it => it.object_id)
 }
 
 // What a traveler wrote that may be about an object. It goes by kind, and not by the line that the

@@ -3,7 +3,8 @@ import server/access_test { Customer }
 import server/scenarios { anonymous, TestClient }
 import server/two_worlds
 import ../share/destinations { Dispatch }
-import ../share/things { matches, matching_objects, Thing }
+import ../share/ruling_scope { RulingScope }
+import ../share/things { Thing }
 import ./account { joined, signed_in }
 import ./claims
 import ./desk { WalkIn }
@@ -17,7 +18,7 @@ import ./samples { black_phone, blue_passport, cracked_phone, green_hat, red_bel
 import ./people { invited }
 import ./airport
 import ./trays { TrayDetails }
-import ./verifying { Evidence, Matches }
+import ./verifying { Evidence }
 import ./handover { Pick }
 import ./conversation
 
@@ -216,18 +217,14 @@ fn tray_of(objects: [Thing]) -> TrayDetails {
 fn try_desk_calls(outsiders: [TestClient], claim_number: Int, guess: TrayDetails) {
   object = guess.objects[0]
   evidence = Evidence { report: report("07:00", "07:30", [object]), object }
-  matched = Matches {
-    covered: matches([object], [object]),
-    shown: matching_objects([object], [object]),
-  }
-
+  scope = RulingScope.of([object], [object])
   (lot, to_police) =
     (Lot { tray_number: 1, objects: guess.objects }, Dispatch { destination: :police })
   for outsider in outsiders {
     replies = [
       outsider.post_call(Server.trays.correct(1, Edit.of(guess, guess))),
       outsider.post_call(Server.verifying.verify(claim_number, 1, Seen.of(evidence), :described)),
-      outsider.post_call(Server.verifying.rule_out(claim_number, 1, Seen.of(matched))),
+      outsider.post_call(Server.verifying.rule_out(claim_number, 1, Seen.of(scope))),
       outsider.post_call(Server.verifying.undo(claim_number, 1, object.id)),
       outsider.post_call(Server.handover.release(claim_number, 1, [Pick { object, line_id: 1 }])),
       outsider.post_call(Server.disposing.dispose(lot, to_police)),

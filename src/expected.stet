@@ -1,7 +1,8 @@
 // How a claim stands, and what each tray has for it, worked out from the saved rows alone. Only
 // claims use this. It shares no index or helper with the code that they judge, and has to stay so.
 import server/private_rows { Private }
-import ../share/things { Look, Sighting, Thing }
+import ../share/ruling_scope { Sighting }
+import ../share/things { Look, Thing }
 import ./pairing { are_alike, by_counting }
 import ./state { State }
 

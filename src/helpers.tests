@@ -6,7 +6,8 @@ import server/scenarios { move_clock, TestClient }
 import ../share/checkpoint { ClockTime, Lane }
 import ../share/destinations { Destination, Dispatch, Reference }
 import ../share/reports { Period, Report }
-import ../share/things { Color, Detail, Kind, matches, matching_objects, Thing, Things }
+import ../share/ruling_scope { RulingScope }
+import ../share/things { Color, Detail, Kind, Thing, Things }
 import ./account { signed_in }
 import ./airport { Airport }
 import ./disposing { Lot }
@@ -17,7 +18,7 @@ import ./roles { Role }
 import ./state { Name }
 import ./trays { TrayDetails }
 import ./claims
-import ./verifying { Evidence, Matches }
+import ./verifying { Evidence }
 
 // ## People and the airport
 
@@ -131,8 +132,7 @@ pub fn rule_out_call(clerk: TestClient, claim_number: Int, tray: Int) -> ExportC
   taken = record.owners.map(it => it.object_id) + record.disposed.map(it => it.object_id)
   free = record.details.objects.filter(object => not taken.has(object.id))
   missing = clerk.send(Server.review.one(claim_number, 0)).missing
-  seen = Matches { covered: matches(missing, free), shown: matching_objects(missing, free) }
-  Server.verifying.rule_out(claim_number, tray, Seen.of(seen))
+  Server.verifying.rule_out(claim_number, tray, Seen.of(RulingScope.of(missing, free)))
 }
 
 // The call that releases objects as `clerk` sees them now. Each pick is an object's id and a

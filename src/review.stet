@@ -13,6 +13,7 @@ import ./no_longer_here { GoneObject }
 import ./progress
 import ./ranking { Fit, Search }
 import ./receipts { Returned }
+import ./rulings
 import ./searching
 import ./state { State }
 
@@ -74,9 +75,9 @@ export query one(staff: Staff, db: State, number: Int, limit: Int) -> Review {
     messages: conversation.shown(db, saved),
     may_decide: access.may_decide(db, clerk, number),
     verified: verified_trays(db, staff, number, search),
-    suggested: first_matches(db, staff, number, search, ranked, limit),
+    suggested: best_suggestions(db, staff, number, search, ranked, limit),
     suggested_count: ranked.size,
-    ruled_out: ruled_out_trays(db, staff, number, search),
+    ruled_out: rulings.ruled_out_trays(db, staff, number, search),
     no_longer_here: if saved.status is :open {
       no_longer_here.for_search(db, staff, search)
     } else {
@@ -85,7 +86,7 @@ export query one(staff: Staff, db: State, number: Int, limit: Int) -> Review {
   }
 }
 
-fn first_matches(
+fn best_suggestions(
   db: State,
   staff: Staff,
   claim_number: Int,
@@ -100,20 +101,6 @@ fn first_matches(
   ranked[..limit.clamp(0, ranked.size)].map(
     it => tray_match(db, staff, claim_number, search, it.number)
   )
-}
-
-// The trays that a ruling is keeping from the suggestions.
-fn ruled_out_trays(db: State, staff: Staff, claim_number: Int, search: Search) -> List<Int> {
-  db.ruled_out.all().under(claim_number).keys().map(key => key.1).filter(number => {
-    db.trays.has(number)
-      and not db.verifications.has((claim_number, number))
-      and searching.is_ruled_out(
-        db,
-        claim_number,
-        search,
-        searching.saved_candidate(db, staff, number),
-      )
-  })
 }
 
 fn verified_trays(

@@ -1,9 +1,8 @@
-import calls { Edit, Seen }
+import calls { Edit }
 import random
 import test_tabs { BrowserTab, css }
 import extra/data_table { Query }
 import server/scenarios { kill, start, TestClient, wait }
-import ../share/things { matches, Thing }
 import ./account { joined }
 import ./claims
 import ./desk
@@ -18,10 +17,7 @@ import ./samples {
   silver_laptop, white_charger,
 }
 import ./queue
-import ./ranking { Candidate, Search }
 import ./review
-import ./searching
-import ./state { Ruling, State }
 import ./verifying
 
 with scenarios, test_tabs
@@ -207,15 +203,12 @@ test "a ruling that an earlier release saved stands, whatever the tray accounts 
   claimed = report("09:50", "10:10", [black_belt, silver_laptop])
   search = Search { period: claimed.period, lane: none, lines: claimed.lines }
   tray = Candidate { number: 1, found: Moment.epoch(), lane: 1, objects: claimed.lines }
-  expect searching.is_ruled_out(db, 1001, search, tray)
+  expect is_ruled_out(db, 1001, search, tray)
 }
 
 test "a ruling that was saved without its objects goes by what the tray accounts for" {
   var db = State {}
-  db.ruled_out.put((1001, 1), Ruling {
-    clerk_id: "cy",
-    covered: matches([black_belt], [black_belt]),
-  })
+  db.ruled_out.put((1001, 1), Ruling { clerk_id: "cy", covered: some([black_belt.look()]) })
 
   claimed = report("09:50", "10:10", [black_belt, silver_laptop])
   search = Search { period: claimed.period, lane: none, lines: claimed.lines }
@@ -226,8 +219,8 @@ test "a ruling that was saved without its objects goes by what the tray accounts
     objects: numbered([black_belt, black_belt]),
   }
 
-  expect searching.is_ruled_out(db, 1001, search, belts)
-  expect not searching.is_ruled_out(db, 1001, search, Candidate { ..belts, objects: claimed.lines })
+  expect is_ruled_out(db, 1001, search, belts)
+  expect not is_ruled_out(db, 1001, search, Candidate { ..belts, objects: claimed.lines })
 }
 
 // ## Objects that look alike

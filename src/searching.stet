@@ -1,11 +1,13 @@
-// Turns saved trays and claims into what ranking.stet compares.
+// Finds a claim's suggestions, or just the best one's count for the queue. It turns the saved trays
+// and claims into what ranking.stet compares, and leaves out the trays that a clerk has decided.
 import server/backend { Staff }
-import ../share/things { Look, matches, matching_objects, Sighting, Thing }
+import ../share/things { Thing }
 import ./access
 import ./access { Clerk }
 import ./expected { may_suggest, score }
 import ./pairing { by_counting, exact_count, have_own_ids }
 import ./ranking { Candidate, Fit, Search }
+import ./rulings
 import ./state { Claim, State, Tray }
 
 pub fn search_for(db: State, number: Int, saved: Claim) -> Search {
@@ -186,37 +188,7 @@ pub fn saved_candidate(db: State, staff: Staff, number: Int) -> Candidate {
 // Whether a tray is still to be judged for a claim.
 fn is_undecided(db: State, claim_number: Int, search: Search, tray: Candidate) -> Bool {
   not db.verifications.has((claim_number, tray.number))
-    and not is_ruled_out(db, claim_number, search, tray)
-}
-
-// A ruling holds only while the tray accounts for nothing beyond what it covers, and has no match
-// that the clerk wasn't shown.
-pub fn is_ruled_out(db: State, claim_number: Int, search: Search, tray: Candidate) -> Bool {
-  claim if is_search_for(db, claim_number, search) and is_as_saved(db, tray) {
-    result == expected.is_ruled_out(db, claim_number, tray.number)
-  }
-
-  ruling = db.ruled_out.get((claim_number, tray.number)) else return false
-  covered = ruling.covered else return true
-  if not are_covered(search.lines, tray.objects, covered) { return false }
-  shown = ruling.shown else return true
-  were_shown(search.lines, tray.objects, shown)
-}
-
-fn are_covered(lines: [Thing], objects: [Thing], covered: [Look]) -> Bool {
-  claim result == every look: Look {
-    min(lines.count(it => it.has_look(look)), objects.count(it => it.has_look(look)))
-      <= covered.count(it => it == look)
-  }
-
-  looks = matches(lines, objects)
-  looks.all(look => looks.count(it => it == look) <= covered.count(it => it == look))
-}
-
-fn were_shown(lines: [Thing], objects: [Thing], shown: [Sighting]) -> Bool {
-  claim result == expected.names_each_match(shown, lines, objects)
-
-  matching_objects(lines, objects).all(it => shown.has(it))
+    and not rulings.is_ruled_out(db, claim_number, search, tray)
 }
 
 // It has each tray that may be suggested and accounts for something, once, with the best first.

@@ -8,7 +8,8 @@ import server/store
 import ../share/checkpoint { ClockTime, HoldingDays, Lane }
 import ../share/destinations { Destination, Reference }
 import ../share/reports { Method, Report }
-import ../share/things { Color, Kind, Look, Sighting, Thing, Things }
+import ../share/ruling_scope { Sighting }
+import ../share/things { Color, Kind, Look, Thing, Things }
 import ./expected
 import ./notices { News }
 import ./roles { Role }
@@ -120,7 +121,7 @@ pub VerificationIndexes is store.Indexes<(Int, Int), Verification> {
   }
 }
 
-// A clerk's finding that a tray isn't a traveler's.
+// A clerk's finding that a tray isn't a traveler's. See rulings.stet.
 pub data Ruling {
   clerk_id: Text,
 
@@ -188,7 +189,7 @@ pub type State {
   pub verifications: store.Table<(Int, Int), Verification, store.InMemory, VerificationIndexes> =
     store.Table(),
 
-  // By claim and tray. A ruling is kept while its tray is back, so ask `searching.is_ruled_out`.
+  // By claim and tray. A ruling is kept while its tray is back, so ask `rulings.is_ruled_out`.
   pub ruled_out: store.Table<(Int, Int), Ruling> = store.Table(),
 
   // By tray and object, so an object has at most one.

@@ -1,18 +1,20 @@
-// A clerk verifies one distinctive object, which ties its whole tray to a claim, or else rules
-// the tray out.
+// A clerk verifies one distinctive object, which ties its whole tray to a claim. The routes for
+// rulings are here too.
 import calls { Seen }
 import server/backend { Now, Staff, Tx }
 import ../share/reports { Method, Report }
-import ../share/things { Look, matches, matching_objects, Sighting, Thing }
+import ../share/ruling_scope { RulingScope }
+import ../share/things { Look, looks_accounted_for, Thing }
 import ./access
 import ./airport
 import ./expected
 import ./notices
 import ./progress
 import ./ranking
+import ./rulings
 import ./searching
 import ./secrecy
-import ./state { Ruling, State, Verification }
+import ./state { State, Verification }
 
 // What the clerk compared. If either side has changed since, they have to look again.
 pub data Evidence { report: Report, object: Thing }
@@ -44,7 +46,7 @@ export mutation verify(
 
   search = searching.search_for(db, claim_number, saved)
   candidate = searching.candidate(db, tray_number, tray)
-  if searching.is_ruled_out(db, claim_number, search, candidate) {
+  if rulings.is_ruled_out(db, claim_number, search, candidate) {
     fail calls.invalid("Tray {tray_number} has been ruled out for this claim. Restore it first.")
   }
 
@@ -61,7 +63,7 @@ export mutation verify(
     method,
     clerk_id: tx.user_id,
     at: airport.clock(db, now),
-    matched: matches(search.lines, candidate.objects),
+    matched: looks_accounted_for(search.lines, candidate.objects),
   })
 
   notices.send(edit db, edit tx, claim_number, :found)
@@ -114,53 +116,20 @@ export mutation undo(
   notices.send(edit db, edit tx, claim_number, :not_found)
 }
 
-// What a clerk rules out: the lines that a tray accounts for, and each object that's like one.
-pub data Matches { covered: List<Look>, shown: List<Sighting> }
+// These two belong to rulings.stet. A route is named after its file, so they're exported from here,
+// where a page that was opened before an upgrade will look for them.
 
-// Stops a tray from being suggested for a claim, while it has no match that it hasn't now. `seen`
-// has the matches that the clerk was shown, so that a newer one isn't ruled out with them.
 export mutation rule_out(
   staff: Staff,
   edit db: State,
   edit tx: Tx,
   claim_number: Int,
   tray_number: Int,
-  seen: Seen<Matches>,
+  seen: Seen<RulingScope>,
 ) {
   claim secrecy.no_traveler_can_tell(old db, db)
-  claim if succeeds {
-    db.ruled_out.row((claim_number, tray_number))?.covered is some(looks) and every look: Look {
-      looks.count(it => it == look) == expected.score_in(old db, claim_number, tray_number, look)
-    }
-  }
 
-  claim if succeeds {
-    db.ruled_out.row((claim_number, tray_number))?.shown == seen.value.shown
-      and expected.is_ruled_out(db, claim_number, tray_number)
-  }
-
-  // Whatever happens later, this ruling hides only matches that a clerk is shown now.
-  claim if succeeds {
-    every later: State {
-      if later.ruled_out.row((claim_number, tray_number))
-            == db.ruled_out.row((claim_number, tray_number))
-          and expected.is_ruled_out(later, claim_number, tray_number) {
-        expected.has_no_new_match(old db, later, claim_number, tray_number)
-      }
-    }
-  }
-
-  saved = access.claim_to_decide(db, tx, claim_number)
-  progress.check_open(claim_number, saved)
-  candidate = searching.saved_candidate(db, staff, tray_number)
-  if db.verifications.has((claim_number, tray_number)) {
-    fail calls.invalid("Tray {tray_number} has just been verified for this claim.")
-  }
-
-  lines = searching.search_for(db, claim_number, saved).lines
-  (covered, shown) = (matches(lines, candidate.objects), matching_objects(lines, candidate.objects))
-  seen.check_unchanged(Matches { covered, shown })
-  db.ruled_out.put((claim_number, tray_number), Ruling { clerk_id: tx.user_id, covered, shown })
+  rulings.rule_out(staff, edit db, tx, claim_number, tray_number, seen)
 }
 
 export mutation restore(
@@ -172,6 +141,5 @@ export mutation restore(
 ) {
   claim secrecy.no_traveler_can_tell(old db, db)
 
-  progress.check_open(claim_number, access.claim_to_decide(db, tx, claim_number))
-  db.ruled_out.remove((claim_number, tray_number))
+  rulings.restore(edit db, tx, claim_number, tray_number)
 }

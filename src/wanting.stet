@@ -2,6 +2,7 @@
 import ./access { Clerk }
 import ./expected
 import ./ranking { Candidate, Search }
+import ./rulings
 import ./searching
 import ./state { State }
 
@@ -62,7 +63,7 @@ fn wants(db: State, claim_number: Int, search: Search, tray: Candidate) -> Bool 
   db.verifications.has((claim_number, tray.number))
     or (not ranking.is_late(tray.found, search.period)
       and ranking.suggest(search, tray) is not none
-      and not searching.is_ruled_out(db, claim_number, search, tray))
+      and not rulings.is_ruled_out(db, claim_number, search, tray))
 }
 
 // It has just the open claims, each as it's saved.

@@ -2,20 +2,18 @@
 import calls
 import locale
 import ../../share/reports { Period }
-import ../../share/things { descriptions_of, matches, matching_objects, Thing }
+import ../../share/ruling_scope { RulingScope }
+import ../../share/things { descriptions_of, Thing }
 import ../../src/comparing { Comparison, TrayMatch }
 import ../../src/review { Review }
-import ../../src/verifying { Matches }
+import ../../src/verifying
 import ./thing_icons { ThingLine }
 import ./times
 import ./verify_dialog { VerifyButton }
 
 pub view SuggestedTray(review: Review, tray: TrayMatch) {
   live objects = tray.comparisons.map(it => it.object)
-  live decision = calls.deciding_on(Matches {
-    covered: matches(review.missing, @objects),
-    shown: matching_objects(review.missing, @objects),
-  })
+  live decision = calls.deciding_on(RulingScope.of(review.missing, @objects))
 
   <article class="card stack match" aria-label="Tray {tray.number}">
     <TrayHeading review={review} tray={tray}>
