@@ -149,16 +149,12 @@ fn check_object(db: State, number: Int, object: Thing, destination: Destination)
   }
 
   named = "{object.name()} in tray {number}"
-  if db.disposals.has((number, object.id)) {
-    fail calls.invalid("{named} has already been disposed of.")
-  }
-
-  if db.releases.get((number, object.id)) is some(release) {
-    fail calls.invalid("{named} has been returned, to claim {release.claim_number}.")
-  }
-
-  if db.verified_for(number, object.id) is some(claim_number) {
-    fail calls.invalid("{named} has been verified for claim {claim_number}.")
+  match db.fate_of(number, object.id) {
+    :free => {}
+    :verified(owner) => fail calls.invalid("{named} has been verified for claim {owner}.")
+    :returned(release) =>
+      fail calls.invalid("{named} has been returned, to claim {release.claim_number}.")
+    :disposed(_) => fail calls.invalid("{named} has already been disposed of.")
   }
 
   if object.kind is :document and destination is not :police {

@@ -79,18 +79,14 @@ fn check_object(db: State, claim_number: Int, tray_number: Int, tray: Tray, obje
     fail calls.invalid("Tray {tray_number} has been corrected since you saw it. Check it again.")
   }
 
-  if db.releases.get((tray_number, object.id)) is some(earlier) {
-    fail calls.invalid(
+  match db.fate_of(tray_number, object.id) {
+    :verified(other) if other != claim_number =>
+      fail calls.invalid("{object.name()} has been verified for claim {other}.")
+    :free | :verified(_) => {}
+    :returned(earlier) => fail calls.invalid(
       "{object.name()} has already been returned, to claim {earlier.claim_number}."
     )
-  }
-
-  if db.disposals.has((tray_number, object.id)) {
-    fail calls.invalid("{object.name()} has been disposed of.")
-  }
-
-  if db.verified_for(tray_number, object.id) is some(other) and other != claim_number {
-    fail calls.invalid("{object.name()} has been verified for claim {other}.")
+    :disposed(_) => fail calls.invalid("{object.name()} has been disposed of.")
   }
 }
 

@@ -205,6 +205,18 @@ pub type State {
 
 pub State is store.Tables
 
+// What has become of an object. A verified one is still on the shelf, and has its claim's number.
+pub type Fate = free | verified(Int) | returned(Release) | disposed(Disposal)
+
+pub fn State.fate_of(self, tray_number: Int, object_id: Int) -> Fate {
+  claim (result is :free) == expected.is_free(self, tray_number, object_id)
+
+  // A verification stays after its object is returned, so the return has to be looked for first.
+  if @releases.get((tray_number, object_id)) is some(release) { return :returned(release) }
+  if @disposals.get((tray_number, object_id)) is some(disposal) { return :disposed(disposal) }
+  if @verified_for(tray_number, object_id) is some(number) { :verified(number) } else { :free }
+}
+
 // The number of the claim that an object was verified for.
 pub fn State.verified_for(self, tray_number: Int, object_id: Int) -> Int? {
   (key, _) = try @verifications.find(it => it.object, (tray_number, object_id))

@@ -9,7 +9,7 @@ import ./access
 import ./account
 import ./airport
 import ./secrecy
-import ./state { desk_owner, Disposal, Shelf, State, Tray }
+import ./state { desk_owner, Disposal, Release, Shelf, State, Tray }
 
 // If `found` is none, the tray was found just now. The server fills that in, since a form that has
 // been open all shift would give too early a time, and hide the tray from its owner's claim.
@@ -62,15 +62,21 @@ export query one(staff: Staff, db: State, number: Int) -> TrayRecord {
 }
 
 fn owner_of(db: State, number: Int, object_id: Int) -> Owner? {
-  claim_number = try db.belongs_to(number, object_id)
-  if db.releases.get((number, object_id)) is some(release) {
-    clerk = account.name_of(db, release.clerk_id)
-    return Owner { object_id, claim_number, is_released: true, clerk, at: release.at }
+  match db.fate_of(number, object_id) {
+    :free | :disposed(_) => none
+    :verified(claim_number) => {
+      verification = try db.verifications.get((claim_number, number))
+      clerk = account.name_of(db, verification.clerk_id)
+      Owner { object_id, claim_number, is_released: false, clerk, at: verification.at }
+    }
+    :returned(Release { claim_number, clerk_id, at, .. }) => Owner {
+      object_id,
+      claim_number,
+      is_released: true,
+      clerk: account.name_of(db, clerk_id),
+      at,
+    }
   }
-
-  verification = try db.verifications.get((claim_number, number))
-  clerk = account.name_of(db, verification.clerk_id)
-  Owner { object_id, claim_number, is_released: false, clerk, at: verification.at }
 }
 
 pub fn disposal_of(db: State, number: Int, object_id: Int) -> Disposed? {

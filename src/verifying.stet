@@ -74,16 +74,12 @@ fn check_can_prove(db: State, claim_number: Int, tray_number: Int, object: Thing
     fail calls.invalid("Tray {tray_number} has already been verified for this claim.")
   }
 
-  if db.releases.get((tray_number, object.id)) is some(release) {
-    fail calls.invalid("That object has been returned, to claim {release.claim_number}.")
-  }
-
-  if db.disposals.has((tray_number, object.id)) {
-    fail calls.invalid("That object has been disposed of.")
-  }
-
-  if db.verified_for(tray_number, object.id) is some(other) {
-    fail calls.invalid("That object has been verified for claim {other}.")
+  match db.fate_of(tray_number, object.id) {
+    :free => {}
+    :verified(other) => fail calls.invalid("That object has been verified for claim {other}.")
+    :returned(release) =>
+      fail calls.invalid("That object has been returned, to claim {release.claim_number}.")
+    :disposed(_) => fail calls.invalid("That object has been disposed of.")
   }
 
   if not object.is_distinctive() {
