@@ -6,12 +6,12 @@ import ./ranking { Search }
 import ./state { State }
 import ./trays { Disposed }
 
-pub data GoneObject { tray_number: Int, object: Thing, disposed: Disposed }
+pub data DisposedObject { tray_number: Int, object: Thing, disposed: Disposed }
 
 // Gives the earliest found first. The index has trays of the same time in the order of their
 // numbers.
-pub fn for_search(db: State, staff: Staff, search: Search) -> List<GoneObject> {
-  var gone = List<GoneObject>()
+pub fn for_search(db: State, staff: Staff, search: Search) -> List<DisposedObject> {
+  var listed = List<DisposedObject>()
   for row in db.trays.all_by(it => it.found).from(search.period.start().reading()) {
     (tray_number, stored) = (row.key(), row.value())
     tray = access.open_tray(staff, stored)
@@ -19,9 +19,9 @@ pub fn for_search(db: State, staff: Staff, search: Search) -> List<GoneObject> {
     for object in tray.objects {
       if not search.lines.any(line => line.kind == object.kind) { continue }
       disposed = trays.disposal_of(db, tray_number, object.id) else continue
-      gone.push(GoneObject { tray_number, object, disposed })
+      listed.push(DisposedObject { tray_number, object, disposed })
     }
   }
 
-  gone
+  listed
 }

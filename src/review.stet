@@ -9,7 +9,7 @@ import ./account
 import ./comparing { tray_match, TrayMatch }
 import ./conversation { Said }
 import ./expected { may_suggest, score }
-import ./no_longer_here { GoneObject }
+import ./no_longer_here { DisposedObject }
 import ./progress
 import ./ranking { Fit, Search }
 import ./receipts { Returned }
@@ -43,7 +43,7 @@ pub data Review {
   suggested: List<TrayMatch>,
   suggested_count: Int,
   ruled_out: List<Int>,
-  no_longer_here: List<GoneObject>,
+  no_longer_here: List<DisposedObject>,
 }
 
 // `limit` is the most suggestions to send.

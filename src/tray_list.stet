@@ -49,15 +49,15 @@ export query page(staff: Staff, db: State, query: Query) -> ServerPage<ListedTra
 fn to_listed(db: State, number: Int, tray: Tray) -> ListedTray {
   Tray { found, lane, shelf, objects, .. } = tray
   returned_ids = db.releases.all().under(number).keys().map(key => key.1)
-  gone_ids = returned_ids + db.disposals.all().under(number).keys().map(key => key.1)
-  holding: Holding = match returned_ids.size {
-    count if count < gone_ids.size and gone_ids.size == objects.size => :cleared
-    0 => :held
-    count if count < objects.size => :part_returned
-    else => :returned
-  }
+  disposed_ids = db.disposals.all().under(number).keys().map(key => key.1)
+  holding = holding_of(objects.size, returned_ids.size, disposed_ids.size)
+  ListedTray { number, found, lane, shelf, objects, gone_ids: returned_ids + disposed_ids, holding }
+}
 
-  ListedTray { number, found, lane, shelf, objects, gone_ids, holding }
+// Disposals only count once nothing is left. Until then, a tray's status goes by its returns.
+fn holding_of(objects: Size, returned: Size, disposed: Size) -> Holding {
+  if disposed > 0 and returned + disposed == objects { return :cleared }
+  if returned == 0 { :held } else if returned < objects { :part_returned } else { :returned }
 }
 
 // The words have to be about one object, so "red belt" doesn't find a red hat beside a black belt.

@@ -8,6 +8,7 @@ import ../share/things { Things }
 import ./access
 import ./account
 import ./airport
+import ./expected
 import ./secrecy
 import ./state { desk_owner, Disposal, Release, Shelf, State, Tray }
 
@@ -99,46 +100,48 @@ export mutation correct(
   // A time that's left alone isn't tested again, since the airport's clock may have gone back.
   found_at = if found == saved.found { saved.found } else { time_found(db, found, now) }
   corrected = Tray { ..saved, lane, found: found_at, shelf, objects }
-  if db.is_tray_verified(number) { check_keeps_evidence(db, number, saved, corrected) }
-  if db.has_disposals(number) { check_keeps_disposed(db, number, saved, corrected) }
+  check_keeps_records(db, number, saved, corrected)
   db.trays.put(number, Private(desk_owner, corrected))
   details_of(corrected)
 }
 
-fn check_keeps_evidence(db: State, number: Int, saved: Tray, corrected: Tray) {
+// A verification, a return and a disposal each rest on their object and on its tray's time.
+fn check_keeps_records(db: State, number: Int, saved: Tray, corrected: Tray) {
+  claim if succeeds and (db.is_tray_verified(number) or db.has_disposals(number)) {
+    corrected.found == saved.found
+  }
+
   claim if succeeds {
-    corrected.found == saved.found and every object in saved.objects {
-      db.belongs_to(number, object.id) is none or corrected.objects.has(object)
+    every object in saved.objects {
+      expected.is_free(db, number, object.id) or corrected.objects.has(object)
     }
   }
 
   if corrected.found != saved.found {
-    fail calls.invalid("This tray has been verified for a claim, so its time can't be changed.")
+    check_has_no_records(db, number, "its time can't be changed")
   }
 
-  for object in saved.objects {
-    if db.belongs_to(number, object.id) is some(claim_number)
-        and not corrected.objects.has(object) {
+  // If several can't be changed, one that has an owner is named first.
+  changed = saved.objects.filter(object => not corrected.objects.has(object))
+  for object in changed {
+    if db.belongs_to(number, object.id) is some(claim_number) {
       fail calls.invalid("{object.name()} belongs to claim {claim_number}, so it can't be changed.")
     }
   }
+
+  if changed.first_where(it => db.fate_of(number, it.id) is :disposed(_)) is some(object) {
+    fail calls.invalid("{object.name()} has been disposed of, so it can't be changed.")
+  }
 }
 
-fn check_keeps_disposed(db: State, number: Int, saved: Tray, corrected: Tray) {
-  claim if succeeds {
-    corrected.found == saved.found and every object in saved.objects {
-      db.disposals.row((number, object.id)) is none or corrected.objects.has(object)
-    }
+// `consequence` ends the refusal.
+fn check_has_no_records(db: State, number: Int, consequence: Str) {
+  if db.is_tray_verified(number) {
+    fail calls.invalid("This tray has been verified for a claim, so {consequence}.")
   }
 
-  if corrected.found != saved.found {
-    fail calls.invalid("Things in this tray have been disposed of, so its time can't be changed.")
-  }
-
-  for object in saved.objects {
-    if db.disposals.has((number, object.id)) and not corrected.objects.has(object) {
-      fail calls.invalid("{object.name()} has been disposed of, so it can't be changed.")
-    }
+  if db.has_disposals(number) {
+    fail calls.invalid("Things in this tray have been disposed of, so {consequence}.")
   }
 }
 
@@ -146,14 +149,7 @@ export mutation delete(staff: Staff, edit db: State, number: Int, seen: Seen<Tra
   claim secrecy.no_traveler_can_tell(old db, db)
 
   seen.check_unchanged(details_of(access.tray(db, staff, number)))
-  if db.is_tray_verified(number) {
-    fail calls.invalid("This tray has been verified for a claim, so it can't be deleted.")
-  }
-
-  if db.has_disposals(number) {
-    fail calls.invalid("Things in this tray have been disposed of, so it can't be deleted.")
-  }
-
+  check_has_no_records(db, number, "it can't be deleted")
   db.trays.remove(number)
 }
 

@@ -3,7 +3,7 @@ import calls
 import widgets/dialog
 import ../../src/conversation
 import ../../src/desk
-import ../../src/no_longer_here { GoneObject }
+import ../../src/no_longer_here { DisposedObject }
 import ../../src/review { Review }
 import ../../src/verifying
 import ./disposal_note { DisposalNote }
@@ -53,7 +53,7 @@ view ReviewScreen(number: Int, edit limit: Int = 5) at "/desk/{number}" in Shell
       if @review.stage.is_open and not @review.missing.is_empty() {
         <Suggestions review={@review} on.more={@limit = @review.suggested.size + trays_at_a_time}/>
       }
-      if not @review.no_longer_here.is_empty() { <NoLongerHere gone={@review.no_longer_here}/> }
+      if not @review.no_longer_here.is_empty() { <NoLongerHere items={@review.no_longer_here}/> }
     </div>
   </div>
 }
@@ -122,12 +122,12 @@ view Suggestions(review: Review, on.more) {
   }
 }
 
-view NoLongerHere(gone: [GoneObject]) {
+view NoLongerHere(items: [DisposedObject]) {
   <div class="card stack gone">
     <h2>"No longer here"</h2>
     <p class="muted">"These were found around their time, and have been disposed of."</p>
     <ul class="things plain-rows">
-      for item in gone key (item.tray_number, item.object.id) {
+      for item in items key (item.tray_number, item.object.id) {
         <li>
           <ThingLine thing={item.object}/>
           <a href="/trays/{item.tray_number}">"Tray {item.tray_number}"</a>
