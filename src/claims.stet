@@ -74,7 +74,9 @@ pub fn open_numbers(db: State, user: User) -> List<Int> {
 }
 
 export query one(user: User, db: State, number: Int) -> OwnClaim {
-  claim if succeeds { waiting.is_right(db, number, result.waiting) }
+  claim if succeeds {
+    waiting.lists_just_what_is_waiting(db, number, result.waiting)
+  }
 
   shown(db, number, access.own_claim(db, user, number))
 }

@@ -39,11 +39,11 @@ pub fn tray_match(
   proved require searching.is_search_for(db, claim_number, search)
   claim succeeds == (db.trays.row(number) is not none)
   claim if succeeds {
-    result.number == number and is_sound(db, claim_number, result)
+    result.number == number and pairs_just_the_free_objects(db, claim_number, result)
   }
 
   claim if succeeds and db.verifications.row((claim_number, number)) is none {
-    is_whole(db, claim_number, result)
+    has_full_score_and_any_ruling(db, claim_number, result)
   }
 
   tray = access.tray(db, staff, number)
@@ -92,7 +92,7 @@ fn compare(lines: [Thing], objects: [Thing], pairs: [Pair]) -> List<Comparison> 
 // True of every tray that a clerk is sent for a claim. It has the saved time, offers nothing that's
 // gone or is someone else's, hides nothing else, and its count is the number of exact matches that
 // it shows.
-pub spec fn is_sound(db: State, claim_number: Int, shown: TrayMatch) -> Bool {
+pub spec fn pairs_just_the_free_objects(db: State, claim_number: Int, shown: TrayMatch) -> Bool {
   tray = expected.saved_tray(db, shown.number) else return false
   shown.found == tray.found
     and are_paired_fairly(shown.comparisons, expected.missing_lines(db, claim_number))
@@ -109,7 +109,7 @@ pub spec fn is_sound(db: State, claim_number: Int, shown: TrayMatch) -> Bool {
 }
 
 // True of a suggestion too. It misses no match, and tells of any ruling.
-pub spec fn is_whole(db: State, claim_number: Int, shown: TrayMatch) -> Bool {
+pub spec fn has_full_score_and_any_ruling(db: State, claim_number: Int, shown: TrayMatch) -> Bool {
   shown.accounted_for == expected.score(db, claim_number, shown.number)
     and shown.was_ruled_out == (db.ruled_out.row((claim_number, shown.number)) is not none)
 }

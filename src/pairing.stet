@@ -116,6 +116,12 @@ pub spec fn have_kind_in_common(lines: [Thing], objects: [Thing]) -> Bool {
   }
 }
 
+pub spec fn have_look_in_common(lines: [Thing], objects: [Thing]) -> Bool {
+  any line in lines {
+    any object in objects { line.kind == object.kind and line.color == object.color }
+  }
+}
+
 pub spec fn have_own_ids(lines: [Thing], objects: [Thing]) -> Bool {
   lines.all_distinct(it => it.id) and objects.all_distinct(it => it.id)
 }

@@ -32,7 +32,7 @@ pub data Queue { page: ServerPage<ListedClaim>, to_match: Int, to_collect: Int }
 export query page(staff: Staff, db: State, pile: Pile, query: Query) -> Queue {
   // Each row's count is the best that any suggested tray has, as on the claim's own screen.
   claim if succeeds {
-    every row in result.page.rows { is_right(db, row) }
+    every row in result.page.rows { has_missing_lines_and_best_score(db, row) }
   }
 
   clerk = access.clerk(staff)
@@ -40,7 +40,7 @@ export query page(staff: Staff, db: State, pile: Pile, query: Query) -> Queue {
   trays = searching.candidates_for_open_claims(db, staff, clerk)
   var rows = List<ListedClaim>(), to_match = 0, to_collect = 0
   for row in db.claims.all() {
-    invariant every it in rows { is_right(db, it) }
+    invariant every it in rows { has_missing_lines_and_best_score(db, it) }
 
     (number, stored) = (row.key(), row.value())
     saved = access.open_claim(clerk, stored)
@@ -68,7 +68,7 @@ export query page(staff: Staff, db: State, pile: Pile, query: Query) -> Queue {
   }
 
   sort(edit rows, query.order(if pile is :to_match { "-best_match" } else { "-number" }))
-  prove every it in rows { is_right(db, it) }
+  prove every it in rows { has_missing_lines_and_best_score(db, it) }
   sent = query.page_of(rows)
   prove every it in sent.rows { rows.has(it) }
   Queue { page: sent, to_match, to_collect }
@@ -99,7 +99,7 @@ fn sort(edit rows: List<ListedClaim>, order: data_table.Sort) {
   if order.is_descending { rows.reverse() }
 }
 
-spec fn is_right(db: State, row: ListedClaim) -> Bool {
+spec fn has_missing_lines_and_best_score(db: State, row: ListedClaim) -> Bool {
   opaque
   row.missing == expected.missing_lines(db, row.number)
     and expected.is_best_score(db, row.number, row.best_match)

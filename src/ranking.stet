@@ -59,54 +59,35 @@ pub fn suggest(search: Search, tray: Candidate) -> Fit? {
 
 // The best tray is first.
 pub fn rank(search: Search, trays: [Candidate]) -> List<Fit> {
-  // A tray that was found before the traveler's time range is never suggested.
+  // Each suggestion is a tray that wasn't found before the traveler's time range. It has that
+  // tray's pairs, and accounts for as many lines as counting says.
   claim every suggestion in result {
     any tray in trays {
-      tray.number == suggestion.number and tray.found >= search.period.date.at(search.period.from)
+      tray.number == suggestion.number
+        and tray.found >= search.period.date.at(search.period.from)
+        and suggestion.pairs == pair_up(search.lines, tray.objects)
+        and if have_own_ids(search.lines, tray.objects) {
+          exact_count(suggestion.pairs) == by_counting(search.lines, tray.objects)
+        }
     }
   }
 
   // No other tray is left out if it has something of a kind and color that's missing.
   claim every tray in trays {
-    if tray.found >= search.period.date.at(search.period.from) and has_any_line(search, tray) {
+    if tray.found >= search.period.date.at(search.period.from)
+        and pairing.have_look_in_common(search.lines, tray.objects) {
       any suggestion in result { suggestion.number == tray.number }
     }
-  }
-
-  // Each suggestion has its own tray's pairs, and is never below one that accounts for fewer lines.
-  claim every suggestion in result {
-    any tray in trays {
-      tray.number == suggestion.number and suggestion.pairs == pair_up(search.lines, tray.objects)
-    }
-  }
-
-  claim every i in 1..result.size {
-    result[i - 1].pairs.count(it => it.is_exact) >= result[i].pairs.count(it => it.is_exact)
   }
 
   // No tray is suggested twice.
   claim if trays.all_distinct(it => it.number) { result.all_distinct(it => it.number) }
 
-  // Each suggestion accounts for as many lines as counting says, and no tray that's in time and
-  // accounts for any is left out.
-  claim if every tray in trays { have_own_ids(search.lines, tray.objects) } {
-    (every suggestion in result {
-      any tray in trays {
-        tray.number == suggestion.number
-          and exact_count(suggestion.pairs) == by_counting(search.lines, tray.objects)
-      }
-    })
-      and every tray in trays {
-        if tray.found >= search.period.date.at(search.period.from)
-            and by_counting(search.lines, tray.objects) > 0 {
-          any suggestion in result { suggestion.number == tray.number }
-        }
-      }
-  }
-
-  // The order holds between any two, so it's kept when some are dropped.
+  // No tray is anywhere below one that accounts for fewer lines.
   claim every i in 0..result.size {
-    every j in 0..i { exact_count(result[j].pairs) >= exact_count(result[i].pairs) }
+    every j in 0..i {
+      result[j].pairs.count(it => it.is_exact) >= result[i].pairs.count(it => it.is_exact)
+    }
   }
 
   var suggestions = trays.filter_map(tray => suggest(search, tray))
@@ -115,10 +96,4 @@ pub fn rank(search: Search, trays: [Candidate]) -> List<Fit> {
   })
 
   suggestions
-}
-
-spec fn has_any_line(search: Search, tray: Candidate) -> Bool {
-  any line in search.lines {
-    any object in tray.objects { line.kind == object.kind and line.color == object.color }
-  }
 }

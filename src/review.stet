@@ -129,7 +129,8 @@ fn verified_tray(
 ) -> VerifiedTray {
   proved require searching.is_search_for(db, claim_number, search)
   claim if succeeds {
-    result.tray.number == number and comparing.is_sound(db, claim_number, result.tray)
+    result.tray.number == number
+      and comparing.pairs_just_the_free_objects(db, claim_number, result.tray)
   }
 
   verification = db.verifications.get((claim_number, number)) else panic("its key was just read")
@@ -148,11 +149,14 @@ fn verified_tray(
 
 // No verified tray is left out, and each is paired one to one and shows all of its free companions.
 spec fn are_verified(db: State, claim_number: Int, sent: [VerifiedTray]) -> Bool {
-  (every it in sent { comparing.is_sound(db, claim_number, it.tray) }) and every number: Int {
-    if db.verifications.row((claim_number, number)) is not none {
-      any it in sent { it.tray.number == number }
+  (every it in sent {
+    comparing.pairs_just_the_free_objects(db, claim_number, it.tray)
+  })
+    and every number: Int {
+      if db.verifications.row((claim_number, number)) is not none {
+        any it in sent { it.tray.number == number }
+      }
     }
-  }
 }
 
 // What's promised of the suggestions that a clerk is sent.
@@ -160,8 +164,8 @@ spec fn are_best(db: State, claim_number: Int, limit: Int, sent: [TrayMatch]) ->
   // None was found too early or has been decided, and each is paired one to one.
   are_allowed = every it in sent {
     may_suggest(db, claim_number, it.number)
-      and comparing.is_sound(db, claim_number, it)
-      and comparing.is_whole(db, claim_number, it)
+      and comparing.pairs_just_the_free_objects(db, claim_number, it)
+      and comparing.has_full_score_and_any_ruling(db, claim_number, it)
   }
 
   // None comes twice, or below one that accounts for less.

@@ -85,6 +85,13 @@ pub fn suggestions(db: State, staff: Staff, claim_number: Int, search: Search) -
     by_counting(search.lines, tray.objects) == score(db, claim_number, tray.number)
   }
 
+  prove every tray in trays {
+    by_counting(search.lines, tray.objects) == 0
+      or pairing.have_look_in_common(search.lines, tray.objects)
+  } by {
+    pairing.counting_needs_a_look_in_common(search.lines, tray.objects)
+  }
+
   prove every fit in ranked {
     exact_count(fit.pairs) == score(db, claim_number, fit.number)
   }

@@ -7,7 +7,9 @@ import ./searching
 import ./state { Claim, State }
 
 pub fn for_claim(db: State, number: Int, saved: Claim) -> List<Look> {
-  claim if expected.saved_claim(db, number) == saved { is_right(db, number, result) }
+  claim if expected.saved_claim(db, number) == saved {
+    lists_just_what_is_waiting(db, number, result)
+  }
 
   first_with(searching.search_for(db, number, saved).lines, held_for(db, number))
 }
@@ -21,7 +23,7 @@ fn held_for(db: State, number: Int) -> List<Look> {
   })
 }
 
-pub spec fn is_right(db: State, number: Int, listed: [Look]) -> Bool {
+pub spec fn lists_just_what_is_waiting(db: State, number: Int, listed: [Look]) -> Bool {
   listed == by_place(
     expected.missing_lines(db, number),
     as_saved(db, progress.uncollected_trays(db, number)),

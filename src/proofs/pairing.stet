@@ -52,6 +52,14 @@ proof fn unpaired_line_counts(pairs: [Pair], done: [Thing], line: Thing, objects
   }
 }
 
+pub proof fn counting_needs_a_look_in_common(lines: [Thing], objects: [Thing]) {
+  claim by_counting(lines, objects) == 0 or have_look_in_common(lines, objects)
+
+  if lines.size > 0 {
+    counting_needs_a_look_in_common(lines[..lines.size - 1], objects)
+  }
+}
+
 pub proof fn counting_is_bounded(lines: [Thing], objects: [Thing]) {
   claim by_counting(lines, objects) <= objects.size
 
