@@ -51,7 +51,7 @@ export mutation write_to_traveler(
   }
 
   add(edit db, number, saved, Note { clerk_id: staff.id, text, at: airport.clock(db, now) })
-  notices.send(edit db, edit tx, number, :message)
+  notices.line_up(edit db, edit tx, number, :message)
 }
 
 fn add(edit db: State, number: Int, take saved: Claim, take note: Note) {

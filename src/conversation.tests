@@ -1,13 +1,11 @@
 import calls { Seen }
 import test_tabs { css }
-import server/scenarios { becomes_true, checkpoint, last_as_reply, wait }
+import server/scenarios { becomes_true }
 import ./account { joined }
 import ./claims
-import ./desk
-import ./helpers { claim_for, clerk_at_noon, file_claim, hired, log_tray, verify_call }
+import ./helpers { claim_for, clerk_at_noon, file_claim, hired }
 import ./main { play }
 import ./samples { black_phone, cracked_phone }
-import ./verifying
 
 with scenarios
 
@@ -57,31 +55,5 @@ test "the desk can write 50 messages on a claim, which uses none of the traveler
     expect cy.send(to_traveler) fails e and e.message == "This claim has no room for more messages."
     ann.send(Server.conversation.write_to_desk(number, "Hello"))
     expect ann.send(Server.claims.one(number)).messages.size == 51
-  })
-}
-
-test "a traveler is mailed at each piece of news, and the mail doesn't describe anything" {
-  play(() => {
-    cy = hired("cy", :clerk)
-    (tray, number) = (
-      log_tray(cy, "07:10", [cracked_phone]),
-      file_claim(joined("ann"), "07:00", "07:30", [cracked_phone]),
-    )
-    steps = [
-      (verify_call(cy, number, tray, 1), "We have something of yours"),
-      (Server.verifying.undo(number, tray, 1), "Please check your claim"),
-      (Server.conversation.write_to_traveler(number, "Is it Cracked?"), "has written to you"),
-      (Server.desk.close(number, Seen.of(:searching)), "has been closed"),
-    ]
-
-    for step in steps {
-      since = checkpoint()
-      cy.send(step.0)
-      wait(20s)
-      sent = since.outgoing_calls("MAIL ann@example.com")
-      body = last_as_reply(sent).body
-      expect sent.size == 1 and body.contains(step.1) and not body.contains("Cracked")
-      expect body.contains("https://app.example/claims/1001")
-    }
   })
 }

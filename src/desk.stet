@@ -40,7 +40,7 @@ export mutation close(_: Staff, edit db: State, edit tx: Tx, number: Int, seen: 
   saved = access.claim_to_decide(db, tx, number)
   seen.check_unchanged(progress.stage(db, number, saved))
   progress.end(edit db, number, saved, :closed)
-  notices.send(edit db, edit tx, number, :closed)
+  notices.line_up(edit db, edit tx, number, :closed)
 }
 
 export mutation reopen(_: Staff, edit db: State, edit tx: Tx, number: Int) {

@@ -37,6 +37,9 @@ fn main() {
     // After a deploy, a returning visitor then downloads only what has changed in the scripts.
     earlier_pages.remember(edit page, database.upload_folder().path)
     people.add_first_admin()
+
+    // An earlier release may have left mail waiting in no order. That has to be lined up before any
+    // is sent, or a request adds to it.
     database.change(rules.no_caller(), notices.line_up_earlier_jobs)
 
     // Up to four cores serve requests. They share what's provided above, and each has its own

@@ -1,4 +1,7 @@
 // The mail that tells a traveler to look at their claim. It says nothing about any object.
+//
+// A queue runs its jobs in any order, so a claim has one job at a time. Its news waits in
+// `held_news`, and the oldest becomes a job whenever the claim has none.
 import error
 import json { Json }
 import logging
@@ -6,6 +9,7 @@ import smtp
 import server/backend { Tx }
 import server/jobs
 import server/mail
+import ./access
 import ./mail_settings { Mailer }
 import ./state { database, State }
 
@@ -27,17 +31,20 @@ Notices is jobs.Queue {
   Value = Notice
 }
 
-// The mail is saved with the change that causes it, and goes out afterward. A queue runs its jobs
-// in any order, so a claim has one job at a time, and the rest of its news is held.
-pub fn send(edit db: State, edit tx: Tx, claim_number: Int, news: News) {
+// ## Lining up
+
+// The news is saved with the change that causes it, and is mailed afterward.
+pub fn line_up(edit db: State, edit tx: Tx, claim_number: Int, news: News) {
+  // A claim that was taken at the desk has no account to mail.
+  if access.is_walk_in(db, claim_number) { return }
+
   db.held_news.put(claim_number, (db.held_news.get(claim_number) else []) + [news])
   if Notices {}.count_for(tx, job_owner(claim_number)) == 0 {
-    queue_next(edit db, edit tx, claim_number)
+    start_next_job(edit db, edit tx, claim_number)
   }
 }
 
-// A walk-in gets no mail.
-fn queue_next(edit db: State, edit tx: Tx, claim_number: Int) {
+fn start_next_job(edit db: State, edit tx: Tx, claim_number: Int) {
   var held = db.held_news.get(claim_number) else return
   news = held.remove(0)
   if held.is_empty() {
@@ -46,28 +53,14 @@ fn queue_next(edit db: State, edit tx: Tx, claim_number: Int) {
     db.held_news.put(claim_number, held)
   }
 
-  stored = db.claims.get(claim_number) else return
-  traveler = tx.members.get(stored.owner) else return
+  stored = db.claims.get(claim_number) else panic("a claim is never removed")
+  traveler = tx.members.get(stored.owner) else panic("an account that has been used isn't removed")
   Notices {}.add(edit tx, job_owner(claim_number), Notice { to: traveler.name, claim_number, news })
 }
 
 fn job_owner(claim_number: Int) -> Text { "claim {claim_number}" }
 
-// An earlier release queued every mail at once, under its traveler's id. Any that are still waiting
-// have to be lined up before there's more news.
-pub fn line_up_earlier_jobs(edit db: State, edit tx: Tx) {
-  for user_id in db.names.all().keys() {
-    var earlier = List<jobs.Job<Notice>>()
-    while Notices {}.first_for(tx, user_id) is some(job) {
-      Notices {}.cancel(edit tx, job)
-      earlier.push(job)
-    }
-
-    for job in earlier.sorted_by(it => it.added_at) {
-      send(edit db, edit tx, job.value.claim_number, job.value.news)
-    }
-  }
-}
+// ## Sending
 
 // Runs until the server stops. account_mail.send_links logs what's wrong with the settings.
 pub fn deliver_all() {
@@ -76,7 +69,7 @@ pub fn deliver_all() {
     database,
     :one_peer,
     job => deliver(mailer, site_url, job),
-    (db, tx, done, _) => queue_next(edit db, edit tx, done.claim_number),
+    (db, tx, done, _) => start_next_job(edit db, edit tx, done.claim_number),
   )
 }
 
@@ -103,4 +96,22 @@ fn try_to_send(mailer: Mailer, site_url: Href, job: jobs.Job<Notice>) -> error.V
   }
 
   mail.try_send_smtp(mailer.relay, job.idempotency_key, email)
+}
+
+// ## Upgrading
+
+// An earlier release queued every mail at once, under its traveler's id. Any that are still waiting
+// have to be lined up before there's more news.
+pub fn line_up_earlier_jobs(edit db: State, edit tx: Tx) {
+  for user_id in db.names.all().keys() {
+    var earlier = List<jobs.Job<Notice>>()
+    while Notices {}.first_for(tx, user_id) is some(job) {
+      Notices {}.cancel(edit tx, job)
+      earlier.push(job)
+    }
+
+    for job in earlier.sorted_by(it => it.added_at) {
+      line_up(edit db, edit tx, job.value.claim_number, job.value.news)
+    }
+  }
 }

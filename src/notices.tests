@@ -2,12 +2,13 @@ import calls { Seen }
 import random
 import server/saved_state
 import server/scenarios {
-  Checkpoint, checkpoint, kill, PeerResponse, set_peer, start, stored_rows, TestClient, wait,
+  Checkpoint, checkpoint, kill, last_as_reply, PeerResponse, set_peer, start, stored_rows,
+  TestClient, wait,
 }
 import ./account { joined }
 import ./conversation
 import ./desk { WalkIn }
-import ./helpers { claim_for, clerk_at_noon, log_tray, report, verify_call }
+import ./helpers { claim_for, clerk_at_noon, file_claim, hired, log_tray, report, verify_call }
 import ./main { play }
 import ./samples { black_phone, cracked_phone }
 import ./review
@@ -47,6 +48,32 @@ fn verify_and_undo(clerk: TestClient, code: Int) {
   wait(1s)
   set_peer("smtp", :ok)
   clerk.send(Server.verifying.undo(1001, 1, 1))
+}
+
+test "a traveler is mailed at each piece of news, and the mail doesn't describe anything" {
+  play(() => {
+    cy = hired("cy", :clerk)
+    (tray, number) = (
+      log_tray(cy, "07:10", [cracked_phone]),
+      file_claim(joined("ann"), "07:00", "07:30", [cracked_phone]),
+    )
+    steps = [
+      (verify_call(cy, number, tray, 1), "We have something of yours"),
+      (Server.verifying.undo(number, tray, 1), "Please check your claim"),
+      (Server.conversation.write_to_traveler(number, "Is it Cracked?"), "has written to you"),
+      (Server.desk.close(number, Seen.of(:searching)), "has been closed"),
+    ]
+
+    for step in steps {
+      since = checkpoint()
+      cy.send(step.0)
+      wait(20s)
+      sent = since.outgoing_calls("MAIL ann@example.com")
+      body = last_as_reply(sent).body
+      expect sent.size == 1 and body.contains(step.1) and not body.contains("Cracked")
+      expect body.contains("https://app.example/claims/1001")
+    }
+  })
 }
 
 test "a desk claim is never mailed about, even if its contact has an account" {

@@ -66,7 +66,7 @@ export mutation verify(
     matched: looks_accounted_for(search.lines, candidate.objects),
   })
 
-  notices.send(edit db, edit tx, claim_number, :found)
+  notices.line_up(edit db, edit tx, claim_number, :found)
 }
 
 fn check_can_prove(db: State, claim_number: Int, tray_number: Int, object: Thing) {
@@ -109,7 +109,7 @@ export mutation undo(
 
   db.verifications.remove((claim_number, tray_number))
   progress.complete_if_done(edit db, claim_number, saved)
-  notices.send(edit db, edit tx, claim_number, :not_found)
+  notices.line_up(edit db, edit tx, claim_number, :not_found)
 }
 
 // These two belong to rulings.stet. A route is named after its file, so they're exported from here,
