@@ -6,6 +6,7 @@ import ./claims
 import ./conversation
 import ./helpers { file_claim, hired, log_tray, report }
 import ./main { play }
+import ./review
 import ./samples { brown_belt, cracked_phone }
 
 with scenarios
@@ -55,5 +56,44 @@ test "a clerk can't reword a traveler's own claim, and no traveler gets a walk-i
     expect ann.send(Server.claims.one(walk_in)) fails e and e.kind is :not_found
     expect cy.send(Server.conversation.write_to_traveler(walk_in, "Hello")) fails e
       and e.message.contains("no account")
+  })
+}
+
+test "changing a claim can be canceled, and keeps someone else's change, at the desk or at home"
+    with test_tabs {
+  is_walk_in = each(true, false)
+  play(() => {
+    (cy, ann) = (hired("cy", :clerk), joined("ann"))
+    (first, second) =
+      (report("07:00", "07:30", [brown_belt]), report("07:00", "08:00", [brown_belt]))
+    (author, screen) = if is_walk_in { (copy cy, "/desk/1001") } else { (ann, "/claims/1001") }
+    _ = author.send(
+      if is_walk_in {
+        Server.desk.take_claim(WalkIn { traveler: "Mr Okafor", report: first })
+      } else {
+        Server.claims.file(first)
+      }
+    )
+
+    tab = author.open_tab(screen)
+    tab.click("Change")
+    tab.click("Cancel")
+    expect tab.address() == screen
+
+    tab.click("Change")
+    tab.type("No earlier than", "06:45")
+    change = Edit.of(first, second)
+    _ = author.send(
+      if is_walk_in {
+        Server.desk.correct(1001, change)
+      } else {
+        Server.claims.correct(1001, change)
+      }
+    )
+    tab.click("Save")
+    expect tab.address() == "{screen}/edit" and tab.value("No later than") == "08:00"
+    tab.click("Save")
+    expect tab.address() == screen
+    expect cy.send(Server.review.one(1001, 0)).report == report("06:45", "08:00", [brown_belt])
   })
 }

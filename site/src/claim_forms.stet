@@ -5,7 +5,7 @@ import ../../share/reports { Report }
 import ../../src/airport
 import ../../src/claims
 import ./layout { Shell }
-import ./report_fields { ReportFields }
+import ./report_fields { CorrectReportForm, ReportFields }
 
 view NewClaimScreen() at "/claims/new" in Shell {
   live time_now = await Server.airport.time_now()
@@ -29,23 +29,11 @@ view NewClaimScreen() at "/claims/new" in Shell {
 
 view CorrectClaimScreen(number: Int) at "/claims/{number}/edit" in Shell {
   live own = await Server.claims.one(number)
-  var draft = Draft.of(@own.report)
 
-  <title>"Change claim {number}"</title>
-  <h1>"Change claim {number}"</h1>
-  <form
-    class="card long-form"
-    edits={edit @draft}
-    key={number}
-    on.submit={
-      await Server.claims.correct(number, form)
-      router.return_to("/claims/{number}")
-    }
-  >
-    <ReportFields report={edit @draft}/>
-    <footer>
-      <button type="button" on.click={router.return_to("/claims/{number}")}>"Cancel"</button>
-      <button class="primary">"Save"</button>
-    </footer>
-  </form>
+  <CorrectReportForm
+    number={number}
+    report={@own.report}
+    back="/claims/{number}"
+    on.save={await Server.claims.correct(number, value)}
+  />
 }

@@ -2,14 +2,14 @@
 import calls
 import icons { Icon }
 import widgets/dialog
-import ../../share/things { Look, Thing }
+import ../../share/things { Look }
 import ../../src/airport
 import ../../src/claims { OwnClaim }
 import ../../src/conversation
 import ./layout { Shell }
 import ./messages { Messages }
 import ./receipt { Lines, Receipt }
-import ./thing_icons { ThingLine }
+import ./thing_icons { LookLine }
 import ./times
 
 view MyClaimScreen(number: Int) at "/claims/{number}" in Shell {
@@ -74,9 +74,7 @@ view Waiting(looks: [Look]) {
     <div class="card stack waiting">
       <h2>"Waiting for you"</h2>
       <ul class="things plain-rows">
-        for id, look in looks key id {
-          <li><ThingLine thing={Thing { id, kind: look.kind, color: look.color }}/></li>
-        }
+        for i, look in looks key i { <li><LookLine look={look}/></li> }
       </ul>
       <p class="muted">"A clerk will check each of these with you."</p>
     </div>

@@ -16,6 +16,7 @@ view QueueScreen(
   edit page: Int = 1,
   edit page_size: Int = 25,
 ) at "/desk" in Shell {
+  // The Query is built twice, since an awaited call can use only the screen's parameters.
   live query = Query { search: @search, sort: @sort, page: @page, page_size: @page_size }
   live found = await Server.queue.page(@pile, Query {
     search: @search,

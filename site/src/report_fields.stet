@@ -1,5 +1,7 @@
-// The fields of a claim.
+// The fields of a claim, and the form that corrects them.
+import calls { Edit }
 import editing { Draft }
+import router
 import ../../share/reports { Report }
 import ./layout { Field }
 import ./things_editor { ThingsEditor }
@@ -22,4 +24,27 @@ pub view ReportFields(edit report: Draft<Report>) {
     </p>
   </hgroup>
   <ThingsEditor things={edit @report.lines} hint="Any sticker, scratch or name?"/>
+}
+
+// `back` is the claim's own screen.
+pub view CorrectReportForm(number: Int, report: Report, back: Href, on.save: Edit<Report>) {
+  var draft = Draft.of(report)
+
+  <title>"Change claim {number}"</title>
+  <h1>"Change claim {number}"</h1>
+  <form
+    class="card long-form"
+    edits={edit @draft}
+    key={number}
+    on.submit={
+      await on.save(form)
+      router.return_to(back)
+    }
+  >
+    <ReportFields report={edit @draft}/>
+    <footer>
+      <button type="button" on.click={router.return_to(back)}>"Cancel"</button>
+      <button class="primary">"Save"</button>
+    </footer>
+  </form>
 }

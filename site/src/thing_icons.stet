@@ -1,21 +1,28 @@
 // Pictures of objects.
 import icons { Icon }
-import ../../share/things { Color, Kind, Thing }
+import ../../share/things { Color, describe, Kind, Look, Thing }
 
 // An object's outline, on its color. It's always beside the object's name.
 pub view Tile(kind: Kind, color: Color?) {
   <span class="tile" data-color={color?.name}><KindIcon kind={kind}/></span>
 }
 
-// An object with its name, and its detail if it has one.
-pub view ThingLine(thing: Thing) {
+// A kind and a color, as a picture and a name. `children` goes under the name.
+pub view LookLine(look: Look, children: view() = view() {}) {
   <span class="thing">
-    <Tile kind={thing.kind} color={thing.color}/>
+    <Tile kind={look.kind} color={look.color}/>
     <span>
-      <strong>{thing.name()}</strong>
-      if thing.is_distinctive() { <small>{thing.detail}</small> }
+      <strong>{describe(look.kind, look.color)}</strong>
+      children()
     </span>
   </span>
+}
+
+// An object with its name, and its detail if it has one.
+pub view ThingLine(thing: Thing) {
+  <LookLine look={thing.look()}>
+    if thing.is_distinctive() { <small>{thing.detail}</small> }
+  </LookLine>
 }
 
 // Several objects, small enough for a row of a list. `gone` has the ids of those to cross out.

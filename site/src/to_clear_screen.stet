@@ -9,6 +9,7 @@ import ./thing_icons { ThingChips }
 import ./times
 
 view ToClearScreen(edit page: Int = 1, edit page_size: Int = 25) at "/to-clear" in Shell {
+  // The Query is built twice, since an awaited call can use only the screen's parameters.
   live query = Query { page: @page, page_size: @page_size }
   live found = await Server.to_clear.page(Query { page: @page, page_size: @page_size })
   live about = await Server.airport.about()

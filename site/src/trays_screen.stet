@@ -13,6 +13,7 @@ view TraysScreen(
   edit page: Int = 1,
   edit page_size: Int = 25,
 ) at "/trays" in Shell {
+  // The Query is built twice, since an awaited call can use only the screen's parameters.
   live query = Query {
     search: @search,
     filter: @filter,

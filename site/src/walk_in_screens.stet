@@ -5,7 +5,7 @@ import ../../src/airport
 import ../../src/desk { WalkIn }
 import ../../src/review
 import ./layout { Field, Shell }
-import ./report_fields { ReportFields }
+import ./report_fields { CorrectReportForm, ReportFields }
 
 view WalkInScreen() at "/desk/new" in Shell {
   live time_now = await Server.airport.time_now()
@@ -36,23 +36,11 @@ view WalkInScreen() at "/desk/new" in Shell {
 
 view CorrectWalkInScreen(number: Int) at "/desk/{number}/edit" in Shell {
   live review = await Server.review.one(number, 0)
-  var draft = Draft.of(@review.report)
 
-  <title>"Change claim {number}"</title>
-  <h1>"Change claim {number}"</h1>
-  <form
-    class="card long-form"
-    edits={edit @draft}
-    key={number}
-    on.submit={
-      await Server.desk.correct(number, form)
-      router.return_to("/desk/{number}")
-    }
-  >
-    <ReportFields report={edit @draft}/>
-    <footer>
-      <button type="button" on.click={router.return_to("/desk/{number}")}>"Cancel"</button>
-      <button class="primary">"Save"</button>
-    </footer>
-  </form>
+  <CorrectReportForm
+    number={number}
+    report={@review.report}
+    back="/desk/{number}"
+    on.save={await Server.desk.correct(number, value)}
+  />
 }
