@@ -8,7 +8,6 @@ import ../share/things { Things }
 import ./access
 import ./account
 import ./airport
-import ./expected
 import ./secrecy
 import ./state { desk_owner, Disposal, Release, Shelf, State, Tray }
 
@@ -113,7 +112,9 @@ fn check_keeps_records(db: State, number: Int, saved: Tray, corrected: Tray) {
 
   claim if succeeds {
     every object in saved.objects {
-      expected.is_free(db, number, object.id) or corrected.objects.has(object)
+      corrected.objects.has(object)
+        or (db.belongs_to(number, object.id) is none
+          and db.disposals.row((number, object.id)) is none)
     }
   }
 
