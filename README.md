@@ -1,118 +1,89 @@
 # Left in the Same Tray
 
-An airport checkpoint's lost property desk. Things that are found together stay linked, so one distinctive object can identify a plain belt or charger.
+This is a web app for an airport checkpoint's lost property desk. Things that are found together stay linked, so one distinctive object can identify a plain belt or charger.
 
-1. An **officer** logs each abandoned tray: its lane, its time, and each object's kind, color and any detail that only its owner would know.
-2. A **traveler** reports everything that's missing in one claim, and says roughly when they passed through. A clerk can also take a claim at the counter.
-3. A **clerk** sees whole trays ranked by how many claimed objects they account for, with the companions that the traveler hasn't mentioned. They can write to the traveler, verify one distinctive object, and tick off what's returned.
-4. The traveler is mailed when something is ready, sees which of their things are **Waiting for you**, and gets a receipt. They never see a tray.
-5. Once a tray has been kept for the holding period, it's listed under **To clear**. If no open claim wants it, a clerk records that its things went to the police, were donated or were destroyed. An owner who comes too late can still be told where.
+An **officer** logs each abandoned tray. A **traveler** reports everything that's missing in one claim, and never sees a tray. A **clerk** is shown whole trays, ranked by how much of the claim they account for. The clerk verifies one distinctive object, and records what goes back. Things that nobody claims are listed under To clear once they've been kept long enough, and then go to the police, are donated or are destroyed.
 
 NOTES.md has the rules.
 
+## Try it
+Ann has left a laptop, a belt and a charger at security. In this example you play both her and the admin, who can do all that an officer or a clerk can.
+
+Start the server from this folder. It saves in data/, so it's empty if that isn't there yet. It prints its mail in place of sending it.
+
+    ADMIN_EMAIL=you@example.com ADMIN_PASSWORD=a-long-password stet run
+
+1. **Set up the airport.** Open http://127.0.0.1:8080, and sign in as `you@example.com` with `a-long-password`. Go to Airport, choose the time zone UTC, and press Save.
+2. **Log the tray.** Go to Log a tray, and type `3` as the lane. Tick "It was found earlier, not just now", and enter January 5, 2026, at 10:00 AM. Press Laptop, pick silver, and type `Fox sticker on the lid` below the colors. Add a black belt and a white charger, with no details, and press Log tray. The page says "Logged. Keep its things together, and write Tray 1 on the tag."
+3. **Join as Ann.** Open the same address in a private window, and press Create an account. Enter `ann@example.com`, `Ann` and `another-password`, and press Join. The terminal prints "Your code to join", with a code on the next line. Type that code, and press Join again.
+4. **File her claim.** Press Report missing things, and enter January 5, 2026, no earlier than 9:50 AM and no later than 10:10 AM. Add a silver laptop with the detail `It has a fox on it`, and a black belt. She has forgotten the charger. Press Send claim, and claim 1001 appears, with "We're looking".
+5. **Verify the laptop.** In the admin's window, go to Claims and press Ann. Tray 1 is suggested with "2 of 2", and its charger is marked "Not mentioned". Press Verify beside the laptop, choose "They described its detail", and press It's theirs. The terminal prints the mail "Claim 1001: We have something of yours", and Ann's page lists the laptop and the belt under "Waiting for you".
+6. **Return her things.** In the admin's window, the laptop and the belt are already ticked. Tick the charger too, press Return 3 things, and then press Record as returned. The claim is now "All returned". Ann's page says "Everything is back with you", and has a receipt headed "3 things returned".
+
+At a real desk, the admin invites officers and clerks under People. Admins can demote or disable each other.
+
 ## Its limits
-- **"Waiting for you" stays as it was at the verification,** so a listed thing may no longer be there. It stays listed if the tray is corrected, or if it goes to someone who shared the tray. A tray that was verified before the list existed lists nothing.
-- **Details aren't compared, so the clerk has to read them.** Things of one kind and color are paired in the order they were entered, with a verified object first. "Counts as" changes that at the handover.
-- **The limit of 3 open claims is on filing.** A clerk may reopen one beyond it.
-- **A ruling that an earlier release saved can still hide an object that the clerk wasn't shown.** To see the tray as it is now, restore it.
-- Times are saved and compared as the airport's clock showed them. So in the hour that repeats when the clocks go back, a tray can look as if it was found before its owner passed through, and it's then not suggested. Staff can correct a tray's time, under Trays, unless the tray is verified for a claim or something in it has been disposed of.
+Matching and returning:
+- Details aren't compared, so the clerk has to read them. Things of one kind and color are paired in the order they were entered, with a verified object first. "Counts as" changes that at the handover.
+- A match that the clerk unticked is ticked again after a return from its tray.
+- The queue doesn't count a thing that's added to a tray after a return from it.
+- "Waiting for you" stays as it was at the verification. A thing stays listed even if it's corrected out of the tray, or goes to someone who shared the tray. A tray that was verified before the list existed lists nothing.
+- A ruling ("Not theirs") that an earlier release saved can hide an object that the clerk wasn't shown. It goes only by what the tray then accounted for, and the oldest ones stand until the tray is restored.
+- In the hour that repeats when the clocks go back, a tray can look as if it was found before its owner passed through, and it's then not suggested. Staff can correct its time under Trays.
 
-## Starting it
+Disposing, and trusting staff:
+- A tray that was found over an hour after a claim's time range can be disposed of though it's that claim's best suggestion, and "No longer here" doesn't show it.
+- Staff can delete or backdate a wanted tray that isn't verified, and no screen shows who did.
+- Nothing stops staff from passing a detail to a friend or a second account. One clerk can take a claim at the desk, even for themselves, and see it through. Each verification, return and disposal records who made it.
 
-    ADMIN_EMAIL=you@example.com ADMIN_PASSWORD=a-long-password stet run --watch
+Forms and mail:
+- A half-filled form loses its objects at a reload.
+- A desk claim's name and phone number can't be corrected.
+- After a crash, a mail may go twice running.
 
-Open http://127.0.0.1:8081 and sign in. Choose the time zone under Airport, since no tray can be logged until then, check how many days things are kept, and invite officers and clerks under People. Anyone else joins as a traveler, with a code that's mailed to them. `stet run` prints the mail. Admins can demote or disable each other.
-
-    stet prove --thorough
-    stet test --thorough --scripts    # needs Node 22.15 or later, Python 3 and Chromium
-    stet accept                       # after the saved types change
+Size:
+- An account can file 30 claims in all, and none while it has 3 open, though a clerk may reopen one beyond that. It can save about 7 MB. That leaves out the replies that are kept for a day for retries, which one account can grow to half of the server's memory.
+- Nothing expires, so trays and claims stay until someone deals with them. The clerks' queue took about 120 ms with 6,000 trays and 500 open claims, 1 s with four times as many of each, and 8 s with twelve times as many. At 10 s it fails.
+- A request can be 2 MB, which holds 100 full trays. With a larger page of To clear, a clerk may have to tick fewer at a time.
 
 ## What's proved
-The proofs are about what the server saves and replies, and not about the screens or the mail. They take the store's word for how its tables and indexes work, and say nothing of a call that panics.
+The proofs are about what the server saves and replies, and not about the screens or the mail. They take the store's word for how its tables work, and say nothing of a call that panics.
 
-Some words that are used below:
-- A *line* is one thing on a claim. A tray *accounts for* a missing line if it has an object of the same kind and color that isn't returned, disposed of or verified as someone's. Each object counts for one line.
-- A *ruling* is a clerk's "Not theirs". It *covers* what the tray accounted for at the time, and *names* each free object that had a missing thing's kind and color.
-- A verified tray is *waiting* until something from it is returned to that claim.
+**Every change to the saved data obeys the rules in src/state.stet.** Those don't cover what another release saved. The main ones are these:
+- No object goes to two claims, or is both returned and disposed of, and neither record is ever changed. One object satisfies only one line of a claim, and one line takes only one object.
+- Things are only returned from a tray that's verified for that claim, never ahead of the verified object, and never if they're verified as someone else's.
+- A verified object has a recorded detail, is verified for only one claim, and wasn't found before that claim's time range. While the verification stands, the object, the tray's time and the claim's wording don't change.
+- Nothing is verified for, or returned to, a claim that's closed or withdrawn.
+- Nothing is disposed of while an open claim wants its tray. An ID or passport only goes to the police, and so does anything that isn't due by the date in the disposal's record.
+- Only staff change trays. Only a clerk or an admin disposes of things. Only they verify, return or rule out, and never for a claim that they filed as a traveler.
 
-### Saved data
-Every change obeys these rules. Most are in `State.rules` in src/state.stet, and are checked again as the server runs. They don't test what another release saved.
-
-Verifying and returning:
-- The record of a return is never changed or removed, so an object can't go to a second claim or satisfy a second line.
-- A line is satisfied by only one object, and an object is verified for only one claim.
-- To be verified, an object has to have a recorded detail, still be here, and be in a tray that wasn't found before the traveler's time range.
-- An object is only returned from a tray that's verified for that claim, and never if it's the verified object of another claim.
-- Nothing is returned from a tray ahead of the object that it was verified by.
-- While a verification stands, the claim's wording, the tray's time and the verified object don't change. It can't be undone once something has been returned by it.
-- Nothing more is verified for, or returned to, a claim that's closed or withdrawn. Ending a claim undoes the verification of each waiting tray.
-- Verifying a tray, or ruling it out, saves just what it then accounts for.
-- A new ruling hides its tray. It names only objects that are free, and just those that the clerk's page said it was showing. Whatever happens later, it never hides a free object of a missing thing's kind and color unless that was free at the ruling too, with that kind and color.
-
-Disposing:
-- No object is both disposed of, and verified or returned. The record of a disposal is never changed or removed, and neither are the object and its tray's time.
-- An ID or passport only goes to the police, and so does anything that isn't yet due. That goes by the date in the disposal's record. That this is the airport's date is only tested.
-- Nothing is disposed of while an open claim wants its tray. A claim wants the trays that are verified for it, and those that are suggested for it and were found at most an hour after its time range. **A later tray can be disposed of, even if it's the claim's best suggestion.**
-
-Who may do what:
-- Only staff change trays, and none is logged until the airport has a time zone.
-- Only a clerk or an admin verifies, returns or rules a tray out, and never for a claim that they filed as a traveler. That doesn't cover a claim that they took at the desk.
-- Only a clerk or an admin disposes of anything, and in their own name.
-- An account has at most 30 claims of its own, and a claim has at most 50 messages from its traveler.
-
-### What a clerk is sent
-These hold for any saved data. The proofs compare each reply with src/expected.stet, which works out the answer by plain counting.
-- A tray is only suggested for an open claim, and never if it was found before the time range, or has been verified for that claim.
-- A tray that's ruled out stays out, except while it accounts for something that the ruling doesn't cover, or has a free object of a missing thing's kind and color that the ruling doesn't name. It's then suggested again, marked as ruled out earlier. A ruling from before objects were named goes only by what it covers, and the oldest cover everything.
-- Apart from those, every tray that accounts for a line is suggested, unless the list is already full of trays that account for at least as many.
-- No tray is suggested twice, or below one that accounts for fewer lines.
-- A suggestion's count is the number of lines that it accounts for. A claim's count in the queue is that of its first suggestion, or 0 if it has none.
-- Every tray that's verified for the claim is sent.
-- A suggested or verified tray has just its objects that aren't returned, disposed of or verified for another claim. So no companion is left out, even if travelers shared the tray.
-- No object in a tray is set beside two lines, and no line beside two of its objects.
+**What a clerk is sent agrees with plain counting,** as it's done in src/expected.stet.
+- A tray that was found before the time range is never suggested. Every other tray that accounts for something on an open claim is, unless it's verified or ruled out for that claim, or the list is already full of trays that are as good.
+- No tray is suggested twice, or below one that accounts for less. Each count is right, and so is the claim's count in the queue.
+- A suggested or verified tray has every object that's still here and isn't verified for another claim, so no companion is left out.
+- A new ruling hides its tray, and never hides a matching object that wasn't there and free when it was made.
 - Each row of To clear has just the claims that want its tray.
 
-These parts of the replies aren't proved:
-- On a claim: the order of ties, which of two look-alikes gets a line, when a tray with only other colors is suggested, that each match in a verified tray is marked as claimed, the lines that a tray lacks, the number of further suggestions, the trays to restore, and "No longer here".
-- In the queue: which claims are in each pile, and in what order.
-- On To clear: which trays are listed, and what's left in them.
-
-### What a traveler is sent
-A traveler can't learn about the trays, what's been ruled out or disposed of, or what's on other people's claims. The exception is a tray that's verified for their own claim, where they may learn what it then accounted for, and what they were given from it. src/secrecy.stet has the proof.
-- Whatever those secrets are, a traveler gets the same answer or refusal when they list, open, file, correct or withdraw a claim, write to the desk, or ask about themselves or the airport. That holds for any series of those calls.
-- Logging, correcting or deleting a tray changes none of those answers. Nor does ruling it out, restoring it or disposing of its things. Verifying, undoing, returning, closing and reopening change them only for that claim's traveler.
-- A receipt has only kinds and colors that were returned to that claim, and no object's detail. That it leaves nothing out is only tested.
-- "Waiting for you" has only kinds and colors that the claim is still missing, none more often than it's missing, and nothing unless a tray is waiting.
-- It has just the missing things that the waiting trays accounted for when they were verified, in the claim's order. If two black belts are missing and one was found, it has the first. A tray that an earlier release verified lists nothing.
-
-The proof covers only the calls named above, and a new one for travelers has to be added to it by hand. That a traveler is refused the staff's calls, such as the tray list, is only tested. So is that their open page is sent nothing when a tray is logged or disposed of, and that a disposal sends no mail. The proof leaves out signing in and how long a reply takes, and doesn't count the number of a traveler's own verified tray as a secret. Claim numbers show how many claims have been filed.
-
-The compiler also checks that only src/access.stet, the rules and the indexes look inside a saved tray or claim when the server runs.
+**A traveler's calls tell them nothing about the trays, or about other people's claims.** They learn only the number of claims that have been filed and, of a tray that's verified for them, what it then accounted for and what they were given. "Waiting for you" has just those of their missing things, and a receipt has only what they were given. The proof, in src/secrecy.stet, covers listing, opening, filing, correcting and withdrawing a claim, writing to the desk, and asking about themselves or the airport. It leaves out signing in and how long a reply takes, and doesn't count their verified tray's number as a secret.
 
 ## What's only tested
-- That the right calls succeed, and what stage a claim is then at. src/model.tests compares the server with a plain model, over random orders of verifying, releasing, ruling out, disposing, closing and undoing those.
-- That "Not theirs" sends the objects that are on the screen. That a tray which has come back can be verified, and one that's still ruled out can't. src/rulings.tests also compares what's hidden with counting, over random corrections.
-- That being listed as waiting doesn't keep a thing from being verified or returned for someone else.
-- That a disposal takes all that was ticked or nothing, and is refused if any of it has changed.
-- What a search of trays finds, a tray's status, and how an earlier release's rulings and set-up are read.
-- That each role is refused the routes that aren't for it, and that the running server gives a traveler nothing away by any route. src/access.tests finds the routes by itself.
-- What the proofs of a clerk's replies leave out, and messages and mail.
-- That a claim's mails go in order. src/notices.tests tries that while the relay defers, refuses or is down, and the server crashes. It's the order in which the relay takes them, and after a crash one may go twice running.
-- That a return records just what the handover form showed, and that anything can be returned as something that isn't on the claim. src/handover.tests fills in forms at random for both.
-- That the form lists each object that it's sent, what it ticks to begin with, and which of the traveler's words are quoted beside an object.
-- That a clerk's view of a claim fits the window. src/widths.tests measures it in Chromium, at 13 widths from 320 to 1,920, with the longest names and descriptions.
-- Every screen, with out-of-date pages, people acting at once, lost replies and crashes.
-- Size: test/busy_airport.py logs 6,000 trays and 500 claims, and takes up to 200 of those through ruling out, rewording, verifying, returning or closing. It donates 1,000 trays at once and parts of 200 more, and checks all of To clear before and after. It then checks every claim's "No longer here", its pile and count in the queue, and its first 20 suggestions, ties included, and the whole ranking of every 25th. With all 500 open the clerks' queue took about 120 ms, and it grows with both numbers, since nothing expires. It took 1 s with 24,000 trays and 2,000 open claims, and 8 s with three times as many, and at 10 s it fails. To clear took under a tenth as long as the queue with 6,000 trays. A request can be 2 MB, which holds a page of 100 full trays. With a larger page size in the address, a clerk may have to tick fewer at a time.
-- The longest wait: test/many_waiting.py verifies 500 full trays for one full claim, and checks its list after each. Opening that claim then took 2 ms.
-- One account's share: test/greedy_traveler.py saves the largest claims and messages until it's refused, which comes to about 7 MB. The replies that the server keeps for a day, for retries, aren't counted. One account can take those to half of memory, where they stop growing.
+- The right calls succeed, and leave a claim at the right stage. src/model.tests compares the server with a plain model, over random orders of the desk's work.
+- Each role is refused the routes that aren't for it, so a traveler can't ask for the tray list.
+- The rest of each reply is right. That includes the order of ties, which look-alike gets a line, trays with only other colors, searches, statuses, which rows each list has, "No longer here", and that a receipt leaves nothing out.
+- A disposal has the airport's date, and takes all that was ticked or nothing.
+- A claim's mails describe nothing and go in order, even if the relay fails or the server crashes.
+- The screens work, also with out-of-date pages, people acting at once and lost replies. A return or a ruling saves just what the screen showed, and a clerk's view of a claim fits widths from 320 to 1,920. src/readme.tests follows the example above.
+- The built server copes with 6,000 trays and 500 claims, with 500 trays waiting for one claim, and with a traveler who saves all that they can. Those scripts are in test/.
 
-Nothing stops a member of staff from passing a detail to a friend or to a second account, or a clerk from taking a claim at the desk for themselves. Each verification, return and disposal records who made it.
+To run the proofs and the tests, use these commands. The tests need Node 22.15 or later, Python 3 and Chromium.
+
+    stet prove --thorough
+    stet test --thorough --scripts
 
 ## Finding your way
-- share/ has what both sides know: the kinds, the colors and a claim's report.
-- src/ is the server. Start with state.stet, then access.stet, ranking.stet, verifying.stet, handover.stet and disposing.stet. src/proofs/ has lemmas, which you can skip.
-- site/src/ is the page, with a file for each screen. src/showcase.tests sets up a realistic morning, and the same desk a month later, for screenshots.
-- The page uses Stet's look, data_table, tabs, dialog, toasts, avatar and icons. It leaves out combobox and its MultiSelect, since a claim may name one kind twice, and a grid of pictures is quicker at a lane than typing. To clear has its own checkboxes in place of data_table's selection, which silently drops a ticked tray that leaves the page, where the clerk has to be told.
+- share/ has what both sides know, such as the kinds, the colors and a claim's report.
+- src/ is the server. Start with state.stet, and then read access.stet, ranking.stet, verifying.stet, rulings.stet, handover.stet and disposing.stet.
+- site/src/ is the page, with a file for each screen. It uses Stet's look, data_table, tabs, dialog, toasts, avatar and icons. It leaves out combobox and its MultiSelect, since a claim may name one kind twice, and a grid of pictures is quicker at a lane than typing. To clear has its own checkboxes, since data_table's selection silently drops a ticked tray that leaves the page.
 
 ## Putting it online
 Stet's pages are experimental, and `stet doc KNOWN.pages` lists their known bugs.
