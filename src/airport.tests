@@ -8,7 +8,9 @@ import ./trays { TrayDetails }
 
 with scenarios
 
-pub fn play_on_new_server(scene: fn()) { scenarios.run(main.main, settings: server_settings(), scene) }
+pub fn play_on_new_server(scene: fn()) {
+  scenarios.run(main.main, settings: server_settings(), scene)
+}
 
 test "no tray is logged until an admin has chosen a time zone, and UTC counts" with test_tabs {
   play_on_new_server(() => {

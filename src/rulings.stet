@@ -21,28 +21,6 @@ pub fn rule_out(
   tray_number: Int,
   seen: Seen<RulingScope>,
 ) {
-  claim if succeeds {
-    db.ruled_out.row((claim_number, tray_number))?.covered is some(looks) and every look: Look {
-      looks.count(it => it == look) == expected.score_in(old db, claim_number, tray_number, look)
-    }
-  }
-
-  claim if succeeds {
-    db.ruled_out.row((claim_number, tray_number))?.shown == seen.value.shown
-      and expected.is_ruled_out(db, claim_number, tray_number)
-  }
-
-  // Whatever happens later, this ruling hides only matches that a clerk is shown now.
-  claim if succeeds {
-    every later: State {
-      if later.ruled_out.row((claim_number, tray_number))
-            == db.ruled_out.row((claim_number, tray_number))
-          and expected.is_ruled_out(later, claim_number, tray_number) {
-        expected.has_no_new_match(old db, later, claim_number, tray_number)
-      }
-    }
-  }
-
   saved = access.claim_to_decide(db, tx, claim_number)
   progress.check_open(claim_number, saved)
   candidate = searching.saved_candidate(db, staff, tray_number)
@@ -54,6 +32,33 @@ pub fn rule_out(
   seen.check_unchanged(scope)
   RulingScope { covered, shown } = scope
   db.ruled_out.put((claim_number, tray_number), Ruling { clerk_id: tx.user_id, covered, shown })
+}
+
+// What ruling a tray out promises.
+pub spec fn hides_just_what_was_seen(
+  before: State,
+  after: State,
+  claim_number: Int,
+  tray_number: Int,
+  seen: RulingScope,
+) -> Bool {
+  saved = after.ruled_out.row((claim_number, tray_number))
+  covers_its_matches = saved?.covered is some(looks) and every look: Look {
+    looks.count(it => it == look) == expected.score_in(before, claim_number, tray_number, look)
+  }
+
+  hides_the_tray =
+    saved?.shown == seen.shown and expected.is_ruled_out(after, claim_number, tray_number)
+
+  // Whatever happens later, this ruling hides only matches that a clerk is shown now.
+  hides_nothing_new = every later: State {
+    if later.ruled_out.row((claim_number, tray_number)) == saved
+        and expected.is_ruled_out(later, claim_number, tray_number) {
+      expected.has_no_new_match(before, later, claim_number, tray_number)
+    }
+  }
+
+  covers_its_matches and hides_the_tray and hides_nothing_new
 }
 
 pub fn restore(edit db: State, tx: Tx, claim_number: Int, tray_number: Int) {

@@ -124,6 +124,9 @@ export mutation rule_out(
   seen: Seen<RulingScope>,
 ) {
   claim secrecy.no_traveler_can_tell(old db, db)
+  claim if succeeds {
+    rulings.hides_just_what_was_seen(old db, db, claim_number, tray_number, seen.value)
+  }
 
   rulings.rule_out(staff, edit db, tx, claim_number, tray_number, seen)
 }
