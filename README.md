@@ -2,7 +2,9 @@
 
 This is a web app for an airport checkpoint's lost property desk. Things that are found together stay linked, so one distinctive object can identify a plain belt or charger.
 
-An **officer** logs each abandoned tray. A **traveler** reports everything that's missing in one claim, and never sees a tray. A **clerk** is shown whole trays, ranked by how much of the claim they account for. The clerk verifies one distinctive object, and records what goes back. Things that nobody claims are listed under To clear once they've been kept long enough, and then go to the police, are donated or are destroyed.
+An **officer** logs each abandoned tray. A **traveler** reports everything that's missing in one claim, and never sees a tray. A **clerk** is shown whole trays, ranked by how much of the claim they account for. The clerk verifies one distinctive object, and records what goes back. A clerk can also take a claim at the desk, for someone who has no account.
+
+Trays that have been kept long enough are listed under To clear. Their things then go to the police, are donated or are destroyed, unless an open claim *wants* the tray. It does if the tray is verified for it, or is suggested for it and was found at most an hour after its time range.
 
 NOTES.md has the rules.
 
